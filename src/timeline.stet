@@ -53,3 +53,30 @@ pub fn Timeline.peak(self, chosen: [Bool]) -> Peak {
 
   peak
 }
+
+// A change to the space that a group takes up. `at` is its position in the timeline's changes.
+pub data Step { at: Size, growth: Int }
+
+// Returns each group's steps, in order.
+pub fn Timeline.steps_by_group(self) -> List<List<Step>> {
+  claim result.size == @group_count
+
+  var steps = List.filled(@group_count, List<Step>()), spaces = List.filled(@group_of.size, 0)
+  for at, change in @changes {
+    steps[@group_of[change.file]].push(Step { at, growth: change.space - spaces[change.file] })
+    spaces[change.file] = change.space
+  }
+
+  steps
+}
+
+// Returns the most space that one group takes up by itself.
+pub fn peak_of(steps: [Step]) -> Int {
+  var total = 0, peak = 0
+  for step in steps {
+    total += step.growth
+    peak = max(peak, total)
+  }
+
+  peak
+}

@@ -26,3 +26,10 @@ test "only the chosen groups count" {
   expect timeline.peak([false, true]).bytes == 7
   expect timeline.peak([false, false]).bytes == 0
 }
+
+test "a group's steps give the same peak as the whole timeline" (changes: List<(u8, u16)>) {
+  timeline = timeline_of(changes.map(((file, space)) => (Size(file % 3), ByteCount(space))))
+  steps = timeline.steps_by_group()
+  expect peak_of(steps[0]) == timeline.peak([true, false]).bytes
+  expect peak_of(steps[1]) == timeline.peak([false, true]).bytes
+}
