@@ -80,3 +80,8 @@ pub fn peak_of(steps: [Step]) -> Int {
 
   peak
 }
+
+// Returns the space that one group takes up at a moment.
+pub fn space_at(steps: [Step], moment: Size) -> Int {
+  steps.sum(step => if step.at < moment { step.growth } else { 0 })
+}

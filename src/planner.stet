@@ -1,0 +1,80 @@
+// Chooses the groups that save the most traffic while they fit in memory together.
+//
+// A job has far too many moments to search over, but few of them matter. So the search begins by
+// knowing none. Each choice that it proposes is measured against the whole timeline, and either
+// fits and is kept, or teaches the search the moment at which it overflowed.
+import ./greedy { Candidate }
+import ./knapsack { Knapsacks }
+import ./timeline { ByteCount, Timeline, peak_of, space_at }
+
+// The problem is NP-hard, so the search stops after this many steps, which take a few seconds.
+pub const default_work = 1_000_000_000
+
+// `chosen` has an entry for each group. `is_best` is false if the search had to stop early.
+pub data Plan { chosen: List<Bool>, peak: Int, saving: Int, is_best: Bool }
+
+// Turns a pick among `groups` into a choice among all of the job's groups.
+fn chosen_groups(groups: [Int], picked: [Bool], group_count: Size) -> List<Bool> {
+  claim result.size == group_count
+  claim every group, is_chosen in result {
+    if is_chosen { groups.has(group) }
+  }
+
+  var chosen = List.filled(group_count, false)
+  for at, group in groups { chosen[group] = picked[at] }
+  chosen
+}
+
+fn total_saving(savings: [Int], chosen: [Bool]) -> Int {
+  List.filled_by(savings.size, group => if chosen[group] { savings[group] } else { 0 }).sum()
+}
+
+// `savings` has the traffic that moving each group would save.
+pub fn plan(
+  timeline: Timeline,
+  savings: [Int],
+  memory: ByteCount,
+  work: Int = default_work,
+) -> Plan {
+  require savings.size == timeline.group_count
+  claim result.chosen.size == savings.size
+  claim every moment in 0..=timeline.changes.size {
+    timeline.used(result.chosen, moment) <= result.peak
+  }
+
+  claim result.peak <= memory
+  claim every group, is_chosen in result.chosen {
+    if is_chosen { savings[group] > 0 }
+  }
+
+  steps = timeline.steps_by_group()
+  groups = List
+    .filled_by(savings.size, group => group)
+    .filter(group => savings[group] > 0 and peak_of(steps[group]) <= memory)
+  candidates = groups.map(group => Candidate { saving: savings[group], steps: steps[group] })
+
+  var best = Plan { chosen: List.filled(savings.size, false), peak: 0, saving: 0, is_best: false }
+  var knapsacks = Knapsacks(candidates.map(candidate => candidate.saving), memory)
+  var proposal = greedy.pick(candidates, timeline.changes.size, memory), work_left = work
+  loop {
+    chosen = chosen_groups(groups, proposal, savings.size)
+    peak = timeline.peak(chosen)
+    if peak.bytes <= memory {
+      best = Plan {
+        chosen,
+        peak: peak.bytes,
+        saving: total_saving(savings, chosen),
+        is_best: false,
+      }
+    } else {
+      knapsacks.add(candidates.map(candidate => space_at(candidate.steps, peak.moment)))
+    }
+
+    work_left -= timeline.changes.size
+    match knapsacks.search(best.saving, edit work_left) {
+      :better(picked) => proposal = picked
+      :nothing_better => return Plan { ..best, is_best: true }
+      :out_of_work => return best
+    }
+  }
+}

@@ -1,0 +1,67 @@
+import ./samples { SmallFile, SmallSpace, group_count, small_timeline }
+
+test "two smaller groups beat the one that a greedy pick would take" {
+  expect plan(small_timeline([(0, 6), (2, 5), (4, 5)]), [7, 5, 5, 0, 0, 0, 0, 0], 10) == Plan {
+    chosen: [false, true, true, false, false, false, false, false],
+    peak: 10,
+    saving: 10,
+    is_best: true,
+  }
+}
+
+test "with no work to spare, the plan is the greedy pick and isn't called the best" {
+  expect plan(small_timeline([(0, 6), (2, 5), (4, 5)]), [7, 5, 5, 0, 0, 0, 0, 0], 10, work: 0)
+    == Plan {
+      chosen: [true, false, false, false, false, false, false, false],
+      peak: 6,
+      saving: 7,
+      is_best: false,
+    }
+}
+
+test "a job with no groups has an empty plan" {
+  timeline = Timeline { group_count: 0, group_of: [], changes: [] }
+  expect plan(timeline, [], 0) == Plan { chosen: [], peak: 0, saving: 0, is_best: true }
+}
+
+// The model's peak, which adds up every file again at every moment.
+fn slow_peak(changes: [(SmallFile, SmallSpace)], chosen: [Bool]) -> Int {
+  var spaces = List.filled(2 * group_count, 0), peak = 0
+  for (file, space) in changes {
+    if chosen[file / 2] { spaces[file] = space }
+    peak = max(peak, spaces.sum())
+  }
+
+  peak
+}
+
+fn slow_saving(savings: [Int], chosen: [Bool]) -> Int {
+  var total = 0
+  for group, saving in savings {
+    if chosen[group] { total += saving }
+  }
+
+  total
+}
+
+type SmallMemory = Int where 0 <= it <= 60
+
+test "no choice that fits saves more than the plan" (
+  changes: [(SmallFile, SmallSpace); 24],
+  small_savings: [u8; group_count],
+  memory: SmallMemory,
+) {
+  savings = small_savings.map(saving => Int(saving))
+  var most = 0
+  for bits in 0..(1 << group_count) {
+    chosen = List.filled_by(group_count, group => ((bits >> group) & 1) == 1)
+    if slow_peak(changes, chosen) <= memory { most = max(most, slow_saving(savings, chosen)) }
+  }
+
+  found = plan(small_timeline(changes), savings, memory)
+  expect found.is_best
+  expect found.saving == most
+  expect found.saving == slow_saving(savings, found.chosen)
+  expect found.peak == slow_peak(changes, found.chosen)
+  expect found.peak <= memory
+}
