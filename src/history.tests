@@ -1,0 +1,70 @@
+const started = `{"event":"started","command":["render"]}`
+const made = `{"event":"made","file":0,"at":5,"origin":{"program":"/bin/r","folder":"/tmp/x1"},"name":"a","is_in_memory":false}`
+const gone = `{"event":"gone","file":0,"at":9}`
+const ended = `{"event":"ended","at":10,"exit_code":0}`
+
+fn resized(size: Int) -> Text { `{"event":"resized","file":0,"size":` + "{size}}" }
+
+fn read_lines(lines: [Text]) -> History {
+  var reader = Reader()
+  for line in lines { reader.add_line(line) }
+  reader.finish()
+}
+
+test "a file's events are put together, and its space is in whole pages" {
+  used = `{"event":"used","file":0,"usage":{"bytes_written":5000,"bytes_read":7}}`
+  history = read_lines([started, made, resized(4097), resized(4096), used, gone, ended])
+  expect history.changes.map(change => change.space) == [8192, 4096, 0]
+  expect history.files == [
+    File {
+      origin: Origin { program: "/bin/r", folder: "/tmp/x1" },
+      name: "a",
+      is_in_memory: false,
+      made_at: 5,
+      gone_at: 9,
+      largest_size: 4097,
+      usage: Usage { bytes_written: 5000, bytes_read: 7 },
+    },
+  ]
+}
+
+test "a file keeps its space unless the recording says that it's gone" {
+  history = read_lines([started, made, resized(1), ended])
+  expect history.changes == [Change { file: 0, space: 4096 }]
+  expect history.files[0].gone_at is none
+}
+
+test "a folder that's gone gives way to the one that it was in" {
+  folder_gone = `{"event":"folder_gone","folder":"/tmp/x1","within":"/tmp"}`
+  expect read_lines([started, made, gone, folder_gone, ended]).files[0].origin.folder == "/tmp"
+}
+
+test "a recording that's cut short is refused" {
+  lines: List<Text> = [started, made, resized(1), gone, ended]
+  expect read_lines(lines[..each(0..5)]) fails Problem.cut_short
+}
+
+test "a recording that makes no sense is refused" {
+  expect read_lines(["hello"]) fails Problem.not_an_event
+  expect read_lines([started, made, resized(-1)]) fails Problem.not_an_event
+  expect read_lines([made]) fails Problem.out_of_order
+  expect read_lines([started, started]) fails Problem.out_of_order
+  expect read_lines([started, made, made]) fails Problem.out_of_order
+  expect read_lines([started, ended, ended]) fails Problem.out_of_order
+  expect read_lines([started, made, gone.replace("9", "4")]) fails Problem.out_of_order
+  expect read_lines([started, gone]) fails Problem.no_such_file
+  expect read_lines([started, made, gone, resized(1)]) fails Problem.no_such_file
+  expect read_lines([started, made, resized(Int.max_value())]) fails Problem.too_large
+}
+
+test "an event reads back as it was written" (event: Event) {
+  expect json.decode<Event>(event.line().trim_end()) == event
+}
+
+test "no order of events crashes the reader" (events: List<Event>) {
+  var reader = Reader()
+  for line in [started, made] { reader.add_line(line) }
+  for event in events {
+    reader.add(event) catch _ { continue }
+  }
+}

@@ -1,0 +1,56 @@
+// The format of a recording: one event on each line, as JSON, in the order that they were seen.
+import json { Json }
+import ./timeline { ByteCount }
+
+// The time since the job started.
+pub type Micros = Int where it >= 0
+
+// Files are numbered from 0, in the order that they were made. Paths are in the form that
+// `system.decode_file_name` gives, so one that isn't UTF-8 stays distinct.
+pub type Event =
+  | started(Started)
+  | made(Made)
+  | resized(Resized)
+  | used(Used)
+  | gone(Gone)
+  | missed(Missed)
+  | folder_gone(FolderGone)
+  | ended(Ended)
+
+pub Event is Json {
+  tag = :member("event")
+  is_saved = true
+}
+
+pub data Started { command: List<Text> }
+pub data Made { file: Size, at: Micros, origin: Origin, name: Text, is_in_memory: Bool }
+pub data Resized { file: Size, size: ByteCount }
+pub data Used { file: Size, usage: Usage }
+pub data Gone { file: Size, at: Micros }
+pub data Missed { gap: Gap }
+pub data Ended { at: Micros, exit_code: u8 }
+
+// When the job ended, this folder no longer existed. `within` is the nearest one above that did.
+pub data FolderGone { folder: Text, within: Text }
+
+// The program that made a file, and the folder that it made the file in.
+pub data Origin { program: Text, folder: Text }
+
+// All that the job did with one file.
+pub data Usage {
+  bytes_written: ByteCount = 0,
+  bytes_read: ByteCount = 0,
+  bytes_mapped: ByteCount = 0,
+  was_nameless: Bool = false,  // It was used while it had no name.
+}
+
+// A reason that a recording may not show all that the job did.
+pub table Gap   | warning: Str {
+  left_running  | "the job left processes running, and what they did later wasn't recorded"
+  async_io      | "the job used io_uring or AIO, so files, sizes and traffic may be missing"
+  foreign_calls | "the job ran 32-bit code, whose files and traffic are missing"
+  not_inspected | "the system wouldn't show some of the job's files, so they may be missing"
+  not_watched   | "some files couldn't be watched, so they count as outliving the job"
+}
+
+pub fn Event.line(self) -> Text { "{json.encode(self)}\n" }
