@@ -19,6 +19,20 @@ pub data File {
   usage: Usage = Usage {},
 }
 
+pub fn File.outlives_job(self) -> Bool { @gone_at is none }
+
+pub fn File.lifetime(self) -> Micros? { (try @gone_at) - @made_at }
+
+// Whether more was read from it than one pass over its contents would explain.
+pub fn File.was_reread(self) -> Bool {
+  @usage.bytes_read > max(@usage.bytes_written, @largest_size)
+}
+
+// What passes through a mapping can't be seen, so each mapped byte is taken to be touched once.
+pub fn File.traffic(self) -> Int {
+  @usage.bytes_written + @usage.bytes_read + min(@usage.bytes_mapped, @largest_size)
+}
+
 pub data History {
   command: List<Text>,
   files: List<File>,
