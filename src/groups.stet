@@ -8,6 +8,7 @@ pub data Group { origin: Origin, files: List<File>, peak: Int }
 
 // The timeline's groups are positions in `groups`, and its files are the history's.
 pub data Grouping { groups: List<Group>, timeline: Timeline }
+  where groups.size == timeline.group_count
 
 pub fn group_files(history: History) -> Grouping {
   var numbers = Map<Origin, Size>(), groups = List<Group>(), group_of = List<Size>()

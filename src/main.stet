@@ -1,20 +1,43 @@
 import cli
 import io
+import settings
 import system
+import ./advice { MixedGroups }
 import ./groups
 import ./history { History }
 import ./report
+import ./timeline { ByteCount }
 
 // Measures a job's temporary files, and chooses which to keep in a memory-backed folder.
 type Command =
-  // show the sizes, lifetimes and use of a job's files
-  | report(recording: cli.File, ReportOptions)
+  | report(recording: cli.File, ReportOptions)  // show the sizes, lifetimes and use of its files
+  | plan(recording: cli.File, PlanOptions)      // choose the groups to move into memory
 
 data ReportOptions {
   files: Bool,  // list each file, and not just each group
 }
 
+data PlanOptions {
+  memory: Memory,  // the size of the memory-backed folder, such as 512M or 2G
+  mixed: Bool,     // allow groups in which some files outlive the job
+}
+
+data Memory { bytes: ByteCount }
+
+Memory is Shown {
+  fn text(self) -> Text { "{@bytes}" }
+}
+
+Memory is FromText {
+  misfit = "must be a size, such as 512M or 2G"
+
+  fn read(text: Str) -> Memory? {
+    Memory { bytes: try ByteCount.of(try settings.SizeBase.binary.parse_size(text)) }
+  }
+}
+
 Command is cli.Cli
+PlanOptions is cli.Cli { memory as "-m --memory SIZE" }
 
 // The message for the user.
 data Failure { message: Text }
@@ -42,18 +65,22 @@ fn print(text: Str) {
   io.write_stdout(text) catch e { fail Failure { message: "the output is incomplete: {e}" } }
 }
 
+fn show_report(job: History, options: ReportOptions) {
+  if options.files { return print(report.of_files(job)) }
+  print(report.of_groups(job, groups.group_files(job).groups))
+}
+
+fn show_plan(job: History, options: PlanOptions) {
+  mixed: MixedGroups = if options.mixed { :may_move } else { :stay }
+  grouping = groups.group_files(job)
+  plan = advice.advise(grouping, options.memory.bytes, mixed)
+  print(report.of_plan(job, grouping.groups, plan, options.memory.bytes, mixed))
+}
+
 fn run(command: Command) -> u8 {
   match command {
-    :report(recording, options) => {
-      job = load(recording)
-      print(
-        if options.files {
-          report.of_files(job)
-        } else {
-          report.of_groups(job, groups.group_files(job).groups)
-        }
-      )
-    }
+    :report(recording, options) => show_report(load(recording), options)
+    :plan(recording, options) => show_plan(load(recording), options)
   }
 
   0

@@ -114,3 +114,75 @@ test "a damaged or missing recording is refused" with scenarios {
     stderr: "scratch: other: no such file or folder\n",
   })
 }
+
+test "groups that take turns share the memory, and the rest have a reason" with scenarios {
+  expect_output(
+    recording_of(render_events()),
+    "plan job --memory 8M",
+    """
+
+      Move into memory:
+      FILES     PEAK   TRAFFIC  PROGRAM      FOLDER
+          2  6.0 MiB  20.0 MiB  /bin/render  /tmp
+          1  8.0 MiB   8.0 MiB  /bin/encode  /tmp
+
+      Leave in place:
+      FILES     PEAK  TRAFFIC  PROGRAM      FOLDER    WHY
+          1  5.0 MiB  5.0 MiB  /bin/shade   /tmp      doesn't fit beside the chosen groups
+          2  3.0 MiB  2.0 MiB  /bin/render  /work     some of its files outlive the job (see --mixed)
+          1  1.0 MiB      0 B  /bin/encode  /dev/shm  already in memory
+
+      Together they peak at 8.0 MiB of the 8.0 MiB allowed.
+      That saves about 28.0 MiB of the 35.0 MiB of scratch traffic.
+      """,
+  )
+}
+
+test "with --mixed, a file that outlives the job takes up memory and saves nothing" with scenarios {
+  expect_output(
+    recording_of(render_events()),
+    "plan job -m 3M --mixed",
+    """
+
+      Move into memory:
+      FILES     PEAK  TRAFFIC  PROGRAM      FOLDER
+          2  3.0 MiB  2.0 MiB  /bin/render  /work
+
+      Leave in place:
+      FILES     PEAK   TRAFFIC  PROGRAM      FOLDER    WHY
+          2  6.0 MiB  20.0 MiB  /bin/render  /tmp      too large by itself
+          1  8.0 MiB   8.0 MiB  /bin/encode  /tmp      too large by itself
+          1  5.0 MiB   5.0 MiB  /bin/shade   /tmp      too large by itself
+          1  1.0 MiB       0 B  /bin/encode  /dev/shm  already in memory
+
+      Together they peak at 3.0 MiB of the 3.0 MiB allowed.
+      That saves about 2.0 MiB of the 35.0 MiB of scratch traffic.
+      Warning: copy out the 1 file left by /bin/render in /work.
+      """,
+  )
+}
+
+test "a group of outputs, or of idle files, never moves" with scenarios {
+  events = made(0, 0, "render", "/work", mib, usage(1, 9))
+    + made(1, 0, "render", "/tmp", 0, Usage {})
+    + gone(1, 5)
+  expect_output(
+    recording_of(events),
+    "plan job -m 1G {each("", "--mixed")}",
+    """
+
+      Leave in place:
+      FILES     PEAK  TRAFFIC  PROGRAM      FOLDER  WHY
+          1  1.0 MiB      0 B  /bin/render  /work   its files outlive the job
+          1      0 B      0 B  /bin/render  /tmp    no traffic to save
+
+      Nothing is worth moving into 1.0 GiB of memory.
+      """,
+  )
+}
+
+test "the memory has to be a size" with scenarios {
+  scenarios.run(main, autostart: false, files: [("job", recording_of([]))], () => {
+    expect run_command("plan job {each("", "--memory=lots", "--memory=-1")}").exit_code == 2
+  })
+}

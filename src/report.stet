@@ -1,9 +1,12 @@
-// Lays out what a recording shows.
+// Lays out what a recording shows, and what to do about it.
 import printf
 import unicode
+import ./advice { MixedGroups }
 import ./groups { Group }
 import ./history { File, History }
+import ./planner { Plan }
 import ./recording { Micros }
+import ./timeline { ByteCount }
 
 fn size_text(bytes: Int) -> Text { printf.format_size(bytes, :binary) }
 
@@ -100,4 +103,65 @@ pub fn of_files(history: History) -> Text {
     "MADE", "LIFE", "LARGEST", "WRITTEN", "READ", "SIGNS", "PROGRAM", "FOLDER", "NAME",
   ]
   heading(history) + table_text(headings, history.files.map(file => file_row(file)), 5)
+}
+
+fn plan_row(group: Group) -> List<Text> {
+  [
+    "{group.files.size}",
+    size_text(group.peak),
+    size_text(advice.scratch_traffic(group)),
+    group.origin.program,
+    group.origin.folder,
+  ]
+}
+
+fn plan_summary(groups: [Group], plan: Plan, memory: ByteCount) -> Text {
+  if not plan.chosen.has(true) {
+    return "Nothing is worth moving into {size_text(memory)} of memory.\n"
+  }
+
+  scratch = groups.sum(group => advice.scratch_traffic(group))
+  var text = "Together they peak at {size_text(plan.peak)} of the {size_text(memory)} allowed.\n"
+  text += "That saves about {size_text(plan.saving)} of the {size_text(scratch)} of scratch traffic.\n"
+  if not plan.is_best {
+    text += "There were too many choices to try them all, so another may save more.\n"
+  }
+
+  for number, group in groups {
+    if not plan.chosen[number] or group.outliving_count() == 0 { continue }
+    place = printf.replace_control_chars("{group.origin.program} in {group.origin.folder}")
+    text += "Warning: copy out the {group.outliving_count().with_noun("file", "files")} left by {place}.\n"
+  }
+
+  text
+}
+
+// The groups to move and the groups to leave, each with the most scratch traffic first.
+pub fn of_plan(
+  history: History,
+  groups: [Group],
+  plan: Plan,
+  memory: ByteCount,
+  mixed: MixedGroups,
+) -> Text {
+  if groups.is_empty() { return heading(history) + no_files }
+
+  var order = List.filled_by(groups.size, number => number)
+  order.sort_by_int(number => -advice.scratch_traffic(groups[number]))
+  moved = order.filter(number => plan.chosen[number]).map(number => plan_row(groups[number]))
+  left = order.filter(number => not plan.chosen[number]).map(number => {
+    plan_row(groups[number]) + [advice.reason_to_stay(groups[number], memory, mixed).text]
+  })
+
+  headings: List<Text> = ["FILES", "PEAK", "TRAFFIC", "PROGRAM", "FOLDER"]
+  var text = heading(history)
+  if not moved.is_empty() {
+    text += "Move into memory:\n{table_text(headings, moved, 3)}\n"
+  }
+
+  if not left.is_empty() {
+    text += "Leave in place:\n{table_text(headings + ["WHY"], left, 3)}\n"
+  }
+
+  text + plan_summary(groups, plan, memory)
 }
