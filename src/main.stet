@@ -1,17 +1,28 @@
 import cli
+import exec
 import io
 import settings
 import system
 import ./advice { MixedGroups }
 import ./groups
 import ./history { History }
+import ./linux
+import ./recorder
 import ./report
 import ./timeline { ByteCount }
+import ./tracer
 
 // Measures a job's temporary files, and chooses which to keep in a memory-backed folder.
 type Command =
+  | record(RecordOptions)                       // run a job, and record its temporary files
   | report(recording: cli.File, ReportOptions)  // show the sizes, lifetimes and use of its files
   | plan(recording: cli.File, PlanOptions)      // choose the groups to move into memory
+
+data RecordOptions {
+  output: cli.File,  // where to save the recording
+  program: Text,
+  arguments: cli.Rest,
+}
 
 data ReportOptions {
   files: Bool,  // list each file, and not just each group
@@ -37,10 +48,29 @@ Memory is FromText {
 }
 
 Command is cli.Cli
+
+RecordOptions is cli.Cli {
+  output as "-o --output FILE", program as "PROGRAM", arguments as "ARGUMENT"
+}
+
 PlanOptions is cli.Cli { memory as "-m --memory SIZE" }
 
-// The message for the user.
-data Failure { message: Text }
+// `record` passes on its job's exit code, so the tool's own are those of `env` and `timeout`.
+data Failure { message: Text, exit_code: u8 = 125 }
+
+fn record(options: RecordOptions) -> u8 {
+  recorder.record([options.program] + options.arguments.texts(), options.output.path()) catch e {
+    fail match e {
+      tracer.CannotRun(job) => Failure {
+        message: "{options.program}: {job.reason.message}",
+        exit_code: if job.reason.number == linux.no_such_file { 127 } else { 126 },
+      }
+      linux.SystemError(reason) => Failure { message: "can't trace the job: {reason.message}" }
+      exec.RunError(reason) => Failure { message: "can't start the job: {reason}" }
+      io.Error(reason) => Failure { message: "can't save the recording: {reason.unquoted()}" }
+    }
+  }
+}
 
 fn load(file: cli.File) -> History {
   var reader = history.Reader(), line_number = 0
@@ -79,6 +109,7 @@ fn show_plan(job: History, options: PlanOptions) {
 
 fn run(command: Command) -> u8 {
   match command {
+    :record(options) => return record(options)
     :report(recording, options) => show_report(load(recording), options)
     :plan(recording, options) => show_plan(load(recording), options)
   }
@@ -86,12 +117,9 @@ fn run(command: Command) -> u8 {
   0
 }
 
-// `record` passes on its job's exit code, so the tool's own is one that jobs seldom use.
-const failure_code: u8 = 125
-
 fn main() -> u8 {
   command = cli.read<Command>("scratch") catch e { return cli.report(e) }
   run(command) catch failure {
-    io.report(failure_code, "scratch: {system.unquoted_line(failure.message)}")
+    io.report(failure.exit_code, "scratch: {system.unquoted_line(failure.message)}")
   }
 }

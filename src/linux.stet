@@ -1,0 +1,46 @@
+// The system calls that Stet's library doesn't have. linux.c answers the port, and decides nothing.
+//
+// Only the thread that started a job may trace it. So no operation has a `within`, which would move
+// the call to another thread.
+
+pub data SystemError { number: Int, message: Text }
+
+pub const no_such_file = 2  // ENOENT
+
+// The kernel's id for a thread.
+pub type Task = Int
+
+// `is_native` is false for a call that's numbered in some other way than x86-64's.
+pub data Call { is_native: Bool, number: Int, arguments: [Int; 6] }
+
+pub type Stop =
+  | entered(Call)
+  | returned(Int)   // with the call's result, which is negative for an error
+  | executed(Task)  // It became a new program. A thread had this id until then.
+  | signaled(Int)   // This signal is about to be delivered.
+  | suspended       // by SIGSTOP, Ctrl-Z or the like
+  | paused          // for any other reason, such as a fork
+  | exited(u8)
+  | killed(Int)  // by this signal
+
+pub data Report { task: Task, stop: Stop }
+
+pub port Linux {
+  // Starts a traced child, all of whose descendants are traced too. If the command can't be run,
+  // the child exits with the error's number, and is never reported as `executed`.
+  start(command: [List<u8>], max_open_files: Int) -> Task fails SystemError
+
+  // Waits until any task stops or ends. Ten times a second it returns none instead, so that the
+  // caller can look for signals.
+  wait() -> Report? fails SystemError
+
+  // Lets a task run until it next enters or leaves a call. It gets the signal, unless that's 0.
+  resume(task: Task, signal: Int) fails SystemError
+
+  // Leaves a suspended task asleep until it gets SIGCONT.
+  leave_suspended(task: Task) fails SystemError
+
+  send_signal(process: Task, signal: Int) fails SystemError
+  has_tasks() readonly -> Bool
+  error(number: Int) readonly -> SystemError
+}

@@ -1,0 +1,73 @@
+// Runs a job under ptrace, so that it behaves as it would alone, and reports its system calls.
+import exec
+import sockets { SignalQueue }
+import ./linux { Call, Linux, SystemError, Task }
+
+pub type Activity =
+  | entered(Call)
+  | returned(Int)  // with the call's result, which is negative for an error
+  | vanished       // The task has ended or become another program, perhaps in the middle of a call.
+
+pub data CannotRun { reason: SystemError }
+
+// Stet raises this program's limit as it starts, which would break a job that uses select(). Only a
+// child that Stet starts itself gets the old limit back, so this asks one.
+fn original_open_file_limit() -> Int {
+  limits = exec.output("/bin/cat /proc/self/limits", timeout: 60s)
+  row = limits.cut_text("Max open files").1 else panic("Linux lists this limit")
+  row.words().first()?.to_int() else panic("this limit is always a number")
+}
+
+// Runs `work`, which calls `trace_job`. A request to stop is the job's to answer, so that there's
+// a recording of a job that's interrupted.
+pub fn with_signals_held<E>(work: fn(SignalQueue) -> u8 fails E) -> u8 {
+  sockets.receive_signals([:int, :quit, :term, :hup], work)
+}
+
+// The terminal has already sent Ctrl-C and Ctrl-\ to the job, so those aren't passed on.
+fn pass_on_signals(signals: SignalQueue, leader: Task) {
+  while signals.next(wait: 0s) is some(signal) {
+    if signal is :term | :hup { Linux.send_signal(leader, signal.number) }
+  }
+}
+
+// Passes `observe` each thing that a task does, while that task waits. Returns when the command
+// itself ends, with the exit code that a shell would report.
+pub fn trace_job<E>(
+  command: [List<u8>],
+  signals: SignalQueue,
+  observe: fn(Task, Activity) fails E,
+) -> u8 {
+  leader = Linux.start(command, original_open_file_limit())
+  var has_started = false
+  loop {
+    linux.Report { task, stop } = Linux.wait() else {
+      pass_on_signals(signals, leader)
+      continue
+    }
+
+    match stop {
+      :entered(call) => observe(task, :entered(call))
+      :returned(result) => observe(task, :returned(result))
+      :executed(former) => {
+        has_started = true
+        observe(task, :vanished)
+        if former != task { observe(former, :vanished) }
+      }
+      :exited(_) | :killed(_) => observe(task, :vanished)
+      :signaled(_) | :suspended | :paused => {}
+    }
+
+    match stop {
+      :exited(code) if task == leader => {
+        if not has_started { fail CannotRun { reason: Linux.error(code) } }
+        return code
+      }
+      :killed(signal) if task == leader => return u8(128 + signal)
+      :exited(_) | :killed(_) => {}
+      :suspended => Linux.leave_suspended(task)
+      :signaled(signal) => Linux.resume(task, signal)
+      :entered(_) | :returned(_) | :executed(_) | :paused => Linux.resume(task, 0)
+    }
+  }
+}

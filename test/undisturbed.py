@@ -1,0 +1,121 @@
+#!/usr/bin/env python3
+"""A job that's being recorded behaves as it does alone."""
+import json
+import os
+import resource
+import signal
+import subprocess
+import sys
+import time
+
+from harness import PROGRAM, expect, recorder, run, run_tests
+
+
+def last_events(count):
+    with open("../recording") as lines:
+        return [json.loads(line) for line in lines][-count:]
+
+
+def expect_same(*command, **options):
+    alone, recorded = run(*command, **options), run(*recorder(*command), **options)
+    expect((recorded.stdout, recorded.stderr), (alone.stdout, alone.stderr))
+    expect(recorded.returncode, alone.returncode)
+
+
+def start(script):
+    """Starts recording a shell script, and returns once it has printed a line."""
+    process = subprocess.Popen(recorder("sh", "-c", script), stdin=subprocess.PIPE,
+                               stdout=subprocess.PIPE, bufsize=0, start_new_session=True,
+                               preexec_fn=lambda: signal.signal(signal.SIGINT, signal.SIG_DFL))
+    return process, process.stdout.readline()
+
+
+def test_streams_arguments_and_exit_code():
+    script = 'cat; printf "[%s]" "$@"; echo oops >&2; exit 7'
+    expect_same("sh", "-c", script, "sh", "", "--help", "--", b"caf\xe9", input=b"hello")
+    expect(last_events(1)[0]["exit_code"], 7)
+
+
+def test_inherited_state():
+    def change_state():
+        resource.setrlimit(resource.RLIMIT_NOFILE, (200, 400))
+        signal.signal(signal.SIGHUP, signal.SIG_IGN)
+        signal.signal(signal.SIGINT, signal.SIG_IGN)
+
+    expect_same("grep", "-E", "Sig(Blk|Ign)|Umask|NoNewPrivs|Max ", "/proc/self/status",
+                "/proc/self/limits", preexec_fn=change_state)
+    expect_same("ls", "/proc/self/fd")
+    expect_same("env")
+
+
+def test_signals():
+    expect_same("sh", "-c", "trap 'echo caught' USR1 TRAP; kill -USR1 $$; kill -TRAP $$")
+    expect_same("sh", "-c", "yes | head -1")
+    expect(run(*recorder("sh", "-c", "kill -KILL $$")).returncode, 137)
+
+
+def test_exec_from_a_thread():
+    expect_same(sys.executable, "-c", "import os, threading, time\n"
+                "threading.Thread(target=os.execlp, args=('echo', 'echo', 'hi')).start()\n"
+                "time.sleep(60)")
+
+
+def test_a_stopped_job_stays_stopped():
+    process, line = start("echo $$; kill -STOP $$; echo awake")
+    time.sleep(1)
+    expect(process.poll(), None)
+    while process.poll() is None:
+        try:
+            os.kill(int(line), signal.SIGCONT)
+        except ProcessLookupError:
+            break
+        time.sleep(0.1)
+    expect((process.stdout.read(), process.wait()), (b"awake\n", 0))
+
+
+def test_ctrl_c_ends_the_job_and_keeps_the_recording():
+    process, _ = start("echo ready; read line")
+    os.killpg(process.pid, signal.SIGINT)
+    expect(process.wait(60), 130)
+    expect(last_events(1)[0]["exit_code"], 130)
+
+
+def test_a_request_to_stop_is_passed_on():
+    process, _ = start("trap 'exit 9' TERM; echo ready; read line")
+    process.terminate()
+    expect(process.wait(60), 9)
+    expect(last_events(1)[0]["exit_code"], 9)
+
+
+def test_the_job_survives_the_recorder():
+    process, _ = start("echo ready; read line; echo $line")
+    process.kill()
+    process.wait()
+    expect(process.communicate(b"still here\n")[0], b"still here\n")
+    assert not os.path.exists("../recording")
+
+
+def test_a_process_that_is_left_behind_runs_on():
+    process, _ = start("exec 3<&0; (read line <&3; echo $line) & echo ready")
+    expect(process.wait(60), 0)
+    expect(last_events(2)[0], {"event": "missed", "gap": "left_running"})
+    expect(process.communicate(b"still here\n")[0], b"still here\n")
+
+
+def test_a_job_that_cannot_run_leaves_the_old_recording():
+    with open("../recording", "w") as old:
+        old.write("old")
+    missing = run(*recorder("no-such-program"))
+    expect((missing.returncode, missing.stderr),
+           (127, b"scratch: no-such-program: No such file or directory\n"))
+    expect(run(*recorder("/etc/passwd")).returncode, 126)
+    with open("../recording") as old:
+        expect(old.read(), "old")
+
+
+def test_a_job_is_not_started_without_a_place_for_its_recording():
+    result = run(PROGRAM, "record", "-o", "missing/recording", "echo", "ran")
+    expect((result.returncode, result.stdout), (125, b""))
+
+
+run_tests(globals())
