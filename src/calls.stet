@@ -1,0 +1,82 @@
+// What each of x86-64's system calls may do to a file.
+//
+// Calls that copy or drop descriptors, or remove names, needn't be understood. The kernel says
+// which file a descriptor stands for, and when a file is gone.
+import ./linux { Call, Task }
+import ./recording { Gap }
+
+// A file that a call names. A path is an address in the task's memory, and starts at a folder's
+// descriptor or at `working_folder`.
+pub type Operand = descriptor(Int) | path(folder: Int, address: Int)
+
+const working_folder = -100  // AT_FDCWD
+
+pub type Role =
+  | read_from   // The call's result is the number of bytes.
+  | written_to  // The same.
+  | resized
+  | reserved(offset: Int, length: Int)
+  | mapped(length: Int)
+  | closed
+
+pub type Meaning =
+  | opens  // Its result is a descriptor, perhaps of a new file.
+  | touches(List<(Operand, Role)>)
+  | hides(Gap)  // If it succeeds, the job can do things that we don't see.
+  | nothing
+
+const map_anonymous = 0x20
+const clone_file = 0x40049409        // FICLONE
+const clone_file_range = 0x4020940d  // FICLONERANGE
+
+// The flags of fallocate that punch a hole, or cut out or insert a range, and so reserve nothing.
+const not_reserving = 0x02 | 0x08 | 0x20
+
+// The upper half of the register that holds a C int is undefined.
+fn c_int(argument: Int) -> Int { i32.wrap(argument) }
+
+fn on_descriptor(argument: Int, role: Role) -> Meaning {
+  :touches([(:descriptor(c_int(argument)), role)])
+}
+
+fn copies(source: Int, target: Int) -> Meaning {
+  :touches([(:descriptor(c_int(source)), :read_from), (:descriptor(c_int(target)), :written_to)])
+}
+
+pub fn meaning(call: Call) -> Meaning {
+  if not call.is_native { return :hides(:foreign_calls) }
+
+  [a, b, c, d, e, _] = call.arguments
+  match call.number {
+    2 | 85 | 257 | 437 => :opens  // open, creat, openat, openat2
+    0 | 17 | 19 | 295 | 327 => on_descriptor(a, :read_from)  // read, pread64, readv, preadv(2)
+    1 | 18 | 20 | 296 | 328 => on_descriptor(a, :written_to)  // write, and the same forms of it
+    40 => copies(b, a)  // sendfile
+    275 | 326 => copies(a, c)  // splice, copy_file_range
+    76 => :touches([(:path(working_folder, a), :resized)])  // truncate
+    77 => on_descriptor(a, :resized)  // ftruncate
+    285 if (b & not_reserving) == 0 => on_descriptor(a, :reserved(c, d))  // fallocate
+    285 => on_descriptor(a, :resized)
+    // ioctl
+    16 if c_int(b) == clone_file or c_int(b) == clone_file_range => on_descriptor(a, :resized)
+    9 if (d & map_anonymous) == 0 => on_descriptor(e, :mapped(b))  // mmap
+    3 => on_descriptor(a, :closed)                                 // close
+    209 | 425 => :hides(:async_io)                                 // io_submit, io_uring_setup
+    else => :nothing
+  }
+}
+
+pub fn descriptor_path(task: Task, descriptor: Int) -> Text { "/proc/{task}/fd/{descriptor}" }
+
+// Returns a path by which this program can reach the file that a task means by `path`.
+pub fn path_from_outside(task: Task, folder: Int, path: Str) -> Text {
+  if (path.strip_prefix("/proc/self/") else path.strip_prefix("/proc/thread-self/")) is some(rest) {
+    return "/proc/{task}/{rest}"
+  }
+
+  if path.strip_prefix("/dev/fd/") is some(rest) { return "/proc/{task}/fd/{rest}" }
+  if path.starts_with("/") { return "/proc/{task}/root{path}" }
+
+  start = if folder == working_folder { "/proc/{task}/cwd" } else { descriptor_path(task, folder) }
+  if path.is_empty() { start } else { "{start}/{path}" }
+}
