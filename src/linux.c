@@ -4,13 +4,20 @@
 
 #include <errno.h>
 #include <fcntl.h>
+#include <limits.h>
 #include <linux/audit.h>
 #include <signal.h>
+#include <stdio.h>
 #include <stdlib.h>
 #include <string.h>
+#include <sys/inotify.h>
 #include <sys/ptrace.h>
 #include <sys/resource.h>
+#include <sys/stat.h>
+#include <sys/statfs.h>
+#include <sys/sysmacros.h>
 #include <sys/time.h>
+#include <sys/uio.h>
 #include <sys/wait.h>
 #include <unistd.h>
 
@@ -165,4 +172,102 @@ static StetOutcome linux_send_signal(int64_t process, int64_t signal, StetOutcom
 static bool linux_has_tasks(void) {
   siginfo_t info;
   return waitid(P_ALL, 0, &info, WEXITED | WNOHANG | WNOWAIT | __WALL) == 0;
+}
+
+static StetOutcome linux_read_string(int64_t task, int64_t address, StetOutcome ok(Bytes result)) {
+  // The string may end just before a page that isn't mapped, so each page is asked for separately.
+  char string[PATH_MAX];
+  size_t first = PATH_MAX - (uint64_t)address % PATH_MAX;
+  struct iovec here = {string, sizeof string};
+  struct iovec there[] = {{(void *)address, first}, {(char *)address + first, PATH_MAX - first}};
+  ssize_t size = process_vm_readv(task, &here, 1, there, 2, 0);
+  return size < 0 ? fail_with_errno() : ok(stet_bytes(string, strnlen(string, size)));
+}
+
+struct Pin {
+  int descriptor;
+};
+
+static void linux_free_Pin(Pin *pin) {
+  close(pin->descriptor);
+  free(pin);
+}
+
+static StetOutcome linux_pin(Bytes path, StetOutcome ok(Pin *result)) {
+  int descriptor = TEMP_FAILURE_RETRY(open(c_string(path), O_PATH | O_CLOEXEC));
+  if (descriptor < 0) return fail_with_errno();
+
+  Pin *pin = malloc(sizeof *pin);
+  if (!pin) abort();
+  pin->descriptor = descriptor;
+  return ok(pin);
+}
+
+static char *proc_path(Pin *pin) {
+  char *path = stet_allocate(32);
+  snprintf(path, 32, "/proc/self/fd/%d", pin->descriptor);
+  return path;
+}
+
+static StetOutcome linux_status(Pin *pin, StetOutcome ok(Status result)) {
+  // Without DONT_SYNC, a network file system would flush the job's writes each time.
+  int flags = AT_EMPTY_PATH | AT_STATX_DONT_SYNC;
+  struct statx file;
+  if (TEMP_FAILURE_RETRY(statx(pin->descriptor, "", flags, STATX_BASIC_STATS, &file)) < 0) {
+    return fail_with_errno();
+  }
+
+  return ok((Status){
+      .identity = {.device = makedev(file.stx_dev_major, file.stx_dev_minor), .inode = file.stx_ino},
+      .is_regular = S_ISREG(file.stx_mode),
+      .length = file.stx_size,
+      .name_count = file.stx_nlink,
+  });
+}
+
+static StetOutcome link_target(const char *path, StetOutcome ok(Bytes result)) {
+  char target[PATH_MAX];
+  ssize_t size = readlink(path, target, sizeof target);
+  return size < 0 ? fail_with_errno() : ok(stet_bytes(target, size));
+}
+
+static StetOutcome linux_path_of(Pin *pin, StetOutcome ok(Bytes result)) {
+  return link_target(proc_path(pin), ok);
+}
+
+static StetOutcome linux_read_link(Bytes path, StetOutcome ok(Bytes result)) {
+  return link_target(c_string(path), ok);
+}
+
+static StetOutcome linux_file_system_type(Pin *pin, StetOutcome ok(int64_t result)) {
+  struct statfs system;
+  if (TEMP_FAILURE_RETRY(fstatfs(pin->descriptor, &system)) < 0) return fail_with_errno();
+  return ok(system.f_type);
+}
+
+static StetOutcome linux_is_open_for_writing(Bytes path, StetOutcome ok(bool result)) {
+  struct stat link;
+  return lstat(c_string(path), &link) < 0 ? fail_with_errno() : ok(link.st_mode & S_IWUSR);
+}
+
+static StetOutcome linux_open_watcher(StetOutcome ok(int64_t result)) {
+  int watcher = inotify_init1(IN_NONBLOCK | IN_CLOEXEC);
+  return watcher < 0 ? fail_with_errno() : ok(watcher);
+}
+
+static StetOutcome linux_watch(int64_t watcher, Pin *pin, StetOutcome ok(int64_t result)) {
+  int watch = TEMP_FAILURE_RETRY(inotify_add_watch(watcher, proc_path(pin), IN_DELETE_SELF));
+  return watch < 0 ? fail_with_errno() : ok(watch);
+}
+
+static StetOutcome linux_read_notices(int64_t watcher, StetOutcome ok(NoticeList result)) {
+  // Only files are watched, so no event is followed by a name.
+  struct inotify_event event;
+  NoticeList notices = {0};
+  while (read(watcher, &event, sizeof event) > 0) {
+    if (event.mask & IN_DELETE_SELF) stet_push(&notices, (Notice){Notice_gone, .gone = event.wd});
+    if (event.mask & IN_Q_OVERFLOW) stet_push(&notices, (Notice){Notice_overflowed});
+  }
+
+  return errno == EAGAIN ? ok(notices) : fail_with_errno();
 }

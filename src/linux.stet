@@ -7,6 +7,10 @@ pub data SystemError { number: Int, message: Text }
 
 pub const no_such_file = 2  // ENOENT
 
+// Whether it only means that there's no such file, task or address: ENOENT, ESRCH, EFAULT or
+// ENOTDIR.
+pub fn SystemError.is_absence(self) -> Bool { @number is 2 | 3 | 14 | 20 }
+
 // The kernel's id for a thread.
 pub type Task = Int
 
@@ -24,6 +28,22 @@ pub type Stop =
   | killed(Int)  // by this signal
 
 pub data Report { task: Task, stop: Stop }
+
+// An O_PATH descriptor. It stands for one file whatever happens to that file's names, and keeps the
+// file from going until it's dropped.
+pub foreign type Pin
+
+// No two files that exist at the same time have the same identity.
+pub data Identity { device: u64, inode: u64 }
+
+pub data Status { identity: Identity, is_regular: Bool, length: Int, name_count: Int }
+
+// The number that inotify gives to a file that it's watching.
+pub type Watch = Int
+
+pub type Notice =
+  | gone(Watch)
+  | overflowed  // Some notices were lost.
 
 pub port Linux {
   // Starts a traced child, all of whose descendants are traced too. If the command can't be run,
@@ -43,4 +63,21 @@ pub port Linux {
   send_signal(process: Task, signal: Int) fails SystemError
   has_tasks() readonly -> Bool
   error(number: Int) readonly -> SystemError
+  read_string(task: Task, address: Int) readonly -> List<u8> fails SystemError
+
+  pin(path: [u8]) -> Pin fails SystemError
+  status(pin: Pin) readonly -> Status fails SystemError
+  path_of(pin: Pin) readonly -> List<u8> fails SystemError
+  file_system_type(pin: Pin) readonly -> Int fails SystemError
+  read_link(path: [u8]) readonly -> List<u8> fails SystemError
+
+  // The path is a descriptor's in /proc.
+  is_open_for_writing(path: [u8]) readonly -> Bool fails SystemError
+
+  // Returns the descriptor of a new inotify instance.
+  open_watcher() -> Int fails SystemError
+  watch(watcher: Int, pin: Pin) -> Watch fails SystemError
+
+  // Returns all of the notices that are waiting, and doesn't wait for more.
+  read_notices(watcher: Int) -> List<Notice> fails SystemError
 }

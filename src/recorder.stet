@@ -2,8 +2,8 @@
 import io
 import sockets { SignalQueue }
 import system
-import ./linux { Linux }
-import ./recording { Ended, Event, Missed, Started }
+import ./follower { Follower }
+import ./recording { Ended, Event, Started }
 import ./tracer
 
 // Returns the job's exit code. The file is only replaced by a whole recording.
@@ -23,10 +23,15 @@ pub fn record(command: [Text], output: Path) -> u8 {
 
 fn run_job(command: [Text], signals: SignalQueue, emit: fn(Event)) -> u8 {
   emit(:started(Started { command: copy command }))
-  start = Clock.monotonic()
-  exit_code =
-    tracer.trace_job(command.map(word => system.raw_name_bytes(word)), signals, (_, _) => {})
-  if Linux.has_tasks() { emit(:missed(Missed { gap: :left_running })) }
-  emit(:ended(Ended { at: (Clock.monotonic() - start).micros(), exit_code }))
+  var follower = Follower()
+  words = command.map(word => system.raw_name_bytes(word))
+  exit_code = tracer.trace_job(words, signals, (task, activity) => {
+    follower.observe(task, activity)
+    for event in follower.take_events() { emit(event) }
+  })
+
+  follower.finish()
+  for event in follower.take_events() { emit(event) }
+  emit(:ended(Ended { at: follower.now(), exit_code }))
   exit_code
 }

@@ -1,8 +1,10 @@
 """Helpers for the scripts that record real jobs with the built program."""
+import json
 import os
 import subprocess
 import sys
 import tempfile
+import textwrap
 
 PROGRAM = os.environ["PROGRAM"]
 
@@ -17,6 +19,68 @@ def run(*command, **options):
 
 def recorder(*command):
     return [PROGRAM, "record", "-o", "../recording", "--", *command]
+
+
+# Begins each job that's written in Python. mark() shows in the recording how far the job has got.
+PRELUDE = """
+import ctypes, mmap, os, resource, signal, socket, subprocess, threading
+libc = ctypes.CDLL(None)
+
+def make(name, size=0):
+    descriptor = os.open(name, os.O_RDWR | os.O_CREAT)
+    os.write(descriptor, bytes(size))
+    return descriptor
+
+def nameless(name, size=0):
+    descriptor = make(name)
+    os.unlink(name)
+    os.write(descriptor, bytes(size))
+    return descriptor
+
+def mark(name):
+    os.close(make("mark " + name))
+"""
+
+
+class Recording:
+    """`story` lists files' births and ends, and the job's marks, in order."""
+
+    def __init__(self):
+        with open("../recording") as lines:
+            self.events = [json.loads(line) for line in lines]
+        self.gaps = [event["gap"] for event in self.events if event["event"] == "missed"]
+        self.files, self.story, self.peak = [], [], 0
+        total = 0
+        for event in self.events:
+            kind = event["event"]
+            if kind == "made":
+                self.files.append({**event, **event["origin"], "sizes": [0]})
+                self.story.append(event["name"])
+            elif kind == "used":
+                self.files[event["file"]].update(event["usage"])
+            elif kind in ("resized", "gone"):
+                file = self.files[event["file"]]
+                total += event.get("size", 0) - file["sizes"][-1]
+                self.peak = max(self.peak, total)
+                file["sizes"].append(event.get("size", 0))
+                if kind == "gone":
+                    self.story.append(f"{file['name']} gone")
+
+    def file(self, name):
+        [file] = [file for file in self.files if file["name"] == name]
+        return file
+
+
+def record_command(*command, gaps=()):
+    result = run(*recorder(*command))
+    assert result.returncode == 0, result
+    recording = Recording()
+    expect(recording.gaps, list(gaps))
+    return recording
+
+
+def record(script, gaps=()):
+    return record_command(sys.executable, "-BSc", PRELUDE + textwrap.dedent(script), gaps=gaps)
 
 
 def run_tests(names):

@@ -1,0 +1,50 @@
+// Recognizes a file that the job has just made, and finds out who made it and where.
+import system { decode_file_name }
+import ./calls { descriptor_path }
+import ./linux { Linux, Pin, Task }
+import ./recording { Origin }
+
+pub data Birth { origin: Origin, name: Text, is_in_memory: Bool }
+
+type Storage = disk | memory | kernel
+
+// The numbers are statfs's.
+table storage(file_system_type: Int) -> Storage {
+  0x01021994 or 0x858458f6 or 0x958458f6 => :memory  // tmpfs, ramfs, hugetlbfs
+  0x9fa0 or 0x62656572                   => :kernel  // proc, sysfs
+  0x27e0eb or 0x63677270                 => :kernel  // cgroup, cgroup2
+  0x64626720 or 0x74726163               => :kernel  // debugfs, tracefs
+  else                                   => :disk
+}
+
+// /proc adds a mark to the path of a file that has lost its name.
+fn real_path(shown: [u8], is_nameless: Bool) -> Text {
+  path = decode_file_name(shown)
+  if is_nameless { path.trim_suffix(" (deleted)") } else { path }
+}
+
+// Splits an absolute path into its folder and its last name.
+pub fn split_path(path: Str) -> (Str, Str) {
+  (folder, name) = path.cut_last('/')
+  (if folder.is_empty() { "/" } else { folder }, name else "")
+}
+
+// Describes an empty file that a task has just opened. If it's open for writing, all that it ever
+// holds will have come from the job, whether the call created it or truncated it.
+pub fn birth(task: Task, descriptor: Int, pin: Pin) -> Birth? {
+  if not Linux.is_open_for_writing(descriptor_path(task, descriptor)) { return none }
+
+  kept_in = storage(Linux.file_system_type(pin))
+  if kept_in is :kernel { return none }
+
+  shown = Linux.path_of(pin)
+  path = real_path(shown, is_nameless: Linux.status(pin).name_count == 0)
+  (folder, name) = split_path(path)
+  program = decode_file_name(Linux.read_link("/proc/{task}/exe")).trim_suffix(" (deleted)")
+  Birth { origin: Origin { program, folder }, name, is_in_memory: kept_in is :memory }
+}
+
+expect split_path("/tmp/a/b") == ("/tmp/a", "b")
+expect split_path("/b") == ("/", "b")
+expect real_path("/a (deleted)", is_nameless: true) == "/a"
+expect real_path("/a (deleted)", is_nameless: false) == "/a (deleted)"

@@ -1,0 +1,167 @@
+// Follows the job's files through its system calls, and keeps the ledger.
+//
+// There's no model of descriptor tables here. While a task is stopped at a call, /proc says which
+// file a descriptor stands for, however the task came by it. And inotify says when a file is gone,
+// which is once it has no name, and no descriptor, mapping or message in flight holds it.
+import system
+import ./births { Birth }
+import ./calls { Operand, Role, descriptor_path }
+import ./ledger { FileNumber, Ledger }
+import ./linux { Call, Identity, Linux, Pin, SystemError, Task, Watch }
+import ./recording { Event, Gap, Micros }
+import ./tracer { Activity }
+
+// One of the job's files that a call is working on. The pin lets us measure it afterward, even if
+// another thread has closed the descriptor, or the task was killed.
+data Touch { file: FileNumber, role: Role, pin: Pin }
+
+type CallInProgress = opening | touching(List<Touch>) | hiding(Gap)
+
+// `watch` is none if inotify refused the file, which then can't be known to be gone.
+data Followed { number: FileNumber, watch: Watch? }
+
+pub type Follower {
+  ledger: Ledger = Ledger(),
+  start: MonotonicTime,
+  watcher: Int,
+  files: Map<Identity, Followed> = Map(),
+  watched: Map<Watch, Identity> = Map(),
+  calls: Map<Task, CallInProgress> = Map(),
+}
+
+pub fn Follower.new() -> Follower {
+  Follower { start: Clock.monotonic(), watcher: Linux.open_watcher() }
+}
+
+pub fn Follower.now(self) -> Micros { (Clock.monotonic() - @start).micros() }
+
+pub fn Follower.take_events(edit self) -> List<Event> { @ledger.take_events() }
+
+pub fn Follower.observe(edit self, task: Task, activity: Activity) {
+  {
+    match activity {
+      :entered(call) => @enter(task, call)
+      :returned(result) => @leave(task, if result >= 0 { result } else { none })
+      :vanished => @leave(task, none)
+    }
+  } catch SystemError(e) {
+    // A job may name a descriptor or a path that doesn't exist, and a task may be killed any time.
+    if not e.is_absence() { @ledger.note_gap(:not_inspected) }
+  }
+
+  if activity is not :entered(_) { @collect_gone() }
+}
+
+// Call this once the job's command has ended.
+pub fn Follower.finish(edit self) {
+  if Linux.has_tasks() { @ledger.note_gap(:left_running) }
+  for task in @calls.keys() { @observe(task, :vanished) }
+  @ledger.finish()
+}
+
+fn Follower.enter(edit self, task: Task, call: Call) {
+  match calls.meaning(call) {
+    :opens => @calls[task] = :opening
+    :hides(gap) => @calls[task] = :hiding(gap)
+    :touches(operands) => {
+      var touches = List<Touch>()
+      for (operand, role) in operands {
+        pin = pin_operand(task, operand)
+        if @recognize(Linux.status(pin).identity) is some(followed) {
+          touches.push(Touch { file: followed.number, role, pin })
+        }
+      }
+
+      @calls[task] = :touching(touches)
+    }
+    :nothing => {}
+  }
+}
+
+fn pin_operand(task: Task, operand: Operand) -> Pin {
+  match operand {
+    :descriptor(descriptor) => Linux.pin(descriptor_path(task, descriptor))
+    :path(folder, address) => {
+      path = system.decode_file_name(Linux.read_string(task, address))
+      Linux.pin(system.raw_name_bytes(calls.path_from_outside(task, folder, path)))
+    }
+  }
+}
+
+// The caller has to hold a pin of the file. A new file may have the identity of one that's gone,
+// but the old one's notice was sent before the new one existed.
+fn Follower.recognize(edit self, identity: Identity) -> Followed? {
+  if not @files.has(identity) { return none }
+  @collect_gone()
+  @files.get(identity)
+}
+
+// `result` is none if the call failed, or never returned.
+fn Follower.leave(edit self, task: Task, result: Int?) {
+  match @calls.swap_remove(task) else return {
+    :opening => if result is some(descriptor) { @opened(task, descriptor) }
+    :hiding(gap) => if result is not none { @ledger.note_gap(gap) }
+    :touching(touches) => for touch in touches {
+      if result is some(amount) { @count(touch.file, touch.role, amount) }
+      @measure(touch.file, Linux.status(touch.pin))
+    }
+  }
+}
+
+fn Follower.count(edit self, file: FileNumber, role: Role, result: Int) {
+  match role {
+    :read_from => @ledger.usage(file).bytes_read += result
+    :written_to => @ledger.usage(file).bytes_written += result
+    :reserved(offset, length) => @ledger.reserve(file, offset + length)
+    :mapped(length) => @ledger.usage(file).bytes_mapped += length
+    :resized | :closed => {}
+  }
+}
+
+fn Follower.measure(edit self, file: FileNumber, status: linux.Status) {
+  @ledger.set_length(file, status.length)
+  if status.name_count == 0 { @ledger.usage(file).was_nameless = true }
+}
+
+fn Follower.opened(edit self, task: Task, descriptor: Int) {
+  pin = Linux.pin(descriptor_path(task, descriptor))
+  status = Linux.status(pin)
+  is_empty = status.is_regular and status.length == 0
+  if @recognize(status.identity) is some(followed) {
+    // An unwatched file may have gone, and left its identity to this one.
+    if followed.watch is not none or not is_empty { return @measure(followed.number, status) }
+  }
+
+  if is_empty and births.birth(task, descriptor, pin) is some(birth) { @follow(birth, pin, status) }
+}
+
+fn Follower.follow(edit self, birth: Birth, pin: Pin, status: linux.Status) {
+  number = @ledger.make(@now(), birth.origin, birth.name, birth.is_in_memory)
+  @measure(number, status)
+  @files[status.identity] = Followed { number, watch: @watch(status.identity, pin) }
+}
+
+fn Follower.watch(edit self, identity: Identity, pin: Pin) -> Watch? {
+  watch = Linux.watch(@watcher, pin) catch _ {
+    @ledger.note_gap(:not_watched)
+    return none
+  }
+
+  @watched[watch] = identity
+  watch
+}
+
+fn Follower.collect_gone(edit self) {
+  for notice in Linux.read_notices(@watcher) {
+    match notice {
+      :gone(watch) => @remove(watch)
+      :overflowed => @ledger.note_gap(:not_watched)
+    }
+  }
+}
+
+fn Follower.remove(edit self, watch: Watch) {
+  identity = @watched.swap_remove(watch) else panic("a watch sends one notice")
+  followed = @files.swap_remove(identity) else panic("a watched file is followed")
+  @ledger.remove(followed.number, @now())
+}
