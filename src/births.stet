@@ -24,7 +24,7 @@ fn real_path(shown: [u8], is_nameless: Bool) -> Text {
 }
 
 // Splits an absolute path into its folder and its last name.
-pub fn split_path(path: Str) -> (Str, Str) {
+fn split_path(path: Str) -> (Str, Str) {
   (folder, name) = path.cut_last('/')
   (if folder.is_empty() { "/" } else { folder }, name else "")
 }
@@ -42,6 +42,18 @@ pub fn birth(task: Task, descriptor: Int, pin: Pin) -> Birth? {
   (folder, name) = split_path(path)
   program = decode_file_name(Linux.read_link("/proc/{task}/exe")).trim_suffix(" (deleted)")
   Birth { origin: Origin { program, folder }, name, is_in_memory: kept_in is :memory }
+}
+
+// Returns the folder itself if it still exists, or else the nearest one above it that does.
+pub fn lasting_folder(folder: Str) -> Text {
+  var nearest = folder
+  while nearest != "/" and is_gone(nearest) { nearest = split_path(nearest).0 }
+  nearest
+}
+
+fn is_gone(path: Str) -> Bool {
+  _pin = Linux.pin(system.raw_name_bytes(path)) catch e { return e.is_absence() }
+  false
 }
 
 expect split_path("/tmp/a/b") == ("/tmp/a", "b")

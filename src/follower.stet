@@ -57,6 +57,10 @@ pub fn Follower.finish(edit self) {
   if Linux.has_tasks() { @ledger.note_gap(:left_running) }
   for task in @calls.keys() { @observe(task, :vanished) }
   @ledger.finish()
+  for folder in @ledger.used_folders() {
+    within = births.lasting_folder(folder)
+    if within != folder { @ledger.note_folder_gone(folder, within) }
+  }
 }
 
 fn Follower.enter(edit self, task: Task, call: Call) {

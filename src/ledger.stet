@@ -2,7 +2,9 @@
 //
 // A file may grow at every write, but only its size just before some space is freed can be part of
 // a peak. So growth is held back until then, which keeps a recording small and loses no peak.
-import ./recording { Event, Gap, Gone, Made, Micros, Missed, Origin, Resized, Usage, Used }
+import ./recording {
+  Event, FolderGone, Gap, Gone, Made, Micros, Missed, Origin, Resized, Usage, Used,
+}
 import ./timeline { ByteCount }
 
 pub type FileNumber = Size
@@ -16,6 +18,7 @@ pub type Ledger {
   entries: Map<FileNumber, Entry> = Map(),
   next_file: FileNumber = 0,
   grown: Set<FileNumber> = Set(),
+  folders: Set<Text> = Set(),
   gaps: Set<Gap> = Set(),
   events: List<Event> = [],
 }
@@ -33,6 +36,7 @@ pub fn Ledger.make(
   file = @next_file
   @next_file += 1
   @entries[file] = Entry {}
+  @folders.add(origin.folder)
   @events.push(:made(Made { file, at, origin, name, is_in_memory }))
   file
 }
@@ -70,6 +74,13 @@ pub fn Ledger.remove(edit self, file: FileNumber, at: Micros) {
   @events.push(:used(Used { file, usage: @usage(file) }))
   @events.push(:gone(Gone { file, at }))
   _ = @entries.swap_remove(file)
+}
+
+// Every folder that a file has been made in.
+pub fn Ledger.used_folders(self) -> List<Text> { @folders.keys() }
+
+pub fn Ledger.note_folder_gone(edit self, folder: Str, within: Str) {
+  @events.push(:folder_gone(FolderGone { folder, within }))
 }
 
 pub fn Ledger.note_gap(edit self, gap: Gap) {
