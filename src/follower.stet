@@ -3,6 +3,7 @@
 // There's no model of descriptor tables here. While a task is stopped at a call, /proc says which
 // file a descriptor stands for, however the task came by it. And inotify says when a file is gone,
 // which is once it has no name, and no descriptor, mapping or message in flight holds it.
+import io
 import system
 import ./births { Birth }
 import ./calls { Operand, Role, descriptor_path }
@@ -159,13 +160,31 @@ fn Follower.collect_gone(edit self) {
   for notice in Linux.read_notices(@watcher) {
     match notice {
       :gone(watch) => @remove(watch)
-      :overflowed => @ledger.note_gap(:not_watched)
+      :overflowed => @recover_lost_notices()
     }
   }
 }
 
+// The queue overflows when thousands of files go at once. A file's watch goes with it, so the
+// watches that are left tell us which ones those were.
+fn Follower.recover_lost_notices(edit self) {
+  listing = io.read_text("/proc/self/fdinfo/{@watcher}")
+  left = Set.of(listing.lines().filter_map(line => listed_watch(line)))
+  for watch in @watched.keys() {
+    if not left.has(watch) { @remove(watch) }
+  }
+}
+
+fn listed_watch(line: Str) -> Watch? {
+  Watch.of(try (try line.strip_prefix("inotify wd:")).cut(' ').0.parse_digits(16))
+}
+
+expect listed_watch("inotify wd:1f ino:98401b sdev:fe00000 mask:400") == 31
+expect listed_watch("pos:\t0") is none
+
 fn Follower.remove(edit self, watch: Watch) {
-  identity = @watched.swap_remove(watch) else panic("a watch sends one notice")
+  // After an overflow, we may find that a file is gone before we read its notice.
+  identity = @watched.swap_remove(watch) else return
   followed = @files.swap_remove(identity) else panic("a watched file is followed")
   @ledger.remove(followed.number, @now())
 }

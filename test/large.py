@@ -1,0 +1,71 @@
+#!/usr/bin/env python3
+"""Jobs and recordings that are far larger than the other tests'."""
+import json
+import random
+import resource
+
+from harness import PROGRAM, expect, record, run, run_tests
+
+
+def test_more_files_go_at_once_than_inotify_can_queue():
+    # Each file that goes queues two events, and by default there's room for 16,384.
+    count = min(9000, resource.getrlimit(resource.RLIMIT_NOFILE)[1] - 100)
+    recording = record(f"""
+        resource.setrlimit(resource.RLIMIT_NOFILE, ({count} + 100,) * 2)
+        make("kept", 1)
+        if os.fork() == 0:
+            for _ in range({count}): nameless("a", 1)
+            os._exit(0)
+        os.wait(); mark("free")
+    """)
+    expect(recording.story, ["kept"] + ["a"] * count + ["a gone"] * count + ["mark free"])
+    expect(recording.peak, count + 1)
+
+
+def write_recording(file_count, group_count):
+    """Makes up a job that keeps 500 files at a time. Returns its changes, as (folder, bytes)."""
+    rng, live, changes = random.Random(1), [], []
+    with open("recording", "w") as out:
+        def emit(event, **fields):
+            print(json.dumps({"event": event, **fields}), file=out)
+
+        emit("started", command=["render"])
+        for file in range(file_count + 500):
+            if file < file_count:
+                folder, size = f"/g{rng.randrange(group_count)}", rng.randrange(1, 257) * 4096
+                emit("made", file=file, at=file, origin={"program": "render", "folder": folder},
+                     name="tile", is_in_memory=False)
+                emit("resized", file=file, size=size)
+                emit("used", file=file, usage={"bytes_written": size})
+                live.append((file, folder, size))
+                changes.append((folder, size))
+            if file >= 500:
+                gone, folder, size = live.pop(rng.randrange(len(live)))
+                emit("gone", file=gone, at=file)
+                changes.append((folder, -size))
+        emit("ended", at=file_count + 500, exit_code=0)
+    return changes
+
+
+def check_plan(file_count, group_count):
+    """Checks that the printed plan fits and uses most of the memory, and returns it."""
+    changes = write_recording(file_count, group_count)
+    plan = run(PROGRAM, "plan", "recording", "--memory", "128M", check=True).stdout.decode()
+    chosen = {line.split()[-1] for line in plan.split("\n\n")[1].splitlines()[2:]}
+    total = peak = 0
+    for folder, growth in changes:
+        total += growth if folder in chosen else 0
+        peak = max(peak, total)
+    assert 120 << 20 < peak <= 128 << 20, peak
+    return plan
+
+
+def test_many_files_in_a_few_groups_get_the_best_plan():
+    assert "another may save more" not in check_plan(100_000, 12)
+
+
+def test_many_groups_get_a_plan_that_fits():
+    assert "another may save more" in check_plan(100_000, 20_000)
+
+
+run_tests(globals())
