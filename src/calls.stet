@@ -17,6 +17,7 @@ pub type Role =
   | resized
   | reserved(offset: Int, length: Int)
   | mapped(length: Int)
+  | linked
   | closed
 
 pub type Meaning =
@@ -54,6 +55,8 @@ pub fn meaning(call: Call) -> Meaning {
     40 => copies(b, a)  // sendfile
     275 | 326 => copies(a, c)  // splice, copy_file_range
     76 => :touches([(:path(working_folder, a), :resized)])  // truncate
+    86 => :touches([(:path(working_folder, a), :linked)])  // link
+    265 => :touches([(:path(c_int(a), b), :linked)])  // linkat
     77 => on_descriptor(a, :resized)  // ftruncate
     285 if (b & not_reserving) == 0 => on_descriptor(a, :reserved(c, d))  // fallocate
     285 => on_descriptor(a, :resized)

@@ -7,6 +7,7 @@ import io
 import system
 import ./births { Birth }
 import ./calls { Operand, Role, descriptor_path }
+import ./holders
 import ./ledger { FileNumber, Ledger }
 import ./linux { Call, Identity, Linux, Pin, SystemError, Task, Watch }
 import ./recording { Event, Gap, Micros }
@@ -19,7 +20,7 @@ data Touch { file: FileNumber, role: Role, pin: Pin }
 type CallInProgress = opening | touching(List<Touch>) | hiding(Gap)
 
 // `watch` is none if inotify refused the file, which then can't be known to be gone.
-data Followed { number: FileNumber, watch: Watch? }
+data Followed { number: FileNumber, watch: Watch?, was_linked: Bool = false }
 
 pub type Follower {
   ledger: Ledger = Ledger(),
@@ -27,6 +28,7 @@ pub type Follower {
   watcher: Int,
   files: Map<Identity, Followed> = Map(),
   watched: Map<Watch, Identity> = Map(),
+  tasks: Set<Task> = Set(),
   calls: Map<Task, CallInProgress> = Map(),
 }
 
@@ -41,9 +43,13 @@ pub fn Follower.take_events(edit self) -> List<Event> { @ledger.take_events() }
 pub fn Follower.observe(edit self, task: Task, activity: Activity) {
   {
     match activity {
+      :appeared => @tasks.add(task)
       :entered(call) => @enter(task, call)
       :returned(result) => @leave(task, if result >= 0 { result } else { none })
-      :vanished => @leave(task, none)
+      :vanished => {
+        _ = @tasks.swap_remove(task)
+        @leave(task, none)
+      }
     }
   } catch SystemError(e) {
     // A job may name a descriptor or a path that doesn't exist, and a task may be killed any time.
@@ -72,9 +78,10 @@ fn Follower.enter(edit self, task: Task, call: Call) {
       var touches = List<Touch>()
       for (operand, role) in operands {
         pin = pin_operand(task, operand)
-        if @recognize(Linux.status(pin).identity) is some(followed) {
-          touches.push(Touch { file: followed.number, role, pin })
-        }
+        identity = Linux.status(pin).identity
+        followed = @recognize(identity) else continue
+        if role is :linked { @followed(identity).was_linked = true }
+        touches.push(Touch { file: followed.number, role, pin })
       }
 
       @calls[task] = :touching(touches)
@@ -101,6 +108,10 @@ fn Follower.recognize(edit self, identity: Identity) -> Followed? {
   @files.get(identity)
 }
 
+fn Follower.followed(self, identity: Identity) -> edit Followed {
+  @files.get(identity) else panic("a file that's watched or recognized is followed")
+}
+
 // `result` is none if the call failed, or never returned.
 fn Follower.leave(edit self, task: Task, result: Int?) {
   match @calls.swap_remove(task) else return {
@@ -119,7 +130,7 @@ fn Follower.count(edit self, file: FileNumber, role: Role, result: Int) {
     :written_to => @ledger.usage(file).bytes_written += result
     :reserved(offset, length) => @ledger.reserve(file, offset + length)
     :mapped(length) => @ledger.usage(file).bytes_mapped += length
-    :resized | :closed => {}
+    :resized | :linked | :closed => {}
   }
 }
 
@@ -185,6 +196,28 @@ expect listed_watch("pos:\t0") is none
 fn Follower.remove(edit self, watch: Watch) {
   // After an overflow, we may find that a file is gone before we read its notice.
   identity = @watched.swap_remove(watch) else return
-  followed = @files.swap_remove(identity) else panic("a watched file is followed")
-  @ledger.remove(followed.number, @now())
+  if @followed(identity).was_linked and @is_still_held(identity) { return }
+
+  @ledger.remove(@followed(identity).number, @now())
+  _ = @files.swap_remove(identity)
+}
+
+// If the file may still be held, this also replaces its spent watch.
+fn Follower.is_still_held(edit self, identity: Identity) -> Bool {
+  @followed(identity).watch = none
+  holder = holders.find(@tasks.keys(), identity) catch _ {
+    @ledger.note_gap(:not_watched)
+    return true
+  }
+
+  match take holder {
+    :nobody => return false
+    :descriptor(pin) => {
+      watch = @watch(identity, pin)
+      @followed(identity).watch = watch
+    }
+    :mapping => @ledger.note_gap(:not_watched)  // Only root can reach a file through a mapping.
+  }
+
+  true
 }

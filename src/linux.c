@@ -126,10 +126,11 @@ static bool describe_stop(pid_t task, int status, Stop *stop) {
     *stop = (Stop){Stop_signaled, .signaled = signal};
   } else if (event == PTRACE_EVENT_STOP && signal != SIGTRAP) {
     *stop = (Stop){Stop_suspended};
-  } else if (event == PTRACE_EVENT_EXEC) {
-    unsigned long former;
-    if (ptrace(PTRACE_GETEVENTMSG, task, 0L, &former) < 0) return false;
-    *stop = (Stop){Stop_executed, .executed = former};
+  } else if (event != PTRACE_EVENT_STOP) {
+    unsigned long other;
+    if (ptrace(PTRACE_GETEVENTMSG, task, 0L, &other) < 0) return false;
+    *stop = event == PTRACE_EVENT_EXEC ? (Stop){Stop_executed, .executed = other}
+                                       : (Stop){Stop_spawned, .spawned = other};
   }
 
   return true;

@@ -21,9 +21,10 @@ pub type Stop =
   | entered(Call)
   | returned(Int)   // with the call's result, which is negative for an error
   | executed(Task)  // It became a new program. A thread had this id until then.
+  | spawned(Task)   // It has made this new process or thread.
   | signaled(Int)   // This signal is about to be delivered.
   | suspended       // by SIGSTOP, Ctrl-Z or the like
-  | paused          // for any other reason, such as a fork
+  | paused          // for any other reason
   | exited(u8)
   | killed(Int)  // by this signal
 

@@ -4,6 +4,7 @@ import sockets { SignalQueue }
 import ./linux { Call, Linux, SystemError, Task }
 
 pub type Activity =
+  | appeared
   | entered(Call)
   | returned(Int)  // with the call's result, which is negative for an error
   | vanished       // The task has ended or become another program, perhaps in the middle of a call.
@@ -53,7 +54,9 @@ pub fn trace_job<E>(
         has_started = true
         observe(task, :vanished)
         if former != task { observe(former, :vanished) }
+        observe(task, :appeared)
       }
+      :spawned(child) => observe(child, :appeared)
       :exited(_) | :killed(_) => observe(task, :vanished)
       :signaled(_) | :suspended | :paused => {}
     }
@@ -67,7 +70,7 @@ pub fn trace_job<E>(
       :exited(_) | :killed(_) => {}
       :suspended => Linux.leave_suspended(task)
       :signaled(signal) => Linux.resume(task, signal)
-      :entered(_) | :returned(_) | :executed(_) | :paused => Linux.resume(task, 0)
+      :entered(_) | :returned(_) | :executed(_) | :spawned(_) | :paused => Linux.resume(task, 0)
     }
   }
 }

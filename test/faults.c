@@ -1,0 +1,35 @@
+// Preloaded into the recorder, to make the kernel seem to do what FAULT names.
+#define _GNU_SOURCE
+#include <errno.h>
+#include <stdlib.h>
+#include <string.h>
+#include <sys/inotify.h>
+#include <sys/syscall.h>
+#include <unistd.h>
+
+static int watcher = -1;
+
+static int is_fault(const char *name) { return strcmp(getenv("FAULT"), name) == 0; }
+
+// With "early", the first file's watch ends when a reader closes it, as if the file had gone.
+int inotify_add_watch(int descriptor, const char *path, uint32_t mask) {
+  if (is_fault("no_watches")) return errno = ENOSPC, -1;
+  if (is_fault("early") && watcher < 0) mask = IN_CLOSE_NOWRITE | IN_ONESHOT;
+  watcher = descriptor;
+  return syscall(SYS_inotify_add_watch, descriptor, path, mask);
+}
+
+ssize_t read(int descriptor, void *buffer, size_t size) {
+  ssize_t count = syscall(SYS_read, descriptor, buffer, size);
+  struct inotify_event *event = buffer;
+  if (descriptor == watcher && count > 0 && event->mask == IN_CLOSE_NOWRITE) {
+    event->mask = IN_DELETE_SELF;
+  }
+
+  return count;
+}
+
+ssize_t readlink(const char *path, char *target, size_t size) {
+  if (is_fault("denied") && watcher >= 0) return errno = EACCES, -1;
+  return syscall(SYS_readlink, path, target, size);
+}

@@ -1,0 +1,56 @@
+#!/usr/bin/env python3
+"""When the kernel can't or won't say, the recording is cautious, and admits it."""
+import os
+from unittest import mock
+
+from harness import expect, record, run, run_tests
+
+FAULTS = os.path.abspath("faults.so")
+run("cc", "-shared", "-fPIC", "-o", FAULTS, f"{os.path.dirname(__file__)}/faults.c", check=True)
+
+
+def record_with(fault, script, gaps=()):
+    with mock.patch.dict(os.environ, LD_PRELOAD=FAULTS, FAULT=fault):
+        return record(script, gaps)
+
+
+def test_an_early_notice_for_a_linked_file_that_is_open():
+    recording = record_with("early", """
+        a = make("a", 1); os.link("a", "b"); os.unlink("a"); os.unlink("b")
+        os.close(os.open(f"/dev/fd/{a}", os.O_RDONLY))
+        mark("held"); os.write(a, bytes(9)); os.close(a); mark("free")
+    """)
+    expect(recording.story, ["a", "mark held", "a gone", "mark free"])
+    expect(recording.peak, 10)
+
+
+def test_an_early_notice_for_a_linked_file_that_is_only_mapped():
+    recording = record_with("early", """
+        a = make("a", 1); os.link("a", "b"); os.unlink("a"); os.unlink("b")
+        reader = os.open(f"/dev/fd/{a}", os.O_RDONLY)
+        libc.mmap(None, 1, 1, 1, a, 0); os.close(a); os.close(reader)
+    """, gaps=["not_watched"])
+    expect(recording.story, ["a"])
+
+
+def test_files_that_cannot_be_watched_are_never_gone():
+    recording = record_with("no_watches", """
+        for size in 1, 2, 3: os.close(nameless("a", size))
+    """, gaps=["not_watched"])
+    expect([file["sizes"] for file in recording.files], [[0, 1], [0, 2], [0, 3]])
+
+
+def test_a_file_that_cannot_be_inspected():
+    recording = record_with("denied", "make('a'); make('b')", gaps=["not_inspected"])
+    expect(recording.story, ["a"])
+
+
+def test_asynchronous_io():
+    record("""
+        context = ctypes.c_ulong()
+        assert libc.syscall(206, 1, ctypes.byref(context)) == 0  # io_setup
+        assert libc.syscall(209, context, ctypes.c_long(0), None) == 0  # io_submit
+    """, gaps=["async_io"])
+
+
+run_tests(globals())
