@@ -53,7 +53,7 @@ pub fn Follower.observe(edit self, task: Task, activity: Activity) {
     }
   } catch SystemError(e) {
     // A job may name a descriptor or a path that doesn't exist, and a task may be killed any time.
-    if not e.is_absence() { @ledger.note_gap(:not_inspected) }
+    if not e.is_absence() and not tracer.is_ending(task) { @ledger.note_gap(:not_inspected) }
   }
 
   if activity is not :entered(_) { @collect_gone() }

@@ -5,6 +5,7 @@
 import io
 import ./calls { descriptor_path }
 import ./linux { Identity, Linux, Pin, Task }
+import ./tracer
 
 pub type Holder = descriptor(Pin) | mapping | nobody
 
@@ -16,7 +17,9 @@ pub fn find(tasks: [Task], identity: Identity) -> Holder {
       if io.read("/proc/{task}/maps").split('\n').any(line => maps_file(line, identity)) {
         holder = :mapping
       }
-    } catch io.Error { reason: :missing, .. } {}  // The task has just ended.
+    } catch e {
+      if not tracer.is_ending(task) { fail e }
+    }
   }
 
   holder

@@ -1,5 +1,6 @@
 // Runs a job under ptrace, so that it behaves as it would alone, and reports its system calls.
 import exec
+import io
 import sockets { SignalQueue }
 import ./linux { Call, Linux, SystemError, Task }
 
@@ -10,6 +11,12 @@ pub type Activity =
   | vanished       // The task has ended or become another program, perhaps in the middle of a call.
 
 pub data CannotRun { reason: SystemError }
+
+// Whether a task has given up its memory, after which /proc shows its files to root alone.
+pub fn is_ending(task: Task) -> Bool {
+  sizes = io.read("/proc/{task}/statm") catch e { return e.reason is :missing }
+  sizes.starts_with("0 ")
+}
 
 // Stet raises this program's limit as it starts, which would break a job that uses select(). Only a
 // child that Stet starts itself gets the old limit back, so this asks one.

@@ -45,6 +45,20 @@ def test_a_file_that_cannot_be_inspected():
     expect(recording.story, ["a"])
 
 
+def test_tasks_that_are_killed_mid_call_leave_no_gap():
+    recording = record("""
+        for _ in range(30):
+            if os.fork() == 0:
+                a = make("a"); os.link("a", "b"); os.unlink("a"); os.unlink("b")
+                def work():
+                    while True: os.pwrite(a, b"12345", 0)
+                for _ in range(4): threading.Thread(target=work).start()
+                os.pwrite(a, b"12345", 0); os._exit(0)
+            os.wait()
+    """)
+    expect([file["sizes"] for file in recording.files], [[0, 5, 0]] * 30)
+
+
 def test_asynchronous_io():
     record("""
         context = ctypes.c_ulong()
