@@ -11,8 +11,10 @@
 #include <stdlib.h>
 #include <string.h>
 #include <sys/inotify.h>
+#include <sys/prctl.h>
 #include <sys/ptrace.h>
 #include <sys/resource.h>
+#include <sys/socket.h>
 #include <sys/stat.h>
 #include <sys/statfs.h>
 #include <sys/sysmacros.h>
@@ -51,11 +53,19 @@ static void start_ticking(void) {
   setitimer(ITIMER_REAL, &(struct itimerval){period, period}, NULL);
 }
 
-// Runs in the child. The parent closes the pipe once it's tracing.
-static _Noreturn void become_job(char **arguments, rlim_t max_open_files, int gate[2]) {
+// Waits until the other process shuts its end of the socket.
+static void wait_for_peer(int socket) {
   char byte;
+  while (read(socket, &byte, 1) < 0 && errno == EINTR) {}
+}
+
+// Runs in the child, which says when it can be traced, and then waits until it is.
+static _Noreturn void become_job(char **arguments, rlim_t max_open_files, int gate[2]) {
+  // A Stet program isn't dumpable, so only root could trace its copy. exec resets this anyway.
+  prctl(PR_SET_DUMPABLE, 1L);
   close(gate[1]);
-  while (read(gate[0], &byte, 1) < 0 && errno == EINTR) {}
+  shutdown(gate[0], SHUT_WR);
+  wait_for_peer(gate[0]);
 
   // Stet's runtime changes these, and a new program would inherit them.
   sigset_t none;
@@ -76,20 +86,22 @@ static StetOutcome linux_start(BytesList command, int64_t max_open_files,
   for (size_t i = 0; i < command.size; i++) arguments[i] = c_string(command.data[i]);
 
   int gate[2];
-  if (pipe2(gate, O_CLOEXEC) < 0) return fail_with_errno();
+  if (socketpair(AF_UNIX, SOCK_STREAM | SOCK_CLOEXEC, 0, gate) < 0) return fail_with_errno();
   pid_t child = fork();
   if (child == 0) become_job(arguments, max_open_files, gate);
+  int error = child < 0 ? errno : 0;
+  close(gate[0]);
+  wait_for_peer(gate[1]);
 
   // There's no PTRACE_O_EXITKILL and no seccomp filter, so the job can carry on without us.
   long options = PTRACE_O_TRACESYSGOOD | PTRACE_O_TRACEEXEC | PTRACE_O_TRACEFORK |
                  PTRACE_O_TRACEVFORK | PTRACE_O_TRACECLONE;
-  int error = child < 0 || ptrace(PTRACE_SEIZE, child, 0L, options) < 0 ? errno : 0;
-  if (error && child > 0) {
+  if (!error && ptrace(PTRACE_SEIZE, child, 0L, options) < 0) {
+    error = errno;
     kill(child, SIGKILL);
     waitpid(child, NULL, 0);
   }
 
-  close(gate[0]);
   close(gate[1]);
   if (error) return fail_with_SystemError(linux_error(error));
 

@@ -28,8 +28,3 @@ ssize_t read(int descriptor, void *buffer, size_t size) {
 
   return count;
 }
-
-ssize_t readlink(const char *path, char *target, size_t size) {
-  if (is_fault("denied") && watcher >= 0) return errno = EACCES, -1;
-  return syscall(SYS_readlink, path, target, size);
-}

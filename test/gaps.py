@@ -40,8 +40,10 @@ def test_files_that_cannot_be_watched_are_never_gone():
     expect([file["sizes"] for file in recording.files], [[0, 1], [0, 2], [0, 3]])
 
 
-def test_a_file_that_cannot_be_inspected():
-    recording = record_with("denied", "make('a'); make('b')", gaps=["not_inspected"])
+def test_a_program_that_refuses_to_be_inspected():
+    recording = record("""
+        make("a"); libc.prctl(4, ctypes.c_long(0)); make("b")  # PR_SET_DUMPABLE
+    """, gaps=["not_inspected"])
     expect(recording.story, ["a"])
 
 

@@ -1,4 +1,5 @@
 """Helpers for the scripts that record real jobs with the built program."""
+import ctypes
 import json
 import os
 import subprocess
@@ -73,7 +74,7 @@ class Recording:
 
 def record_command(*command, gaps=()):
     result = run(*recorder(*command))
-    assert result.returncode == 0, result
+    assert result.returncode == 0, result.stderr
     recording = Recording()
     expect(recording.gaps, list(gaps))
     return recording
@@ -83,8 +84,16 @@ def record(script, gaps=()):
     return record_command(sys.executable, "-BSc", PRELUDE + textwrap.dedent(script), gaps=gaps)
 
 
+def drop_capabilities():
+    """A student isn't root, so the programs that we start mustn't have root's powers either."""
+    capbset_drop = 24
+    for capability in range(64):
+        ctypes.CDLL(None).prctl(capbset_drop, ctypes.c_long(capability))
+
+
 def run_tests(names):
     """Runs each function whose name begins with test_, in an empty folder of its own."""
+    drop_capabilities()
     top = os.getcwd()
     for name, test in list(names.items()):
         if name.startswith("test_"):
