@@ -150,22 +150,22 @@ static bool describe_stop(pid_t task, int status, Stop *stop) {
 
 // Any stopped task may be killed at any time, which makes ptrace fail with ESRCH. That's no error,
 // since a later wait reports its end.
-static StetOutcome linux_wait(StetOutcome ok(ReportOrNone result)) {
-  int status;
-  pid_t task = -1;
-  while (task < 0 && !has_ticked) {
-    task = waitpid(-1, &status, __WALL);
-    if (task < 0 && errno != EINTR) return fail_with_errno();
-  }
-
-  if (task < 0) {
+static StetOutcome linux_wait(StetOutcome ok(ReportList result)) {
+  ReportList reports = {0};
+  if (has_ticked) {
     has_ticked = false;
-    return ok((ReportOrNone){.is_some = false});
+    return ok(reports);
   }
 
-  Stop stop = {Stop_paused};
-  if (!describe_stop(task, status, &stop) && errno != ESRCH) return fail_with_errno();
-  return ok((ReportOrNone){.is_some = true, .value = {.task = task, .stop = stop}});
+  for (;;) {
+    int status;
+    pid_t task = waitpid(-1, &status, __WALL | (reports.size > 0 ? WNOHANG : 0));
+    if (task <= 0) return reports.size > 0 || errno == EINTR ? ok(reports) : fail_with_errno();
+
+    Stop stop = {Stop_paused};
+    if (!describe_stop(task, status, &stop) && errno != ESRCH) return fail_with_errno();
+    stet_push(&reports, (Report){.task = task, .stop = stop});
+  }
 }
 
 static StetOutcome linux_resume(int64_t task, int64_t signal, StetOutcome ok(void)) {

@@ -51,9 +51,10 @@ pub port Linux {
   // the child exits with the error's number, and is never reported as `executed`.
   start(command: [List<u8>], max_open_files: Int) -> Task fails SystemError
 
-  // Waits until any task stops or ends. Ten times a second it returns none instead, so that the
-  // caller can look for signals.
-  wait() -> Report? fails SystemError
+  // Waits until any task stops or ends, and reports all that have. Taking them one at a time would
+  // let busy tasks starve the rest. Ten times a second it reports none, so that the caller can look
+  // for signals.
+  wait() -> List<Report> fails SystemError
 
   // Lets a task run until it next enters or leaves a call. It gets the signal, unless that's 0.
   resume(task: Task, signal: Int) fails SystemError

@@ -2,7 +2,7 @@
 import exec
 import io
 import sockets { SignalQueue }
-import ./linux { Call, Linux, SystemError, Task }
+import ./linux { Call, Linux, Report, SystemError, Task }
 
 pub type Activity =
   | appeared
@@ -47,37 +47,52 @@ pub fn trace_job<E>(
   observe: fn(Task, Activity) fails E,
 ) -> u8 {
   leader = Linux.start(command, original_open_file_limit())
-  var has_started = false
+  var has_started = false, exit_code: u8? = none
   loop {
-    linux.Report { task, stop } = Linux.wait() else {
-      pass_on_signals(signals, leader)
-      continue
+    reports = Linux.wait()
+    if reports.is_empty() { pass_on_signals(signals, leader) }
+
+    for report in reports {
+      announce(report, observe)
+      let_go(report)
+      match report.stop {
+        :executed(_) => has_started = true
+        :exited(code) if report.task == leader => {
+          if not has_started { fail CannotRun { reason: Linux.error(code) } }
+          exit_code = code
+        }
+        :killed(signal) if report.task == leader => exit_code = u8(128 + signal)
+        else => {}
+      }
     }
 
-    match stop {
-      :entered(call) => observe(task, :entered(call))
-      :returned(result) => observe(task, :returned(result))
-      :executed(former) => {
-        has_started = true
-        observe(task, :vanished)
-        if former != task { observe(former, :vanished) }
-        observe(task, :appeared)
-      }
-      :spawned(child) => observe(child, :appeared)
-      :exited(_) | :killed(_) => observe(task, :vanished)
-      :signaled(_) | :suspended | :paused => {}
-    }
+    if exit_code is some(code) { return code }
+  }
+}
 
-    match stop {
-      :exited(code) if task == leader => {
-        if not has_started { fail CannotRun { reason: Linux.error(code) } }
-        return code
-      }
-      :killed(signal) if task == leader => return u8(128 + signal)
-      :exited(_) | :killed(_) => {}
-      :suspended => Linux.leave_suspended(task)
-      :signaled(signal) => Linux.resume(task, signal)
-      :entered(_) | :returned(_) | :executed(_) | :spawned(_) | :paused => Linux.resume(task, 0)
+fn announce<E>(report: Report, observe: fn(Task, Activity) fails E) {
+  task = report.task
+  match report.stop {
+    :entered(call) => observe(task, :entered(call))
+    :returned(result) => observe(task, :returned(result))
+    :executed(former) => {
+      observe(task, :vanished)
+      if former != task { observe(former, :vanished) }
+      observe(task, :appeared)
     }
+    :spawned(child) => observe(child, :appeared)
+    :exited(_) | :killed(_) => observe(task, :vanished)
+    :signaled(_) | :suspended | :paused => {}
+  }
+}
+
+// Lets a task carry on as it would have if it weren't traced.
+fn let_go(report: Report) {
+  match report.stop {
+    :exited(_) | :killed(_) => {}
+    :suspended => Linux.leave_suspended(report.task)
+    :signaled(signal) => Linux.resume(report.task, signal)
+    :entered(_) | :returned(_) | :executed(_) | :spawned(_) | :paused =>
+      Linux.resume(report.task, 0)
   }
 }

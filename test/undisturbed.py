@@ -60,6 +60,12 @@ def test_exec_from_a_thread():
                 "time.sleep(60)")
 
 
+def test_busy_processes_do_not_starve_the_rest():
+    script = ("for i in $(seq 64); do dd if=/dev/zero of=/dev/null bs=1 & pids=\"$pids $!\"; done;"
+              "seq 1000 | while read line; do :; done; kill $pids; wait")
+    expect(run(*recorder("timeout", "-s", "KILL", "200", "sh", "-c", script)).returncode, 0)
+
+
 def test_a_stopped_job_stays_stopped():
     process, line = start("echo $$; kill -STOP $$; echo awake")
     time.sleep(1)
