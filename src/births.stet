@@ -29,8 +29,8 @@ fn split_path(path: Str) -> (Str, Str) {
   (if folder.is_empty() { "/" } else { folder }, name else "")
 }
 
-// Describes an empty file that a task has just opened. If it's open for writing, all that it ever
-// holds will have come from the job, whether the call created it or truncated it.
+// Describes an empty file that a task has just opened or emptied. If it's open for writing, all
+// that it ever holds will have come from the job, whether or not the job created it.
 pub fn birth(task: Task, descriptor: Int, pin: Pin) -> Birth? {
   if not Linux.is_open_for_writing(descriptor_path(task, descriptor)) { return none }
 

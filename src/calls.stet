@@ -21,7 +21,8 @@ pub type Role =
   | closed
 
 pub type Meaning =
-  | opens  // Its result is a descriptor, perhaps of a new file.
+  | opens                     // Its result is a descriptor, perhaps of a new file.
+  | empties(descriptor: Int)  // Some programs do this in place of opening with O_TRUNC.
   | touches(List<(Operand, Role)>)
   | hides(Gap)  // If it succeeds, the job can do things that we don't see.
   | nothing
@@ -49,15 +50,16 @@ pub fn meaning(call: Call) -> Meaning {
 
   [a, b, c, d, e, _] = call.arguments
   match call.number {
-    2 | 85 | 257 | 437 => :opens  // open, creat, openat, openat2
-    0 | 17 | 19 | 295 | 327 => on_descriptor(a, :read_from)  // read, pread64, readv, preadv(2)
+    2 | 85 | 257 | 437 => :opens                              // open, creat, openat, openat2
+    0 | 17 | 19 | 295 | 327 => on_descriptor(a, :read_from)   // read, pread64, readv, preadv(2)
     1 | 18 | 20 | 296 | 328 => on_descriptor(a, :written_to)  // write, and the same forms of it
-    40 => copies(b, a)  // sendfile
-    275 | 326 => copies(a, c)  // splice, copy_file_range
-    76 => :touches([(:path(working_folder, a), :resized)])  // truncate
-    86 => :touches([(:path(working_folder, a), :linked)])  // link
-    265 => :touches([(:path(c_int(a), b), :linked)])  // linkat
-    77 => on_descriptor(a, :resized)  // ftruncate
+    40 => copies(b, a)                                        // sendfile
+    275 | 326 => copies(a, c)                                 // splice, copy_file_range
+    76 => :touches([(:path(working_folder, a), :resized)])    // truncate
+    86 => :touches([(:path(working_folder, a), :linked)])     // link
+    265 => :touches([(:path(c_int(a), b), :linked)])          // linkat
+    77 if b == 0 => :empties(c_int(a))                        // ftruncate
+    77 => on_descriptor(a, :resized)
     285 if (b & not_reserving) == 0 => on_descriptor(a, :reserved(c, d))  // fallocate
     285 => on_descriptor(a, :resized)
     // ioctl

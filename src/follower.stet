@@ -17,7 +17,7 @@ import ./tracer { Activity }
 // another thread has closed the descriptor, or the task was killed.
 data Touch { file: FileNumber, role: Role, pin: Pin }
 
-type CallInProgress = opening | touching(List<Touch>) | hiding(Gap)
+type CallInProgress = opening | emptying(descriptor: Int) | touching(List<Touch>) | hiding(Gap)
 
 // `watch` is none if inotify refused the file, which then can't be known to be gone.
 data Followed { number: FileNumber, watch: Watch?, was_linked: Bool = false }
@@ -73,6 +73,7 @@ pub fn Follower.finish(edit self) {
 fn Follower.enter(edit self, task: Task, call: Call) {
   match calls.meaning(call) {
     :opens => @calls[task] = :opening
+    :empties(descriptor) => @calls[task] = :emptying(descriptor)
     :hides(gap) => @calls[task] = :hiding(gap)
     :touches(operands) => {
       var touches = List<Touch>()
@@ -115,7 +116,8 @@ fn Follower.followed(self, identity: Identity) -> edit Followed {
 // `result` is none if the call failed, or never returned.
 fn Follower.leave(edit self, task: Task, result: Int?) {
   match @calls.swap_remove(task) else return {
-    :opening => if result is some(descriptor) { @opened(task, descriptor) }
+    :opening => if result is some(descriptor) { @examine(task, descriptor) }
+    :emptying(descriptor) => if result is not none { @examine(task, descriptor) }
     :hiding(gap) => if result is not none { @ledger.note_gap(gap) }
     :touching(touches) => for touch in touches {
       if result is some(amount) { @count(touch.file, touch.role, amount) }
@@ -139,7 +141,8 @@ fn Follower.measure(edit self, file: FileNumber, status: linux.Status) {
   if status.name_count == 0 { @ledger.usage(file).was_nameless = true }
 }
 
-fn Follower.opened(edit self, task: Task, descriptor: Int) {
+// Looks at a file that has just been opened or emptied, and follows it if it's new.
+fn Follower.examine(edit self, task: Task, descriptor: Int) {
   pin = Linux.pin(descriptor_path(task, descriptor))
   status = Linux.status(pin)
   is_empty = status.is_regular and status.length == 0

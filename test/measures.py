@@ -57,6 +57,16 @@ def test_inputs_and_special_files_are_not_the_jobs():
     expect(recording.story, ["stale", "stale gone"])
 
 
+def test_an_output_from_an_earlier_run_is_followed_once_it_is_emptied():
+    with open("sorted", "w") as file:
+        file.write("left from before")
+    recording = record("""
+        out = make("sorted"); os.ftruncate(out, 0); os.write(out, bytes(5)); os.ftruncate(out, 0)
+    """)
+    expect(recording.file("sorted")["sizes"], [0, 5, 0])
+    expect(recording.story, ["sorted"])
+
+
 def test_a_file_belongs_to_the_program_that_made_it():
     recording = record_command("sh", "-c", "seq 1000 > a; cp a b; cat b b > /dev/null; rm a b")
     expect([(file["program"], file["folder"], traffic(file)) for file in recording.files], [
