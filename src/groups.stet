@@ -11,8 +11,21 @@ pub data Grouping { groups: List<Group>, timeline: Timeline }
   where groups.size == timeline.group_count
 
 pub fn group_files(history: History) -> Grouping {
+  claim result.timeline.changes == history.changes
+  claim result.timeline.group_of.size == history.files.size
+
+  // What's claimed of a group's files covers every file that the timeline puts in that group.
+  claim every at, file in history.files {
+    result.groups[result.timeline.group_of[at]].files.has(file)
+  }
+
   var numbers = Map<Origin, Size>(), groups = List<Group>(), group_of = List<Size>()
-  for file in history.files {
+  for at, file in history.files {
+    invariant group_of.size == at
+    invariant every i in 0..at {
+      group_of[i] < groups.size and groups[group_of[i]].files.has(history.files[i])
+    }
+
     number = numbers.get_or_insert(file.origin, groups.size)
     if number == groups.size {
       groups.push(Group { origin: file.origin, files: [], peak: 0 })
@@ -23,7 +36,13 @@ pub fn group_files(history: History) -> Grouping {
   }
 
   timeline = Timeline { group_count: groups.size, group_of, changes: history.changes }
-  for number, steps in timeline.steps_by_group() { groups[number].peak = peak_of(steps) }
+  for number, steps in timeline.steps_by_group() {
+    invariant groups.size == timeline.group_count
+    invariant every at, file in history.files { groups[timeline.group_of[at]].files.has(file) }
+
+    groups[number].peak = peak_of(steps)
+  }
+
   Grouping { groups, timeline }
 }
 

@@ -7,7 +7,7 @@ import ./greedy { Candidate }
 import ./knapsack { Knapsacks }
 import ./timeline { ByteCount, Timeline, peak_of, space_at }
 
-// The problem is NP-hard, so the search stops after this many steps, which take a few seconds.
+// The problem is NP-hard, so the search stops after this many steps, which take a second or two.
 pub const default_work = 1_000_000_000
 
 // `chosen` has an entry for each group. `is_best` is false if the search had to stop early.
