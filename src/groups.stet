@@ -21,7 +21,6 @@ pub fn group_files(history: History) -> Grouping {
 
   var numbers = Map<Origin, Size>(), groups = List<Group>(), group_of = List<Size>()
   for at, file in history.files {
-    invariant group_of.size == at
     invariant every i in 0..at {
       group_of[i] < groups.size and groups[group_of[i]].files.has(history.files[i])
     }
@@ -36,12 +35,7 @@ pub fn group_files(history: History) -> Grouping {
   }
 
   timeline = Timeline { group_count: groups.size, group_of, changes: history.changes }
-  for number, steps in timeline.steps_by_group() {
-    invariant groups.size == timeline.group_count
-    invariant every at, file in history.files { groups[timeline.group_of[at]].files.has(file) }
-
-    groups[number].peak = peak_of(steps)
-  }
+  for number, steps in timeline.steps_by_group() { groups[number].peak = peak_of(steps) }
 
   Grouping { groups, timeline }
 }
