@@ -2,6 +2,7 @@
 import ctypes
 import json
 import os
+import re
 import subprocess
 import sys
 import tempfile
@@ -82,6 +83,36 @@ def record_command(*command, gaps=()):
 
 def record(script, gaps=()):
     return record_command(sys.executable, "-BSc", PRELUDE + textwrap.dedent(script), gaps=gaps)
+
+
+def leave(name, size):
+    """Makes a file before the job starts, as an earlier run would have."""
+    with open(name, "wb") as file:
+        file.write(bytes(size))
+
+
+def ask(command, *options):
+    """Returns the paragraphs that a command prints about the recording, as lists of lines."""
+    output = run(PROGRAM, command, "../recording", *options, check=True).stdout.decode()
+    return [paragraph.splitlines() for paragraph in output.split("\n\n")]
+
+
+def table(lines):
+    headings, *rows = [re.split(" {2,}", line.strip()) for line in lines]
+    return [dict(zip(headings, row)) for row in rows]
+
+
+def report(*options):
+    return table(ask("report", *options)[1])
+
+
+class Plan:
+    """What `plan` prints: the rows of the groups that are `moved` and `left`, and a `summary`."""
+
+    def __init__(self, *options):
+        _, *tables, self.summary = ask("plan", *options)
+        rows = {title: table(lines) for title, *lines in tables}
+        self.moved, self.left = rows.get("Move into memory:", []), rows.get("Leave in place:", [])
 
 
 def drop_capabilities():
