@@ -3,12 +3,14 @@ import ctypes
 import json
 import os
 import re
+import shutil
 import subprocess
 import sys
 import tempfile
 import textwrap
 
 PROGRAM = os.environ["PROGRAM"]
+PYTHON, SHELL = os.path.realpath(sys.executable), os.path.realpath(shutil.which("sh"))
 
 
 def expect(actual, expected):
@@ -56,7 +58,7 @@ class Recording:
         for event in self.events:
             kind = event["event"]
             if kind == "made":
-                self.files.append({**event, **event["origin"], "sizes": [0]})
+                self.files.append({**event, **event["origin"], "sizes": [0], "is_gone": False})
                 self.story.append(event["name"])
             elif kind == "used":
                 self.files[event["file"]].update(event["usage"])
@@ -66,6 +68,7 @@ class Recording:
                 self.peak = max(self.peak, total)
                 file["sizes"].append(event.get("size", 0))
                 if kind == "gone":
+                    file["is_gone"] = True
                     self.story.append(f"{file['name']} gone")
 
     def file(self, name):

@@ -1,12 +1,9 @@
 #!/usr/bin/env python3
 """A file that was there before the job is the job's, once the job opens it for writing."""
 import os
-import shutil
-import sys
 
-from harness import Plan, expect, leave, record, record_command, report, run_tests
+from harness import PYTHON, SHELL, Plan, expect, leave, record, record_command, report, run_tests
 
-PYTHON, SHELL = os.path.realpath(sys.executable), os.path.realpath(shutil.which("sh"))
 MIXED = "some of its files outlive the job (see --mixed)"
 RENDER = "printf '%8192s' '' > tile; printf '%4096s' '' >> frames; rm tile"
 
