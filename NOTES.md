@@ -4,6 +4,13 @@
 - **May a group move if some of its files outlive the job?** Redirecting a group moves all of its
   files, and an output in memory is lost at the next restart. So such a group isn't recommended
   unless the student passes `--mixed`. Its lasting files then take up memory, and save nothing.
+- **Does an old file take up space before the job opens it for writing?** No, since its lifetime
+  starts at that opening. So contents that the opening itself discards, as `>` does, never count.
+  But a file that's kept in memory between runs is there all along, so with `--mixed` the folder
+  may need more than the plan says.
+- **What if two programs write to one lasting file?** It belongs to the first, and only holds that
+  one's group back. The second program's group in the same folder may move, so the student has to
+  redirect its scratch files and not the shared one.
 - **When does a job end?** When its command exits, as for `time`. Processes that it leaves running
   are let go, what they still hold has outlived the job, and `report` and `plan` warn of them.
 
@@ -16,16 +23,19 @@
 5. I'm not told that a choice is the best if another that fits would save more.
 6. Recording doesn't change what my job reads, writes or exits with.
 7. If a recording is damaged or may have missed something, I'm told.
+8. Without `--mixed`, I'm never told to move a group that includes lasting work, whether this run or
+   an earlier one began that file.
+9. The memory that a plan says it needs covers what the job's files already held.
 
 ## Other rules
-- A file is the job's if it's a regular file that was empty when the job opened it for writing, or
-  that the job emptied. So inputs, and files that are edited in place, aren't followed.
-- A file's program is the executable that made it, so a script's files belong to its interpreter.
-  Its folder is the one that it was made in, even if it's renamed later.
+- A file's program is an executable, so a script's files belong to its interpreter. A file keeps its
+  folder even if it's renamed later.
+- Opening an inherited file again for writing, as by /dev/stdout, makes it the job's like any other.
+- The kernel's own files, in /proc and /sys, are never the job's.
 - A folder that's gone when the job ends, such as one from mkdtemp, counts as the nearest folder
   above it that's still there. A lasting folder inside another is a group of its own.
-- A file's space is its length, or what fallocate has reserved if that's more, rounded up to 4 KiB.
-  Holes count, since a mapping can fill them unseen.
+- A file's space is its length, or what the job has reserved with fallocate if that's more, rounded
+  up to 4 KiB. Holes count, since a mapping can fill them unseen.
 - Files that are already in memory, as in /dev/shm, save nothing. Their groups aren't chosen, and
   don't count against `--memory`.
 - A file that can't be watched, because its owner can't read it or inotify is at its limit, counts as

@@ -1,8 +1,8 @@
 # scratch
 
 Measures the sizes and lifetimes of a job's temporary files, even those with no name, and chooses
-which to keep in a memory-backed folder of a given size. Files are grouped by the program that made
-them and the folder that it made them in, since that's what you can redirect.
+which to keep in a memory-backed folder of a given size. Files are grouped by the program that
+writes them and the folder that they're in, since that's what you can redirect.
 
 It needs x86-64 Linux, 5.14 or later, and doesn't need root. To build it, you need a C compiler:
 
@@ -55,6 +55,21 @@ some of it from the disk. Another run of the job may need more memory, so leave 
 `record` exits with its job's code, or with 127 or 126 if the command is missing or can't be run.
 The tool's own failures give 125, and a wrong command line gives 2.
 
+## Which files count as the job's
+
+Every regular file that the job opens for writing, whether or not it held anything before, and
+whether or not the job then changes it.
+
+- It belongs to the first program that opens it for writing, and to the folder that it's in then.
+- Its lifetime starts at that opening, which `report --files` shows as MADE. From then it takes up
+  space for its whole length, and its traffic is what the job reads, writes and maps from then on.
+- If it's gone when the job ends, it was scratch. If not, it outlives the job.
+
+Files that the job only opens for reading aren't followed. Nor is a descriptor that the job
+inherits, as from `scratch record ... >> log`, unless the job empties its file.
+
+Recordings by earlier versions leave out files that were edited in place, so record those jobs again.
+
 ## How it works
 
 `record` stops the job at each system call with ptrace. It asks /proc which file a descriptor stands
@@ -77,5 +92,8 @@ Only tested:
 - That no other choice saves more, when the plan doesn't say otherwise. It's compared with trying
   every choice.
 - Reading a recording, including that a file keeps its space until it's gone, and printing.
-- All of `record`, on real jobs: shared, copied, mapped and passed descriptors, hard links, threads
-  and signals. The early notices of older kernels are only imitated, and 32-bit jobs weren't run.
+- Finding the job's files, including those that an earlier run left, and what they already held.
+  Jobs that are drawn at random are compared with a model, and with what they leave on the disk.
+- The rest of `record`, on real jobs: shared, copied, mapped and passed descriptors, hard links,
+  threads and signals. The early notices of older kernels are only imitated, and 32-bit jobs weren't
+  run.

@@ -1,4 +1,4 @@
-// Recognizes a file that the job has just made, and finds out who made it and where.
+// Recognizes a file that has just become the job's, and finds out its program and folder.
 import system { decode_file_name }
 import ./calls { descriptor_path }
 import ./linux { Linux, Pin, Task }
@@ -29,8 +29,8 @@ fn split_path(path: Str) -> (Str, Str) {
   (if folder.is_empty() { "/" } else { folder }, name else "")
 }
 
-// Describes an empty file that a task has just opened or emptied. If it's open for writing, all
-// that it ever holds will have come from the job, whether or not the job created it.
+// Describes a regular file that a task has just opened or emptied. If it's open for writing it's
+// the job's, whatever it already holds, since redirecting the program would move it too.
 pub fn birth(task: Task, descriptor: Int, pin: Pin) -> Birth? {
   if not Linux.is_open_for_writing(descriptor_path(task, descriptor)) { return none }
 

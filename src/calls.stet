@@ -22,7 +22,7 @@ pub type Role =
 
 pub type Meaning =
   | opens                     // Its result is a descriptor, perhaps of a new file.
-  | empties(descriptor: Int)  // Some programs do this in place of opening with O_TRUNC.
+  | empties(descriptor: Int)  // This makes even an inherited file the job's.
   | touches(List<(Operand, Role)>)
   | hides(Gap)  // If it succeeds, the job can do things that we don't see.
   | nothing
@@ -51,6 +51,7 @@ pub fn meaning(call: Call) -> Meaning {
   [a, b, c, d, e, _] = call.arguments
   match call.number {
     2 | 85 | 257 | 437 => :opens                              // open, creat, openat, openat2
+    304 => :opens                                             // open_by_handle_at
     0 | 17 | 19 | 295 | 327 => on_descriptor(a, :read_from)   // read, pread64, readv, preadv(2)
     1 | 18 | 20 | 296 | 328 => on_descriptor(a, :written_to)  // write, and the same forms of it
     40 => copies(b, a)                                        // sendfile

@@ -13,6 +13,10 @@ test "an anonymous mapping touches no file, whatever descriptor it passes" {
   expect native(9, [0, 4096, 3, 0x01, 3, 0]) == :touches([(:descriptor(3), :mapped(4096))])
 }
 
+test "a file that's opened by its handle, as only root can, is opened all the same" {
+  expect native(304, [3, 0, 2, 0, 0, 0]) == :opens
+}
+
 test "punching a hole reserves nothing" {
   expect native(285, [3, 0x03, 0, 4096, 0, 0]) == :touches([(:descriptor(3), :resized)])
 }

@@ -116,8 +116,8 @@ fn Follower.followed(self, identity: Identity) -> edit Followed {
 // `result` is none if the call failed, or never returned.
 fn Follower.leave(edit self, task: Task, result: Int?) {
   match @calls.swap_remove(task) else return {
-    :opening => if result is some(descriptor) { @examine(task, descriptor) }
-    :emptying(descriptor) => if result is not none { @examine(task, descriptor) }
+    :opening => if result is some(descriptor) { @examine(task, descriptor, was_opened: true) }
+    :emptying(descriptor) => if result is not none { @examine(task, descriptor, was_opened: false) }
     :hiding(gap) => if result is not none { @ledger.note_gap(gap) }
     :touching(touches) => for touch in touches {
       if result is some(amount) { @count(touch.file, touch.role, amount) }
@@ -141,17 +141,19 @@ fn Follower.measure(edit self, file: FileNumber, status: linux.Status) {
   if status.name_count == 0 { @ledger.usage(file).was_nameless = true }
 }
 
-// Looks at a file that has just been opened or emptied, and follows it if it's new.
-fn Follower.examine(edit self, task: Task, descriptor: Int) {
+// Looks at a file that has just been opened or emptied, and follows it if that makes it the job's.
+fn Follower.examine(edit self, task: Task, descriptor: Int, was_opened: Bool) {
   pin = Linux.pin(descriptor_path(task, descriptor))
   status = Linux.status(pin)
-  is_empty = status.is_regular and status.length == 0
+  if not status.is_regular { return }
+
   if @recognize(status.identity) is some(followed) {
-    // An unwatched file may have gone, and left its identity to this one.
-    if followed.watch is not none or not is_empty { return @measure(followed.number, status) }
+    // An unwatched file may have gone, and left its identity to one that was just created.
+    may_be_new = followed.watch is none and was_opened and status.length == 0
+    if not may_be_new { return @measure(followed.number, status) }
   }
 
-  if is_empty and births.birth(task, descriptor, pin) is some(birth) { @follow(birth, pin, status) }
+  if births.birth(task, descriptor, pin) is some(birth) { @follow(birth, pin, status) }
 }
 
 fn Follower.follow(edit self, birth: Birth, pin: Pin, status: linux.Status) {

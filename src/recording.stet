@@ -5,7 +5,8 @@ import ./timeline { ByteCount }
 // The time since the job started.
 pub type Micros = Int where it >= 0
 
-// Files are numbered from 0, in the order that they were made. Paths are in the form that
+// A file is `made` when it becomes the job's, even if it was there before, and what it already held
+// follows as growth. Files are numbered from 0, in that order. Paths are in the form that
 // `system.decode_file_name` gives, so one that isn't UTF-8 stays distinct.
 pub type Event =
   | started(Started)
@@ -33,7 +34,7 @@ pub data Ended { at: Micros, exit_code: u8 }
 // When the job ended, this folder no longer existed. `within` is the nearest one above that did.
 pub data FolderGone { folder: Text, within: Text }
 
-// The program that made a file, and the folder that it made the file in.
+// The program that first opened a file for writing, and the folder that the file was in then.
 pub data Origin { program: Text, folder: Text }
 
 // All that the job did with one file.

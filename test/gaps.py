@@ -3,7 +3,7 @@
 import os
 from unittest import mock
 
-from harness import expect, record, run, run_tests
+from harness import expect, leave, record, run, run_tests
 
 FAULTS = os.path.abspath("faults.so")
 run("cc", "-shared", "-fPIC", "-o", FAULTS, f"{os.path.dirname(__file__)}/faults.c", check=True)
@@ -38,6 +38,14 @@ def test_files_that_cannot_be_watched_are_never_gone():
         for size in 1, 2, 3: os.close(nameless("a", size))
     """, gaps=["not_watched"])
     expect([file["sizes"] for file in recording.files], [[0, 1], [0, 2], [0, 3]])
+
+
+def test_an_old_file_that_cannot_be_watched_counts_once():
+    leave("a", 7)
+    recording = record_with("no_watches", """
+        make("a"); a = make("a"); os.ftruncate(a, 0); os.write(a, bytes(3))
+    """, gaps=["not_watched"])
+    expect([file["sizes"] for file in recording.files], [[0, 7, 0, 3]])
 
 
 def test_a_program_that_refuses_to_be_inspected():

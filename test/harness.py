@@ -76,16 +76,17 @@ class Recording:
         return file
 
 
-def record_command(*command, gaps=()):
-    result = run(*recorder(*command))
+def record_command(*command, gaps=(), **options):
+    result = run(*recorder(*command), **options)
     assert result.returncode == 0, result.stderr
     recording = Recording()
     expect(recording.gaps, list(gaps))
     return recording
 
 
-def record(script, gaps=()):
-    return record_command(sys.executable, "-BSc", PRELUDE + textwrap.dedent(script), gaps=gaps)
+def record(script, gaps=(), **options):
+    script = PRELUDE + textwrap.dedent(script)
+    return record_command(sys.executable, "-BSc", script, gaps=gaps, **options)
 
 
 def leave(name, size):

@@ -49,21 +49,22 @@ def test_inputs_and_special_files_are_not_the_jobs():
         with open(name, "w") as file:
             file.write(text)
     recording = record("""
-        os.write(os.open("input", os.O_RDWR | os.O_CREAT), b"more"); os.unlink("input")
+        os.read(os.open("input", os.O_RDONLY | os.O_CREAT), 5); os.unlink("input")
+        os.open("stale", os.O_PATH | os.O_RDWR); mark("unopened")
         os.open("empty", os.O_RDONLY); os.mkfifo("pipe"); os.open("pipe", os.O_RDWR)
         open("/dev/null", "w").write("x"); open("/proc/self/comm", "w").write("x")
         open("stale", "w").write("new"); os.unlink("stale")
     """)
-    expect(recording.story, ["stale", "stale gone"])
+    expect(recording.story, ["mark unopened", "stale", "stale gone"])
 
 
-def test_an_output_from_an_earlier_run_is_followed_once_it_is_emptied():
+def test_an_output_from_an_earlier_run_counts_in_full_until_it_is_emptied():
     with open("sorted", "w") as file:
         file.write("left from before")
     recording = record("""
         out = make("sorted"); os.ftruncate(out, 0); os.write(out, bytes(5)); os.ftruncate(out, 0)
     """)
-    expect(recording.file("sorted")["sizes"], [0, 5, 0])
+    expect(recording.file("sorted")["sizes"], [0, 16, 0, 5, 0])
     expect(recording.story, ["sorted"])
 
 

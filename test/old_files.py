@@ -97,4 +97,18 @@ def test_a_database_that_is_updated_beside_its_journal():
         expect_stays(Plan("--memory", "1M"), MIXED)
 
 
+def test_an_inherited_descriptor_is_only_followed_once_the_job_empties_it():
+    leave("log", 4096)
+    with open("log", "ab") as log:
+        expect(record("os.write(0, bytes(100))", stdin=log).files, [])
+        recording = record("os.ftruncate(0, 0); os.write(0, bytes(100))", stdin=log)
+    expect(recording.file("log")["sizes"], [0, 100])
+
+
+def test_several_processes_open_an_old_file_at_the_same_time():
+    leave("log", 4096)
+    record_command("sh", "-c", "for i in $(seq 40); do printf '%100s' '' >> log & done; wait")
+    expect_row(report(), FILES="1", PEAK="8.0 KiB", WRITTEN="3.9 KiB")
+
+
 run_tests(globals())
