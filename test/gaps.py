@@ -33,6 +33,18 @@ def test_an_early_notice_for_a_linked_file_that_is_only_mapped():
     expect(recording.story, ["a"])
 
 
+def test_an_early_notice_for_a_file_that_was_linked_before_the_job():
+    leave("a", 1)
+    os.link("a", "b")
+    recording = record_with("early", """
+        a = os.open("a", os.O_WRONLY | os.O_APPEND); os.unlink("a"); os.unlink("b")
+        os.close(os.open(f"/dev/fd/{a}", os.O_RDONLY))
+        mark("held"); os.write(a, bytes(9)); os.close(a); mark("free")
+    """)
+    expect(recording.story, ["a", "mark held", "a gone", "mark free"])
+    expect(recording.peak, 10)
+
+
 def test_files_that_cannot_be_watched_are_never_gone():
     recording = record_with("no_watches", """
         for size in 1, 2, 3: os.close(nameless("a", size))
