@@ -1,5 +1,6 @@
 #!/usr/bin/env python3
 """When the kernel can't or won't say, the recording is cautious, and admits it."""
+import itertools
 import os
 from unittest import mock
 
@@ -43,6 +44,27 @@ def test_an_early_notice_for_a_file_that_was_linked_before_the_job():
     """)
     expect(recording.story, ["a", "mark held", "a gone", "mark free"])
     expect(recording.peak, 10)
+
+
+def test_a_file_with_two_names_is_kept_while_held_whenever_it_got_and_lost_them():
+    steps = link, hold, follow, unlink = (
+        "os.link('a', 'b')", "held = os.open('a', os.O_RDONLY)",
+        "b = os.open('b', os.O_WRONLY)", "os.unlink('a')")
+    for order in itertools.permutations(steps):
+        at = order.index
+        if not (at(link) < at(follow) and at(link) < at(unlink) and at(hold) < at(unlink)):
+            continue
+        for is_linked_already in [False, True] if order[0] == link else [False]:
+            leave("a", 1)
+            if is_linked_already:
+                os.link("a", "b")
+            script = "; ".join(order[is_linked_already:])
+            recording = record_with("early", f"""
+                {script}; os.unlink("b"); os.close(b)
+                os.close(os.open("/dev/fd/%d" % held, os.O_RDONLY))
+                mark("held"); os.close(held); mark("free")
+            """)
+            expect((script, recording.story), (script, ["b", "mark held", "b gone", "mark free"]))
 
 
 def test_files_that_cannot_be_watched_are_never_gone():
