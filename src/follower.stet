@@ -20,7 +20,7 @@ data Touch { file: FileNumber, role: Role, pin: Pin }
 type CallInProgress = opening | emptying(descriptor: Int) | touching(List<Touch>) | hiding(Gap)
 
 // `watch` is none if inotify refused the file, which then can't be known to be gone.
-data Followed { number: FileNumber, watch: Watch?, was_linked: Bool = false }
+data Followed { number: FileNumber, watch: Watch? }
 
 pub type Follower {
   ledger: Ledger = Ledger(),
@@ -28,6 +28,9 @@ pub type Follower {
   watcher: Int,
   files: Map<Identity, Followed> = Map(),
   watched: Map<Watch, Identity> = Map(),
+  // Files that have been seen with several names, including those that aren't the job's yet. Add
+  // to this only after `recognize`, which may remove a gone file that had the same identity.
+  linked: Set<Identity> = Set(),
   tasks: Set<Task> = Set(),
   calls: Map<Task, CallInProgress> = Map(),
 }
@@ -80,9 +83,11 @@ fn Follower.enter(edit self, task: Task, call: Call) {
       for (operand, role) in operands {
         pin = pin_operand(task, operand)
         identity = Linux.status(pin).identity
-        followed = @recognize(identity) else continue
-        if role is :linked { @followed(identity).was_linked = true }
-        touches.push(Touch { file: followed.number, role, pin })
+        if @recognize(identity) is some(followed) {
+          touches.push(Touch { file: followed.number, role, pin })
+        }
+
+        if role is :linked { @linked.add(identity) }
       }
 
       @calls[task] = :touching(touches)
@@ -147,7 +152,9 @@ fn Follower.examine(edit self, task: Task, descriptor: Int, was_opened: Bool) {
   status = Linux.status(pin)
   if not status.is_regular { return }
 
-  if @recognize(status.identity) is some(followed) {
+  recognized = @recognize(status.identity)
+  if status.name_count > 1 { @linked.add(status.identity) }
+  if recognized is some(followed) {
     // An unwatched file may have gone, and left its identity to one that was just created.
     may_be_new = followed.watch is none and was_opened and status.length == 0
     if not may_be_new { return @measure(followed.number, status) }
@@ -201,10 +208,11 @@ expect listed_watch("pos:\t0") is none
 fn Follower.remove(edit self, watch: Watch) {
   // After an overflow, we may find that a file is gone before we read its notice.
   identity = @watched.swap_remove(watch) else return
-  if @followed(identity).was_linked and @is_still_held(identity) { return }
+  if @linked.has(identity) and @is_still_held(identity) { return }
 
   @ledger.remove(@followed(identity).number, @now())
   _ = @files.swap_remove(identity)
+  _ = @linked.swap_remove(identity)
 }
 
 // If the file may still be held, this also replaces its spent watch.
