@@ -11,6 +11,8 @@
 - **What if two programs write to one lasting file?** It belongs to the first, and only holds that
   one's group back. The second program's group in the same folder may move, so the student has to
   redirect its scratch files and not the shared one.
+- **Is a recording with no checksum refused?** No, since a long job is costly to record again. Damage
+  to it can't be seen, so `report` and `plan` warn of that each time.
 - **When does a job end?** When its command exits, as for `time`. Processes that it leaves running
   are let go, what they still hold has outlived the job, and `report` and `plan` warn of them.
 

@@ -68,7 +68,9 @@ whether or not the job then changes it.
 Files that the job only opens for reading aren't followed. Nor is a descriptor that the job
 inherits, as from `scratch record ... >> log`, unless the job empties its file.
 
-Recordings by earlier versions leave out files that were edited in place, so record those jobs again.
+A recording ends with a count and a checksum of its lines, and is refused if they don't match. One by
+an earlier version has neither, and may leave out files that were edited in place. It's still read,
+with a warning to record the job again.
 
 ## How it works
 

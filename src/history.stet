@@ -1,6 +1,6 @@
 // Reads a recording, checks that it makes sense, and puts together what happened to each file.
 import json
-import ./recording { Ended, Event, Gap, Micros, Origin, Usage }
+import ./recording { Ended, Event, Gap, Micros, Origin, Seal, Usage }
 import ./timeline { ByteCount, Change }
 
 // A memory-backed folder gives each file whole pages.
@@ -47,6 +47,7 @@ pub table Problem | message: Str {
   no_such_file    | "this event is about a file that hasn't been made, or is gone"
   too_large       | "the sizes add up to more than 4 EiB"
   cut_short       | "the recording stops before the job's end"
+  damaged         | "the checksum doesn't match, so lines are missing or have been changed"
 }
 
 pub type Reader {
@@ -58,15 +59,23 @@ pub type Reader {
   now: Micros = 0,
   total: i128 = 0,
   ended: Ended? = none,
+  seal: Seal = recording.empty_seal,
 }
 
 pub fn Reader.new() -> Reader { Reader {} }
 
 pub fn Reader.add_line(edit self, line: [u8]) {
-  @add(json.decode<Event>(line) catch _ { fail Problem.not_an_event })
+  event = json.decode<Event>(line) catch _ { fail Problem.not_an_event }
+  seal = @seal.after(event, line)
+  if event is :ended(ended) and ended.seal is some(written) and written != seal {
+    fail Problem.damaged
+  }
+
+  @add(event)
+  @seal = seal
 }
 
-pub fn Reader.add(edit self, take event: Event) {
+fn Reader.add(edit self, take event: Event) {
   is_first = @command is none
   if is_first != (event is :started(_)) or @ended is not none { fail Problem.out_of_order }
 

@@ -1,3 +1,5 @@
+import ./recording { Writer }
+
 const started = `{"event":"started","command":["render"]}`
 const made = `{"event":"made","file":0,"at":5,"origin":{"program":"/bin/r","folder":"/tmp/x1"},"name":"a","is_in_memory":false}`
 const gone = `{"event":"gone","file":0,"at":9}`
@@ -57,8 +59,51 @@ test "a recording that makes no sense is refused" {
   expect read_lines([started, made, resized(Int.max_value())]) fails Problem.too_large
 }
 
-test "an event reads back as it was written" (event: Event) {
-  expect json.decode<Event>(event.line().trim_end()) == event
+// This is spelled out so that a change to the checksum can't disown the recordings that people
+// have.
+const sealed =
+  `{"event":"ended","at":10,"exit_code":0,"seal":{"line_count":6,"checksum":3760253792}}`
+
+fn sealed_lines() -> List<Text> { [started, made, resized(4097), resized(1), gone, sealed] }
+
+test "a sealed recording is read" {
+  expect read_lines(sealed_lines()).changes.map(change => change.space) == [8192, 4096, 0]
+}
+
+test "a sealed recording is refused if a line is lost, repeated or moved" {
+  var lines = sealed_lines()
+  at = each(0..5)
+  match each("lost", "repeated", "moved") {
+    "lost" => _ = lines.remove(at)
+    "repeated" => lines.insert(at, lines[at])
+    else => lines.swap(at, at + 1)
+  }
+
+  expect read_lines(lines) fails Problem(_)
+}
+
+test "a changed bit anywhere gets a recording refused, or leaves it with no seal" {
+  whole = sealed_lines().join("\n")
+  for at in 0..whole.size {
+    for bit in 0..7 {
+      var bytes = copy whole.bytes
+      bytes[at] ^= u8(1 << bit)
+      lines = bytes.utf8_lossy().lines().map(line => "{line}")
+      history = read_lines(lines) catch _ { continue }
+      expect history.ended.seal is none
+    }
+  }
+}
+
+test "an event reads back as it was written, apart from its seal" (event: Event) {
+  var writer = Writer()
+  line = writer.line(event).trim_end()
+  expected: Event = match event {
+    :ended(end) => :ended(Ended { ..end, seal: recording.empty_seal.after(event, line) })
+    else => event
+  }
+
+  expect json.decode<Event>(line) == expected
 }
 
 test "no order of events crashes the reader" (events: List<Event>) {

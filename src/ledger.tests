@@ -1,6 +1,6 @@
 import ./groups
 import ./history
-import ./recording { Ended, Started }
+import ./samples { recording_of }
 
 fn Ledger.make_in(edit self, folder: Str) -> FileNumber {
   @make(0, Origin { program: "render", folder }, "tile", false)
@@ -65,8 +65,6 @@ test "holding growth back loses no peak, whichever groups are chosen" (
 
   ledger.finish()
   var reader = history.Reader()
-  reader.add(:started(Started { command: [] }))
-  for event in ledger.take_events() { reader.add(event) }
-  reader.add(:ended(Ended { at: 0, exit_code: 0 }))
+  for line in recording_of(ledger.take_events()).lines() { reader.add_line(line) }
   expect groups.group_files(reader.finish()).timeline.peak(chosen).bytes == peak
 }

@@ -1,6 +1,7 @@
 // These tests run the real main on a simulated machine, with recordings that are written by hand.
 import server/scenarios { CommandResult, run_command }
-import ./recording { Ended, Event, Gone, Made, Missed, Origin, Resized, Started, Usage, Used }
+import ./recording { Event, Gap, Gone, Made, Missed, Origin, Resized, Usage, Used }
+import ./samples { recording_of }
 
 const mib = 1 << 20
 
@@ -36,12 +37,6 @@ fn render_events() -> List<Event> {
     + made(5, 1800, "render", "/work", 3 * mib, usage(3, 0))
     + made(6, 1900, "encode", "/dev/shm", mib, usage(1, 0))
     + gone(6, 1950)
-}
-
-fn recording_of(events: [Event], exit_code: u8 = 0) -> Text {
-  Event.started(Started { command: ["render", "hall.scene"] }).line()
-    + events.map(event => event.line()).join("")
-    + Event.ended(Ended { at: 2_000_000, exit_code }).line()
 }
 
 fn expect_run(recording: Str, arguments: Str, expected: CommandResult) {
@@ -113,6 +108,41 @@ test "a damaged or missing recording is refused" with scenarios {
     exit_code: 125,
     stderr: "scratch: other: no such file or folder\n",
   })
+}
+
+const commands: List<Text> = ["report job", "report job --files", "plan job --memory 1M"]
+
+test "every command warns of every kind of gap" with scenarios {
+  gap = each(Gap.all)
+  recording = recording_of(render_events() + [:missed(Missed { gap })])
+  scenarios.run(main, autostart: false, files: [("job", recording)], () => {
+    for command in commands {
+      expect run_command(command).stdout.lines()[1] == "Warning: {gap.warning}."
+    }
+  })
+}
+
+test "a recording that has lost its sizes is refused" with scenarios {
+  lines = recording_of(render_events()).lines().filter(line => not line.contains("resized"))
+  expect_run(lines.join("\n"), each(commands), CommandResult {
+    exit_code: 125,
+    stderr: "scratch: job: line 22: the checksum doesn't match, so lines are missing or have been changed\n",
+  })
+}
+
+test "an earlier version's recording is read, with a warning" with scenarios {
+  expect_output(
+    """
+      \{"event":"started","command":["render","hall.scene"]}
+      \{"event":"ended","at":2000000,"exit_code":0}
+      """,
+    each(commands),
+    """
+      Warning: this recording has no checksum, so damage can't be seen. Record it again.
+
+      The job made no files.
+      """,
+  )
 }
 
 test "groups that take turns share the memory, and the rest have a reason" with scenarios {

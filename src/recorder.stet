@@ -3,17 +3,17 @@ import io
 import sockets { SignalQueue }
 import system
 import ./follower { Follower }
-import ./recording { Ended, Event, Started }
+import ./recording { Ended, Event, Started, Writer }
 import ./tracer
 
 // Returns the job's exit code. The file is only replaced by a whole recording.
 pub fn record(command: [Text], output: Path) -> u8 {
   tracer.with_signals_held(signals => {
-    var exit_code: u8 = 0
+    var exit_code: u8 = 0, writer = Writer()
     io.save_with(output, add => {
       exit_code = run_job(command, signals, event => {
         // A full disk is no reason to abandon the job. The save fails once the job has ended.
-        add(event.line()) catch _ {}
+        add(writer.line(event)) catch _ {}
       })
     })
 

@@ -1,4 +1,5 @@
 // The format of a recording: one event on each line, as JSON, in the order that they were seen.
+import crc
 import json { Json }
 import ./timeline { ByteCount }
 
@@ -29,7 +30,12 @@ pub data Resized { file: Size, size: ByteCount }
 pub data Used { file: Size, usage: Usage }
 pub data Gone { file: Size, at: Micros }
 pub data Missed { gap: Gap }
-pub data Ended { at: Micros, exit_code: u8 }
+
+// Earlier versions wrote no seal.
+pub data Ended { at: Micros, exit_code: u8, seal: Seal? = none }
+
+// Sums up a recording's lines, so that a reader can tell if any were lost or changed.
+pub data Seal { line_count: Size, checksum: u32 }
 
 // When the job ended, this folder no longer existed. `within` is the nearest one above that did.
 pub data FolderGone { folder: Text, within: Text }
@@ -54,4 +60,27 @@ pub table Gap   | warning: Str {
   not_watched   | "some files couldn't be watched, so they count as outliving the job"
 }
 
-pub fn Event.line(self) -> Text { "{json.encode(self)}\n" }
+pub const empty_seal = Seal { line_count: 0, checksum: 0 }
+
+// Returns the seal of the lines so far and one more, which is `event` without its line ending.
+pub fn Seal.after(self, event: Event, line: [u8]) -> Seal {
+  // The last line holds the seal, so it's the rest of what that line says that's covered.
+  checksum = match event {
+    :ended(ended) => crc.crc32(@checksum, "{ended.at} {ended.exit_code}")
+    else => crc.crc32(@checksum, line)
+  }
+
+  Seal { line_count: @line_count + 1, checksum }
+}
+
+pub type Writer { seal: Seal = empty_seal }
+
+pub fn Writer.new() -> Writer { Writer {} }
+
+// Returns the recording's next line, and seals the last one.
+pub fn Writer.line(edit self, event: Event) -> Text {
+  line = json.encode(event)
+  @seal = @seal.after(event, line)
+  :ended(ended) = event else return "{line}\n"
+  "{json.encode(Event.ended(Ended { ..ended, seal: @seal }))}\n"
+}

@@ -32,6 +32,10 @@ fn heading(history: History) -> Text {
     text += "Warning: the job exited with {history.ended.exit_code}, so a full run may need more.\n"
   }
 
+  if history.ended.seal is none {
+    text += "Warning: this recording has no checksum, so damage can't be seen. Record it again.\n"
+  }
+
   for gap in history.gaps { text += "Warning: {gap.warning}.\n" }
   text + "\n"
 }

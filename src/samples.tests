@@ -1,4 +1,5 @@
-// Small generated jobs, for the tests of the modules that choose groups.
+// Small jobs and recordings, for the tests of several modules.
+import ./recording { Ended, Event, Started, Writer }
 import ./timeline { ByteCount, Change, Timeline }
 
 pub const group_count = 8
@@ -13,4 +14,12 @@ pub fn small_timeline(changes: [(SmallFile, SmallSpace)]) -> Timeline {
     group_of: List.filled_by(2 * group_count, file => Size(file / 2)),
     changes: changes.map(((file, space)) => Change { file: Size(file), space: ByteCount(space) }),
   }
+}
+
+// A whole recording of a job that took two seconds, with these events in its middle.
+pub fn recording_of(events: [Event], exit_code: u8 = 0) -> Text {
+  var writer = Writer()
+  var text = writer.line(:started(Started { command: ["render", "hall.scene"] }))
+  for event in events { text += writer.line(event) }
+  text + writer.line(:ended(Ended { at: 2_000_000, exit_code }))
 }

@@ -4,7 +4,7 @@ import itertools
 import os
 from unittest import mock
 
-from harness import expect, leave, record, run, run_tests
+from harness import PROGRAM, ask, expect, leave, record, record_command, run, run_tests
 
 FAULTS = os.path.abspath("faults.so")
 run("cc", "-shared", "-fPIC", "-o", FAULTS, f"{os.path.dirname(__file__)}/faults.c", check=True)
@@ -109,6 +109,18 @@ def test_asynchronous_io():
         assert libc.syscall(206, 1, ctypes.byref(context)) == 0  # io_setup
         assert libc.syscall(209, context, ctypes.c_long(0), None) == 0  # io_submit
     """, gaps=["async_io"])
+
+
+def test_a_recording_that_loses_lines_from_its_middle_is_refused():
+    record_command("sh", "-c", "mkdir spill; seq 100000 > n; sort -r -S 400K -T spill -o sorted n")
+    heading, moved, *_ = ask("plan", "--memory", "64M")
+    expect((heading[1:], moved[2].split()[-1]), ([], os.path.abspath("spill")))
+
+    with open("../recording") as lines, open("damaged", "w") as damaged:
+        damaged.writelines(line for line in lines if '"resized"' not in line)
+    result = run(PROGRAM, "plan", "damaged", "--memory", "1M")
+    expect((result.returncode, result.stdout), (125, b""))
+    assert b"lines are missing" in result.stderr, result.stderr
 
 
 run_tests(globals())
