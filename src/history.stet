@@ -1,7 +1,9 @@
 // Reads a recording, checks that it makes sense, and puts together what happened to each file.
 import json
-import ./recording { Ended, Event, Gap, Micros, Origin, Seal, Usage }
-import ./timeline { ByteCount, Change }
+import ./recording {
+  Ended, Event, Gap, Micros, Origin, Seal, Usage, is_gone_after, memory_after, usage_after,
+}
+import ./timeline { ByteCount, Change, space_after }
 
 // A memory-backed folder gives each file whole pages.
 const page_size = 4096
@@ -33,13 +35,54 @@ pub fn File.traffic(self) -> Int {
   @usage.bytes_written + @usage.bytes_read + min(@usage.bytes_mapped, @largest_size)
 }
 
-pub data History {
-  command: List<Text>,
-  files: List<File>,
-  changes: List<Change>,
-  gaps: List<Gap>,
-  ended: Ended,
+// The moment of the timeline that comes just after these events.
+pub spec fn moment_after(events: [Event]) -> Int {
+  events.count(event => event is :resized(_) | :gone(_))
 }
+
+// After each event, the changes give every file the memory that the recording says it needs.
+pub spec fn has_every_size(changes: [Change], events: [Event]) -> Bool {
+  opaque
+  changes.size == moment_after(events) and every count in 0..=events.size {
+    every file: Size {
+      space_after(changes[..moment_after(events[..count])], file)
+        == memory_after(events[..count], file)
+    }
+  }
+}
+
+// No file is left out, and each is gone, and was used, just as the recording says.
+pub spec fn has_every_file(files: [File], events: [Event]) -> Bool {
+  files.size == events.count(event => event is :made(_)) and every file: Size {
+    if file < files.size {
+      (files[file].gone_at is not none) == is_gone_after(events, file)
+        and files[file].usage == usage_after(events, file)
+    } else {
+      not is_gone_after(events, file) and usage_after(events, file) == Usage {}
+    }
+  }
+}
+
+pub spec fn has_every_gap(gaps: [Gap], events: [Event]) -> Bool {
+  every event in events {
+    if event is :missed(missed) { gaps.has(missed.gap) }
+  }
+}
+
+// `events` has one for each line that was read.
+pub type History {
+  pub readonly command: List<Text>,
+  pub readonly files: List<File>,
+  pub readonly changes: List<Change>,
+  pub readonly gaps: List<Gap>,
+  pub readonly ended: Ended,
+  pub readonly events: ProofOnly<List<Event>>,
+}
+  claim has_every_size(@changes, @events)
+  claim has_every_file(@files, @events)
+  claim has_every_gap(@gaps, @events)
+  claim @events.last() == Event.ended(@ended)
+  claim if @ended.seal is some(seal) { seal.line_count == @events.size }
 
 pub table Problem | message: Str {
   not_an_event    | "this isn't an event of a recording"
@@ -60,25 +103,32 @@ pub type Reader {
   total: i128 = 0,
   ended: Ended? = none,
   seal: Seal = recording.empty_seal,
+  events: ProofOnly<List<Event>> = proof_only([]),
 }
-
-pub fn Reader.new() -> Reader { Reader {} }
-
-pub fn Reader.add_line(edit self, line: [u8]) {
-  event = json.decode<Event>(line) catch _ { fail Problem.not_an_event }
-  seal = @seal.after(event, line)
-  if event is :ended(ended) and ended.seal is some(written) and written != seal {
-    fail Problem.damaged
+  claim has_every_size(@changes, @events)
+  claim has_every_file(@files, @events)
+  claim has_every_gap(@gaps, @events)
+  claim @seal.line_count == @events.size
+  claim if @ended is some(ended) {
+    @events.last() == Event.ended(ended) and if ended.seal is some(seal) { seal == @seal }
   }
 
-  @add(event)
-  @seal = seal
+pub fn Reader.new() -> Reader {
+  claim result.events.is_empty()
+
+  Reader {}
 }
 
-fn Reader.add(edit self, take event: Event) {
+pub fn Reader.add_line(edit self, line: [u8]) {
+  claim if succeeds { @events == old @events + [json.decode<Event>(line)] }
+
+  event = json.decode<Event>(line) catch _ { fail Problem.not_an_event }
+  seal = @seal.after(event, line)
   is_first = @command is none
   if is_first != (event is :started(_)) or @ended is not none { fail Problem.out_of_order }
 
+  spec events = @events + [event]
+  spec changes = @changes
   match take event {
     :started(started) => @command = started.command
     :made(made) => {
@@ -91,7 +141,11 @@ fn Reader.add(edit self, take event: Event) {
         made_at: made.at,
       })
     }
-    :resized(resized) => @resize(resized.file, resized.size)
+    :resized(resized) => {
+      @check_exists(resized.file)
+      @note_size(resized.file, resized.size)
+      @changes.push(Change { file: resized.file, space: resized.size.round_up(page_size) })
+    }
     :used(used) => {
       @check_exists(used.file)
       @count(i128(used.usage.bytes_written) + used.usage.bytes_read)
@@ -99,15 +153,48 @@ fn Reader.add(edit self, take event: Event) {
     }
     :gone(gone) => {
       @advance_to(gone.at)
-      @resize(gone.file, 0)
+      @check_exists(gone.file)
+      @changes.push(Change { file: gone.file, space: 0 })
       @files[gone.file].gone_at = gone.at
     }
     :missed(missed) => @gaps.push_unique(missed.gap)
     :folder_gone(gone) => @lasting_folders[gone.folder] = gone.within
     :ended(ended) => {
       @advance_to(ended.at)
+      if ended.seal is some(written) and written != seal { fail Problem.damaged }
       @ended = ended
     }
+  }
+
+  @seal = seal
+  @events = proof_only(events)
+  proof keeps_every_size(changes, @changes, old @events, events[events.size - 1])
+}
+
+proof fn keeps_every_size(before: [Change], after: [Change], events: [Event], event: Event) {
+  require has_every_size(before, events)
+  require if event is :resized(_) | :gone(_) {
+    after.size == before.size + 1 and after[..before.size] == before
+  } else {
+    after == before
+  }
+
+  require if event is :resized(resized) {
+    after[before.size].file == resized.file
+      and after[before.size].space == (resized.size + 4095) / 4096 * 4096
+  }
+
+  require if event is :gone(gone) { after[before.size] == Change { file: gone.file, space: 0 } }
+  claim has_every_size(after, events + [event])
+
+  spec longer = events + [event]
+  prove events[..events.size] == events and before[..before.size] == before
+  prove every file: Size { space_after(before, file) == memory_after(events, file) }
+  prove every file: Size { space_after(after, file) == memory_after(longer, file) }
+  prove every count in 0..=events.size {
+    longer[..count] == events[..count]
+      and moment_after(events[..count]) <= before.size
+      and after[..moment_after(events[..count])] == before[..moment_after(events[..count])]
   }
 }
 
@@ -125,24 +212,24 @@ fn Reader.count(edit self, bytes: i128) {
   if @total > max_total { fail Problem.too_large }
 }
 
-fn Reader.resize(edit self, file: Size, size: ByteCount) {
-  @check_exists(file)
+fn Reader.note_size(edit self, file: Size, size: ByteCount) {
   if size > @files[file].largest_size {
     @count(i128(size - @files[file].largest_size) + page_size)
     @files[file].largest_size = size
   }
-
-  @changes.push(Change { file, space: size.round_up(page_size) })
 }
 
 // A folder that's gone by the end, such as one from mkdtemp, can't be redirected, so its files are
 // credited to the lasting folder that it was in.
 pub fn Reader.finish(take self) -> History {
+  claim if succeeds { result.events == (old self).events }
+  claim succeeds == ((old self).ended is not none)
+
   ended = @ended else fail Problem.cut_short
   command = @command else panic("a recording's first event has its command")
   for edit file in @files {
     if @lasting_folders.get(file.origin.folder) is some(within) { file.origin.folder = within }
   }
 
-  History { command, files: @files, changes: @changes, gaps: @gaps, ended }
+  History { command, files: @files, changes: @changes, gaps: @gaps, ended, events: @events }
 }

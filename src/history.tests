@@ -110,6 +110,6 @@ test "no order of events crashes the reader" (events: List<Event>) {
   var reader = Reader()
   for line in [started, made] { reader.add_line(line) }
   for event in events {
-    reader.add(event) catch _ { continue }
+    reader.add_line(json.encode(event)) catch _ { continue }
   }
 }

@@ -84,3 +84,34 @@ pub fn Writer.line(edit self, event: Event) -> Text {
   :ended(ended) = event else return "{line}\n"
   "{json.encode(Event.ended(Ended { ..ended, seal: @seal }))}\n"
 }
+
+// What a recording's events mean. The claims about writing and reading one are in these terms.
+
+// A file's latest size. It stays until another is recorded, or the file is gone.
+pub spec fn size_after(events: [Event], file: Int) -> Int {
+  claim result >= 0
+
+  last = events.last() else return 0
+  match last {
+    :resized(resized) if resized.file == file => resized.size
+    :gone(gone) if gone.file == file => 0
+    else => size_after(events[..events.size - 1], file)
+  }
+}
+
+// The memory that a file needs, which is its latest size in whole pages.
+pub spec fn memory_after(events: [Event], file: Int) -> Int {
+  (size_after(events, file) + 4095) / 4096 * 4096
+}
+
+pub spec fn is_gone_after(events: [Event], file: Int) -> Bool {
+  any event in events { event is :gone(gone) and gone.file == file }
+}
+
+pub spec fn usage_after(events: [Event], file: Int) -> Usage {
+  last = events.last() else return Usage {}
+  match last {
+    :used(used) if used.file == file => used.usage
+    else => usage_after(events[..events.size - 1], file)
+  }
+}
