@@ -1,8 +1,11 @@
 // Decides which groups may move into memory, which of those should, and why the rest stay.
-import ./groups { Group, Grouping }
-import ./history { File }
+import ./groups { Group, Grouping, has_one_for_each_origin }
+import ./history { File, History, moment_after }
 import ./planner { Plan }
-import ./timeline { ByteCount }
+import ./recording { Origin, is_gone_after, memory_after }
+import ./timeline { ByteCount, Timeline }
+
+part proofs/advice
 
 // What to do with a group that has both scratch files and files that outlive the job.
 pub type MixedGroups = stay | may_move
@@ -29,11 +32,58 @@ fn is_held_back(group: Group, mixed: MixedGroups) -> Bool {
   mixed is :stay and group.files.any(file => file.outlives_job())
 }
 
-pub fn advise(grouping: Grouping, memory: ByteCount, mixed: MixedGroups) -> Plan {
+// The plan's choices are about these groups.
+pub data Advice { groups: List<Group>, plan: Plan } where plan.chosen.size == groups.size
+
+// The programs and folders that the student is told to redirect.
+pub spec fn Advice.moved(self) -> [Origin] { chosen_origins(@groups, @plan.chosen) }
+
+// The memory that's needed after the recording's first `count` events, if these origins are moved.
+// Each file appears once in the sum.
+pub spec fn memory_needed(history: History, moved: [Origin], count: Int) -> Int {
+  range_list(0, history.files.size).sum(file => {
+    if moved.has(history.files[file].origin) {
+      memory_after(history.events[..count], file)
+    } else {
+      0
+    }
+  })
+}
+
+pub spec fn fits(history: History, moved: [Origin], memory: Int) -> Bool {
+  every count in 0..=history.events.size { memory_needed(history, moved, count) <= memory }
+}
+
+pub spec fn moves_only_scratch(history: History, moved: [Origin]) -> Bool {
+  every number, file in history.files {
+    if moved.has(file.origin) { is_gone_after(history.events, number) }
+  }
+}
+
+pub fn advise(history: History, memory: ByteCount, mixed: MixedGroups) -> Advice {
+  claim fits(history, result.moved(), result.plan.peak) and result.plan.peak <= memory
+  claim if mixed is :stay { moves_only_scratch(history, result.moved()) }
+
+  grouping = groups.group_files(history)
+  plan = choose(grouping, memory, mixed)
+  proof chosen_means_moved(grouping.groups, plan.chosen)
+  proof fit_carries_over(
+    history,
+    grouping.timeline,
+    plan.chosen,
+    chosen_origins(grouping.groups, plan.chosen),
+    plan.peak,
+  )
+  Advice { groups: grouping.groups, plan }
+}
+
+fn choose(grouping: Grouping, memory: ByteCount, mixed: MixedGroups) -> Plan {
   claim result.chosen.size == grouping.groups.size
   claim every moment in 0..=grouping.timeline.changes.size {
-    grouping.timeline.used(result.chosen, moment) <= memory
+    grouping.timeline.used(result.chosen, moment) <= result.peak
   }
+
+  claim result.peak <= memory
 
   // Nobody's output is sent to a folder that a restart empties, unless they ask for that.
   claim every number, group in grouping.groups {

@@ -10,6 +10,12 @@ pub data Group { origin: Origin, files: List<File>, peak: Int }
 pub data Grouping { groups: List<Group>, timeline: Timeline }
   where groups.size == timeline.group_count
 
+pub spec fn has_one_for_each_origin(groups: [Group]) -> Bool {
+  every later in 0..groups.size {
+    every earlier in 0..later { groups[earlier].origin != groups[later].origin }
+  }
+}
+
 pub fn group_files(history: History) -> Grouping {
   claim result.timeline.changes == history.changes
   claim result.timeline.group_of.size == history.files.size
@@ -19,10 +25,31 @@ pub fn group_files(history: History) -> Grouping {
     result.groups[result.timeline.group_of[at]].files.has(file)
   }
 
+  // There's one group for each origin, and it has just that origin's files.
+  claim every at, file in history.files {
+    result.groups[result.timeline.group_of[at]].origin == file.origin
+  }
+
+  claim has_one_for_each_origin(result.groups)
+  claim every group in result.groups {
+    group.files == history.files.filter(file => file.origin == group.origin)
+  }
+
   var numbers = Map<Origin, Size>(), groups = List<Group>(), group_of = List<Size>()
   for at, file in history.files {
     invariant every i in 0..at {
       group_of[i] < groups.size and groups[group_of[i]].files.has(history.files[i])
+    }
+
+    invariant group_of.size == at
+      and every i in 0..at { groups[group_of[i]].origin == history.files[i].origin }
+    invariant every origin, known in numbers {
+      known < groups.size and groups[known].origin == origin
+    }
+
+    invariant every known, group in groups { numbers.get(group.origin) == Size(known) }
+    invariant every group in groups {
+      group.files == history.files[..at].filter(done => done.origin == group.origin)
     }
 
     number = numbers.get_or_insert(file.origin, groups.size)

@@ -102,9 +102,8 @@ fn show_report(job: History, options: ReportOptions) {
 
 fn show_plan(job: History, options: PlanOptions) {
   mixed: MixedGroups = if options.mixed { :may_move } else { :stay }
-  grouping = groups.group_files(job)
-  plan = advice.advise(grouping, options.memory.bytes, mixed)
-  print(report.of_plan(job, grouping.groups, plan, options.memory.bytes, mixed))
+  advised = advice.advise(job, options.memory.bytes, mixed)
+  print(report.of_plan(job, advised.groups, advised.plan, options.memory.bytes, mixed))
 }
 
 fn run(command: Command) -> u8 {

@@ -42,6 +42,10 @@ pub fn plan(
     timeline.used(result.chosen, moment) <= result.peak
   }
 
+  claim any moment in 0..=timeline.changes.size {
+    timeline.used(result.chosen, moment) == result.peak
+  }
+
   claim result.peak <= memory
   claim every group, is_chosen in result.chosen {
     if is_chosen { savings[group] > 0 }
