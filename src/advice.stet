@@ -1,7 +1,7 @@
 // Decides which groups may move into memory, which of those should, and why the rest stay.
 import ./groups { Group, Grouping, has_one_for_each_origin }
 import ./history { File, History, moment_after }
-import ./planner { Plan }
+import ./planner { Plan, saving_of }
 import ./recording { Origin, is_gone_after, memory_after }
 import ./timeline { ByteCount, Timeline }
 
@@ -19,14 +19,27 @@ pub table Reason | text: Str {
   no_room        | "doesn't fit beside the chosen groups"
 }
 
+// The traffic that counts as saved when a file moves, in README.md's words.
+pub spec fn scratch_bytes(file: File) -> Int {
+  claim result >= 0
+
+  if file.gone_at is none or file.is_in_memory { return 0 }
+  file.usage.bytes_written + file.usage.bytes_read + min(file.usage.bytes_mapped, file.largest_size)
+}
+
 // The traffic that would be saved if this file were in memory.
 fn file_saving(file: File) -> Int {
+  claim result == scratch_bytes(file)
   claim if file.gone_at is none { result == 0 }
 
   if file.outlives_job() or file.is_in_memory { 0 } else { file.traffic() }
 }
 
-pub fn scratch_traffic(group: Group) -> Int { group.files.sum(file => file_saving(file)) }
+pub fn scratch_traffic(group: Group) -> Int {
+  claim result == group.files.sum(file => scratch_bytes(file))
+
+  group.files.sum(file => file_saving(file))
+}
 
 fn is_held_back(group: Group, mixed: MixedGroups) -> Bool {
   mixed is :stay and group.files.any(file => file.outlives_job())
@@ -60,9 +73,14 @@ pub spec fn moves_only_scratch(history: History, moved: [Origin]) -> Bool {
   }
 }
 
+pub spec fn traffic_saved(files: [File], moved: [Origin]) -> Int {
+  files.sum(file => if moved.has(file.origin) { scratch_bytes(file) } else { 0 })
+}
+
 pub fn advise(history: History, memory: ByteCount, mixed: MixedGroups) -> Advice {
   claim fits(history, result.moved(), result.plan.peak) and result.plan.peak <= memory
   claim if mixed is :stay { moves_only_scratch(history, result.moved()) }
+  claim result.plan.saving == traffic_saved(history.files, result.moved())
 
   grouping = groups.group_files(history)
   plan = choose(grouping, memory, mixed)
@@ -74,6 +92,12 @@ pub fn advise(history: History, memory: ByteCount, mixed: MixedGroups) -> Advice
     chosen_origins(grouping.groups, plan.chosen),
     plan.peak,
   )
+  proof same_saving(
+    history.files,
+    grouping.groups,
+    plan.chosen,
+    chosen_origins(grouping.groups, plan.chosen),
+  )
   Advice { groups: grouping.groups, plan }
 }
 
@@ -84,6 +108,7 @@ fn choose(grouping: Grouping, memory: ByteCount, mixed: MixedGroups) -> Plan {
   }
 
   claim result.peak <= memory
+  claim result.saving == saving_of(group_savings(grouping.groups), result.chosen)
 
   // Nobody's output is sent to a folder that a restart empties, unless they ask for that.
   claim every number, group in grouping.groups {

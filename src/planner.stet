@@ -25,7 +25,14 @@ fn chosen_groups(groups: [Int], picked: [Bool], group_count: Size) -> List<Bool>
   chosen
 }
 
+pub spec fn saving_of(savings: [Int], chosen: [Bool]) -> Int {
+  range_list(0, savings.size)
+    .sum(group => if chosen.get(group) == true { savings[group] } else { 0 })
+}
+
 fn total_saving(savings: [Int], chosen: [Bool]) -> Int {
+  claim result == saving_of(savings, chosen)
+
   List.filled_by(savings.size, group => if chosen[group] { savings[group] } else { 0 }).sum()
 }
 
@@ -47,6 +54,7 @@ pub fn plan(
   }
 
   claim result.peak <= memory
+  claim result.saving == saving_of(savings, result.chosen)
   claim every group, is_chosen in result.chosen {
     if is_chosen { savings[group] > 0 }
   }

@@ -59,3 +59,68 @@ proof fn fit_carries_over(
     same_need(history, timeline, chosen, moved, count)
   }
 }
+
+spec fn group_savings(groups: [Group]) -> [Int] {
+  groups.map(group => group.files.sum(file => scratch_bytes(file)))
+}
+
+spec fn origin_savings(files: [File], groups: [Group]) -> [Int] {
+  groups.map(group => files.sum(file => if file.origin == group.origin {
+    scratch_bytes(file)
+  } else {
+    0
+  }))
+}
+
+// Adding up file by file gives what adding up group by group does.
+proof fn same_saving(files: [File], groups: [Group], chosen: [Bool], moved: [Origin]) {
+  require has_one_for_each_origin(groups), chosen.size == groups.size
+  require every number, group in groups { moved.has(group.origin) == chosen[number] }
+  require every file in files {
+    any group in groups { group.origin == file.origin }
+  }
+
+  require every group in groups {
+    group.files == files.filter(file => file.origin == group.origin)
+  }
+
+  claim saving_of(group_savings(groups), chosen) == traffic_saved(files, moved)
+
+  prove every number, group in groups {
+    group_savings(groups)[number] == origin_savings(files, groups)[number]
+  } by {
+    filter_sum(files, file => file.origin == group.origin, file => scratch_bytes(file))
+  }
+
+  prove group_savings(groups) == origin_savings(files, groups)
+
+  same_saving_by_origin(files, groups, chosen, moved)
+}
+
+proof fn same_saving_by_origin(files: [File], groups: [Group], chosen: [Bool], moved: [Origin]) {
+  require has_one_for_each_origin(groups), chosen.size == groups.size
+  require every number, group in groups { moved.has(group.origin) == chosen[number] }
+  require every file in files {
+    any group in groups { group.origin == file.origin }
+  }
+
+  claim saving_of(origin_savings(files, groups), chosen) == traffic_saved(files, moved)
+
+  if files.last() is some(last)
+      and groups.find_where(group => group.origin == last.origin) is some(own) {
+    earlier = files[..files.size - 1]
+    same_saving_by_origin(earlier, groups, chosen, moved)
+    (before, after) = (origin_savings(earlier, groups), origin_savings(files, groups))
+    prove files == earlier + [last]
+    prove every number in 0..groups.size {
+      after[number] == before[number] + if number == own { scratch_bytes(last) } else { 0 }
+    }
+
+    sum_differs_at(
+      range_list(0, groups.size),
+      own,
+      group => if chosen.get(group) == true { before[group] } else { 0 },
+      group => if chosen.get(group) == true { after[group] } else { 0 },
+    )
+  }
+}
