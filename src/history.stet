@@ -187,15 +187,7 @@ proof fn keeps_every_size(before: [Change], after: [Change], events: [Event], ev
   require if event is :gone(gone) { after[before.size] == Change { file: gone.file, space: 0 } }
   claim has_every_size(after, events + [event])
 
-  spec longer = events + [event]
-  prove events[..events.size] == events and before[..before.size] == before
   prove every file: Size { space_after(before, file) == memory_after(events, file) }
-  prove every file: Size { space_after(after, file) == memory_after(longer, file) }
-  prove every count in 0..=events.size {
-    longer[..count] == events[..count]
-      and moment_after(events[..count]) <= before.size
-      and after[..moment_after(events[..count])] == before[..moment_after(events[..count])]
-  }
 }
 
 fn Reader.advance_to(edit self, at: Micros) {

@@ -49,10 +49,7 @@ pub fn Knapsacks.add(edit self, weights: [Int]) {
   }
 
   var loads = List.filled_by(weights.size, item => Load { item, weight: weights[item] })
-  spec listed = loads
   loads.retain(load => load.weight > 0)
-  spec unsorted = loads
-  proof density_is_an_order(@values, loads)
 
   // The bound is only sound if this order is exact, so it doesn't use floats.
   loads.sort_with((a, b) => i128(@values[a.item]) * b.weight > i128(@values[b.item]) * a.weight)
@@ -61,8 +58,6 @@ pub fn Knapsacks.add(edit self, weights: [Int]) {
     if every weight in weights { weight >= 0 } {
       weight_of(loads, pick) == picked_sum(weights, pick)
     }
-  } by {
-    same_weight(weights, listed, unsorted, loads, pick)
   }
 
   @sacks.push(loads)
@@ -126,8 +121,6 @@ fn Knapsacks.ceiling(self, decisions: [Decision]) -> Int? {
         and picked_sum(@values, pick) + given_up(@values, decisions, pick)
           <= kept(@values, decisions, @values.size)
     }
-  } by {
-    pick_is_within_kept(@values, decisions, pick)
   }
 
   var loss = 0, total = 0
@@ -183,18 +176,11 @@ pub fn Knapsacks.search(self, to_beat: Int, edit work: Int) -> Outcome {
       if @beats(pick, best_value) { is_below(order, path, pick) or is_later(order, path, pick) }
     }
 
-    prove every pick: List<Bool> {
-      if is_below(order, path, pick) { @allows(decisions, pick) }
-    } by {
-      below_is_allowed(self, order, path, decisions, pick)
-    }
-
     work -= work_per_node
     if @ceiling(decisions) is some(ceiling) and ceiling > best_value {
       if depth < order.size {
         decisions[order[depth]] = :taken
         depth += 1
-        proof going_down(order, path)
         spec path = path + [true]
         continue
       }
@@ -219,7 +205,6 @@ pub fn Knapsacks.search(self, to_beat: Int, edit work: Int) -> Outcome {
 
     if depth == 0 { return :better(best else return :nothing_better) }
     decisions[order[depth - 1]] = :left_out
-    proof going_across(order, path)
     spec path = path[..depth - 1] + [false]
   }
 

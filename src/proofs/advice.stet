@@ -92,8 +92,6 @@ proof fn same_saving(files: [File], groups: [Group], chosen: [Bool], moved: [Ori
     filter_sum(files, file => file.origin == group.origin, file => scratch_bytes(file))
   }
 
-  prove group_savings(groups) == origin_savings(files, groups)
-
   same_saving_by_origin(files, groups, chosen, moved)
 }
 
@@ -111,10 +109,6 @@ proof fn same_saving_by_origin(files: [File], groups: [Group], chosen: [Bool], m
     earlier = files[..files.size - 1]
     same_saving_by_origin(earlier, groups, chosen, moved)
     (before, after) = (origin_savings(earlier, groups), origin_savings(files, groups))
-    prove files == earlier + [last]
-    prove every number in 0..groups.size {
-      after[number] == before[number] + if number == own { scratch_bytes(last) } else { 0 }
-    }
 
     sum_differs_at(
       range_list(0, groups.size),

@@ -27,44 +27,6 @@ spec fn weight_of(loads: [Load], pick: [Bool]) -> Int {
   loads.sum(load => if pick.get(load.item) == true { load.weight } else { 0 })
 }
 
-proof fn ratios_are_ordered(a: Int, per_a: Int, b: Int, per_b: Int, c: Int, per_c: Int) {
-  require per_a > 0, per_b > 0, per_c > 0
-  claim if a * per_b > b * per_a and b * per_c > c * per_b { a * per_c > c * per_a }
-  claim if a * per_b <= b * per_a and b * per_c <= c * per_b { a * per_c <= c * per_a }
-}
-
-proof fn density_is_an_order(values: [Int], loads: [Load]) {
-  require are_loads(values, loads)
-  claim is_strict_weak_order(loads, (a, b) => is_denser(values, a, b))
-
-  prove every a in loads {
-    every b in loads {
-      every c in loads {
-        (if is_denser(values, a, b) and is_denser(values, b, c) { is_denser(values, a, c) })
-          and (if is_denser(values, a, c) { is_denser(values, a, b) or is_denser(values, b, c) })
-      }
-    }
-  } by {
-    ratios_are_ordered(values[a.item], a.weight, values[b.item], b.weight, values[c.item], c.weight)
-  }
-}
-
-proof fn same_weight(
-  weights: [Int],
-  listed: [Load],
-  unsorted: [Load],
-  loads: [Load],
-  pick: [Bool],
-) {
-  require listed.size == weights.size
-  require every item, load in listed { load.item == item and load.weight == weights[item] >= 0 }
-  require unsorted == listed.filter(load => load.weight > 0), is_permutation(loads, unsorted)
-  claim weight_of(loads, pick) == picked_sum(weights, pick)
-
-  prove weight_of(loads, pick) == weight_of(unsorted, pick)
-  prove weight_of(unsorted, pick) == weight_of(listed, pick)
-}
-
 // The bound for one knapsack
 
 // Whether the pick has each of these loads that's been taken.
@@ -156,8 +118,6 @@ proof fn less_dense_is_no_help(
   require weight > 0, next_weight > 0, spare >= 0, next_value * weight <= value * next_weight
   require cannot_catch_up(behind, spare, room, value, weight)
   claim cannot_catch_up(behind, spare, room, next_value, next_weight)
-
-  prove next_value * spare * weight <= value * spare * next_weight
 }
 
 proof fn no_pick_catches_up(
@@ -225,7 +185,6 @@ proof fn share_is_within_sum(amounts: [Int], loads: [Load]) {
   if loads.last() is some(last) {
     (earlier, others) = (loads[..loads.size - 1], amounts.with_item_at(last.item, 0))
     share_is_within_sum(others, earlier)
-    prove share_of(others, earlier) == share_of(amounts, earlier)
   }
 }
 
@@ -244,9 +203,6 @@ proof fn loss_is_forced(
       - loads.sum(load => if decisions.get(load.item) == Decision.taken { load.weight } else { 0 })
   claim start >= 0
   claim filled(values, loads, decisions, start).loss <= given_up(values, decisions, pick)
-
-  prove 0 <= open_weight(loads, decisions, pick) <= start
-  prove loads[..loads.size] == loads
 
   no_pick_catches_up(values, loads, decisions, pick, start, loads.size)
   share_is_within_sum(losses(values, decisions, pick), loads)
@@ -268,13 +224,6 @@ spec fn Knapsacks.allows(self, decisions: [Decision], pick: [Bool]) -> Bool {
 spec fn kept(values: [Int], decisions: [Decision], count: Int) -> Int {
   range_list(0, count)
     .sum(item => if decisions.get(item) == Decision.left_out { 0 } else { values.get(item) else 0 })
-}
-
-proof fn pick_is_within_kept(values: [Int], decisions: [Decision], pick: [Bool]) {
-  require leaves_out(decisions, pick), every value in values { value > 0 }
-  claim given_up(values, decisions, pick) >= 0
-  claim picked_sum(values, pick) + given_up(values, decisions, pick)
-    <= kept(values, decisions, values.size)
 }
 
 // The walk through the tree of choices
@@ -324,33 +273,4 @@ spec fn is_later(order: [Size], path: [Bool], pick: [Bool]) -> Bool {
   is_taken = path.last() else return false
   above = path[..path.size - 1]
   is_later(order, above, pick) or (is_taken and is_below(order, above + [false], pick))
-}
-
-proof fn below_is_allowed(
-  knapsacks: Knapsacks,
-  order: [Size],
-  path: [Bool],
-  decisions: [Decision],
-  pick: [Bool],
-) {
-  require knapsacks.is_order(order), is_at(order, path, decisions), is_below(order, path, pick)
-  claim knapsacks.allows(decisions, pick)
-}
-
-proof fn going_down(order: [Size], path: [Bool]) {
-  require path.size < order.size
-  claim every pick: List<Bool> {
-    if is_below(order, path, pick) or is_later(order, path, pick) {
-      is_below(order, path + [true], pick) or is_later(order, path + [true], pick)
-    }
-  }
-}
-
-proof fn going_across(order: [Size], path: [Bool]) {
-  require path.size > 0
-
-  spec next = path[..path.size - 1] + [false]
-  claim every pick: List<Bool> {
-    if is_later(order, path, pick) { is_below(order, next, pick) or is_later(order, next, pick) }
-  }
 }
