@@ -35,6 +35,8 @@ pub fn group_files(history: History) -> Grouping {
     group.files == history.files.filter(file => file.origin == group.origin)
   }
 
+  claim every number, group in result.groups { result.timeline.is_group_peak(number, group.peak) }
+
   var numbers = Map<Origin, Size>(), groups = List<Group>(), group_of = List<Size>()
   for at, file in history.files {
     invariant every i in 0..at {

@@ -1,4 +1,5 @@
 // The space that each file takes up as a job goes on, and the peak for any choice of groups.
+part proofs/timeline
 
 // From here until its next change, the file takes up `space` bytes. That's 0 once it's gone.
 pub data Change { file: Size, space: ByteCount }
@@ -14,6 +15,8 @@ pub data Peak { bytes: Int, moment: Size }
 
 // The space that a file takes up after these changes, which is what the last one for it says.
 pub spec fn space_after(changes: [Change], file: Int) -> Int {
+  claim result >= 0
+
   last = changes.last() else return 0
   if last.file == file { last.space } else { space_after(changes[..changes.size - 1], file) }
 }
@@ -25,6 +28,25 @@ spec fn Timeline.counted_space(self, chosen: [Bool], moment: Int, file: Int) -> 
 // The space that the chosen groups take up at one moment. Each file appears once in the sum.
 pub spec fn Timeline.used(self, chosen: [Bool], moment: Int) -> Int {
   range_list(0, @group_of.size).sum(file => @counted_space(chosen, moment, file))
+}
+
+// The space that one group takes up at one moment.
+pub spec fn Timeline.group_space(self, group: Int, moment: Int) -> Int {
+  claim result >= 0
+
+  range_list(0, @group_of.size).sum(file => {
+    if @group_of[file] == group {
+      space_after(@changes.first_items(max(moment, 0)), file)
+    } else {
+      0
+    }
+  })
+}
+
+// Whether this is the most space that a group ever takes up.
+pub spec fn Timeline.is_group_peak(self, group: Int, bytes: Int) -> Bool {
+  (every moment in 0..=@changes.size { @group_space(group, moment) <= bytes })
+    and any moment in 0..=@changes.size { @group_space(group, moment) == bytes }
 }
 
 // Returns the most space that the chosen groups take up together, and a moment when they do.
@@ -57,13 +79,38 @@ pub fn Timeline.peak(self, chosen: [Bool]) -> Peak {
 // A change to the space that a group takes up. `at` is its position in the timeline's changes.
 pub data Step { at: Size, growth: Int }
 
+pub spec fn growth_before(steps: [Step], moment: Int) -> Int {
+  steps.sum(step => if step.at < moment { step.growth } else { 0 })
+}
+
+// The highest that the steps' running total gets.
+pub spec fn highest(steps: [Step]) -> Int {
+  if steps.is_empty() { return 0 }
+  max(highest(steps[..steps.size - 1]), steps.sum(step => step.growth))
+}
+
 // Returns each group's steps, in order.
 pub fn Timeline.steps_by_group(self) -> List<List<Step>> {
   claim result.size == @group_count
+  claim every group, steps in result { @is_group_peak(group, highest(steps)) }
+  claim every group, steps in result {
+    every moment in 0..=@changes.size {
+      growth_before(steps, moment) == @group_space(group, moment)
+    }
+  }
 
   var steps = List.filled(@group_count, List<Step>()), spaces = List.filled(@group_of.size, 0)
   for at, change in @changes {
+    invariant steps.size == @group_count and spaces.size == @group_of.size
+    invariant every file, space in spaces { space == space_after(@changes[..at], file) }
+    invariant every group, own in steps { @has_steps_until(group, own, at) }
+
+    spec before = steps
     steps[@group_of[change.file]].push(Step { at, growth: change.space - spaces[change.file] })
+    prove every group, own in steps { @has_steps_until(group, own, at + 1) } by {
+      takes_a_step(self, group, before[group], own, at)
+    }
+
     spaces[change.file] = change.space
   }
 
@@ -72,8 +119,12 @@ pub fn Timeline.steps_by_group(self) -> List<List<Step>> {
 
 // Returns the most space that one group takes up by itself.
 pub fn peak_of(steps: [Step]) -> Int {
+  claim result == highest(steps)
+
   var total = 0, peak = 0
-  for step in steps {
+  for at, step in steps {
+    invariant total == steps[..at].sum(done => done.growth) and peak == highest(steps[..at])
+
     total += step.growth
     peak = max(peak, total)
   }
@@ -83,5 +134,7 @@ pub fn peak_of(steps: [Step]) -> Int {
 
 // Returns the space that one group takes up at a moment.
 pub fn space_at(steps: [Step], moment: Size) -> Int {
+  claim result == growth_before(steps, moment)
+
   steps.sum(step => if step.at < moment { step.growth } else { 0 })
 }
