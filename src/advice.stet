@@ -1,7 +1,8 @@
 // Decides which groups may move into memory, which of those should, and why the rest stay.
 import ./groups { Group, Grouping, has_one_for_each_origin }
 import ./history { File, History, moment_after }
-import ./planner { Plan, saving_of }
+import ./knapsack { picked_sum }
+import ./planner { Plan }
 import ./recording { Origin, is_gone_after, memory_after }
 import ./timeline { ByteCount, Timeline }
 
@@ -108,7 +109,7 @@ fn choose(grouping: Grouping, memory: ByteCount, mixed: MixedGroups) -> Plan {
   }
 
   claim result.peak <= memory
-  claim result.saving == saving_of(group_savings(grouping.groups), result.chosen)
+  claim result.saving == picked_sum(group_savings(grouping.groups), result.chosen)
 
   // Nobody's output is sent to a folder that a restart empties, unless they ask for that.
   claim every number, group in grouping.groups {

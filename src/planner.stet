@@ -4,8 +4,10 @@
 // knowing none. Each choice that it proposes is measured against the whole timeline, and either
 // fits and is kept, or teaches the search the moment at which it overflowed.
 import ./greedy { Candidate }
-import ./knapsack { Knapsacks }
-import ./timeline { ByteCount, Timeline, peak_of, space_at }
+import ./knapsack { Knapsacks, picked_sum }
+import ./timeline { ByteCount, Timeline, choice_grows, highest, one_group_grows, peak_of, space_at }
+
+part proofs/planner
 
 // The problem is NP-hard, so the search stops after this many steps, which take a second or two.
 pub const default_work = 1_000_000_000
@@ -25,13 +27,8 @@ fn chosen_groups(groups: [Int], picked: [Bool], group_count: Size) -> List<Bool>
   chosen
 }
 
-pub spec fn saving_of(savings: [Int], chosen: [Bool]) -> Int {
-  range_list(0, savings.size)
-    .sum(group => if chosen.get(group) == true { savings[group] } else { 0 })
-}
-
 fn total_saving(savings: [Int], chosen: [Bool]) -> Int {
-  claim result == saving_of(savings, chosen)
+  claim result == picked_sum(savings, chosen)
 
   List.filled_by(savings.size, group => if chosen[group] { savings[group] } else { 0 }).sum()
 }
@@ -54,9 +51,15 @@ pub fn plan(
   }
 
   claim result.peak <= memory
-  claim result.saving == saving_of(savings, result.chosen)
+  claim result.saving == picked_sum(savings, result.chosen)
   claim every group, is_chosen in result.chosen {
     if is_chosen { savings[group] > 0 }
+  }
+
+  claim if result.is_best {
+    every other: List<Bool> {
+      if timeline.fits(other, memory) { picked_sum(savings, other) <= result.saving }
+    }
   }
 
   steps = timeline.steps_by_group()
@@ -65,10 +68,33 @@ pub fn plan(
     .filter(group => savings[group] > 0 and peak_of(steps[group]) <= memory)
   candidates = groups.map(group => Candidate { saving: savings[group], steps: steps[group] })
 
+  prove are_candidates(timeline, savings, memory, groups) by {
+    prove every group in 0..savings.size {
+      timeline.fits_alone(group, memory) == (highest(steps[group]) <= memory)
+    }
+
+    prove List.filled_by(savings.size, group => group) == range_list(0, savings.size)
+    prove groups == range_list(0, savings.size)
+      .filter(group => savings[group] > 0 and highest(steps[group]) <= memory)
+  }
+
   var best = Plan { chosen: List.filled(savings.size, false), peak: 0, saving: 0, is_best: false }
   var knapsacks = Knapsacks(candidates.map(candidate => candidate.saving), memory)
   var proposal = greedy.pick(candidates, timeline.changes.size, memory), work_left = work
   loop {
+    // The search is never told more than the timeline says, so it can't rule out a choice that
+    // fits.
+    invariant every other: List<Bool> {
+      if timeline.fits(other, memory) { knapsacks.can_hold(among(groups, other)) }
+    }
+
+    invariant any moment in 0..=timeline.changes.size {
+      timeline.used(best.chosen, moment) == best.peak
+    }
+
+    invariant knapsacks.capacity == memory
+      and knapsacks.values == groups.map(group => savings[group])
+
     chosen = chosen_groups(groups, proposal, savings.size)
     peak = timeline.peak(chosen)
     if peak.bytes <= memory {
@@ -79,13 +105,29 @@ pub fn plan(
         is_best: false,
       }
     } else {
-      knapsacks.add(candidates.map(candidate => space_at(candidate.steps, peak.moment)))
+      weights = candidates.map(candidate => space_at(candidate.steps, peak.moment))
+      prove weights == groups.map(group => timeline.group_space(group, peak.moment))
+      prove every other: List<Bool> {
+        if timeline.fits(other, memory) { picked_sum(weights, among(groups, other)) <= memory }
+      } by {
+        candidates_fit(timeline, savings, memory, groups, other, peak.moment)
+      }
+
+      knapsacks.add(weights)
     }
 
     work_left -= timeline.changes.size
     match knapsacks.search(best.saving, edit work_left) {
       :better(picked) => proposal = picked
-      :nothing_better => return Plan { ..best, is_best: true }
+      :nothing_better => {
+        prove every other: List<Bool> {
+          if timeline.fits(other, memory) { picked_sum(savings, other) <= best.saving }
+        } by {
+          candidates_have_the_saving(timeline, savings, memory, groups, other)
+        }
+
+        return Plan { ..best, is_best: true }
+      }
       :out_of_work => return best
     }
   }

@@ -30,6 +30,11 @@ pub spec fn Timeline.used(self, chosen: [Bool], moment: Int) -> Int {
   range_list(0, @group_of.size).sum(file => @counted_space(chosen, moment, file))
 }
 
+pub spec fn Timeline.fits(self, chosen: [Bool], memory: Int) -> Bool {
+  chosen.size == @group_count
+    and every moment in 0..=@changes.size { @used(chosen, moment) <= memory }
+}
+
 // The space that one group takes up at one moment.
 pub spec fn Timeline.group_space(self, group: Int, moment: Int) -> Int {
   claim result >= 0
@@ -43,9 +48,13 @@ pub spec fn Timeline.group_space(self, group: Int, moment: Int) -> Int {
   })
 }
 
+pub spec fn Timeline.fits_alone(self, group: Int, memory: Int) -> Bool {
+  every moment in 0..=@changes.size { @group_space(group, moment) <= memory }
+}
+
 // Whether this is the most space that a group ever takes up.
 pub spec fn Timeline.is_group_peak(self, group: Int, bytes: Int) -> Bool {
-  (every moment in 0..=@changes.size { @group_space(group, moment) <= bytes })
+  @fits_alone(group, bytes)
     and any moment in 0..=@changes.size { @group_space(group, moment) == bytes }
 }
 

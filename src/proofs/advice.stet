@@ -84,7 +84,7 @@ proof fn same_saving(files: [File], groups: [Group], chosen: [Bool], moved: [Ori
     group.files == files.filter(file => file.origin == group.origin)
   }
 
-  claim saving_of(group_savings(groups), chosen) == traffic_saved(files, moved)
+  claim picked_sum(group_savings(groups), chosen) == traffic_saved(files, moved)
 
   prove every number, group in groups {
     group_savings(groups)[number] == origin_savings(files, groups)[number]
@@ -102,7 +102,7 @@ proof fn same_saving_by_origin(files: [File], groups: [Group], chosen: [Bool], m
     any group in groups { group.origin == file.origin }
   }
 
-  claim saving_of(origin_savings(files, groups), chosen) == traffic_saved(files, moved)
+  claim picked_sum(origin_savings(files, groups), chosen) == traffic_saved(files, moved)
 
   if files.last() is some(last)
       and groups.find_where(group => group.origin == last.origin) is some(own) {

@@ -2,12 +2,12 @@
 part of timeline
 
 // How much a change adds to its file's space.
-spec fn Timeline.growth_at(self, at: Int) -> Int {
+pub spec fn Timeline.growth_at(self, at: Int) -> Int {
   change = @changes.get(at) else return 0
   change.space - space_after(@changes[..at], change.file)
 }
 
-proof fn one_group_grows(timeline: Timeline, group: Int, at: Int) {
+pub proof fn one_group_grows(timeline: Timeline, group: Int, at: Int) {
   require 0 <= at < timeline.changes.size
   claim timeline.group_space(group, at + 1) - timeline.group_space(group, at)
     == if timeline.group_of[timeline.changes[at].file] == group {
@@ -22,6 +22,19 @@ proof fn one_group_grows(timeline: Timeline, group: Int, at: Int) {
     timeline.changes[at].file,
     file => if timeline.group_of[file] == group { space_after(before, file) } else { 0 },
     file => if timeline.group_of[file] == group { space_after(after, file) } else { 0 },
+  )
+}
+
+pub proof fn choice_grows(timeline: Timeline, chosen: [Bool], at: Int) {
+  require chosen.size == timeline.group_count, 0 <= at < timeline.changes.size
+  claim timeline.used(chosen, at + 1) - timeline.used(chosen, at)
+    == if chosen[timeline.group_of[timeline.changes[at].file]] { timeline.growth_at(at) } else { 0 }
+
+  sum_differs_at(
+    range_list(0, timeline.group_of.size),
+    timeline.changes[at].file,
+    file => timeline.counted_space(chosen, at, file),
+    file => timeline.counted_space(chosen, at + 1, file),
   )
 }
 
