@@ -3,7 +3,7 @@ import ./groups { Group, Grouping, has_one_for_each_origin }
 import ./history { File, History, moment_after }
 import ./knapsack { picked_sum }
 import ./planner { Plan }
-import ./recording { Origin, is_gone_after, memory_after }
+import ./recording { Event, Origin, is_gone_after, memory_after }
 import ./timeline { ByteCount, Timeline }
 
 part proofs/advice
@@ -78,10 +78,22 @@ pub spec fn traffic_saved(files: [File], moved: [Origin]) -> Int {
   files.sum(file => if moved.has(file.origin) { scratch_bytes(file) } else { 0 })
 }
 
+// Whether the student could be told to move these origins.
+pub spec fn is_allowed(history: History, moved: [Origin], memory: Int, mixed: MixedGroups) -> Bool {
+  fits(history, moved, memory) and (mixed is :may_move or moves_only_scratch(history, moved))
+}
+
 pub fn advise(history: History, memory: ByteCount, mixed: MixedGroups) -> Advice {
   claim fits(history, result.moved(), result.plan.peak) and result.plan.peak <= memory
   claim if mixed is :stay { moves_only_scratch(history, result.moved()) }
   claim result.plan.saving == traffic_saved(history.files, result.moved())
+  claim if result.plan.is_best {
+    every other: List<Origin> {
+      if is_allowed(history, other, memory, mixed) {
+        traffic_saved(history.files, other) <= result.plan.saving
+      }
+    }
+  }
 
   grouping = groups.group_files(history)
   plan = choose(grouping, memory, mixed)
@@ -99,6 +111,16 @@ pub fn advise(history: History, memory: ByteCount, mixed: MixedGroups) -> Advice
     plan.chosen,
     chosen_origins(grouping.groups, plan.chosen),
   )
+  prove every other: List<Origin> {
+    if is_allowed(history, other, memory, mixed) {
+      may_choose(grouping, choice_of(grouping.groups, other), memory, mixed)
+        and picked_sum(group_savings(grouping.groups), choice_of(grouping.groups, other))
+          == traffic_saved(history.files, other)
+    }
+  } by {
+    rival_carries_over(history, grouping, other, memory, mixed)
+  }
+
   Advice { groups: grouping.groups, plan }
 }
 
@@ -118,11 +140,25 @@ fn choose(grouping: Grouping, memory: ByteCount, mixed: MixedGroups) -> Plan {
     }
   }
 
+  claim if result.is_best {
+    every other: List<Bool> {
+      if may_choose(grouping, other, memory, mixed) {
+        picked_sum(group_savings(grouping.groups), other) <= result.saving
+      }
+    }
+  }
+
   savings = grouping.groups.map(group => if is_held_back(group, mixed) {
     0
   } else {
     scratch_traffic(group)
   })
+
+  prove every other: List<Bool> {
+    if may_choose(grouping, other, memory, mixed) {
+      picked_sum(group_savings(grouping.groups), other) == picked_sum(savings, other)
+    }
+  }
 
   planner.plan(grouping.timeline, savings, memory)
 }

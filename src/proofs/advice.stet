@@ -118,3 +118,63 @@ proof fn same_saving_by_origin(files: [File], groups: [Group], chosen: [Bool], m
     )
   }
 }
+
+spec fn choice_of(groups: [Group], moved: [Origin]) -> [Bool] {
+  groups.map(group => moved.has(group.origin))
+}
+
+spec fn may_choose(grouping: Grouping, chosen: [Bool], memory: Int, mixed: MixedGroups) -> Bool {
+  grouping.timeline.fits(chosen, memory) and every number, group in grouping.groups {
+    if chosen[number] and mixed is :stay {
+      every file in group.files { file.gone_at is not none }
+    }
+  }
+}
+
+// The timeline has no moments but those of the events.
+proof fn moment_is_recorded(events: [Event], moment: Int) {
+  require 0 <= moment <= moment_after(events)
+  claim any count in 0..=events.size { moment_after(events[..count]) == moment }
+  decreases events.size
+
+  if moment < moment_after(events) {
+    moment_is_recorded(events[..events.size - 1], moment)
+  } else {
+    prove moment_after(events[..events.size]) == moment
+  }
+}
+
+// Any origins that could be moved are a choice that the planner had, with the same saving.
+proof fn rival_carries_over(
+  history: History,
+  grouping: Grouping,
+  moved: [Origin],
+  memory: Int,
+  mixed: MixedGroups,
+) {
+  require is_allowed(history, moved, memory, mixed), has_one_for_each_origin(grouping.groups)
+  require grouping.timeline.changes == history.changes
+  require grouping.timeline.group_of.size == history.files.size
+  require every at, file in history.files {
+    grouping.groups[grouping.timeline.group_of[at]].origin == file.origin
+  }
+
+  require every group in grouping.groups {
+    group.files == history.files.filter(file => file.origin == group.origin)
+  }
+
+  spec chosen = choice_of(grouping.groups, moved)
+  claim may_choose(grouping, chosen, memory, mixed)
+  claim picked_sum(group_savings(grouping.groups), chosen) == traffic_saved(history.files, moved)
+
+  timeline = grouping.timeline
+  same_saving(history.files, grouping.groups, chosen, moved)
+  prove every moment in 0..=timeline.changes.size { timeline.used(chosen, moment) <= memory } by {
+    moment_is_recorded(history.events, moment)
+    prove every count in 0..=history.events.size {
+      timeline.used(chosen, moment_after(history.events[..count])) <= memory
+    } by {
+      same_need(history, timeline, chosen, moved, count)
+    }
+  }
+}
