@@ -43,7 +43,8 @@
 - A file that can't be watched, because its owner can't read it or inotify is at its limit, counts as
   outliving the job. `report` and `plan` warn of that, of any other gap, and of a job that failed.
 - Sizes such as 512M are powers of 1,024.
-- The search for the best plan stops after a fixed amount of work, and the plan then says so.
+- The search for the best plan stops after a fixed amount of work, and the plan then says so. It still
+  saves at least as much as any one group that could be moved by itself.
 - Ctrl-C and Ctrl-\ are left to the job, and SIGTERM and SIGHUP are passed on to it. The recording is
   saved when the job ends, and is a hidden file beside its destination until then. If the recorder is
   killed, the job carries on.

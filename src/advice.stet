@@ -2,7 +2,7 @@
 import ./groups { Group, Grouping, has_one_for_each_origin }
 import ./history { File, History, moment_after }
 import ./knapsack { picked_sum }
-import ./planner { Plan }
+import ./planner { Plan, moves_alone }
 import ./recording { Event, Origin, is_gone_after, memory_after }
 import ./timeline { ByteCount, Timeline }
 
@@ -87,6 +87,14 @@ pub fn advise(history: History, memory: ByteCount, mixed: MixedGroups) -> Advice
   claim fits(history, result.moved(), result.plan.peak) and result.plan.peak <= memory
   claim if mixed is :stay { moves_only_scratch(history, result.moved()) }
   claim result.plan.saving == traffic_saved(history.files, result.moved())
+
+  // A plan that isn't known to be the best still saves as much as any one group could.
+  claim every origin: Origin {
+    if is_allowed(history, [origin], memory, mixed) {
+      traffic_saved(history.files, [origin]) <= result.plan.saving
+    }
+  }
+
   claim if result.plan.is_best {
     every other: List<Origin> {
       if is_allowed(history, other, memory, mixed) {
@@ -121,6 +129,15 @@ pub fn advise(history: History, memory: ByteCount, mixed: MixedGroups) -> Advice
     rival_carries_over(history, grouping, other, memory, mixed)
   }
 
+  prove every origin: Origin {
+    if is_allowed(history, [origin], memory, mixed) {
+      traffic_saved(history.files, [origin]) <= plan.saving
+    }
+  } by {
+    rival_carries_over(history, grouping, [origin], memory, mixed)
+    single_carries_over(grouping, origin, memory, mixed, plan.saving)
+  }
+
   Advice { groups: grouping.groups, plan }
 }
 
@@ -140,6 +157,7 @@ fn choose(grouping: Grouping, memory: ByteCount, mixed: MixedGroups) -> Plan {
     }
   }
 
+  claim beats_each_group(grouping, memory, mixed, result.saving)
   claim if result.is_best {
     every other: List<Bool> {
       if may_choose(grouping, other, memory, mixed) {

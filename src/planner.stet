@@ -5,7 +5,9 @@
 // fits and is kept, or teaches the search the moment at which it overflowed.
 import ./greedy { Candidate }
 import ./knapsack { Knapsacks, picked_sum }
-import ./timeline { ByteCount, Timeline, choice_grows, highest, one_group_grows, peak_of, space_at }
+import ./timeline {
+  ByteCount, Step, Timeline, choice_grows, highest, one_group_grows, peak_of, space_at,
+}
 
 part proofs/planner
 
@@ -33,6 +35,46 @@ fn total_saving(savings: [Int], chosen: [Bool]) -> Int {
   List.filled_by(savings.size, group => if chosen[group] { savings[group] } else { 0 }).sum()
 }
 
+// Returns the groups that save something, and fit by themselves.
+fn worth_moving(timeline: Timeline, steps: [List<Step>], savings: [Int], memory: Int) -> List<Int> {
+  proved require steps.size == savings.size == timeline.group_count
+  proved require every group, own in steps { timeline.is_group_peak(group, highest(own)) }
+  claim are_candidates(timeline, savings, memory, result)
+
+  var groups = List<Int>()
+  for group, saving in savings {
+    invariant groups
+      == range_list(0, group).filter(done => is_worth_moving(timeline, savings, memory, done))
+
+    if saving > 0 and peak_of(steps[group]) <= memory { groups.push(group) }
+  }
+
+  groups
+}
+
+// Moves just the one of `groups` that saves most, if there is one.
+fn best_single(timeline: Timeline, savings: [Int], groups: [Int]) -> Plan {
+  proved require savings.size == timeline.group_count
+  proved require every group in groups { 0 <= group < savings.size and savings[group] > 0 }
+  claim is_measured(timeline, savings, result) and not result.is_best
+  claim result.saving >= 0 and every group in groups { savings[group] <= result.saving }
+  claim every group, is_chosen in result.chosen {
+    if is_chosen { groups.has(group) }
+  }
+
+  claim result.peak == 0 or any group in groups { timeline.is_group_peak(group, result.peak) }
+
+  favorite = groups.max_by(group => savings[group])
+  chosen = List.filled_by(savings.size, group => favorite == group)
+  proof if favorite is some(group) { moves_alone(timeline, savings, chosen, group) }
+  Plan {
+    chosen,
+    peak: timeline.peak(chosen).bytes,
+    saving: total_saving(savings, chosen),
+    is_best: false,
+  }
+}
+
 // `savings` has the traffic that moving each group would save.
 pub fn plan(
   timeline: Timeline,
@@ -56,6 +98,12 @@ pub fn plan(
     if is_chosen { savings[group] > 0 }
   }
 
+  // Even a search that stops early moves something, if anything is worth moving.
+  claim result.saving >= 0
+  claim every group, saving in savings {
+    if timeline.fits_alone(group, memory) { saving <= result.saving }
+  }
+
   claim if result.is_best {
     every other: List<Bool> {
       if timeline.fits(other, memory) { picked_sum(savings, other) <= result.saving }
@@ -63,22 +111,10 @@ pub fn plan(
   }
 
   steps = timeline.steps_by_group()
-  groups = List
-    .filled_by(savings.size, group => group)
-    .filter(group => savings[group] > 0 and peak_of(steps[group]) <= memory)
+  groups = worth_moving(timeline, steps, savings, memory)
   candidates = groups.map(group => Candidate { saving: savings[group], steps: steps[group] })
 
-  prove are_candidates(timeline, savings, memory, groups) by {
-    prove every group in 0..savings.size {
-      timeline.fits_alone(group, memory) == (highest(steps[group]) <= memory)
-    }
-
-    prove List.filled_by(savings.size, group => group) == range_list(0, savings.size)
-    prove groups == range_list(0, savings.size)
-      .filter(group => savings[group] > 0 and highest(steps[group]) <= memory)
-  }
-
-  var best = Plan { chosen: List.filled(savings.size, false), peak: 0, saving: 0, is_best: false }
+  var best = best_single(timeline, savings, groups)
   var knapsacks = Knapsacks(candidates.map(candidate => candidate.saving), memory)
   var proposal = greedy.pick(candidates, timeline.changes.size, memory), work_left = work
   loop {
@@ -88,21 +124,17 @@ pub fn plan(
       if timeline.fits(other, memory) { knapsacks.can_hold(among(groups, other)) }
     }
 
-    invariant any moment in 0..=timeline.changes.size {
-      timeline.used(best.chosen, moment) == best.peak
-    }
-
+    invariant is_measured(timeline, savings, best) and best.peak <= memory and not best.is_best
+    invariant best.saving >= 0 and every group in groups { savings[group] <= best.saving }
     invariant knapsacks.capacity == memory
       and knapsacks.values == groups.map(group => savings[group])
 
     chosen = chosen_groups(groups, proposal, savings.size)
     peak = timeline.peak(chosen)
     if peak.bytes <= memory {
-      best = Plan {
-        chosen,
-        peak: peak.bytes,
-        saving: total_saving(savings, chosen),
-        is_best: false,
+      saving = total_saving(savings, chosen)
+      if saving >= best.saving {
+        best = Plan { chosen, peak: peak.bytes, saving, is_best: false }
       }
     } else {
       weights = candidates.map(candidate => space_at(candidate.steps, peak.moment))

@@ -19,6 +19,15 @@ test "with no work to spare, the plan is the greedy pick and isn't called the be
     }
 }
 
+test "a search that stops early doesn't let a tiny group crowd out a far better one" {
+  expect plan(small_timeline([(0, 1), (2, 10)]), [20, 100, 0, 0, 0, 0, 0, 0], 10, work: 0) == Plan {
+    chosen: [false, true, false, false, false, false, false, false],
+    peak: 10,
+    saving: 100,
+    is_best: false,
+  }
+}
+
 test "a job with no groups has an empty plan" {
   timeline = Timeline { group_count: 0, group_of: [], changes: [] }
   expect plan(timeline, [], 0) == Plan { chosen: [], peak: 0, saving: 0, is_best: true }
@@ -64,4 +73,19 @@ test "no choice that fits saves more than the plan" (
   expect found.saving == slow_saving(savings, found.chosen)
   expect found.peak == slow_peak(changes, found.chosen)
   expect found.peak <= memory
+}
+
+test "wherever the search stops, the plan fits and only says that it's the best if it is" (
+  changes: [(SmallFile, SmallSpace); 24],
+  small_savings: [u8; group_count],
+  memory: SmallMemory,
+  work: u16,
+) {
+  savings = small_savings.map(saving => Int(saving))
+  found = plan(small_timeline(changes), savings, memory, work: work % 2000)
+  expect slow_peak(changes, found.chosen) == found.peak and found.peak <= memory
+  expect found.saving == slow_saving(savings, found.chosen)
+  if found.is_best {
+    expect found.saving == plan(small_timeline(changes), savings, memory).saving
+  }
 }

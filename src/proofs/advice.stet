@@ -178,3 +178,33 @@ proof fn rival_carries_over(
     }
   }
 }
+
+spec fn beats_each_group(grouping: Grouping, memory: Int, mixed: MixedGroups, saving: Int) -> Bool {
+  saving >= 0 and every number, group in grouping.groups {
+    if grouping.timeline.fits_alone(number, memory)
+        and (mixed is :may_move or every file in group.files { file.gone_at is not none }) {
+      group_savings(grouping.groups)[number] <= saving
+    }
+  }
+}
+
+proof fn single_carries_over(
+  grouping: Grouping,
+  origin: Origin,
+  memory: Int,
+  mixed: MixedGroups,
+  saving: Int,
+) {
+  spec chosen = choice_of(grouping.groups, [origin])
+
+  require has_one_for_each_origin(grouping.groups), may_choose(grouping, chosen, memory, mixed)
+  require beats_each_group(grouping, memory, mixed, saving)
+
+  claim picked_sum(group_savings(grouping.groups), chosen) <= saving
+
+  if grouping.groups.find_where(group => group.origin == origin) is some(number) {
+    moves_alone(grouping.timeline, group_savings(grouping.groups), chosen, number)
+  } else {
+    prove every is_chosen in chosen { not is_chosen }
+  }
+}

@@ -11,6 +11,13 @@ spec fn are_candidates(timeline: Timeline, savings: [Int], memory: Int, groups: 
       .filter(group => is_worth_moving(timeline, savings, memory, group))
 }
 
+// Whether the plan's peak and saving are those of its choice.
+spec fn is_measured(timeline: Timeline, savings: [Int], plan: Plan) -> Bool {
+  timeline.fits(plan.chosen, plan.peak)
+    and plan.saving == picked_sum(savings, plan.chosen)
+    and any moment in 0..=timeline.changes.size { timeline.used(plan.chosen, moment) == plan.peak }
+}
+
 // The part of a choice that's about these groups.
 spec fn among(groups: [Int], chosen: [Bool]) -> [Bool] {
   groups.map(group => chosen.get(group) == true)
@@ -93,4 +100,20 @@ proof fn candidates_have_the_saving(
       timeline.group_space(group, moment) <= timeline.used(chosen, moment)
     }
   }
+}
+
+pub proof fn moves_alone(timeline: Timeline, savings: [Int], chosen: [Bool], group: Int) {
+  require chosen.size == savings.size == timeline.group_count, 0 <= group < chosen.size
+  require every number, is_chosen in chosen { is_chosen == (number == group) }
+  claim picked_sum(savings, chosen) == savings[group]
+  claim every moment in 0..=timeline.changes.size {
+    timeline.used(chosen, moment) == timeline.group_space(group, moment)
+  }
+
+  sum_differs_at(
+    range_list(0, savings.size),
+    group,
+    number => if chosen.get(number) == true { savings[number] } else { 0 },
+    _ => 0,
+  )
 }
