@@ -3,7 +3,9 @@ import ./groups { Group, Grouping, has_one_for_each_origin }
 import ./history { File, History, moment_after }
 import ./knapsack { picked_sum }
 import ./planner { Plan, moves_alone }
-import ./recording { Event, Origin, is_gone_after, memory_after }
+import ./recording {
+  Event, Origin, has_every_peak, is_gone_after, is_within, memory_after, size_after,
+}
 import ./timeline { ByteCount, Timeline }
 
 part proofs/advice
@@ -52,20 +54,17 @@ pub data Advice { groups: List<Group>, plan: Plan } where plan.chosen.size == gr
 // The programs and folders that the student is told to redirect.
 pub spec fn Advice.moved(self) -> [Origin] { chosen_origins(@groups, @plan.chosen) }
 
-// The memory that's needed after the recording's first `count` events, if these origins are moved.
-// Each file appears once in the sum.
-pub spec fn memory_needed(history: History, moved: [Origin], count: Int) -> Int {
-  range_list(0, history.files.size).sum(file => {
-    if moved.has(history.files[file].origin) {
-      memory_after(history.events[..count], file)
-    } else {
-      0
-    }
-  })
+// The memory that's needed after these events, if these origins are moved. Each file appears once
+// in the sum.
+pub spec fn memory_needed(files: [File], moved: [Origin], events: [Event]) -> Int {
+  range_list(0, files.size)
+    .sum(file => if moved.has(files[file].origin) { memory_after(events, file) } else { 0 })
 }
 
 pub spec fn fits(history: History, moved: [Origin], memory: Int) -> Bool {
-  every count in 0..=history.events.size { memory_needed(history, moved, count) <= memory }
+  every count in 0..=history.events.size {
+    memory_needed(history.files, moved, history.events[..count]) <= memory
+  }
 }
 
 pub spec fn moves_only_scratch(history: History, moved: [Origin]) -> Bool {
@@ -139,6 +138,36 @@ pub fn advise(history: History, memory: ByteCount, mixed: MixedGroups) -> Advice
   }
 
   Advice { groups: grouping.groups, plan }
+}
+
+// With the ledger's claims, this shows that a choice which fits the recording also fits every size
+// that the ledger saw, including those that it never wrote.
+pub proof fn fits_all_that_was_seen(
+  history: History,
+  written: [Event],
+  seen: [Event],
+  moved: [Origin],
+  memory: Int,
+) {
+  require history.events.first() is some(:started(_)), written.is_prefix_of(history.events[1..])
+  require has_every_peak(written, seen), fits(history, moved, memory)
+  claim every count in 0..=seen.size {
+    memory_needed(history.files, moved, seen[..count]) <= memory
+  }
+
+  prove every count in 0..=seen.size {
+    memory_needed(history.files, moved, seen[..count]) <= memory
+  } by {
+    prove every recorded in 0..=written.size {
+      if is_within(seen[..count], written[..recorded]) {
+        memory_needed(history.files, moved, seen[..count]) <= memory
+      }
+    } by {
+      prove history.events[..recorded + 1] == [history.events[0]] + written[..recorded]
+      start_changes_no_size(history.events[0], written[..recorded])
+      smaller_files_need_less(history.files, moved, seen[..count], history.events[..recorded + 1])
+    }
+  }
 }
 
 fn choose(grouping: Grouping, memory: ByteCount, mixed: MixedGroups) -> Plan {

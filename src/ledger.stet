@@ -3,9 +3,12 @@
 // A file may grow at every write, but only its size just before some space is freed can be part of
 // a peak. So growth is held back until then, which keeps a recording small and loses no peak.
 import ./recording {
-  Event, FolderGone, Gap, Gone, Made, Micros, Missed, Origin, Resized, Usage, Used,
+  Event, FolderGone, Gap, Gone, Made, Micros, Missed, Origin, Resized, Usage, Used, has_every_peak,
+  is_ever_within, is_within, size_after,
 }
 import ./timeline { ByteCount }
+
+part proofs/ledger
 
 pub type FileNumber = Size
 
@@ -14,6 +17,7 @@ data Entry { length: ByteCount = 0, reserved: ByteCount = 0, usage: Usage = Usag
 
 fn Entry.size(self) -> ByteCount { max(@length, @reserved) }
 
+// `seen` has an event for every size that a file has had, as if nothing were held back.
 pub type Ledger {
   entries: Map<FileNumber, Entry> = Map(),
   next_file: FileNumber = 0,
@@ -21,9 +25,30 @@ pub type Ledger {
   folders: Set<Text> = Set(),
   gaps: Set<Gap> = Set(),
   events: List<Event> = [],
+  taken: ProofOnly<List<Event>> = proof_only([]),
+  pub readonly seen: ProofOnly<List<Event>> = proof_only([]),
 }
+  claim every file, _ in @entries { file < @next_file }
+  claim every file: Size { size_after(@seen, file) == size_in(@entries, file) }
+  claim every file: Size {
+    @grown.has(file) or size_after(@written(), file) == size_after(@seen, file)
+  }
+  claim may_still_get_every_peak(@written(), @seen)
 
-pub fn Ledger.new() -> Ledger { Ledger {} }
+  // No peak is made up.
+  claim is_within(@written(), @seen) and has_every_peak(@seen, @written())
+
+  // No other method changes a size. The last two only lend a place.
+  claim every method except [set_length, reserve, grow, remove, entry, usage] { @seen == old @seen }
+
+// All of its events so far, whether or not they've been taken.
+pub spec fn Ledger.written(self) -> [Event] { @taken + @events }
+
+pub fn Ledger.new() -> Ledger {
+  claim result.seen.is_empty() and result.written().is_empty()
+
+  Ledger {}
+}
 
 // Adds an empty file.
 pub fn Ledger.make(
@@ -37,8 +62,18 @@ pub fn Ledger.make(
   @next_file += 1
   @entries[file] = Entry {}
   @folders.add(origin.folder)
-  @events.push(:made(Made { file, at, origin, name, is_in_memory }))
+  @write(:made(Made { file, at, origin, name, is_in_memory }))
   file
+}
+
+// Adds an event that changes no size.
+fn Ledger.write(edit self, take event: Event) {
+  proved require event is not :resized(_) | :gone(_)
+  claim @written() == (old self).written() + [old event]
+  claim identical(self, Ledger { ..old self, events: @events })
+
+  proof writing_is_safe(@written(), @seen, event)
+  @events.push(event)
 }
 
 fn Ledger.entry(self, file: FileNumber) -> edit Entry {
@@ -48,58 +83,115 @@ fn Ledger.entry(self, file: FileNumber) -> edit Entry {
 pub fn Ledger.usage(self, file: FileNumber) -> edit Usage { @entry(file).usage }
 
 pub fn Ledger.set_length(edit self, file: FileNumber, length: ByteCount) {
+  claim (old @seen).is_prefix_of(@seen) and every other: Size {
+    size_after(@seen, other)
+      == if other != file {
+        size_after(old @seen, other)
+      } else if (old @entries).get(file) is some(was) and length < was.length {
+        length
+      } else {
+        max(length, size_after(old @seen, file))
+      }
+  }
+
   before = @entry(file).length
   if length == before { return }
 
   // Truncating a file also gives back what was reserved past its end.
   if length < before {
     @write_growth()
-    @entry(file).reserved = 0
+    spec freed = Event.resized(Resized { file, size: length })
+    proof freeing_is_safe(@written(), @seen, freed)
+    edit entry = @entry(file)
+    entry.length = length
+    entry.reserved = 0
     @events.push(:resized(Resized { file, size: length }))
+    @seen = proof_only(@seen + [freed])
   } else {
-    @grown.add(file)
+    @grow(file, length, @entry(file).reserved)
   }
-
-  @entry(file).length = length
 }
 
 pub fn Ledger.reserve(edit self, file: FileNumber, end: ByteCount) {
+  claim (old @seen).is_prefix_of(@seen)
+  claim size_after(@seen, file) == max(end, size_after(old @seen, file))
+
+  @grow(file, @entry(file).length, max(@entry(file).reserved, end))
+}
+
+fn Ledger.grow(edit self, file: FileNumber, length: ByteCount, reserved: ByteCount) {
+  proved require max(length, reserved) >= size_after(@seen, file)
+  claim @seen == old @seen + [Event.resized(Resized { file, size: max(length, reserved) })]
+
+  spec growth = Event.resized(Resized { file, size: max(length, reserved) })
+  proof holding_back_is_safe(@written(), @seen, growth)
   edit entry = @entry(file)
-  entry.reserved = max(entry.reserved, end)
+  entry.length = length
+  entry.reserved = reserved
   @grown.add(file)
+  @seen = proof_only(@seen + [growth])
 }
 
 pub fn Ledger.remove(edit self, file: FileNumber, at: Micros) {
+  claim @seen == old @seen + [Event.gone(Gone { file, at })]
+
   @write_growth()
-  @events.push(:used(Used { file, usage: @usage(file) }))
+  @write(:used(Used { file, usage: @usage(file) }))
+  proof freeing_is_safe(@written(), @seen, :gone(Gone { file, at }))
   @events.push(:gone(Gone { file, at }))
   _ = @entries.swap_remove(file)
+  @seen = proof_only(@seen + [Event.gone(Gone { file, at })])
 }
 
 // Every folder that a file has been made in.
 pub fn Ledger.used_folders(self) -> List<Text> { @folders.keys() }
 
 pub fn Ledger.note_folder_gone(edit self, folder: Str, within: Str) {
-  @events.push(:folder_gone(FolderGone { folder, within }))
+  @write(:folder_gone(FolderGone { folder, within }))
 }
 
 pub fn Ledger.note_gap(edit self, gap: Gap) {
   if @gaps.has(gap) { return }
   @gaps.add(gap)
-  @events.push(:missed(Missed { gap }))
+  @write(:missed(Missed { gap }))
 }
 
 // Writes what's been held back about the files that outlive the job.
 pub fn Ledger.finish(edit self) {
+  claim @seen == old @seen and has_every_peak(@written(), @seen)
+
   @write_growth()
-  for file, entry in @entries { @events.push(:used(Used { file, usage: entry.usage })) }
+  for file in @entries.keys() {
+    invariant @grown.is_empty() and @seen == old @seen
+
+    @write(:used(Used { file, usage: @usage(file) }))
+  }
+
+  proof gets_every_peak(@written(), @seen)
 }
 
 // Returns the events since the last call.
-pub fn Ledger.take_events(edit self) -> List<Event> { replace(edit @events, []) }
+pub fn Ledger.take_events(edit self) -> List<Event> {
+  claim @taken == old @taken + result and @taken == (old self).written() and @events.is_empty()
+
+  @taken = proof_only(@written())
+  replace(edit @events, [])
+}
 
 fn Ledger.write_growth(edit self) {
-  for file in replace(edit @grown, Set()) {
-    @events.push(:resized(Resized { file, size: @entry(file).size() }))
+  claim @grown.is_empty() and @seen == old @seen and identical(@entries, old @entries)
+
+  files = replace(edit @grown, Set()).keys()
+  for at, file in files {
+    invariant may_still_get_every_peak(@taken + @events, @seen)
+    invariant is_within(@taken + @events, @seen) and has_every_peak(@seen, @taken + @events)
+    invariant every other: Size {
+      files[at..].has(other) or size_after(@taken + @events, other) == size_after(@seen, other)
+    }
+
+    entry = @entries.get(file) else panic("growth is written before its file goes")
+    growth = Event.resized(Resized { file, size: entry.size() })
+    proof writing_is_safe(@taken + @events, @seen, growth)
+    @events.push(growth)
   }
 }

@@ -115,3 +115,18 @@ pub spec fn usage_after(events: [Event], file: Int) -> Usage {
     else => usage_after(events[..events.size - 1], file)
   }
 }
+
+// Whether no file is larger after `events` than it is after `others`.
+pub spec fn is_within(events: [Event], others: [Event]) -> Bool {
+  every file: Size { size_after(events, file) <= size_after(others, file) }
+}
+
+pub spec fn is_ever_within(events: [Event], others: [Event]) -> Bool {
+  any count in 0..=others.size { is_within(events, others[..count]) }
+}
+
+// Whether each moment of `events` has one in `others` at which every file is at least as large.
+// Then no choice of files has a lower peak in `others`.
+pub spec fn has_every_peak(others: [Event], events: [Event]) -> Bool {
+  every count in 0..=events.size { is_ever_within(events[..count], others) }
+}

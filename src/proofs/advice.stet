@@ -38,7 +38,7 @@ proof fn same_need(
 ) {
   require is_same_choice(history, timeline, chosen, moved), 0 <= count <= history.events.size
   claim 0 <= moment_after(history.events[..count]) <= timeline.changes.size
-  claim memory_needed(history, moved, count)
+  claim memory_needed(history.files, moved, history.events[..count])
     == timeline.used(chosen, moment_after(history.events[..count]))
 }
 
@@ -54,7 +54,7 @@ proof fn fit_carries_over(
   claim fits(history, moved, memory)
 
   prove every count in 0..=history.events.size {
-    memory_needed(history, moved, count) <= memory
+    memory_needed(history.files, moved, history.events[..count]) <= memory
   } by {
     same_need(history, timeline, chosen, moved, count)
   }
@@ -207,4 +207,18 @@ proof fn single_carries_over(
   } else {
     prove every is_chosen in chosen { not is_chosen }
   }
+}
+
+proof fn start_changes_no_size(start: Event, events: [Event]) {
+  require start is :started(_)
+  claim every file: Size {
+    size_after([start] + events, file) == size_after(events, file)
+  }
+
+  if not events.is_empty() { start_changes_no_size(start, events[..events.size - 1]) }
+}
+
+proof fn smaller_files_need_less(files: [File], moved: [Origin], events: [Event], others: [Event]) {
+  require is_within(events, others), files.size <= 1 << 48
+  claim memory_needed(files, moved, events) <= memory_needed(files, moved, others)
 }
