@@ -33,7 +33,7 @@ class File:
 class Job:
     """Draws a job's `lines` of Python, and is a plain model of what README.md says of its files."""
 
-    def __init__(self, seed, kinds):
+    def __init__(self, seed, kinds, step_counts=(3, 20)):
         self.rng, self.lines = random.Random(seed), []
         self.names, self.descriptors = {}, {}
         self.files, self.moments = [], []
@@ -43,16 +43,22 @@ class Job:
         for path in self.rng.sample(PATHS, self.rng.randint(4, 6)):
             self.names[path] = File(self.rng.choice(SIZES))
             leave(path, self.names[path].length)
-        for _ in range(self.rng.randint(3, 20)):
-            self.rng.choice(kinds)(self, self.rng.choice(PATHS), self.rng.choice(SIZES))
-            self.note_moment()
+        for _ in range(self.rng.randint(*step_counts)):
+            self.take_step(self.rng.choice(kinds))
         print(f"  seed {seed}: {'; '.join(self.lines)}", file=sys.stderr)
 
     def record(self):
         return record("\n".join(self.lines))
 
+    def take_step(self, kind):
+        kind(self, self.rng.choice(PATHS), self.rng.choice(SIZES))
+        self.note_moment()
+
+    def held(self):
+        return [*self.names.values(), *(file for file, _ in self.descriptors.values())]
+
     def note_moment(self):
-        held = [*self.names.values(), *(file for file, _ in self.descriptors.values())]
+        held = self.held()
         self.moments.append({file: pages(file.length) for file in self.files if file in held})
         for file in self.files:
             file.largest = max(file.largest, file.length)
