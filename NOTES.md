@@ -42,6 +42,8 @@
   don't count against `--memory`.
 - A file that can't be watched, because its owner can't read it or inotify is at its limit, counts as
   outliving the job. `report` and `plan` warn of that, of any other gap, and of a job that failed.
+- Older kernels may say too soon that a hard-linked file is gone. So if the job still maps it then, or
+  has any descriptor waiting in a socket, it counts as a file that can't be watched.
 - Sizes such as 512M are powers of 1,024.
 - The search for the best plan stops after a fixed amount of work, and the plan then says so. It still
   saves at least as much as any one group that could be moved by itself.

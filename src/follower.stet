@@ -229,7 +229,8 @@ fn Follower.is_still_held(edit self, identity: Identity) -> Bool {
       watch = @watch(identity, pin)
       @followed(identity).watch = watch
     }
-    :mapping => @ledger.note_gap(:not_watched)  // Only root can reach a file through a mapping.
+    // Only root can reach a file through a mapping, and nobody can through a message.
+    :mapping | :message => @ledger.note_gap(:not_watched)
   }
 
   true

@@ -7,13 +7,22 @@ import ./calls { descriptor_path }
 import ./linux { Identity, Linux, Pin, Task }
 import ./tracer
 
-pub type Holder = descriptor(Pin) | mapping | nobody
+pub type Holder =
+  | descriptor(Pin)
+  | mapping
+  | message  // A socket has descriptors waiting in it, and /proc doesn't say whose they are.
+  | nobody
 
 pub fn find(tasks: [Task], identity: Identity) -> Holder {
   var holder = Holder.nobody
   for task in tasks {
     {
-      if find_descriptor(task, identity) is some(pin) { return :descriptor(pin) }
+      match take find_in_descriptors(task, identity) {
+        :descriptor(pin) => return :descriptor(pin)
+        :message => holder = :message
+        :mapping | :nobody => {}
+      }
+
       if io.read("/proc/{task}/maps").split('\n').any(line => maps_file(line, identity)) {
         holder = :mapping
       }
@@ -25,7 +34,8 @@ pub fn find(tasks: [Task], identity: Identity) -> Holder {
   holder
 }
 
-fn find_descriptor(task: Task, identity: Identity) -> Pin? {
+fn find_in_descriptors(task: Task, identity: Identity) -> Holder {
+  var holder = Holder.nobody
   for name in io.list_names("/proc/{task}/fd") {
     descriptor = name.to_int() else panic("/proc names descriptors by number")
     pin = Linux.pin(descriptor_path(task, descriptor)) catch e {
@@ -34,10 +44,19 @@ fn find_descriptor(task: Task, identity: Identity) -> Pin? {
     }
 
     status = Linux.status(pin)
-    if status.identity == identity and status.name_count == 0 { return pin }
+    if status.identity == identity and status.name_count == 0 { return :descriptor(pin) }
+    if not status.is_regular and has_descriptors_waiting(task, descriptor) { holder = :message }
   }
 
-  none
+  holder
+}
+
+fn has_descriptors_waiting(task: Task, descriptor: Int) -> Bool {
+  details = io.read("/proc/{task}/fdinfo/{descriptor}") catch io.Error { reason: :missing, .. } {
+    return false
+  }
+
+  details.split('\n').any(line => line.strip_prefix("scm_fds: ") is some(count) and count != "0")
 }
 
 // The line's device is ignored, since on Btrfs and overlays it isn't the one that stat gives.

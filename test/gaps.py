@@ -34,6 +34,25 @@ def test_an_early_notice_for_a_linked_file_that_is_only_mapped():
     expect(recording.story, ["a"])
 
 
+def test_an_early_notice_for_a_linked_file_that_is_only_in_a_message():
+    recording = record_with("early", """
+        a = make("a", 5); os.link("a", "b"); os.unlink("a"); os.unlink("b")
+        reader = os.open(f"/dev/fd/{a}", os.O_RDONLY); left, right = socket.socketpair()
+        socket.send_fds(left, [b"."], [a]); os.close(a); os.close(reader); mark("held")
+        [a] = socket.recv_fds(right, 1, 1)[1]; os.write(a, bytes(5))
+    """, gaps=["not_watched"])
+    expect(recording.story, ["a", "mark held"])
+    expect(recording.peak, 10)
+
+
+def test_a_linked_file_goes_beside_a_socket_that_has_no_descriptor_in_it():
+    recording = record("""
+        left, right = socket.socketpair(); left.send(b".")
+        os.close(make("a", 5)); os.link("a", "b"); os.unlink("a"); os.unlink("b"); mark("free")
+    """)
+    expect(recording.story, ["a", "a gone", "mark free"])
+
+
 def test_an_early_notice_for_a_file_that_was_linked_before_the_job():
     leave("a", 1)
     os.link("a", "b")

@@ -168,7 +168,11 @@ SHARING = IN_PLACE + [
     Job.rename, Job.append_by_shell, Job.close, Job.remove, SharedJob.open_nameless,
     SharedJob.open_nameless, SharedJob.copy, SharedJob.copy_over, SharedJob.send, SharedJob.receive,
     SharedJob.discard_message, SharedJob.map_and_close, SharedJob.unmap, SharedJob.fork,
-    SharedJob.hand_over, SharedJob.kill, Job.link]
+    SharedJob.hand_over, SharedJob.kill]
+
+# A hard-linked file that goes while a descriptor is in flight can't be known to be gone, so one job
+# doesn't have both. gaps.py tests that.
+LINKING = [Job.link if kind is SharedJob.send else kind for kind in SHARING]
 
 
 def replay(recording):
@@ -198,8 +202,8 @@ def crowded(moments):
 
 def test_a_file_counts_once_and_goes_with_its_last_holder():
     only_holders = collections.Counter()
-    for seed in range(40):
-        job = SharedJob(seed, SHARING)
+    for seed, kinds in enumerate([SHARING] * 40 + [LINKING] * 20):
+        job = SharedJob(seed, kinds)
         files, moments, alive_at_marks = replay(record(job.script()))
         expect([((file["program"], file["folder"], file["name"]), file["bytes_written"],
                  file["bytes_read"], file["bytes_mapped"], file["is_gone"]) for file in files],
