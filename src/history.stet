@@ -1,7 +1,8 @@
 // Reads a recording, checks that it makes sense, and puts together what happened to each file.
 import json
 import ./recording {
-  Ended, Event, Gap, Micros, Origin, Seal, Usage, is_gone_after, memory_after, usage_after,
+  Ended, Event, Gap, Micros, Origin, Seal, Usage, folder_after, is_gone_after, largest_size_in,
+  memory_after, size_after, usage_after,
 }
 import ./timeline { ByteCount, Change, space_after }
 
@@ -63,6 +64,25 @@ pub spec fn has_every_file(files: [File], events: [Event]) -> Bool {
   }
 }
 
+pub spec fn has_every_largest_size(files: [File], events: [Event]) -> Bool {
+  every file: Size {
+    largest_size_in(events, file) == (files.get(file)?.largest_size else 0)
+      and size_after(events, file) <= largest_size_in(events, file)
+  }
+}
+
+// Each file has the program that made it, and its folder or the lasting one above that.
+pub spec fn has_every_origin(files: [File], events: [Event]) -> Bool {
+  every event in events {
+    if event is :made(made) {
+      files.get(made.file) is some(file)
+        and file.origin.program == made.origin.program
+        and file.origin.folder == folder_after(events, made.origin.folder)
+        and file.is_in_memory == made.is_in_memory
+    }
+  }
+}
+
 pub spec fn has_every_gap(gaps: [Gap], events: [Event]) -> Bool {
   every event in events {
     if event is :missed(missed) { gaps.has(missed.gap) }
@@ -81,6 +101,8 @@ pub type History {
   claim has_every_size(@changes, @events)
   claim has_every_file(@files, @events)
   claim has_every_gap(@gaps, @events)
+  claim has_every_largest_size(@files, @events)
+  claim has_every_origin(@files, @events)
   claim @events.last() == Event.ended(@ended)
   claim if @ended.seal is some(seal) { seal.line_count == @events.size }
 
@@ -108,6 +130,17 @@ pub type Reader {
   claim has_every_size(@changes, @events)
   claim has_every_file(@files, @events)
   claim has_every_gap(@gaps, @events)
+  claim has_every_largest_size(@files, @events)
+  claim every event in @events {
+    if event is :made(made) {
+      @files.get(made.file) is some(file)
+        and file.origin == made.origin
+        and file.is_in_memory == made.is_in_memory
+    }
+  }
+  claim every folder: Text {
+    folder_after(@events, folder) == (@lasting_folders.get(folder) else folder)
+  }
   claim @seal.line_count == @events.size
   claim if @ended is some(ended) {
     @events.last() == Event.ended(ended) and if ended.seal is some(seal) { seal == @seal }
@@ -143,7 +176,12 @@ pub fn Reader.add_line(edit self, line: [u8]) {
     }
     :resized(resized) => {
       @check_exists(resized.file)
-      @note_size(resized.file, resized.size)
+      largest = @files[resized.file].largest_size
+      if resized.size > largest {
+        @count(i128(resized.size - largest) + page_size)
+        @files[resized.file].largest_size = resized.size
+      }
+
       @changes.push(Change { file: resized.file, space: resized.size.round_up(page_size) })
     }
     :used(used) => {
@@ -202,13 +240,6 @@ fn Reader.check_exists(self, file: Size) {
 fn Reader.count(edit self, bytes: i128) {
   @total += bytes
   if @total > max_total { fail Problem.too_large }
-}
-
-fn Reader.note_size(edit self, file: Size, size: ByteCount) {
-  if size > @files[file].largest_size {
-    @count(i128(size - @files[file].largest_size) + page_size)
-    @files[file].largest_size = size
-  }
 }
 
 // A folder that's gone by the end, such as one from mkdtemp, can't be redirected, so its files are

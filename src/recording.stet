@@ -116,6 +116,20 @@ pub spec fn usage_after(events: [Event], file: Int) -> Usage {
   }
 }
 
+pub spec fn largest_size_in(events: [Event], file: Int) -> Int {
+  if events.is_empty() { return 0 }
+  max(largest_size_in(events[..events.size - 1], file), size_after(events, file))
+}
+
+// The folder that a file counts as being in, if it was made in this one.
+pub spec fn folder_after(events: [Event], folder: Text) -> Text {
+  last = events.last() else return folder
+  match last {
+    :folder_gone(gone) if gone.folder == folder => gone.within
+    else => folder_after(events[..events.size - 1], folder)
+  }
+}
+
 // Whether no file is larger after `events` than it is after `others`.
 pub spec fn is_within(events: [Event], others: [Event]) -> Bool {
   every file: Size { size_after(events, file) <= size_after(others, file) }
