@@ -163,7 +163,6 @@ pub proof fn fits_all_that_was_seen(
         memory_needed(history.files, moved, seen[..count]) <= memory
       }
     } by {
-      prove history.events[..recorded + 1] == [history.events[0]] + written[..recorded]
       start_changes_no_size(history.events[0], written[..recorded])
       smaller_files_need_less(history.files, moved, seen[..count], history.events[..recorded + 1])
     }

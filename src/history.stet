@@ -224,8 +224,6 @@ proof fn keeps_every_size(before: [Change], after: [Change], events: [Event], ev
 
   require if event is :gone(gone) { after[before.size] == Change { file: gone.file, space: 0 } }
   claim has_every_size(after, events + [event])
-
-  prove every file: Size { space_after(before, file) == memory_after(events, file) }
 }
 
 fn Reader.advance_to(edit self, at: Micros) {

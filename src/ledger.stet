@@ -72,7 +72,6 @@ fn Ledger.write(edit self, take event: Event) {
   claim @written() == (old self).written() + [old event]
   claim identical(self, Ledger { ..old self, events: @events })
 
-  proof writing_is_safe(@written(), @seen, event)
   @events.push(event)
 }
 
@@ -124,7 +123,6 @@ fn Ledger.grow(edit self, file: FileNumber, length: ByteCount, reserved: ByteCou
   claim @seen == old @seen + [Event.resized(Resized { file, size: max(length, reserved) })]
 
   spec growth = Event.resized(Resized { file, size: max(length, reserved) })
-  proof holding_back_is_safe(@written(), @seen, growth)
   edit entry = @entry(file)
   entry.length = length
   entry.reserved = reserved
@@ -161,11 +159,7 @@ pub fn Ledger.finish(edit self) {
   claim @seen == old @seen and has_every_peak(@written(), @seen)
 
   @write_growth()
-  for file in @entries.keys() {
-    invariant @grown.is_empty() and @seen == old @seen
-
-    @write(:used(Used { file, usage: @usage(file) }))
-  }
+  for file in @entries.keys() { @write(:used(Used { file, usage: @usage(file) })) }
 
   proof gets_every_peak(@written(), @seen)
 }

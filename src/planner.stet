@@ -43,9 +43,6 @@ fn worth_moving(timeline: Timeline, steps: [List<Step>], savings: [Int], memory:
 
   var groups = List<Int>()
   for group, saving in savings {
-    invariant groups
-      == range_list(0, group).filter(done => is_worth_moving(timeline, savings, memory, done))
-
     if saving > 0 and peak_of(steps[group]) <= memory { groups.push(group) }
   }
 

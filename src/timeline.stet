@@ -131,9 +131,7 @@ pub fn peak_of(steps: [Step]) -> Int {
   claim result == highest(steps)
 
   var total = 0, peak = 0
-  for at, step in steps {
-    invariant total == steps[..at].sum(done => done.growth) and peak == highest(steps[..at])
-
+  for step in steps {
     total += step.growth
     peak = max(peak, total)
   }

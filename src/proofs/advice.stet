@@ -137,11 +137,7 @@ proof fn moment_is_recorded(events: [Event], moment: Int) {
   claim any count in 0..=events.size { moment_after(events[..count]) == moment }
   decreases events.size
 
-  if moment < moment_after(events) {
-    moment_is_recorded(events[..events.size - 1], moment)
-  } else {
-    prove moment_after(events[..events.size]) == moment
-  }
+  if moment < moment_after(events) { moment_is_recorded(events[..events.size - 1], moment) }
 }
 
 // Any origins that could be moved are a choice that the planner had, with the same saving.
@@ -204,8 +200,6 @@ proof fn single_carries_over(
 
   if grouping.groups.find_where(group => group.origin == origin) is some(number) {
     moves_alone(grouping.timeline, group_savings(grouping.groups), chosen, number)
-  } else {
-    prove every is_chosen in chosen { not is_chosen }
   }
 }
 

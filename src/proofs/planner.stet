@@ -95,10 +95,6 @@ proof fn candidates_have_the_saving(
   sum_among(groups, savings, chosen)
   prove every group, is_chosen in chosen {
     if is_chosen { timeline.fits_alone(group, memory) }
-  } by {
-    prove every moment in 0..=timeline.changes.size {
-      timeline.group_space(group, moment) <= timeline.used(chosen, moment)
-    }
   }
 }
 

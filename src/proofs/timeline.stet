@@ -29,13 +29,6 @@ pub proof fn choice_grows(timeline: Timeline, chosen: [Bool], at: Int) {
   require chosen.size == timeline.group_count, 0 <= at < timeline.changes.size
   claim timeline.used(chosen, at + 1) - timeline.used(chosen, at)
     == if chosen[timeline.group_of[timeline.changes[at].file]] { timeline.growth_at(at) } else { 0 }
-
-  sum_differs_at(
-    range_list(0, timeline.group_of.size),
-    timeline.changes[at].file,
-    file => timeline.counted_space(chosen, at, file),
-    file => timeline.counted_space(chosen, at + 1, file),
-  )
 }
 
 // Whether these are a group's steps for the timeline's first `count` changes.
