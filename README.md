@@ -84,18 +84,38 @@ The system calls are in src/linux.c, which runs inside the program and outside p
 
 ## What's proved, and what's tested
 
-Proved, of the plan that's worked out from the files and sizes that were read from a recording:
-- The chosen groups fit in the memory together at every recorded moment, where each file counts
-  once, at its latest recorded size.
-- Without `--mixed`, no chosen group has a file that outlives the job.
-- A file that outlives the job has a saving of zero. Adding up the savings is only tested.
+Proved of the plan, for any recording's events:
+- The programs and folders that it moves fit in the memory together after every event, within the
+  peak that it gives. Each recorded file counts once, at its latest size in whole pages, until the
+  recording says that it's gone.
+- Without `--mixed`, nothing that it moves has a file that outlives the job.
+- Its saving is the traffic of just the moved files that are gone by the end and weren't in memory.
+- If it's called the best, no other set of programs and folders that could be moved saves more.
+  Even if it isn't, it saves as much as any one group that could be moved by itself.
+
+Proved of writing a recording:
+- Growth is only written when space is about to be freed, or the job has ended. That loses no peak
+  and makes none up, for any choice of files. So a plan that fits the recording also fits every size
+  that was measured.
+
+The proofs start from the events that the lines decode to, or from the sizes that were measured. They
+end before anything is printed or saved, and don't rule out a crash.
+
+Checked each time that a recording is read:
+- Its events are in order, and it has an end.
+- Its count and checksum match its lines. That catches accidents, but not forgery, and an earlier
+  version's recording gets only the warning.
 
 Only tested:
-- That no other choice saves more, when the plan doesn't say otherwise. It's compared with trying
-  every choice.
-- Reading a recording, including that a file keeps its space until it's gone, and printing.
-- Finding the job's files, including those that an earlier run left, and what they already held.
-  Jobs that are drawn at random are compared with a model, and with what they leave on the disk.
-- The rest of `record`, on real jobs: shared, copied, mapped and passed descriptors, hard links,
-  threads and signals. The early notices of older kernels are only imitated, and 32-bit jobs weren't
-  run.
+- That a sound recording is accepted, and that the search gets to the best plan for small jobs. It's
+  compared with trying every choice.
+- Saving and loading the lines, the checksum, the options, and all that's printed, including the
+  warnings.
+- Finding the job's files, measuring them, counting each once, and knowing when it's gone. Jobs that
+  are drawn at random are compared with a model, and with what they leave on the disk. They use an
+  earlier run's files and hard links, and their processes copy, pass, inherit and map descriptors.
+- That a job behaves as it does alone, and the rest of `record`, on real jobs with threads and
+  signals.
+
+The early notices of older kernels are only imitated, and 32-bit jobs weren't run. On such a kernel, a
+hard-linked file may be taken for gone while only a process outside the job holds it.

@@ -122,12 +122,11 @@ fn Ledger.grow(edit self, file: FileNumber, length: ByteCount, reserved: ByteCou
   proved require max(length, reserved) >= size_after(@seen, file)
   claim @seen == old @seen + [Event.resized(Resized { file, size: max(length, reserved) })]
 
-  spec growth = Event.resized(Resized { file, size: max(length, reserved) })
   edit entry = @entry(file)
   entry.length = length
   entry.reserved = reserved
   @grown.add(file)
-  @seen = proof_only(@seen + [growth])
+  @seen = proof_only(@seen + [Event.resized(Resized { file, size: max(length, reserved) })])
 }
 
 pub fn Ledger.remove(edit self, file: FileNumber, at: Micros) {
