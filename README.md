@@ -78,7 +78,8 @@ with a warning to record the job again.
 for, and inotify when a file is really gone. That costs tens of microseconds a call, so a job that
 makes many small calls runs far slower, and its lifetimes stretch. While it's recorded, a job can't
 gain privileges by setuid, or use ptrace itself. If a process outside the job resizes one of its
-files, that's only seen when the job next uses the file.
+files, that's only seen when the job next uses the file. If one thread truncates a file while another
+is writing to it, the file may have been longer than was recorded, by up to that one write.
 
 The system calls are in src/linux.c, which runs inside the program and outside package.stet's limits.
 

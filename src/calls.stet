@@ -41,8 +41,9 @@ fn on_descriptor(argument: Int, role: Role) -> Meaning {
   :touches([(:descriptor(c_int(argument)), role)])
 }
 
+// The target comes first, so that its growth is counted even if the source is found to have shrunk.
 fn copies(source: Int, target: Int) -> Meaning {
-  :touches([(:descriptor(c_int(source)), :read_from), (:descriptor(c_int(target)), :written_to)])
+  :touches([(:descriptor(c_int(target)), :written_to), (:descriptor(c_int(source)), :read_from)])
 }
 
 pub fn meaning(call: Call) -> Meaning {

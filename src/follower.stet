@@ -134,7 +134,12 @@ fn Follower.leave(edit self, task: Task, result: Int?) {
 fn Follower.count(edit self, file: FileNumber, role: Role, result: Int) {
   match role {
     :read_from => @ledger.usage(file).bytes_read += result
-    :written_to => @ledger.usage(file).bytes_written += result
+    :written_to => {
+      @ledger.usage(file).bytes_written += result
+
+      // Another task may have emptied the file before we could measure it.
+      @lengthen(file, result)
+    }
     :reserved(offset, length) => @ledger.reserve(file, offset + length)
     :mapped(length) => @ledger.usage(file).bytes_mapped += length
     :resized | :linked | :closed => {}
@@ -142,8 +147,32 @@ fn Follower.count(edit self, file: FileNumber, role: Role, result: Int) {
 }
 
 fn Follower.measure(edit self, file: FileNumber, status: linux.Status) {
+  if status.length < @ledger.length(file) { @catch_up() }
   @ledger.set_length(file, status.length)
   if status.name_count == 0 { @ledger.usage(file).was_nameless = true }
+}
+
+// Call this before freeing any space. Other tasks' calls may already have grown their files, and
+// that growth is part of the same peak.
+fn Follower.catch_up(edit self) {
+  var lengths = List<(FileNumber, Int)>()
+  for _, call in @calls {
+    :touching(touches) = call else continue
+    for touch in touches {
+      status = Linux.status(touch.pin) catch _ {
+        @ledger.note_gap(:not_inspected)
+        continue
+      }
+
+      lengths.push((touch.file, status.length))
+    }
+  }
+
+  for (file, length) in lengths { @lengthen(file, length) }
+}
+
+fn Follower.lengthen(edit self, file: FileNumber, length: Int) {
+  if length > @ledger.length(file) { @ledger.set_length(file, length) }
 }
 
 // Looks at a file that has just been opened or emptied, and follows it if that makes it the job's.
@@ -210,6 +239,7 @@ fn Follower.remove(edit self, watch: Watch) {
   identity = @watched.swap_remove(watch) else return
   if @linked.has(identity) and @is_still_held(identity) { return }
 
+  @catch_up()
   @ledger.remove(@followed(identity).number, @now())
   _ = @files.swap_remove(identity)
   _ = @linked.swap_remove(identity)

@@ -81,6 +81,8 @@ fn Ledger.entry(self, file: FileNumber) -> edit Entry {
 
 pub fn Ledger.usage(self, file: FileNumber) -> edit Usage { @entry(file).usage }
 
+pub fn Ledger.length(self, file: FileNumber) -> ByteCount { @entry(file).length }
+
 pub fn Ledger.set_length(edit self, file: FileNumber, length: ByteCount) {
   claim (old @seen).is_prefix_of(@seen) and every other: Size {
     size_after(@seen, other)
