@@ -1,0 +1,47 @@
+#!/usr/bin/env python3
+"""A new file is told from an old one, even if it gets the old one's inode number."""
+import ctypes
+import mmap
+import os
+import sys
+import threading
+import time
+
+from harness import SHELL, Plan, expect, leave, record, run_tests
+
+
+def test_lasting_work_gets_the_number_of_a_linked_file_that_has_just_gone():
+    # The job waits without a system call, so the recorder hears of both files at once.
+    leave("flags", 2)
+    flags = mmap.mmap(os.open("flags", os.O_RDWR), 2)
+
+    def remove_when_asked():
+        while not flags[0]:
+            time.sleep(0.01)
+        os.unlink("out/a")
+        os.unlink("out/b")
+        flags[1] = 1
+
+    threading.Thread(target=remove_when_asked, daemon=True).start()
+    record("""
+        flags = mmap.mmap(os.open("flags", os.O_RDWR), 2); os.mkdir("out")
+        os.close(nameless("out/tile", 5)); os.system("echo > out/a; ln out/a out/b")
+        flags[0] = 1
+        while not flags[1]: pass
+        frame = os.open("out", os.O_TMPFILE | os.O_RDWR); os.write(frame, bytes(7))
+        assert libc.linkat(-100, b"/proc/self/fd/%d" % frame, -100, b"out/frame", 0x400) == 0
+    """)
+    expect([row["PROGRAM"] for row in Plan("--memory", "1M").moved], [SHELL])
+
+
+def has_file_handles():
+    handle = (ctypes.c_uint * 34)(128)
+    return ctypes.CDLL(None).name_to_handle_at(-100, b".", handle, (ctypes.c_int * 1)(), 0) == 0
+
+
+if not has_file_handles():
+    with open(os.environ["SKIP_FILE"], "w") as reason:
+        reason.write("this file system can't say whether an inode number has been used again")
+    sys.exit()
+
+run_tests(globals())
