@@ -120,3 +120,7 @@ Only tested:
 
 The early notices of older kernels are only imitated, and 32-bit jobs weren't run. On such a kernel, a
 hard-linked file may be taken for gone while only a process outside the job holds it.
+
+On a file system that has no file handles, such as most containers' overlays, an inode's number is all
+that tells files apart. There a nameless file that's made just as a hard-linked one goes may be taken
+for it, with no warning, and a file that can't be watched counts again each time it's overwritten.

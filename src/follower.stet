@@ -185,7 +185,8 @@ fn Follower.examine(edit self, task: Task, descriptor: Int, was_opened: Bool) {
   if status.name_count > 1 { @linked.add(status.identity) }
   if recognized is some(followed) {
     // An unwatched file may have gone, and left its identity to one that was just created.
-    may_be_new = followed.watch is none and was_opened and status.length == 0
+    may_have_gone = followed.watch is none and status.identity.may_be_reused()
+    may_be_new = may_have_gone and was_opened and status.length == 0
     if not may_be_new { return @measure(followed.number, status) }
   }
 

@@ -222,6 +222,14 @@ static char *proc_path(Pin *pin) {
   return path;
 }
 
+static Bytes handle_of(Pin *pin) {
+  struct file_handle *handle = stet_allocate(sizeof *handle + MAX_HANDLE_SZ);
+  handle->handle_bytes = MAX_HANDLE_SZ;
+  int mount;
+  bool failed = name_to_handle_at(pin->descriptor, "", handle, &mount, AT_EMPTY_PATH) < 0;
+  return stet_bytes(handle->f_handle, failed ? 0 : handle->handle_bytes);
+}
+
 static StetOutcome linux_status(Pin *pin, StetOutcome ok(Status result)) {
   // Without DONT_SYNC, a network file system would flush the job's writes each time.
   int flags = AT_EMPTY_PATH | AT_STATX_DONT_SYNC;
@@ -231,7 +239,9 @@ static StetOutcome linux_status(Pin *pin, StetOutcome ok(Status result)) {
   }
 
   return ok((Status){
-      .identity = {.device = makedev(file.stx_dev_major, file.stx_dev_minor), .inode = file.stx_ino},
+      .identity = {.device = makedev(file.stx_dev_major, file.stx_dev_minor),
+                   .inode = file.stx_ino,
+                   .handle = handle_of(pin)},
       .is_regular = S_ISREG(file.stx_mode),
       .length = file.stx_size,
       .name_count = file.stx_nlink,

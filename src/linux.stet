@@ -34,8 +34,11 @@ pub data Report { task: Task, stop: Stop }
 // file from going until it's dropped.
 pub foreign type Pin
 
-// No two files that exist at the same time have the same identity.
-pub data Identity { device: u64, inode: u64 }
+// No two files that exist at the same time have the same identity. A new file may get a gone one's
+// inode, but not its handle, which is empty if the file system has none.
+pub data Identity { device: u64, inode: u64, handle: List<u8> = [] }
+
+pub fn Identity.may_be_reused(self) -> Bool { @handle.is_empty() }
 
 pub data Status { identity: Identity, is_regular: Bool, length: Int, name_count: Int }
 

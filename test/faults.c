@@ -1,4 +1,4 @@
-// Preloaded into the recorder, to make the kernel seem to do what FAULT names.
+// Preloaded into the recorder, to make the kernel seem to do each thing that FAULT names.
 #define _GNU_SOURCE
 #include <errno.h>
 #include <stdlib.h>
@@ -9,7 +9,12 @@
 
 static int watcher = -1;
 
-static int is_fault(const char *name) { return strcmp(getenv("FAULT"), name) == 0; }
+static int is_fault(const char *name) { return strstr(getenv("FAULT"), name) != NULL; }
+
+int name_to_handle_at(int folder, const char *path, void *handle, int *mount, int flags) {
+  if (is_fault("no_handles")) return errno = EOPNOTSUPP, -1;
+  return syscall(SYS_name_to_handle_at, folder, path, handle, mount, flags);
+}
 
 // With "early", the first file's watch ends when a reader closes it, as if the file had gone.
 int inotify_add_watch(int descriptor, const char *path, uint32_t mask) {

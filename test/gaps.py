@@ -87,18 +87,27 @@ def test_a_file_with_two_names_is_kept_while_held_whenever_it_got_and_lost_them(
 
 
 def test_files_that_cannot_be_watched_are_never_gone():
-    recording = record_with("no_watches", """
-        for size in 1, 2, 3: os.close(nameless("a", size))
-    """, gaps=["not_watched"])
-    expect([file["sizes"] for file in recording.files], [[0, 1], [0, 2], [0, 3]])
+    for fault in "no_watches", "no_watches no_handles":
+        recording = record_with(fault, """
+            for size in 1, 2, 3: os.close(nameless("a", size))
+        """, gaps=["not_watched"])
+        expect([file["sizes"] for file in recording.files], [[0, 1], [0, 2], [0, 3]])
 
 
 def test_an_old_file_that_cannot_be_watched_counts_once():
-    leave("a", 7)
-    recording = record_with("no_watches", """
-        make("a"); a = make("a"); os.ftruncate(a, 0); os.write(a, bytes(3))
-    """, gaps=["not_watched"])
-    expect([file["sizes"] for file in recording.files], [[0, 7, 0, 3]])
+    for fault in "no_watches", "no_watches no_handles":
+        leave("a", 7)
+        recording = record_with(fault, """
+            make("a"); a = make("a"); os.ftruncate(a, 0); os.write(a, bytes(3))
+        """, gaps=["not_watched"])
+        expect([file["sizes"] for file in recording.files], [[0, 7, 0, 3]])
+
+
+def test_a_name_that_is_used_again_is_a_new_file_even_with_no_handles():
+    recording = record_with("no_handles", """
+        for size in 1, 2, 3: os.close(make("a", size)); os.unlink("a")
+    """)
+    expect([file["sizes"] for file in recording.files], [[0, 1, 0], [0, 2, 0], [0, 3, 0]])
 
 
 def test_a_program_that_refuses_to_be_inspected():
