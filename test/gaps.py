@@ -45,6 +45,20 @@ def test_an_early_notice_for_a_linked_file_that_is_only_in_a_message():
     expect(recording.peak, 10)
 
 
+def test_an_early_notice_for_a_linked_file_that_only_a_running_call_holds():
+    recording = record_with("early", """
+        a = make("a", 5); os.link("a", "b"); os.unlink("a"); os.unlink("b")
+        reader = os.open(f"/dev/fd/{a}", os.O_RDONLY); out, into = os.pipe()
+        copier = threading.Thread(target=os.splice, args=(out, a, 5)); copier.start()
+        def state(name): return open(f"/proc/self/task/{copier.native_id}/{name}").read()
+        while not (state("syscall").startswith("275 ") and ") S " in state("stat")): pass
+        os.close(a); os.close(reader); mark("held")
+        os.write(into, bytes(5)); copier.join(); mark("free")
+    """)
+    expect(recording.story, ["a", "mark held", "a gone", "mark free"])
+    expect(recording.peak, 10)
+
+
 def test_a_linked_file_goes_beside_a_socket_that_has_no_descriptor_in_it():
     recording = record("""
         left, right = socket.socketpair(); left.send(b".")
