@@ -2,6 +2,8 @@
 """When the kernel can't or won't say, the recording is cautious, and admits it."""
 import itertools
 import os
+import threading
+import time
 from unittest import mock
 
 from harness import PROGRAM, ask, expect, leave, record, record_command, run, run_tests
@@ -48,12 +50,8 @@ def test_an_early_notice_for_a_linked_file_that_is_only_in_a_message():
 def test_an_early_notice_for_a_linked_file_that_only_a_running_call_holds():
     recording = record_with("early", """
         a = make("a", 5); os.link("a", "b"); os.unlink("a"); os.unlink("b")
-        reader = os.open(f"/dev/fd/{a}", os.O_RDONLY); out, into = os.pipe()
-        copier = threading.Thread(target=os.splice, args=(out, a, 5)); copier.start()
-        def state(name): return open(f"/proc/self/task/{copier.native_id}/{name}").read()
-        while not (state("syscall").startswith("275 ") and ") S " in state("stat")): pass
-        os.close(a); os.close(reader); mark("held")
-        os.write(into, bytes(5)); copier.join(); mark("free")
+        reader = os.open(f"/dev/fd/{a}", os.O_RDONLY); finish = start_call(a)
+        os.close(a); os.close(reader); mark("held"); finish(); mark("free")
     """)
     expect(recording.story, ["a", "mark held", "a gone", "mark free"])
     expect(recording.peak, 10)
@@ -98,6 +96,39 @@ def test_a_file_with_two_names_is_kept_while_held_whenever_it_got_and_lost_them(
                 mark("held"); os.close(held); mark("free")
             """)
             expect((script, recording.story), (script, ["b", "mark held", "b gone", "mark free"]))
+
+
+def link_once_it_exists():
+    while not os.path.exists("a"):
+        time.sleep(0.01)
+    os.link("a", "b")
+
+
+def test_a_linked_file_is_kept_whoever_linked_it_and_whatever_holds_it():
+    # Each has the lines that take hold of the file and let it go, and the gaps that follow.
+    holders = [
+        ("other = os.dup(a)", "os.close(other)", []),
+        ("child = os.fork() or signal.pause()", "os.kill(child, 9); os.wait()", []),
+        ("libc.mmap(None, 1, 1, 1, a, 0)", "", ["not_watched"]),
+        ("pair = socket.socketpair(); socket.send_fds(pair[0], [b'.'], [a])", "", ["not_watched"]),
+        ("finish = start_call(a)", "finish()", []),
+    ]
+    for linker, (hold, let_go, gaps) in itertools.product(["job", "earlier", "outsider"], holders):
+        if linker == "earlier":
+            leave("a", 0)
+            os.link("a", "b")
+        elif linker == "outsider":
+            threading.Thread(target=link_once_it_exists, daemon=True).start()
+        recording = record_with("early", f"""
+            a = make("a"); {"os.link('a', 'b')" if linker == "job" else ""}
+            while not os.path.exists("b"): pass
+            os.write(a, bytes(5)); os.unlink("a"); os.unlink("b")
+            {hold}
+            reader = os.open("/dev/fd/%d" % a, os.O_RDONLY); os.close(a); os.close(reader)
+            mark("held"); {let_go}
+        """, gaps)
+        expect((linker, hold, recording.story),
+               (linker, hold, ["a", "mark held"] + ([] if gaps else ["a gone"])))
 
 
 def test_files_that_cannot_be_watched_are_never_gone():

@@ -43,6 +43,14 @@ def nameless(name, size=0):
 
 def mark(name):
     os.close(make("mark " + name))
+
+# Leaves a thread waiting in a call that will add 5 bytes to a file. Returns a way to finish it.
+def start_call(descriptor):
+    out, into = os.pipe()
+    thread = threading.Thread(target=os.splice, args=(out, descriptor, 5)); thread.start()
+    def state(name): return open(f"/proc/self/task/{thread.native_id}/{name}").read()
+    while not (state("syscall").startswith("275 ") and ") S " in state("stat")): pass
+    return lambda: (os.write(into, bytes(5)), thread.join())
 """
 
 
