@@ -119,7 +119,8 @@ Only tested:
   signals.
 
 The early notices of older kernels are only imitated, and 32-bit jobs weren't run. On such a kernel, a
-hard-linked file may be taken for gone while only a process outside the job holds it.
+hard-linked file may be taken for gone while only a process outside the job holds it, or if such a
+process gave it a second name and the job never used it while it had both.
 
 On a file system that has no file handles, such as most containers' overlays, an inode's number is all
 that tells files apart. There a nameless file that's made just as a hard-linked one goes may be taken

@@ -150,22 +150,14 @@ fn Follower.measure(edit self, file: FileNumber, status: linux.Status) {
   if status.length < @ledger.length(file) { @catch_up() }
   @ledger.set_length(file, status.length)
   if status.name_count == 0 { @ledger.usage(file).was_nameless = true }
+  if status.name_count > 1 { @linked.add(status.identity) }
 }
 
 // Call this before freeing any space. Other tasks' calls may already have grown their files, and
 // that growth is part of the same peak.
 fn Follower.catch_up(edit self) {
-  var lengths = List<(FileNumber, Int)>()
-  for _, call in @calls {
-    :touching(touches) = call else continue
-    for touch in touches {
-      status = Linux.status(touch.pin) catch _ {
-        @ledger.note_gap(:not_inspected)
-        continue
-      }
-
-      lengths.push((touch.file, status.length))
-    }
+  lengths = @running_touches().map(touch => (touch.file, Linux.status(touch.pin).length)) catch _ {
+    return @ledger.note_gap(:not_inspected)
   }
 
   for (file, length) in lengths { @lengthen(file, length) }
@@ -249,7 +241,7 @@ fn Follower.remove(edit self, watch: Watch) {
 // If the file may still be held, this also replaces its spent watch.
 fn Follower.is_still_held(edit self, identity: Identity) -> Bool {
   @followed(identity).watch = none
-  holder = holders.find(@tasks.keys(), identity) catch _ {
+  holder = @find_holder(identity) catch _ {
     @ledger.note_gap(:not_watched)
     return true
   }
@@ -265,4 +257,24 @@ fn Follower.is_still_held(edit self, identity: Identity) -> Bool {
   }
 
   true
+}
+
+// A running call holds its file even once the descriptor is closed, and /proc doesn't show that.
+fn Follower.find_holder(self, identity: Identity) -> holders.Holder {
+  file = @followed(identity).number
+  if @running_touches().first_where(touch => touch.file == file) is some(touch) {
+    return :descriptor(Linux.copy_pin(touch.pin))
+  }
+
+  holders.find(@tasks.keys(), identity)
+}
+
+fn Follower.running_touches(self) -> List<read Touch> {
+  var running = List<read Touch>()
+  for _, call in @calls {
+    :touching(touches) = call else continue
+    for touch in touches { running.push(touch) }
+  }
+
+  running
 }

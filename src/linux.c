@@ -206,8 +206,8 @@ static void linux_free_Pin(Pin *pin) {
   free(pin);
 }
 
-static StetOutcome linux_pin(Bytes path, StetOutcome ok(Pin *result)) {
-  int descriptor = TEMP_FAILURE_RETRY(open(c_string(path), O_PATH | O_CLOEXEC));
+static StetOutcome pin_path(const char *path, StetOutcome ok(Pin *result)) {
+  int descriptor = TEMP_FAILURE_RETRY(open(path, O_PATH | O_CLOEXEC));
   if (descriptor < 0) return fail_with_errno();
 
   Pin *pin = malloc(sizeof *pin);
@@ -220,6 +220,14 @@ static char *proc_path(Pin *pin) {
   char *path = stet_allocate(32);
   snprintf(path, 32, "/proc/self/fd/%d", pin->descriptor);
   return path;
+}
+
+static StetOutcome linux_pin(Bytes path, StetOutcome ok(Pin *result)) {
+  return pin_path(c_string(path), ok);
+}
+
+static StetOutcome linux_copy_pin(Pin *pin, StetOutcome ok(Pin *result)) {
+  return pin_path(proc_path(pin), ok);
 }
 
 static Bytes handle_of(Pin *pin) {
