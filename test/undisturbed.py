@@ -93,6 +93,11 @@ def test_a_request_to_stop_is_passed_on():
     expect(last_events(1)[0]["exit_code"], 9)
 
 
+def test_a_job_that_stops_its_own_helpers_carries_on():
+    script = "sleep 60 & trap '' TERM; kill 0; wait; trap - TERM; sleep 1; echo done"
+    expect_same("sh", "-c", script, start_new_session=True)
+
+
 def test_the_job_survives_the_recorder():
     process, _ = start("echo ready; read line; echo $line")
     process.kill()
