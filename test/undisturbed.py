@@ -1,8 +1,10 @@
 #!/usr/bin/env python3
 """A job that's being recorded behaves as it does alone."""
+import itertools
 import json
 import os
 import resource
+import select
 import signal
 import subprocess
 import sys
@@ -22,11 +24,16 @@ def expect_same(*command, **options):
     expect(recorded.returncode, alone.returncode)
 
 
-def start(script):
+def start(script, blocked=()):
     """Starts recording a shell script, and returns once it has printed a line."""
+    def set_signals():
+        for number in signal.SIGINT, signal.SIGHUP:
+            signal.signal(number, signal.SIG_DFL)
+        signal.pthread_sigmask(signal.SIG_BLOCK, blocked)
+
     process = subprocess.Popen(recorder("sh", "-c", script), stdin=subprocess.PIPE,
                                stdout=subprocess.PIPE, bufsize=0, start_new_session=True,
-                               preexec_fn=lambda: signal.signal(signal.SIGINT, signal.SIG_DFL))
+                               preexec_fn=set_signals)
     return process, process.stdout.readline()
 
 
@@ -91,6 +98,39 @@ def test_a_request_to_stop_is_passed_on():
     process.terminate()
     expect(process.wait(60), 9)
     expect(last_events(1)[0]["exit_code"], 9)
+
+
+# Prints a dot for each signal that it gets, until its input ends. It may leave them to a thread.
+COUNTER = """
+import os, signal, sys, threading
+number, has_thread = map(int, sys.argv[1:])
+dots, wakeups = os.pipe(); os.set_blocking(wakeups, False)
+signal.signal(number, lambda *_: None); signal.set_wakeup_fd(wakeups)
+def count():
+    while os.read(dots, 1): os.write(1, b".")
+threading.Thread(target=count, daemon=True).start()
+if has_thread: signal.pthread_sigmask(signal.SIG_BLOCK, [number])
+os.write(1, b"ready\\n"); sys.stdin.read()
+"""
+
+
+def test_each_signal_reaches_the_job_once_however_it_is_sent():
+    numbers = signal.SIGTERM, signal.SIGHUP, signal.SIGUSR1, signal.SIGUSR2
+    jobs = {}
+    for case in itertools.product(numbers, [os.kill, os.killpg], [0, 1], [(), (signal.SIGALRM,)]):
+        number, _, has_thread, blocked = case
+        jobs[case], _ = start(f"exec {sys.executable} -Sc '{COUNTER}' {number} {has_thread}", blocked)
+
+    for _ in range(2):
+        for (number, send, *_), process in jobs.items():
+            send(process.pid, number)
+        for case, process in jobs.items():
+            assert select.select([process.stdout], [], [], 30)[0], f"no signal came for {case}"
+            expect(process.stdout.read(1), b".")
+
+    time.sleep(1)
+    for case, process in jobs.items():
+        expect((case, process.communicate()[0], process.returncode), (case, b"", 0))
 
 
 def test_a_job_that_stops_its_own_helpers_carries_on():
