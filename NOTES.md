@@ -47,7 +47,8 @@
 - Sizes such as 512M are powers of 1,024.
 - The search for the best plan stops after a fixed amount of work, and the plan then says so. It still
   saves at least as much as any one group that could be moved by itself.
-- Ctrl-C and Ctrl-\ are left to the job, and SIGTERM and SIGHUP are passed on to it. The recording is
-  saved when the job ends, and is a hidden file beside its destination until then. If the recorder is
-  killed, the job carries on.
+- Ctrl-C and Ctrl-\ are left to the job. SIGTERM, SIGHUP, SIGUSR1 and SIGUSR2 are passed on to it,
+  unless it has had the same signal within about a second, as when its whole process group is sent one.
+- The recording is saved when the job ends, and is a hidden file beside its destination until then. If
+  the recorder is killed, the job carries on.
 - A recording that's cut short or makes no sense is refused, as is one that adds up to over 4 EiB.

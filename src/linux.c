@@ -50,6 +50,10 @@ static void tick(int signal) {
 static void start_ticking(void) {
   struct timeval period = {.tv_usec = 100000};
   sigaction(SIGALRM, &(struct sigaction){.sa_handler = tick}, NULL);
+  sigset_t alarm;
+  sigemptyset(&alarm);
+  sigaddset(&alarm, SIGALRM);
+  sigprocmask(SIG_UNBLOCK, &alarm, NULL);
   setitimer(ITIMER_REAL, &(struct itimerval){period, period}, NULL);
 }
 

@@ -4,11 +4,12 @@ import sockets { SignalQueue }
 import system
 import ./follower { Follower }
 import ./recording { Ended, Event, Started, Writer }
+import ./relay
 import ./tracer
 
 // Returns the job's exit code. The file is only replaced by a whole recording.
 pub fn record(command: [Text], output: Path) -> u8 {
-  tracer.with_signals_held(signals => {
+  relay.with_signals_held(signals => {
     var exit_code: u8 = 0, writer = Writer()
     io.save_with(output, add => {
       exit_code = run_job(command, signals, event => {

@@ -3,6 +3,7 @@ import exec
 import io
 import sockets { SignalQueue }
 import ./linux { Call, Linux, Report, SystemError, Task }
+import ./relay { Relay }
 
 pub type Activity =
   | appeared
@@ -26,19 +27,6 @@ fn original_open_file_limit() -> Int {
   row.words().first()?.to_int() else panic("this limit is always a number")
 }
 
-// Runs `work`, which calls `trace_job`. A request to stop is the job's to answer, so that there's
-// a recording of a job that's interrupted.
-pub fn with_signals_held<E>(work: fn(SignalQueue) -> u8 fails E) -> u8 {
-  sockets.receive_signals([:int, :quit, :term, :hup], work)
-}
-
-// The terminal has already sent Ctrl-C and Ctrl-\ to the job, so those aren't passed on.
-fn pass_on_signals(signals: SignalQueue, leader: Task) {
-  while signals.next(wait: 0s) is some(signal) {
-    if signal is :term | :hup { Linux.send_signal(leader, signal.number) }
-  }
-}
-
 // Passes `observe` each thing that a task does, while that task waits. Returns when the command
 // itself ends, with the exit code that a shell would report.
 pub fn trace_job<E>(
@@ -47,13 +35,14 @@ pub fn trace_job<E>(
   observe: fn(Task, Activity) fails E,
 ) -> u8 {
   leader = Linux.start(command, original_open_file_limit())
-  var has_started = false, exit_code: u8? = none
+  var has_started = false, exit_code: u8? = none, relay = Relay(leader)
   loop {
     reports = Linux.wait()
-    if reports.is_empty() { pass_on_signals(signals, leader) }
+    if reports.is_empty() { relay.pass_on(signals) }
 
     for report in reports {
       announce(report, observe)
+      if report.stop is :signaled(signal) { relay.note_delivery(report.task, signal) }
       let_go(report)
       match report.stop {
         :executed(_) => has_started = true
