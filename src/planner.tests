@@ -28,6 +28,16 @@ test "a search that stops early doesn't let a tiny group crowd out a far better 
   }
 }
 
+test "a search that stops early still moves what fits beside the best single group" {
+  timeline = small_timeline([(0, 1), (2, 10), (0, 0), (2, 0), (4, 5)])
+  expect plan(timeline, [20, 100, 3, 0, 0, 0, 0, 0], 10, work: 0) == Plan {
+    chosen: [false, true, true, false, false, false, false, false],
+    peak: 10,
+    saving: 103,
+    is_best: false,
+  }
+}
+
 test "a job with no groups has an empty plan" {
   timeline = Timeline { group_count: 0, group_of: [], changes: [] }
   expect plan(timeline, [], 0) == Plan { chosen: [], peak: 0, saving: 0, is_best: true }
