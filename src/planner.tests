@@ -99,3 +99,18 @@ test "wherever the search stops, the plan fits and only says that it's the best 
     expect found.saving == plan(small_timeline(changes), savings, memory).saving
   }
 }
+
+test "wherever the search stops, no group that's left out would fit beside the chosen ones" (
+  changes: [(SmallFile, SmallSpace); 24],
+  small_savings: [u8; group_count],
+  memory: SmallMemory,
+  work: u16,
+) {
+  savings = small_savings.map(saving => Int(saving))
+  found = plan(small_timeline(changes), savings, memory, work: work % 300)
+  for group, saving in savings {
+    if saving == 0 or found.chosen[group] { continue }
+    expect slow_peak(changes, List.filled_by(group_count, at => found.chosen[at] or at == group))
+      > memory
+  }
+}
