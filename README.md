@@ -102,6 +102,9 @@ Proved of writing a recording:
 The proofs start from the events that the lines decode to, or from the sizes that were measured. They
 end before anything is printed or saved, and don't rule out a crash.
 
+If the search stops early, a quick pick adds the groups that still fit. That this plan fits and saves
+no less is checked each time, by proved code, and the program stops if it doesn't.
+
 Checked each time that a recording is read:
 - Its events are in order, and it has an end.
 - Its count and checksum match its lines. That catches accidents, but not forgery, and an earlier
@@ -109,7 +112,7 @@ Checked each time that a recording is read:
 
 Only tested:
 - That a sound recording is accepted, and that the search gets to the best plan for small jobs. It's
-  compared with trying every choice.
+  compared with trying every choice. Wherever it stops, no group that's left out would have fitted.
 - Saving and loading the lines, the checksum, the options, and all that's printed, including the
   warnings.
 - Finding the job's files, measuring them, counting each once, and knowing when it's gone. Jobs that

@@ -38,11 +38,17 @@ fn Candidate.density(self) -> F64 {
   if peak == 0 { F64.infinity() } else { F64(@saving) / F64(peak) }
 }
 
-// Returns whether each candidate is picked. No other one could be added to those that are.
-pub fn pick(candidates: [Candidate], change_count: Size, memory: Int) -> List<Bool> {
+// Returns whether each candidate is picked. No other one could be added to those that are. Any that
+// are true in `first` are tried before the rest.
+pub fn pick(
+  candidates: [Candidate],
+  change_count: Size,
+  memory: Int,
+  first: [Bool] = [],
+) -> List<Bool> {
   densities = candidates.map(candidate => candidate.density())
   var order = List.filled_by(candidates.size, index => index)
-  order.sort_by(index => -densities[index])
+  order.sort_by(index => (first.get(index) != true, -densities[index]))
 
   var tree = PeakTree(change_count), picked = List.filled(candidates.size, false)
   for index in order {

@@ -72,6 +72,29 @@ fn best_single(timeline: Timeline, savings: [Int], groups: [Int]) -> Plan {
   }
 }
 
+// Measures a choice that has all of a plan's groups, and whatever else fits beside them.
+fn top_up(
+  timeline: Timeline,
+  savings: [Int],
+  memory: Int,
+  plan: Plan,
+  take chosen: List<Bool>,
+) -> Plan {
+  proved require chosen.size == savings.size == timeline.group_count
+  claim result.chosen == old chosen
+    and is_measured(timeline, savings, result)
+    and not result.is_best
+  claim result.peak <= memory and result.saving >= plan.saving
+
+  peak = timeline.peak(chosen).bytes
+  saving = total_saving(savings, chosen)
+  if peak > memory or saving < plan.saving {
+    panic("a greedy pick fits, and keeps what came first")
+  }
+
+  Plan { chosen, peak, saving, is_best: false }
+}
+
 // `savings` has the traffic that moving each group would save.
 pub fn plan(
   timeline: Timeline,
@@ -157,7 +180,11 @@ pub fn plan(
 
         return Plan { ..best, is_best: true }
       }
-      :out_of_work => return best
+      :out_of_work => {
+        kept = groups.map(group => best.chosen[group])
+        picked = greedy.pick(candidates, timeline.changes.size, memory, first: kept)
+        return top_up(timeline, savings, memory, best, chosen_groups(groups, picked, savings.size))
+      }
     }
   }
 }
