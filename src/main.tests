@@ -211,6 +211,22 @@ test "a group of outputs, or of idle files, never moves" with scenarios {
   )
 }
 
+test "a folder of the size that a plan gives is large enough" with scenarios {
+  expect_output(
+    recording_of(made(0, 0, "render", "/tmp", 1070 * mib, usage(1070, 0)) + gone(0, 5)),
+    "plan job -m 2G",
+    """
+
+      Move into memory:
+      FILES     PEAK  TRAFFIC  PROGRAM      FOLDER
+          1  1.1 GiB  1.0 GiB  /bin/render  /tmp
+
+      Together they peak at 1.1 GiB of the 2.0 GiB allowed.
+      That saves about 1.0 GiB of the 1.0 GiB of scratch traffic.
+      """,
+  )
+}
+
 test "the memory has to be a size" with scenarios {
   scenarios.run(main, autostart: false, files: [("job", recording_of([]))], () => {
     expect run_command("plan job {each("", "--memory=lots", "--memory=-1")}").exit_code == 2
