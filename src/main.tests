@@ -227,6 +227,31 @@ test "a folder of the size that a plan gives is large enough" with scenarios {
   )
 }
 
+type Mantissa = Int where 1 <= it <= 1 << 20
+
+fn size_in(text: Str) -> Int {
+  Memory.read(text.words().list()[..2].join(""))?.bytes else panic("a size is printed here")
+}
+
+test "each peak that's printed is enough, and within a tenth of what's needed" (
+  pages: Mantissa,
+  scale: u8,
+) with scenarios {
+  size = Size((pages * 4096) << (scale % 20))
+  recording = recording_of(made(0, 0, "render", "/tmp", size, usage(1, 0)) + gone(0, 5))
+  scenarios.run(main, autostart: false, files: [("job", recording)], () => {
+    table = run_command("report job").stdout.lines()
+    plan = run_command("plan job -m {size}").stdout.lines()
+    peaks = [
+      size_in(table[3].words().list()[3..].join(" ")),
+      size_in(plan[4].words().list()[1..].join(" ")),
+      size_in(plan[6].trim_prefix("Together they peak at ")),
+    ]
+    for peak in peaks { expect size <= peak <= size + size / 10 }
+    expect peaks[2] <= size_in(plan[6].cut_text("of the ").1 else "")
+  })
+}
+
 test "the memory has to be a size" with scenarios {
   scenarios.run(main, autostart: false, files: [("job", recording_of([]))], () => {
     expect run_command("plan job {each("", "--memory=lots", "--memory=-1")}").exit_code == 2
