@@ -44,7 +44,7 @@
   outliving the job. `report` and `plan` warn of that, of any other gap, and of a job that failed.
 - Older kernels may say too soon that a hard-linked file is gone. So if the job still maps it then, or
   has any descriptor waiting in a socket, it counts as a file that can't be watched.
-- Sizes such as 512M are powers of 1,024.
+- Sizes such as 512M are powers of 1,024. A peak, and the memory allowed beside it, are shown rounded up.
 - The search for the best plan stops after a fixed amount of work, and the plan then says so. It still
   saves at least as much as any one group that could be moved by itself.
 - Ctrl-C and Ctrl-\ are left to the job. SIGTERM, SIGHUP, SIGUSR1 and SIGUSR2 are passed on to it,

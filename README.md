@@ -24,13 +24,13 @@ The plan looks like this:
 
     Move into memory:
     FILES     PEAK   TRAFFIC  PROGRAM        FOLDER
-       26  7.2 MiB  21.6 MiB  /usr/bin/sort  /home/ann/spill
+       26  7.3 MiB  21.6 MiB  /usr/bin/sort  /home/ann/spill
 
     Leave in place:
     FILES     PEAK  TRAFFIC  PROGRAM        FOLDER     WHY
         1  6.6 MiB      0 B  /usr/bin/sort  /home/ann  its files outlive the job
 
-    Together they peak at 7.2 MiB of the 64.0 MiB allowed.
+    Together they peak at 7.3 MiB of the 64.0 MiB allowed.
     That saves about 21.6 MiB of the 21.6 MiB of scratch traffic.
 
 Then point each chosen program at the memory-backed folder, with `TMPDIR` or its own option, as in

@@ -10,6 +10,20 @@ import ./timeline { ByteCount }
 
 fn size_text(bytes: Int) -> Text { printf.format_size(bytes, :binary) }
 
+// Rounds up, so that a folder of the size that's shown is large enough.
+fn space_text(bytes: Int) -> Text {
+  var unit = i128(1)
+  while unit * 1024 <= bytes { unit *= 1024 }
+  tenths = (i128(bytes) * 10 + unit - 1) / unit
+  size_text(Int(min(tenths * unit / 10, Int.max_value())))
+}
+
+expect space_text(1023) == "1023 B"
+expect space_text(1024) == "1.0 KiB"
+expect space_text(1025) == "1.1 KiB"
+expect space_text((1 << 20) - 1) == "1.0 MiB"
+expect space_text(Int.max_value()) == "8.0 EiB"
+
 fn time_text(time: Micros) -> Text {
   if time < 1_000_000 { return "{(F64(time) / 1000.0).to_fixed(1)} ms" }
   "{(F64(time) / 1_000_000.0).to_fixed(1)} s"
@@ -47,7 +61,7 @@ fn group_row(group: Group) -> List<Text> {
     "{files.size}",
     "{group.outliving_count()}",
     "{files.count(file => file.usage.was_nameless)}",
-    size_text(group.peak),
+    space_text(group.peak),
     size_text(files.sum(file => file.usage.bytes_written)),
     size_text(files.sum(file => file.usage.bytes_read)),
     "{files.count(file => file.was_reread())}",
@@ -112,7 +126,7 @@ pub fn of_files(history: History) -> Text {
 fn plan_row(group: Group) -> List<Text> {
   [
     "{group.files.size}",
-    size_text(group.peak),
+    space_text(group.peak),
     size_text(advice.scratch_traffic(group)),
     group.origin.program,
     group.origin.folder,
@@ -125,7 +139,7 @@ fn plan_summary(groups: [Group], plan: Plan, memory: ByteCount) -> Text {
   }
 
   scratch = groups.sum(group => advice.scratch_traffic(group))
-  var text = "Together they peak at {size_text(plan.peak)} of the {size_text(memory)} allowed.\n"
+  var text = "Together they peak at {space_text(plan.peak)} of the {space_text(memory)} allowed.\n"
   text += "That saves about {size_text(plan.saving)} of the {size_text(scratch)} of scratch traffic.\n"
   if not plan.is_best {
     text += "There were too many choices to try them all, so another may save more.\n"
