@@ -162,6 +162,14 @@ def test_a_program_that_refuses_to_be_inspected():
     expect(recording.story, ["a"])
 
 
+def test_a_child_that_asks_not_to_be_traced():
+    record("""
+        if libc.syscall(56, ctypes.c_long(0x800000 | 17), None, None, None, None) == 0:  # clone
+            make("a"); os._exit(0)
+        os.wait()
+    """, gaps=["not_inspected"])
+
+
 def test_tasks_that_are_killed_mid_call_leave_no_gap():
     recording = record("""
         for _ in range(30):
