@@ -2,11 +2,14 @@
 """When the kernel can't or won't say, the recording is cautious, and admits it."""
 import itertools
 import os
+import sys
+import textwrap
 import threading
 import time
 from unittest import mock
 
-from harness import PROGRAM, ask, expect, leave, record, record_command, run, run_tests
+from harness import (PRELUDE, PROGRAM, Recording, ask, expect, leave, record, record_command,
+                     recorder, run, run_tests)
 
 FAULTS = os.path.abspath("faults.so")
 run("cc", "-shared", "-fPIC", "-o", FAULTS, f"{os.path.dirname(__file__)}/faults.c", check=True)
@@ -168,6 +171,21 @@ def test_a_child_that_asks_not_to_be_traced():
             make("a"); os._exit(0)
         os.wait()
     """, gaps=["not_inspected"])
+
+
+def test_however_a_child_is_made_there_is_a_warning_just_if_its_file_is_missing():
+    vfork, untraced = 0x4000, 0x800000
+    for flags, exit_signal in itertools.product([0, vfork, untraced, vfork | untraced], [0, 17]):
+        for call in (f"56, ctypes.c_long({flags | exit_signal}), None, None, None, None",
+                     f"435, (ctypes.c_uint64 * 8)({flags}, 0, 0, 0, {exit_signal}), 64"):
+            script = textwrap.dedent(f"""
+                if (child := ctypes.PyDLL(None).syscall({call})) == 0: make("a"); os._exit(0)
+                os.waitpid(child, 0x40000000)  # __WALL
+            """)
+            run(*recorder(sys.executable, "-BSc", PRELUDE + script), check=True)
+            os.unlink("a")
+            recording = Recording()
+            assert (recording.story, recording.gaps) in [(["a"], []), ([], ["not_inspected"])], call
 
 
 def test_tasks_that_are_killed_mid_call_leave_no_gap():
