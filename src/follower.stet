@@ -49,6 +49,7 @@ pub fn Follower.observe(edit self, task: Task, activity: Activity) {
       :appeared => @tasks.add(task)
       :entered(call) => @enter(task, call)
       :returned(result) => @leave(task, if result >= 0 { result } else { none })
+      :spawned => _ = @calls.swap_remove(task)  // So the call hides nothing.
       :vanished => {
         _ = @tasks.swap_remove(task)
         @leave(task, none)

@@ -9,6 +9,7 @@ pub type Activity =
   | appeared
   | entered(Call)
   | returned(Int)  // with the call's result, which is negative for an error
+  | spawned        // Its call has made a task that's traced too.
   | vanished       // The task has ended or become another program, perhaps in the middle of a call.
 
 pub data CannotRun { reason: SystemError }
@@ -69,7 +70,10 @@ fn announce<E>(report: Report, observe: fn(Task, Activity) fails E) {
       if former != task { observe(former, :vanished) }
       observe(task, :appeared)
     }
-    :spawned(child) => observe(child, :appeared)
+    :spawned(child) => {
+      observe(task, :spawned)
+      observe(child, :appeared)
+    }
     :exited(_) | :killed(_) => observe(task, :vanished)
     :signaled(_) | :suspended | :paused => {}
   }
