@@ -22,6 +22,15 @@ def test_more_files_go_at_once_than_inotify_can_queue():
     expect(recording.peak, count + 1)
 
 
+def test_a_file_is_mapped_for_more_bytes_than_an_integer_holds():
+    recording = record("""
+        a, length = nameless("a", 1), ctypes.c_size_t(1 << 46); libc.mmap.restype = ctypes.c_void_p
+        for _ in range(1 << 17):
+            assert libc.munmap(ctypes.c_void_p(libc.mmap(None, length, 1, 1, a, 0)), length) == 0
+    """)
+    expect(recording.file("a")["bytes_mapped"], (1 << 63) - 1)
+
+
 def write_recording(file_count, group_count):
     """Makes up a job that keeps 500 files at a time. Returns its changes, as (folder, bytes)."""
     rng, live, changes = random.Random(1), [], []
