@@ -142,7 +142,11 @@ fn Follower.count(edit self, file: FileNumber, role: Role, result: Int) {
       @lengthen(file, result)
     }
     :reserved(offset, length) => @ledger.reserve(file, offset + length)
-    :mapped(length) => @ledger.usage(file).bytes_mapped += length
+    :mapped(length) => {
+      // Only as much as the file's size counts as traffic, so the limit changes no answer.
+      edit usage = @ledger.usage(file)
+      usage.bytes_mapped = usage.bytes_mapped.saturating_add(length)
+    }
     :resized | :linked | :closed => {}
   }
 }
