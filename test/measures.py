@@ -44,6 +44,17 @@ def test_each_way_to_resize():
     expect(recording.file("a")["sizes"], [0, 900, 10, 800, 20, 700, 0, 600])
 
 
+def test_each_name_for_a_descriptor_means_the_jobs_own():
+    recording = record("""
+        a = nameless("a")
+        for stream in range(3): os.dup2(a, stream)
+        for size, path in enumerate(["/dev/stdin", "/dev/stdout", "/dev/stderr", "/dev/fd/1",
+                                     "/proc/self/fd/1", "/proc/thread-self/fd/1"], 1):
+            os.truncate(path, size); os.ftruncate(a, 0)
+    """)
+    expect(recording.file("a")["sizes"], [0, 1, 0, 2, 0, 3, 0, 4, 0, 5, 0, 6, 0, 0])
+
+
 def test_inputs_and_special_files_are_not_the_jobs():
     for name, text in ("input", "scene"), ("empty", ""), ("stale", "left from before"):
         with open(name, "w") as file:
