@@ -76,6 +76,8 @@ pub fn meaning(call: Call) -> Meaning {
 
 pub fn descriptor_path(task: Task, descriptor: Int) -> Text { "/proc/{task}/fd/{descriptor}" }
 
+const standard_streams: List<Text> = ["/dev/stdin", "/dev/stdout", "/dev/stderr"]
+
 // Returns a path by which this program can reach the file that a task means by `path`.
 pub fn path_from_outside(task: Task, folder: Int, path: Str) -> Text {
   if (path.strip_prefix("/proc/self/") else path.strip_prefix("/proc/thread-self/")) is some(rest) {
@@ -83,6 +85,7 @@ pub fn path_from_outside(task: Task, folder: Int, path: Str) -> Text {
   }
 
   if path.strip_prefix("/dev/fd/") is some(rest) { return "/proc/{task}/fd/{rest}" }
+  if standard_streams.find(path) is some(descriptor) { return descriptor_path(task, descriptor) }
   if path.starts_with("/") { return "/proc/{task}/root{path}" }
 
   start = if folder == working_folder { "/proc/{task}/cwd" } else { descriptor_path(task, folder) }
