@@ -121,7 +121,7 @@ Only tested:
 - That a job behaves as it does alone, and the rest of `record`, on real jobs with threads and
   signals.
 
-The early notices of older kernels are only imitated, and 32-bit jobs weren't run. On such a kernel, a
+The early notices of older kernels are only imitated. On such a kernel, a
 hard-linked file may be taken for gone while only a process outside the job holds it, or if such a
 process gave it a second name and the job never used it while it had both.
 

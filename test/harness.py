@@ -127,6 +127,13 @@ class Plan:
         self.moved, self.left = rows.get("Move into memory:", []), rows.get("Leave in place:", [])
 
 
+def skip(reason):
+    """Ends a script that can't run on this machine."""
+    with open(os.environ["SKIP_FILE"], "w") as file:
+        file.write(reason)
+    sys.exit()
+
+
 def drop_capabilities():
     """A student isn't root, so the programs that we start mustn't have root's powers either."""
     capbset_drop = 24

@@ -4,11 +4,10 @@ import collections
 import ctypes
 import mmap
 import os
-import sys
 import threading
 import time
 
-from harness import SHELL, Plan, expect, leave, record, run_tests
+from harness import SHELL, Plan, expect, leave, record, run_tests, skip
 
 
 def test_lasting_work_gets_the_number_of_a_linked_file_that_has_just_gone():
@@ -73,8 +72,6 @@ def has_file_handles():
 
 
 if not has_file_handles():
-    with open(os.environ["SKIP_FILE"], "w") as reason:
-        reason.write("this file system can't say whether an inode number has been used again")
-    sys.exit()
+    skip("this file system can't say whether an inode number has been used again")
 
 run_tests(globals())
