@@ -11,6 +11,11 @@
 - **What if two programs write to one lasting file?** It belongs to the first, and only holds that
   one's group back. The second program's group in the same folder may move, so the student has to
   redirect its scratch files and not the shared one.
+- **What if lasting work is renamed into another folder?** It holds back the group of the folder that
+  it was made in. The same program's group in the new folder may move, so redirecting that whole folder
+  would put the work in memory. The alternative is to hold back both groups.
+- **Are the ways in which tracing shows acceptable?** README.md lists those that are known, and they're
+  exceptions to rule 6. Removing them would take rewriting the job's calls, or doing a shell's job control.
 - **Is a recording with no checksum refused?** No, since a long job is costly to record again. Damage
   to it can't be seen, so `report` and `plan` warn of that each time.
 - **When does a job end?** When its command exits, as for `time`. Processes that it leaves running

@@ -76,10 +76,17 @@ with a warning to record the job again.
 
 `record` stops the job at each system call with ptrace. It asks /proc which file a descriptor stands
 for, and inotify when a file is really gone. That costs tens of microseconds a call, so a job that
-makes many small calls runs far slower, and its lifetimes stretch. While it's recorded, a job can't
-gain privileges by setuid, or use ptrace itself. If a process outside the job resizes one of its
-files, that's only seen when the job next uses the file. If one thread truncates a file while another
-is writing to it, the file may have been longer than was recorded, by up to that one write.
+makes many small calls runs far slower, and its lifetimes stretch. If a process outside the job
+resizes one of its files, that's only seen when the job next uses the file. If one thread truncates a
+file while another is writing to it, the file may have been longer than was recorded, by up to that
+one write.
+
+A job that's being recorded can differ from one that runs alone:
+- It can't gain privileges by setuid, or use ptrace itself.
+- A signal that it ignores, such as SIGCHLD, can make a call like epoll_wait fail with EINTR.
+- If it has its own handler for Ctrl-Z, it may stay stopped after `fg`, until it gets another SIGCONT.
+- If it takes signals by sigwait or signalfd, it may get one twice that was sent to its process group.
+- It starts with no signal blocked and with SIGCHLD not ignored, and its input is never closed.
 
 The system calls are in src/linux.c, which runs inside the program and outside package.stet's limits.
 
@@ -118,6 +125,7 @@ Only tested:
 - Finding the job's files, measuring them, counting each once, and knowing when it's gone. Jobs that
   are drawn at random are compared with a model, and with what they leave on the disk. They use an
   earlier run's files and hard links, and their processes copy, pass, inherit and map descriptors.
+  Other jobs free space during another thread's long call, and compete for inode numbers.
 - That a job behaves as it does alone, and the rest of `record`, on real jobs with threads and
   signals.
 
