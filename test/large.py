@@ -25,8 +25,9 @@ def test_more_files_go_at_once_than_inotify_can_queue():
 def test_a_file_is_mapped_for_more_bytes_than_an_integer_holds():
     recording = record("""
         a, length = nameless("a", 1), ctypes.c_size_t(1 << 46); libc.mmap.restype = ctypes.c_void_p
+        at, map_fixed = libc.mmap(None, length, 1, 1, a, 0), 0x10
         for _ in range(1 << 17):
-            assert libc.munmap(ctypes.c_void_p(libc.mmap(None, length, 1, 1, a, 0)), length) == 0
+            assert libc.mmap(ctypes.c_void_p(at), length, 1, 1 | map_fixed, a, 0) == at
     """)
     expect(recording.file("a")["bytes_mapped"], (1 << 63) - 1)
 
