@@ -9,8 +9,13 @@ import sys
 import tempfile
 import textwrap
 
+
+def path_of(program):
+    return os.path.realpath(shutil.which(program))
+
+
 PROGRAM = os.environ["PROGRAM"]
-PYTHON, SHELL = os.path.realpath(sys.executable), os.path.realpath(shutil.which("sh"))
+PYTHON, SHELL = path_of(sys.executable), path_of("sh")
 
 
 def expect(actual, expected):
