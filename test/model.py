@@ -24,6 +24,11 @@ class File:
     written: int = 0
     read: int = 0
     mapped: int = 0
+    # Each program and folder that has opened it for writing, renamed it or linked it.
+    handlers: set = dataclasses.field(default_factory=set)
+
+    def note_handler(self, program, path):
+        self.handlers.add((program, os.path.dirname(os.path.abspath(path))))
 
     def append(self, size):
         self.length += size
@@ -69,6 +74,7 @@ class Job:
 
     def open_for_writing(self, program, path):
         file = self.names.setdefault(path, File())
+        file.note_handler(program, path)
         if file.origin is None:
             file.origin = (program, *os.path.split(os.path.abspath(path)))
             file.written = file.read = file.mapped = 0
@@ -143,23 +149,34 @@ class Job:
         target = self.rng.choice(PATHS)
         if path in self.names and self.names[path] is not self.names.get(target):
             self.names[target] = self.names.pop(path)
+            self.names[target].note_handler(PYTHON, target)
             self.lines.append(f"os.rename({path!r}, {target!r})")
 
     def link(self, path, _):
         target = self.rng.choice(PATHS)
         if path in self.names and target not in self.names:
             self.names[target] = self.names[path]
+            self.names[target].note_handler(PYTHON, target)
             self.lines.append(f"os.link({path!r}, {target!r})")
 
     def append_by_shell(self, path, size):
         self.open_for_writing(SHELL, path).append(size)
         self.lines.append(f"os.system(\"printf %{size}s '' >> {path}\")")
 
+    def use_scratch_by_shell(self, path, size):
+        self.append_by_shell(f"{path}.tmp", size)
+        self.note_moment()
+        self.remove(f"{path}.tmp", size)
+
 
 # With only these steps, each folder is one group, and its files stay in it.
 IN_PLACE = [Job.open, Job.open, Job.open, Job.close, Job.write, Job.write, Job.resize, Job.read,
             Job.map, Job.remove, Job.append, Job.use_scratch, Job.use_scratch]
 EVERY_KIND = IN_PLACE + [Job.rename, Job.link, Job.append_by_shell]
+
+# These pass files between groups, and give each group scratch files that would be worth moving.
+HANDING_ON = [Job.append, Job.append_by_shell, Job.rename, Job.rename, Job.link, Job.remove,
+              Job.use_scratch, Job.use_scratch_by_shell]
 
 
 def contents():
