@@ -1,10 +1,11 @@
 // Decides which groups may move into memory, which of those should, and why the rest stay.
 import ./groups { Group, Grouping, has_one_for_each_origin }
-import ./history { File, History, moment_after }
+import ./history { File, History, handles_others_work, moment_after }
 import ./knapsack { picked_sum }
 import ./planner { Plan, moves_alone }
 import ./recording {
-  Event, Origin, has_every_peak, is_gone_after, is_within, memory_after, size_after,
+  Event, Origin, handles_lasting_file, has_every_peak, is_gone_after, is_within, memory_after,
+  size_after,
 }
 import ./timeline { ByteCount, Timeline }
 
@@ -73,6 +74,12 @@ pub spec fn moves_only_scratch(history: History, moved: [Origin]) -> Bool {
   }
 }
 
+pub spec fn leaves_others_work(history: History, moved: [Origin]) -> Bool {
+  every origin in moved {
+    not handles_others_work(history.files, history.events, origin)
+  }
+}
+
 pub spec fn traffic_saved(files: [File], moved: [Origin]) -> Int {
   files.sum(file => if moved.has(file.origin) { scratch_bytes(file) } else { 0 })
 }
@@ -85,7 +92,15 @@ pub spec fn is_allowed(history: History, moved: [Origin], memory: Int, mixed: Mi
 pub fn advise(history: History, memory: ByteCount, mixed: MixedGroups) -> Advice {
   claim fits(history, result.moved(), result.plan.peak) and result.plan.peak <= memory
   claim if mixed is :stay { moves_only_scratch(history, result.moved()) }
+  claim leaves_others_work(history, result.moved())
   claim result.plan.saving == traffic_saved(history.files, result.moved())
+
+  // Redirecting a whole folder puts no lasting work in memory, whoever's it is.
+  claim every event in history.events {
+    if mixed is :stay and event is :handled(handled) {
+      every origin in result.moved() { not handles_lasting_file(history.events, origin, handled) }
+    }
+  }
 
   // A plan that isn't known to be the best still saves as much as any one group could.
   claim every origin: Origin {

@@ -1,8 +1,8 @@
 // Reads a recording, checks that it makes sense, and puts together what happened to each file.
 import json
 import ./recording {
-  Ended, Event, Gap, Micros, Origin, Seal, Usage, folder_after, is_gone_after, largest_size_in,
-  memory_after, size_after, usage_after,
+  Ended, Event, Gap, Handled, Micros, Origin, Seal, Usage, folder_after, handles_lasting_file,
+  is_gone_after, largest_size_in, memory_after, size_after, usage_after,
 }
 import ./timeline { ByteCount, Change, space_after }
 
@@ -89,11 +89,22 @@ pub spec fn has_every_gap(gaps: [Gap], events: [Event]) -> Bool {
   }
 }
 
+// Whether this program, in this folder, handles a file of another group's that outlives the job.
+pub spec fn handles_others_work(files: [File], events: [Event], origin: Origin) -> Bool {
+  any event in events {
+    event is :handled(handled)
+      and handles_lasting_file(events, origin, handled)
+      and files.get(handled.file) is some(file)
+      and file.origin != origin
+  }
+}
+
 // `events` has one for each line that was read.
 pub type History {
   pub readonly command: List<Text>,
   pub readonly files: List<File>,
   pub readonly changes: List<Change>,
+  pub readonly handling_others_work: Set<Origin>,
   pub readonly gaps: List<Gap>,
   pub readonly ended: Ended,
   pub readonly events: ProofOnly<List<Event>>,
@@ -103,6 +114,12 @@ pub type History {
   claim has_every_gap(@gaps, @events)
   claim has_every_largest_size(@files, @events)
   claim has_every_origin(@files, @events)
+  claim every event in @events {
+    if event is :handled(handled) { handled.file < @files.size }
+  }
+  claim every origin: Origin {
+    @handling_others_work.has(origin) == handles_others_work(@files, @events, origin)
+  }
   claim @events.last() == Event.ended(@ended)
   claim if @ended.seal is some(seal) { seal.line_count == @events.size }
 
@@ -119,6 +136,7 @@ pub type Reader {
   command: List<Text>? = none,
   files: List<File> = [],
   changes: List<Change> = [],
+  handled: List<Handled> = [],
   gaps: List<Gap> = [],
   lasting_folders: Map<Text, Text> = Map(),
   now: Micros = 0,
@@ -137,6 +155,12 @@ pub type Reader {
         and file.origin == made.origin
         and file.is_in_memory == made.is_in_memory
     }
+  }
+  claim every handled in @handled {
+    handled.file < @files.size and @events.has(:handled(handled))
+  }
+  claim every event in @events {
+    if event is :handled(handled) { @handled.has(handled) }
   }
   claim every folder: Text {
     folder_after(@events, folder) == (@lasting_folders.get(folder) else folder)
@@ -188,6 +212,10 @@ pub fn Reader.add_line(edit self, line: [u8]) {
       @check_exists(used.file)
       @count(i128(used.usage.bytes_written) + used.usage.bytes_read)
       @files[used.file].usage = used.usage
+    }
+    :handled(handled) => {
+      @check_exists(handled.file)
+      @handled.push(handled)
     }
     :gone(gone) => {
       @advance_to(gone.at)
@@ -252,5 +280,53 @@ pub fn Reader.finish(take self) -> History {
     if @lasting_folders.get(file.origin.folder) is some(within) { file.origin.folder = within }
   }
 
-  History { command, files: @files, changes: @changes, gaps: @gaps, ended, events: @events }
+  History {
+    command,
+    files: @files,
+    changes: @changes,
+    handling_others_work: find_handlers(@files, @handled, @lasting_folders),
+    gaps: @gaps,
+    ended,
+    events: @events,
+  }
+}
+
+spec fn is_handler(
+  files: [File],
+  handled: Handled,
+  folders: Map<Text, Text>,
+  origin: Origin,
+) -> Bool {
+  origin.program == handled.by.program
+    and origin.folder == (folders.get(handled.by.folder) else handled.by.folder)
+    and files.get(handled.file) is some(file)
+    and file.gone_at is none
+    and file.origin != origin
+}
+
+// The programs and folders that handle another group's lasting work.
+fn find_handlers(
+  files: [File],
+  all_handled: [Handled],
+  lasting_folders: Map<Text, Text>,
+) -> Set<Origin> {
+  claim every origin: Origin {
+    result.has(origin)
+      == any handled in all_handled { is_handler(files, handled, lasting_folders, origin) }
+  }
+
+  var found = Set<Origin>()
+  for at, handled in all_handled {
+    invariant every origin: Origin {
+      found.has(origin)
+        == any done in all_handled[..at] { is_handler(files, done, lasting_folders, origin) }
+    }
+
+    folder = lasting_folders.get(handled.by.folder) else handled.by.folder
+    origin = Origin { program: handled.by.program, folder }
+    file = files[handled.file]
+    if file.outlives_job() and file.origin != origin { found.add(origin) }
+  }
+
+  found
 }

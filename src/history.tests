@@ -7,6 +7,10 @@ const ended = `{"event":"ended","at":10,"exit_code":0}`
 
 fn resized(size: Int) -> Text { `{"event":"resized","file":0,"size":` + "{size}}" }
 
+fn handled(program: Str, folder: Str) -> Text {
+  `{"event":"handled","file":0,"by":` + "\{\"program\":\"{program}\",\"folder\":\"{folder}\"}}"
+}
+
 fn read_lines(lines: [Text]) -> History {
   var reader = Reader()
   for line in lines { reader.add_line(line) }
@@ -41,6 +45,20 @@ test "a folder that's gone gives way to the one that it was in" {
   expect read_lines([started, made, gone, folder_gone, ended]).files[0].origin.folder == "/tmp"
 }
 
+test "a lasting file is another group's work to all but its own, once gone folders give way" {
+  folder_gone = `{"event":"folder_gone","folder":"/tmp/x1","within":"/tmp"}`
+  lines: List<Text> = [
+    started,
+    made,
+    handled("/bin/r", "/tmp"),
+    handled("/bin/r", "/out"),
+    handled("/bin/s", "/tmp/x1"),
+  ]
+  expect read_lines(lines + [folder_gone, ended]).handling_others_work.keys()
+    == [Origin { program: "/bin/r", folder: "/out" }, Origin { program: "/bin/s", folder: "/tmp" }]
+  expect read_lines(lines + [gone, ended]).handling_others_work.is_empty()
+}
+
 test "a recording that's cut short is refused" {
   lines: List<Text> = [started, made, resized(1), gone, ended]
   expect read_lines(lines[..each(0..5)]) fails Problem.cut_short
@@ -55,6 +73,7 @@ test "a recording that makes no sense is refused" {
   expect read_lines([started, ended, ended]) fails Problem.out_of_order
   expect read_lines([started, made, gone.replace("9", "4")]) fails Problem.out_of_order
   expect read_lines([started, gone]) fails Problem.no_such_file
+  expect read_lines([started, handled("/bin/r", "/out")]) fails Problem.no_such_file
   expect read_lines([started, made, gone, resized(1)]) fails Problem.no_such_file
   expect read_lines([started, made, resized(Int.max_value())]) fails Problem.too_large
 }

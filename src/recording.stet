@@ -14,6 +14,7 @@ pub type Event =
   | made(Made)
   | resized(Resized)
   | used(Used)
+  | handled(Handled)
   | gone(Gone)
   | missed(Missed)
   | folder_gone(FolderGone)
@@ -28,6 +29,10 @@ pub data Started { command: List<Text> }
 pub data Made { file: Size, at: Micros, origin: Origin, name: Text, is_in_memory: Bool }
 pub data Resized { file: Size, size: ByteCount }
 pub data Used { file: Size, usage: Usage }
+
+// A program opened the file for writing while it was in a folder, or renamed or linked it into one.
+pub data Handled { file: Size, by: Origin }
+
 pub data Gone { file: Size, at: Micros }
 pub data Missed { gap: Gap }
 
@@ -40,7 +45,8 @@ pub data Seal { line_count: Size, checksum: u32 }
 // When the job ended, this folder no longer existed. `within` is the nearest one above that did.
 pub data FolderGone { folder: Text, within: Text }
 
-// The program that first opened a file for writing, and the folder that the file was in then.
+// A program and a folder. A file's own are the program that first opened it for writing, and the
+// folder that it was in then.
 pub data Origin { program: Text, folder: Text }
 
 // All that the job did with one file.
@@ -128,6 +134,14 @@ pub spec fn folder_after(events: [Event], folder: Text) -> Text {
     :folder_gone(gone) if gone.folder == folder => gone.within
     else => folder_after(events[..events.size - 1], folder)
   }
+}
+
+// Whether a file that's never gone was handled by this program, in a folder that counts as this
+// one.
+pub spec fn handles_lasting_file(events: [Event], origin: Origin, handled: Handled) -> Bool {
+  not is_gone_after(events, handled.file)
+    and origin.program == handled.by.program
+    and origin.folder == folder_after(events, handled.by.folder)
 }
 
 // Whether no file is larger after `events` than it is after `others`.
