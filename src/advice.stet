@@ -16,6 +16,7 @@ pub type MixedGroups = stay | may_move
 
 pub table Reason | text: Str {
   outlives_job   | "its files outlive the job"
+  others_work    | "it handles another group's lasting work"
   mixed          | "some of its files outlive the job (see --mixed)"
   in_memory      | "already in memory"
   no_traffic     | "no traffic to save"
@@ -45,8 +46,10 @@ pub fn scratch_traffic(group: Group) -> Int {
   group.files.sum(file => file_saving(file))
 }
 
+// Another group's file isn't in this one's peak, so even with `:may_move` there'd be no room for
+// it.
 fn is_held_back(group: Group, mixed: MixedGroups) -> Bool {
-  mixed is :stay and group.files.any(file => file.outlives_job())
+  group.handles_others_work or (mixed is :stay and group.files.any(file => file.outlives_job()))
 }
 
 // The plan's choices are about these groups.
@@ -86,7 +89,9 @@ pub spec fn traffic_saved(files: [File], moved: [Origin]) -> Int {
 
 // Whether the student could be told to move these origins.
 pub spec fn is_allowed(history: History, moved: [Origin], memory: Int, mixed: MixedGroups) -> Bool {
-  fits(history, moved, memory) and (mixed is :may_move or moves_only_scratch(history, moved))
+  fits(history, moved, memory)
+    and leaves_others_work(history, moved)
+    and (mixed is :may_move or moves_only_scratch(history, moved))
 }
 
 pub fn advise(history: History, memory: ByteCount, mixed: MixedGroups) -> Advice {
@@ -200,6 +205,10 @@ fn choose(grouping: Grouping, memory: ByteCount, mixed: MixedGroups) -> Plan {
     }
   }
 
+  claim every number, group in grouping.groups {
+    if group.handles_others_work { not result.chosen[number] }
+  }
+
   claim beats_each_group(grouping, memory, mixed, result.saving)
   claim if result.is_best {
     every other: List<Bool> {
@@ -227,6 +236,7 @@ fn choose(grouping: Grouping, memory: ByteCount, mixed: MixedGroups) -> Plan {
 // Explains why a group that wasn't chosen stays where it is.
 pub fn reason_to_stay(group: Group, memory: ByteCount, mixed: MixedGroups) -> Reason {
   if group.files.all(file => file.outlives_job()) { return :outlives_job }
+  if group.handles_others_work { return :others_work }
   if group.files.all(file => file.is_in_memory) { return :in_memory }
   if scratch_traffic(group) == 0 { return :no_traffic }
   if is_held_back(group, mixed) { return :mixed }

@@ -4,7 +4,7 @@ import ./recording { Origin }
 import ./timeline { Timeline, peak_of }
 
 // `peak` is the most space that its files take up at once.
-pub data Group { origin: Origin, files: List<File>, peak: Int }
+pub data Group { origin: Origin, files: List<File>, peak: Int, handles_others_work: Bool }
 
 // The timeline's groups are positions in `groups`, and its files are the history's.
 pub data Grouping { groups: List<Group>, timeline: Timeline }
@@ -35,6 +35,10 @@ pub fn group_files(history: History) -> Grouping {
     group.files == history.files.filter(file => file.origin == group.origin)
   }
 
+  claim every group in result.groups {
+    group.handles_others_work == history.handling_others_work.has(group.origin)
+  }
+
   claim every number, group in result.groups { result.timeline.is_group_peak(number, group.peak) }
 
   var numbers = Map<Origin, Size>(), groups = List<Group>(), group_of = List<Size>()
@@ -54,9 +58,14 @@ pub fn group_files(history: History) -> Grouping {
       group.files == history.files[..at].filter(done => done.origin == group.origin)
     }
 
+    invariant every group in groups {
+      group.handles_others_work == history.handling_others_work.has(group.origin)
+    }
+
     number = numbers.get_or_insert(file.origin, groups.size)
     if number == groups.size {
-      groups.push(Group { origin: file.origin, files: [], peak: 0 })
+      handles_others_work = history.handling_others_work.has(file.origin)
+      groups.push(Group { origin: file.origin, files: [], peak: 0, handles_others_work })
     }
 
     groups[number].files.push(file)

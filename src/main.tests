@@ -1,6 +1,6 @@
 // These tests run the real main on a simulated machine, with recordings that are written by hand.
 import server/scenarios { CommandResult, run_command }
-import ./recording { Event, Gap, Gone, Made, Missed, Origin, Resized, Usage, Used }
+import ./recording { Event, Gap, Gone, Handled, Made, Missed, Origin, Resized, Usage, Used }
 import ./samples { recording_of }
 
 const mib = 1 << 20
@@ -207,6 +207,41 @@ test "a group of outputs, or of idle files, never moves" with scenarios {
           1      0 B      0 B  /bin/render  /tmp    no traffic to save
 
       Nothing is worth moving into 1.0 GiB of memory.
+      """,
+  )
+}
+
+fn handled(file: Size, program: Str, folder: Str) -> List<Event> {
+  [:handled(Handled { file, by: Origin { program: "/bin/{program}", folder } })]
+}
+
+test "a group that handles another's lasting work stays, even with --mixed" with scenarios {
+  events = made(0, 0, "render", "/work", mib, usage(1, 0))
+    + made(1, 0, "render", "/out", mib, usage(3, 0))
+    + made(2, 0, "encode", "/out", mib, usage(1, 0))
+    + made(3, 0, "shade", "/out", mib, usage(2, 0))
+    + made(4, 0, "tag", "/out", 0, Usage {})
+    + ["render", "encode", "tag", "mv"].flat_map(program => handled(0, program, "/out"))
+    + handled(1, "shade", "/out")
+    + [1, 3, 4].flat_map(file => gone(Size(file), 5))
+  expect_output(
+    recording_of(events),
+    "plan job -m 1G {each("", "--mixed")}",
+    """
+
+      Move into memory:
+      FILES     PEAK  TRAFFIC  PROGRAM     FOLDER
+          1  1.0 MiB  2.0 MiB  /bin/shade  /out
+
+      Leave in place:
+      FILES     PEAK  TRAFFIC  PROGRAM      FOLDER  WHY
+          1  1.0 MiB  3.0 MiB  /bin/render  /out    it handles another group's lasting work
+          1  1.0 MiB      0 B  /bin/render  /work   its files outlive the job
+          1  1.0 MiB      0 B  /bin/encode  /out    its files outlive the job
+          1      0 B      0 B  /bin/tag     /out    it handles another group's lasting work
+
+      Together they peak at 1.0 MiB of the 1.0 GiB allowed.
+      That saves about 2.0 MiB of the 5.0 MiB of scratch traffic.
       """,
   )
 }

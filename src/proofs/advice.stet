@@ -125,10 +125,13 @@ spec fn choice_of(groups: [Group], moved: [Origin]) -> [Bool] {
 
 spec fn may_choose(grouping: Grouping, chosen: [Bool], memory: Int, mixed: MixedGroups) -> Bool {
   grouping.timeline.fits(chosen, memory) and every number, group in grouping.groups {
-    if chosen[number] and mixed is :stay {
-      every file in group.files { file.gone_at is not none }
-    }
+    if chosen[number] { may_move(group, mixed) }
   }
+}
+
+spec fn may_move(group: Group, mixed: MixedGroups) -> Bool {
+  not group.handles_others_work
+    and (mixed is :may_move or every file in group.files { file.gone_at is not none })
 }
 
 // The timeline has no moments but those of the events.
@@ -159,6 +162,10 @@ proof fn rival_carries_over(
     group.files == history.files.filter(file => file.origin == group.origin)
   }
 
+  require every group in grouping.groups {
+    group.handles_others_work == history.handling_others_work.has(group.origin)
+  }
+
   spec chosen = choice_of(grouping.groups, moved)
   claim may_choose(grouping, chosen, memory, mixed)
   claim picked_sum(group_savings(grouping.groups), chosen) == traffic_saved(history.files, moved)
@@ -177,8 +184,7 @@ proof fn rival_carries_over(
 
 spec fn beats_each_group(grouping: Grouping, memory: Int, mixed: MixedGroups, saving: Int) -> Bool {
   saving >= 0 and every number, group in grouping.groups {
-    if grouping.timeline.fits_alone(number, memory)
-        and (mixed is :may_move or every file in group.files { file.gone_at is not none }) {
+    if grouping.timeline.fits_alone(number, memory) and may_move(group, mixed) {
       group_savings(grouping.groups)[number] <= saving
     }
   }
