@@ -8,12 +8,6 @@
   starts at that opening. So contents that the opening itself discards, as `>` does, never count.
   But a file that's kept in memory between runs is there all along, so with `--mixed` the folder
   may need more than the plan says.
-- **What if two programs write to one lasting file?** It belongs to the first, and only holds that
-  one's group back. The second program's group in the same folder may move, so the student has to
-  redirect its scratch files and not the shared one.
-- **What if lasting work is renamed into another folder?** It holds back the group of the folder that
-  it was made in. The same program's group in the new folder may move, so redirecting that whole folder
-  would put the work in memory. The alternative is to hold back both groups.
 - **Are the ways in which tracing shows acceptable?** README.md lists those that are known, and they're
   exceptions to rule 6. Removing them would take rewriting the job's calls, or doing a shell's job control.
 - **Is a recording with no checksum refused?** No, since a long job is costly to record again. Damage
@@ -33,10 +27,14 @@
 8. Without `--mixed`, I'm never told to move a group that includes lasting work, whether this run or
    an earlier one began that file.
 9. The memory that a plan says it needs covers what the job's files already held.
+10. Without `--mixed`, I'm never told to redirect a program's folder if it opened the job's lasting
+    work for writing there, or renamed or linked it there.
 
 ## Other rules
 - A file's program is an executable, so a script's files belong to its interpreter. A file keeps its
   folder even if it's renamed later.
+- A rename or a link holds a group back even if the file only becomes the job's later, or is moved on
+  again. So does one whose process is killed during it. One that fails doesn't.
 - Opening an inherited file again for writing, as by /dev/stdout, makes it the job's like any other.
 - The kernel's own files, in /proc and /sys, are never the job's.
 - A folder that's gone when the job ends, such as one from mkdtemp, counts as the nearest folder

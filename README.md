@@ -39,6 +39,11 @@ Then point each chosen program at the memory-backed folder, with `TMPDIR` or its
 A group in which some files outlive the job stays where it is, because a restart would lose them.
 With `plan --mixed` it may move, and you're reminded to copy those files out.
 
+Such a file also holds back the group of each other program that opens it for writing, in the folder
+that it's in then, and of each program that renames or links it, in the folder of the new name. Those
+groups stay even with `--mixed`, since their peaks don't cover the file. Writing through an inherited
+descriptor holds nothing back, and nor does renaming a whole folder.
+
 | Column | Meaning |
 |-|-|
 | OUTLIVE | files that weren't gone when the job ended |
@@ -96,7 +101,9 @@ Proved of the plan, for any recording's events:
 - The programs and folders that it moves fit in the memory together after every event, within the
   peak that it gives. Each recorded file counts once, at its latest size in whole pages, until the
   recording says that it's gone.
-- Without `--mixed`, nothing that it moves has a file that outlives the job.
+- Without `--mixed`, nothing that it moves has a file that outlives the job, or is recorded as
+  opening one for writing, renaming it or linking it. With `--mixed`, that still holds of other
+  groups' files.
 - Its saving is the traffic of just the moved files that are gone by the end and weren't in memory.
 - If it's called the best, no other set of programs and folders that could be moved saves more.
   Even if it isn't, it saves as much as any one group that could be moved by itself.
@@ -126,6 +133,7 @@ Only tested:
   are drawn at random are compared with a model, and with what they leave on the disk. They use an
   earlier run's files and hard links, and their processes copy, pass, inherit and map descriptors.
   Other jobs free space during another thread's long call, and compete for inode numbers.
+- Seeing who opens, renames and links each file, and where. Drawn jobs' plans are compared with a model.
 - That a job behaves as it does alone, and the rest of `record`, on real jobs with threads and
   signals.
 

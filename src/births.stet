@@ -40,8 +40,12 @@ pub fn birth(task: Task, descriptor: Int, pin: Pin) -> Birth? {
   shown = Linux.path_of(pin)
   path = real_path(shown, is_nameless: Linux.status(pin).name_count == 0)
   (folder, name) = split_path(path)
-  program = decode_file_name(Linux.read_link("/proc/{task}/exe")).trim_suffix(" (deleted)")
-  Birth { origin: Origin { program, folder }, name, is_in_memory: kept_in is :memory }
+  origin = Origin { program: program_of(task), folder }
+  Birth { origin, name, is_in_memory: kept_in is :memory }
+}
+
+pub fn program_of(task: Task) -> Text {
+  decode_file_name(Linux.read_link("/proc/{task}/exe")).trim_suffix(" (deleted)")
 }
 
 // Returns the folder itself if it still exists, or else the nearest one above it that does.

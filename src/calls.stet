@@ -2,12 +2,18 @@
 //
 // Calls that copy or drop descriptors, or remove names, needn't be understood. The kernel says
 // which file a descriptor stands for, and when a file is gone.
-import ./linux { Call, Task }
+import system
+import ./linux { Call, Linux, Task }
 import ./recording { Gap }
 
-// A file that a call names. A path is an address in the task's memory, and starts at a folder's
-// descriptor or at `working_folder`.
-pub type Operand = descriptor(Int) | path(folder: Int, address: Int)
+// A path at an address in the task's memory. It starts at a folder's descriptor, or at
+// `working_folder`.
+pub data Name { folder: Int, address: Int }
+
+// A file that a call works on.
+pub type Operand = descriptor(Int) | path(Name)
+
+pub data NewName { source: Name, target: Name, follows_symlink: Bool = false }
 
 const working_folder = -100  // AT_FDCWD
 
@@ -17,17 +23,20 @@ pub type Role =
   | resized
   | reserved(offset: Int, length: Int)
   | mapped(length: Int)
-  | linked
   | closed
 
 pub type Meaning =
   | opens                     // Its result is a descriptor, perhaps of a new file.
   | empties(descriptor: Int)  // This makes even an inherited file the job's.
   | touches(List<(Operand, Role)>)
+  | renames(List<NewName>)
+  | links(NewName)
   | hides(Gap)  // If it succeeds, the job can do things that we don't see.
   | nothing
 
 const map_anonymous = 0x20
+const rename_exchange = 0x2
+const link_follows = 0x400 | 0x1000  // AT_SYMLINK_FOLLOW, and AT_EMPTY_PATH, which /proc makes one
 const clone_file = 0x40049409        // FICLONE
 const clone_file_range = 0x4020940d  // FICLONERANGE
 
@@ -46,6 +55,20 @@ fn copies(source: Int, target: Int) -> Meaning {
   :touches([(:descriptor(c_int(target)), :written_to), (:descriptor(c_int(source)), :read_from)])
 }
 
+fn name_at(folder: Int, address: Int) -> Name { Name { folder: c_int(folder), address } }
+
+fn name(address: Int) -> Name { name_at(working_folder, address) }
+
+fn renames(source: Name, target: Name, flags: Int = 0) -> Meaning {
+  forth = NewName { source, target }
+  if (flags & rename_exchange) == 0 { return :renames([forth]) }
+  :renames([forth, NewName { source: target, target: source }])
+}
+
+fn links(source: Name, target: Name, flags: Int = 0) -> Meaning {
+  :links(NewName { source, target, follows_symlink: (flags & link_follows) != 0 })
+}
+
 pub fn meaning(call: Call) -> Meaning {
   if not call.is_native { return :hides(:foreign_calls) }
 
@@ -57,9 +80,12 @@ pub fn meaning(call: Call) -> Meaning {
     1 | 18 | 20 | 296 | 328 => on_descriptor(a, :written_to)  // write, and the same forms of it
     40 => copies(b, a)                                        // sendfile
     275 | 326 => copies(a, c)                                 // splice, copy_file_range
-    76 => :touches([(:path(working_folder, a), :resized)])    // truncate
-    86 => :touches([(:path(working_folder, a), :linked)])     // link
-    265 => :touches([(:path(c_int(a), b), :linked)])          // linkat
+    82 => renames(name(a), name(b))                           // rename
+    264 => renames(name_at(a, b), name_at(c, d))              // renameat
+    316 => renames(name_at(a, b), name_at(c, d), e)           // renameat2
+    86 => links(name(a), name(b))                             // link
+    265 => links(name_at(a, b), name_at(c, d), e)             // linkat
+    76 => :touches([(:path(name(a)), :resized)])              // truncate
     77 if b == 0 => :empties(c_int(a))                        // ftruncate
     77 => on_descriptor(a, :resized)
     285 if (b & not_reserving) == 0 => on_descriptor(a, :reserved(c, d))  // fallocate
@@ -78,8 +104,12 @@ pub fn descriptor_path(task: Task, descriptor: Int) -> Text { "/proc/{task}/fd/{
 
 const standard_streams: List<Text> = ["/dev/stdin", "/dev/stdout", "/dev/stderr"]
 
-// Returns a path by which this program can reach the file that a task means by `path`.
-pub fn path_from_outside(task: Task, folder: Int, path: Str) -> Text {
+// Returns a path by which this program can reach the file that a task means.
+pub fn Name.path_from_outside(self, task: Task) -> Text {
+  path_from_outside(task, @folder, system.decode_file_name(Linux.read_string(task, @address)))
+}
+
+fn path_from_outside(task: Task, folder: Int, path: Str) -> Text {
   if (path.strip_prefix("/proc/self/") else path.strip_prefix("/proc/thread-self/")) is some(rest) {
     return "/proc/{task}/{rest}"
   }

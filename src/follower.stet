@@ -10,14 +10,20 @@ import ./calls { Operand, Role, descriptor_path }
 import ./holders
 import ./ledger { FileNumber, Ledger }
 import ./linux { Call, Identity, Linux, Pin, SystemError, Task, Watch }
-import ./recording { Event, Gap, Micros }
+import ./namings { Naming, Sighting }
+import ./recording { Event, Gap, Micros, Origin }
 import ./tracer { Activity }
 
 // One of the job's files that a call is working on. The pin lets us measure it afterward, even if
 // another thread has closed the descriptor, or the task was killed.
 data Touch { file: FileNumber, role: Role, pin: Pin }
 
-type CallInProgress = opening | emptying(descriptor: Int) | touching(List<Touch>) | hiding(Gap)
+type CallInProgress =
+  | opening
+  | emptying(descriptor: Int)
+  | touching(List<Touch>)
+  | naming(List<Naming>)
+  | hiding(Gap)
 
 // `watch` is none if inotify refused the file, which then can't be known to be gone.
 data Followed { number: FileNumber, watch: Watch? }
@@ -31,6 +37,9 @@ pub type Follower {
   // Files that have been seen with several names, including those that aren't the job's yet. Add
   // to this only after `recognize`, which may remove a gone file that had the same identity.
   linked: Set<Identity> = Set(),
+  // Who has renamed or linked each file that isn't the job's, in case it's opened for writing
+  // later.
+  early_handlers: Map<Identity, List<Origin>> = Map(),
   tasks: Set<Task> = Set(),
   calls: Map<Task, CallInProgress> = Map(),
 }
@@ -52,7 +61,7 @@ pub fn Follower.observe(edit self, task: Task, activity: Activity) {
       :spawned => _ = @calls.swap_remove(task)  // So the call hides nothing.
       :vanished => {
         _ = @tasks.swap_remove(task)
-        @leave(task, none)
+        @leave(task, none, has_vanished: true)
       }
     }
   } catch SystemError(e) {
@@ -83,15 +92,24 @@ fn Follower.enter(edit self, task: Task, call: Call) {
       var touches = List<Touch>()
       for (operand, role) in operands {
         pin = pin_operand(task, operand)
-        identity = Linux.status(pin).identity
-        if @recognize(identity) is some(followed) {
+        if @recognize(Linux.status(pin).identity) is some(followed) {
           touches.push(Touch { file: followed.number, role, pin })
         }
-
-        if role is :linked { @linked.add(identity) }
       }
 
       @calls[task] = :touching(touches)
+    }
+    :renames(new_names) =>
+      @calls[task] = :naming(new_names.map(new_name => namings.begin(task, new_name)))
+    :links(new_name) => {
+      naming = namings.begin(task, new_name)
+      if naming.before is :file(pin, _) {
+        identity = Linux.status(pin).identity
+        _ = @recognize(identity)
+        @linked.add(identity)
+      }
+
+      @calls[task] = :naming([naming])
     }
     :nothing => {}
   }
@@ -100,10 +118,7 @@ fn Follower.enter(edit self, task: Task, call: Call) {
 fn pin_operand(task: Task, operand: Operand) -> Pin {
   match operand {
     :descriptor(descriptor) => Linux.pin(descriptor_path(task, descriptor))
-    :path(folder, address) => {
-      path = system.decode_file_name(Linux.read_string(task, address))
-      Linux.pin(system.raw_name_bytes(calls.path_from_outside(task, folder, path)))
-    }
+    :path(name) => Linux.pin(system.raw_name_bytes(name.path_from_outside(task)))
   }
 }
 
@@ -120,7 +135,7 @@ fn Follower.followed(self, identity: Identity) -> edit Followed {
 }
 
 // `result` is none if the call failed, or never returned.
-fn Follower.leave(edit self, task: Task, result: Int?) {
+fn Follower.leave(edit self, task: Task, result: Int?, has_vanished: Bool = false) {
   match @calls.swap_remove(task) else return {
     :opening => if result is some(descriptor) { @examine(task, descriptor, was_opened: true) }
     :emptying(descriptor) => if result is not none { @examine(task, descriptor, was_opened: false) }
@@ -129,6 +144,26 @@ fn Follower.leave(edit self, task: Task, result: Int?) {
       if result is some(amount) { @count(touch.file, touch.role, amount) }
       @measure(touch.file, Linux.status(touch.pin))
     }
+    :naming(all) => for naming in all {
+      // A call that never returned may have been done all the same.
+      if result is not none or has_vanished { @note_handler(naming.before) }
+      if result is none { continue }
+
+      after = naming.after(task)
+      if naming.before is :unseen and after is :unseen { @ledger.note_gap(:not_inspected) }
+      @note_handler(after)
+    }
+  }
+}
+
+fn Follower.note_handler(edit self, sighting: Sighting) {
+  :file(pin, by) = sighting else return
+  status = Linux.status(pin)
+  if @recognize(status.identity) is some(followed) {
+    @ledger.note_handler(followed.number, by)
+    @measure(followed.number, status)
+  } else {
+    _ = @early_handlers.get_or_insert(status.identity, []).push_unique(by)
   }
 }
 
@@ -147,7 +182,7 @@ fn Follower.count(edit self, file: FileNumber, role: Role, result: Int) {
       edit usage = @ledger.usage(file)
       usage.bytes_mapped = usage.bytes_mapped.saturating_add(length)
     }
-    :resized | :linked | :closed => {}
+    :resized | :closed => {}
   }
 }
 
@@ -184,7 +219,14 @@ fn Follower.examine(edit self, task: Task, descriptor: Int, was_opened: Bool) {
     // An unwatched file may have gone, and left its identity to one that was just created.
     may_have_gone = followed.watch is none and status.identity.may_be_reused()
     may_be_new = may_have_gone and was_opened and status.length == 0
-    if not may_be_new { return @measure(followed.number, status) }
+    if not may_be_new {
+      @measure(followed.number, status)
+      if was_opened and births.birth(task, descriptor, pin) is some(as_if_new) {
+        @ledger.note_handler(followed.number, as_if_new.origin)
+      }
+
+      return
+    }
   }
 
   if births.birth(task, descriptor, pin) is some(birth) { @follow(birth, pin, status) }
@@ -193,6 +235,10 @@ fn Follower.examine(edit self, task: Task, descriptor: Int, was_opened: Bool) {
 fn Follower.follow(edit self, birth: Birth, pin: Pin, status: linux.Status) {
   number = @ledger.make(@now(), birth.origin, birth.name, birth.is_in_memory)
   @measure(number, status)
+  for by in @early_handlers.swap_remove(status.identity) else [] {
+    @ledger.note_handler(number, by)
+  }
+
   @files[status.identity] = Followed { number, watch: @watch(status.identity, pin) }
 }
 

@@ -3,8 +3,8 @@
 // A file may grow at every write, but only its size just before some space is freed can be part of
 // a peak. So growth is held back until then, which keeps a recording small and loses no peak.
 import ./recording {
-  Event, FolderGone, Gap, Gone, Made, Micros, Missed, Origin, Resized, Usage, Used, has_every_peak,
-  is_ever_within, is_within, size_after,
+  Event, FolderGone, Gap, Gone, Handled, Made, Micros, Missed, Origin, Resized, Usage, Used,
+  has_every_peak, is_ever_within, is_within, size_after,
 }
 import ./timeline { ByteCount }
 
@@ -13,7 +13,12 @@ part proofs/ledger
 pub type FileNumber = Size
 
 // `reserved` is how far space has been allocated ahead, which may be past the file's end.
-data Entry { length: ByteCount = 0, reserved: ByteCount = 0, usage: Usage = Usage {} }
+data Entry {
+  length: ByteCount = 0,
+  reserved: ByteCount = 0,
+  usage: Usage = Usage {},
+  handlers: Set<Origin> = Set(),
+}
 
 fn Entry.size(self) -> ByteCount { max(@length, @reserved) }
 
@@ -142,7 +147,14 @@ pub fn Ledger.remove(edit self, file: FileNumber, at: Micros) {
   @seen = proof_only(@seen + [Event.gone(Gone { file, at })])
 }
 
-// Every folder that a file has been made in.
+pub fn Ledger.note_handler(edit self, file: FileNumber, by: Origin) {
+  if @entry(file).handlers.has(by) { return }
+  @entry(file).handlers.add(by)
+  @folders.add(by.folder)
+  @write(:handled(Handled { file, by }))
+}
+
+// Every folder that a file has been made or handled in.
 pub fn Ledger.used_folders(self) -> List<Text> { @folders.keys() }
 
 pub fn Ledger.note_folder_gone(edit self, folder: Str, within: Str) {

@@ -37,6 +37,14 @@ test "each kind of gap is recorded once" {
   expect ledger.take_events() == [:missed(Missed { gap: :async_io })]
 }
 
+test "each program and folder that handles a file is recorded once" {
+  var ledger = Ledger()
+  (file, by) = (ledger.make_in("/tmp"), Origin { program: "mv", folder: "/out" })
+  ledger.note_handler(file, by)
+  ledger.note_handler(file, by)
+  expect ledger.take_events()[1..] == [:handled(Handled { file, by })]
+}
+
 type Slot = Int where 0 <= it < 3
 type Pages = Int where 0 <= it <= 9
 type Action = resize(Slot, Pages) | replace_file(Slot)

@@ -210,8 +210,8 @@ static void linux_free_Pin(Pin *pin) {
   free(pin);
 }
 
-static StetOutcome pin_path(const char *path, StetOutcome ok(Pin *result)) {
-  int descriptor = TEMP_FAILURE_RETRY(open(path, O_PATH | O_CLOEXEC));
+static StetOutcome pin_path(const char *path, int flags, StetOutcome ok(Pin *result)) {
+  int descriptor = TEMP_FAILURE_RETRY(open(path, O_PATH | O_CLOEXEC | flags));
   if (descriptor < 0) return fail_with_errno();
 
   Pin *pin = malloc(sizeof *pin);
@@ -227,11 +227,15 @@ static char *proc_path(Pin *pin) {
 }
 
 static StetOutcome linux_pin(Bytes path, StetOutcome ok(Pin *result)) {
-  return pin_path(c_string(path), ok);
+  return pin_path(c_string(path), 0, ok);
+}
+
+static StetOutcome linux_pin_itself(Bytes path, StetOutcome ok(Pin *result)) {
+  return pin_path(c_string(path), O_NOFOLLOW, ok);
 }
 
 static StetOutcome linux_copy_pin(Pin *pin, StetOutcome ok(Pin *result)) {
-  return pin_path(proc_path(pin), ok);
+  return pin_path(proc_path(pin), 0, ok);
 }
 
 static Bytes handle_of(Pin *pin) {

@@ -71,6 +71,7 @@ pub port Linux {
   read_string(task: Task, address: Int) readonly -> List<u8> fails SystemError
 
   pin(path: [u8]) -> Pin fails SystemError
+  pin_itself(path: [u8]) -> Pin fails SystemError  // even if it's a symlink
   copy_pin(pin: Pin) -> Pin fails SystemError
   status(pin: Pin) readonly -> Status fails SystemError
   path_of(pin: Pin) readonly -> List<u8> fails SystemError

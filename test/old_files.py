@@ -83,8 +83,8 @@ def test_an_old_file_belongs_to_the_first_program_that_opens_it_for_writing():
     expect_row([row for row in report("--files") if row["NAME"] == "log"],
                PROGRAM=SHELL, WRITTEN="200 B")
     plan = Plan("--memory", "8K")
-    expect_row(plan.left, PROGRAM=SHELL, WHY="its files outlive the job")
-    expect_row(plan.moved, PROGRAM=PYTHON)
+    expect({row["PROGRAM"]: row["WHY"] for row in plan.left},
+           {SHELL: "its files outlive the job", PYTHON: "it handles another group's lasting work"})
 
 
 def test_a_database_that_is_updated_beside_its_journal():
