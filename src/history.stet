@@ -1,8 +1,8 @@
 // Reads a recording, checks that it makes sense, and puts together what happened to each file.
 import json
 import ./recording {
-  Ended, Event, Gap, Handled, Micros, Origin, Seal, Usage, folder_after, handles_lasting_file,
-  is_gone_after, largest_size_in, memory_after, size_after, usage_after,
+  Ended, Event, Gap, Handled, Micros, Origin, Seal, Started, Usage, folder_after,
+  handles_lasting_file, is_gone_after, largest_size_in, memory_after, size_after, usage_after,
 }
 import ./timeline { ByteCount, Change, space_after }
 
@@ -101,7 +101,7 @@ pub spec fn handles_others_work(files: [File], events: [Event], origin: Origin) 
 
 // `events` has one for each line that was read.
 pub type History {
-  pub readonly command: List<Text>,
+  pub readonly started: Started,
   pub readonly files: List<File>,
   pub readonly changes: List<Change>,
   pub readonly handling_others_work: Set<Origin>,
@@ -133,7 +133,7 @@ pub table Problem | message: Str {
 }
 
 pub type Reader {
-  command: List<Text>? = none,
+  started: Started? = none,
   files: List<File> = [],
   changes: List<Change> = [],
   handled: List<Handled> = [],
@@ -181,13 +181,13 @@ pub fn Reader.add_line(edit self, line: [u8]) {
 
   event = json.decode<Event>(line) catch _ { fail Problem.not_an_event }
   seal = @seal.after(event, line)
-  is_first = @command is none
+  is_first = @started is none
   if is_first != (event is :started(_)) or @ended is not none { fail Problem.out_of_order }
 
   spec events = @events + [event]
   spec changes = @changes
   match take event {
-    :started(started) => @command = started.command
+    :started(started) => @started = started
     :made(made) => {
       if made.file != @files.size { fail Problem.out_of_order }
       @advance_to(made.at)
@@ -275,13 +275,13 @@ pub fn Reader.finish(take self) -> History {
   claim succeeds == ((old self).ended is not none)
 
   ended = @ended else fail Problem.cut_short
-  command = @command else panic("a recording's first event has its command")
+  started = @started else panic("a recording's first event is its start")
   for edit file in @files {
     if @lasting_folders.get(file.origin.folder) is some(within) { file.origin.folder = within }
   }
 
   History {
-    command,
+    started,
     files: @files,
     changes: @changes,
     handling_others_work: find_handlers(@files, @handled, @lasting_folders),

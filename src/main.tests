@@ -130,6 +130,9 @@ test "a recording that has lost its sizes is refused" with scenarios {
   })
 }
 
+const too_old =
+  "Warning: this recording is too old to show who else handles lasting work. Record it again."
+
 test "an earlier version's recording is read, with a warning" with scenarios {
   expect_output(
     """
@@ -139,9 +142,22 @@ test "an earlier version's recording is read, with a warning" with scenarios {
     each(commands),
     """
       Warning: this recording has no checksum, so damage can't be seen. Record it again.
+      {too_old}
 
       The job made no files.
       """,
+  )
+}
+
+test "a sealed recording that doesn't say who handles each file is read, with a warning"
+    with scenarios {
+  expect_output(
+    """
+      \{"event":"started","command":["render","hall.scene"]}
+      \{"event":"ended","at":2000000,"exit_code":0,"seal":\{"line_count":2,"checksum":3233924752}}
+      """,
+    each(commands),
+    "{too_old}\n\nThe job made no files.",
   )
 }
 

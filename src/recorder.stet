@@ -23,7 +23,7 @@ pub fn record(command: [Text], output: Path) -> u8 {
 }
 
 fn run_job(command: [Text], signals: SignalQueue, emit: fn(Event)) -> u8 {
-  emit(:started(Started { command: copy command }))
+  emit(:started(Started { command: copy command, has_handlers: true }))
   var follower = Follower()
   words = command.map(word => system.raw_name_bytes(word))
   exit_code = tracer.trace_job(words, signals, (task, activity) => {

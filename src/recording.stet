@@ -25,7 +25,9 @@ pub Event is Json {
   is_saved = true
 }
 
-pub data Started { command: List<Text> }
+// Earlier versions wrote no `handled` events.
+pub data Started { command: List<Text>, has_handlers: Bool = false }
+
 pub data Made { file: Size, at: Micros, origin: Origin, name: Text, is_in_memory: Bool }
 pub data Resized { file: Size, size: ByteCount }
 pub data Used { file: Size, usage: Usage }

@@ -40,7 +40,7 @@ fn table_text(
 
 // Names the job, and gives every reason to doubt what follows.
 fn heading(history: History) -> Text {
-  command = printf.replace_control_chars(history.command.join(" "))
+  command = printf.replace_control_chars(history.started.command.join(" "))
   var text = "Job: {command} ({time_text(history.ended.at)})\n"
   if history.ended.exit_code != 0 {
     text += "Warning: the job exited with {history.ended.exit_code}, so a full run may need more.\n"
@@ -48,6 +48,10 @@ fn heading(history: History) -> Text {
 
   if history.ended.seal is none {
     text += "Warning: this recording has no checksum, so damage can't be seen. Record it again.\n"
+  }
+
+  if not history.started.has_handlers {
+    text += "Warning: this recording is too old to show who else handles lasting work. Record it again.\n"
   }
 
   for gap in history.gaps { text += "Warning: {gap.warning}.\n" }
