@@ -6,18 +6,9 @@ import sys
 import textwrap
 import threading
 import time
-from unittest import mock
 
 from harness import (PRELUDE, PROGRAM, Recording, ask, expect, leave, record, record_command,
-                     recorder, run, run_tests)
-
-FAULTS = os.path.abspath("faults.so")
-run("cc", "-shared", "-fPIC", "-o", FAULTS, f"{os.path.dirname(__file__)}/faults.c", check=True)
-
-
-def record_with(fault, script, gaps=()):
-    with mock.patch.dict(os.environ, LD_PRELOAD=FAULTS, FAULT=fault):
-        return record(script, gaps)
+                     record_with, recorder, run, run_tests)
 
 
 def test_an_early_notice_for_a_linked_file_that_is_open():

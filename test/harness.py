@@ -16,6 +16,7 @@ def path_of(program):
 
 PROGRAM = os.environ["PROGRAM"]
 PYTHON, SHELL = path_of(sys.executable), path_of("sh")
+FAULTS = os.path.abspath("faults.so")
 
 
 def expect(actual, expected):
@@ -90,16 +91,26 @@ class Recording:
 
 
 def record_command(*command, gaps=(), **options):
+    """Expects the recording to have just these gaps, unless they're None."""
     result = run(*recorder(*command), **options)
     assert result.returncode == 0, result.stderr
     recording = Recording()
-    expect(recording.gaps, list(gaps))
+    if gaps is not None:
+        expect(recording.gaps, list(gaps))
     return recording
 
 
 def record(script, gaps=(), **options):
     script = PRELUDE + textwrap.dedent(script)
     return record_command(sys.executable, "-BSc", script, gaps=gaps, **options)
+
+
+def record_with(fault, script, gaps=()):
+    """Records a job on a kernel that seems to have some of the faults in faults.c."""
+    if not os.path.exists(FAULTS):
+        source = f"{os.path.dirname(__file__)}/faults.c"
+        run("cc", "-shared", "-fPIC", "-o", FAULTS, source, check=True)
+    return record(script, gaps, env={**os.environ, "LD_PRELOAD": FAULTS, "FAULT": fault})
 
 
 def leave(name, size):
