@@ -1,5 +1,6 @@
 #!/usr/bin/env python3
 """With no file handles, an inode's number is all that tells a new file from one that has gone."""
+import collections
 import mmap
 import os
 import threading
@@ -48,6 +49,54 @@ def test_linked_and_nameless_files_are_made_side_by_side():
         os.wait()
     """, gaps=None)
     expect_count_or_warning(recording, 2000)
+
+
+# Each kind of file has a process, and a size, of its own.
+COMPETE = """
+def unnamed(): return os.open(".", os.O_TMPFILE | os.O_RDWR)
+def unlinked(): return nameless("a")
+def renamed():
+    a = make("b"); os.rename("b", "c"); os.unlink("c"); return a
+def linked():
+    a = make("d"); os.link("d", "e"); os.unlink("d"); os.unlink("e"); return a
+def linked_while_nameless():
+    a = unnamed()
+    assert libc.linkat(-100, b"/proc/self/fd/%d" % a, -100, b"f", 0x400) == 0
+    os.unlink("f"); return a
+
+def compete(*kinds):
+    for size, kind in enumerate(kinds, 1):
+        if os.fork() == 0:
+            for _ in range(500): a = kind(); os.write(a, bytes(size)); os.close(a)
+            os._exit(0)
+    for _ in kinds: os.wait()
+"""
+
+
+def tally(recording):
+    return collections.Counter((max(file["sizes"]), file["bytes_written"]) for file in recording.files)
+
+
+def test_each_file_counts_once_and_one_that_is_in_doubt_lasts():
+    script = "compete(unnamed, unlinked, renamed, linked, linked_while_nameless)"
+    recording = record_with("no_handles", COMPETE + script, gaps=None)
+    expect(tally(recording), {(size, size): 500 for size in range(1, 6)})
+    is_in_doubt = not all(file["is_gone"] for file in recording.files)
+    expect(recording.gaps, ["not_told_apart"] if is_in_doubt else [])
+
+
+def test_a_job_with_no_hard_links_has_no_file_in_doubt():
+    recording = record_with("no_handles", COMPETE + "compete(unnamed, unlinked, renamed, unnamed)")
+    expect(tally(recording), {(size, size): 500 for size in range(1, 5)})
+    assert all(file["is_gone"] for file in recording.files)
+
+
+def test_a_linked_file_that_really_is_still_held_keeps_its_space():
+    recording = record_with("early no_handles", """
+        a = make("a", 1); os.link("a", "b"); os.unlink("a"); os.unlink("b")
+        os.close(os.open(f"/dev/fd/{a}", os.O_RDONLY)); os.write(a, bytes(9)); os.close(a)
+    """, gaps=["not_told_apart"])
+    expect((recording.story, recording.peak), (["a"], 10))
 
 
 run_tests(globals())
