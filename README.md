@@ -142,5 +142,8 @@ hard-linked file may be taken for gone while only a process outside the job hold
 process gave it a second name and the job never used it while it had both.
 
 On a file system that has no file handles, such as most containers' overlays, an inode's number is all
-that tells files apart. There a nameless file that's made just as a hard-linked one goes may be taken
-for it, with no warning, and a file that can't be watched counts again each time it's overwritten.
+that tells files apart. If a nameless file has the number of a hard-linked one that seems to have gone,
+you're warned, and the linked one counts as outliving the job. That can hold back groups that were safe
+to move. Such a file, or one that can't be watched, counts again each time it's overwritten, and a later
+file with its number is taken for it unless that's empty when it's opened. And if the job renames a file
+that isn't its own, a lasting file that later gets the number holds back the renamer's group, unwarned.

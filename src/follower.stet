@@ -25,7 +25,7 @@ type CallInProgress =
   | naming(List<Naming>)
   | hiding(Gap)
 
-// `watch` is none if inotify refused the file, which then can't be known to be gone.
+// `watch` is none if the file can't be known to be gone, as when inotify refused it.
 data Followed { number: FileNumber, watch: Watch? }
 
 pub type Follower {
@@ -299,6 +299,8 @@ fn Follower.is_still_held(edit self, identity: Identity) -> Bool {
 
   match take holder {
     :nobody => return false
+    // This may be a new file with the same number, which `examine` will follow as one of its own.
+    :descriptor(_) if identity.may_be_reused() => @ledger.note_gap(:not_told_apart)
     :descriptor(pin) => {
       watch = @watch(identity, pin)
       @followed(identity).watch = watch

@@ -60,12 +60,13 @@ pub data Usage {
 }
 
 // A reason that a recording may not show all that the job did.
-pub table Gap   | warning: Str {
-  left_running  | "the job left processes running, and what they did later wasn't recorded"
-  async_io      | "the job used io_uring or AIO, so files, sizes and traffic may be missing"
-  foreign_calls | "the job ran 32-bit code, whose files and traffic are missing"
-  not_inspected | "the system wouldn't show some of the job's files, so they may be missing"
-  not_watched   | "some files couldn't be watched, so they count as outliving the job"
+pub table Gap    | warning: Str {
+  left_running   | "the job left processes running, and what they did later wasn't recorded"
+  async_io       | "the job used io_uring or AIO, so files, sizes and traffic may be missing"
+  foreign_calls  | "the job ran 32-bit code, whose files and traffic are missing"
+  not_inspected  | "the system wouldn't show some of the job's files, so they may be missing"
+  not_watched    | "some files couldn't be watched, so they count as outliving the job"
+  not_told_apart | "some hard-linked files couldn't be told from newer ones, so they count as outliving the job"
 }
 
 pub const empty_seal = Seal { line_count: 0, checksum: 0 }
