@@ -1,0 +1,95 @@
+#!/usr/bin/env python3
+"""Ctrl-Z, fg and bg work on a recorded job in an interactive shell."""
+import os
+import select
+import shlex
+import subprocess
+import sys
+import tempfile
+import time
+from concurrent.futures import ThreadPoolExecutor
+
+from harness import PROGRAM, run_tests
+
+CTRL_Z = "\x1a"
+
+# Begins each job. `tidy_and_stop` is a handler like an editor's.
+PRELUDE = """
+import os, signal, sys, threading, time
+from signal import SIGTSTP, SIGSTOP, SIGTTIN, SIG_DFL, SIG_IGN
+def say(word): os.write(1, f"<{word}>\\n".encode())
+def tidy_and_stop(number=SIGTSTP, delay=0, target=os.getpid(), by=None):
+    def handler(*_):
+        time.sleep(delay); say("tidied")
+        signal.signal(number, SIG_DFL); os.kill(target, by or number); signal.signal(number, handler)
+        say("resumed")
+    signal.signal(number, handler)
+def work():
+    say("ready")
+    while not os.path.exists(sys.argv[1]): time.sleep(0.01)
+    say("finished")
+"""
+
+
+class Terminal:
+    """An interactive bash, which is made to record a job that's written in Python."""
+
+    def __init__(self, script, wrapper="{}", ending=""):
+        self.master, slave = os.openpty()
+        self.unread, self.last_step = b"", tempfile.mkdtemp(dir=".") + "/finish"
+        settings = {**os.environ, "PS1": "", "HISTFILE": "", "LC_ALL": "C", "JOB": PRELUDE + script}
+        self.shell = subprocess.Popen(["setsid", "--ctty", "bash", "--norc", "--noediting", "-ib"],
+                                      stdin=slave, stdout=slave, stderr=slave, env=settings)
+        os.close(slave)
+        job = wrapper.format(f'{sys.executable} -Sc "$JOB" {self.last_step}')
+        self.type(f"{shlex.quote(PROGRAM)} record -o {self.last_step}.jsonl -- {job} {ending}\n")
+
+    def __enter__(self):
+        return self
+
+    def __exit__(self, *_):
+        open(self.last_step, "w").close()
+        os.close(self.master)  # The shell hangs up its jobs.
+        self.shell.wait()
+
+    def type(self, keys):
+        os.write(self.master, keys.encode())
+
+    def wait_for(self, *texts):
+        """Expects these in order, and no other stop among them."""
+        for text in texts:
+            while text.encode() not in self.unread:
+                assert select.select([self.master], [], [], 30)[0], f"no {text} in {self.unread}"
+                self.unread += os.read(self.master, 4096)
+            skipped, self.unread = self.unread.split(text.encode(), 1)
+            assert b"Stopped" not in skipped, skipped
+
+    def resume(self, command="fg"):
+        time.sleep(0.3)
+        self.type(f"{command}\n")
+
+    def finish(self):
+        open(self.last_step, "w").close()
+        self.wait_for("<finished>")
+        self.type("echo exit=$?\n")
+        self.wait_for("exit=0")
+
+
+def side_by_side(check, cases):
+    with ThreadPoolExecutor(8) as pool:
+        list(pool.map(check, cases))
+
+
+def test_a_job_with_its_own_handler_finishes_after_fg():
+    def check(delay):
+        with Terminal(f"tidy_and_stop(delay={delay}); work()") as terminal:
+            terminal.wait_for("<ready>")
+            terminal.type(CTRL_Z)
+            terminal.wait_for("Stopped")
+            terminal.resume()
+            terminal.finish()
+
+    side_by_side(check, [0, 0.05] * 20)
+
+
+run_tests(globals())
