@@ -92,4 +92,63 @@ def test_a_job_with_its_own_handler_finishes_after_fg():
     side_by_side(check, [0, 0.05] * 20)
 
 
+CHILD = "sh -c '\"$@\"; exit' sh {}"
+
+# Each has a job, a way to run it, and what's seen between Ctrl-Z and "Stopped".
+WAYS_TO_STOP = [
+    ("", "{}", []),
+    ("", CHILD, []),
+    ("", "timeout 200 {}", []),  # This leaves the recorder's process group.
+    ("tidy_and_stop(delay=1.5)", "{}", ["<tidied>"]),
+    ("tidy_and_stop(delay=0.05, by=SIGSTOP)", "{}", ["<tidied>"]),
+    ("tidy_and_stop(delay=0.05, target=0)", "{}", ["<tidied>"]),
+    ("tidy_and_stop(delay=0.05, target=0, by=SIGSTOP)", "{}", ["<tidied>"]),
+    ("tidy_and_stop(delay=0.05); threading.Thread(target=time.sleep, args=[200], daemon=True).start()",
+     "{}", ["<tidied>"]),
+    ("tidy_and_stop(delay=0.05)", CHILD, []),
+    ("tidy_and_stop(delay=2)", CHILD, []),
+    ("signal.signal(SIGTSTP, SIG_IGN)", CHILD, []),
+]
+
+
+def test_however_a_job_stops_the_shell_says_so_once_and_it_carries_on():
+    def check(way):
+        script, wrapper, seen = way
+        with Terminal(f"{script}\nwork()", wrapper) as terminal:
+            terminal.wait_for("<ready>")
+            for commands in ["fg"], ["bg", "fg"]:
+                terminal.type(CTRL_Z)
+                terminal.wait_for(*seen, "Stopped")
+                for command in commands:
+                    terminal.resume(command)
+                terminal.wait_for(*["<resumed>"] * ("tidy" in script))
+                time.sleep(1)  # for the shell to hand over the terminal
+            terminal.finish()
+
+    side_by_side(check, WAYS_TO_STOP)
+
+
+def test_a_job_that_declines_to_stop_carries_on():
+    def check(action):
+        with Terminal(f"signal.signal(SIGTSTP, {action}); work()") as terminal:
+            terminal.wait_for("<ready>")
+            terminal.type(CTRL_Z)
+            time.sleep(1.5)
+            terminal.finish()
+
+    side_by_side(check, ["SIG_IGN", "lambda *_: None"])
+
+
+def test_a_job_with_its_own_handler_reads_the_terminal_from_the_background():
+    def check(delay):
+        with Terminal(f"tidy_and_stop(SIGTTIN, {delay}); say(input()); work()", ending="&") as terminal:
+            terminal.wait_for("Stopped")
+            terminal.resume()
+            terminal.type("typed\n")
+            terminal.wait_for("<typed>", "<ready>")
+            terminal.finish()
+
+    side_by_side(check, [0, 0.05] * 4)
+
+
 run_tests(globals())
