@@ -52,6 +52,8 @@
   saves at least as much as any one group that could be moved by itself.
 - Ctrl-C and Ctrl-\ are left to the job. SIGTERM, SIGHUP, SIGUSR1 and SIGUSR2 are passed on to it,
   unless it has had the same signal within about a second, as when its whole process group is sent one.
+- After Ctrl-Z, the recorder stops once the job's command has, and not at all if that carries on. The
+  job's other processes get a second to stop too. One that's slower is continued when it stops itself.
 - The recording is saved when the job ends, and is a hidden file beside its destination until then. If
   the recorder is killed, the job carries on.
 - A recording that's cut short or makes no sense is refused, as is one that adds up to over 4 EiB.

@@ -89,7 +89,8 @@ one write.
 A job that's being recorded can differ from one that runs alone:
 - It can't gain privileges by setuid, or use ptrace itself.
 - A signal that it ignores, such as SIGCHLD, can make a call like epoll_wait fail with EINTR.
-- If it has its own handler for Ctrl-Z, it may stay stopped after `fg`, until it gets another SIGCONT.
+- Once Ctrl-Z has stopped its command, all of its processes wait until the recorder is continued, as by
+  `fg` or `bg`. If the command stops without Ctrl-Z, the shell isn't told until you press that.
 - If it takes signals by sigwait or signalfd, it may get one twice that was sent to its process group.
 - It starts with no signal blocked and with SIGCHLD not ignored, and its input is never closed.
 

@@ -46,14 +46,18 @@ static void tick(int signal) {
   has_ticked = true;
 }
 
+static void change_mask(int how, int signal) {
+  sigset_t signals;
+  sigemptyset(&signals);
+  sigaddset(&signals, signal);
+  sigprocmask(how, &signals, NULL);
+}
+
 // The handler has no SA_RESTART, so that a tick interrupts waitpid.
 static void start_ticking(void) {
   struct timeval period = {.tv_usec = 100000};
   sigaction(SIGALRM, &(struct sigaction){.sa_handler = tick}, NULL);
-  sigset_t alarm;
-  sigemptyset(&alarm);
-  sigaddset(&alarm, SIGALRM);
-  sigprocmask(SIG_UNBLOCK, &alarm, NULL);
+  change_mask(SIG_UNBLOCK, SIGALRM);
   setitimer(ITIMER_REAL, &(struct itimerval){period, period}, NULL);
 }
 
@@ -139,7 +143,9 @@ static bool describe_stop(pid_t task, int status, Stop *stop) {
   } else if (signal == (SIGTRAP | 0x80)) {
     return describe_call(task, stop);
   } else if (event == 0) {
-    *stop = (Stop){Stop_signaled, .signaled = signal};
+    siginfo_t info;
+    if (ptrace(PTRACE_GETSIGINFO, task, 0L, &info) < 0) return false;
+    *stop = (Stop){Stop_signaled, .signaled = {signal, info.si_code <= SI_USER ? info.si_pid : 0}};
   } else if (event == PTRACE_EVENT_STOP && signal != SIGTRAP) {
     *stop = (Stop){Stop_suspended};
   } else if (event != PTRACE_EVENT_STOP) {
@@ -184,6 +190,13 @@ static StetOutcome linux_leave_suspended(int64_t task, StetOutcome ok(void)) {
 
 static StetOutcome linux_send_signal(int64_t process, int64_t signal, StetOutcome ok(void)) {
   return kill(process, signal) < 0 ? fail_with_errno() : ok();
+}
+
+// Stet's runtime keeps SIGTSTP blocked, so it's let through for just this one.
+static void linux_suspend(void) {
+  raise(SIGTSTP);
+  change_mask(SIG_UNBLOCK, SIGTSTP);
+  change_mask(SIG_BLOCK, SIGTSTP);
 }
 
 static bool linux_has_tasks(void) {

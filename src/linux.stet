@@ -19,12 +19,12 @@ pub data Call { is_native: Bool, number: Int, arguments: [Int; 6] }
 
 pub type Stop =
   | entered(Call)
-  | returned(Int)   // with the call's result, which is negative for an error
-  | executed(Task)  // It became a new program. A thread had this id until then.
-  | spawned(Task)   // It has made this new process or thread.
-  | signaled(Int)   // This signal is about to be delivered.
-  | suspended       // by SIGSTOP, Ctrl-Z or the like
-  | paused          // for any other reason
+  | returned(Int)                // with the call's result, which is negative for an error
+  | executed(Task)               // It became a new program. A thread had this id until then.
+  | spawned(Task)                // It has made this new process or thread.
+  | signaled(Int, sender: Task)  // This signal is about to be delivered. The kernel's sender is 0.
+  | suspended                    // by SIGSTOP, Ctrl-Z or the like
+  | paused                       // for any other reason
   | exited(u8)
   | killed(Int)  // by this signal
 
@@ -66,6 +66,10 @@ pub port Linux {
   leave_suspended(task: Task) fails SystemError
 
   send_signal(process: Task, signal: Int) fails SystemError
+
+  // Stops this program as Ctrl-Z would, and returns once it's continued.
+  suspend()
+
   has_tasks() readonly -> Bool
   error(number: Int) readonly -> SystemError
   read_string(task: Task, address: Int) readonly -> List<u8> fails SystemError

@@ -5,9 +5,12 @@
 // has had one of its own by then.
 import sockets { SignalQueue }
 import unix { SignalKind }
-import ./linux { Linux, Task }
+import ./linux { Linux, Report, Task }
+import ./pauses { Pauses }
+import ./signals { is_thread_of }
 
-const passed_on: List<SignalKind> = [:term, :hup, :usr1, :usr2]
+// If the job doesn't get one of these too, it's passed on, except that SIGTSTP stops the recorder.
+const awaited: List<SignalKind> = [:term, :hup, :usr1, :usr2, :tstp]
 
 // The terminal sends Ctrl-C and Ctrl-\ to the job as well.
 const left_to_job: List<SignalKind> = [:int, :quit]
@@ -16,46 +19,58 @@ const left_to_job: List<SignalKind> = [:int, :quit]
 const patience = 100ms
 const memory = 1s
 
-// Its keys are the signals' numbers. `sent` has those that are still on their way from us.
+// `sent` has the signals that are still on their way from us.
 pub type Relay {
   leader: Task,
-  waiting_since: Map<Int, MonotonicTime> = Map(),
-  delivered_at: Map<Int, MonotonicTime> = Map(),
-  sent: Set<Int> = Set(),
+  pauses: Pauses,
+  waiting_since: Map<SignalKind, MonotonicTime> = Map(),
+  delivered_at: Map<SignalKind, MonotonicTime> = Map(),
+  sent: Set<SignalKind> = Set(),
 }
 
-pub fn Relay.new(leader: Task) -> Relay { Relay { leader } }
+pub fn Relay.new(leader: Task) -> Relay { Relay { leader, pauses: Pauses(leader) } }
 
 // Runs `work`, which is given the signals to relay. A request to stop is the job's to answer, so
 // that there's a recording of a job that's interrupted.
 pub fn with_signals_held<E>(work: fn(SignalQueue) -> u8 fails E) -> u8 {
-  sockets.receive_signals(passed_on + left_to_job, work)
+  sockets.receive_signals(awaited + left_to_job + [:cont], work)
 }
 
-// Call this when any of the job's tasks is about to get a signal.
-pub fn Relay.note_delivery(edit self, task: Task, signal: Int) {
-  if not passed_on.any(kind => kind.number == signal) or not @is_in_leader(task) { return }
+// Call this before the task is let go.
+pub fn Relay.observe(edit self, report: Report) {
+  @pauses.observe(report)
+  if report.stop is :signaled(signal, _) { @note_delivery(report.task, signal) }
+}
+
+fn Relay.note_delivery(edit self, task: Task, number: Int) {
+  signal = SignalKind.of_number(number) else return
+  if not awaited.has(signal) or not is_thread_of(task, @leader) { return }
   if not @sent.swap_remove(signal) { @delivered_at[signal] = Clock.monotonic() }
 }
 
-fn Relay.is_in_leader(self, task: Task) -> Bool {
-  _pin = Linux.pin("/proc/{@leader}/task/{task}") catch _ { return false }
-  true
-}
-
 // Call this several times a second.
-pub fn Relay.pass_on(edit self, signals: SignalQueue) {
+pub fn Relay.pass_on(edit self, queue: SignalQueue) {
   now = Clock.monotonic()
-  while signals.next(wait: 0s) is some(kind) {
-    if passed_on.has(kind) { _ = @waiting_since.get_or_insert(kind.number, now) }
+  while queue.next(wait: 0s) is some(signal) {
+    if awaited.has(signal) { _ = @waiting_since.get_or_insert(signal, now) }
+    if signal is :cont {
+      _ = @waiting_since.swap_remove(:tstp)
+      @pauses.call_off()
+    }
   }
 
   for signal, since in copy @waiting_since {
-    if now - since < patience { continue }
-    _ = @waiting_since.swap_remove(signal)
-    if @delivered_at.get(signal) is some(at) and since - at < memory { continue }
+    has_job_had_it = @delivered_at.get(signal) is some(at) and since - at < memory
+    if not has_job_had_it and now - since < patience { continue }
 
-    Linux.send_signal(@leader, signal)
-    @sent.add(signal)
+    _ = @waiting_since.swap_remove(signal)
+    if signal is :tstp {
+      if has_job_had_it { @pauses.ask_to_stop() } else { Linux.suspend() }
+    } else if not has_job_had_it {
+      Linux.send_signal(@leader, signal.number)
+      @sent.add(signal)
+    }
   }
+
+  if @pauses.stop_if_ready() { _ = @delivered_at.swap_remove(:tstp) }
 }

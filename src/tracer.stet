@@ -43,7 +43,7 @@ pub fn trace_job<E>(
 
     for report in reports {
       announce(report, observe)
-      if report.stop is :signaled(signal) { relay.note_delivery(report.task, signal) }
+      relay.observe(report)
       let_go(report)
       match report.stop {
         :executed(_) => has_started = true
@@ -75,7 +75,7 @@ fn announce<E>(report: Report, observe: fn(Task, Activity) fails E) {
       observe(child, :appeared)
     }
     :exited(_) | :killed(_) => observe(task, :vanished)
-    :signaled(_) | :suspended | :paused => {}
+    :signaled(_, _) | :suspended | :paused => {}
   }
 }
 
@@ -84,7 +84,7 @@ fn let_go(report: Report) {
   match report.stop {
     :exited(_) | :killed(_) => {}
     :suspended => Linux.leave_suspended(report.task)
-    :signaled(signal) => Linux.resume(report.task, signal)
+    :signaled(signal, _) => Linux.resume(report.task, signal)
     :entered(_) | :returned(_) | :executed(_) | :spawned(_) | :paused =>
       Linux.resume(report.task, 0)
   }

@@ -3,13 +3,14 @@
 import os
 import select
 import shlex
+import signal
 import subprocess
 import sys
 import tempfile
 import time
 from concurrent.futures import ThreadPoolExecutor
 
-from harness import PROGRAM, run_tests
+from harness import PROGRAM, expect, recorder, run_tests
 
 CTRL_Z = "\x1a"
 
@@ -149,6 +150,28 @@ def test_a_job_with_its_own_handler_reads_the_terminal_from_the_background():
             terminal.finish()
 
     side_by_side(check, [0, 0.05] * 4)
+
+
+def start(script):
+    process = subprocess.Popen(recorder("sh", "-c", script), stdin=subprocess.PIPE,
+                               stdout=subprocess.PIPE, preexec_fn=os.setpgrp)
+    return process, int(process.stdout.readline())
+
+
+def test_a_stop_that_is_only_sent_to_the_recorder():
+    process, _ = start("echo $$; cat")
+    process.send_signal(signal.SIGTSTP)
+    expect(os.WSTOPSIG(os.waitpid(process.pid, os.WUNTRACED)[1]), signal.SIGTSTP)
+    process.send_signal(signal.SIGCONT)
+    expect(process.communicate(b"awake", 30)[0], b"awake")
+
+
+def test_a_job_that_declined_to_stop_is_later_stopped_and_continued_by_itself():
+    process, job = start("trap '' TSTP; echo $$; cat")
+    for target, number in (-process.pid, signal.SIGTSTP), (job, signal.SIGSTOP), (job, signal.SIGCONT):
+        os.kill(target, number)
+        time.sleep(1.5)
+    expect(process.communicate(b"awake", 30)[0], b"awake")
 
 
 run_tests(globals())
