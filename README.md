@@ -86,9 +86,12 @@ resizes one of its files, that's only seen when the job next uses the file. If o
 file while another is writing to it, the file may have been longer than was recorded, by up to that
 one write.
 
+Linux delivers even an ignored signal to a traced job. If that interrupts a call like epoll_wait,
+`record` has the job make it again, and ends it when its original time is up.
+
 A job that's being recorded can differ from one that runs alone:
 - It can't gain privileges by setuid, or use ptrace itself.
-- A signal that it ignores, such as SIGCHLD, can make a call like epoll_wait fail with EINTR.
+- A signal that it ignores can cut a long write short.
 - Once Ctrl-Z has stopped its command, all of its processes wait until the recorder is continued, as by
   `fg` or `bg`. If the command stops without Ctrl-Z, the shell isn't told until you press that.
 - If it takes signals by sigwait or signalfd, it may get one twice that was sent to its process group.

@@ -44,7 +44,7 @@ const clone_file_range = 0x4020940d  // FICLONERANGE
 const not_reserving = 0x02 | 0x08 | 0x20
 
 // The upper half of the register that holds a C int is undefined.
-fn c_int(argument: Int) -> Int { i32.wrap(argument) }
+pub fn c_int(argument: Int) -> Int { i32.wrap(argument) }
 
 fn on_descriptor(argument: Int, role: Role) -> Meaning {
   :touches([(:descriptor(c_int(argument)), role)])

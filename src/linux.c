@@ -11,16 +11,20 @@
 #include <stdlib.h>
 #include <string.h>
 #include <sys/inotify.h>
+#include <sys/ioctl.h>
 #include <sys/prctl.h>
 #include <sys/ptrace.h>
 #include <sys/resource.h>
 #include <sys/socket.h>
 #include <sys/stat.h>
 #include <sys/statfs.h>
+#include <sys/syscall.h>
 #include <sys/sysmacros.h>
 #include <sys/time.h>
 #include <sys/uio.h>
+#include <sys/user.h>
 #include <sys/wait.h>
+#include <termios.h>
 #include <unistd.h>
 
 #ifndef __x86_64__
@@ -59,6 +63,20 @@ static void start_ticking(void) {
   sigaction(SIGALRM, &(struct sigaction){.sa_handler = tick}, NULL);
   change_mask(SIG_UNBLOCK, SIGALRM);
   setitimer(ITIMER_REAL, &(struct itimerval){period, period}, NULL);
+}
+
+static Duration duration_of(struct timeval time) {
+  return time.tv_sec < INT64_MAX / 1000000 ? time.tv_sec * 1000000 + time.tv_usec : INT64_MAX;
+}
+
+static void linux_tick_within(Duration delay) {
+  struct itimerval timer;
+  getitimer(ITIMER_REAL, &timer);
+  if (delay >= duration_of(timer.it_value)) return;
+
+  // A delay of 0 would stop the timer.
+  timer.it_value = (struct timeval){.tv_usec = delay > 0 ? delay : 1};
+  setitimer(ITIMER_REAL, &timer, NULL);
 }
 
 // Waits until the other process shuts its end of the socket.
@@ -188,6 +206,43 @@ static StetOutcome linux_leave_suspended(int64_t task, StetOutcome ok(void)) {
   return failed ? fail_with_errno() : ok();
 }
 
+static StetOutcome linux_interrupt(int64_t task, StetOutcome ok(void)) {
+  bool failed = ptrace(PTRACE_INTERRUPT, (pid_t)task, 0L, 0L) < 0 && errno != ESRCH;
+  return failed ? fail_with_errno() : ok();
+}
+
+#define SYSCALL_INSTRUCTION_SIZE 2
+
+// rax has a call's number before the instruction, and its result after.
+static StetOutcome set_call(pid_t task, Call call, int64_t rax, int step, StetOutcome ok(void)) {
+  struct user_regs_struct cpu;
+  if (ptrace(PTRACE_GETREGS, task, 0L, &cpu) < 0) return errno != ESRCH ? fail_with_errno() : ok();
+
+  unsigned long long *arguments[] = {&cpu.rdi, &cpu.rsi, &cpu.rdx, &cpu.r10, &cpu.r8, &cpu.r9};
+  for (int i = 0; i < 6; i++) *arguments[i] = call.arguments.data[i];
+  cpu.orig_rax = call.number;
+  cpu.rax = rax;
+  cpu.rip += step * SYSCALL_INSTRUCTION_SIZE;
+  bool failed = ptrace(PTRACE_SETREGS, task, 0L, &cpu) < 0 && errno != ESRCH;
+  return failed ? fail_with_errno() : ok();
+}
+
+static StetOutcome linux_call_again(int64_t task, Call call, StetOutcome ok(void)) {
+  return set_call(task, call, call.number, -1, ok);
+}
+
+static StetOutcome linux_end_call(int64_t task, Call call, int64_t answer, bool was_rewound,
+                                  StetOutcome ok(void)) {
+  return set_call(task, call, answer, was_rewound ? 1 : 0, ok);
+}
+
+// ptrace shows its own stops as SIGTRAP.
+static IntOrNone linux_signal_of(int64_t task) {
+  siginfo_t info;
+  if (ptrace(PTRACE_GETSIGINFO, (pid_t)task, 0L, &info) < 0) return (IntOrNone){0};
+  return (IntOrNone){.is_some = info.si_signo != SIGTRAP, .value = info.si_signo};
+}
+
 static StetOutcome linux_send_signal(int64_t process, int64_t signal, StetOutcome ok(void)) {
   return kill(process, signal) < 0 ? fail_with_errno() : ok();
 }
@@ -212,6 +267,57 @@ static StetOutcome linux_read_string(int64_t task, int64_t address, StetOutcome 
   struct iovec there[] = {{(void *)address, first}, {(char *)address + first, PATH_MAX - first}};
   ssize_t size = process_vm_readv(task, &here, 1, there, 2, 0);
   return size < 0 ? fail_with_errno() : ok(stet_bytes(string, strnlen(string, size)));
+}
+
+static StetOutcome linux_read_words(int64_t task, int64_t address, int64_t count,
+                                    StetOutcome ok(IntList result)) {
+  size_t size = count * sizeof(int64_t);
+  struct iovec here = {stet_allocate(size), size}, there = {(void *)address, size};
+  ssize_t size_read = process_vm_readv(task, &here, 1, &there, 1, 0);
+  if (size_read < 0) return fail_with_errno();
+  if ((size_t)size_read < size) return fail_with_SystemError(linux_error(EFAULT));
+  return ok((IntList){here.iov_base, count});
+}
+
+// These two return 0 for anything but a socket.
+static int socket_number(int descriptor, int option) {
+  int number = 0;
+  getsockopt(descriptor, SOL_SOCKET, option, &number, &(socklen_t){sizeof number});
+  return number;
+}
+
+static Duration socket_timeout(int descriptor, int option) {
+  struct timeval time = {0};
+  getsockopt(descriptor, SOL_SOCKET, option, &time, &(socklen_t){sizeof time});
+  return duration_of(time);
+}
+
+static StetOutcome linux_channel(int64_t process, int64_t descriptor,
+                                 StetOutcome ok(Channel result)) {
+  int handle = syscall(SYS_pidfd_open, process, 0);
+  if (handle < 0) return fail_with_errno();
+  int copy = syscall(SYS_pidfd_getfd, handle, descriptor, 0), error = errno;
+  close(handle);
+  if (copy < 0) return fail_with_SystemError(linux_error(error));
+
+  Channel channel = {
+      .kind_ = ChannelKind_other,
+      .is_local = socket_number(copy, SO_DOMAIN) == AF_UNIX,
+      .receive_timeout = socket_timeout(copy, SO_RCVTIMEO),
+      .send_timeout = socket_timeout(copy, SO_SNDTIMEO),
+  };
+
+  struct termios modes;
+  if (tcgetattr(copy, &modes) == 0) {
+    channel.kind_ = ChannelKind_terminal;
+    // A pseudo-terminal's master shows the other end's modes, and never times out itself.
+    bool is_master = ioctl(copy, TIOCGPTN, &(unsigned){0}) == 0;
+    bool is_timed = !is_master && !(modes.c_lflag & ICANON) && modes.c_cc[VMIN] == 0;
+    channel.receive_timeout = is_timed ? modes.c_cc[VTIME] * 100000 : 0;
+  }
+
+  close(copy);
+  return ok(channel);
 }
 
 struct Pin {

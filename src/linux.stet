@@ -49,21 +49,46 @@ pub type Notice =
   | gone(Watch)
   | overflowed  // Some notices were lost.
 
+pub type ChannelKind = terminal | other
+
+// What a descriptor leads to. A timeout is 0 if there's none. `is_local` is for a Unix socket.
+pub data Channel {
+  kind: ChannelKind,
+  is_local: Bool,
+  receive_timeout: Duration,
+  send_timeout: Duration,
+}
+
 pub port Linux {
   // Starts a traced child, all of whose descendants are traced too. If the command can't be run,
   // the child exits with the error's number, and is never reported as `executed`.
   start(command: [List<u8>], max_open_files: Int) -> Task fails SystemError
 
   // Waits until any task stops or ends, and reports all that have. Taking them one at a time would
-  // let busy tasks starve the rest. Ten times a second it reports none, so that the caller can look
-  // for signals.
+  // let busy tasks starve the rest. At each tick, ten times a second, it reports none, so that the
+  // caller can look for signals.
   wait() -> List<Report> fails SystemError
+
+  // Brings the next tick forward, unless it's due by then.
+  tick_within(delay: Duration)
 
   // Lets a task run until it next enters or leaves a call. It gets the signal, unless that's 0.
   resume(task: Task, signal: Int) fails SystemError
 
   // Leaves a suspended task asleep until it gets SIGCONT.
   leave_suspended(task: Task) fails SystemError
+
+  // Ends the call that a task is waiting in, as a signal would.
+  interrupt(task: Task) fails SystemError
+
+  // Rewinds a task that has just left a call, so that it makes this one next.
+  call_again(task: Task, call: Call) fails SystemError
+
+  // Has a stopped task carry on as if it had just made this call, and got this result.
+  end_call(task: Task, call: Call, answer: Int, was_rewound: Bool) fails SystemError
+
+  // The signal that a task has taken, if it's stopped with one.
+  signal_of(task: Task) readonly -> Int?
 
   send_signal(process: Task, signal: Int) fails SystemError
 
@@ -73,6 +98,8 @@ pub port Linux {
   has_tasks() readonly -> Bool
   error(number: Int) readonly -> SystemError
   read_string(task: Task, address: Int) readonly -> List<u8> fails SystemError
+  read_words(task: Task, address: Int, count: Size) readonly -> List<Int> fails SystemError
+  channel(process: Task, descriptor: Int) readonly -> Channel fails SystemError
 
   pin(path: [u8]) -> Pin fails SystemError
   pin_itself(path: [u8]) -> Pin fails SystemError  // even if it's a symlink

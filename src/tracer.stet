@@ -4,6 +4,7 @@ import io
 import sockets { SignalQueue }
 import ./linux { Call, Linux, Report, SystemError, Task }
 import ./relay { Relay }
+import ./restarts { Restarts }
 
 pub type Activity =
   | appeared
@@ -36,14 +37,18 @@ pub fn trace_job<E>(
   observe: fn(Task, Activity) fails E,
 ) -> u8 {
   leader = Linux.start(command, original_open_file_limit())
-  var has_started = false, exit_code: u8? = none, relay = Relay(leader)
+  var has_started = false, exit_code: u8? = none, relay = Relay(leader), restarts = Restarts()
   loop {
     reports = Linux.wait()
-    if reports.is_empty() { relay.pass_on(signals) }
+    if reports.is_empty() {
+      restarts.keep_deadlines()
+      relay.pass_on(signals)
+    }
 
     for report in reports {
       announce(report, observe)
       relay.observe(report)
+      restarts.observe(report)
       let_go(report)
       match report.stop {
         :executed(_) => has_started = true

@@ -34,6 +34,12 @@ def start_busy_threads():
         while True: libc.getpid()
     for _ in range(3): threading.Thread(target=work, daemon=True).start()
 
+def timed_terminal(ms):
+    master, terminal = pty.openpty(); tty.setraw(terminal); modes = termios.tcgetattr(terminal)
+    modes[6][termios.VMIN], modes[6][termios.VTIME] = 0, ms // 100
+    termios.tcsetattr(terminal, termios.TCSANOW, modes)
+    return master, terminal
+
 def outcome(result):
     return result if result >= 0 else errno.errorcode[ctypes.get_errno()]
 """
@@ -88,9 +94,7 @@ def timed_waits(ms):
     listener = timed(socket.create_server(("127.0.0.1", 0)))
     local, _first = full_listener(socket.AF_UNIX, "")
     tcp, _second = full_listener(socket.AF_INET, ("127.0.0.1", 0))
-    _master, terminal = pty.openpty(); tty.setraw(terminal); modes = termios.tcgetattr(terminal)
-    modes[6][termios.VMIN], modes[6][termios.VTIME] = 0, ms // 100
-    termios.tcsetattr(terminal, termios.TCSANOW, modes)
+    _, terminal = timed_terminal(ms)
     aio = ctypes.c_ulong(); libc.syscall(206, 1, ctypes.byref(aio))
     ring, pipe = libc.syscall(425, 1, ctypes.create_string_buffer(120)), os.pipe()
     kept_limit = ctypes.create_string_buffer(limit)
@@ -157,6 +161,8 @@ def test_a_wait_ends_with_what_it_was_waiting_for():
                 os.read(out, 1)
             threading.Timer(0.1, change, [1]).start()
             assert change(-1) == 0
+            master, terminal = timed_terminal(100); threading.Timer(0.5, os.write, (terminal, b".")).start()
+            assert os.read(master, 1) == b"."
     """)
 
 
