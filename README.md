@@ -87,11 +87,14 @@ file while another is writing to it, the file may have been longer than was reco
 one write.
 
 Linux delivers even an ignored signal to a traced job. If that interrupts a call like epoll_wait,
-`record` has the job make it again, and ends it when its original time is up.
+or a long write, `record` has the job carry on with it, and ends it when its original time is up.
 
 A job that's being recorded can differ from one that runs alone:
 - It can't gain privileges by setuid, or use ptrace itself.
-- A signal that it ignores can cut a long write short.
+- A signal that it ignores can still get a short count from a call that's moved some bytes, other than
+  write, writev, send, sendmsg, recv, getrandom and a read of /dev/zero or /dev/urandom. sendfile is one.
+- If the recorder is killed during a call that it has restarted, a wait may last longer, and a write
+  may report fewer bytes than it wrote.
 - Once Ctrl-Z has stopped its command, all of its processes wait until the recorder is continued, as by
   `fg` or `bg`. If the command stops without Ctrl-Z, the shell isn't told until you press that.
 - If it takes signals by sigwait or signalfd, it may get one twice that was sent to its process group.

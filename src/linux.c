@@ -308,7 +308,11 @@ static StetOutcome linux_channel(int64_t process, int64_t descriptor,
   };
 
   struct termios modes;
-  if (tcgetattr(copy, &modes) == 0) {
+  if (fcntl(copy, F_GETPIPE_SZ) >= 0) {
+    channel.kind_ = ChannelKind_pipe;
+  } else if (socket_number(copy, SO_TYPE) == SOCK_STREAM) {
+    channel.kind_ = ChannelKind_stream_socket;
+  } else if (tcgetattr(copy, &modes) == 0) {
     channel.kind_ = ChannelKind_terminal;
     // A pseudo-terminal's master shows the other end's modes, and never times out itself.
     bool is_master = ioctl(copy, TIOCGPTN, &(unsigned){0}) == 0;

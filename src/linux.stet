@@ -49,7 +49,7 @@ pub type Notice =
   | gone(Watch)
   | overflowed  // Some notices were lost.
 
-pub type ChannelKind = terminal | other
+pub type ChannelKind = pipe | terminal | stream_socket | other
 
 // What a descriptor leads to. A timeout is 0 if there's none. `is_local` is for a Unix socket.
 pub data Channel {

@@ -1,10 +1,12 @@
 // Carries on with a call that only ended because the job is traced.
 //
 // Linux discards a signal that a task ignores, unless it's traced. Then the signal wakes it, and
-// ends the call that it was waiting in. So we have the task make that call again, and end it
-// ourselves when its original time is up. Nothing is changed until such a signal has come.
+// ends the call that it was waiting in. So we have the task make that call again, or one for the
+// bytes that are left, and end it ourselves when its original time is up. Nothing is changed until
+// such a signal has come.
 import ./linux { Call, Linux, Report, Task }
 import ./signals { Mask, bit }
+import ./transfers
 import ./waits
 
 type Stage =
@@ -12,13 +14,20 @@ type Stage =
   | rewound(answer: Int)  // The task is about to call again. If it doesn't, this is the result.
   | later_attempt
 
-// A call that a task is in, as the job made it.
+// A call that a task is in, as the job made it. If it's a transfer, `moved` adds up its attempts'
+// results, and `asked_for` is the size of a later attempt.
 data Run {
   call: Call,
   began_at: MonotonicTime,
   attempted_at: MonotonicTime,
   stage: Stage = :first_attempt,
   deadline: MonotonicTime? = none,
+  moved: Int = 0,
+  asked_for: Int? = none,
+}
+
+fn Run.limit_to(edit self, timeout: Duration?) {
+  if @deadline is none and timeout is some(length) { @deadline = @began_at + length }
 }
 
 fn Run.is_overdue(self) -> Bool {
@@ -64,9 +73,20 @@ pub fn Restarts.keep_deadlines(self) {
   }
 }
 
+// Left to itself, a task that's finishing a transfer would get the count of just its last attempt.
+// So this ends them, and the caller has to go on tracing until it returns true.
+pub fn Restarts.wind_up(edit self) -> Bool {
+  for _, edit run in @runs {
+    if run.moved > 0 { run.deadline = run.began_at }
+  }
+
+  @keep_deadlines()
+  @runs.all((_, run) => run.moved == 0)
+}
+
 fn Restarts.enter(edit self, task: Task, call: Call) {
   now = Clock.monotonic()
-  if edit @runs.get(task) is some(run) {
+  if edit @runs.get(task) is some(run) and run.stage is :rewound(_) {
     run.stage = :later_attempt
     run.attempted_at = now
     if run.deadline is some(deadline) { Linux.tick_within(deadline - now) }
@@ -78,30 +98,53 @@ fn Restarts.enter(edit self, task: Task, call: Call) {
 // EINTR, ERESTARTSYS and ERESTARTNOHAND. The job never sees the last two.
 fn is_interruption(result: Int) -> Bool { result is -4 | -512 | -514 }
 
-type Next = again(Call, deadline: MonotonicTime?) | end(result: Int)
-
 fn Restarts.leave(edit self, task: Task, result: Int) {
-  run = @runs.swap_remove(task) else return
-  next = @decide(task, run, result) catch _ { Next.end(result) }
+  var run = @runs.swap_remove(task) else return
+  if result > 0 { run.moved += result }
+
+  answer = if run.moved > 0 { run.moved } else { result }
+  next = @decide(task, edit run, result) catch _ { Next.end }
   match next {
-    :again(call, deadline) => {
+    :again(call) => {
       Linux.call_again(task, call)
-      @runs[task] = Run { ..run, stage: :rewound(result), deadline }
+      @runs[task] = Run { ..run, stage: :rewound(answer) }
     }
-    :end(answer) => if answer != result {
+    :time_out(timed_out) => Linux.end_call(task, run.call, timed_out, was_rewound: false)
+    :end => if run.stage is :later_attempt {
       Linux.end_call(task, run.call, answer, was_rewound: false)
     }
   }
 }
 
-fn Restarts.decide(self, task: Task, run: Run, result: Int) -> Next {
-  if not is_interruption(result) { return :end(result) }
-  if not run.is_overdue() and not @was_woken_in_vain(task, run) { return :end(result) }
+type Next = again(Call) | time_out(result: Int) | end
 
-  wait = waits.wait_of(signals.state_of(task).process, run.call) else return :end(result)
-  deadline = wait.timeout.map(timeout => run.began_at + timeout)
-  if deadline is some(at) and at <= Clock.monotonic() { return :end(wait.timed_out) }
-  :again(run.call, deadline)
+fn Restarts.decide(self, task: Task, edit run: Run, result: Int) -> Next {
+  if result <= 0 and not is_interruption(result) { return :end }
+  if run.moved > 0 {
+    @decide_transfer(task, edit run, result)
+  } else {
+    @decide_wait(task, edit run)
+  }
+}
+
+fn Restarts.decide_wait(self, task: Task, edit run: Run) -> Next {
+  if not run.is_overdue() and not @was_woken_in_vain(task, run) { return :end }
+
+  wait = waits.wait_of(signals.state_of(task).process, run.call) else return :end
+  run.limit_to(wait.timeout)
+  if run.is_overdue() { :time_out(wait.timed_out) } else { :again(run.call) }
+}
+
+fn Restarts.decide_transfer(self, task: Task, edit run: Run, result: Int) -> Next {
+  rest = transfers.rest(task, run.call, run.moved) else return :end
+  if result != run.asked_for and not @was_woken_in_vain(task, run) { return :end }
+
+  process = signals.state_of(task).process
+  run.limit_to(waits.wait_of(process, run.call)?.timeout)
+  if run.is_overdue() { return :end }
+
+  run.asked_for = rest.size
+  :again(transfers.call_for(process, run.call, rest) else return :end)
 }
 
 // Whether it was only signals that it ignores that ended the task's latest attempt.

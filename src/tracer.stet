@@ -40,7 +40,7 @@ pub fn trace_job<E>(
   var has_started = false, exit_code: u8? = none, relay = Relay(leader), restarts = Restarts()
   loop {
     reports = Linux.wait()
-    if reports.is_empty() {
+    if reports.is_empty() and exit_code is none {
       restarts.keep_deadlines()
       relay.pass_on(signals)
     }
@@ -61,7 +61,7 @@ pub fn trace_job<E>(
       }
     }
 
-    if exit_code is some(code) { return code }
+    if exit_code is some(code) and restarts.wind_up() { return code }
   }
 }
 
