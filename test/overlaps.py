@@ -3,7 +3,7 @@
 import itertools
 import os
 
-from harness import Plan, expect, leave, record, run_tests
+from harness import Plan, expect, leave, record, report, run_tests
 
 SIZE = 16 << 20
 
@@ -63,6 +63,17 @@ def test_a_file_is_emptied_while_it_is_being_written():
         os.ftruncate(new, 0); writer.join()
     """)
     expect(recording.peak, SIZE)
+
+
+def test_a_file_is_emptied_during_a_write_at_its_end():
+    for _ in range(5):
+        record("""
+            a = nameless("a", 16 << 20)
+            writer = threading.Thread(target=os.write, args=(a, bytes(48 << 20))); writer.start()
+            while os.fstat(a).st_size <= 17 << 20: pass
+            os.ftruncate(a, 0); writer.join()
+        """)
+        expect([row["PEAK"] for row in report()], ["64.0 MiB"])
 
 
 run_tests(globals())
