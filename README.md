@@ -83,8 +83,8 @@ leave out files that were edited in place. They're still read, with a warning to
 for, and inotify when a file is really gone. That costs tens of microseconds a call, so a job that
 makes many small calls runs far slower, and its lifetimes stretch. If a process outside the job
 resizes one of its files, that's only seen when the job next uses the file. If one thread truncates a
-file while another is writing to it, the file may have been longer than was recorded, by up to that
-one write.
+file while others are writing to it, their writes are taken to have finished first, so the peak may be
+too high. It can be too low if several append at once and it's cut to no less than any one would leave.
 
 Linux delivers even an ignored signal to a traced job. If that interrupts a call like epoll_wait,
 or a long write, `record` has the job carry on with it, and ends it when its original time is up.

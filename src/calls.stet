@@ -17,9 +17,16 @@ pub data NewName { source: Name, target: Name, follows_symlink: Bool = false }
 
 const working_folder = -100  // AT_FDCWD
 
+pub type WriteStart = position | offset(Int) | offset_at(address: Int)
+pub type WriteSize = bytes(Int) | vector(address: Int, count: Int) | unknown
+
+// `appends` is none if that's left to the descriptor. A write that appends ignores its `start`.
+pub data WriteRequest { descriptor: Int, start: WriteStart, size: WriteSize, appends: Bool? = none }
+
 pub type Role =
-  | read_from   // The call's result is the number of bytes.
-  | written_to  // The same.
+  | read_from                 // The call's result is the number of bytes.
+  | written_to(WriteRequest)  // The same.
+  | truncated(length: Int)
   | resized
   | reserved(offset: Int, length: Int)
   | mapped(length: Int)
@@ -35,6 +42,9 @@ pub type Meaning =
   | nothing
 
 const map_anonymous = 0x20
+const open_truncates = 0x200  // O_TRUNC
+const append = 0x10           // RWF_APPEND
+const no_append = 0x20        // RWF_NOAPPEND
 const rename_exchange = 0x2
 const link_follows = 0x400 | 0x1000  // AT_SYMLINK_FOLLOW, and AT_EMPTY_PATH, which /proc makes one
 const clone_file = 0x40049409        // FICLONE
@@ -50,9 +60,25 @@ fn on_descriptor(argument: Int, role: Role) -> Meaning {
   :touches([(:descriptor(c_int(argument)), role)])
 }
 
+// The flags are pwritev2's.
+fn writes(target: Int, start: WriteStart, size: WriteSize, flags: Int = 0) -> Meaning {
+  appends: Bool? = if (flags & (append | no_append)) != 0 { (flags & append) != 0 } else { none }
+  on_descriptor(target, :written_to(WriteRequest {
+    descriptor: c_int(target),
+    start,
+    size,
+    appends,
+  }))
+}
+
 // The target comes first, so that its growth is counted even if the source is found to have shrunk.
-fn copies(source: Int, target: Int) -> Meaning {
-  :touches([(:descriptor(c_int(target)), :written_to), (:descriptor(c_int(source)), :read_from)])
+fn copies(source: Int, target: Int, offset_address: Int = 0) -> Meaning {
+  start: WriteStart = if offset_address == 0 { :position } else { :offset_at(offset_address) }
+  request = WriteRequest { descriptor: c_int(target), start, size: :unknown }
+  :touches([
+    (:descriptor(c_int(target)), :written_to(request)),
+    (:descriptor(c_int(source)), :read_from),
+  ])
 }
 
 fn name_at(folder: Int, address: Int) -> Name { Name { folder: c_int(folder), address } }
@@ -72,22 +98,27 @@ fn links(source: Name, target: Name, flags: Int = 0) -> Meaning {
 pub fn meaning(call: Call) -> Meaning {
   if not call.is_native { return :hides(:foreign_calls) }
 
-  [a, b, c, d, e, _] = call.arguments
+  [a, b, c, d, e, f] = call.arguments
   match call.number {
-    2 | 85 | 257 | 437 => :opens                              // open, creat, openat, openat2
-    304 => :opens                                             // open_by_handle_at
-    0 | 17 | 19 | 295 | 327 => on_descriptor(a, :read_from)   // read, pread64, readv, preadv(2)
-    1 | 18 | 20 | 296 | 328 => on_descriptor(a, :written_to)  // write, and the same forms of it
-    40 => copies(b, a)                                        // sendfile
-    275 | 326 => copies(a, c)                                 // splice, copy_file_range
-    82 => renames(name(a), name(b))                           // rename
-    264 => renames(name_at(a, b), name_at(c, d))              // renameat
-    316 => renames(name_at(a, b), name_at(c, d), e)           // renameat2
-    86 => links(name(a), name(b))                             // link
-    265 => links(name_at(a, b), name_at(c, d), e)             // linkat
-    76 => :touches([(:path(name(a)), :resized)])              // truncate
-    77 if b == 0 => :empties(c_int(a))                        // ftruncate
-    77 => on_descriptor(a, :resized)
+    2 | 85 | 257 | 437 => :opens  // open, creat, openat, openat2
+    304 => :opens  // open_by_handle_at
+    0 | 17 | 19 | 295 | 327 => on_descriptor(a, :read_from)  // read, pread64, readv, preadv(2)
+    1 => writes(a, :position, :bytes(c))  // write
+    18 => writes(a, :offset(d), :bytes(c))  // pwrite64
+    20 => writes(a, :position, :vector(b, c_int(c)))  // writev
+    296 => writes(a, :offset(d), :vector(b, c_int(c)))  // pwritev
+    328 if d == -1 => writes(a, :position, :vector(b, c_int(c)), f)  // pwritev2
+    328 => writes(a, :offset(d), :vector(b, c_int(c)), f)
+    40 => copies(b, a)                                 // sendfile
+    275 | 326 => copies(a, c, d)                       // splice, copy_file_range
+    82 => renames(name(a), name(b))                    // rename
+    264 => renames(name_at(a, b), name_at(c, d))       // renameat
+    316 => renames(name_at(a, b), name_at(c, d), e)    // renameat2
+    86 => links(name(a), name(b))                      // link
+    265 => links(name_at(a, b), name_at(c, d), e)      // linkat
+    76 => :touches([(:path(name(a)), :truncated(b))])  // truncate
+    77 if b == 0 => :empties(c_int(a))                 // ftruncate
+    77 => on_descriptor(a, :truncated(b))
     285 if (b & not_reserving) == 0 => on_descriptor(a, :reserved(c, d))  // fallocate
     285 => on_descriptor(a, :resized)
     // ioctl
@@ -97,6 +128,15 @@ pub fn meaning(call: Call) -> Meaning {
     209 | 425 => :hides(:async_io)  // io_submit, io_uring_setup
     56 | 435 => :hides(:not_inspected)  // clone, clone3, unless the child is traced
     else => :nothing
+  }
+}
+
+pub fn may_truncate(call: Call) -> Bool {
+  match call.number {
+    76 | 77 | 85 | 437 => true                        // truncate, ftruncate, creat, openat2
+    2 => (call.arguments[1] & open_truncates) != 0    // open
+    257 => (call.arguments[2] & open_truncates) != 0  // openat
+    else => false
   }
 }
 

@@ -13,10 +13,11 @@ import ./linux { Call, Identity, Linux, Pin, SystemError, Task, Watch }
 import ./namings { Naming, Sighting }
 import ./recording { Event, Gap, Micros, Origin }
 import ./tracer { Activity }
+import ./writes { Write }
 
 // One of the job's files that a call is working on. The pin lets us measure it afterward, even if
 // another thread has closed the descriptor, or the task was killed.
-data Touch { file: FileNumber, role: Role, pin: Pin }
+data Touch { file: FileNumber, role: Role, pin: Pin, write: Write? }
 
 type CallInProgress =
   | opening
@@ -84,6 +85,9 @@ pub fn Follower.finish(edit self) {
 }
 
 fn Follower.enter(edit self, task: Task, call: Call) {
+  // This is the last chance to see how far other tasks' writes have got.
+  if calls.may_truncate(call) { @catch_up() }
+
   match calls.meaning(call) {
     :opens => @calls[task] = :opening
     :empties(descriptor) => @calls[task] = :emptying(descriptor)
@@ -92,8 +96,10 @@ fn Follower.enter(edit self, task: Task, call: Call) {
       var touches = List<Touch>()
       for (operand, role) in operands {
         pin = pin_operand(task, operand)
-        if @recognize(Linux.status(pin).identity) is some(followed) {
-          touches.push(Touch { file: followed.number, role, pin })
+        status = Linux.status(pin)
+        if @recognize(status.identity) is some(followed) {
+          write = @begin_write(task, role, followed.number, status.length)
+          touches.push(Touch { file: followed.number, role, pin, write })
         }
       }
 
@@ -113,6 +119,13 @@ fn Follower.enter(edit self, task: Task, call: Call) {
     }
     :nothing => {}
   }
+}
+
+// A task that's on its own has nobody to truncate the file under it, and is spared the cost.
+fn Follower.begin_write(self, task: Task, role: Role, file: FileNumber, length: Int) -> Write? {
+  :written_to(request) = role else return none
+  if @tasks.size == 1 and @tasks.has(task) { return none }
+  writes.begin(task, request, length, @ledger.usage(file).bytes_written) catch _ { none }
 }
 
 fn pin_operand(task: Task, operand: Operand) -> Pin {
@@ -141,8 +154,9 @@ fn Follower.leave(edit self, task: Task, result: Int?, has_vanished: Bool = fals
     :emptying(descriptor) => if result is not none { @examine(task, descriptor, was_opened: false) }
     :hiding(gap) => if result is not none { @ledger.note_gap(gap) }
     :touching(touches) => for touch in touches {
-      if result is some(amount) { @count(touch.file, touch.role, amount) }
-      @measure(touch.file, Linux.status(touch.pin))
+      status = Linux.status(touch.pin)
+      if result is some(amount) { @count(touch, amount, status.length) }
+      @measure(touch.file, status)
     }
     :naming(all) => for naming in all {
       // A call that never returned may have been done all the same.
@@ -167,20 +181,28 @@ fn Follower.note_handler(edit self, sighting: Sighting) {
   }
 }
 
-fn Follower.count(edit self, file: FileNumber, role: Role, result: Int) {
-  match role {
+// `length` is the file's, now that the call has returned. Another task may have truncated it since,
+// and we can't know which came first, so we take it that this call did.
+fn Follower.count(edit self, touch: Touch, result: Int, length: Int) {
+  file = touch.file
+  match touch.role {
     :read_from => @ledger.usage(file).bytes_read += result
-    :written_to => {
+    :written_to(_) => {
       @ledger.usage(file).bytes_written += result
+      if result > 0
+          and touch.write is some(write)
+          and length < max(write.start + result, @ledger.length(file)) {
+        @lengthen(file, write.furthest_end(result, @ledger.usage(file).bytes_written))
+      }
 
-      // Another task may have emptied the file before we could measure it.
       @lengthen(file, result)
     }
-    :reserved(offset, length) => @ledger.reserve(file, offset + length)
-    :mapped(length) => {
+    :truncated(new_length) => @lengthen(file, new_length)
+    :reserved(offset, size) => @ledger.reserve(file, offset + size)
+    :mapped(size) => {
       // Only as much as the file's size counts as traffic, so the limit changes no answer.
       edit usage = @ledger.usage(file)
-      usage.bytes_mapped = usage.bytes_mapped.saturating_add(length)
+      usage.bytes_mapped = usage.bytes_mapped.saturating_add(size)
     }
     :resized | :closed => {}
   }
@@ -196,11 +218,17 @@ fn Follower.measure(edit self, file: FileNumber, status: linux.Status) {
 // Call this before freeing any space. Other tasks' calls may already have grown their files, and
 // that growth is part of the same peak.
 fn Follower.catch_up(edit self) {
-  lengths = @running_touches().map(touch => (touch.file, Linux.status(touch.pin).length)) catch _ {
+  lengths = @running_touches().map(touch => (touch.file, @length_reached(touch))) catch _ {
     return @ledger.note_gap(:not_inspected)
   }
 
   for (file, length) in lengths { @lengthen(file, length) }
+}
+
+// If a running call's file has been truncated, this takes it that the call finished first.
+fn Follower.length_reached(self, touch: Touch) -> Int {
+  length = Linux.status(touch.pin).length
+  if length >= @ledger.length(touch.file) { length } else { touch.write?.planned_end() else length }
 }
 
 fn Follower.lengthen(edit self, file: FileNumber, length: Int) {

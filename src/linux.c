@@ -279,6 +279,23 @@ static StetOutcome linux_read_words(int64_t task, int64_t address, int64_t count
   return ok((IntList){here.iov_base, count});
 }
 
+static StetOutcome linux_cursor(int64_t task, int64_t descriptor, StetOutcome ok(Cursor result)) {
+  char path[64], details[64] = {0};
+  snprintf(path, sizeof path, "/proc/%d/fdinfo/%d", (int)task, (int)descriptor);
+  int file = TEMP_FAILURE_RETRY(open(path, O_RDONLY | O_CLOEXEC));
+  if (file < 0) return fail_with_errno();
+  int error = TEMP_FAILURE_RETRY(read(file, details, sizeof details - 1)) < 0 ? errno : EIO;
+  close(file);
+
+  long position;
+  unsigned flags;
+  if (sscanf(details, "pos: %ld flags: %o", &position, &flags) != 2) {
+    return fail_with_SystemError(linux_error(error));
+  }
+
+  return ok((Cursor){.position = position, .appends = flags & O_APPEND});
+}
+
 // These two return 0 for anything but a socket.
 static int socket_number(int descriptor, int option) {
   int number = 0;

@@ -59,6 +59,9 @@ pub data Channel {
   send_timeout: Duration,
 }
 
+// Where a descriptor writes.
+pub data Cursor { position: Int, appends: Bool }
+
 pub port Linux {
   // Starts a traced child, all of whose descendants are traced too. If the command can't be run,
   // the child exits with the error's number, and is never reported as `executed`.
@@ -99,6 +102,7 @@ pub port Linux {
   error(number: Int) readonly -> SystemError
   read_string(task: Task, address: Int) readonly -> List<u8> fails SystemError
   read_words(task: Task, address: Int, count: Size) readonly -> List<Int> fails SystemError
+  cursor(task: Task, descriptor: Int) readonly -> Cursor fails SystemError
   channel(process: Task, descriptor: Int) readonly -> Channel fails SystemError
 
   pin(path: [u8]) -> Pin fails SystemError

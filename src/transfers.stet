@@ -11,8 +11,9 @@ const peek = 0x2            // MSG_PEEK
 
 const endless_devices: List<Text> = ["/dev/zero", "/dev/random", "/dev/urandom"]
 
-// Reads an array of iovecs.
-pub fn vector(task: Task, address: Int, count: Size) -> List<Span> {
+// Reads an array of iovecs. It's empty if Linux would refuse so many.
+pub fn vector(task: Task, address: Int, count: Int) -> List<Span> {
+  if not (0 <= count <= 1024) { return [] }
   words = Linux.read_words(task, address, 2 * count)
   List.filled_by(count, at => Span { address: words[2 * at], size: words[2 * at + 1] })
 }
@@ -22,11 +23,11 @@ pub fn rest(task: Task, call: Call, moved: Int) -> Span? {
   [a, b, c, d, _, _] = call.arguments
   buffer = Span { address: b, size: c }
   match call.number {
-    1 | 44 => skip([buffer], moved)                            // write, sendto
-    20 => skip(vector(task, b, try Size.of(c_int(c))), moved)  // writev
-    46 => {                                                    // sendmsg
+    1 | 44 => skip([buffer], moved)               // write, sendto
+    20 => skip(vector(task, b, c_int(c)), moved)  // writev
+    46 => {                                       // sendmsg
       header = Linux.read_words(task, b, 4)
-      skip(vector(task, header[2], try Size.of(header[3])), moved)
+      skip(vector(task, header[2], header[3]), moved)
     }
     45 if (d & (wait_for_all | peek)) == wait_for_all => skip([buffer], moved)  // recvfrom
     318 => skip([Span { address: a, size: b }], moved)                          // getrandom
