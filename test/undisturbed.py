@@ -8,9 +8,10 @@ import select
 import signal
 import subprocess
 import sys
+import textwrap
 import time
 
-from harness import PROGRAM, expect, recorder, run, run_tests
+from harness import PROGRAM, Recording, expect, recorder, run, run_tests
 
 
 def last_events(count):
@@ -131,6 +132,15 @@ def test_each_signal_reaches_the_job_once_however_it_is_sent():
     time.sleep(1)
     for case, process in jobs.items():
         expect((case, process.communicate()[0], process.returncode), (case, b"", 0))
+
+
+def test_a_job_that_waits_for_its_groups_signal_gets_one():
+    expect_same(sys.executable, "-c", textwrap.dedent("""
+        import os, signal
+        signal.pthread_sigmask(signal.SIG_BLOCK, [signal.SIGTERM]); os.killpg(0, signal.SIGTERM)
+        while signal.sigtimedwait([signal.SIGTERM], 1): print("one")
+    """), start_new_session=True)
+    expect(Recording().gaps, [])
 
 
 def test_a_job_that_stops_its_own_helpers_carries_on():
