@@ -25,6 +25,11 @@ def tidy_and_stop(number=SIGTSTP, delay=0, target=os.getpid(), by=None):
         signal.signal(number, SIG_DFL); os.kill(target, by or number); signal.signal(number, handler)
         say("resumed")
     signal.signal(number, handler)
+def wait_to_tidy_and_stop():
+    def wait():
+        while signal.sigwait([SIGTSTP]):
+            time.sleep(0.5); say("tidied"); signal.raise_signal(SIGSTOP); say("resumed")
+    signal.pthread_sigmask(signal.SIG_BLOCK, [SIGTSTP]); threading.Thread(target=wait, daemon=True).start()
 def work():
     say("ready")
     while not os.path.exists(sys.argv[1]): time.sleep(0.01)
@@ -106,6 +111,7 @@ WAYS_TO_STOP = [
     ("tidy_and_stop(delay=0.05, target=0, by=SIGSTOP)", "{}", ["<tidied>"]),
     ("tidy_and_stop(delay=0.05); threading.Thread(target=time.sleep, args=[200], daemon=True).start()",
      "{}", ["<tidied>"]),
+    ("wait_to_tidy_and_stop()", "{}", ["<tidied>"]),
     ("tidy_and_stop(delay=0.05)", CHILD, []),
     ("tidy_and_stop(delay=2)", CHILD, []),
     ("signal.signal(SIGTSTP, SIG_IGN)", CHILD, []),

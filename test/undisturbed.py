@@ -134,6 +134,43 @@ def test_each_signal_reaches_the_job_once_however_it_is_sent():
         expect((case, process.communicate()[0], process.returncode), (case, b"", 0))
 
 
+# The same, for a job that blocks the signal and takes it when it chooses, after `delay` seconds.
+TAKER = """
+import ctypes, os, signal, struct, sys, threading, time
+number, way, delay = int(sys.argv[1]), sys.argv[2], float(sys.argv[3])
+signal.pthread_sigmask(signal.SIG_BLOCK, [number])
+if "read" in way: queue = ctypes.CDLL(None).signalfd(-1, struct.pack("Q120x", 1 << number - 1), 0)
+def sigwait(): signal.sigwait([number])
+def sigtimedwait(): signal.sigtimedwait([number], 200)
+def read(): os.read(queue, 1024)
+def readv(): os.readv(queue, [bytearray(2), bytearray(200)])
+def count():
+    while True:
+        while delay and number not in signal.sigpending(): time.sleep(0.01)
+        time.sleep(delay); globals()[way](); os.write(1, b".")
+threading.Thread(target=count, daemon=True).start()
+os.write(1, b"ready\\n"); sys.stdin.read()
+"""
+
+
+def test_each_signal_reaches_the_job_once_however_it_is_taken():
+    ways, delays = ["sigwait", "sigtimedwait", "read", "readv"], [0, 0.1, 0.15, 0.2, 0.5]
+    jobs = {}
+    for case in itertools.product([signal.SIGTERM, signal.SIGUSR1], ways, delays):
+        jobs[case], _ = start("exec {} -Sc '{}' {} {} {}".format(sys.executable, TAKER, *case))
+
+    for send in os.kill, os.kill, os.killpg, os.killpg:
+        for (number, *_), process in jobs.items():
+            send(process.pid, number)
+        for case, process in jobs.items():
+            assert select.select([process.stdout], [], [], 30)[0], f"no signal came for {case}"
+            expect(process.stdout.read(1), b".")
+
+    time.sleep(1.5)
+    for case, process in jobs.items():
+        expect((case, process.communicate()[0], process.returncode), (case, b"", 0))
+
+
 def test_a_job_that_waits_for_its_groups_signal_gets_one():
     expect_same(sys.executable, "-c", textwrap.dedent("""
         import os, signal
