@@ -51,7 +51,8 @@
 - The search for the best plan stops after a fixed amount of work, and the plan then says so. It still
   saves at least as much as any one group that could be moved by itself.
 - Ctrl-C and Ctrl-\ are left to the job. SIGTERM, SIGHUP, SIGUSR1 and SIGUSR2 are passed on to it,
-  unless it has had the same signal within about a second, as when its whole process group is sent one.
+  unless it has the same signal waiting or has had it within about a second, as when its whole process
+  group is sent one.
 - After Ctrl-Z, the recorder stops once the job's command has, and not at all if that carries on. The
   job's other processes get a second to stop too. One that's slower is continued when it stops itself.
 - The recording is saved when the job ends, and is a hidden file beside its destination until then. If

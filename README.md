@@ -97,7 +97,6 @@ A job that's being recorded can differ from one that runs alone:
   may report fewer bytes than it wrote.
 - Once Ctrl-Z has stopped its command, all of its processes wait until the recorder is continued, as by
   `fg` or `bg`. If the command stops without Ctrl-Z, the shell isn't told until you press that.
-- If it takes signals by sigwait or signalfd, it may get one twice that was sent to its process group.
 - It starts with no signal blocked and with SIGCHLD not ignored, and its input is never closed.
 
 The system calls are in src/linux.c, which runs inside the program and outside package.stet's limits.

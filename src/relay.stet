@@ -2,12 +2,13 @@
 //
 // The two are in one process group, so a signal for the group reaches both, and mustn't be
 // repeated. Nothing says how a signal was sent. So each waits a moment, and is dropped if the job
-// has had one of its own by then.
+// has had one of its own by then, or has one waiting.
 import sockets { SignalQueue }
 import unix { SignalKind }
 import ./linux { Linux, Report, Task }
 import ./pauses { Pauses }
-import ./signals { is_thread_of }
+import ./signals { bit, is_thread_of }
+import ./takings { Takings }
 
 // If the job doesn't get one of these too, it's passed on, except that SIGTSTP stops the recorder.
 const awaited: List<SignalKind> = [:term, :hup, :usr1, :usr2, :tstp]
@@ -23,6 +24,7 @@ const memory = 1s
 pub type Relay {
   leader: Task,
   pauses: Pauses,
+  takings: Takings = Takings(),
   waiting_since: Map<SignalKind, MonotonicTime> = Map(),
   delivered_at: Map<SignalKind, MonotonicTime> = Map(),
   sent: Set<SignalKind> = Set(),
@@ -39,13 +41,18 @@ pub fn with_signals_held<E>(work: fn(SignalQueue) -> u8 fails E) -> u8 {
 // Call this before the task is let go.
 pub fn Relay.observe(edit self, report: Report) {
   @pauses.observe(report)
-  if report.stop is :signaled(signal, _) { @note_delivery(report.task, signal) }
+  for signal in @takings.signals_in(report) { @note_delivery(report.task, signal) }
 }
 
 fn Relay.note_delivery(edit self, task: Task, number: Int) {
   signal = SignalKind.of_number(number) else return
   if not awaited.has(signal) or not is_thread_of(task, @leader) { return }
   if not @sent.swap_remove(signal) { @delivered_at[signal] = Clock.monotonic() }
+}
+
+fn Relay.is_pending(self, signal: SignalKind) -> Bool {
+  state = signals.state_of(@leader) catch _ { return false }
+  (state.pending_for_process & bit(signal.number)) != 0
 }
 
 // Call this several times a second.
@@ -60,7 +67,8 @@ pub fn Relay.pass_on(edit self, queue: SignalQueue) {
   }
 
   for signal, since in copy @waiting_since {
-    has_job_had_it = @delivered_at.get(signal) is some(at) and since - at < memory
+    has_job_had_it =
+      (@delivered_at.get(signal) is some(at) and since - at < memory) or @is_pending(signal)
     if not has_job_had_it and now - since < patience { continue }
 
     _ = @waiting_since.swap_remove(signal)

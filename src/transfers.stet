@@ -42,7 +42,8 @@ fn is_endless(task: Task, descriptor: Int) -> Bool {
   endless_devices.any(device => path == device.bytes)
 }
 
-fn skip(spans: [Span], count: Int) -> Span? {
+// What's left of the span that has the byte after this many.
+pub fn skip(spans: [Span], count: Int) -> Span? {
   var left = count
   for span in spans {
     if left < span.size {
