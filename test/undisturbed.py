@@ -56,6 +56,18 @@ def test_inherited_state():
     expect_same("env")
 
 
+def test_a_job_starts_with_a_signal_blocked_and_its_input_closed():
+    def change_state():
+        signal.pthread_sigmask(signal.SIG_BLOCK, [signal.SIGUSR1])
+        signal.signal(signal.SIGHUP, signal.SIG_DFL)
+        signal.signal(signal.SIGCHLD, signal.SIG_IGN)  # This is lost, as README.md says.
+        os.close(0)
+
+    script = "import signal, sys; print(signal.pthread_sigmask(signal.SIG_BLOCK, []), sys.stdin is None)"
+    expect_same(sys.executable, "-c", script, preexec_fn=change_state)
+    expect(Recording().gaps, [])
+
+
 def test_signals():
     expect_same("sh", "-c", "trap 'echo caught' USR1 TRAP; kill -USR1 $$; kill -TRAP $$")
     expect_same("sh", "-c", "yes | head -1")
