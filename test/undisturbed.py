@@ -3,6 +3,7 @@
 import itertools
 import json
 import os
+import random
 import resource
 import select
 import signal
@@ -66,6 +67,41 @@ def test_a_job_starts_with_a_signal_blocked_and_its_input_closed():
     script = "import signal, sys; print(signal.pthread_sigmask(signal.SIG_BLOCK, []), sys.stdin is None)"
     expect_same(sys.executable, "-c", script, preexec_fn=change_state)
     expect(Recording().gaps, [])
+
+
+def test_any_signals_may_be_blocked_or_ignored():
+    numbers, rng = sorted(signal.valid_signals() - {signal.SIGKILL, signal.SIGSTOP}), random.Random(1)
+    drawn = [rng.sample(numbers, rng.randint(1, 40)) for _ in range(40)]
+    for blocked, ignored in [([], numbers), (numbers, []), *zip(drawn[:20], drawn[20:])]:
+        def change_state():
+            signal.pthread_sigmask(signal.SIG_SETMASK, blocked)
+            for number in set(ignored) - {signal.SIGCHLD}:
+                signal.signal(number, signal.SIG_IGN)
+
+        expect_same("sed", "-nE", "/Sig(Blk|Ign)/p", "/proc/self/status", preexec_fn=change_state)
+
+
+def test_any_standard_streams_may_be_closed():
+    script = 'for n in 0 1 2; do test -e /proc/$$/fd/$n; found=$((found * 2 + $?)); done; exit $found'
+    for count in range(4):
+        for closed in itertools.combinations(range(3), count):
+            def change_state():
+                signal.signal(signal.SIGHUP, signal.SIG_DFL)
+                for descriptor in closed:
+                    os.close(descriptor)
+
+            expect_same("sh", "-c", script, preexec_fn=change_state)
+
+
+def test_an_input_that_is_dev_null_stays_open():
+    check = "sh", "-c", "test -e /proc/$$/fd/0"
+    for mode in "r", "w", "r+":
+        with open("/dev/null", mode) as null:
+            expect(run(*recorder(*check), stdin=null).returncode, 0)
+
+    # nohup replaces a terminal with a /dev/null that can't be read.
+    _master, terminal = os.openpty()
+    expect(run("nohup", *recorder(*check), stdin=terminal).returncode, 0)
 
 
 def test_signals():
