@@ -97,7 +97,11 @@ A job that's being recorded can differ from one that runs alone:
   may report fewer bytes than it wrote.
 - Once Ctrl-Z has stopped its command, all of its processes wait until the recorder is continued, as by
   `fg` or `bg`. If the command stops without Ctrl-Z, the shell isn't told until you press that.
-- It starts with no signal blocked and with SIGCHLD not ignored, and its input is never closed.
+- It starts with SIGCHLD not ignored. Stet's runtime resets that before the tool can look.
+- The runtime also fills a closed standard stream with a /dev/null that's open the wrong way, so the job
+  gets such a stream closed, even after `0> /dev/null`. It stays open if the recorder can see that its
+  parent has it too, or if it's the input and SIGHUP is ignored, as under nohup. There a closed input is
+  open.
 
 The system calls are in src/linux.c, which runs inside the program and outside package.stet's limits.
 

@@ -5,6 +5,6 @@ limits src/main.stet
   may read args, /proc/self/fdinfo/*, /proc/*/fd, /proc/*/fdinfo/*, /proc/*/maps, /proc/*/statm
   may read /proc/*/status, /proc/*/task
   may edit $--output
-  may run /bin/cat /proc/self/limits
+  may run /bin/cat /proc/self/limits, /bin/false *
 
 foreign src/linux trusted

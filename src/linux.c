@@ -2,10 +2,12 @@
 // cc: -D_GNU_SOURCE
 #include "stet.h"
 
+#include <dirent.h>
 #include <errno.h>
 #include <fcntl.h>
 #include <limits.h>
 #include <linux/audit.h>
+#include <linux/kcmp.h>
 #include <signal.h>
 #include <stdio.h>
 #include <stdlib.h>
@@ -79,6 +81,79 @@ static void linux_tick_within(Duration delay) {
   setitimer(ITIMER_REAL, &timer, NULL);
 }
 
+static struct {
+  sigset_t mask;
+  int spare_signal;
+  struct sigaction actions[NSIG];
+  bool is_ambient[64];
+} watched;
+
+static void note_mask(int signal, siginfo_t *info, void *context) {
+  (void)signal, (void)info;
+  memcpy(&watched.mask, &((ucontext_t *)context)->uc_sigmask, sizeof(uint64_t));
+}
+
+// Leaves a spare signal blocked and pending, so that its handler runs when the mask is replaced.
+static void linux_start_watching_mask(void) {
+  for (int signal = 1; signal < NSIG; signal++) sigaction(signal, NULL, &watched.actions[signal]);
+  for (long right = 0; right < 64; right++) {
+    watched.is_ambient[right] = prctl(PR_CAP_AMBIENT, PR_CAP_AMBIENT_IS_SET, right, 0L, 0L) > 0;
+  }
+
+  sigprocmask(SIG_BLOCK, NULL, &watched.mask);
+  struct sigaction action = {.sa_sigaction = note_mask, .sa_flags = SA_SIGINFO};
+  for (int signal = SIGRTMAX; signal > 0; signal--) {
+    if (sigismember(&watched.mask, signal) || sigaction(signal, &action, NULL) < 0) continue;
+
+    watched.spare_signal = signal;
+    sigemptyset(&watched.mask);
+    change_mask(SIG_BLOCK, signal);
+    raise(signal);
+    return;
+  }
+}
+
+static uint64_t linux_stop_watching_mask(void) {
+  uint64_t mask;
+  memcpy(&mask, &watched.mask, sizeof mask);
+  if (watched.spare_signal) change_mask(SIG_UNBLOCK, watched.spare_signal);
+
+  for (int signal = 1; signal < NSIG; signal++) {
+    struct sigaction now;
+    if (sigaction(signal, NULL, &now) == 0 && now.sa_handler != watched.actions[signal].sa_handler) {
+      sigaction(signal, &watched.actions[signal], NULL);
+    }
+  }
+
+  for (long right = 0; right < 64; right++) {
+    if (watched.is_ambient[right]) prctl(PR_CAP_AMBIENT, PR_CAP_AMBIENT_RAISE, right, 0L, 0L);
+  }
+
+  return mask;
+}
+
+static bool linux_is_backward_null(int64_t stream) {
+  struct stat file;
+  return fstat(stream, &file) == 0 && S_ISCHR(file.st_mode) && file.st_rdev == makedev(1, 3) &&
+         (fcntl(stream, F_GETFL) & O_ACCMODE) == (stream == STDIN_FILENO ? O_WRONLY : O_RDONLY);
+}
+
+static bool linux_is_shared_with_parent(int64_t descriptor) {
+  char path[32];
+  snprintf(path, sizeof path, "/proc/%d/fd", getppid());
+  DIR *listing = opendir(path);
+  if (!listing) return false;
+
+  bool is_shared = false;
+  for (struct dirent *entry; !is_shared && (entry = readdir(listing));) {
+    long other = atol(entry->d_name);
+    is_shared = syscall(SYS_kcmp, getpid(), getppid(), KCMP_FILE, descriptor, other) == 0;
+  }
+
+  closedir(listing);
+  return is_shared;
+}
+
 // Waits until the other process shuts its end of the socket.
 static void wait_for_peer(int socket) {
   char byte;
@@ -86,27 +161,26 @@ static void wait_for_peer(int socket) {
 }
 
 // Runs in the child, which says when it can be traced, and then waits until it is.
-static _Noreturn void become_job(char **arguments, rlim_t max_open_files, int gate[2]) {
+static _Noreturn void become_job(char **arguments, Inheritance inheritance, int gate[2]) {
   // A Stet program isn't dumpable, so only root could trace its copy. exec resets this anyway.
   prctl(PR_SET_DUMPABLE, 1L);
   close(gate[1]);
   shutdown(gate[0], SHUT_WR);
   wait_for_peer(gate[0]);
 
-  // Stet's runtime changes these, and a new program would inherit them.
-  sigset_t none;
-  sigemptyset(&none);
-  sigprocmask(SIG_SETMASK, &none, NULL);
+  IntList closed = inheritance.closed_streams;
+  for (size_t i = 0; i < closed.size; i++) close(closed.data[i]);
+  syscall(SYS_rt_sigprocmask, SIG_SETMASK, &inheritance.blocked_signals, NULL, sizeof(uint64_t));
   struct rlimit files;
   if (getrlimit(RLIMIT_NOFILE, &files) < 0) _exit(errno);
-  files.rlim_cur = max_open_files;
+  files.rlim_cur = inheritance.max_open_files;
   if (setrlimit(RLIMIT_NOFILE, &files) < 0) _exit(errno);
 
   execvp(arguments[0], arguments);
   _exit(errno);
 }
 
-static StetOutcome linux_start(BytesList command, int64_t max_open_files,
+static StetOutcome linux_start(BytesList command, Inheritance inheritance,
                                StetOutcome ok(int64_t result)) {
   char **arguments = stet_allocate((command.size + 1) * sizeof *arguments);
   for (size_t i = 0; i < command.size; i++) arguments[i] = c_string(command.data[i]);
@@ -114,7 +188,7 @@ static StetOutcome linux_start(BytesList command, int64_t max_open_files,
   int gate[2];
   if (socketpair(AF_UNIX, SOCK_STREAM | SOCK_CLOEXEC, 0, gate) < 0) return fail_with_errno();
   pid_t child = fork();
-  if (child == 0) become_job(arguments, max_open_files, gate);
+  if (child == 0) become_job(arguments, inheritance, gate);
   int error = child < 0 ? errno : 0;
   close(gate[0]);
   wait_for_peer(gate[1]);

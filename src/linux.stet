@@ -62,10 +62,24 @@ pub data Channel {
 // Where a descriptor writes.
 pub data Cursor { position: Int, appends: Bool }
 
+// What a job starts with. The lowest bit of `blocked_signals` is for signal 1.
+pub data Inheritance { max_open_files: Int, blocked_signals: u64, closed_streams: List<Int> }
+
 pub port Linux {
+  // The second returns the signal mask that this thread was given in between, however briefly, or 0
+  // if it wasn't given one. If every signal is blocked already, it just returns that mask. It also
+  // puts back the signals' actions and the ambient capabilities, which a failed exec.replace
+  // resets.
+  start_watching_mask()
+  stop_watching_mask() -> u64
+
+  // Whether a standard stream is /dev/null, and can only be used the other way from its own.
+  is_backward_null(stream: Int) readonly -> Bool
+  is_shared_with_parent(descriptor: Int) readonly -> Bool
+
   // Starts a traced child, all of whose descendants are traced too. If the command can't be run,
   // the child exits with the error's number, and is never reported as `executed`.
-  start(command: [List<u8>], max_open_files: Int) -> Task fails SystemError
+  start(command: [List<u8>], inheritance: Inheritance) -> Task fails SystemError
 
   // Waits until any task stops or ends, and reports all that have. Taking them one at a time would
   // let busy tasks starve the rest. At each tick, ten times a second, it reports none, so that the

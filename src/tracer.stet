@@ -1,10 +1,10 @@
 // Runs a job under ptrace, so that it behaves as it would alone, and reports its system calls.
-import exec
 import io
 import sockets { SignalQueue }
 import ./linux { Call, Linux, Report, SystemError, Task }
 import ./relay { Relay }
 import ./restarts { Restarts }
+import ./startup
 
 pub type Activity =
   | appeared
@@ -21,14 +21,6 @@ pub fn is_ending(task: Task) -> Bool {
   sizes.starts_with("0 ")
 }
 
-// Stet raises this program's limit as it starts, which would break a job that uses select(). Only a
-// child that Stet starts itself gets the old limit back, so this asks one.
-fn original_open_file_limit() -> Int {
-  limits = exec.output("/bin/cat /proc/self/limits", timeout: 60s)
-  row = limits.cut_text("Max open files").1 else panic("Linux lists this limit")
-  row.words().first()?.to_int() else panic("this limit is always a number")
-}
-
 // Passes `observe` each thing that a task does, while that task waits. Returns when the command
 // itself ends, with the exit code that a shell would report.
 pub fn trace_job<E>(
@@ -36,7 +28,7 @@ pub fn trace_job<E>(
   signals: SignalQueue,
   observe: fn(Task, Activity) fails E,
 ) -> u8 {
-  leader = Linux.start(command, original_open_file_limit())
+  leader = Linux.start(command, startup.inheritance())
   var has_started = false, exit_code: u8? = none, relay = Relay(leader), restarts = Restarts()
   loop {
     reports = Linux.wait()

@@ -96,8 +96,9 @@ def test_any_standard_streams_may_be_closed():
 def test_an_input_that_is_dev_null_stays_open():
     check = "sh", "-c", "test -e /proc/$$/fd/0"
     for mode in "r", "w", "r+":
+        # The recorder's parent is a shell, since it may not inspect this process, which is root.
         with open("/dev/null", mode) as null:
-            expect(run(*recorder(*check), stdin=null).returncode, 0)
+            expect(run("sh", "-c", '"$@"; exit', "sh", *recorder(*check), stdin=null).returncode, 0)
 
     # nohup replaces a terminal with a /dev/null that can't be read.
     _master, terminal = os.openpty()
