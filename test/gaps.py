@@ -156,6 +156,10 @@ def test_a_program_that_refuses_to_be_inspected():
     expect(recording.story, ["a"])
 
 
+def test_truncating_a_symlink_loop_needs_no_warning():
+    record("os.symlink('loop', 'loop'); assert libc.truncate(b'loop', 0) < 0")
+
+
 def test_a_child_that_asks_not_to_be_traced():
     record("""
         if libc.syscall(56, ctypes.c_long(0x800000 | 17), None, None, None, None) == 0:  # clone
