@@ -160,6 +160,32 @@ def test_truncating_a_symlink_loop_needs_no_warning():
     record("os.symlink('loop', 'loop'); assert libc.truncate(b'loop', 0) < 0")
 
 
+CALLS_ON_A_PATH = """
+def try_each_call(path):
+    return [libc.truncate(path, 5), libc.open(path, os.O_WRONLY),
+            libc.linkat(-100, path, -100, b"linked", 0x400), libc.rename(path, b"renamed")]
+"""
+
+
+def test_no_call_that_fails_on_its_path_gets_a_warning():
+    record(CALLS_ON_A_PATH + textwrap.dedent("""
+        os.symlink("loop", "loop"); os.mkdir("locked", 0); make("file")
+        for path in (b"loop/a", b"locked/a", b"missing/a", b"file/a", b"a" * 300, b"a/" * 3000, b"",
+                     None, b"/proc/1/fd/0/a"):
+            results = try_each_call(path) + [libc.link(b"file", path), libc.rename(b"file", path)]
+            assert max(results) < 0, (path, results)
+        os.rmdir("locked")
+    """))
+
+
+def test_each_call_that_succeeds_on_a_path_that_cannot_be_followed_gets_a_warning():
+    # This leaves no room for the way into the job's working folder.
+    path = "b'./' * 2045 + b'%s'"
+    for call in (f"truncate({path % 'a'}, 5)", f"link({path % 'a'}, {path % 'b'})",
+                 f"rename({path % 'a'}, {path % 'c'})"):
+        record(f"make('a'); assert libc.{call} == 0", gaps=["not_inspected"])
+
+
 def test_a_child_that_asks_not_to_be_traced():
     record("""
         if libc.syscall(56, ctypes.c_long(0x800000 | 17), None, None, None, None) == 0:  # clone
