@@ -95,7 +95,14 @@ fn Follower.enter(edit self, task: Task, call: Call) {
     :touches(operands) => {
       var touches = List<Touch>()
       for (operand, role) in operands {
-        pin = pin_operand(task, operand)
+        pin = pin_operand(task, operand) catch e {
+          if operand is :descriptor(_) { fail e }
+
+          // The call will most likely fail on the path too, and then nothing has been missed.
+          @calls[task] = :hiding(:not_inspected)
+          return
+        }
+
         status = Linux.status(pin)
         if @recognize(status.identity) is some(followed) {
           write = @begin_write(task, role, followed.number, status.length)
