@@ -91,8 +91,8 @@ or a long write, `record` has the job carry on with it, and ends it when its ori
 
 A job that's being recorded can differ from one that runs alone:
 - It can't gain privileges by setuid, or use ptrace itself.
-- A signal that it ignores can still get a short count from a call that's moved some bytes, other than
-  write, writev, send, sendmsg, recv, getrandom and a read of /dev/zero or /dev/urandom. sendfile is one.
+- A signal that it ignores can still make a few rare calls return early with the part that they've done,
+  such as sendmmsg, splice and the waits of io_uring and AIO.
 - If the recorder is killed during a call that it has restarted, a wait may last longer, and a write
   may report fewer bytes than it wrote.
 - Once Ctrl-Z has stopped its command, all of its processes wait until the recorder is continued, as by

@@ -1,13 +1,11 @@
 // Works out how long a write made its file, in case another task truncates that before we look.
 import ./calls { WriteRequest }
 import ./linux { Linux, Task }
-import ./transfers
+import ./transfers { max_size }
 
 // A write that's under way. `size` is the most that it may write, if its call says.
 // `written_before` is how much the job had written to the file when it began.
 pub data Write { start: Int, is_at_offset: Bool, size: Int?, written_before: Int }
-
-const max_write_size = 0x7ffff000  // Linux's
 
 // `length` is the file's, as the call begins.
 pub fn begin(task: Task, request: WriteRequest, length: Int, written_before: Int) -> Write {
@@ -26,13 +24,12 @@ pub fn begin(task: Task, request: WriteRequest, length: Int, written_before: Int
 }
 
 fn size_of(task: Task, request: WriteRequest) -> Int? {
-  size = match request.size {
-    :bytes(count) => i128(count)
-    :vector(address, count) => transfers.vector(task, address, count).sum(span => i128(span.size))
-    :unknown => return none
+  match request.size {
+    :bytes(count) => min(count, max_size)
+    :vector(address, count) =>
+      min(transfers.vector(task, address, count).sum(span => span.size), max_size)
+    :unknown => none
   }
-
-  if 0 <= size { Int(min(size, max_write_size)) } else { none }
 }
 
 // Where it will end if all goes well.

@@ -209,15 +209,23 @@ def test_each_long_transfer_is_whole_while_ignored_signals_keep_coming():
                     assert slowly(channel(), lambda far: os.writev(far, parts)) == len(data)
                 assert slowly(sockets(), lambda far: as_socket(far).send(data)) == len(data)
                 assert slowly(sockets(), lambda far: as_socket(far).sendmsg(parts)) == len(data)
+                source = make("source"); os.write(source, data)
+                assert slowly(sockets(), lambda far: os.sendfile(far, source, 0, 1 << 62)) == len(data)
 
-                near, far = socket.socketpair(); far.send(b"early")
-                threading.Timer(0.2, far.send, [b" late"]).start()
-                assert near.recv(10, socket.MSG_WAITALL) == b"early late"
+                for receive in (lambda near: near.recv(10, socket.MSG_WAITALL),
+                                lambda near: near.recvmsg(10, 0, socket.MSG_WAITALL)[0]):
+                    near, far = socket.socketpair(); far.send(b"early")
+                    threading.Timer(0.2, far.send, [b" late"]).start()
+                    assert receive(near) == b"early late"
 
                 room = mmap.mmap(-1, 32 << 20); start = (ctypes.c_char * 1).from_buffer(room)
                 for device in "/dev/zero", "/dev/urandom":
                     assert libc.read(os.open(device, os.O_RDONLY), start, len(room)) == len(room)
                 assert libc.getrandom(start, len(room), 0) == len(room)
+
+                source, size = nameless("source", len(room)), len(room)
+                assert os.sendfile(nameless("copy"), source, 0, size) == size
+                assert os.copy_file_range(source, nameless("copy"), size, 0) == size
         """))
 
 
