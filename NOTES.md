@@ -1,19 +1,7 @@
 # Notes
 
 ## Open questions
-- **May a group move if some of its files outlive the job?** Redirecting a group moves all of its
-  files, and an output in memory is lost at the next restart. So such a group isn't recommended
-  unless the student passes `--mixed`. Its lasting files then take up memory, and save nothing.
-- **Does an old file take up space before the job opens it for writing?** No, since its lifetime
-  starts at that opening. So contents that the opening itself discards, as `>` does, never count.
-  But a file that's kept in memory between runs is there all along, so with `--mixed` the folder
-  may need more than the plan says.
-- **Are the ways in which tracing shows acceptable?** README.md lists those that are known, and they're
-  exceptions to rule 6. Removing them would take rewriting the job's calls, or doing a shell's job control.
-- **Is a recording with no checksum refused?** No, since a long job is costly to record again. Damage
-  to it can't be seen, so `report` and `plan` warn of that each time.
-- **When does a job end?** When its command exits, as for `time`. Processes that it leaves running
-  are let go, what they still hold has outlived the job, and `report` and `plan` warn of them.
+None. README.md lists the ways in which tracing still shows, which are the exceptions to rule 6.
 
 ## Rules that must always hold
 1. The groups that I'm told to move fit in my memory together, at every recorded moment.
@@ -31,10 +19,18 @@
     work for writing there, or renamed or linked it there.
 
 ## Other rules
+- A group with both scratch and lasting files stays unless the student passes `--mixed`. Its lasting
+  files then take up memory, and save nothing.
+- An old file takes up space from when the job opens it for writing. So contents that the opening
+  itself discards, as `>` does, never count.
+- A job ends when its command exits, as for `time`. Processes that it leaves running are let go,
+  what they still hold has outlived the job, and `report` and `plan` warn of them.
+- A recording with no checksum is read, and `report` and `plan` warn each time that damage to it
+  can't be seen.
 - A file's program is an executable, so a script's files belong to its interpreter. A file keeps its
   folder even if it's renamed later.
-- A rename or a link holds a group back even if the file only becomes the job's later, or is moved on
-  again. So does one whose process is killed during it. One that fails doesn't.
+- A rename or a link holds a group back even if the file only becomes the job's later, or is moved
+  on again. So does one whose process is killed during it. One that fails doesn't.
 - Opening an inherited file again for writing, as by /dev/stdout, makes it the job's like any other.
 - The kernel's own files, in /proc and /sys, are never the job's.
 - A folder that's gone when the job ends, such as one from mkdtemp, counts as the nearest folder
@@ -51,10 +47,11 @@
 - The search for the best plan stops after a fixed amount of work, and the plan then says so. It still
   saves at least as much as any one group that could be moved by itself.
 - Ctrl-C and Ctrl-\ are left to the job. SIGTERM, SIGHUP, SIGUSR1 and SIGUSR2 are passed on to it,
-  unless it has the same signal waiting or has had it within about a second, as when its whole process
-  group is sent one.
-- After Ctrl-Z, the recorder stops once the job's command has, and not at all if that carries on. The
-  job's other processes get a second to stop too. One that's slower is continued when it stops itself.
+  unless it has the same signal waiting or has had it within about a second, as when its whole
+  process group is sent one.
+- After Ctrl-Z, the recorder stops once the job's command has, and not at all if that carries on.
+  The job's other processes get a second to stop too. One that's slower is continued when it stops
+  itself.
 - The recording is saved when the job ends, and is a hidden file beside its destination until then. If
   the recorder is killed, the job carries on.
 - A recording that's cut short or makes no sense is refused, as is one that adds up to over 4 EiB.

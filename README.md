@@ -40,9 +40,9 @@ A group in which some files outlive the job stays where it is, because a restart
 With `plan --mixed` it may move, and you're reminded to copy those files out.
 
 Such a file also holds back the group of each other program that opens it for writing, in the folder
-that it's in then, and of each program that renames or links it, in the folder of the new name. Those
-groups stay even with `--mixed`, since their peaks don't cover the file. Writing through an inherited
-descriptor holds nothing back, and nor does renaming a whole folder.
+that it's in then, and of each program that renames or links it, in the folder of the new name.
+Those groups stay even with `--mixed`, since their peaks don't cover the file. Writing through an
+inherited descriptor holds nothing back, and nor does renaming a whole folder.
 
 | Column | Meaning |
 |-|-|
@@ -56,6 +56,8 @@ descriptor holds nothing back, and nor does renaming a whole folder.
 
 Traffic is an estimate. It's what the job asked of the file system, and the page cache may have kept
 some of it from the disk. Another run of the job may need more memory, so leave some spare.
+Files that you keep in the memory-backed folder between runs need room besides, since a file only
+counts from when the job opens it for writing.
 
 `record` exits with its job's code, or with 127 or 126 if the command is missing or can't be run.
 The tool's own failures give 125, and a wrong command line gives 2.
@@ -73,35 +75,39 @@ whether or not the job then changes it.
 Files that the job only opens for reading aren't followed. Nor is a descriptor that the job
 inherits, as from `scratch record ... >> log`, unless the job empties its file.
 
-A recording ends with a count and a checksum of its lines, and is refused if they don't match. One by
-an earlier version doesn't show who else handles each file. The oldest also have no checksum, and may
-leave out files that were edited in place. They're still read, with a warning to record the job again.
+A recording ends with a count and a checksum of its lines, and is refused if they don't match. One
+by an earlier version doesn't show who else handles each file. The oldest also have no checksum, and
+may leave out files that were edited in place. They're still read, with a warning to record the job
+again.
 
 ## How it works
 
 `record` stops the job at each system call with ptrace. It asks /proc which file a descriptor stands
 for, and inotify when a file is really gone. That costs tens of microseconds a call, so a job that
 makes many small calls runs far slower, and its lifetimes stretch. If a process outside the job
-resizes one of its files, that's only seen when the job next uses the file. If one thread truncates a
-file while others are writing to it, their writes are taken to have finished first, so the peak may be
-too high. It can be too low if several append at once and it's cut to no less than any one would leave.
+resizes one of its files, that's only seen when the job next uses the file. If one thread truncates
+a file while others are writing to it, their writes are taken to have finished first, so the peak
+may be too high. It can be too low if several append at once, and the file is cut to a length that
+no one of them would have passed alone.
 
-Linux delivers even an ignored signal to a traced job. If that interrupts a call like epoll_wait,
-or a long write, `record` has the job carry on with it, and ends it when its original time is up.
+Linux delivers even an ignored signal to a traced job. If that interrupts a wait such as epoll_wait,
+or a long write, `record` has the job carry on with the call for the time or the bytes that are
+left.
 
 A job that's being recorded can differ from one that runs alone:
 - It can't gain privileges by setuid, or use ptrace itself.
-- A signal that it ignores can still make a few rare calls return early with the part that they've done,
-  such as sendmmsg, splice and the waits of io_uring and AIO.
+- A signal that it ignores can still make sendmmsg, splice, a wait of io_uring or AIO and the like
+  return the part that they've done. It can also let in a signal that a call such as epoll_pwait was
+  holding back.
 - If the recorder is killed during a call that it has restarted, a wait may last longer, and a write
   may report fewer bytes than it wrote.
-- Once Ctrl-Z has stopped its command, all of its processes wait until the recorder is continued, as by
-  `fg` or `bg`. If the command stops without Ctrl-Z, the shell isn't told until you press that.
+- Once Ctrl-Z has stopped its command, all of its processes wait until the recorder is continued, as
+  by `fg` or `bg`. If the command stops without Ctrl-Z, the shell isn't told until you press that.
 - It starts with SIGCHLD not ignored. Stet's runtime resets that before the tool can look.
-- The runtime also fills a closed standard stream with a /dev/null that's open the wrong way, so the job
-  gets such a stream closed, even after `0> /dev/null`. It stays open if the recorder can see that its
-  parent has it too, or if it's the input and SIGHUP is ignored, as under nohup. There a closed input is
-  open.
+- The runtime also fills a closed standard stream with a /dev/null that's open the wrong way, so the
+  job gets such a stream closed, even after `0> /dev/null`. It stays open if the recorder can see
+  that its parent has it too, or if it's the input and SIGHUP is ignored, as under nohup. So an
+  input that was closed is open if SIGHUP is ignored.
 
 The system calls are in src/linux.c, which runs inside the program and outside package.stet's limits.
 
@@ -142,18 +148,21 @@ Only tested:
 - Finding the job's files, measuring them, counting each once, and knowing when it's gone. Jobs that
   are drawn at random are compared with a model, and with what they leave on the disk. They use an
   earlier run's files and hard links, and their processes copy, pass, inherit and map descriptors.
-  Other jobs free space during another thread's long call, and compete for inode numbers.
-- Seeing who opens, renames and links each file, and where. Drawn jobs' plans are compared with a model.
+  Other jobs free space or truncate a file during another thread's long call, and compete for inode
+  numbers.
+- Seeing who opens, renames and links each file, and where. Drawn jobs' plans are compared with a
+  model.
 - That a job behaves as it does alone, and the rest of `record`, on real jobs with threads and
-  signals.
+  signals, and under an interactive bash.
 
 The early notices of older kernels are only imitated. On such a kernel, a
 hard-linked file may be taken for gone while only a process outside the job holds it, or if such a
 process gave it a second name and the job never used it while it had both.
 
-On a file system that has no file handles, such as most containers' overlays, an inode's number is all
-that tells files apart. If a nameless file has the number of a hard-linked one that seems to have gone,
-you're warned, and the linked one counts as outliving the job. That can hold back groups that were safe
-to move. Such a file, or one that can't be watched, counts again each time it's overwritten, and a later
-file with its number is taken for it unless that's empty when it's opened. And if the job renames a file
-that isn't its own, a lasting file that later gets the number holds back the renamer's group, unwarned.
+On a file system that has no file handles, such as most containers' overlays, an inode's number is
+all that tells files apart. If a nameless file has the number of a hard-linked one that seems to
+have gone, you're warned, and the linked one counts as outliving the job. That can hold back groups
+that were safe to move. Such a file, or one that can't be watched, counts again each time it's
+overwritten, and a later file with its number is taken for it unless that's empty when it's opened.
+And if the job renames or links a file that isn't its own, a lasting file that later gets its number
+holds back that group too, with no warning.
