@@ -29,7 +29,8 @@ def wait_to_tidy_and_stop():
     def wait():
         while signal.sigwait([SIGTSTP]):
             time.sleep(0.5); say("tidied"); signal.raise_signal(SIGSTOP); say("resumed")
-    signal.pthread_sigmask(signal.SIG_BLOCK, [SIGTSTP]); threading.Thread(target=wait, daemon=True).start()
+    signal.pthread_sigmask(signal.SIG_BLOCK, [SIGTSTP])
+    threading.Thread(target=wait, daemon=True).start()
 def work():
     say("ready")
     while not os.path.exists(sys.argv[1]): time.sleep(0.01)
