@@ -181,4 +181,8 @@ def test_a_job_that_declined_to_stop_is_later_stopped_and_continued_by_itself():
     expect(process.communicate(b"awake", 30)[0], b"awake")
 
 
+# Whatever runs this script may have left these ignored, and a shell would pass that on.
+for number in signal.SIGTSTP, signal.SIGTTIN, signal.SIGTTOU, signal.SIGHUP:
+    signal.signal(number, signal.SIG_DFL)
+
 run_tests(globals())
