@@ -1,26 +1,32 @@
 # Notes
 
 ## Open questions
-None. README.md lists the ways in which tracing still shows, which are the exceptions to rule 6.
+- Should a folder that's gone in one run count as still there if another run only renames or links
+  a file into it? For now it doesn't, since it's no group's folder. So that run doesn't hold back the
+  group in the folder above.
 
 ## Rules that must always hold
-1. The groups that I'm told to move fit in my memory together, at every recorded moment.
+1. The groups that I'm told to move fit in my memory together, at every recorded moment, in whatever
+   order the runs go, and however up to `--at-once` of them overlap.
 2. A file counts once, however many processes, descriptors or names it has.
 3. A file takes up space until it's known to be gone. Closing it isn't enough, and nor is removing
    its name.
 4. A file that outlives the job is never treated as scratch.
 5. I'm not told that a choice is the best if another that fits would save more.
-6. Recording doesn't change what my job reads, writes or exits with.
+6. Recording doesn't change what my job reads, writes or exits with. README.md lists the exceptions.
 7. If a recording is damaged or may have missed something, I'm told.
-8. Without `--mixed`, I'm never told to move a group that includes lasting work, whether this run or
-   an earlier one began that file.
+8. Without `--mixed`, I'm never told to move a group that includes lasting work in any run, whether
+   that run or an earlier one began the file.
 9. The memory that a plan says it needs covers what the job's files already held.
 10. Without `--mixed`, I'm never told to redirect a program's folder if it opened the job's lasting
-    work for writing there, or renamed or linked it there.
+    work for writing there, or renamed or linked it there, in any run.
 
 ## Other rules
 - A group with both scratch and lasting files stays unless the student passes `--mixed`. Its lasting
-  files then take up memory, and save nothing.
+  files then take up memory until the whole queue has ended, and save nothing.
+- Files in different runs are different files, even if they have the same path.
+- A group that handles another group's lasting work in one run stays, even if all of its own files
+  are in other runs.
 - An old file takes up space from when the job opens it for writing. So contents that the opening
   itself discards, as `>` does, never count.
 - A job ends when its command exits, as for `time`. Processes that it leaves running are let go,
@@ -35,6 +41,8 @@ None. README.md lists the ways in which tracing still shows, which are the excep
 - The kernel's own files, in /proc and /sys, are never the job's.
 - A folder that's gone when the job ends, such as one from mkdtemp, counts as the nearest folder
   above it that's still there. A lasting folder inside another is a group of its own.
+- In a queue, a folder counts as still there in every run if it's a group's folder in any one of them,
+  for any program. That goes by the groups that each run has when it's planned alone.
 - A file's space is its length, or what the job has reserved with fallocate if that's more, rounded
   up to 4 KiB. Holes count, since a mapping can fill them unseen.
 - Files that are already in memory, as in /dev/shm, save nothing. Their groups aren't chosen, and
@@ -55,3 +63,5 @@ None. README.md lists the ways in which tracing still shows, which are the excep
 - The recording is saved when the job ends, and is a hidden file beside its destination until then. If
   the recorder is killed, the job carries on.
 - A recording that's cut short or makes no sense is refused, as is one that adds up to over 4 EiB.
+  A queue gets no plan if any of its recordings is refused, or if together they're over 4 EiB. The
+  error names the first one that's refused.
