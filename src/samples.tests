@@ -1,4 +1,5 @@
 // Small jobs and recordings, for the tests of several modules.
+import ./queue { AtOnce, Queue }
 import ./recording { Ended, Event, Started, Writer }
 import ./timeline { ByteCount, Change, Timeline }
 
@@ -14,6 +15,12 @@ pub fn small_timeline(changes: [(SmallFile, SmallSpace)]) -> Timeline {
     group_of: List.filled_by(2 * group_count, file => Size(file / 2)),
     changes: changes.map(((file, space)) => Change { file: Size(file), space: ByteCount(space) }),
   }
+}
+
+pub type SmallRun = List<(SmallFile, SmallSpace)>
+
+pub fn small_queue(runs: [SmallRun], at_once: AtOnce = 1) -> Queue {
+  Queue { group_count, runs: runs.map(changes => small_timeline(changes)), at_once }
 }
 
 // A whole recording of a job that took two seconds, with these events in its middle.

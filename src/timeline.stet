@@ -11,7 +11,8 @@ pub data Timeline { group_count: Size, group_of: List<Size>, changes: List<Chang
   where every group in group_of { group < group_count },
     every change in changes { change.file < group_of.size }
 
-pub data Peak { bytes: Int, moment: Size }
+// `left` is the space that's still taken up when the job has ended.
+pub data Peak { bytes: Int, moment: Size, left: Int }
 
 // The space that a file takes up after these changes, which is what the last one for it says.
 pub spec fn space_after(changes: [Change], file: Int) -> Int {
@@ -63,14 +64,15 @@ pub fn Timeline.peak(self, chosen: [Bool]) -> Peak {
   require chosen.size == @group_count
   claim every moment in 0..=@changes.size { @used(chosen, moment) <= result.bytes }
   claim result.moment <= @changes.size and @used(chosen, result.moment) == result.bytes
+  claim result.left == @used(chosen, @changes.size)
 
   var counted = List.filled(@group_of.size, 0), total = 0
-  var peak = Peak { bytes: 0, moment: 0 }
+  var bytes = 0, peak_moment: Size = 0
   for at, change in @changes {
     invariant counted.size == @group_of.size and total == counted.sum()
     invariant every file in 0..counted.size { counted[file] == @counted_space(chosen, at, file) }
-    invariant every moment in 0..=at { @used(chosen, moment) <= peak.bytes }
-    invariant peak.moment <= at and @used(chosen, peak.moment) == peak.bytes
+    invariant every moment in 0..=at { @used(chosen, moment) <= bytes }
+    invariant peak_moment <= at and @used(chosen, peak_moment) == bytes
 
     if chosen[@group_of[change.file]] {
       total += change.space - counted[change.file]
@@ -79,10 +81,13 @@ pub fn Timeline.peak(self, chosen: [Bool]) -> Peak {
 
     prove counted == range_list(0, counted.size).map(file => @counted_space(chosen, at + 1, file))
     prove total == @used(chosen, at + 1)
-    if total > peak.bytes { peak = Peak { bytes: total, moment: at + 1 } }
+    if total > bytes {
+      bytes = total
+      peak_moment = at + 1
+    }
   }
 
-  peak
+  Peak { bytes, moment: peak_moment, left: total }
 }
 
 // A change to the space that a group takes up. `at` is its position in the timeline's changes.
@@ -98,15 +103,19 @@ pub spec fn highest(steps: [Step]) -> Int {
   max(highest(steps[..steps.size - 1]), steps.sum(step => step.growth))
 }
 
+// Whether these steps give a group's peak, what it leaves, and its space at every moment.
+pub spec fn Timeline.are_steps(self, group: Int, steps: [Step]) -> Bool {
+  @is_group_peak(group, highest(steps))
+    and steps.sum(step => step.growth) == @group_space(group, @changes.size)
+    and every moment in 0..=@changes.size {
+      growth_before(steps, moment) == @group_space(group, moment)
+    }
+}
+
 // Returns each group's steps, in order.
 pub fn Timeline.steps_by_group(self) -> List<List<Step>> {
   claim result.size == @group_count
-  claim every group, steps in result { @is_group_peak(group, highest(steps)) }
-  claim every group, steps in result {
-    every moment in 0..=@changes.size {
-      growth_before(steps, moment) == @group_space(group, moment)
-    }
-  }
+  claim every group, steps in result { @are_steps(group, steps) }
 
   var steps = List.filled(@group_count, List<Step>()), spaces = List.filled(@group_of.size, 0)
   for at, change in @changes {

@@ -8,11 +8,12 @@ fn timeline_of(changes: [(Size, ByteCount)]) -> Timeline {
 }
 
 test "a job with no changes takes up nothing" {
-  expect timeline_of([]).peak([true, true]) == Peak { bytes: 0, moment: 0 }
+  expect timeline_of([]).peak([true, true]) == Peak { bytes: 0, moment: 0, left: 0 }
 }
 
 test "a file's new size replaces its old one" {
-  expect timeline_of([(0, 5), (0, 8), (0, 2)]).peak([true, true]) == Peak { bytes: 8, moment: 2 }
+  expect timeline_of([(0, 5), (0, 8), (0, 2)]).peak([true, true])
+    == Peak { bytes: 8, moment: 2, left: 2 }
 }
 
 test "files that overlap add up, and files that take turns don't" {
