@@ -3,6 +3,7 @@ import ./groups { Group, Grouping, has_one_for_each_origin }
 import ./history { File, History, handles_others_work, moment_after }
 import ./knapsack { picked_sum }
 import ./planner { Plan, moves_alone }
+import ./queue { Queue }
 import ./recording {
   Event, Origin, handles_lasting_file, has_every_peak, is_gone_after, is_within, memory_after,
   size_after,
@@ -230,7 +231,8 @@ fn choose(grouping: Grouping, memory: ByteCount, mixed: MixedGroups) -> Plan {
     }
   }
 
-  planner.plan(grouping.timeline, savings, memory)
+  queue = Queue { group_count: savings.size, runs: [grouping.timeline], at_once: 1 }
+  planner.plan(queue, savings, memory)
 }
 
 // Explains why a group that wasn't chosen stays where it is.

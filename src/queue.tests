@@ -1,4 +1,6 @@
-import ./samples { SmallFile, SmallRun, SmallSpace, group_count, small_queue }
+import ./samples {
+  FewAtOnce, SmallFile, SmallRun, SmallSpace, group_count, slow_need, slow_spaces, small_queue,
+}
 
 fn need_of_all(runs: [SmallRun], at_once: AtOnce) -> Int {
   small_queue(runs, at_once).need(List.filled(group_count, true)).bytes
@@ -24,33 +26,6 @@ test "the run with the highest peak isn't always the worst one to have running" 
   expect small_queue([[(0, 10), (0, 9)], [(0, 4), (0, 0)]]).need(List.filled(group_count, true))
     == Need { bytes: 13, moments: [2, 1] }
 }
-
-// The space that the chosen groups take up in one run, at each of its moments.
-fn slow_spaces(changes: [(SmallFile, SmallSpace)], chosen: [Bool]) -> List<Int> {
-  var spaces = List.filled(2 * group_count, 0), totals: List<Int> = [0]
-  for (file, space) in changes {
-    if chosen[file / 2] { spaces[file] = space }
-    totals.push(spaces.sum())
-  }
-
-  totals
-}
-
-// Tries every run at every one of its moments. It's only running between its first and its last.
-fn slow_need(runs: [List<Int>], at_once: Int) -> Int {
-  spaces = runs.first() else return 0
-  var most = 0
-  for moment, space in spaces {
-    running = if 0 < moment < spaces.size - 1 { 1 } else { 0 }
-    if running <= at_once {
-      most = max(most, space + slow_need(runs[1..], at_once - running))
-    }
-  }
-
-  most
-}
-
-type FewAtOnce = Int where 1 <= it <= 4
 
 test "the need is the most that any timing of the runs takes up" (
   drawn: [[(SmallFile, SmallSpace); 5]; 4],

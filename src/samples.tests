@@ -23,6 +23,33 @@ pub fn small_queue(runs: [SmallRun], at_once: AtOnce = 1) -> Queue {
   Queue { group_count, runs: runs.map(changes => small_timeline(changes)), at_once }
 }
 
+// The space that the chosen groups take up in one run, at each of its moments.
+pub fn slow_spaces(changes: [(SmallFile, SmallSpace)], chosen: [Bool]) -> List<Int> {
+  var spaces = List.filled(2 * group_count, 0), totals: List<Int> = [0]
+  for (file, space) in changes {
+    if chosen[file / 2] { spaces[file] = space }
+    totals.push(spaces.sum())
+  }
+
+  totals
+}
+
+// Tries every run at every one of its moments. It's only running between its first and its last.
+pub fn slow_need(runs: [List<Int>], at_once: Int) -> Int {
+  spaces = runs.first() else return 0
+  var most = 0
+  for moment, space in spaces {
+    running = if 0 < moment < spaces.size - 1 { 1 } else { 0 }
+    if running <= at_once {
+      most = max(most, space + slow_need(runs[1..], at_once - running))
+    }
+  }
+
+  most
+}
+
+pub type FewAtOnce = Int where 1 <= it <= 4
+
 // A whole recording of a job that took two seconds, with these events in its middle.
 pub fn recording_of(events: [Event], exit_code: u8 = 0) -> Text {
   var writer = Writer()

@@ -1,21 +1,19 @@
 // Why the best pick among the candidates is the best choice among all of the groups.
 part of planner
 
-spec fn is_worth_moving(timeline: Timeline, savings: [Int], memory: Int, group: Int) -> Bool {
-  (savings.get(group) else 0) > 0 and timeline.fits_alone(group, memory)
+spec fn is_worth_moving(queue: Queue, savings: [Int], memory: Int, group: Int) -> Bool {
+  (savings.get(group) else 0) > 0 and queue.fits(queue.only(group), memory)
 }
 
-spec fn are_candidates(timeline: Timeline, savings: [Int], memory: Int, groups: [Int]) -> Bool {
-  savings.size == timeline.group_count
-    and groups == range_list(0, savings.size)
-      .filter(group => is_worth_moving(timeline, savings, memory, group))
+spec fn are_candidates(queue: Queue, savings: [Int], memory: Int, groups: [Int]) -> Bool {
+  savings.size == queue.group_count
+    and groups
+      == range_list(0, savings.size).filter(group => is_worth_moving(queue, savings, memory, group))
 }
 
 // Whether the plan's peak and saving are those of its choice.
-spec fn is_measured(timeline: Timeline, savings: [Int], plan: Plan) -> Bool {
-  timeline.fits(plan.chosen, plan.peak)
-    and plan.saving == picked_sum(savings, plan.chosen)
-    and any moment in 0..=timeline.changes.size { timeline.used(plan.chosen, moment) == plan.peak }
+spec fn is_measured(queue: Queue, savings: [Int], plan: Plan) -> Bool {
+  queue.needs(plan.chosen, plan.peak) and plan.saving == picked_sum(savings, plan.chosen)
 }
 
 // The part of a choice that's about these groups.
@@ -55,6 +53,22 @@ proof fn groups_add_up(timeline: Timeline, chosen: [Bool], moment: Int) {
   }
 }
 
+spec fn queue_spaces(queue: Queue, moments: [Int]) -> [Int] {
+  range_list(0, queue.group_count).map(group => queue.group_space(group, moments))
+}
+
+// Adding up group by group gives what adding up run by run does.
+proof fn runs_add_up(queue: Queue, chosen: [Bool], moments: [Int]) {
+  require chosen.size == queue.group_count, queue.may_be_at(moments)
+  claim picked_sum(queue_spaces(queue, moments), chosen) == queue.used(chosen, moments)
+
+  prove every run, timeline in queue.runs {
+    picked_sum(spaces(timeline, moments[run]), chosen) == timeline.used(chosen, moments[run])
+  } by {
+    groups_add_up(timeline, chosen, moments[run])
+  }
+}
+
 proof fn sum_among(groups: [Int], amounts: [Int], chosen: [Bool]) {
   require every group in groups { 0 <= group < amounts.size }
   claim picked_sum(groups.map(group => amounts[group]), among(groups, chosen))
@@ -62,39 +76,39 @@ proof fn sum_among(groups: [Int], amounts: [Int], chosen: [Bool]) {
 }
 
 proof fn candidates_fit(
-  timeline: Timeline,
+  queue: Queue,
   savings: [Int],
   memory: Int,
   groups: [Int],
   chosen: [Bool],
-  moment: Int,
+  moments: [Int],
 ) {
-  require are_candidates(timeline, savings, memory, groups), timeline.fits(chosen, memory)
-  require 0 <= moment <= timeline.changes.size
-  claim picked_sum(groups.map(group => timeline.group_space(group, moment)), among(groups, chosen))
+  require are_candidates(queue, savings, memory, groups), queue.fits(chosen, memory)
+  require queue.may_be_at(moments)
+  claim picked_sum(groups.map(group => queue.group_space(group, moments)), among(groups, chosen))
     <= memory
 
-  amounts = spaces(timeline, moment)
-  groups_add_up(timeline, chosen, moment)
+  amounts = queue_spaces(queue, moments)
+  runs_add_up(queue, chosen, moments)
   sum_among(groups, amounts, chosen)
-  prove groups.map(group => timeline.group_space(group, moment))
+  prove groups.map(group => queue.group_space(group, moments))
     == groups.map(group => amounts[group])
 }
 
 proof fn candidates_have_the_saving(
-  timeline: Timeline,
+  queue: Queue,
   savings: [Int],
   memory: Int,
   groups: [Int],
   chosen: [Bool],
 ) {
-  require are_candidates(timeline, savings, memory, groups), timeline.fits(chosen, memory)
+  require are_candidates(queue, savings, memory, groups), queue.fits(chosen, memory)
   claim picked_sum(savings, chosen)
     <= picked_sum(groups.map(group => savings[group]), among(groups, chosen))
 
   sum_among(groups, savings, chosen)
   prove every group, is_chosen in chosen {
-    if is_chosen { timeline.fits_alone(group, memory) }
+    if is_chosen { queue.fits(queue.only(group), memory) }
   }
 }
 
