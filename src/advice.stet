@@ -1,9 +1,9 @@
 // Decides which groups may move into memory, which of those should, and why the rest stay.
-import ./groups { Group, Grouping, has_one_for_each_origin }
+import ./groups { Group, Grouping, all_files, are_groups_of, has_one_for_each_origin }
 import ./history { File, History, handles_others_work, moment_after }
 import ./knapsack { picked_sum }
-import ./planner { Plan, moves_alone }
-import ./queue { Queue }
+import ./planner { Plan }
+import ./queue { AtOnce, Queue }
 import ./recording {
   Event, Origin, handles_lasting_file, has_every_peak, is_gone_after, is_within, memory_after,
   size_after,
@@ -53,6 +53,9 @@ fn is_held_back(group: Group, mixed: MixedGroups) -> Bool {
   group.handles_others_work or (mixed is :stay and group.files.any(file => file.outlives_job()))
 }
 
+// What the student has to plan for.
+pub data Setup { memory: ByteCount, at_once: AtOnce, mixed: MixedGroups }
+
 // The plan's choices are about these groups.
 pub data Advice { groups: List<Group>, plan: Plan } where plan.chosen.size == groups.size
 
@@ -69,6 +72,25 @@ pub spec fn memory_needed(files: [File], moved: [Origin], events: [Event]) -> In
 pub spec fn fits(history: History, moved: [Origin], memory: Int) -> Bool {
   every count in 0..=history.events.size {
     memory_needed(history.files, moved, history.events[..count]) <= memory
+  }
+}
+
+// Whether the runs could be this far through their events at the same time. One that has had none
+// hasn't started, and one that has had them all has finished.
+pub spec fn is_timing(runs: [History], at_once: Int, counts: [Int]) -> Bool {
+  counts.size == runs.size
+    and (every run, count in counts { 0 <= count <= runs[run].events.size })
+    and range_list(0, runs.size).count(run => 0 < counts[run] < runs[run].events.size) <= at_once
+}
+
+pub spec fn memory_needed_by_all(runs: [History], moved: [Origin], counts: [Int]) -> Int {
+  range_list(0, runs.size)
+    .sum(run => memory_needed(runs[run].files, moved, runs[run].events[..counts[run]]))
+}
+
+pub spec fn always_fits(runs: [History], at_once: Int, moved: [Origin], memory: Int) -> Bool {
+  every counts: List<Int> {
+    if is_timing(runs, at_once, counts) { memory_needed_by_all(runs, moved, counts) <= memory }
   }
 }
 
@@ -89,73 +111,67 @@ pub spec fn traffic_saved(files: [File], moved: [Origin]) -> Int {
 }
 
 // Whether the student could be told to move these origins.
-pub spec fn is_allowed(history: History, moved: [Origin], memory: Int, mixed: MixedGroups) -> Bool {
-  fits(history, moved, memory)
-    and leaves_others_work(history, moved)
-    and (mixed is :may_move or moves_only_scratch(history, moved))
+pub spec fn is_allowed(runs: [History], setup: Setup, moved: [Origin]) -> Bool {
+  always_fits(runs, setup.at_once, moved, setup.memory) and every run in runs {
+    leaves_others_work(run, moved) and (setup.mixed is :may_move or moves_only_scratch(run, moved))
+  }
 }
 
-pub fn advise(history: History, memory: ByteCount, mixed: MixedGroups) -> Advice {
-  claim fits(history, result.moved(), result.plan.peak) and result.plan.peak <= memory
-  claim if mixed is :stay { moves_only_scratch(history, result.moved()) }
-  claim leaves_others_work(history, result.moved())
-  claim result.plan.saving == traffic_saved(history.files, result.moved())
+pub fn advise(runs: [History], setup: Setup) -> Advice {
+  claim always_fits(runs, setup.at_once, result.moved(), result.plan.peak)
+  claim result.plan.peak <= setup.memory
+  claim every run in runs {
+    if setup.mixed is :stay { moves_only_scratch(run, result.moved()) }
+  }
+
+  claim every run in runs { leaves_others_work(run, result.moved()) }
+  claim result.plan.saving == traffic_saved(all_files(runs), result.moved())
 
   // Redirecting a whole folder puts no lasting work in memory, whoever's it is.
-  claim every event in history.events {
-    if mixed is :stay and event is :handled(handled) {
-      every origin in result.moved() { not handles_lasting_file(history.events, origin, handled) }
+  claim every run in runs {
+    every event in run.events {
+      if setup.mixed is :stay and event is :handled(handled) {
+        every origin in result.moved() { not handles_lasting_file(run.events, origin, handled) }
+      }
     }
   }
 
   // A plan that isn't known to be the best still saves as much as any one group could.
   claim every origin: Origin {
-    if is_allowed(history, [origin], memory, mixed) {
-      traffic_saved(history.files, [origin]) <= result.plan.saving
+    if is_allowed(runs, setup, [origin]) {
+      traffic_saved(all_files(runs), [origin]) <= result.plan.saving
     }
   }
 
   claim if result.plan.is_best {
     every other: List<Origin> {
-      if is_allowed(history, other, memory, mixed) {
-        traffic_saved(history.files, other) <= result.plan.saving
+      if is_allowed(runs, setup, other) {
+        traffic_saved(all_files(runs), other) <= result.plan.saving
       }
     }
   }
 
-  grouping = groups.group_files(history)
-  plan = choose(grouping, memory, mixed)
+  grouping = groups.group_files(runs, setup.at_once)
+  plan = choose(grouping, setup.memory, setup.mixed)
+  spec moved = chosen_origins(grouping.groups, plan.chosen)
   proof chosen_means_moved(grouping.groups, plan.chosen)
-  proof fit_carries_over(
-    history,
-    grouping.timeline,
-    plan.chosen,
-    chosen_origins(grouping.groups, plan.chosen),
-    plan.peak,
-  )
-  proof same_saving(
-    history.files,
-    grouping.groups,
-    plan.chosen,
-    chosen_origins(grouping.groups, plan.chosen),
-  )
+  proof fit_carries_over(runs, grouping.queue, plan.chosen, moved, plan.peak)
+  proof same_saving(all_files(runs), grouping.groups, plan.chosen, moved)
   prove every other: List<Origin> {
-    if is_allowed(history, other, memory, mixed) {
-      may_choose(grouping, choice_of(grouping.groups, other), memory, mixed)
+    if is_allowed(runs, setup, other) {
+      may_choose(grouping, choice_of(grouping.groups, other), setup.memory, setup.mixed)
         and picked_sum(group_savings(grouping.groups), choice_of(grouping.groups, other))
-          == traffic_saved(history.files, other)
+          == traffic_saved(all_files(runs), other)
     }
   } by {
-    rival_carries_over(history, grouping, other, memory, mixed)
+    rival_carries_over(runs, setup, grouping, other)
   }
 
   prove every origin: Origin {
-    if is_allowed(history, [origin], memory, mixed) {
-      traffic_saved(history.files, [origin]) <= plan.saving
-    }
+    if is_allowed(runs, setup, [origin]) { traffic_saved(all_files(runs), [origin]) <= plan.saving }
   } by {
-    rival_carries_over(history, grouping, [origin], memory, mixed)
-    single_carries_over(grouping, origin, memory, mixed, plan.saving)
+    rival_carries_over(runs, setup, grouping, [origin])
+    single_carries_over(grouping, origin, setup.memory, setup.mixed, plan.saving)
   }
 
   Advice { groups: grouping.groups, plan }
@@ -192,10 +208,7 @@ pub proof fn fits_all_that_was_seen(
 
 fn choose(grouping: Grouping, memory: ByteCount, mixed: MixedGroups) -> Plan {
   claim result.chosen.size == grouping.groups.size
-  claim every moment in 0..=grouping.timeline.changes.size {
-    grouping.timeline.used(result.chosen, moment) <= result.peak
-  }
-
+  claim grouping.queue.needs(result.chosen, result.peak)
   claim result.peak <= memory
   claim result.saving == picked_sum(group_savings(grouping.groups), result.chosen)
 
@@ -231,8 +244,7 @@ fn choose(grouping: Grouping, memory: ByteCount, mixed: MixedGroups) -> Plan {
     }
   }
 
-  queue = Queue { group_count: savings.size, runs: [grouping.timeline], at_once: 1 }
-  planner.plan(queue, savings, memory)
+  planner.plan(grouping.queue, savings, memory)
 }
 
 // Explains why a group that wasn't chosen stays where it is.

@@ -74,5 +74,5 @@ test "holding growth back loses no peak, whichever groups are chosen" (
   ledger.finish()
   var reader = history.Reader()
   for line in recording_of(ledger.take_events()).lines() { reader.add_line(line) }
-  expect groups.group_files(reader.finish()).timeline.peak(chosen).bytes == peak
+  expect groups.group_files([reader.finish()]).queue.need(chosen).bytes == peak
 }

@@ -3,7 +3,7 @@ import exec
 import io
 import settings
 import system
-import ./advice { MixedGroups }
+import ./advice { MixedGroups, Setup }
 import ./groups
 import ./history { History }
 import ./linux
@@ -95,14 +95,15 @@ fn print(text: Str) {
   io.write_stdout(text) catch e { fail Failure { message: "the output is incomplete: {e}" } }
 }
 
-fn show_report(job: History, options: ReportOptions) {
+fn show_report(take job: History, options: ReportOptions) {
   if options.files { return print(report.of_files(job)) }
-  print(report.of_groups(job, groups.group_files(job).groups))
+  runs = [job]
+  print(report.of_groups(runs[0], groups.group_files(runs).groups))
 }
 
 fn show_plan(job: History, options: PlanOptions) {
   mixed: MixedGroups = if options.mixed { :may_move } else { :stay }
-  advised = advice.advise(job, options.memory.bytes, mixed)
+  advised = advice.advise([job], Setup { memory: options.memory.bytes, at_once: 1, mixed })
   print(report.of_plan(job, advised.groups, advised.plan, options.memory.bytes, mixed))
 }
 

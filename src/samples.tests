@@ -1,4 +1,5 @@
 // Small jobs and recordings, for the tests of several modules.
+import ./history { History }
 import ./queue { AtOnce, Queue }
 import ./recording { Ended, Event, Started, Writer }
 import ./timeline { ByteCount, Change, Timeline }
@@ -57,4 +58,10 @@ pub fn recording_of(events: [Event], exit_code: u8 = 0) -> Text {
     writer.line(:started(Started { command: ["render", "hall.scene"], has_handlers: true }))
   for event in events { text += writer.line(event) }
   text + writer.line(:ended(Ended { at: 2_000_000, exit_code }))
+}
+
+pub fn history_of(events: [Event]) -> History {
+  var reader = history.Reader()
+  for line in recording_of(events).lines() { reader.add_line(line) }
+  reader.finish()
 }

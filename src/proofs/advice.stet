@@ -42,21 +42,53 @@ proof fn same_need(
     == timeline.used(chosen, moment_after(history.events[..count]))
 }
 
+spec fn moments_after(runs: [History], counts: [Int]) -> [Int] {
+  range_list(0, runs.size).map(run => moment_after(runs[run].events[..counts[run]]))
+}
+
+// Whether a choice among the groups moves the same files in every run as these origins do.
+spec fn moves_the_same(runs: [History], queue: Queue, chosen: [Bool], moved: [Origin]) -> Bool {
+  queue.runs.size == runs.size
+    and every number, run in runs { is_same_choice(run, queue.runs[number], chosen, moved) }
+}
+
+proof fn same_need_of_all(
+  runs: [History],
+  queue: Queue,
+  chosen: [Bool],
+  moved: [Origin],
+  counts: [Int],
+) {
+  require moves_the_same(runs, queue, chosen, moved), is_timing(runs, queue.at_once, counts)
+  claim queue.may_be_at(moments_after(runs, counts))
+  claim memory_needed_by_all(runs, moved, counts) == queue.used(chosen, moments_after(runs, counts))
+
+  moments = moments_after(runs, counts)
+  prove every number, run in runs {
+    0 <= moments[number] <= queue.runs[number].changes.size
+      and memory_needed(run.files, moved, run.events[..counts[number]])
+        == queue.runs[number].used(chosen, moments[number])
+  } by {
+    same_need(run, queue.runs[number], chosen, moved, counts[number])
+  }
+}
+
 proof fn fit_carries_over(
-  history: History,
-  timeline: Timeline,
+  runs: [History],
+  queue: Queue,
   chosen: [Bool],
   moved: [Origin],
   memory: Int,
 ) {
-  require is_same_choice(history, timeline, chosen, moved)
-  require every moment in 0..=timeline.changes.size { timeline.used(chosen, moment) <= memory }
-  claim fits(history, moved, memory)
+  require moves_the_same(runs, queue, chosen, moved), queue.fits(chosen, memory)
+  claim always_fits(runs, queue.at_once, moved, memory)
 
-  prove every count in 0..=history.events.size {
-    memory_needed(history.files, moved, history.events[..count]) <= memory
+  prove every counts: List<Int> {
+    if is_timing(runs, queue.at_once, counts) {
+      memory_needed_by_all(runs, moved, counts) <= memory
+    }
   } by {
-    same_need(history, timeline, chosen, moved, count)
+    same_need_of_all(runs, queue, chosen, moved, counts)
   }
 }
 
@@ -124,7 +156,7 @@ spec fn choice_of(groups: [Group], moved: [Origin]) -> [Bool] {
 }
 
 spec fn may_choose(grouping: Grouping, chosen: [Bool], memory: Int, mixed: MixedGroups) -> Bool {
-  grouping.timeline.fits(chosen, memory) and every number, group in grouping.groups {
+  grouping.queue.fits(chosen, memory) and every number, group in grouping.groups {
     if chosen[number] { may_move(group, mixed) }
   }
 }
@@ -134,57 +166,52 @@ spec fn may_move(group: Group, mixed: MixedGroups) -> Bool {
     and (mixed is :may_move or every file in group.files { file.gone_at is not none })
 }
 
-// The timeline has no moments but those of the events.
-proof fn moment_is_recorded(events: [Event], moment: Int) {
-  require 0 <= moment <= moment_after(events)
-  claim any count in 0..=events.size { moment_after(events[..count]) == moment }
-  decreases events.size
+// The timeline has no moments but those of the events. This is how many come before one.
+spec fn count_at(events: [Event], moment: Int) -> Int {
+  claim 0 <= result <= events.size
+  claim if 0 <= moment <= moment_after(events) { moment_after(events[..result]) == moment }
 
-  if moment < moment_after(events) { moment_is_recorded(events[..events.size - 1], moment) }
+  if moment <= 0 { return 0 }
+  if moment >= moment_after(events) { return events.size }
+  count_at(events[..events.size - 1], moment)
+}
+
+proof fn fit_carries_back(
+  runs: [History],
+  queue: Queue,
+  chosen: [Bool],
+  moved: [Origin],
+  memory: Int,
+) {
+  require moves_the_same(runs, queue, chosen, moved), chosen.size == queue.group_count
+  require always_fits(runs, queue.at_once, moved, memory)
+  claim queue.fits(chosen, memory)
+
+  prove every moments: List<Int> {
+    if queue.may_be_at(moments) { queue.used(chosen, moments) <= memory }
+  } by {
+    counts = range_list(0, runs.size).map(run => count_at(runs[run].events, moments[run]))
+    same_need_of_all(runs, queue, chosen, moved, counts)
+    prove moments_after(runs, counts) == moments
+  }
 }
 
 // Any origins that could be moved are a choice that the planner had, with the same saving.
-proof fn rival_carries_over(
-  history: History,
-  grouping: Grouping,
-  moved: [Origin],
-  memory: Int,
-  mixed: MixedGroups,
-) {
-  require is_allowed(history, moved, memory, mixed), has_one_for_each_origin(grouping.groups)
-  require grouping.timeline.changes == history.changes
-  require grouping.timeline.group_of.size == history.files.size
-  require every at, file in history.files {
-    grouping.groups[grouping.timeline.group_of[at]].origin == file.origin
-  }
-
-  require every group in grouping.groups {
-    group.files == history.files.filter(file => file.origin == group.origin)
-  }
-
-  require every group in grouping.groups {
-    group.handles_others_work == history.handling_others_work.has(group.origin)
-  }
+proof fn rival_carries_over(runs: [History], setup: Setup, grouping: Grouping, moved: [Origin]) {
+  require is_allowed(runs, setup, moved), grouping.is_of(runs)
+  require grouping.queue.at_once == setup.at_once
 
   spec chosen = choice_of(grouping.groups, moved)
-  claim may_choose(grouping, chosen, memory, mixed)
-  claim picked_sum(group_savings(grouping.groups), chosen) == traffic_saved(history.files, moved)
+  claim may_choose(grouping, chosen, setup.memory, setup.mixed)
+  claim picked_sum(group_savings(grouping.groups), chosen) == traffic_saved(all_files(runs), moved)
 
-  timeline = grouping.timeline
-  same_saving(history.files, grouping.groups, chosen, moved)
-  prove every moment in 0..=timeline.changes.size { timeline.used(chosen, moment) <= memory } by {
-    moment_is_recorded(history.events, moment)
-    prove every count in 0..=history.events.size {
-      timeline.used(chosen, moment_after(history.events[..count])) <= memory
-    } by {
-      same_need(history, timeline, chosen, moved, count)
-    }
-  }
+  same_saving(all_files(runs), grouping.groups, chosen, moved)
+  fit_carries_back(runs, grouping.queue, chosen, moved, setup.memory)
 }
 
 spec fn beats_each_group(grouping: Grouping, memory: Int, mixed: MixedGroups, saving: Int) -> Bool {
   saving >= 0 and every number, group in grouping.groups {
-    if grouping.timeline.fits_alone(number, memory) and may_move(group, mixed) {
+    if grouping.queue.fits(grouping.queue.only(number), memory) and may_move(group, mixed) {
       group_savings(grouping.groups)[number] <= saving
     }
   }
@@ -205,7 +232,7 @@ proof fn single_carries_over(
   claim picked_sum(group_savings(grouping.groups), chosen) <= saving
 
   if grouping.groups.find_where(group => group.origin == origin) is some(number) {
-    moves_alone(grouping.timeline, group_savings(grouping.groups), chosen, number)
+    prove chosen == grouping.queue.only(number)
   }
 }
 
