@@ -56,8 +56,12 @@ fn is_held_back(group: Group, mixed: MixedGroups) -> Bool {
 // What the student has to plan for.
 pub data Setup { memory: ByteCount, at_once: AtOnce, mixed: MixedGroups }
 
-// The plan's choices are about these groups.
-pub data Advice { groups: List<Group>, plan: Plan } where plan.chosen.size == groups.size
+// One run's own peak and saving, for the groups that move.
+pub data Share { peak: Int, saving: Int }
+
+// The plan's choices are about these groups. `shares` has one for each run.
+pub data Advice { groups: List<Group>, plan: Plan, shares: List<Share> }
+  where plan.chosen.size == groups.size
 
 // The programs and folders that the student is told to redirect.
 pub spec fn Advice.moved(self) -> [Origin] { chosen_origins(@groups, @plan.chosen) }
@@ -117,6 +121,10 @@ pub spec fn is_allowed(runs: [History], setup: Setup, moved: [Origin]) -> Bool {
   }
 }
 
+pub spec fn is_share(run: History, moved: [Origin], share: Share) -> Bool {
+  fits(run, moved, share.peak) and share.saving == traffic_saved(run.files, moved)
+}
+
 pub fn advise(runs: [History], setup: Setup) -> Advice {
   claim always_fits(runs, setup.at_once, result.moved(), result.plan.peak)
   claim result.plan.peak <= setup.memory
@@ -126,6 +134,8 @@ pub fn advise(runs: [History], setup: Setup) -> Advice {
 
   claim every run in runs { leaves_others_work(run, result.moved()) }
   claim result.plan.saving == traffic_saved(all_files(runs), result.moved())
+  claim result.shares.size == runs.size
+    and every number, run in runs { is_share(run, result.moved(), result.shares[number]) }
 
   // Redirecting a whole folder puts no lasting work in memory, whoever's it is.
   claim every run in runs {
@@ -174,7 +184,20 @@ pub fn advise(runs: [History], setup: Setup) -> Advice {
     single_carries_over(grouping, origin, setup.memory, setup.mixed, plan.saving)
   }
 
-  Advice { groups: grouping.groups, plan }
+  shares = List.filled_by(runs.size, at => share_of(runs[at], grouping.queue.runs[at], plan.chosen))
+  Advice { groups: grouping.groups, plan, shares }
+}
+
+fn share_of(run: History, timeline: Timeline, chosen: [Bool]) -> Share {
+  claim every moved: List<Origin> {
+    if is_same_choice(run, timeline, chosen, moved) { is_share(run, moved, result) }
+  }
+
+  savings = List.filled_by(run.files.size, at => {
+    if chosen[timeline.group_of[at]] { file_saving(run.files[at]) } else { 0 }
+  })
+
+  Share { peak: timeline.peak(chosen).bytes, saving: savings.sum() }
 }
 
 // With the ledger's claims, this shows that a choice which fits the recording also fits every size

@@ -7,6 +7,7 @@ import ./advice { MixedGroups, Setup }
 import ./groups
 import ./history { History }
 import ./linux
+import ./queue { AtOnce }
 import ./recorder
 import ./report
 import ./timeline { ByteCount }
@@ -16,7 +17,10 @@ import ./tracer
 type Command =
   | record(RecordOptions)                       // run a job, and record its temporary files
   | report(recording: cli.File, ReportOptions)  // show the sizes, lifetimes and use of its files
-  | plan(recording: cli.File, PlanOptions)      // choose the groups to move into memory
+  | plan(recording: Recordings, PlanOptions)    // choose the groups to move into memory
+
+// There's one for each run.
+type Recordings = List<cli.File> where it.size > 0
 
 data RecordOptions {
   output: cli.File,  // where to save the recording
@@ -30,7 +34,8 @@ data ReportOptions {
 
 data PlanOptions {
   memory: Memory,  // the size of the memory-backed folder, such as 512M or 2G
-  mixed: Bool,     // allow groups in which some files outlive the job
+  mixed: Bool,  // allow groups in which some files outlive the job
+  at_once: Overlap = Overlap { runs: 1 },  // the most runs that go at the same time
 }
 
 data Memory { bytes: ByteCount }
@@ -47,13 +52,28 @@ Memory is FromText {
   }
 }
 
+data Overlap { runs: AtOnce }
+
+const overlap_rule =
+  "must be a whole number from 1 to the number of recordings, so name a recording once for each run"
+
+Overlap is Shown {
+  fn text(self) -> Text { "{@runs}" }
+}
+
+Overlap is FromText {
+  misfit = overlap_rule
+
+  fn read(text: Str) -> Overlap? { Overlap { runs: try AtOnce.of(try text.to_int()) } }
+}
+
 Command is cli.Cli
 
 RecordOptions is cli.Cli {
   output as "-o --output FILE", program as "PROGRAM", arguments as "ARGUMENT"
 }
 
-PlanOptions is cli.Cli { memory as "-m --memory SIZE" }
+PlanOptions is cli.Cli { memory as "-m --memory SIZE", at_once as "--at-once N" }
 
 // `record` passes on its job's exit code, so the tool's own are those of `env` and `timeout`.
 data Failure { message: Text, exit_code: u8 = 125 }
@@ -101,17 +121,23 @@ fn show_report(take job: History, options: ReportOptions) {
   print(report.of_groups(runs[0], groups.group_files(runs).groups))
 }
 
-fn show_plan(job: History, options: PlanOptions) {
+fn show_plan(recordings: [cli.File], options: PlanOptions) {
+  if options.at_once.runs > recordings.size {
+    fail Failure { message: "--at-once {overlap_rule}", exit_code: 2 }
+  }
+
+  runs = recordings.map(file => load(file))
   mixed: MixedGroups = if options.mixed { :may_move } else { :stay }
-  advised = advice.advise([job], Setup { memory: options.memory.bytes, at_once: 1, mixed })
-  print(report.of_plan(job, advised.groups, advised.plan, options.memory.bytes, mixed))
+  setup = Setup { memory: options.memory.bytes, at_once: options.at_once.runs, mixed }
+  names: List<Text> = recordings.map(file => "{file.text()}")
+  print(report.of_plan(names, runs, advice.advise(runs, setup), setup))
 }
 
 fn run(command: Command) -> u8 {
   match command {
     :record(options) => return record(options)
     :report(recording, options) => show_report(load(recording), options)
-    :plan(recording, options) => show_plan(load(recording), options)
+    :plan(recordings, options) => show_plan(recordings, options)
   }
 
   0

@@ -308,3 +308,235 @@ test "the memory has to be a size" with scenarios {
     expect run_command("plan job {each("", "--memory=lots", "--memory=-1")}").exit_code == 2
   })
 }
+
+// A queue of runs. These are the recordings of one renderer, with its folders in /proj.
+
+fn written(file: Size, folder: Str, size: Size) -> List<Event> {
+  made(file, 0, "render", "/proj/{folder}", size * mib, usage(size, 0))
+}
+
+fn both_at_once(tiles: Size, cache: Size) -> List<Event> {
+  written(0, "tiles", tiles) + written(1, "cache", cache) + gone(0, 0) + gone(1, 0)
+}
+
+fn queue_recordings() -> List<(Text, Text)> {
+  b = recording_of(both_at_once(1, 7))
+  copied = made(0, 0, "cp", "/proj/cache", mib, usage(1, 0))
+  [
+    ("a", recording_of(both_at_once(6, 2))),
+    ("b", b),
+    ("c", recording_of(written(0, "tiles", 4) + gone(0, 0) + written(1, "cache", 4) + gone(1, 0))),
+    ("d", recording_of(written(0, "tiles", 9))),
+    ("e", recording_of(copied + handled(0, "render", "/proj/cache"))),
+    ("failed", recording_of([], exit_code: 3)),
+    ("gap\n", recording_of([:missed(Missed { gap: :async_io })])),
+    ("short", b.lines()[..3].join("\n")),
+  ]
+}
+
+fn with_queue(check: fn()) {
+  scenarios.run(main, autostart: false, () => {
+    for (name, recording) in queue_recordings() { scenarios.write_file(name, recording) }
+    check()
+  })
+}
+
+// Returns the lines that follow the runs' own, with one space between their words.
+fn planned(arguments: Str) -> List<Text> {
+  ran = run_command("plan {arguments}")
+  expect ran.exit_code == 0 and ran.stderr == ""
+  lines = ran.stdout.lines().filter(line => not line.is_empty() and not line.starts_with("Job"))
+  lines
+    .map(line => line.words().list().join(" ").replace("/bin/", "").replace("/proj/", ""))
+    .filter(line => not line.starts_with("FILES") and not line.starts_with("PEAK"))
+}
+
+test "a queue's plan has a line and a row for each run" with scenarios {
+  with_queue(() => {
+    expect run_command("plan a b -m 7M") == CommandResult {
+      stdout: """
+        Job a: render hall.scene (2.0 s)
+        Job b: render hall.scene (2.0 s)
+
+        Move into memory:
+        FILES     PEAK  TRAFFIC  PROGRAM      FOLDER
+            2  7.0 MiB  9.0 MiB  /bin/render  /proj/cache
+
+        Leave in place:
+        FILES     PEAK  TRAFFIC  PROGRAM      FOLDER       WHY
+            2  6.0 MiB  7.0 MiB  /bin/render  /proj/tiles  doesn't fit beside the chosen groups
+
+        Each run:
+           PEAK    SAVED  RECORDING
+        2.0 MiB  2.0 MiB  a
+        7.0 MiB  7.0 MiB  b
+
+        With up to 1 running at once, they need 7.0 MiB of the 7.0 MiB allowed.
+        That saves about 9.0 MiB of the 16.0 MiB of scratch traffic.
+
+        """,
+    }
+  })
+}
+
+test "runs that take turns share the memory" with scenarios {
+  with_queue(() => {
+    expect planned("a b -m 8M") == [
+      "Move into memory:",
+      "2 7.0 MiB 9.0 MiB render cache",
+      "2 6.0 MiB 7.0 MiB render tiles",
+      "Each run:",
+      "8.0 MiB 8.0 MiB a",
+      "8.0 MiB 8.0 MiB b",
+      "With up to 1 running at once, they need 8.0 MiB of the 8.0 MiB allowed.",
+      "That saves about 16.0 MiB of the 16.0 MiB of scratch traffic.",
+    ]
+    expect planned("a b -m 6M")[..5] == [
+      "Move into memory:",
+      "2 6.0 MiB 7.0 MiB render tiles",
+      "Leave in place:",
+      "2 7.0 MiB 9.0 MiB render cache too large by itself",
+      "Each run:",
+    ]
+  })
+}
+
+test "runs that overlap need room for each one's peak" with scenarios {
+  with_queue(() => {
+    expect planned("a b --at-once 2 -m 16M").last_items(2) == [
+      "With up to 2 running at once, they need 16.0 MiB of the 16.0 MiB allowed.",
+      "That saves about 16.0 MiB of the 16.0 MiB of scratch traffic.",
+    ]
+    expect planned("a b --at-once 2 -m 8M") == [
+      "Move into memory:",
+      "2 7.0 MiB 7.0 MiB render tiles",
+      "Leave in place:",
+      "2 9.0 MiB 9.0 MiB render cache too large by itself",
+      "Each run:",
+      "6.0 MiB 6.0 MiB a",
+      "1.0 MiB 1.0 MiB b",
+      "With up to 2 running at once, they need 7.0 MiB of the 8.0 MiB allowed.",
+      "That saves about 7.0 MiB of the 16.0 MiB of scratch traffic.",
+    ]
+  })
+}
+
+test "a recording that's named twice is two runs, in any order" with scenarios {
+  with_queue(() => {
+    lines = planned("{each("a a b", "b a a")} --at-once 2 -m 12M")
+    expect lines[..3]
+      == ["Move into memory:", "3 12.0 MiB 13.0 MiB render tiles", "Leave in place:"]
+    expect lines.last_items(2) == [
+      "With up to 2 running at once, they need 12.0 MiB of the 12.0 MiB allowed.",
+      "That saves about 13.0 MiB of the 24.0 MiB of scratch traffic.",
+    ]
+  })
+}
+
+test "groups that take turns in each run still share the memory when runs overlap" with scenarios {
+  with_queue(() => {
+    expect planned("c c --at-once 2 -m 8M") == [
+      "Move into memory:",
+      "2 8.0 MiB 8.0 MiB render tiles",
+      "2 8.0 MiB 8.0 MiB render cache",
+      "Each run:",
+      "4.0 MiB 8.0 MiB c",
+      "4.0 MiB 8.0 MiB c",
+      "With up to 2 running at once, they need 8.0 MiB of the 8.0 MiB allowed.",
+      "That saves about 16.0 MiB of the 16.0 MiB of scratch traffic.",
+    ]
+  })
+}
+
+test "a lasting file in any run makes its group mixed, and stays until the queue ends"
+    with scenarios {
+  with_queue(() => {
+    expect planned("a d -m 64M")[..4] == [
+      "Move into memory:",
+      "1 2.0 MiB 2.0 MiB render cache",
+      "Leave in place:",
+      "2 15.0 MiB 6.0 MiB render tiles some of its files outlive the job (see --mixed)",
+    ]
+    expect planned("a d --mixed -m 17M").last_items(5) == [
+      "8.0 MiB 8.0 MiB a",
+      "9.0 MiB 0 B d",
+      "With up to 1 running at once, they need 17.0 MiB of the 17.0 MiB allowed.",
+      "That saves about 8.0 MiB of the 8.0 MiB of scratch traffic.",
+      "Warning: copy out the 1 file left by render in tiles.",
+    ]
+    expect planned("a d --mixed -m 16M").last_items(3) == [
+      "With up to 1 running at once, they need 15.0 MiB of the 16.0 MiB allowed.",
+      "That saves about 6.0 MiB of the 8.0 MiB of scratch traffic.",
+      "Warning: copy out the 1 file left by render in tiles.",
+    ]
+    expect planned("a d d --mixed -m 26M").last_items(3) == [
+      "With up to 1 running at once, they need 26.0 MiB of the 26.0 MiB allowed.",
+      "That saves about 8.0 MiB of the 8.0 MiB of scratch traffic.",
+      "Warning: copy out the 2 files left by render in tiles.",
+    ]
+  })
+}
+
+test "a group stays if it handles another's lasting work in any run" with scenarios {
+  with_queue(() => {
+    expect planned("{each("a e", "e a")} -m 64M {each("", "--mixed")}")[..6] == [
+      "Move into memory:",
+      "1 6.0 MiB 6.0 MiB render tiles",
+      "Leave in place:",
+      "1 2.0 MiB 2.0 MiB render cache it handles another group's lasting work",
+      "1 1.0 MiB 0 B cp cache its files outlive the job",
+      "Each run:",
+    ]
+  })
+}
+
+test "if nothing moves, there's no table of runs" with scenarios {
+  with_queue(() => {
+    expect planned("d d -m 64M") == [
+      "Leave in place:",
+      "2 18.0 MiB 0 B render tiles its files outlive the job",
+      "Nothing is worth moving into 64.0 MiB of memory.",
+    ]
+    expect planned("failed failed -m 64M").last() == "The job made no files."
+  })
+}
+
+test "one run at once changes nothing for one recording" with scenarios {
+  with_queue(() => {
+    expect run_command("plan a --at-once 1 -m 8M") == run_command("plan a -m 8M")
+  })
+}
+
+test "each run's warnings are under its own line, which its name can't break" with scenarios {
+  with_queue(() => {
+    expect run_command("plan a failed 'gap\n' -m 8M").stdout.lines()[..6] == [
+      "Job a: render hall.scene (2.0 s)",
+      "Job failed: render hall.scene (2.0 s)",
+      "Warning: the job exited with 3, so a full run may need more.",
+      "Job gap\u{FFFD}: render hall.scene (2.0 s)",
+      "Warning: {Gap.async_io.warning}.",
+      "",
+    ]
+  })
+}
+
+test "a queue gets no plan if one of its recordings is refused or missing" with scenarios {
+  with_queue(() => {
+    expect run_command("plan a short b -m 8M") == CommandResult {
+      exit_code: 125,
+      stderr: "scratch: short: line 3: the recording stops before the job's end\n",
+    }
+
+    expect run_command("plan a other -m 8M")
+      == CommandResult { exit_code: 125, stderr: "scratch: other: no such file or folder\n" }
+  })
+}
+
+test "the runs at once have to be from 1 to the number of recordings" with scenarios {
+  with_queue(() => {
+    ran = run_command("plan a b -m 8M --at-once={each("0", "3", "1.5", "-1", "9".repeat(30))}")
+    expect ran.exit_code == 2 and ran.stdout == ""
+    expect ran.stderr.contains("name a recording once for each run")
+    expect run_command("plan -m 8M").exit_code == 2
+  })
+}

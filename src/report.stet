@@ -1,12 +1,10 @@
 // Lays out what a recording shows, and what to do about it.
 import printf
 import unicode
-import ./advice { MixedGroups }
+import ./advice { Advice, Setup, Share }
 import ./groups { Group }
 import ./history { File, History }
-import ./planner { Plan }
 import ./recording { Micros }
-import ./timeline { ByteCount }
 
 fn size_text(bytes: Int) -> Text { printf.format_size(bytes, :binary) }
 
@@ -39,9 +37,9 @@ fn table_text(
 }
 
 // Names the job, and gives every reason to doubt what follows.
-fn heading(history: History) -> Text {
+fn job_lines(label: Str, history: History) -> Text {
   command = printf.replace_control_chars(history.started.command.join(" "))
-  var text = "Job: {command} ({time_text(history.ended.at)})\n"
+  var text = "{label}: {command} ({time_text(history.ended.at)})\n"
   if history.ended.exit_code != 0 {
     text += "Warning: the job exited with {history.ended.exit_code}, so a full run may need more.\n"
   }
@@ -55,8 +53,10 @@ fn heading(history: History) -> Text {
   }
 
   for gap in history.gaps { text += "Warning: {gap.warning}.\n" }
-  text + "\n"
+  text
 }
+
+fn heading(history: History) -> Text { job_lines("Job", history) + "\n" }
 
 fn group_row(group: Group) -> List<Text> {
   files = group.files
@@ -137,13 +137,39 @@ fn plan_row(group: Group) -> List<Text> {
   ]
 }
 
-fn plan_summary(groups: [Group], plan: Plan, memory: ByteCount) -> Text {
+fn plan_heading(names: [Text], runs: [History]) -> Text {
+  if runs is [only] { return heading(only) }
+
+  var text = ""
+  for at, run in runs {
+    text += job_lines("Job {printf.replace_control_chars(names[at])}", run)
+  }
+
+  text + "\n"
+}
+
+fn share_table(names: [Text], shares: [Share]) -> Text {
+  rows: List<List<Text>> = List.filled_by(shares.size, at => {
+    [space_text(shares[at].peak), size_text(shares[at].saving), names[at]]
+  })
+
+  table_text(["PEAK", "SAVED", "RECORDING"], rows, 2)
+}
+
+fn plan_summary(advised: Advice, setup: Setup) -> Text {
+  Advice { groups, plan, shares } = advised
   if not plan.chosen.has(true) {
-    return "Nothing is worth moving into {size_text(memory)} of memory.\n"
+    return "Nothing is worth moving into {size_text(setup.memory)} of memory.\n"
+  }
+
+  opening = if shares.size == 1 {
+    "Together they peak at"
+  } else {
+    "With up to {setup.at_once} running at once, they need"
   }
 
   scratch = groups.sum(group => advice.scratch_traffic(group))
-  var text = "Together they peak at {space_text(plan.peak)} of the {space_text(memory)} allowed.\n"
+  var text = "{opening} {space_text(plan.peak)} of the {space_text(setup.memory)} allowed.\n"
   text += "That saves about {size_text(plan.saving)} of the {size_text(scratch)} of scratch traffic.\n"
   if not plan.is_best {
     text += "There were too many choices to try them all, so another may save more.\n"
@@ -158,25 +184,22 @@ fn plan_summary(groups: [Group], plan: Plan, memory: ByteCount) -> Text {
   text
 }
 
-// The groups to move and the groups to leave, each with the most scratch traffic first.
-pub fn of_plan(
-  history: History,
-  groups: [Group],
-  plan: Plan,
-  memory: ByteCount,
-  mixed: MixedGroups,
-) -> Text {
-  if groups.is_empty() { return heading(history) + no_files }
+// The groups to move and the groups to leave, each with the most scratch traffic first. `names` has
+// the name of each run's recording.
+pub fn of_plan(names: [Text], runs: [History], advised: Advice, setup: Setup) -> Text {
+  Advice { groups, plan, shares } = advised
+  var text = plan_heading(names, runs)
+  if groups.is_empty() { return text + no_files }
 
   var order = List.filled_by(groups.size, number => number)
   order.sort_by_int(number => -advice.scratch_traffic(groups[number]))
   moved = order.filter(number => plan.chosen[number]).map(number => plan_row(groups[number]))
   left = order.filter(number => not plan.chosen[number]).map(number => {
-    plan_row(groups[number]) + [advice.reason_to_stay(groups[number], memory, mixed).text]
+    plan_row(groups[number])
+      + [advice.reason_to_stay(groups[number], setup.memory, setup.mixed).text]
   })
 
   headings: List<Text> = ["FILES", "PEAK", "TRAFFIC", "PROGRAM", "FOLDER"]
-  var text = heading(history)
   if not moved.is_empty() {
     text += "Move into memory:\n{table_text(headings, moved, 3)}\n"
   }
@@ -185,5 +208,7 @@ pub fn of_plan(
     text += "Leave in place:\n{table_text(headings + ["WHY"], left, 3)}\n"
   }
 
-  text + plan_summary(groups, plan, memory)
+  if runs.size > 1 and not moved.is_empty() { text += "Each run:\n{share_table(names, shares)}\n" }
+
+  text + plan_summary(advised, setup)
 }
