@@ -9,7 +9,7 @@ import ./timeline { ByteCount, Change, space_after }
 // A memory-backed folder gives each file whole pages.
 const page_size = 4096
 
-// All of a recording's sizes and traffic together stay below this, so that no total overflows.
+// All of a queue's sizes and traffic together stay below this, so that no total overflows.
 const max_total = i128(1) << 62
 
 pub data File {
@@ -266,6 +266,24 @@ fn Reader.check_exists(self, file: Size) {
 fn Reader.count(edit self, bytes: i128) {
   @total += bytes
   if @total > max_total { fail Problem.too_large }
+}
+
+pub fn Reader.check_ended(self) {
+  if @ended is none { fail Problem.cut_short }
+}
+
+// Finishes the recordings of runs that are planned together.
+pub fn finish_all(take readers: List<Reader>) -> List<History> {
+  claim if succeeds {
+    result.size == (old readers).size
+      and every at, run in result { run.events == (old readers)[at].events }
+  }
+
+  if readers.sum(reader => reader.total) > max_total { fail Problem.too_large }
+
+  var runs = List<History>()
+  for reader in take readers { runs.push(reader.finish()) }
+  runs
 }
 
 // A folder that's gone by the end, such as one from mkdtemp, can't be redirected, so its files are

@@ -92,7 +92,7 @@ fn record(options: RecordOptions) -> u8 {
   }
 }
 
-fn load(file: cli.File) -> History {
+fn read_recording(file: cli.File) -> history.Reader {
   var reader = history.Reader(), line_number = 0
   {
     io.reader(file.path()).each_line(line => {
@@ -100,7 +100,7 @@ fn load(file: cli.File) -> History {
       reader.add_line(line)
     })
 
-    reader.finish()
+    reader.check_ended()
   } catch e {
     fail Failure {
       message: match e {
@@ -109,15 +109,25 @@ fn load(file: cli.File) -> History {
       },
     }
   }
+
+  reader
+}
+
+// Returns a run for each recording.
+fn load(recordings: [cli.File]) -> List<History> {
+  readers = recordings.map(file => read_recording(file))
+  history.finish_all(readers) catch problem {
+    fail Failure { message: "the recordings together: {problem.message}" }
+  }
 }
 
 fn print(text: Str) {
   io.write_stdout(text) catch e { fail Failure { message: "the output is incomplete: {e}" } }
 }
 
-fn show_report(take job: History, options: ReportOptions) {
-  if options.files { return print(report.of_files(job)) }
-  runs = [job]
+fn show_report(recording: cli.File, options: ReportOptions) {
+  runs = load([recording])
+  if options.files { return print(report.of_files(runs[0])) }
   print(report.of_groups(runs[0], groups.group_files(runs).groups))
 }
 
@@ -126,7 +136,7 @@ fn show_plan(recordings: [cli.File], options: PlanOptions) {
     fail Failure { message: "--at-once {overlap_rule}", exit_code: 2 }
   }
 
-  runs = recordings.map(file => load(file))
+  runs = load(recordings)
   mixed: MixedGroups = if options.mixed { :may_move } else { :stay }
   setup = Setup { memory: options.memory.bytes, at_once: options.at_once.runs, mixed }
   names: List<Text> = recordings.map(file => "{file.text()}")
@@ -136,7 +146,7 @@ fn show_plan(recordings: [cli.File], options: PlanOptions) {
 fn run(command: Command) -> u8 {
   match command {
     :record(options) => return record(options)
-    :report(recording, options) => show_report(load(recording), options)
+    :report(recording, options) => show_report(recording, options)
     :plan(recordings, options) => show_plan(recordings, options)
   }
 

@@ -328,6 +328,10 @@ fn queue_recordings() -> List<(Text, Text)> {
     ("c", recording_of(written(0, "tiles", 4) + gone(0, 0) + written(1, "cache", 4) + gone(1, 0))),
     ("d", recording_of(written(0, "tiles", 9))),
     ("e", recording_of(copied + handled(0, "render", "/proj/cache"))),
+    (
+      "half",
+      recording_of(made(0, 0, "render", "/tmp", 0, Usage { bytes_read: 1 << 61 }) + gone(0, 0)),
+    ),
     ("failed", recording_of([], exit_code: 3)),
     ("gap\n", recording_of([:missed(Missed { gap: :async_io })])),
     ("short", b.lines()[..3].join("\n")),
@@ -529,6 +533,17 @@ test "a queue gets no plan if one of its recordings is refused or missing" with 
 
     expect run_command("plan a other -m 8M")
       == CommandResult { exit_code: 125, stderr: "scratch: other: no such file or folder\n" }
+  })
+}
+
+test "recordings are refused if together they pass 4 EiB" with scenarios {
+  with_queue(() => {
+    expect planned("half half -m 1M").last()
+      == "That saves about 4.0 EiB of the 4.0 EiB of scratch traffic."
+    expect run_command("plan half half {each("a", "half half half")} -m 1M") == CommandResult {
+      exit_code: 125,
+      stderr: "scratch: the recordings together: the sizes add up to more than 4 EiB\n",
+    }
   })
 }
 
