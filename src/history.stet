@@ -1,8 +1,9 @@
 // Reads a recording, checks that it makes sense, and puts together what happened to each file.
 import json
 import ./recording {
-  Ended, Event, Gap, Handled, Micros, Origin, Seal, Started, Usage, folder_after,
-  handles_lasting_file, is_gone_after, largest_size_in, memory_after, size_after, usage_after,
+  Ended, Event, Gap, Handled, Micros, Origin, Seal, Started, Usage, folder_after, folder_among,
+  nearest_there, handles_lasting_file, is_gone_after, largest_size_in, memory_after, size_after,
+  usage_after,
 }
 import ./timeline { ByteCount, Change, space_after }
 
@@ -72,12 +73,12 @@ pub spec fn has_every_largest_size(files: [File], events: [Event]) -> Bool {
 }
 
 // Each file has the program that made it, and its folder or the lasting one above that.
-pub spec fn has_every_origin(files: [File], events: [Event]) -> Bool {
+pub spec fn has_every_origin(files: [File], events: [Event], still_there: Set<Text>) -> Bool {
   every event in events {
     if event is :made(made) {
       files.get(made.file) is some(file)
         and file.origin.program == made.origin.program
-        and file.origin.folder == folder_after(events, made.origin.folder)
+        and file.origin.folder == folder_among(events, still_there, made.origin.folder)
         and file.is_in_memory == made.is_in_memory
     }
   }
@@ -90,16 +91,22 @@ pub spec fn has_every_gap(gaps: [Gap], events: [Event]) -> Bool {
 }
 
 // Whether this program, in this folder, handles a file of another group's that outlives the job.
-pub spec fn handles_others_work(files: [File], events: [Event], origin: Origin) -> Bool {
+pub spec fn handles_others_work(
+  files: [File],
+  events: [Event],
+  still_there: Set<Text>,
+  origin: Origin,
+) -> Bool {
   any event in events {
     event is :handled(handled)
-      and handles_lasting_file(events, origin, handled)
+      and handles_lasting_file(events, still_there, origin, handled)
       and files.get(handled.file) is some(file)
       and file.origin != origin
   }
 }
 
-// `events` has one for each line that was read.
+// `events` has one for each line that was read. `still_there` has the folders that count as lasting
+// because of the rest of its queue.
 pub type History {
   pub readonly started: Started,
   pub readonly files: List<File>,
@@ -108,17 +115,18 @@ pub type History {
   pub readonly gaps: List<Gap>,
   pub readonly ended: Ended,
   pub readonly events: ProofOnly<List<Event>>,
+  pub readonly still_there: ProofOnly<Set<Text>>,
 }
   claim has_every_size(@changes, @events)
   claim has_every_file(@files, @events)
   claim has_every_gap(@gaps, @events)
   claim has_every_largest_size(@files, @events)
-  claim has_every_origin(@files, @events)
+  claim has_every_origin(@files, @events, @still_there)
   claim every event in @events {
     if event is :handled(handled) { handled.file < @files.size }
   }
   claim every origin: Origin {
-    @handling_others_work.has(origin) == handles_others_work(@files, @events, origin)
+    @handling_others_work.has(origin) == handles_others_work(@files, @events, @still_there, origin)
   }
   claim @events.last() == Event.ended(@ended)
   claim if @ended.seal is some(seal) { seal.line_count == @events.size }
@@ -272,51 +280,109 @@ pub fn Reader.check_ended(self) {
   if @ended is none { fail Problem.cut_short }
 }
 
-// Finishes the recordings of runs that are planned together.
+// Whether this is a group's folder when the run is planned alone.
+pub spec fn Reader.has_group_in(self, folder: Text) -> Bool {
+  any file in @files { folder_after(@events, file.origin.folder) == folder }
+}
+
+fn group_folders(readers: [Reader]) -> Set<Text> {
+  claim every folder: Text {
+    result.has(folder) == any reader in readers { reader.has_group_in(folder) }
+  }
+
+  var folders = Set<Text>()
+  for reader in readers {
+    for file in reader.files {
+      folders.add(reader.lasting_folders.get(file.origin.folder) else file.origin.folder)
+    }
+  }
+
+  folders
+}
+
+// Finishes the recordings of runs that are planned together. A group's folder in one of them counts
+// as still there in all.
 pub fn finish_all(take readers: List<Reader>) -> List<History> {
   claim if succeeds {
     result.size == (old readers).size
       and every at, run in result { run.events == (old readers)[at].events }
   }
 
+  claim if succeeds {
+    every run in result {
+      every folder: Text {
+        run.still_there.has(folder)
+          == (result.size > 1 and any reader in old readers { reader.has_group_in(folder) })
+      }
+    }
+  }
+
   if readers.sum(reader => reader.total) > max_total { fail Problem.too_large }
 
+  still_there = if readers.size > 1 { group_folders(readers) } else { Set<Text>() }
   var runs = List<History>()
-  for reader in take readers { runs.push(reader.finish()) }
+  for reader in take readers { runs.push(reader.finish(still_there)) }
   runs
 }
 
 // A folder that's gone by the end, such as one from mkdtemp, can't be redirected, so its files are
 // credited to the lasting folder that it was in.
-pub fn Reader.finish(take self) -> History {
-  claim if succeeds { result.events == (old self).events }
+pub fn Reader.finish(take self, still_there: Set<Text> = Set()) -> History {
+  claim if succeeds {
+    result.events == (old self).events and result.still_there == still_there
+  }
+
   claim succeeds == ((old self).ended is not none)
 
   ended = @ended else fail Problem.cut_short
   started = @started else panic("a recording's first event is its start")
   for edit file in @files {
-    if @lasting_folders.get(file.origin.folder) is some(within) { file.origin.folder = within }
+    if @lasting_folders.get(file.origin.folder) is some(within) {
+      file.origin.folder = nearest_folder(file.origin.folder, within, still_there)
+    }
   }
 
   History {
     started,
     files: @files,
     changes: @changes,
-    handling_others_work: find_handlers(@files, @handled, @lasting_folders),
+    handling_others_work: find_handlers(@files, @handled, @lasting_folders, still_there),
     gaps: @gaps,
     ended,
     events: @events,
+    still_there: proof_only(still_there),
   }
+}
+
+fn nearest_folder(folder: Str, within: Str, still_there: Set<Text>) -> Text {
+  claim result == nearest_there(folder, within, still_there)
+
+  var nearest = folder
+  while nearest.size > within.size {
+    invariant nearest_there(nearest, within, still_there)
+      == nearest_there(folder, within, still_there)
+
+    if still_there.has(nearest) { return nearest }
+    (above, some(_)) = nearest.cut_last('/') else return within
+    nearest = above
+  }
+
+  within
 }
 
 spec fn is_handler(
   files: [File],
   handled: Handled,
   folders: Map<Text, Text>,
+  still_there: Set<Text>,
   origin: Origin,
 ) -> Bool {
   origin.program == handled.by.program
-    and origin.folder == (folders.get(handled.by.folder) else handled.by.folder)
+    and origin.folder == nearest_there(
+      handled.by.folder,
+      folders.get(handled.by.folder) else handled.by.folder,
+      still_there,
+    )
     and files.get(handled.file) is some(file)
     and file.gone_at is none
     and file.origin != origin
@@ -327,20 +393,24 @@ fn find_handlers(
   files: [File],
   all_handled: [Handled],
   lasting_folders: Map<Text, Text>,
+  still_there: Set<Text>,
 ) -> Set<Origin> {
   claim every origin: Origin {
-    result.has(origin)
-      == any handled in all_handled { is_handler(files, handled, lasting_folders, origin) }
+    result.has(origin) == any handled in all_handled {
+      is_handler(files, handled, lasting_folders, still_there, origin)
+    }
   }
 
   var found = Set<Origin>()
   for at, handled in all_handled {
     invariant every origin: Origin {
-      found.has(origin)
-        == any done in all_handled[..at] { is_handler(files, done, lasting_folders, origin) }
+      found.has(origin) == any done in all_handled[..at] {
+        is_handler(files, done, lasting_folders, still_there, origin)
+      }
     }
 
-    folder = lasting_folders.get(handled.by.folder) else handled.by.folder
+    within = lasting_folders.get(handled.by.folder) else handled.by.folder
+    folder = nearest_folder(handled.by.folder, within, still_there)
     origin = Origin { program: handled.by.program, folder }
     file = files[handled.file]
     if file.outlives_job() and file.origin != origin { found.add(origin) }

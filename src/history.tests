@@ -41,12 +41,12 @@ test "a file keeps its space unless the recording says that it's gone" {
 }
 
 test "a folder that's gone gives way to the one that it was in" {
-  folder_gone = `{"event":"folder_gone","folder":"/tmp/x1","within":"/tmp"}`
+  folder_gone = gone_within("/tmp/x1", "/tmp")
   expect read_lines([started, made, gone, folder_gone, ended]).files[0].origin.folder == "/tmp"
 }
 
 test "a lasting file is another group's work to all but its own, once gone folders give way" {
-  folder_gone = `{"event":"folder_gone","folder":"/tmp/x1","within":"/tmp"}`
+  folder_gone = gone_within("/tmp/x1", "/tmp")
   lines: List<Text> = [
     started,
     made,
@@ -57,6 +57,52 @@ test "a lasting file is another group's work to all but its own, once gone folde
   expect read_lines(lines + [folder_gone, ended]).handling_others_work.keys()
     == [Origin { program: "/bin/r", folder: "/out" }, Origin { program: "/bin/s", folder: "/tmp" }]
   expect read_lines(lines + [gone, ended]).handling_others_work.is_empty()
+}
+
+fn gone_within(folder: Str, within: Str) -> Text {
+  `{"event":"folder_gone",` + "\"folder\":\"{folder}\",\"within\":\"{within}\"}"
+}
+
+// A run in which another program keeps a file in this folder.
+fn keeping_in(folder: Str) -> List<Text> {
+  [started, made.replace("/tmp/x1", folder).replace("/bin/r", "/bin/other"), ended]
+}
+
+fn read_queue(recordings: [List<Text>]) -> List<History> {
+  finish_all(recordings.map(lines => {
+    var reader = Reader()
+    for line in lines { reader.add_line(line) }
+    reader
+  }))
+}
+
+test "a folder that's gone gives way to the nearest one that's there, in its run or for a group" {
+  own: List<Text> = [
+    started,
+    made.replace("/tmp/x1", "/p/q/rr/s"),
+    gone,
+    gone_within("/p/q/rr/s", "/p/q"),
+    ended,
+  ]
+  (others, expected): (List<Text>, Text) = each(
+    (["/p/q/rr/s", "/p/q/rr"], "/p/q/rr/s"),
+    (["/p/q", "/p/q/rr"], "/p/q/rr"),
+    (["/", "/p"], "/p/q"),
+    (["/p/q/r", "/p/q/rr/s/t", "/p/q/rr/t"], "/p/q"),
+  )
+  runs = read_queue(others.map(folder => keeping_in(folder)) + [own])
+  expect runs[others.size].files[0].origin.folder == expected
+}
+
+test "a folder that's still there for another run changes who handles whose work" {
+  in_gone: List<Text> = [started, made, handled("/bin/r", "/tmp"), handled("/bin/s", "/tmp/x1")]
+  own = in_gone + [gone_within("/tmp/x1", "/tmp"), ended]
+  expect read_queue([own, own])[0].handling_others_work.keys()
+    == [Origin { program: "/bin/s", folder: "/tmp" }]
+  expect read_queue([own, keeping_in("/tmp/x1")])[0].handling_others_work.keys() == [
+    Origin { program: "/bin/r", folder: "/tmp" },
+    Origin { program: "/bin/s", folder: "/tmp/x1" },
+  ]
 }
 
 test "a recording that's cut short is refused" {

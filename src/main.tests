@@ -1,6 +1,8 @@
 // These tests run the real main on a simulated machine, with recordings that are written by hand.
 import server/scenarios { CommandResult, run_command }
-import ./recording { Event, Gap, Gone, Handled, Made, Missed, Origin, Resized, Usage, Used }
+import ./recording {
+  Event, FolderGone, Gap, Gone, Handled, Made, Missed, Origin, Resized, Usage, Used,
+}
 import ./samples { recording_of }
 
 const mib = 1 << 20
@@ -319,6 +321,10 @@ fn both_at_once(tiles: Size, cache: Size) -> List<Event> {
   written(0, "tiles", tiles) + written(1, "cache", cache) + gone(0, 0) + gone(1, 0)
 }
 
+fn folder_gone(folder: Str, within: Str) -> List<Event> {
+  [:folder_gone(FolderGone { folder, within })]
+}
+
 fn queue_recordings() -> List<(Text, Text)> {
   b = recording_of(both_at_once(1, 7))
   copied = made(0, 0, "cp", "/proj/cache", mib, usage(1, 0))
@@ -328,6 +334,12 @@ fn queue_recordings() -> List<(Text, Text)> {
     ("c", recording_of(written(0, "tiles", 4) + gone(0, 0) + written(1, "cache", 4) + gone(1, 0))),
     ("d", recording_of(written(0, "tiles", 9))),
     ("e", recording_of(copied + handled(0, "render", "/proj/cache"))),
+    (
+      "f",
+      recording_of(
+        written(0, "tiles/part", 20) + gone(0, 0) + folder_gone("/proj/tiles/part", "/proj")
+      ),
+    ),
     (
       "half",
       recording_of(made(0, 0, "render", "/tmp", 0, Usage { bytes_read: 1 << 61 }) + gone(0, 0)),
@@ -489,6 +501,20 @@ test "a group stays if it handles another's lasting work in any run" with scenar
       "Leave in place:",
       "1 2.0 MiB 2.0 MiB render cache it handles another group's lasting work",
       "1 1.0 MiB 0 B cp cache its files outlive the job",
+      "Each run:",
+    ]
+  })
+}
+
+test "a folder that's gone in one run is still there if it's a group's in another" with scenarios {
+  with_queue(() => {
+    expect planned("f -m 64M")[..2] == ["Move into memory:", "1 20.0 MiB 20.0 MiB render /proj"]
+    expect planned("f f -m 64M")[..2] == ["Move into memory:", "2 20.0 MiB 40.0 MiB render /proj"]
+    expect planned("{each("a f", "f a")} -m 8M")[..5] == [
+      "Move into memory:",
+      "1 2.0 MiB 2.0 MiB render cache",
+      "Leave in place:",
+      "2 20.0 MiB 26.0 MiB render tiles too large by itself",
       "Each run:",
     ]
   })

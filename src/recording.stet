@@ -130,7 +130,8 @@ pub spec fn largest_size_in(events: [Event], file: Int) -> Int {
   max(largest_size_in(events[..events.size - 1], file), size_after(events, file))
 }
 
-// The folder that a file counts as being in, if it was made in this one.
+// The folder that a file counts as being in, if it was made in this one and its run is planned
+// alone.
 pub spec fn folder_after(events: [Event], folder: Text) -> Text {
   last = events.last() else return folder
   match last {
@@ -139,12 +140,33 @@ pub spec fn folder_after(events: [Event], folder: Text) -> Text {
   }
 }
 
+// The nearest of `still_there` on the way up from a folder, or `within` if that comes first.
+pub spec fn nearest_there(folder: Text, within: Text, still_there: Set<Text>) -> Text {
+  decreases folder.size
+
+  if folder.size <= within.size { return within }
+  if still_there.has(folder) { return folder }
+  (above, some(_)) = folder.cut_last('/') else return within
+  nearest_there(above, within, still_there)
+}
+
+// The folder that a file counts as being in, if the rest of the queue shows these to be still
+// there.
+pub spec fn folder_among(events: [Event], still_there: Set<Text>, folder: Text) -> Text {
+  nearest_there(folder, folder_after(events, folder), still_there)
+}
+
 // Whether a file that's never gone was handled by this program, in a folder that counts as this
 // one.
-pub spec fn handles_lasting_file(events: [Event], origin: Origin, handled: Handled) -> Bool {
+pub spec fn handles_lasting_file(
+  events: [Event],
+  still_there: Set<Text>,
+  origin: Origin,
+  handled: Handled,
+) -> Bool {
   not is_gone_after(events, handled.file)
     and origin.program == handled.by.program
-    and origin.folder == folder_after(events, handled.by.folder)
+    and origin.folder == folder_among(events, still_there, handled.by.folder)
 }
 
 // Whether no file is larger after `events` than it is after `others`.
