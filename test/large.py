@@ -1,8 +1,10 @@
 #!/usr/bin/env python3
 """Jobs and recordings that are far larger than the other tests'."""
+import itertools
 import json
 import random
 import resource
+import time
 
 from harness import PROGRAM, expect, record, run, run_tests
 
@@ -32,10 +34,10 @@ def test_a_file_is_mapped_for_more_bytes_than_an_integer_holds():
     expect(recording.file("a")["bytes_mapped"], (1 << 63) - 1)
 
 
-def write_recording(file_count, group_count):
+def write_recording(file_count, group_count, name="recording", seed=1):
     """Makes up a job that keeps 500 files at a time. Returns its changes, as (folder, bytes)."""
-    rng, live, changes = random.Random(1), [], []
-    with open("recording", "w") as out:
+    rng, live, changes = random.Random(seed), [], []
+    with open(name, "w") as out:
         def emit(event, **fields):
             print(json.dumps({"event": event, **fields}), file=out)
 
@@ -76,6 +78,24 @@ def test_many_files_in_a_few_groups_get_the_best_plan():
 
 def test_many_groups_get_a_plan_that_fits():
     assert "another may save more" in check_plan(100_000, 20_000)
+
+
+def test_a_hundred_runs_are_planned_within_ten_seconds():
+    names = [f"run{number}" for number in range(100)]
+    runs = [write_recording(5000, 10, name, seed) for seed, name in enumerate(names)]
+
+    def need(chosen):
+        peaks = [max(itertools.accumulate(growth * (folder in chosen) for folder, growth in changes))
+                 for changes in runs]
+        return sum(sorted(peaks)[-4:])
+
+    memory = need({f"/g{group}" for group in range(10)}) // 2
+    start = time.monotonic()
+    plan = run(PROGRAM, "plan", *names, "--at-once=4", f"-m{memory}", check=True).stdout.decode()
+    assert time.monotonic() - start < 10
+    chosen = {line.split()[-1] for line in plan.split("\n\n")[1].splitlines()[2:]}
+    assert memory * 0.8 < need(chosen) <= memory, plan
+    assert "another may save more" not in plan
 
 
 run_tests(globals())

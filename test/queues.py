@@ -1,0 +1,175 @@
+#!/usr/bin/env python3
+"""Plans queues of real jobs, and compares the plans for drawn ones with trying every choice."""
+import collections
+import itertools
+import json
+import os
+import random
+
+from harness import PROGRAM, PYTHON, expect, path_of, record, run, run_tests, table
+
+MIB = 1 << 20
+
+
+def plan(*arguments):
+    """Returns the rows that move, stay and are about each run, and then the last lines."""
+    output = run(PROGRAM, "plan", *arguments, check=True).stdout.decode()
+    _, *tables, summary = [paragraph.splitlines() for paragraph in output.split("\n\n")]
+    rows = {title: table(lines) for title, *lines in tables}
+    titles = "Move into memory:", "Leave in place:", "Each run:"
+    return *(rows.get(title, []) for title in titles), summary
+
+
+def test_real_jobs_that_share_their_folders():
+    def keep(name, script):
+        record(script)
+        os.rename("../recording", f"../{name}")
+
+    def verdicts(*arguments):
+        moved, left, _, _ = plan(*arguments)
+        return {(row["PROGRAM"], os.path.relpath(row["FOLDER"])):
+                (row["FILES"], row["PEAK"], row.get("WHY", "moves")) for row in moved + left}
+
+    keep("f", "os.makedirs('tiles/part'); os.close(make('tiles/part/t', 20 << 20))\n"
+              "os.unlink('tiles/part/t'); os.rmdir('tiles/part'); os.rmdir('tiles')")
+    os.mkdir("tiles"), os.mkdir("cache")
+    keep("a", "make('tiles/t', 6 << 20); make('cache/c', 2 << 20)\n"
+              "os.unlink('tiles/t'); os.unlink('cache/c')")
+    with open("source", "wb") as source:
+        source.write(b"x" * MIB)
+    keep("e", "subprocess.run(['cp', 'source', 'cache/db'], check=True); open('cache/db', 'a')")
+
+    expect(verdicts("../f", "-m", "64M"), {(PYTHON, "."): ("1", "20.0 MiB", "moves")})
+    expect(verdicts("../a", "../f", "-m", "8M"), {
+        (PYTHON, "cache"): ("1", "2.0 MiB", "moves"),
+        (PYTHON, "tiles"): ("2", "20.0 MiB", "too large by itself")})
+    expect(verdicts("../a", "../e", "../a", "--at-once", "2", "-m", "64M", "--mixed"), {
+        (PYTHON, "tiles"): ("2", "12.0 MiB", "moves"),
+        (PYTHON, "cache"): ("2", "4.0 MiB", "it handles another group's lasting work"),
+        (path_of("cp"), "cache"): ("1", "1.0 MiB", "its files outlive the job")})
+
+
+# The model follows the rules' own words, and shares nothing with the program.
+
+FOLDERS = "/p", "/p/a", "/p/a/b", "/p/ab"
+File = collections.namedtuple("File", "place traffic lasts")
+
+
+def upward(folder):
+    return [folder] + (upward(os.path.dirname(folder)) if folder != "/p" else [])
+
+
+class DrawnRun:
+    """A place is a program and a folder. `moments` has each file's size, at every moment."""
+
+    def __init__(self, rng, name):
+        def draw_place():
+            return rng.choice(["r", "r", "s"]), rng.choice(FOLDERS)
+
+        def emit(event, **fields):
+            lines.append(json.dumps({"event": event, **fields}))
+
+        self.name, self.files, self.handlers, self.moments = name, [], [], [{}]
+        self.gone = rng.choice([[], [], ["/p/a/b"], ["/p/a", "/p/a/b"], FOLDERS[1:]])
+        lines, sizes = [], {}
+        emit("started", command=["render"], has_handlers=True)
+        while len(self.files) < 3 or any(not self.files[number].lasts for number in sizes):
+            step = rng.choice(["make", "resize", "resize", "handle", "remove"]) if sizes else "make"
+            number = rng.choice(list(sizes) or [None])
+            if step == "make" and len(self.files) < 4:
+                number = len(self.files)
+                file = File(draw_place(), rng.randrange(9) * MIB, rng.random() < 0.15)
+                self.files.append(file)
+                emit("made", file=number, at=0, name="f", is_in_memory=False,
+                     origin=dict(zip(("program", "folder"), file.place)))
+                emit("used", file=number, usage={"bytes_written": file.traffic})
+                step = "resize"
+            if step == "resize":
+                sizes[number] = rng.randrange(1, 9) * MIB
+                emit("resized", file=number, size=sizes[number])
+            elif step == "handle":
+                self.handlers.append((self.files[number], place := draw_place()))
+                emit("handled", file=number, by=dict(zip(("program", "folder"), place)))
+            elif step == "remove" and not self.files[number].lasts:
+                del sizes[number]
+                emit("gone", file=number, at=0)
+            self.moments.append(dict(sizes))
+        for folder in self.gone:
+            emit("folder_gone", folder=folder, within=self.group(("", folder), ())[1])
+        emit("ended", at=0, exit_code=0)
+        with open(name, "w") as out:
+            print(*lines, sep="\n", file=out)
+
+    def group(self, place, still_there):
+        program, folder = place
+        return program, next(it for it in upward(folder) if it not in self.gone or it in still_there)
+
+
+class Model:
+    def __init__(self, runs, at_once):
+        self.runs, self.at_once = runs, at_once
+        there = {job.group(file.place, ())[1] for job in runs for file in job.files}
+        self.groups_of = {job: [job.group(file.place, there) for file in job.files] for job in runs}
+        self.files = [pair for job in runs for pair in zip(self.groups_of[job], job.files)]
+        self.groups = sorted({group for group, _ in self.files})
+        self.mixed = {group for group, file in self.files if file.lasts}
+        self.handling = {job.group(place, there) for job in runs for file, place in job.handlers
+                         if file.lasts and job.group(place, there) != job.group(file.place, there)}
+
+    def spaces(self, job, choice):
+        return [sum(size for number, size in sizes.items() if self.groups_of[job][number] in choice)
+                for sizes in job.moments]
+
+    def need(self, choice):
+        """Each run is waiting, finished, or running and at any of its moments."""
+        spaces = [self.spaces(job, choice) for job in self.runs]
+        states = [{(0, 0), (0, own[-1])} | {(1, space) for space in own} for own in spaces]
+        return max(sum(space for _, space in timing) for timing in itertools.product(*states)
+                   if sum(running for running, _ in timing) <= self.at_once)
+
+    def saving(self, runs, choice):
+        return sum(file.traffic for job in runs for group, file in zip(self.groups_of[job], job.files)
+                   if group in choice and not file.lasts)
+
+
+def shown(size):
+    return f"{size / MIB} MiB" if size else "0 B"
+
+
+def test_drawn_queues_get_the_best_plan_that_fits_any_timing():
+    seen = collections.Counter()
+    for seed in range(300):
+        rng = random.Random(seed)
+        runs = rng.choices([DrawnRun(rng, name) for name in "xyz"], k=rng.randint(2, 3))
+        at_once, memory, mixed = rng.randint(1, len(runs)), rng.randint(4, 30), rng.random() < 0.5
+        model = Model(runs, at_once)
+        moved, left, shares, summary = plan(
+            *(job.name for job in runs), f"--at-once={at_once}", f"-m{memory}M", *["--mixed"] * mixed)
+
+        expect({(row["PROGRAM"], row["FOLDER"]): (row["FILES"], row["PEAK"], row["TRAFFIC"])
+                for row in moved + left},
+               {group: (str(sum(own == group for own, _ in model.files)), shown(model.need([group])),
+                        shown(model.saving(runs, [group]))) for group in model.groups})
+
+        chosen = {(row["PROGRAM"], row["FOLDER"]) for row in moved}
+        allowed = set(model.groups) - model.handling - (set() if mixed else model.mixed)
+        assert chosen <= allowed and model.need(chosen) <= memory * MIB, seed
+        for count in range(len(allowed) + 1):
+            for other in itertools.combinations(allowed, count):
+                if model.saving(runs, other) > model.saving(runs, chosen):
+                    assert model.need(other) > memory * MIB, (seed, other)
+
+        expect([tuple(row.values()) for row in shares],
+               [(shown(max(model.spaces(job, chosen))), shown(model.saving([job], chosen)), job.name)
+                for job in runs if chosen])
+        expect(summary[:2], [
+            f"With up to {at_once} running at once, they need {shown(model.need(chosen))} "
+            f"of the {memory}.0 MiB allowed.",
+            f"That saves about {shown(model.saving(runs, chosen))} "
+            f"of the {shown(model.saving(runs, model.groups))} of scratch traffic.",
+        ] if chosen else [f"Nothing is worth moving into {memory}.0 MiB of memory."])
+        seen.update([row["WHY"] for row in left] + ["copy out"] * bool(summary[2:]))
+    assert len(seen) == 7 and min(seen.values()) >= 10, seen
+
+
+run_tests(globals())
