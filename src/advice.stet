@@ -2,7 +2,7 @@
 import ./groups { Group, Grouping, all_files, are_groups_of, has_one_for_each_origin }
 import ./history { File, History, handles_others_work, moment_after }
 import ./knapsack { picked_sum }
-import ./planner { Plan }
+import ./planner { Plan, saves_alone }
 import ./queue { AtOnce, Queue }
 import ./recording {
   Event, Origin, handles_lasting_file, has_every_peak, is_gone_after, is_within, memory_after,
@@ -79,6 +79,9 @@ pub spec fn fits(history: History, moved: [Origin], memory: Int) -> Bool {
   }
 }
 
+// How many events each run has had. It's a spec type so that the counts have no limit.
+pub spec data Timing { counts: List<Int> }
+
 // Whether the runs could be this far through their events at the same time. One that has had none
 // hasn't started, and one that has had them all has finished.
 pub spec fn is_timing(runs: [History], at_once: Int, counts: [Int]) -> Bool {
@@ -93,8 +96,10 @@ pub spec fn memory_needed_by_all(runs: [History], moved: [Origin], counts: [Int]
 }
 
 pub spec fn always_fits(runs: [History], at_once: Int, moved: [Origin], memory: Int) -> Bool {
-  every counts: List<Int> {
-    if is_timing(runs, at_once, counts) { memory_needed_by_all(runs, moved, counts) <= memory }
+  every timing: Timing {
+    if is_timing(runs, at_once, timing.counts) {
+      memory_needed_by_all(runs, moved, timing.counts) <= memory
+    }
   }
 }
 
@@ -122,11 +127,14 @@ pub spec fn is_allowed(runs: [History], setup: Setup, moved: [Origin]) -> Bool {
 }
 
 pub spec fn is_share(run: History, moved: [Origin], share: Share) -> Bool {
-  fits(run, moved, share.peak) and share.saving == traffic_saved(run.files, moved)
+  fits(run, moved, share.peak)
+    and not fits(run, moved, share.peak - 1)
+    and share.saving == traffic_saved(run.files, moved)
 }
 
 pub fn advise(runs: [History], setup: Setup) -> Advice {
   claim always_fits(runs, setup.at_once, result.moved(), result.plan.peak)
+  claim not always_fits(runs, setup.at_once, result.moved(), result.plan.peak - 1)
   claim result.plan.peak <= setup.memory
   claim every run in runs {
     if setup.mixed is :stay { moves_only_scratch(run, result.moved()) }
@@ -168,6 +176,11 @@ pub fn advise(runs: [History], setup: Setup) -> Advice {
   spec moved = chosen_origins(grouping.groups, plan.chosen)
   proof chosen_means_moved(grouping.groups, plan.chosen)
   proof fit_carries_over(runs, grouping.queue, plan.chosen, moved, plan.peak)
+  proof if always_fits(runs, setup.at_once, moved, plan.peak - 1) {
+    fit_carries_back(runs, grouping.queue, plan.chosen, moved, plan.peak - 1)
+  }
+
+  proof if setup.mixed is :stay { scratch_carries_over(runs, grouping, plan.chosen, moved) }
   proof same_saving(all_files(runs), grouping.groups, plan.chosen, moved)
   prove every other: List<Origin> {
     if is_allowed(runs, setup, other) {
@@ -199,7 +212,17 @@ fn share_of(run: History, timeline: Timeline, chosen: [Bool]) -> Share {
     if chosen[timeline.group_of[at]] { file_saving(run.files[at]) } else { 0 }
   })
 
-  Share { peak: timeline.peak(chosen).bytes, saving: savings.sum() }
+  peak = timeline.peak(chosen)
+  prove every moved: List<Origin> {
+    if is_same_choice(run, timeline, chosen, moved) {
+      fits(run, moved, peak.bytes) and not fits(run, moved, peak.bytes - 1)
+    }
+  } by {
+    run_fit_carries_over(run, timeline, chosen, moved, peak.bytes)
+    same_need(run, timeline, chosen, moved, count_at(run.events, peak.moment))
+  }
+
+  Share { peak: peak.bytes, saving: savings.sum() }
 }
 
 // With the ledger's claims, this shows that a choice which fits the recording also fits every size

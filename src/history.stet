@@ -336,7 +336,12 @@ pub fn Reader.finish(take self, still_there: Set<Text> = Set()) -> History {
 
   ended = @ended else fail Problem.cut_short
   started = @started else panic("a recording's first event is its start")
-  for edit file in @files {
+  spec made_in = @files
+  for at, edit file in @files {
+    invariant @files.size == made_in.size and every number, made in made_in {
+      @files[number] == if number < at { regrouped(made, @events, still_there) } else { made }
+    }
+
     if @lasting_folders.get(file.origin.folder) is some(within) {
       file.origin.folder = nearest_folder(file.origin.folder, within, still_there)
     }
@@ -352,6 +357,11 @@ pub fn Reader.finish(take self, still_there: Set<Text> = Set()) -> History {
     events: @events,
     still_there: proof_only(still_there),
   }
+}
+
+spec fn regrouped(file: File, events: [Event], still_there: Set<Text>) -> File {
+  folder = folder_among(events, still_there, file.origin.folder)
+  File { ..file, origin: Origin { ..file.origin, folder } }
 }
 
 fn nearest_folder(folder: Str, within: Str, still_there: Set<Text>) -> Text {

@@ -5,7 +5,7 @@
 // queue, and either fits and is kept, or teaches the search the moments at which it overflowed.
 import ./greedy { Candidate }
 import ./knapsack { Knapsacks, picked_sum }
-import ./queue { Queue, Track }
+import ./queue { Queue, Track, none_take_no_room, track_has_space }
 import ./timeline { ByteCount, Timeline, choice_grows, one_group_grows }
 
 part proofs/planner
@@ -63,6 +63,13 @@ fn best_single(queue: Queue, savings: [Int], groups: [Int]) -> Plan {
 
   favorite = groups.max_by(group => savings[group])
   chosen = List.filled_by(savings.size, group => favorite == group)
+  proof if favorite is some(group) {
+    saves_alone(savings, chosen, group)
+    prove chosen == queue.only(group)
+  } else {
+    none_take_no_room(queue, chosen)
+  }
+
   Plan {
     chosen,
     peak: queue.need(chosen).bytes,
@@ -136,6 +143,10 @@ pub fn plan(queue: Queue, savings: [Int], memory: ByteCount, work: Int = default
       }
     } else {
       weights = candidates.map(candidate => candidate.track.space_at(need.moments))
+      prove every at, group in groups { weights[at] == queue.group_space(group, need.moments) } by {
+        track_has_space(queue, group, tracks[group], need.moments)
+      }
+
       prove weights == groups.map(group => queue.group_space(group, need.moments))
       prove every other: List<Bool> {
         if queue.fits(other, memory) { picked_sum(weights, among(groups, other)) <= memory }
@@ -154,6 +165,8 @@ pub fn plan(queue: Queue, savings: [Int], memory: ByteCount, work: Int = default
           if queue.fits(other, memory) { picked_sum(savings, other) <= best.saving }
         } by {
           candidates_have_the_saving(queue, savings, memory, groups, other)
+          prove knapsacks.can_hold(among(groups, other))
+          prove picked_sum(knapsacks.values, among(groups, other)) <= best.saving
         }
 
         return Plan { ..best, is_best: true }

@@ -2,7 +2,9 @@
 //
 // The worst that can happen is that some of the runs are each at their own peak, and all the others
 // have finished and still hold what they left.
-import ./timeline { Step, Timeline, peak_of, space_at }
+import ./timeline { Step, Timeline, growth_before, highest, moves_alone, peak_of, space_at }
+
+part proofs/queue
 
 // The most runs that go at the same time.
 pub type AtOnce = Int where it >= 1
@@ -15,7 +17,7 @@ pub data Queue { group_count: Size, runs: List<Timeline>, at_once: AtOnce }
 pub data Footprint { peak: Int, left: Int }
 
 // `moments` has one for each run, at which the runs take up `bytes` together.
-pub data Need { bytes: Int, moments: List<Size> }
+pub data Need { bytes: Int, moments: List<Int> }
 
 // Whether the runs could all be at these moments. One that's at its first moment needn't have
 // started, and one that's at its last may have finished.
@@ -26,9 +28,21 @@ pub spec fn Queue.may_be_at(self, moments: [Int]) -> Bool {
       <= @at_once
 }
 
+// The space that the chosen groups take up in one run, and 0 at a moment that it doesn't have.
+pub spec fn used_at(run: Timeline, chosen: [Bool], moment: Int) -> Int {
+  if chosen.size != run.group_count or not (0 <= moment <= run.changes.size) { return 0 }
+  run.used(chosen, moment)
+}
+
+pub spec fn Queue.used_in(self, run: Int, chosen: [Bool], moments: [Int]) -> Int {
+  timeline = @runs.get(run) else return 0
+  moment = moments.get(run) else return 0
+  used_at(timeline, chosen, moment)
+}
+
 // The space that the chosen groups take up when the runs are at these moments.
 pub spec fn Queue.used(self, chosen: [Bool], moments: [Int]) -> Int {
-  range_list(0, @runs.size).sum(run => @runs[run].used(chosen, moments[run]))
+  range_list(0, @runs.size).sum(run => @used_in(run, chosen, moments))
 }
 
 pub spec fn Queue.fits(self, chosen: [Bool], memory: Int) -> Bool {
@@ -49,27 +63,39 @@ pub spec fn Queue.only(self, group: Int) -> [Bool] {
 
 // The space that one group takes up when the runs are at these moments.
 pub spec fn Queue.group_space(self, group: Int, moments: [Int]) -> Int {
-  range_list(0, @runs.size).sum(run => @runs[run].group_space(group, moments[run]))
+  range_list(0, @runs.size).sum(run => @runs[run].group_space(group, moments.get(run) else 0))
 }
 
 // Returns whether each run is one of those that it's worst to have at their peaks. That goes by how
 // far its peak is above what it leaves, since it would hold that much anyway.
 fn worst_overlap(footprints: [Footprint], at_once: AtOnce) -> List<Bool> {
+  claim is_worst(footprints, at_once, result)
+
   var order = List.filled_by(footprints.size, run => run)
   order.sort_by(run => footprints[run].left - footprints[run].peak)
 
   var is_running = List.filled(footprints.size, false)
-  for run in order.first_items(at_once) { is_running[run] = true }
+  count = min(at_once, order.size)
+  for at in 0..count {
+    invariant is_running.size == order.size and is_running.count(it => it) == at
+    invariant every place, run in order { is_running[run] == (place < at) }
+
+    is_running[order[at]] = true
+  }
+
   is_running
 }
 
 fn space_with(footprints: [Footprint], is_running: [Bool]) -> Int {
-  var total = 0
-  for run, footprint in footprints {
-    total += if is_running[run] { footprint.peak } else { footprint.left }
-  }
+  claim result == total_with(footprints, is_running)
 
-  total
+  List
+    .filled_by(footprints.size, run => if is_running[run] {
+      footprints[run].peak
+    } else {
+      footprints[run].left
+    })
+    .sum()
 }
 
 // Returns the most that runs with these footprints could take up together.
@@ -89,9 +115,11 @@ pub fn Queue.need(self, chosen: [Bool]) -> Need {
   moments = List.filled_by(@runs.size, run => if is_running[run] {
     peaks[run].moment
   } else {
-    Size(@runs[run].changes.size)
+    @runs[run].changes.size
   })
 
+  proof worst_is_needed(self, chosen, footprints, is_running)
+  proof overlap_can_happen(self, chosen, footprints, is_running, moments)
   Need { bytes: space_with(footprints, is_running), moments }
 }
 
@@ -103,13 +131,27 @@ pub spec fn Queue.is_track(self, group: Int, track: Track) -> Bool {
     and every run, steps in track.runs { @runs[run].are_steps(group, steps) }
 }
 
+pub spec fn Track.growth_before(self, moments: [Int]) -> Int {
+  range_list(0, @runs.size).sum(run => growth_before(@runs[run], moments.get(run) else 0))
+}
+
 pub fn Queue.tracks(self) -> List<Track> {
   claim result.size == @group_count
   claim every group, track in result { @is_track(group, track) }
 
   var tracks = List.filled_by(@group_count, _ => Track { runs: List.filled(@runs.size, []) })
   for run, timeline in @runs {
-    for group, steps in take timeline.steps_by_group() { tracks[group].runs[run] = steps }
+    invariant tracks.size == @group_count
+    invariant every group, track in tracks { @is_track_until(group, track, run) }
+
+    for group, steps in take timeline.steps_by_group() {
+      invariant tracks.size == @group_count
+      invariant every number, track in tracks {
+        @is_track_until(number, track, if number < group { run + 1 } else { run })
+      }
+
+      tracks[group].runs[run] = steps
+    }
   }
 
   tracks
@@ -117,14 +159,36 @@ pub fn Queue.tracks(self) -> List<Track> {
 
 // Returns the memory that a group would need if it alone moved.
 pub fn Track.need(self, at_once: AtOnce) -> Int {
+  claim every queue: Queue {
+    every group in 0..queue.group_count {
+      if queue.is_track(group, self) and queue.at_once == at_once {
+        queue.needs(queue.only(group), result)
+      }
+    }
+  }
+
   footprints =
     @runs.map(steps => Footprint { peak: peak_of(steps), left: steps.sum(step => step.growth) })
-  most_space(footprints, at_once)
+  is_running = worst_overlap(footprints, at_once)
+  prove every queue: Queue {
+    every group in 0..queue.group_count {
+      if queue.is_track(group, self) and queue.at_once == at_once {
+        queue.needs(queue.only(group), total_with(footprints, is_running))
+      }
+    }
+  } by {
+    track_has_footprints(queue, group, self, footprints)
+    worst_is_needed(queue, queue.only(group), footprints, is_running)
+  }
+
+  space_with(footprints, is_running)
 }
 
 // Returns the space that a group takes up when the runs are at these moments.
-pub fn Track.space_at(self, moments: [Size]) -> Int {
-  List.filled_by(@runs.size, run => space_at(@runs[run], moments[run])).sum()
+pub fn Track.space_at(self, moments: [Int]) -> Int {
+  claim result == @growth_before(moments)
+
+  List.filled_by(@runs.size, run => space_at(@runs[run], Size(moments[run]))).sum()
 }
 
 pub fn Queue.change_count(self) -> Int { @runs.sum(run => run.changes.size) }

@@ -105,6 +105,7 @@ pub spec fn highest(steps: [Step]) -> Int {
 
 // Whether these steps give a group's peak, what it leaves, and its space at every moment.
 pub spec fn Timeline.are_steps(self, group: Int, steps: [Step]) -> Bool {
+  opaque
   @is_group_peak(group, highest(steps))
     and steps.sum(step => step.growth) == @group_space(group, @changes.size)
     and every moment in 0..=@changes.size {

@@ -42,6 +42,24 @@ proof fn same_need(
     == timeline.used(chosen, moment_after(history.events[..count]))
 }
 
+proof fn run_fit_carries_over(
+  history: History,
+  timeline: Timeline,
+  chosen: [Bool],
+  moved: [Origin],
+  memory: Int,
+) {
+  require is_same_choice(history, timeline, chosen, moved)
+  require every moment in 0..=timeline.changes.size { timeline.used(chosen, moment) <= memory }
+  claim fits(history, moved, memory)
+
+  prove every count in 0..=history.events.size {
+    memory_needed(history.files, moved, history.events[..count]) <= memory
+  } by {
+    same_need(history, timeline, chosen, moved, count)
+  }
+}
+
 spec fn moments_after(runs: [History], counts: [Int]) -> [Int] {
   range_list(0, runs.size).map(run => moment_after(runs[run].events[..counts[run]]))
 }
@@ -83,12 +101,12 @@ proof fn fit_carries_over(
   require moves_the_same(runs, queue, chosen, moved), queue.fits(chosen, memory)
   claim always_fits(runs, queue.at_once, moved, memory)
 
-  prove every counts: List<Int> {
-    if is_timing(runs, queue.at_once, counts) {
-      memory_needed_by_all(runs, moved, counts) <= memory
+  prove every timing: Timing {
+    if is_timing(runs, queue.at_once, timing.counts) {
+      memory_needed_by_all(runs, moved, timing.counts) <= memory
     }
   } by {
-    same_need_of_all(runs, queue, chosen, moved, counts)
+    same_need_of_all(runs, queue, chosen, moved, timing.counts)
   }
 }
 
@@ -166,6 +184,32 @@ spec fn may_move(group: Group, mixed: MixedGroups) -> Bool {
     and (mixed is :may_move or every file in group.files { file.gone_at is not none })
 }
 
+// A file is in its group's list, whichever run it's from.
+proof fn scratch_carries_over(
+  runs: [History],
+  grouping: Grouping,
+  chosen: [Bool],
+  moved: [Origin],
+) {
+  require grouping.is_of(runs), chosen.size == grouping.groups.size
+  require every number, group in grouping.groups { moved.has(group.origin) == chosen[number] }
+  require every number, group in grouping.groups {
+    if chosen[number] {
+      every file in group.files { file.gone_at is not none }
+    }
+  }
+
+  claim every run in runs { moves_only_scratch(run, moved) }
+
+  prove every file in all_files(runs) {
+    if moved.has(file.origin) { file.gone_at is not none }
+  }
+
+  prove every run in runs {
+    every file in run.files { all_files(runs).has(file) }
+  }
+}
+
 // The timeline has no moments but those of the events. This is how many come before one.
 spec fn count_at(events: [Event], moment: Int) -> Int {
   claim 0 <= result <= events.size
@@ -174,6 +218,11 @@ spec fn count_at(events: [Event], moment: Int) -> Int {
   if moment <= 0 { return 0 }
   if moment >= moment_after(events) { return events.size }
   count_at(events[..events.size - 1], moment)
+}
+
+proof fn timing_fits(runs: [History], at_once: Int, moved: [Origin], memory: Int, timing: Timing) {
+  require always_fits(runs, at_once, moved, memory), is_timing(runs, at_once, timing.counts)
+  claim memory_needed_by_all(runs, moved, timing.counts) <= memory
 }
 
 proof fn fit_carries_back(
@@ -191,8 +240,18 @@ proof fn fit_carries_back(
     if queue.may_be_at(moments) { queue.used(chosen, moments) <= memory }
   } by {
     counts = range_list(0, runs.size).map(run => count_at(runs[run].events, moments[run]))
+    prove every number, run in runs { moment_after(run.events) == queue.runs[number].changes.size }
+    prove every number, run in runs {
+      if 0 < counts[number] < run.events.size {
+        0 < moments[number] < queue.runs[number].changes.size
+      }
+    }
+
+    prove is_timing(runs, queue.at_once, counts)
     same_need_of_all(runs, queue, chosen, moved, counts)
     prove moments_after(runs, counts) == moments
+    timing_fits(runs, queue.at_once, moved, memory, Timing { counts })
+    prove queue.used(chosen, moments_after(runs, counts)) == queue.used(chosen, moments)
   }
 }
 
@@ -233,6 +292,7 @@ proof fn single_carries_over(
 
   if grouping.groups.find_where(group => group.origin == origin) is some(number) {
     prove chosen == grouping.queue.only(number)
+    saves_alone(group_savings(grouping.groups), chosen, number)
   }
 }
 

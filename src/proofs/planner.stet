@@ -57,16 +57,39 @@ spec fn queue_spaces(queue: Queue, moments: [Int]) -> [Int] {
   range_list(0, queue.group_count).map(group => queue.group_space(group, moments))
 }
 
+spec fn chosen_space(queue: Queue, chosen: [Bool], moments: [Int], run: Int, group: Int) -> Int {
+  timeline = queue.runs.get(run) else return 0
+  if chosen.get(group) == true { timeline.group_space(group, moments.get(run) else 0) } else { 0 }
+}
+
 // Adding up group by group gives what adding up run by run does.
 proof fn runs_add_up(queue: Queue, chosen: [Bool], moments: [Int]) {
   require chosen.size == queue.group_count, queue.may_be_at(moments)
   claim picked_sum(queue_spaces(queue, moments), chosen) == queue.used(chosen, moments)
 
-  prove every run, timeline in queue.runs {
-    picked_sum(spaces(timeline, moments[run]), chosen) == timeline.used(chosen, moments[run])
+  (runs, groups) = (range_list(0, queue.runs.size), range_list(0, queue.group_count))
+  prove every run in runs {
+    queue.used_in(run, chosen, moments)
+      == groups.sum(group => chosen_space(queue, chosen, moments, run, group))
   } by {
-    groups_add_up(timeline, chosen, moments[run])
+    groups_add_up(queue.runs[run], chosen, moments[run])
   }
+
+  amounts = queue_spaces(queue, moments)
+  prove every group in groups {
+    (if chosen.get(group) == true { amounts[group] } else { 0 })
+      == runs.sum(run => chosen_space(queue, chosen, moments, run, group))
+  } by {
+    cases chosen[group]
+  }
+
+  sum_by_rows_or_columns(
+    runs,
+    groups,
+    (run, group) => chosen_space(queue, chosen, moments, run, group),
+    run => queue.used_in(run, chosen, moments),
+    group => if chosen.get(group) == true { amounts.get(group) else 0 } else { 0 },
+  )
 }
 
 proof fn sum_among(groups: [Int], amounts: [Int], chosen: [Bool]) {
@@ -112,13 +135,10 @@ proof fn candidates_have_the_saving(
   }
 }
 
-pub proof fn moves_alone(timeline: Timeline, savings: [Int], chosen: [Bool], group: Int) {
-  require chosen.size == savings.size == timeline.group_count, 0 <= group < chosen.size
+pub proof fn saves_alone(savings: [Int], chosen: [Bool], group: Int) {
+  require chosen.size == savings.size, 0 <= group < chosen.size
   require every number, is_chosen in chosen { is_chosen == (number == group) }
   claim picked_sum(savings, chosen) == savings[group]
-  claim every moment in 0..=timeline.changes.size {
-    timeline.used(chosen, moment) == timeline.group_space(group, moment)
-  }
 
   sum_differs_at(
     range_list(0, savings.size),

@@ -57,3 +57,11 @@ proof fn takes_a_step(timeline: Timeline, group: Int, before: [Step], after: [St
 
   one_group_grows(timeline, group, at)
 }
+
+pub proof fn moves_alone(timeline: Timeline, chosen: [Bool], group: Int) {
+  require chosen.size == timeline.group_count, 0 <= group < chosen.size
+  require every number, is_chosen in chosen { is_chosen == (number == group) }
+  claim every moment in 0..=timeline.changes.size {
+    timeline.used(chosen, moment) == timeline.group_space(group, moment)
+  }
+}
