@@ -72,12 +72,7 @@ fn Sorter.add_all(edit self, files: [File]) -> List<Size> {
   claim are_groups_of(@groups, files, result)
 
   var group_of = List<Size>()
-  for at, file in files {
-    invariant @files == old @files + files[..at] and keeps_numbers(old @groups, @groups)
-    invariant are_groups_of(@groups, files[..at], group_of)
-
-    group_of.push(@add(file))
-  }
+  for file in files { group_of.push(@add(file)) }
 
   group_of
 }
@@ -103,9 +98,6 @@ pub fn group_files(runs: [History], at_once: AtOnce = 1) -> Grouping {
   var sorter = Sorter {}, groups_of = List<List<Size>>()
   for at, run in runs {
     invariant sorter.files == all_files(runs[..at]) and groups_of.size == at
-    invariant every done in 0..at {
-      are_groups_of(sorter.groups, runs[done].files, groups_of[done])
-    }
 
     groups_of.push(sorter.add_all(run.files))
   }

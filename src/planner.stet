@@ -5,7 +5,7 @@
 // queue, and either fits and is kept, or teaches the search the moments at which it overflowed.
 import ./greedy { Candidate }
 import ./knapsack { Knapsacks, picked_sum }
-import ./queue { Queue, Track, none_take_no_room, track_has_space }
+import ./queue { Queue, Track, none_take_no_room, part_fits, track_has_space }
 import ./timeline { ByteCount, Timeline, choice_grows, one_group_grows }
 
 part proofs/planner
@@ -65,7 +65,6 @@ fn best_single(queue: Queue, savings: [Int], groups: [Int]) -> Plan {
   chosen = List.filled_by(savings.size, group => favorite == group)
   proof if favorite is some(group) {
     saves_alone(savings, chosen, group)
-    prove chosen == queue.only(group)
   } else {
     none_take_no_room(queue, chosen)
   }

@@ -89,13 +89,11 @@ fn worst_overlap(footprints: [Footprint], at_once: AtOnce) -> List<Bool> {
 fn space_with(footprints: [Footprint], is_running: [Bool]) -> Int {
   claim result == total_with(footprints, is_running)
 
-  List
-    .filled_by(footprints.size, run => if is_running[run] {
-      footprints[run].peak
-    } else {
-      footprints[run].left
-    })
-    .sum()
+  spaces = List.filled_by(footprints.size, run => {
+    if is_running[run] { footprints[run].peak } else { footprints[run].left }
+  })
+
+  spaces.sum()
 }
 
 // Returns the most that runs with these footprints could take up together.
@@ -141,17 +139,9 @@ pub fn Queue.tracks(self) -> List<Track> {
 
   var tracks = List.filled_by(@group_count, _ => Track { runs: List.filled(@runs.size, []) })
   for run, timeline in @runs {
-    invariant tracks.size == @group_count
     invariant every group, track in tracks { @is_track_until(group, track, run) }
 
-    for group, steps in take timeline.steps_by_group() {
-      invariant tracks.size == @group_count
-      invariant every number, track in tracks {
-        @is_track_until(number, track, if number < group { run + 1 } else { run })
-      }
-
-      tracks[group].runs[run] = steps
-    }
+    for group, steps in take timeline.steps_by_group() { tracks[group].runs[run] = steps }
   }
 
   tracks

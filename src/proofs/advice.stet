@@ -201,10 +201,6 @@ proof fn scratch_carries_over(
 
   claim every run in runs { moves_only_scratch(run, moved) }
 
-  prove every file in all_files(runs) {
-    if moved.has(file.origin) { file.gone_at is not none }
-  }
-
   prove every run in runs {
     every file in run.files { all_files(runs).has(file) }
   }
@@ -218,11 +214,6 @@ spec fn count_at(events: [Event], moment: Int) -> Int {
   if moment <= 0 { return 0 }
   if moment >= moment_after(events) { return events.size }
   count_at(events[..events.size - 1], moment)
-}
-
-proof fn timing_fits(runs: [History], at_once: Int, moved: [Origin], memory: Int, timing: Timing) {
-  require always_fits(runs, at_once, moved, memory), is_timing(runs, at_once, timing.counts)
-  claim memory_needed_by_all(runs, moved, timing.counts) <= memory
 }
 
 proof fn fit_carries_back(
@@ -247,11 +238,8 @@ proof fn fit_carries_back(
       }
     }
 
-    prove is_timing(runs, queue.at_once, counts)
     same_need_of_all(runs, queue, chosen, moved, counts)
     prove moments_after(runs, counts) == moments
-    timing_fits(runs, queue.at_once, moved, memory, Timing { counts })
-    prove queue.used(chosen, moments_after(runs, counts)) == queue.used(chosen, moments)
   }
 }
 
@@ -291,7 +279,6 @@ proof fn single_carries_over(
   claim picked_sum(group_savings(grouping.groups), chosen) <= saving
 
   if grouping.groups.find_where(group => group.origin == origin) is some(number) {
-    prove chosen == grouping.queue.only(number)
     saves_alone(group_savings(grouping.groups), chosen, number)
   }
 }

@@ -132,6 +132,9 @@ proof fn candidates_have_the_saving(
   sum_among(groups, savings, chosen)
   prove every group, is_chosen in chosen {
     if is_chosen { queue.fits(queue.only(group), memory) }
+  } by {
+    // Without this, the proof takes a far longer search.
+    part_fits(queue, chosen, group, memory)
   }
 }
 

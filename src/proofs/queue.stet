@@ -62,13 +62,7 @@ proof fn swaps_are_bounded(
     <= bar * (other[..count].count(it => it) - worst[..count].count(it => it))
   decreases count
 
-  if count > 0 {
-    swaps_are_bounded(footprints, worst, other, bar, count - 1)
-    prove other[..count].count(it => it)
-      == other[..count - 1].count(it => it) + (if other[count - 1] { 1 } else { 0 })
-    prove worst[..count].count(it => it)
-      == worst[..count - 1].count(it => it) + (if worst[count - 1] { 1 } else { 0 })
-  }
+  if count > 0 { swaps_are_bounded(footprints, worst, other, bar, count - 1) }
 }
 
 proof fn none_is_worse(footprints: [Footprint], at_once: Int, worst: [Bool], other: [Bool]) {
@@ -212,4 +206,19 @@ pub proof fn track_has_space(queue: Queue, group: Int, track: Track, moments: [I
 pub proof fn none_take_no_room(queue: Queue, chosen: [Bool]) {
   require chosen.size == queue.group_count, every is_chosen in chosen { not is_chosen }
   claim queue.fits(chosen, 0)
+}
+
+// A group that's part of a choice that fits would fit by itself.
+pub proof fn part_fits(queue: Queue, chosen: [Bool], group: Int, memory: Int) {
+  require queue.fits(chosen, memory), chosen.get(group) == true
+  claim queue.fits(queue.only(group), memory)
+
+  prove every moments: List<Int> {
+    queue.used(queue.only(group), moments) <= queue.used(chosen, moments)
+  } by {
+    // That holds run by run.
+    prove every run in 0..queue.runs.size {
+      queue.used_in(run, queue.only(group), moments) <= queue.used_in(run, chosen, moments)
+    }
+  }
 }
