@@ -46,7 +46,7 @@
 - A file's space is its length, or what the job has reserved with fallocate if that's more, rounded
   up to 4 KiB. Holes count, since a mapping can fill them unseen.
 - Files that are already in memory, as in /dev/shm, save nothing. Their groups aren't chosen, and
-  don't count against `--memory`.
+  don't count against `--memory`. But if a group moves for its files in another run, they all count.
 - A file that can't be watched, because its owner can't read it or inotify is at its limit, counts as
   outliving the job. `report` and `plan` warn of that, of any other gap, and of a job that failed.
 - Older kernels may say too soon that a hard-linked file is gone. So if the job still maps it then, or

@@ -62,6 +62,51 @@ counts from when the job opens it for writing.
 `record` exits with its job's code, or with 127 or 126 if the command is missing or can't be run.
 The tool's own failures give 125, and a wrong command line gives 2.
 
+## Planning a queue
+
+If you redirect your folders once and then run many jobs, record each by itself and plan them
+together. Name a recording once for each run. `--at-once` is the most runs that go at the same time,
+from 1, which is the default, to the number of recordings.
+
+    seq 400000 > fewer
+    out/scratch record -o small.jsonl -- sort -r -S 4M -T spill -o few fewer
+    out/scratch plan job.jsonl small.jsonl small.jsonl --at-once 2 --memory 64M
+
+Each run's warnings, if it has any, come under its own line:
+
+    Job job.jsonl: sort -r -S 4M -T spill -o sorted numbers (309.0 ms)
+    Job small.jsonl: sort -r -S 4M -T spill -o few fewer (124.6 ms)
+    Job small.jsonl: sort -r -S 4M -T spill -o few fewer (124.6 ms)
+
+    Move into memory:
+    FILES     PEAK   TRAFFIC  PROGRAM        FOLDER
+       46  9.8 MiB  31.9 MiB  /usr/bin/sort  /home/ann/spill
+
+    Leave in place:
+    FILES      PEAK  TRAFFIC  PROGRAM        FOLDER     WHY
+        3  11.8 MiB      0 B  /usr/bin/sort  /home/ann  its files outlive the job
+
+    Each run:
+       PEAK     SAVED  RECORDING
+    7.3 MiB  21.6 MiB  job.jsonl
+    2.6 MiB   5.1 MiB  small.jsonl
+    2.6 MiB   5.1 MiB  small.jsonl
+
+    With up to 2 running at once, they need 9.8 MiB of the 64.0 MiB allowed.
+    That saves about 31.9 MiB of the 31.9 MiB of scratch traffic.
+
+The runs may go in any order, and start at any times. So the plan leaves room for any two of these
+to be at their peaks together. With `--mixed`, it also leaves room for what each of the others has
+left behind, so you needn't copy anything out until the queue has ended.
+
+A program and folder is one group in all the runs, and lasting work in any run holds it back. Its
+FILES and TRAFFIC are totals, and its PEAK is what it would need if it alone moved. "Each run" gives
+a run's own peak and saving for the groups that move.
+
+If any recording is missing or refused, there's no plan. A hundred recordings of 5,000 files each
+take about a second. The cost also grows with the runs times the groups, so 3,000 runs that each
+have three folders of their own take about 6 seconds and 1.5 GB.
+
 ## Which files count as the job's
 
 Every regular file that the job opens for writing, whether or not it held anything before, and
@@ -113,14 +158,16 @@ The system calls are in src/linux.c, which runs inside the program and outside p
 
 ## What's proved, and what's tested
 
-Proved of the plan, for any recording's events:
-- The programs and folders that it moves fit in the memory together after every event, within the
-  peak that it gives. Each recorded file counts once, at its latest size in whole pages, until the
-  recording says that it's gone.
-- Without `--mixed`, nothing that it moves has a file that outlives the job, or is recorded as
-  opening one for writing, renaming it or linking it. With `--mixed`, that still holds of other
-  groups' files.
+Proved of the plan, for any recordings' events:
+- The programs and folders that it moves fit in the memory together, however far each run has got,
+  so long as no more than `--at-once` have started and not finished. The need that it gives is the
+  most that they could take up. Each recorded file counts once, at its latest size in whole pages,
+  until its recording says that it's gone.
+- Without `--mixed`, nothing that it moves has a file that outlives its job in any run, or is
+  recorded as opening one for writing, renaming it or linking it. With `--mixed`, that still holds
+  of other groups' files.
 - Its saving is the traffic of just the moved files that are gone by the end and weren't in memory.
+- Each run's own peak and saving are exactly those of its files that move.
 - If it's called the best, no other set of programs and folders that could be moved saves more.
   Even if it isn't, it saves as much as any one group that could be moved by itself.
 
@@ -143,6 +190,8 @@ Checked each time that a recording is read:
 Only tested:
 - That a sound recording is accepted, and that the search gets to the best plan for small jobs. It's
   compared with trying every choice. Wherever it stops, no group that's left out would have fitted.
+- Which folder a gone one counts as in a queue, and the limit of 4 EiB. Drawn queues' plans are
+  compared with a model that tries every choice and every timing.
 - Saving and loading the lines, the checksum, the options, and all that's printed, including the
   warnings.
 - Finding the job's files, measuring them, counting each once, and knowing when it's gone. Jobs that
