@@ -98,6 +98,21 @@ proof fn sum_among(groups: [Int], amounts: [Int], chosen: [Bool]) {
     == groups.sum(group => if chosen.get(group) == true { amounts[group] } else { 0 })
 }
 
+// This is a lemma of its own because it takes a far longer search beside the queue's other sums.
+proof fn candidates_are_a_part(
+  queue: Queue,
+  savings: [Int],
+  memory: Int,
+  groups: [Int],
+  amounts: [Int],
+  chosen: [Bool],
+) {
+  require are_candidates(queue, savings, memory, groups), amounts.size == savings.size
+  require every amount in amounts { amount >= 0 }
+  claim groups.sum(group => if chosen.get(group) == true { amounts[group] } else { 0 })
+    <= picked_sum(amounts, chosen)
+}
+
 proof fn candidates_fit(
   queue: Queue,
   savings: [Int],
@@ -113,6 +128,7 @@ proof fn candidates_fit(
 
   amounts = queue_spaces(queue, moments)
   runs_add_up(queue, chosen, moments)
+  candidates_are_a_part(queue, savings, memory, groups, amounts, chosen)
   sum_among(groups, amounts, chosen)
   prove groups.map(group => queue.group_space(group, moments))
     == groups.map(group => amounts[group])
