@@ -129,6 +129,8 @@ proof fn candidates_fit(
   amounts = queue_spaces(queue, moments)
   runs_add_up(queue, chosen, moments)
   candidates_are_a_part(queue, savings, memory, groups, amounts, chosen)
+
+  // A pick among the candidates adds up to that same part.
   sum_among(groups, amounts, chosen)
   prove groups.map(group => queue.group_space(group, moments))
     == groups.map(group => amounts[group])
