@@ -1,9 +1,7 @@
 # Notes
 
 ## Open questions
-- Should a folder that's gone in one run count as still there if another run only renames or links
-  a file into it? For now it doesn't, since it's no group's folder. So that run doesn't hold back the
-  group in the folder above.
+None.
 
 ## Rules that must always hold
 1. The groups that I'm told to move fit in my memory together, at every recorded moment, in whatever
@@ -20,6 +18,9 @@
 9. The memory that a plan says it needs covers what the job's files already held.
 10. Without `--mixed`, I'm never told to redirect a program's folder if it opened the job's lasting
     work for writing there, or renamed or linked it there, in any run.
+11. With `--whole`, I'm never told to move only some of the files that are made in or below that
+    folder.
+12. Each file is in exactly one row of the plan.
 
 ## Other rules
 - A group with both scratch and lasting files stays unless the student passes `--mixed`. Its lasting
@@ -42,11 +43,22 @@
 - A folder that's gone when the job ends, such as one from mkdtemp, counts as the nearest folder
   above it that's still there. A lasting folder inside another is a group of its own.
 - In a queue, a folder counts as still there in every run if it's a group's folder in any one of them,
-  for any program. That goes by the groups that each run has when it's planned alone.
+  for any program, or if one of them renames or links one of its files into it. That goes by the
+  folders that each run has when it's planned alone, without `--whole`. Opening a file there for
+  writing counts too, since a recording doesn't tell that from a rename.
+- With `--whole`, the files that are made in or below that folder are one group, `(all)`, whichever
+  programs make them, and even if the job removes the folder. Any program that handles another
+  group's lasting work in or below it holds back `(all)`, and not the group in the folder above.
+- The folder for `--whole` is compared with the recorded ones byte for byte, apart from slashes at its
+  end. So a symlink or `..` in it isn't followed, and a character that the tables replace with U+FFFD
+  has to be given as it really is.
+- There's no plan, and the exit code is 2, if that folder isn't absolute, if no run made a file in or
+  below it, or if `--whole` is given twice, even with the same folder.
 - A file's space is its length, or what the job has reserved with fallocate if that's more, rounded
   up to 4 KiB. Holes count, since a mapping can fill them unseen.
 - Files that are already in memory, as in /dev/shm, save nothing. Their groups aren't chosen, and
-  don't count against `--memory`. But if a group moves for its files in another run, they all count.
+  don't count against `--memory`. But if a group moves for its other files, in another run or
+  elsewhere under `--whole`, they all count.
 - A file that can't be watched, because its owner can't read it or inotify is at its limit, counts as
   outliving the job. `report` and `plan` warn of that, of any other gap, and of a job that failed.
 - Older kernels may say too soon that a hard-linked file is gone. So if the job still maps it then, or
