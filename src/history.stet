@@ -280,14 +280,15 @@ pub fn Reader.check_ended(self) {
   if @ended is none { fail Problem.cut_short }
 }
 
-// Whether this is a group's folder when the run is planned alone.
-pub spec fn Reader.has_group_in(self, folder: Text) -> Bool {
-  any file in @files { folder_after(@events, file.origin.folder) == folder }
+// Whether a file counts as made or handled in this folder when the run is planned alone.
+pub spec fn Reader.uses_folder(self, folder: Text) -> Bool {
+  (any file in @files { folder_after(@events, file.origin.folder) == folder })
+    or any handled in @handled { folder_after(@events, handled.by.folder) == folder }
 }
 
-fn group_folders(readers: [Reader]) -> Set<Text> {
+fn used_folders(readers: [Reader]) -> Set<Text> {
   claim every folder: Text {
-    result.has(folder) == any reader in readers { reader.has_group_in(folder) }
+    result.has(folder) == any reader in readers { reader.uses_folder(folder) }
   }
 
   var folders = Set<Text>()
@@ -295,13 +296,17 @@ fn group_folders(readers: [Reader]) -> Set<Text> {
     for file in reader.files {
       folders.add(reader.lasting_folders.get(file.origin.folder) else file.origin.folder)
     }
+
+    for handled in reader.handled {
+      folders.add(reader.lasting_folders.get(handled.by.folder) else handled.by.folder)
+    }
   }
 
   folders
 }
 
-// Finishes the recordings of runs that are planned together. A group's folder in one of them counts
-// as still there in all.
+// Finishes the recordings of runs that are planned together. A folder in which one of them makes or
+// handles a file counts as still there in all.
 pub fn finish_all(take readers: List<Reader>) -> List<History> {
   claim if succeeds {
     result.size == (old readers).size
@@ -312,14 +317,14 @@ pub fn finish_all(take readers: List<Reader>) -> List<History> {
     every run in result {
       every folder: Text {
         run.still_there.has(folder)
-          == (result.size > 1 and any reader in old readers { reader.has_group_in(folder) })
+          == (result.size > 1 and any reader in old readers { reader.uses_folder(folder) })
       }
     }
   }
 
   if readers.sum(reader => reader.total) > max_total { fail Problem.too_large }
 
-  still_there = if readers.size > 1 { group_folders(readers) } else { Set<Text>() }
+  still_there = if readers.size > 1 { used_folders(readers) } else { Set<Text>() }
   var runs = List<History>()
   for reader in take readers { runs.push(reader.finish(still_there)) }
   runs

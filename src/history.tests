@@ -105,6 +105,19 @@ test "a folder that's still there for another run changes who handles whose work
   ]
 }
 
+test "a folder is still there if another run only handles a file in it, unless it's gone there too" {
+  in_gone = made.replace("/tmp/x1", "/p/q/r")
+  own: List<Text> = [started, in_gone, gone, gone_within("/p/q/r", "/p"), ended]
+  (ending, expected): (List<Text>, Text) = each(
+    ([ended], "/p/q/r"),
+    ([gone, ended], "/p/q/r"),
+    ([gone_within("/p/q/r", "/p/q"), ended], "/p/q"),
+    ([gone_within("/p/q/r", "/p"), ended], "/p"),
+  )
+  other: List<Text> = [started, made, handled("/bin/mv", "/p/q/r")]
+  expect read_queue([own, other + ending])[0].files[0].origin.folder == expected
+}
+
 test "a recording that's cut short is refused" {
   lines: List<Text> = [started, made, resized(1), gone, ended]
   expect read_lines(lines[..each(0..5)]) fails Problem.cut_short

@@ -340,6 +340,7 @@ fn queue_recordings() -> List<(Text, Text)> {
         written(0, "tiles/part", 20) + gone(0, 0) + folder_gone("/proj/tiles/part", "/proj")
       ),
     ),
+    ("g", recording_of(written(0, "cache", 1) + handled(0, "render", "/proj/tiles"))),
     (
       "half",
       recording_of(made(0, 0, "render", "/tmp", 0, Usage { bytes_read: 1 << 61 }) + gone(0, 0)),
@@ -516,6 +517,18 @@ test "a folder that's gone in one run is still there if it's a group's in anothe
       "Leave in place:",
       "2 20.0 MiB 26.0 MiB render tiles too large by itself",
       "Each run:",
+    ]
+  })
+}
+
+test "a run that only renames lasting work into a folder holds it back where it's gone"
+    with scenarios {
+  with_queue(() => {
+    expect planned("{each("f g", "g f")} -m 64M") == [
+      "Leave in place:",
+      "1 20.0 MiB 20.0 MiB render tiles it handles another group's lasting work",
+      "1 1.0 MiB 0 B render cache its files outlive the job",
+      "Nothing is worth moving into 64.0 MiB of memory.",
     ]
   })
 }

@@ -109,6 +109,7 @@ class Model:
     def __init__(self, runs, at_once):
         self.runs, self.at_once = runs, at_once
         there = {job.group(file.place, ())[1] for job in runs for file in job.files}
+        there |= {job.group(place, ())[1] for job in runs for _, place in job.handlers}
         self.groups_of = {job: [job.group(file.place, there) for file in job.files] for job in runs}
         self.files = [pair for job in runs for pair in zip(self.groups_of[job], job.files)]
         self.groups = sorted({group for group, _ in self.files})
