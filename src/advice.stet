@@ -111,7 +111,7 @@ pub spec fn moves_only_scratch(history: History, moved: [Origin]) -> Bool {
 
 pub spec fn leaves_others_work(history: History, moved: [Origin]) -> Bool {
   every origin in moved {
-    not handles_others_work(history.files, history.events, history.still_there, origin)
+    not handles_others_work(history.files, history.events, history.folders, origin)
   }
 }
 
@@ -150,7 +150,7 @@ pub fn advise(runs: [History], setup: Setup) -> Advice {
     every event in run.events {
       if setup.mixed is :stay and event is :handled(handled) {
         every origin in result.moved() {
-          not handles_lasting_file(run.events, run.still_there, origin, handled)
+          not handles_lasting_file(run.events, run.folders, origin, handled)
         }
       }
     }

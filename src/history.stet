@@ -1,9 +1,9 @@
 // Reads a recording, checks that it makes sense, and puts together what happened to each file.
 import json
 import ./recording {
-  Ended, Event, Gap, Handled, Micros, Origin, Seal, Started, Usage, folder_after, folder_among,
-  nearest_there, handles_lasting_file, is_gone_after, largest_size_in, memory_after, size_after,
-  usage_after,
+  Ended, Event, Folders, Gap, Handled, Micros, Origin, Seal, Started, Usage, folder_after,
+  group_after, group_within, handles_lasting_file, is_gone_after, is_in_or_below, largest_size_in,
+  memory_after, nearest_there, size_after, usage_after, whole_group,
 }
 import ./timeline { ByteCount, Change, space_after }
 
@@ -72,13 +72,12 @@ pub spec fn has_every_largest_size(files: [File], events: [Event]) -> Bool {
   }
 }
 
-// Each file has the program that made it, and its folder or the lasting one above that.
-pub spec fn has_every_origin(files: [File], events: [Event], still_there: Set<Text>) -> Bool {
+// Each file is in the group that the program and folder of its making count as.
+pub spec fn has_every_origin(files: [File], events: [Event], folders: Folders) -> Bool {
   every event in events {
     if event is :made(made) {
       files.get(made.file) is some(file)
-        and file.origin.program == made.origin.program
-        and file.origin.folder == folder_among(events, still_there, made.origin.folder)
+        and file.origin == group_after(events, folders, made.origin)
         and file.is_in_memory == made.is_in_memory
     }
   }
@@ -94,19 +93,18 @@ pub spec fn has_every_gap(gaps: [Gap], events: [Event]) -> Bool {
 pub spec fn handles_others_work(
   files: [File],
   events: [Event],
-  still_there: Set<Text>,
+  folders: Folders,
   origin: Origin,
 ) -> Bool {
   any event in events {
     event is :handled(handled)
-      and handles_lasting_file(events, still_there, origin, handled)
+      and handles_lasting_file(events, folders, origin, handled)
       and files.get(handled.file) is some(file)
       and file.origin != origin
   }
 }
 
-// `events` has one for each line that was read. `still_there` has the folders that count as lasting
-// because of the rest of its queue.
+// `events` has one for each line that was read.
 pub type History {
   pub readonly started: Started,
   pub readonly files: List<File>,
@@ -115,18 +113,18 @@ pub type History {
   pub readonly gaps: List<Gap>,
   pub readonly ended: Ended,
   pub readonly events: ProofOnly<List<Event>>,
-  pub readonly still_there: ProofOnly<Set<Text>>,
+  pub readonly folders: ProofOnly<Folders>,
 }
   claim has_every_size(@changes, @events)
   claim has_every_file(@files, @events)
   claim has_every_gap(@gaps, @events)
   claim has_every_largest_size(@files, @events)
-  claim has_every_origin(@files, @events, @still_there)
+  claim has_every_origin(@files, @events, @folders)
   claim every event in @events {
     if event is :handled(handled) { handled.file < @files.size }
   }
   claim every origin: Origin {
-    @handling_others_work.has(origin) == handles_others_work(@files, @events, @still_there, origin)
+    @handling_others_work.has(origin) == handles_others_work(@files, @events, @folders, origin)
   }
   claim @events.last() == Event.ended(@ended)
   claim if @ended.seal is some(seal) { seal.line_count == @events.size }
@@ -306,8 +304,8 @@ fn used_folders(readers: [Reader]) -> Set<Text> {
 }
 
 // Finishes the recordings of runs that are planned together. A folder in which one of them makes or
-// handles a file counts as still there in all.
-pub fn finish_all(take readers: List<Reader>) -> List<History> {
+// handles a file counts as still there in all, even if `whole` takes that file.
+pub fn finish_all(take readers: List<Reader>, whole: Text? = none) -> List<History> {
   claim if succeeds {
     result.size == (old readers).size
       and every at, run in result { run.events == (old readers)[at].events }
@@ -315,8 +313,8 @@ pub fn finish_all(take readers: List<Reader>) -> List<History> {
 
   claim if succeeds {
     every run in result {
-      every folder: Text {
-        run.still_there.has(folder)
+      run.folders.whole == whole and every folder: Text {
+        run.folders.still_there.has(folder)
           == (result.size > 1 and any reader in old readers { reader.uses_folder(folder) })
       }
     }
@@ -325,16 +323,17 @@ pub fn finish_all(take readers: List<Reader>) -> List<History> {
   if readers.sum(reader => reader.total) > max_total { fail Problem.too_large }
 
   still_there = if readers.size > 1 { used_folders(readers) } else { Set<Text>() }
+  folders = Folders { still_there, whole }
   var runs = List<History>()
-  for reader in take readers { runs.push(reader.finish(still_there)) }
+  for reader in take readers { runs.push(reader.finish(folders)) }
   runs
 }
 
 // A folder that's gone by the end, such as one from mkdtemp, can't be redirected, so its files are
-// credited to the lasting folder that it was in.
-pub fn Reader.finish(take self, still_there: Set<Text> = Set()) -> History {
+// credited to the lasting folder that it was in, unless they're in or below `folders.whole`.
+pub fn Reader.finish(take self, folders: Folders = Folders {}) -> History {
   claim if succeeds {
-    result.events == (old self).events and result.still_there == still_there
+    result.events == (old self).events and result.folders == folders
   }
 
   claim succeeds == ((old self).ended is not none)
@@ -344,29 +343,48 @@ pub fn Reader.finish(take self, still_there: Set<Text> = Set()) -> History {
   spec made_in = @files
   for at, edit file in @files {
     invariant @files.size == made_in.size and every number, made in made_in {
-      @files[number] == if number < at { regrouped(made, @events, still_there) } else { made }
+      @files[number] == if number < at { regrouped(made, @events, folders) } else { made }
     }
 
-    if @lasting_folders.get(file.origin.folder) is some(within) {
-      file.origin.folder = nearest_folder(file.origin.folder, within, still_there)
-    }
+    regroup(edit file.origin, @lasting_folders, folders)
   }
 
   History {
     started,
     files: @files,
     changes: @changes,
-    handling_others_work: find_handlers(@files, @handled, @lasting_folders, still_there),
+    handling_others_work: find_handlers(@files, @handled, @lasting_folders, folders),
     gaps: @gaps,
     ended,
     events: @events,
-    still_there: proof_only(still_there),
+    folders: proof_only(folders),
   }
 }
 
-spec fn regrouped(file: File, events: [Event], still_there: Set<Text>) -> File {
-  folder = folder_among(events, still_there, file.origin.folder)
-  File { ..file, origin: Origin { ..file.origin, folder } }
+spec fn regrouped(file: File, events: [Event], folders: Folders) -> File {
+  File { ..file, origin: group_after(events, folders, file.origin) }
+}
+
+spec fn group_by(lasting_folders: Map<Text, Text>, folders: Folders, place: Origin) -> Origin {
+  group_within(place, lasting_folders.get(place.folder) else place.folder, folders)
+}
+
+// Turns a recorded program and folder into the group that they count as.
+fn regroup(edit place: Origin, lasting_folders: Map<Text, Text>, folders: Folders) {
+  claim place == group_by(lasting_folders, folders, old place)
+
+  if folders.whole is some(whole) and covers(whole, place.folder) {
+    place = whole_group(whole)
+  } else if lasting_folders.get(place.folder) is some(within) {
+    place.folder = nearest_folder(place.folder, within, folders.still_there)
+  }
+}
+
+fn covers(top: Str, folder: Str) -> Bool {
+  claim result == is_in_or_below(folder, top)
+
+  below = folder.strip_prefix(top) else return false
+  below.is_empty() or below.starts_with("/") or top == "/"
 }
 
 fn nearest_folder(folder: Str, within: Str, still_there: Set<Text>) -> Text {
@@ -388,16 +406,11 @@ fn nearest_folder(folder: Str, within: Str, still_there: Set<Text>) -> Text {
 spec fn is_handler(
   files: [File],
   handled: Handled,
-  folders: Map<Text, Text>,
-  still_there: Set<Text>,
+  lasting_folders: Map<Text, Text>,
+  folders: Folders,
   origin: Origin,
 ) -> Bool {
-  origin.program == handled.by.program
-    and origin.folder == nearest_there(
-      handled.by.folder,
-      folders.get(handled.by.folder) else handled.by.folder,
-      still_there,
-    )
+  origin == group_by(lasting_folders, folders, handled.by)
     and files.get(handled.file) is some(file)
     and file.gone_at is none
     and file.origin != origin
@@ -408,25 +421,23 @@ fn find_handlers(
   files: [File],
   all_handled: [Handled],
   lasting_folders: Map<Text, Text>,
-  still_there: Set<Text>,
+  folders: Folders,
 ) -> Set<Origin> {
   claim every origin: Origin {
-    result.has(origin) == any handled in all_handled {
-      is_handler(files, handled, lasting_folders, still_there, origin)
-    }
+    result.has(origin)
+      == any handled in all_handled { is_handler(files, handled, lasting_folders, folders, origin) }
   }
 
   var found = Set<Origin>()
   for at, handled in all_handled {
     invariant every origin: Origin {
       found.has(origin) == any done in all_handled[..at] {
-        is_handler(files, done, lasting_folders, still_there, origin)
+        is_handler(files, done, lasting_folders, folders, origin)
       }
     }
 
-    within = lasting_folders.get(handled.by.folder) else handled.by.folder
-    folder = nearest_folder(handled.by.folder, within, still_there)
-    origin = Origin { program: handled.by.program, folder }
+    var origin = handled.by
+    regroup(edit origin, lasting_folders, folders)
     file = files[handled.file]
     if file.outlives_job() and file.origin != origin { found.add(origin) }
   }

@@ -68,12 +68,14 @@ fn keeping_in(folder: Str) -> List<Text> {
   [started, made.replace("/tmp/x1", folder).replace("/bin/r", "/bin/other"), ended]
 }
 
-fn read_queue(recordings: [List<Text>]) -> List<History> {
-  finish_all(recordings.map(lines => {
+fn read_queue(recordings: [List<Text>], whole: Text? = none) -> List<History> {
+  readers = recordings.map(lines => {
     var reader = Reader()
     for line in lines { reader.add_line(line) }
     reader
-  }))
+  })
+
+  finish_all(readers, whole)
 }
 
 test "a folder that's gone gives way to the nearest one that's there, in its run or for a group" {
@@ -116,6 +118,61 @@ test "a folder is still there if another run only handles a file in it, unless i
   )
   other: List<Text> = [started, made, handled("/bin/mv", "/p/q/r")]
   expect read_queue([own, other + ending])[0].files[0].origin.folder == expected
+}
+
+test "a whole folder takes the files that are made in or below it, and no others" {
+  (whole, folder, is_taken): (Text, Text, Bool) = each(
+    ("/p/t", "/p/t", true),
+    ("/p/t", "/p/t/a/b", true),
+    ("/p/t", "/p/t2", false),
+    ("/p/t", "/p", false),
+    ("/p/t", "/q/p/t", false),
+    ("/", "/", true),
+    ("/", "/p/t", true),
+  )
+  expected = if is_taken { whole_group(whole) } else { Origin { program: "/bin/other", folder } }
+  expect read_queue([keeping_in(folder)], whole)[0].files[0].origin == expected
+}
+
+test "a whole folder keeps its files if it's gone, and takes none from the gone folder above it" {
+  lines: List<Text> = [started, made, gone, gone_within("/tmp/x1", "/"), ended]
+  (whole, expected): (Text, Origin) = each(
+    ("/tmp/x1", Origin { program: "(all)", folder: "/tmp/x1" }),
+    ("/tmp", Origin { program: "(all)", folder: "/tmp" }),
+    ("/tmp/x1/y", Origin { program: "/bin/r", folder: "/" }),
+  )
+  expect read_queue([lines], whole)[0].files[0].origin == expected
+}
+
+test "a whole folder doesn't change which other folders are still there" {
+  spill = made.replace("/tmp/x1", "/tmp/x1/spill")
+  runs = read_queue(
+    [
+      [started, spill, gone, gone_within("/tmp/x1/spill", "/tmp/x1"), ended],
+      [started, made, gone, gone_within("/tmp/x1", "/tmp"), ended],
+    ],
+    whole: "/tmp/x1/spill",
+  )
+  expect runs[1].files[0].origin == Origin { program: "/bin/r", folder: "/tmp/x1" }
+}
+
+test "all that's handled in or below a whole folder is handled by its group" {
+  lines: List<Text> = [
+    started,
+    made,
+    handled("/bin/s", "/tmp/x1"),
+    handled("/bin/s", "/out/gone"),
+    gone_within("/out/gone", "/out"),
+    ended,
+  ]
+  in_tmp = Origin { program: "/bin/s", folder: "/tmp/x1" }
+  (whole, expected): (Text, List<Origin>) = each(
+    ("/tmp", [Origin { program: "/bin/s", folder: "/out" }]),
+    ("/out", [in_tmp, whole_group("/out")]),
+    ("/out/gone", [in_tmp, whole_group("/out/gone")]),
+    ("/", []),
+  )
+  expect read_queue([lines], whole)[0].handling_others_work.keys() == expected
 }
 
 test "a recording that's cut short is refused" {

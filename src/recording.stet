@@ -51,6 +51,13 @@ pub data FolderGone { folder: Text, within: Text }
 // folder that it was in then.
 pub data Origin { program: Text, folder: Text }
 
+// What decides a file's group, besides its own recording. `still_there` has the folders that count
+// as lasting because of the rest of its queue, and `whole` is one that's to be moved at once.
+pub data Folders { still_there: Set<Text> = Set(), whole: Text? = none }
+
+// The one group of a folder that's moved at once. A real program's path begins with a slash.
+pub fn whole_group(folder: Str) -> Origin { Origin { program: "(all)", folder } }
+
 // All that the job did with one file.
 pub data Usage {
   bytes_written: ByteCount = 0,
@@ -150,23 +157,33 @@ pub spec fn nearest_there(folder: Text, within: Text, still_there: Set<Text>) ->
   nearest_there(above, within, still_there)
 }
 
-// The folder that a file counts as being in, if the rest of the queue shows these to be still
-// there.
-pub spec fn folder_among(events: [Event], still_there: Set<Text>, folder: Text) -> Text {
-  nearest_there(folder, folder_after(events, folder), still_there)
+// Only the root's path ends with a slash.
+pub spec fn is_in_or_below(folder: Text, top: Text) -> Bool {
+  folder == top or folder.starts_with(top) and (top == "/" or folder.bytes.get(top.size) == '/')
 }
 
-// Whether a file that's never gone was handled by this program, in a folder that counts as this
-// one.
+// The group that a program and folder count as, if `within` is the nearest folder that's there when
+// their own run ends.
+pub spec fn group_within(place: Origin, within: Text, folders: Folders) -> Origin {
+  if folders.whole is some(whole) and is_in_or_below(place.folder, whole) {
+    return whole_group(whole)
+  }
+
+  Origin { ..place, folder: nearest_there(place.folder, within, folders.still_there) }
+}
+
+pub spec fn group_after(events: [Event], folders: Folders, place: Origin) -> Origin {
+  group_within(place, folder_after(events, place.folder), folders)
+}
+
+// Whether a file that's never gone was handled by a program and folder that count as this group.
 pub spec fn handles_lasting_file(
   events: [Event],
-  still_there: Set<Text>,
+  folders: Folders,
   origin: Origin,
   handled: Handled,
 ) -> Bool {
-  not is_gone_after(events, handled.file)
-    and origin.program == handled.by.program
-    and origin.folder == folder_among(events, still_there, handled.by.folder)
+  not is_gone_after(events, handled.file) and origin == group_after(events, folders, handled.by)
 }
 
 // Whether no file is larger after `events` than it is after `others`.
