@@ -129,6 +129,8 @@ pub type History {
   claim @events.last() == Event.ended(@ended)
   claim if @ended.seal is some(seal) { seal.line_count == @events.size }
 
+pub fn History.has_file_of(self, group: Origin) -> Bool { @files.any(file => file.origin == group) }
+
 pub table Problem | message: Str {
   not_an_event    | "this isn't an event of a recording"
   out_of_order    | "this event is out of order"

@@ -9,6 +9,7 @@ import ./history { History }
 import ./linux
 import ./queue { AtOnce }
 import ./recorder
+import ./recording { whole_group }
 import ./report
 import ./timeline { ByteCount }
 import ./tracer
@@ -36,6 +37,7 @@ data PlanOptions {
   memory: Memory,  // the size of the memory-backed folder, such as 512M or 2G
   mixed: Bool,  // allow groups in which some files outlive the job
   at_once: Overlap = Overlap { runs: 1 },  // the most runs that go at the same time
+  whole: Folder?,  // plan the files made in or below one folder as one group
 }
 
 data Memory { bytes: ByteCount }
@@ -67,13 +69,33 @@ Overlap is FromText {
   fn read(text: Str) -> Overlap? { Overlap { runs: try AtOnce.of(try text.to_int()) } }
 }
 
+// The path is in a recording's form, so only the root's ends with a slash.
+data Folder { path: Text }
+
+Folder is Shown {
+  fn text(self) -> Text { @path }
+}
+
+Folder is FromText {
+  misfit = "must be an absolute path, as the tables show it"
+
+  fn read(text: Str) -> Folder? {
+    if not text.starts_with("/") { return none }
+    var path = text
+    while path != "/" and path.ends_with("/") { path = path.trim_suffix("/") }
+    Folder { path }
+  }
+}
+
 Command is cli.Cli
 
 RecordOptions is cli.Cli {
   output as "-o --output FILE", program as "PROGRAM", arguments as "ARGUMENT"
 }
 
-PlanOptions is cli.Cli { memory as "-m --memory SIZE", at_once as "--at-once N" }
+PlanOptions is cli.Cli {
+  memory as "-m --memory SIZE", at_once as "--at-once N", whole as "--whole FOLDER"
+}
 
 // `record` passes on its job's exit code, so the tool's own are those of `env` and `timeout`.
 data Failure { message: Text, exit_code: u8 = 125 }
@@ -114,9 +136,9 @@ fn read_recording(file: cli.File) -> history.Reader {
 }
 
 // Returns a run for each recording.
-fn load(recordings: [cli.File]) -> List<History> {
+fn load(recordings: [cli.File], whole: Text? = none) -> List<History> {
   readers = recordings.map(file => read_recording(file))
-  history.finish_all(readers) catch problem {
+  history.finish_all(readers, whole) catch problem {
     fail Failure { message: "the recordings together: {problem.message}" }
   }
 }
@@ -131,12 +153,29 @@ fn show_report(recording: cli.File, options: ReportOptions) {
   print(report.of_groups(runs[0], groups.group_files(runs).groups))
 }
 
+// std/cli takes the last value of a repeated option. It can only refuse repeats of all options or
+// of none, and its help calls a list one that "can be repeated".
+fn is_whole_repeated() -> Bool {
+  words = Env.args()
+  options_end = words.find_where(word => word == "--") else words.size
+  words[..options_end].count(word => word == "--whole" or word.starts_with("--whole=")) > 1
+}
+
 fn show_plan(recordings: [cli.File], options: PlanOptions) {
   if options.at_once.runs > recordings.size {
     fail Failure { message: "--at-once {overlap_rule}", exit_code: 2 }
   }
 
-  runs = load(recordings)
+  if is_whole_repeated() {
+    fail Failure { message: "--whole was given twice", exit_code: 2 }
+  }
+
+  whole = options.whole?.path
+  runs = load(recordings, whole)
+  if whole is some(folder) and not runs.any(run => run.has_file_of(whole_group(folder))) {
+    fail Failure { message: "--whole: no run made a file in or below {folder}", exit_code: 2 }
+  }
+
   mixed: MixedGroups = if options.mixed { :may_move } else { :stay }
   setup = Setup { memory: options.memory.bytes, at_once: options.at_once.runs, mixed }
   names: List<Text> = recordings.map(file => "{file.text()}")

@@ -594,3 +594,204 @@ test "the runs at once have to be from 1 to the number of recordings" with scena
     expect run_command("plan -m 8M").exit_code == 2
   })
 }
+
+// Moving a whole folder. These jobs have their folders in /p.
+
+fn wrote(file: Size, program: Str, folder: Str, size: Size) -> List<Event> {
+  made(file, 0, program, folder, size * mib, usage(size, 0))
+}
+
+fn with_jobs(check: fn()) {
+  all_gone = gone(0, 0) + gone(1, 0) + gone(2, 0)
+  spilled = wrote(0, "cp", "/p/spill", 6) + gone(0, 0) + wrote(1, "cp", "/p", 1)
+  jobs: List<(Text, List<Event>)> = [
+    (
+      "s",
+      wrote(0, "cp", "/p/t", 6)
+        + wrote(1, "dd", "/p/t", 4)
+        + wrote(2, "dd", "/p/cache", 3)
+        + all_gone,
+    ),
+    ("u", wrote(0, "cp", "/p/t", 6) + gone(0, 0) + wrote(1, "dd", "/p/t", 4) + gone(1, 0)),
+    (
+      "v",
+      wrote(0, "cp", "/p/t", 2)
+        + wrote(1, "dd", "/p/t/sub", 3)
+        + wrote(2, "cp", "/p/t2", 1)
+        + all_gone,
+    ),
+    ("w", spilled + folder_gone("/p/spill", "/p")),
+    ("kept", wrote(0, "tar", "/p/t/sub", 1) + handled(0, "dd", "/p/t")),
+    ("moved_in", wrote(0, "tar", "/p", 1) + handled(0, "mv", "/p/t/sub")),
+    ("empty", []),
+  ]
+  scenarios.run(main, autostart: false, () => {
+    for (name, events) in jobs { scenarios.write_file(name, recording_of(events)) }
+    check()
+  })
+}
+
+test "a whole folder is one row, and isn't moved in part" with scenarios {
+  with_jobs(() => {
+    expect planned("s -m 9M")[..4] == [
+      "Move into memory:",
+      "1 6.0 MiB 6.0 MiB cp /p/t",
+      "1 3.0 MiB 3.0 MiB dd /p/cache",
+      "Leave in place:",
+    ]
+    expect run_command("plan s -m 9M --whole /p/t") == CommandResult {
+      stdout: """
+        Job: render hall.scene (2.0 s)
+
+        Move into memory:
+        FILES     PEAK  TRAFFIC  PROGRAM  FOLDER
+            1  3.0 MiB  3.0 MiB  /bin/dd  /p/cache
+
+        Leave in place:
+        FILES      PEAK   TRAFFIC  PROGRAM  FOLDER  WHY
+            2  10.0 MiB  10.0 MiB  (all)    /p/t    too large by itself
+
+        Together they peak at 3.0 MiB of the 9.0 MiB allowed.
+        That saves about 3.0 MiB of the 13.0 MiB of scratch traffic.
+
+        """,
+    }
+  })
+}
+
+test "a whole folder competes for memory like any other group" with scenarios {
+  with_jobs(() => {
+    expect planned("s --whole /p/t -m 10M") == [
+      "Move into memory:",
+      "2 10.0 MiB 10.0 MiB (all) /p/t",
+      "Leave in place:",
+      "1 3.0 MiB 3.0 MiB dd /p/cache doesn't fit beside the chosen groups",
+      "Together they peak at 10.0 MiB of the 10.0 MiB allowed.",
+      "That saves about 10.0 MiB of the 13.0 MiB of scratch traffic.",
+    ]
+    expect planned("s --whole /p/t -m 13M")[..4] == [
+      "Move into memory:",
+      "2 10.0 MiB 10.0 MiB (all) /p/t",
+      "1 3.0 MiB 3.0 MiB dd /p/cache",
+      "Together they peak at 13.0 MiB of the 13.0 MiB allowed.",
+    ]
+  })
+}
+
+test "programs that take turns in a whole folder share its memory" with scenarios {
+  with_jobs(() => {
+    expect planned("u --whole /p/t -m 6M")[..2]
+      == ["Move into memory:", "2 6.0 MiB 10.0 MiB (all) /p/t"]
+  })
+}
+
+test "a whole folder takes in those below it, and slashes at its end are ignored" with scenarios {
+  (folder, rows): (Text, List<Text>) = each(
+    ("/p/t", ["2 5.0 MiB 5.0 MiB (all) /p/t", "1 1.0 MiB 1.0 MiB cp /p/t2"]),
+    (
+      "/p/t/sub",
+      [
+        "1 3.0 MiB 3.0 MiB (all) /p/t/sub",
+        "1 2.0 MiB 2.0 MiB cp /p/t",
+        "1 1.0 MiB 1.0 MiB cp /p/t2",
+      ],
+    ),
+    ("/", ["3 6.0 MiB 6.0 MiB (all) /"]),
+  )
+  with_jobs(() => {
+    expect planned("v --whole {folder}{each("", "/", "//")} -m 64M")
+      == ["Move into memory:"] + rows + [
+        "Together they peak at 6.0 MiB of the 64.0 MiB allowed.",
+        "That saves about 6.0 MiB of the 6.0 MiB of scratch traffic.",
+      ]
+  })
+}
+
+test "a whole folder that the job removes isn't counted with its parent" with scenarios {
+  with_jobs(() => {
+    expect planned("w -m 64M").last() == "Nothing is worth moving into 64.0 MiB of memory."
+    expect planned("w -m 64M --whole /p/spill") == [
+      "Move into memory:",
+      "1 6.0 MiB 6.0 MiB (all) /p/spill",
+      "Leave in place:",
+      "1 1.0 MiB 0 B cp /p its files outlive the job",
+      "Together they peak at 6.0 MiB of the 64.0 MiB allowed.",
+      "That saves about 6.0 MiB of the 6.0 MiB of scratch traffic.",
+    ]
+  })
+}
+
+test "a whole folder is one group in every run of a queue" with scenarios {
+  with_jobs(() => {
+    expect planned("s u --at-once 2 --whole /p/t -m 16M") == [
+      "Move into memory:",
+      "4 16.0 MiB 20.0 MiB (all) /p/t",
+      "Leave in place:",
+      "1 3.0 MiB 3.0 MiB dd /p/cache doesn't fit beside the chosen groups",
+      "Each run:",
+      "10.0 MiB 10.0 MiB s",
+      "6.0 MiB 10.0 MiB u",
+      "With up to 2 running at once, they need 16.0 MiB of the 16.0 MiB allowed.",
+      "That saves about 20.0 MiB of the 23.0 MiB of scratch traffic.",
+    ]
+    expect planned("s v --whole /p/t2 -m 64M").has("1 1.0 MiB 1.0 MiB (all) /p/t2")
+  })
+}
+
+test "any program's lasting file makes a whole folder mixed" with scenarios {
+  with_jobs(() => {
+    expect planned("u kept --whole /p/t -m 64M")[..2] == [
+      "Leave in place:",
+      "3 7.0 MiB 10.0 MiB (all) /p/t some of its files outlive the job (see --mixed)",
+    ]
+    expect planned("u kept --whole /p/t -m 64M --mixed").last_items(3) == [
+      "With up to 1 running at once, they need 7.0 MiB of the 64.0 MiB allowed.",
+      "That saves about 10.0 MiB of the 10.0 MiB of scratch traffic.",
+      "Warning: copy out the 1 file left by (all) in /p/t.",
+    ]
+  })
+}
+
+test "a whole folder stays if any program puts lasting work from elsewhere in it" with scenarios {
+  with_jobs(() => {
+    expect planned("u moved_in --whole /p/t -m 64M {each("", "--mixed")}") == [
+      "Leave in place:",
+      "2 6.0 MiB 10.0 MiB (all) /p/t it handles another group's lasting work",
+      "1 1.0 MiB 0 B tar /p its files outlive the job",
+      "Nothing is worth moving into 64.0 MiB of memory.",
+    ]
+  })
+}
+
+test "the whole folder has to be absolute, given once, and have a file made in it" with scenarios {
+  (arguments, why): (Text, Text) = each(
+    ("s --whole t", "--whole must be an absolute path"),
+    ("s --whole=", "--whole must be an absolute path"),
+    ("s --whole /p/t --whole /p/cache", "--whole was given twice"),
+    ("--whole=/p/t s -m 1M --whole=/p/t", "--whole was given twice"),
+    ("s --whole /p/t2", "no run made a file in or below /p/t2"),
+    ("s --whole /p/cache/../t", "no run made a file in or below /p/cache/../t"),
+    ("moved_in --whole /p/t", "no run made a file in or below /p/t"),
+    ("empty empty --whole /", "no run made a file in or below /"),
+  )
+  with_jobs(() => {
+    ran = run_command("plan {arguments} -m 64M")
+    expect ran.exit_code == 2 and ran.stdout == "" and ran.stderr.contains(why)
+  })
+}
+
+test "other options may still be repeated, and a recording may be called --whole" with scenarios {
+  with_jobs(() => {
+    scenarios.write_file("--whole", scenarios.read_file("s") else panic("s is one of the jobs"))
+    expect planned("-m 1M -m 10M --whole /p/t -- --whole") == planned("s --whole /p/t -m 10M")
+  })
+}
+
+test "the help shows --whole, which only plan takes" with scenarios {
+  with_jobs(() => {
+    expect run_command("plan --help").stdout
+      .lines()
+      .has("  --whole FOLDER     plan the files made in or below one folder as one group")
+    expect run_command("report s --whole /p/t").exit_code == 2
+  })
+}
