@@ -6,7 +6,7 @@ import random
 import resource
 import time
 
-from harness import PROGRAM, expect, record, run, run_tests
+from harness import PROGRAM, expect, record, run, run_tests, table
 
 
 def test_more_files_go_at_once_than_inotify_can_queue():
@@ -78,6 +78,15 @@ def test_many_files_in_a_few_groups_get_the_best_plan():
 
 def test_many_groups_get_a_plan_that_fits():
     assert "another may save more" in check_plan(100_000, 20_000)
+
+
+def test_many_folders_are_moved_as_a_whole():
+    peak = max(itertools.accumulate(growth for _, growth in write_recording(100_000, 20_000)))
+    for memory, title in (peak, "Move into memory:"), (peak - 1, "Leave in place:"):
+        plan = run(PROGRAM, "plan", "recording", "--whole=/", f"-m{memory}", check=True).stdout
+        heading, *rows = plan.decode().split("\n\n")[1].splitlines()
+        expect((heading, [(row["FILES"], row["PROGRAM"]) for row in table(rows)]),
+               (title, [("100000", "(all)")]))
 
 
 def test_a_hundred_runs_are_planned_within_ten_seconds():

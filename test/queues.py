@@ -6,7 +6,7 @@ import json
 import os
 import random
 
-from harness import PROGRAM, PYTHON, expect, path_of, record, run, run_tests, table
+from harness import PROGRAM, PYTHON, expect, path_of, record, record_command, run, run_tests, table
 
 MIB = 1 << 20
 
@@ -49,6 +49,21 @@ def test_real_jobs_that_share_their_folders():
         (path_of("cp"), "cache"): ("1", "1.0 MiB", "its files outlive the job")})
 
 
+def test_a_real_job_whose_programs_share_a_folder_that_it_removes():
+    spill = os.path.abspath(os.fsdecode(b"sp\xffill"))
+    with open("source", "wb") as source:
+        source.write(b"x" * MIB)
+    record_command("sh", "-ec", 'mkdir -p "$0/sub"; cp source "$0/a"; dd if=source of="$0/sub/b"; '
+                                'rm -r "$0"; cp source kept', spill)
+
+    expect([row["PROGRAM"] for row in plan("../recording", "-m", "2M")[0]], [path_of("dd")])
+    moved, left, _, _ = plan("../recording", "-m", "2M", "--whole", spill)
+    expect([(row["FILES"], row["PEAK"], row["PROGRAM"], row["FOLDER"]) for row in moved + left],
+           [("2", "2.0 MiB", "(all)", os.path.abspath("sp\ufffdill")),
+            ("1", "1.0 MiB", path_of("cp"), os.getcwd())])
+    expect([row["WHY"] for row in left], ["its files outlive the job"])
+
+
 # The model follows the rules' own words, and shares nothing with the program.
 
 FOLDERS = "/p", "/p/a", "/p/a/b", "/p/ab"
@@ -56,7 +71,7 @@ File = collections.namedtuple("File", "place traffic lasts")
 
 
 def upward(folder):
-    return [folder] + (upward(os.path.dirname(folder)) if folder != "/p" else [])
+    return [folder] + (upward(os.path.dirname(folder)) if folder != "/" else [])
 
 
 class DrawnRun:
@@ -106,16 +121,19 @@ class DrawnRun:
 
 
 class Model:
-    def __init__(self, runs, at_once):
+    def __init__(self, runs, at_once, whole):
+        def group(job, place):
+            return ("(all)", whole) if whole in upward(place[1]) else job.group(place, there)
+
         self.runs, self.at_once = runs, at_once
         there = {job.group(file.place, ())[1] for job in runs for file in job.files}
         there |= {job.group(place, ())[1] for job in runs for _, place in job.handlers}
-        self.groups_of = {job: [job.group(file.place, there) for file in job.files] for job in runs}
+        self.groups_of = {job: [group(job, file.place) for file in job.files] for job in runs}
         self.files = [pair for job in runs for pair in zip(self.groups_of[job], job.files)]
         self.groups = sorted({group for group, _ in self.files})
         self.mixed = {group for group, file in self.files if file.lasts}
-        self.handling = {job.group(place, there) for job in runs for file, place in job.handlers
-                         if file.lasts and job.group(place, there) != job.group(file.place, there)}
+        self.handling = {group(job, place) for job in runs for file, place in job.handlers
+                         if file.lasts and group(job, place) != group(job, file.place)}
 
     def spaces(self, job, choice):
         return [sum(size for number, size in sizes.items() if self.groups_of[job][number] in choice)
@@ -137,16 +155,25 @@ def shown(size):
     return f"{size / MIB} MiB" if size else "0 B"
 
 
-def test_drawn_queues_get_the_best_plan_that_fits_any_timing():
+def check_drawn_queues(seeds, wholes):
+    """Returns how often each outcome was seen, for the group `(all)` if there's a whole folder."""
     seen = collections.Counter()
-    for seed in range(300):
+    for seed in seeds:
         rng = random.Random(seed)
         runs = rng.choices([DrawnRun(rng, name) for name in "xyz"], k=rng.randint(2, 3))
         at_once, memory, mixed = rng.randint(1, len(runs)), rng.randint(4, 30), rng.random() < 0.5
-        model = Model(runs, at_once)
-        moved, left, shares, summary = plan(
-            *(job.name for job in runs), f"--at-once={at_once}", f"-m{memory}M", *["--mixed"] * mixed)
+        whole = rng.choice(wholes)
+        model = Model(runs, at_once, whole)
+        arguments = [*(job.name for job in runs), f"--at-once={at_once}", f"-m{memory}M",
+                     *["--mixed"] * mixed, *[f"--whole={whole}"] * bool(whole)]
+        if whole and ("(all)", whole) not in model.groups:
+            refusal = run(PROGRAM, "plan", *arguments)
+            expect((refusal.returncode, refusal.stdout), (2, b""))
+            seen["refused"] += 1
+            continue
 
+        moved, left, shares, summary = plan(*arguments)
+        expect(len(moved + left), len(model.groups))
         expect({(row["PROGRAM"], row["FOLDER"]): (row["FILES"], row["PEAK"], row["TRAFFIC"])
                 for row in moved + left},
                {group: (str(sum(own == group for own, _ in model.files)), shown(model.need([group])),
@@ -169,8 +196,21 @@ def test_drawn_queues_get_the_best_plan_that_fits_any_timing():
             f"That saves about {shown(model.saving(runs, chosen))} "
             f"of the {shown(model.saving(runs, model.groups))} of scratch traffic.",
         ] if chosen else [f"Nothing is worth moving into {memory}.0 MiB of memory."])
-        seen.update([row["WHY"] for row in left] + ["copy out"] * bool(summary[2:]))
+        if whole:
+            seen.update(row.get("WHY", "moves") for row in moved + left if row["PROGRAM"] == "(all)")
+        else:
+            seen.update([row["WHY"] for row in left] + ["copy out"] * bool(summary[2:]))
+    return seen
+
+
+def test_drawn_queues_get_the_best_plan_that_fits_any_timing():
+    seen = check_drawn_queues(range(300), [None])
     assert len(seen) == 7 and min(seen.values()) >= 10, seen
+
+
+def test_drawn_queues_with_a_whole_folder():
+    seen = check_drawn_queues(range(300, 900), ["/", *FOLDERS, *FOLDERS[1:]])
+    assert len(seen) == 8 and min(seen.values()) >= 10, seen
 
 
 run_tests(globals())
