@@ -1,12 +1,14 @@
 // Decides which groups may move into memory, which of those should, and why the rest stay.
-import ./groups { Group, Grouping, all_files, are_groups_of, has_one_for_each_origin }
+import ./groups {
+  Group, Grouping, all_files, are_groups_of, are_sorted_into, has_one_for_each_origin,
+}
 import ./history { File, History, handles_others_work, moment_after }
 import ./knapsack { picked_sum }
 import ./planner { Plan, saves_alone }
 import ./queue { AtOnce, Queue }
 import ./recording {
-  Event, Origin, handles_lasting_file, has_every_peak, is_gone_after, is_within, memory_after,
-  size_after,
+  Event, Origin, handles_lasting_file, has_every_peak, is_gone_after, is_in_or_below, is_within,
+  memory_after, size_after, whole_group,
 }
 import ./timeline { ByteCount, Timeline }
 
@@ -132,6 +134,29 @@ pub spec fn is_share(run: History, moved: [Origin], share: Share) -> Bool {
     and share.saving == traffic_saved(run.files, moved)
 }
 
+// Whether each file that's made in or below this folder moves just if the folder's group does.
+pub spec fn moves_as_one(run: History, moved: [Origin], whole: Text) -> Bool {
+  every event in run.events {
+    if event is :made(made) and is_in_or_below(made.origin.folder, whole) {
+      run.files.get(made.file) is some(file)
+        and moved.has(file.origin) == moved.has(whole_group(whole))
+    }
+  }
+}
+
+// Whether any program makes or handles a file that's never gone, in or below this folder.
+pub spec fn has_lasting_work_in(events: [Event], whole: Text) -> Bool {
+  any event in events {
+    match event {
+      :made(made) =>
+        is_in_or_below(made.origin.folder, whole) and not is_gone_after(events, made.file)
+      :handled(handled) =>
+        is_in_or_below(handled.by.folder, whole) and not is_gone_after(events, handled.file)
+      else => false
+    }
+  }
+}
+
 pub fn advise(runs: [History], setup: Setup) -> Advice {
   claim always_fits(runs, setup.at_once, result.moved(), result.plan.peak)
   claim not always_fits(runs, setup.at_once, result.moved(), result.plan.peak - 1)
@@ -145,7 +170,21 @@ pub fn advise(runs: [History], setup: Setup) -> Advice {
   claim result.shares.size == runs.size
     and every number, run in runs { is_share(run, result.moved(), result.shares[number]) }
 
-  // Redirecting a whole folder puts no lasting work in memory, whoever's it is.
+  claim are_sorted_into(all_files(runs), result.groups)
+  claim every run in runs {
+    if run.folders.whole is some(whole) { moves_as_one(run, result.moved(), whole) }
+  }
+
+  // Pointing every program at memory, as with TMPDIR, loses nobody's work.
+  claim every run in runs {
+    if setup.mixed is :stay
+        and run.folders.whole is some(whole)
+        and has_lasting_work_in(run.events, whole) {
+      not result.moved().has(whole_group(whole))
+    }
+  }
+
+  // Redirecting a program's folder puts no lasting work in memory, whoever's it is.
   claim every run in runs {
     every event in run.events {
       if setup.mixed is :stay and event is :handled(handled) {

@@ -286,22 +286,27 @@ pub spec fn Reader.uses_folder(self, folder: Text) -> Bool {
     or any handled in @handled { folder_after(@events, handled.by.folder) == folder }
 }
 
+fn Reader.add_used_folders(self, edit folders: Set<Text>) {
+  claim every folder: Text {
+    folders.has(folder) == ((old folders).has(folder) or @uses_folder(folder))
+  }
+
+  for file in @files {
+    folders.add(@lasting_folders.get(file.origin.folder) else file.origin.folder)
+  }
+
+  for handled in @handled {
+    folders.add(@lasting_folders.get(handled.by.folder) else handled.by.folder)
+  }
+}
+
 fn used_folders(readers: [Reader]) -> Set<Text> {
   claim every folder: Text {
     result.has(folder) == any reader in readers { reader.uses_folder(folder) }
   }
 
   var folders = Set<Text>()
-  for reader in readers {
-    for file in reader.files {
-      folders.add(reader.lasting_folders.get(file.origin.folder) else file.origin.folder)
-    }
-
-    for handled in reader.handled {
-      folders.add(reader.lasting_folders.get(handled.by.folder) else handled.by.folder)
-    }
-  }
-
+  for reader in readers { reader.add_used_folders(edit folders) }
   folders
 }
 

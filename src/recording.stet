@@ -140,6 +140,8 @@ pub spec fn largest_size_in(events: [Event], file: Int) -> Int {
 // The folder that a file counts as being in, if it was made in this one and its run is planned
 // alone.
 pub spec fn folder_after(events: [Event], folder: Text) -> Text {
+  claim result.size <= max(folder.size, Size.max_items())
+
   last = events.last() else return folder
   match last {
     :folder_gone(gone) if gone.folder == folder => gone.within
@@ -149,6 +151,7 @@ pub spec fn folder_after(events: [Event], folder: Text) -> Text {
 
 // The nearest of `still_there` on the way up from a folder, or `within` if that comes first.
 pub spec fn nearest_there(folder: Text, within: Text, still_there: Set<Text>) -> Text {
+  claim result.size <= max(folder.size, within.size)
   decreases folder.size
 
   if folder.size <= within.size { return within }

@@ -254,6 +254,13 @@ proof fn rival_carries_over(runs: [History], setup: Setup, grouping: Grouping, m
 
   same_saving(all_files(runs), grouping.groups, chosen, moved)
   fit_carries_back(runs, grouping.queue, chosen, moved, setup.memory)
+  prove every group in grouping.groups {
+    if moved.has(group.origin) { not group.handles_others_work }
+  }
+
+  prove every file in all_files(runs) {
+    if setup.mixed is :stay and moved.has(file.origin) { file.gone_at is not none }
+  }
 }
 
 spec fn beats_each_group(grouping: Grouping, memory: Int, mixed: MixedGroups, saving: Int) -> Bool {
