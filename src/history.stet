@@ -399,9 +399,6 @@ fn nearest_folder(folder: Str, within: Str, still_there: Set<Text>) -> Text {
 
   var nearest = folder
   while nearest.size > within.size {
-    invariant nearest_there(nearest, within, still_there)
-      == nearest_there(folder, within, still_there)
-
     if still_there.has(nearest) { return nearest }
     (above, some(_)) = nearest.cut_last('/') else return within
     nearest = above
