@@ -62,6 +62,30 @@ counts from when the job opens it for writing.
 `record` exits with its job's code, or with 127 or 126 if the command is missing or can't be run.
 The tool's own failures give 125, and a wrong command line gives 2.
 
+## Moving a whole folder
+
+If all of a job's programs share one `TMPDIR`, you can't easily move just some of them. With
+`--whole FOLDER`, the files that are made in that folder, or at any depth below it, are one group,
+whichever programs make them. Files elsewhere are grouped as usual.
+
+    TMPDIR=$PWD/spill out/scratch record -o piped.jsonl -- sh -c 'sort -r -S 4M numbers | tac > sorted'
+    out/scratch plan piped.jsonl --whole "$PWD/spill" --memory 64M
+
+Here `sort` and `tac` share a row, and you can point `TMPDIR` at memory for the whole job:
+
+    Move into memory:
+    FILES      PEAK   TRAFFIC  PROGRAM  FOLDER
+       27  11.0 MiB  34.8 MiB  (all)    /home/ann/spill
+
+The group is planned like any other, in a queue and with `--mixed` too. So it stays if any program
+handles lasting work from elsewhere in or below the folder.
+
+FOLDER is an absolute path as the tables would show it, with no symlinks, and a slash at its end is
+ignored. It needn't exist when you plan. A folder that the job removes usually counts with its
+parent, but this one doesn't, so you can also use it to plan a spill folder by itself. If FOLDER
+isn't absolute, is given twice, or had no file made in or below it by any run, there's no plan, and
+the exit code is 2.
+
 ## Planning a queue
 
 If you redirect your folders once and then run many jobs, record each by itself and plan them
@@ -166,6 +190,10 @@ Proved of the plan, for any recordings' events:
 - Without `--mixed`, nothing that it moves has a file that outlives its job in any run, or is
   recorded as opening one for writing, renaming it or linking it. With `--mixed`, that still holds
   of other groups' files.
+- Each recorded file is in exactly one of its groups.
+- With a whole folder, the files that are made in or below it all move, or none do. Without
+  `--mixed`, they don't move if any program makes a lasting file there, or is recorded as handling
+  one there, in any run. In the other rules, they count as one program and folder.
 - Its saving is the traffic of just the moved files that are gone by the end and weren't in memory.
 - Each run's own peak and saving are exactly those of its files that move.
 - If it's called the best, no other set of programs and folders that could be moved saves more.
@@ -190,10 +218,10 @@ Checked each time that a recording is read:
 Only tested:
 - That a sound recording is accepted, and that the search gets to the best plan for small jobs. It's
   compared with trying every choice. Wherever it stops, no group that's left out would have fitted.
-- Which folder a gone one counts as in a queue, and the limit of 4 EiB. Drawn queues' plans are
-  compared with a model that tries every choice and every timing.
+- Which folder a gone one counts as in a queue, and the limit of 4 EiB. Drawn queues' plans, with and
+  without `--whole`, are compared with a model that tries every choice and every timing.
 - Saving and loading the lines, the checksum, the options, and all that's printed, including the
-  warnings.
+  warnings and that each group gets one row. That includes reading FOLDER, and when it's refused.
 - Finding the job's files, measuring them, counting each once, and knowing when it's gone. Jobs that
   are drawn at random are compared with a model, and with what they leave on the disk. They use an
   earlier run's files and hard links, and their processes copy, pass, inherit and map descriptors.
