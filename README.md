@@ -182,33 +182,41 @@ The system calls are in src/linux.c, which runs inside the program and outside p
 
 ## What's proved, and what's tested
 
-Proved of the plan, for any recordings' events:
-- The programs and folders that it moves fit in the memory together, however far each run has got,
-  so long as no more than `--at-once` have started and not finished. The need that it gives is the
-  most that they could take up. Each recorded file counts once, at its latest size in whole pages,
-  until its recording says that it's gone.
-- Without `--mixed`, nothing that it moves has a file that outlives its job in any run, or is
-  recorded as opening one for writing, renaming it or linking it. With `--mixed`, that still holds
-  of other groups' files.
-- Each recorded file is in exactly one of its groups.
-- With a whole folder, the files that are made in or below it all move, or none do. Without
-  `--mixed`, they don't move if any program makes a lasting file there, or is recorded as handling
-  one there, in any run. In the other rules, they count as one program and folder.
-- Its saving is the traffic of just the moved files that are gone by the end and weren't in memory.
+Proved of the plan, for any recordings:
+- The files that it moves fit in the memory together, whenever the runs start, so long as no more
+  than `--at-once` go at the same time. The need that it gives is the most that they could take up.
+  Each file counts once, at its latest size in whole pages, until its recording says that it's gone.
+- Without `--mixed`, it moves no group that has a lasting file in any run. A lasting file is one that
+  outlives its job.
+- Even with `--mixed`, it moves no group that opens another group's lasting file for writing, renames
+  it or links it.
+- Each file is in exactly one group.
+- With `--whole`, the files that are made in or below the folder are one group, so they all move or
+  none do. Without `--mixed`, they stay if any program makes a lasting file there, opens one there
+  for writing, or renames or links one into it.
+- Its saving is the recorded traffic of the scratch files that move, apart from those that were
+  already in memory.
 - Each run's own peak and saving are exactly those of its files that move.
-- If it's called the best, no other set of programs and folders that could be moved saves more.
-  Even if it isn't, it saves as much as any one group that could be moved by itself.
+- No other choice that fits and keeps to these rules would save more, unless the plan says that there
+  were too many choices to try. Even then, it saves as much as any one group could by itself.
 
-Proved of writing a recording:
-- Growth is only written when space is about to be freed, or the job has ended. That loses no peak
-  and makes none up, for any choice of files. So a plan that fits the recording also fits every size
-  that was measured.
+Proved of recording:
+- A recording leaves out some of the sizes that were measured, but that loses no peak and makes none
+  up. So a plan that fits one recording also fits every size that was measured in that run.
 
-The proofs start from the events that the lines decode to, or from the sizes that were measured. They
-end before anything is printed or saved, and don't rule out a crash.
+These rules are about the recorded files, each in the group in which it was made. They don't cover
+all that may end up in a folder that you redirect. So these can overflow the memory, or put lasting
+work in it, with no warning:
+- a scratch file, or a whole folder, that's renamed into it from elsewhere
+- a file that isn't the job's, such as an input that's only renamed into it, or the log in
+  `scratch record ... > log`
+- without `--whole`, the files in a folder inside it that outlasts the job
 
-If the search stops early, a quick pick adds the groups that still fit. That this plan fits and saves
-no less is checked each time, by proved code, and the program stops if it doesn't.
+The proofs don't cover measuring the job, saving and loading its recording, or printing the plan, and
+they don't rule out a crash.
+
+If the search stops early, it then adds any groups that still fit. That the result fits and saves no
+less is checked each time, and the program stops if it doesn't.
 
 Checked each time that a recording is read:
 - Its events are in order, and it has an end.
