@@ -119,6 +119,12 @@ def leave(name, size):
         file.write(bytes(size))
 
 
+def set_scene():
+    """Clears the job's folder, and makes its usual folders, and text files of 4, 6 and 40 MiB."""
+    run("sh", "-ec", "rm -rf ./*; mkdir -p t/sub cache out; yes | head -c 40M > forty; "
+                     "head -c 6M forty > six; head -c 4M forty > four", check=True)
+
+
 def ask(command, *options):
     """Returns the paragraphs that a command prints about the recording, as lists of lines."""
     output = run(PROGRAM, command, "../recording", *options, check=True).stdout.decode()
@@ -141,6 +147,15 @@ class Plan:
         _, *tables, self.summary = ask("plan", *options)
         rows = {title: table(lines) for title, *lines in tables}
         self.moved, self.left = rows.get("Move into memory:", []), rows.get("Leave in place:", [])
+
+    def row(self, program, folder):
+        """Returns a group's files, peak and traffic, and its reason to stay or "moves"."""
+        [row] = [row for row in self.moved + self.left
+                 if (row["PROGRAM"], row["FOLDER"]) == (program, os.path.abspath(folder))]
+        return int(row["FILES"]), row["PEAK"], row["TRAFFIC"], row.get("WHY", "moves")
+
+    def moved_groups(self):
+        return {(row["PROGRAM"], os.path.relpath(row["FOLDER"])) for row in self.moved}
 
 
 def skip(reason):
