@@ -18,6 +18,8 @@ PROGRAM = os.environ["PROGRAM"]
 PYTHON, SHELL = path_of(sys.executable), path_of("sh")
 FAULTS = os.path.abspath("faults.so")
 
+ARRIVE = "files arrive from another folder"
+
 
 def expect(actual, expected):
     assert actual == expected, f"expected {expected!r}, but got {actual!r}"

@@ -42,6 +42,7 @@ class Job:
         self.rng, self.lines = random.Random(seed), []
         self.names, self.descriptors = {}, {}
         self.files, self.moments = [], []
+        self.receivers = set()  # the groups that get a file from another folder
         for folder in "ab":
             shutil.rmtree(folder, ignore_errors=True)
             os.mkdir(folder)
@@ -80,6 +81,11 @@ class Job:
             file.written = file.read = file.mapped = 0
             self.files.append(file)
         return file
+
+    def note_new_name(self, source, target):
+        self.names[target].note_handler(PYTHON, target)
+        if os.path.dirname(source) != os.path.dirname(target):
+            self.receivers.add((PYTHON, os.path.dirname(os.path.abspath(target))))
 
     def descriptor(self, *modes):
         """Draws one that's open in one of these modes, and returns its variable and its file."""
@@ -149,14 +155,14 @@ class Job:
         target = self.rng.choice(PATHS)
         if path in self.names and self.names[path] is not self.names.get(target):
             self.names[target] = self.names.pop(path)
-            self.names[target].note_handler(PYTHON, target)
+            self.note_new_name(path, target)
             self.lines.append(f"os.rename({path!r}, {target!r})")
 
     def link(self, path, _):
         target = self.rng.choice(PATHS)
         if path in self.names and target not in self.names:
             self.names[target] = self.names[path]
-            self.names[target].note_handler(PYTHON, target)
+            self.note_new_name(path, target)
             self.lines.append(f"os.link({path!r}, {target!r})")
 
     def append_by_shell(self, path, size):

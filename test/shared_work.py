@@ -4,7 +4,8 @@ import collections
 import os
 import shutil
 
-from harness import PYTHON, Plan, expect, path_of, record, record_command, run, run_tests, skip
+from harness import (ARRIVE, PYTHON, Plan, expect, path_of, record, record_command, run, run_tests,
+                     skip)
 from model import HANDING_ON, Job
 
 HANDLES = "it handles another group's lasting work"
@@ -37,10 +38,10 @@ def test_a_frame_that_is_renamed_or_linked_into_a_folder():
         os.unlink("out/f")
 
         record(RENDER + publish + "; os.unlink('out/f')")
-        expect_verdicts((PYTHON, "work", 1, "moves"), (PYTHON, "out", 1, "moves"))
+        expect_verdicts((PYTHON, "work", 1, "moves"), (PYTHON, "out", 1, ARRIVE))
         expect(Plan("--memory", "64M").summary, [
             "Together they peak at 1.0 MiB of the 64.0 MiB allowed.",
-            "That saves about 2.0 MiB of the 2.0 MiB of scratch traffic.",
+            "That saves about 1.0 MiB of the 2.0 MiB of scratch traffic.",
         ])
 
 
@@ -70,6 +71,8 @@ def test_a_drawn_job_holds_back_just_the_groups_that_handle_its_lasting_work():
                 verdict = OUTLIVES
             elif any(group in file.handlers and file not in own for file in lasting):
                 verdict = HANDLES
+            elif group in job.receivers:
+                verdict = ARRIVE
             elif not any(file.written for file in own if file not in lasting):
                 verdict = "no traffic to save"
             else:
@@ -80,7 +83,7 @@ def test_a_drawn_job_holds_back_just_the_groups_that_handle_its_lasting_work():
         expect({row[:3]: row[3] for row in verdicts("--mixed")},
                {group: verdict.replace(MIXED, "moves") for group, verdict in expected.items()})
         counts.update(expected.values())
-    assert min(counts[verdict] for verdict in (OUTLIVES, HANDLES, MIXED, "moves")) >= 10, counts
+    assert min(counts[it] for it in (OUTLIVES, HANDLES, ARRIVE, MIXED, "moves")) >= 10, counts
 
 
 # Each is given the lasting file work/f, descriptors for work and out, and a symlink `to` for out.
@@ -109,7 +112,6 @@ WAYS_TO_HANDLE = [
 WAYS_TO_LEAVE_ALONE = [
     "os.system('mv work/f out'); os.open('out/f', os.O_RDONLY)",
     "a = make('work/f'); os.system('mv work/f out'); os.write(a, b'.'); os.ftruncate(a, 0)",
-    "os.rename('work', 'out/work')",
     "os.symlink('../work/f', 's'); os.rename('s', 'work/s'); os.rename('work/s', 'out/s')",
     "os.symlink('work/f', 's'); assert libc.link(b's', b'out/s') == 0",
     "os.symlink('work/f', 's'); assert libc.linkat(-100, b's', out, b's', 0) == 0",
@@ -124,6 +126,11 @@ def test_each_way_to_handle_a_file_holds_a_group_back_and_nothing_else_does():
         record(RENDER + f"work, out = os.open('work', 0), os.open('out', 0); {way}")
         verdict = HANDLES if way in WAYS_TO_HANDLE else "moves"
         assert (PYTHON, "out", 1, verdict) in verdicts("--mixed"), way
+
+
+def test_renaming_a_folder_is_not_handling_the_files_in_it():
+    record(RENDER + "os.rename('work', 'out/work')")
+    expect_verdicts((PYTHON, ".", 1, OUTLIVES), (PYTHON, "out", 1, ARRIVE))
 
 
 def test_a_file_is_renamed_as_soon_as_another_process_has_made_it():
