@@ -1,7 +1,9 @@
 # Notes
 
 ## Open questions
-None.
+- In a queue, should a folder count as still there if a run only renames or links a folder, or a file
+  that isn't the job's, into it? For now it doesn't, since folders count as they did before. So if
+  it's gone in another run, whose files then count with the folder above, that group may move.
 
 ## Rules that must always hold
 1. The groups that I'm told to move fit in my memory together, at every recorded moment, in whatever
@@ -21,6 +23,8 @@ None.
 11. With `--whole`, I'm never told to move only some of the files that are made in or below that
     folder.
 12. Each file is in exactly one row of the plan.
+13. I'm never told to move a group that gets files or folders from another folder, by a rename or a
+    link.
 
 ## Other rules
 - A group with both scratch and lasting files stays unless the student passes `--mixed`. Its lasting
@@ -38,6 +42,10 @@ None.
   folder even if it's renamed later.
 - A rename or a link holds a group back even if the file only becomes the job's later, or is moved
   on again. So does one whose process is killed during it. One that fails doesn't.
+- A folder that's renamed to be a group's folder, or the one for `--whole`, counts as files arriving
+  there, even if it's empty. A symlink, a pipe or the like holds nothing back.
+- A file that's linked by its descriptor, or through a symlink, comes from the folder that it's
+  really in. One from O_TMPFILE is in the folder that it was made in.
 - Opening an inherited file again for writing, as by /dev/stdout, makes it the job's like any other.
 - The kernel's own files, in /proc and /sys, are never the job's.
 - A folder that's gone when the job ends, such as one from mkdtemp, counts as the nearest folder

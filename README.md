@@ -42,7 +42,12 @@ With `plan --mixed` it may move, and you're reminded to copy those files out.
 Such a file also holds back the group of each other program that opens it for writing, in the folder
 that it's in then, and of each program that renames or links it, in the folder of the new name.
 Those groups stay even with `--mixed`, since their peaks don't cover the file. Writing through an
-inherited descriptor holds nothing back, and nor does renaming a whole folder.
+inherited descriptor isn't handling a file, and nor is renaming the folder that it's in.
+
+A group also stays, even with `--mixed`, if its program renames or links something into its folder
+from a different one. That's a folder or any regular file, whether it's scratch, lasting or not the
+job's at all. Its WHY is "files arrive from another folder", unless its files all outlive the job or
+it handles lasting work. A folder that's gone isn't different from the one that it counts as.
 
 | Column | Meaning |
 |-|-|
@@ -78,7 +83,8 @@ Here `sort` and `tac` share a row, and you can point `TMPDIR` at memory for the 
        27  11.0 MiB  34.8 MiB  (all)    /home/ann/spill
 
 The group is planned like any other, in a queue and with `--mixed` too. So it stays if any program
-handles lasting work from elsewhere in or below the folder.
+handles lasting work from elsewhere in or below the folder, or renames or links something from
+outside to the folder or below it.
 
 FOLDER is an absolute path as the tables would show it, with no symlinks, and a slash at its end is
 ignored. It needn't exist when you plan. A folder that the job removes usually counts with its
@@ -189,11 +195,13 @@ Proved of the plan, for any recordings:
 - Without `--mixed`, it moves no group that has a lasting file in any run. A lasting file is one that
   outlives its job.
 - Even with `--mixed`, it moves no group that opens another group's lasting file for writing, renames
-  it or links it.
+  it or links it. Nor does it move one whose program renames or links something into its folder from
+  one that counts as another.
 - Each file is in exactly one group.
 - With `--whole`, the files that are made in or below the folder are one group, so they all move or
   none do. Without `--mixed`, they stay if any program makes a lasting file there, opens one there
-  for writing, or renames or links one into it.
+  for writing, or renames or links one into it. Even with `--mixed`, they stay if any program renames
+  or links a folder or a regular file into it from outside.
 - Its saving is the recorded traffic of the scratch files that move, apart from those that were
   already in memory.
 - Each run's own peak and saving are exactly those of its files that move.
@@ -207,10 +215,10 @@ Proved of recording:
 These rules are about the recorded files, each in the group in which it was made. They don't cover
 all that may end up in a folder that you redirect. So these can overflow the memory, or put lasting
 work in it, with no warning:
-- a scratch file, or a whole folder, that's renamed into it from elsewhere
-- a file that isn't the job's, such as an input that's only renamed into it, or the log in
-  `scratch record ... > log`
-- without `--whole`, the files in a folder inside it that outlasts the job
+- a file that isn't the job's, such as the log in `scratch record ... > log`
+- what comes with a folder that's renamed to be one of the folders above it
+- without `--whole`, what another program renames or links into it, and the files in a folder inside
+  it that outlasts the job
 
 The proofs don't cover measuring the job, saving and loading its recording, or printing the plan, and
 they don't rule out a crash.
@@ -235,8 +243,8 @@ Only tested:
   earlier run's files and hard links, and their processes copy, pass, inherit and map descriptors.
   Other jobs free space or truncate a file during another thread's long call, and compete for inode
   numbers.
-- Seeing who opens, renames and links each file, and where. Drawn jobs' plans are compared with a
-  model.
+- Seeing who opens, renames and links each file or folder, and from where to where. Drawn jobs' plans
+  are compared with a model.
 - That a job behaves as it does alone, and the rest of `record`, on real jobs with threads and
   signals, and under an interactive bash.
 

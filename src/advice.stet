@@ -2,7 +2,7 @@
 import ./groups {
   Group, Grouping, all_files, are_groups_of, are_sorted_into, has_one_for_each_origin,
 }
-import ./history { File, History, handles_others_work, moment_after }
+import ./history { File, History, gets_arrivals, handles_others_work, moment_after }
 import ./knapsack { picked_sum }
 import ./planner { Plan, saves_alone }
 import ./queue { AtOnce, Queue }
@@ -20,6 +20,7 @@ pub type MixedGroups = stay | may_move
 pub table Reason | text: Str {
   outlives_job   | "its files outlive the job"
   others_work    | "it handles another group's lasting work"
+  arrivals       | "files arrive from another folder"
   mixed          | "some of its files outlive the job (see --mixed)"
   in_memory      | "already in memory"
   no_traffic     | "no traffic to save"
@@ -49,10 +50,12 @@ pub fn scratch_traffic(group: Group) -> Int {
   group.files.sum(file => file_saving(file))
 }
 
-// Another group's file isn't in this one's peak, so even with `:may_move` there'd be no room for
-// it.
+// Neither another group's file nor what arrives from another folder is in this one's peak, so even
+// with `:may_move` there'd be no room for it.
 fn is_held_back(group: Group, mixed: MixedGroups) -> Bool {
-  group.handles_others_work or (mixed is :stay and group.files.any(file => file.outlives_job()))
+  group.handles_others_work
+    or group.gets_arrivals
+    or (mixed is :stay and group.files.any(file => file.outlives_job()))
 }
 
 // What the student has to plan for.
@@ -117,6 +120,10 @@ pub spec fn leaves_others_work(history: History, moved: [Origin]) -> Bool {
   }
 }
 
+pub spec fn lets_nothing_arrive(history: History, moved: [Origin]) -> Bool {
+  every origin in moved { not gets_arrivals(history.events, history.folders, origin) }
+}
+
 pub spec fn traffic_saved(files: [File], moved: [Origin]) -> Int {
   files.sum(file => if moved.has(file.origin) { scratch_bytes(file) } else { 0 })
 }
@@ -124,7 +131,9 @@ pub spec fn traffic_saved(files: [File], moved: [Origin]) -> Int {
 // Whether the student could be told to move these origins.
 pub spec fn is_allowed(runs: [History], setup: Setup, moved: [Origin]) -> Bool {
   always_fits(runs, setup.at_once, moved, setup.memory) and every run in runs {
-    leaves_others_work(run, moved) and (setup.mixed is :may_move or moves_only_scratch(run, moved))
+    leaves_others_work(run, moved)
+      and lets_nothing_arrive(run, moved)
+      and (setup.mixed is :may_move or moves_only_scratch(run, moved))
   }
 }
 
@@ -157,6 +166,16 @@ pub spec fn has_lasting_work_in(events: [Event], whole: Text) -> Bool {
   }
 }
 
+// Whether any program renames or links something from outside this folder, to it or below it.
+pub spec fn has_arrivals_in(events: [Event], whole: Text) -> Bool {
+  any event in events {
+    event is :arrived(arrived)
+      and arrived.by.program != whole_group(whole).program  // No real program has that name.
+      and not is_in_or_below(arrived.from, whole)
+      and (is_in_or_below(arrived.by.folder, whole) or arrived.as_folder == whole)
+  }
+}
+
 pub fn advise(runs: [History], setup: Setup) -> Advice {
   claim always_fits(runs, setup.at_once, result.moved(), result.plan.peak)
   claim not always_fits(runs, setup.at_once, result.moved(), result.plan.peak - 1)
@@ -166,6 +185,7 @@ pub fn advise(runs: [History], setup: Setup) -> Advice {
   }
 
   claim every run in runs { leaves_others_work(run, result.moved()) }
+  claim every run in runs { lets_nothing_arrive(run, result.moved()) }
   claim result.plan.saving == traffic_saved(all_files(runs), result.moved())
   claim result.shares.size == runs.size
     and every number, run in runs { is_share(run, result.moved(), result.shares[number]) }
@@ -180,6 +200,13 @@ pub fn advise(runs: [History], setup: Setup) -> Advice {
     if setup.mixed is :stay
         and run.folders.whole is some(whole)
         and has_lasting_work_in(run.events, whole) {
+      not result.moved().has(whole_group(whole))
+    }
+  }
+
+  // Nor does it let in anything that the plan left no room for.
+  claim every run in runs {
+    if run.folders.whole is some(whole) and has_arrivals_in(run.events, whole) {
       not result.moved().has(whole_group(whole))
     }
   }
@@ -307,7 +334,7 @@ fn choose(grouping: Grouping, memory: ByteCount, mixed: MixedGroups) -> Plan {
   }
 
   claim every number, group in grouping.groups {
-    if group.handles_others_work { not result.chosen[number] }
+    if group.handles_others_work or group.gets_arrivals { not result.chosen[number] }
   }
 
   claim beats_each_group(grouping, memory, mixed, result.saving)
@@ -338,6 +365,7 @@ fn choose(grouping: Grouping, memory: ByteCount, mixed: MixedGroups) -> Plan {
 pub fn reason_to_stay(group: Group, memory: ByteCount, mixed: MixedGroups) -> Reason {
   if group.files.all(file => file.outlives_job()) { return :outlives_job }
   if group.handles_others_work { return :others_work }
+  if group.gets_arrivals { return :arrivals }
   if group.files.all(file => file.is_in_memory) { return :in_memory }
   if scratch_traffic(group) == 0 { return :no_traffic }
   if is_held_back(group, mixed) { return :mixed }

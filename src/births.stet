@@ -24,7 +24,7 @@ fn real_path(shown: [u8], is_nameless: Bool) -> Text {
 }
 
 // Splits an absolute path into its folder and its last name.
-fn split_path(path: Str) -> (Str, Str) {
+pub fn split_path(path: Str) -> (Str, Str) {
   (folder, name) = path.cut_last('/')
   (if folder.is_empty() { "/" } else { folder }, name else "")
 }

@@ -167,19 +167,21 @@ fn Follower.leave(edit self, task: Task, result: Int?, has_vanished: Bool = fals
     }
     :naming(all) => for naming in all {
       // A call that never returned may have been done all the same.
-      if result is not none or has_vanished { @note_handler(naming.before) }
+      if result is not none or has_vanished { @note_naming(naming.before) }
       if result is none { continue }
 
       after = naming.after(task)
       if naming.before is :unseen and after is :unseen { @ledger.note_gap(:not_inspected) }
-      @note_handler(after)
+      @note_naming(after)
     }
   }
 }
 
-fn Follower.note_handler(edit self, sighting: Sighting) {
-  :file(pin, by) = sighting else return
-  status = Linux.status(pin)
+fn Follower.note_naming(edit self, sighting: Sighting) {
+  if sighting.arrival() is some(arrived) { @ledger.note_arrival(arrived) }
+
+  :file(pin, route) = sighting else return
+  (status, by) = (Linux.status(pin), route.handler())
   if @recognize(status.identity) is some(followed) {
     @ledger.note_handler(followed.number, by)
     @measure(followed.number, status)

@@ -5,7 +5,13 @@ import ./recording { Origin }
 import ./timeline { Timeline }
 
 // `files` are those of every run, and `peak` is the most space that they could take up at once.
-pub data Group { origin: Origin, files: List<File>, peak: Int, handles_others_work: Bool }
+pub data Group {
+  origin: Origin,
+  files: List<File>,
+  peak: Int,
+  handles_others_work: Bool,
+  gets_arrivals: Bool,
+}
 
 // The queue's groups are positions in `groups`, and its runs and their files are the histories'.
 pub data Grouping { groups: List<Group>, queue: Queue } where groups.size == queue.group_count
@@ -59,7 +65,13 @@ fn Sorter.add(edit self, file: File) -> Size {
 
   number = @numbers.get_or_insert(file.origin, @groups.size)
   if number == @groups.size {
-    @groups.push(Group { origin: file.origin, files: [], peak: 0, handles_others_work: false })
+    @groups.push(Group {
+      origin: file.origin,
+      files: [],
+      peak: 0,
+      handles_others_work: false,
+      gets_arrivals: false,
+    })
   }
 
   @groups[number].files.push(file)
@@ -86,6 +98,7 @@ pub spec fn Grouping.is_of(self, runs: [History]) -> Bool {
     })
     and every group in @groups {
       group.handles_others_work == any run in runs { run.handling_others_work.has(group.origin) }
+        and group.gets_arrivals == any run in runs { run.getting_arrivals.has(group.origin) }
     }
 }
 
@@ -113,6 +126,7 @@ pub fn group_files(runs: [History], at_once: AtOnce = 1) -> Grouping {
     edit group = groups[number]
     group.peak = track.need(at_once)
     group.handles_others_work = runs.any(run => run.handling_others_work.has(group.origin))
+    group.gets_arrivals = runs.any(run => run.getting_arrivals.has(group.origin))
   }
 
   Grouping { groups, queue }

@@ -1,9 +1,9 @@
 // Reads a recording, checks that it makes sense, and puts together what happened to each file.
 import json
 import ./recording {
-  Ended, Event, Folders, Gap, Handled, Micros, Origin, Seal, Started, Usage, folder_after,
-  group_after, group_within, handles_lasting_file, is_gone_after, is_in_or_below, largest_size_in,
-  memory_after, nearest_there, size_after, usage_after, whole_group,
+  Arrived, Ended, Event, Folders, Gap, Handled, Micros, Origin, Seal, Started, Usage, arrives_in,
+  folder_after, group_after, group_within, handles_lasting_file, is_gone_after, is_in_or_below,
+  largest_size_in, memory_after, nearest_there, size_after, usage_after, whole_group,
 }
 import ./timeline { ByteCount, Change, space_after }
 
@@ -104,12 +104,19 @@ pub spec fn handles_others_work(
   }
 }
 
+pub spec fn gets_arrivals(events: [Event], folders: Folders, origin: Origin) -> Bool {
+  any event in events {
+    event is :arrived(arrived) and arrives_in(events, folders, origin, arrived)
+  }
+}
+
 // `events` has one for each line that was read.
 pub type History {
   pub readonly started: Started,
   pub readonly files: List<File>,
   pub readonly changes: List<Change>,
   pub readonly handling_others_work: Set<Origin>,
+  pub readonly getting_arrivals: Set<Origin>,
   pub readonly gaps: List<Gap>,
   pub readonly ended: Ended,
   pub readonly events: ProofOnly<List<Event>>,
@@ -125,6 +132,9 @@ pub type History {
   }
   claim every origin: Origin {
     @handling_others_work.has(origin) == handles_others_work(@files, @events, @folders, origin)
+  }
+  claim every origin: Origin {
+    @getting_arrivals.has(origin) == gets_arrivals(@events, @folders, origin)
   }
   claim @events.last() == Event.ended(@ended)
   claim if @ended.seal is some(seal) { seal.line_count == @events.size }
@@ -145,6 +155,7 @@ pub type Reader {
   files: List<File> = [],
   changes: List<Change> = [],
   handled: List<Handled> = [],
+  arrivals: List<Arrived> = [],
   gaps: List<Gap> = [],
   lasting_folders: Map<Text, Text> = Map(),
   now: Micros = 0,
@@ -169,6 +180,10 @@ pub type Reader {
   }
   claim every event in @events {
     if event is :handled(handled) { @handled.has(handled) }
+  }
+  claim every arrived in @arrivals { @events.has(:arrived(arrived)) }
+  claim every event in @events {
+    if event is :arrived(arrived) { @arrivals.has(arrived) }
   }
   claim every folder: Text {
     folder_after(@events, folder) == (@lasting_folders.get(folder) else folder)
@@ -225,6 +240,7 @@ pub fn Reader.add_line(edit self, line: [u8]) {
       @check_exists(handled.file)
       @handled.push(handled)
     }
+    :arrived(arrived) => @arrivals.push(arrived)
     :gone(gone) => {
       @advance_to(gone.at)
       @check_exists(gone.file)
@@ -361,6 +377,7 @@ pub fn Reader.finish(take self, folders: Folders = Folders {}) -> History {
     files: @files,
     changes: @changes,
     handling_others_work: find_handlers(@files, @handled, @lasting_folders, folders),
+    getting_arrivals: find_receivers(@arrivals, @lasting_folders, folders),
     gaps: @gaps,
     ended,
     events: @events,
@@ -444,6 +461,54 @@ fn find_handlers(
     regroup(edit origin, lasting_folders, folders)
     file = files[handled.file]
     if file.outlives_job() and file.origin != origin { found.add(origin) }
+  }
+
+  found
+}
+
+spec fn is_receiver(
+  arrived: Arrived,
+  lasting_folders: Map<Text, Text>,
+  folders: Folders,
+  origin: Origin,
+) -> Bool {
+  origin == group_by(lasting_folders, folders, arrived.by)
+      and origin
+        != group_by(lasting_folders, folders, Origin { ..arrived.by, folder: arrived.from })
+    or arrived.as_folder == origin.folder
+      and origin.program
+        == if folders.whole == origin.folder { "(all)" } else { arrived.by.program }
+}
+
+// The programs and folders that get files or folders from another folder.
+fn find_receivers(
+  arrivals: [Arrived],
+  lasting_folders: Map<Text, Text>,
+  folders: Folders,
+) -> Set<Origin> {
+  claim every origin: Origin {
+    result.has(origin)
+      == any arrived in arrivals { is_receiver(arrived, lasting_folders, folders, origin) }
+  }
+
+  var found = Set<Origin>()
+  for at, arrived in arrivals {
+    invariant every origin: Origin {
+      found.has(origin)
+        == any done in arrivals[..at] { is_receiver(done, lasting_folders, folders, origin) }
+    }
+
+    var source = Origin { ..arrived.by, folder: arrived.from }, target = arrived.by
+    regroup(edit source, lasting_folders, folders)
+    regroup(edit target, lasting_folders, folders)
+    if source != target { found.add(target) }
+
+    // A folder that's given the name of a group's folder brings all that's in it.
+    if arrived.as_folder is some(folder) {
+      found.add(
+        if folders.whole == folder { whole_group(folder) } else { Origin { ..arrived.by, folder } }
+      )
+    }
   }
 
   found

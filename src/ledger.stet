@@ -3,8 +3,8 @@
 // A file may grow at every write, but only its size just before some space is freed can be part of
 // a peak. So growth is held back until then, which keeps a recording small and loses no peak.
 import ./recording {
-  Event, FolderGone, Gap, Gone, Handled, Made, Micros, Missed, Origin, Resized, Usage, Used,
-  has_every_peak, is_ever_within, is_within, size_after,
+  Arrived, Event, FolderGone, Gap, Gone, Handled, Made, Micros, Missed, Origin, Resized, Usage,
+  Used, has_every_peak, is_ever_within, is_within, size_after,
 }
 import ./timeline { ByteCount }
 
@@ -28,6 +28,7 @@ pub type Ledger {
   next_file: FileNumber = 0,
   grown: Set<FileNumber> = Set(),
   folders: Set<Text> = Set(),
+  arrivals: Set<Arrived> = Set(),
   gaps: Set<Gap> = Set(),
   events: List<Event> = [],
   taken: ProofOnly<List<Event>> = proof_only([]),
@@ -154,7 +155,15 @@ pub fn Ledger.note_handler(edit self, file: FileNumber, by: Origin) {
   @write(:handled(Handled { file, by }))
 }
 
-// Every folder that a file has been made or handled in.
+pub fn Ledger.note_arrival(edit self, arrived: Arrived) {
+  if @arrivals.has(arrived) { return }
+  @arrivals.add(arrived)
+  @folders.add(arrived.from)
+  @folders.add(arrived.by.folder)
+  @write(:arrived(arrived))
+}
+
+// Every folder that a file has been made or handled in, or that anything has arrived in or from.
 pub fn Ledger.used_folders(self) -> List<Text> { @folders.keys() }
 
 pub fn Ledger.note_folder_gone(edit self, folder: Str, within: Str) {

@@ -473,6 +473,7 @@ static StetOutcome linux_status(Pin *pin, StetOutcome ok(Status result)) {
                    .inode = file.stx_ino,
                    .handle = handle_of(pin)},
       .is_regular = S_ISREG(file.stx_mode),
+      .is_folder = S_ISDIR(file.stx_mode),
       .length = file.stx_size,
       .name_count = file.stx_nlink,
   });

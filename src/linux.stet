@@ -40,7 +40,13 @@ pub data Identity { device: u64, inode: u64, handle: List<u8> = [] }
 
 pub fn Identity.may_be_reused(self) -> Bool { @handle.is_empty() }
 
-pub data Status { identity: Identity, is_regular: Bool, length: Int, name_count: Int }
+pub data Status {
+  identity: Identity,
+  is_regular: Bool,
+  is_folder: Bool,
+  length: Int,
+  name_count: Int,
+}
 
 // The number that inotify gives to a file that it's watching.
 pub type Watch = Int

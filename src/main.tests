@@ -1,7 +1,7 @@
 // These tests run the real main on a simulated machine, with recordings that are written by hand.
 import server/scenarios { CommandResult, run_command }
 import ./recording {
-  Event, FolderGone, Gap, Gone, Handled, Made, Missed, Origin, Resized, Usage, Used,
+  Arrived, Event, FolderGone, Gap, Gone, Handled, Made, Missed, Origin, Resized, Usage, Used,
 }
 import ./samples { recording_of }
 
@@ -260,6 +260,42 @@ test "a group that handles another's lasting work stays, even with --mixed" with
 
       Together they peak at 1.0 MiB of the 1.0 GiB allowed.
       That saves about 2.0 MiB of the 5.0 MiB of scratch traffic.
+      """,
+  )
+}
+
+fn arrived(program: Str, from: Str, folder: Str) -> List<Event> {
+  [:arrived(Arrived { from, by: Origin { program: "/bin/{program}", folder } })]
+}
+
+test "a group that gets files from elsewhere stays, and only lasting work is a better reason"
+    with scenarios {
+  events = made(0, 0, "render", "/out", mib, usage(1, 0))
+    + made(1, 0, "encode", "/out", mib, usage(4, 0))
+    + made(2, 0, "shade", "/out", 2048 * mib, usage(3, 0))
+    + made(3, 0, "tag", "/out", mib, usage(2, 0))
+    + made(4, 0, "tag", "/out", mib, usage(1, 0))
+    + made(5, 0, "tag", "/dev/shm", mib, usage(1, 0))
+    + made(6, 0, "touch", "/out", 0, Usage {})
+    + handled(0, "encode", "/out")
+    + ["render", "encode", "shade", "tag", "touch"].flat_map(it => arrived(it, "/work", "/out"))
+    + arrived("tag", "/dev/shm/a", "/dev/shm")
+    + [1, 2, 3, 5, 6].flat_map(file => gone(Size(file), 5))
+  expect_output(
+    recording_of(events),
+    "plan job -m 1G {each("", "--mixed")}",
+    """
+
+      Leave in place:
+      FILES     PEAK  TRAFFIC  PROGRAM      FOLDER    WHY
+          1  1.0 MiB  4.0 MiB  /bin/encode  /out      it handles another group's lasting work
+          1  2.0 GiB  3.0 MiB  /bin/shade   /out      files arrive from another folder
+          2  2.0 MiB  2.0 MiB  /bin/tag     /out      files arrive from another folder
+          1  1.0 MiB      0 B  /bin/render  /out      its files outlive the job
+          1  1.0 MiB      0 B  /bin/tag     /dev/shm  files arrive from another folder
+          1      0 B      0 B  /bin/touch   /out      files arrive from another folder
+
+      Nothing is worth moving into 1.0 GiB of memory.
       """,
   )
 }

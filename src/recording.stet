@@ -15,6 +15,7 @@ pub type Event =
   | resized(Resized)
   | used(Used)
   | handled(Handled)
+  | arrived(Arrived)
   | gone(Gone)
   | missed(Missed)
   | folder_gone(FolderGone)
@@ -34,6 +35,10 @@ pub data Used { file: Size, usage: Usage }
 
 // A program opened the file for writing while it was in a folder, or renamed or linked it into one.
 pub data Handled { file: Size, by: Origin }
+
+// A program renamed or linked a folder or any regular file, from the folder `from` into the one in
+// `by`. If it was a folder, `as_folder` is its new path.
+pub data Arrived { from: Text, by: Origin, as_folder: Text? = none }
 
 pub data Gone { file: Size, at: Micros }
 pub data Missed { gap: Gap }
@@ -187,6 +192,21 @@ pub spec fn handles_lasting_file(
   handled: Handled,
 ) -> Bool {
   not is_gone_after(events, handled.file) and origin == group_after(events, folders, handled.by)
+}
+
+// Whether this brought something into a group's folder from one that counts as another, or made
+// another folder into the group's.
+pub spec fn arrives_in(
+  events: [Event],
+  folders: Folders,
+  origin: Origin,
+  arrived: Arrived,
+) -> Bool {
+  origin == group_after(events, folders, arrived.by)
+      and origin != group_after(events, folders, Origin { ..arrived.by, folder: arrived.from })
+    or arrived.as_folder == origin.folder
+      and origin.program
+        == if folders.whole == origin.folder { "(all)" } else { arrived.by.program }
 }
 
 // Whether no file is larger after `events` than it is after `others`.

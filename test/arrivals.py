@@ -130,9 +130,10 @@ WAYS_TO_ARRIVE = [
 WAYS_TO_STAY_PUT = [
     "os.mkdir('t/d'); os.rename('t/d/', 'to/e/')",
     "os.mkdir('t/d'); os.chdir('t/d'); os.rename('../d', '../e')",
-    "os.system('mv in/f t'); os.symlink('t/f', 's'); assert libc.linkat(-100, b's', t, b'g', 0x400) == 0",
+    "os.system('cp in/f t'); os.symlink('t/f', 's'); assert libc.linkat(-100, b's', t, b'g', 0x400) == 0"
+    "; os.unlink('t/f'); os.unlink('t/g')",
     "publish(os.open('t', os.O_TMPFILE | os.O_RDWR))",
-    "os.mkdir('t/d'); os.system('mv in/f t/d'); os.rename('t/d/f', 't/f'); os.rmdir('t/d')",
+    "os.mkdir('t/d'); make('t/d/f'); os.rename('t/d/f', 't/f'); os.rmdir('t/d'); os.unlink('t/f')",
     "os.rename('t', 't')",
     "os.rename('in/f', 'f'); os.rename('in/d', 't2')",
     "os.mkfifo('in/pipe'); os.rename('in/pipe', 't/pipe')",

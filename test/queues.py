@@ -109,6 +109,9 @@ class DrawnRun:
                 del sizes[number]
                 emit("gone", file=number, at=0)
             self.moments.append(dict(sizes))
+        self.arrivals = [(rng.choice(FOLDERS), draw_place()) for _ in range(rng.choice([0, 0, 1]))]
+        for source, place in self.arrivals:
+            emit("arrived", by=dict(zip(("program", "folder"), place)), **{"from": source})
         for folder in self.gone:
             emit("folder_gone", folder=folder, within=self.group(("", folder), ())[1])
         emit("ended", at=0, exit_code=0)
@@ -134,6 +137,8 @@ class Model:
         self.mixed = {group for group, file in self.files if file.lasts}
         self.handling = {group(job, place) for job in runs for file, place in job.handlers
                          if file.lasts and group(job, place) != group(job, file.place)}
+        self.receiving = {group(job, place) for job in runs for source, place in job.arrivals
+                          if group(job, place) != group(job, (place[0], source))}
 
     def spaces(self, job, choice):
         return [sum(size for number, size in sizes.items() if self.groups_of[job][number] in choice)
@@ -180,7 +185,8 @@ def check_drawn_queues(seeds, wholes):
                         shown(model.saving(runs, [group]))) for group in model.groups})
 
         chosen = {(row["PROGRAM"], row["FOLDER"]) for row in moved}
-        allowed = set(model.groups) - model.handling - (set() if mixed else model.mixed)
+        allowed = set(model.groups) - model.handling - model.receiving
+        allowed -= set() if mixed else model.mixed
         assert chosen <= allowed and model.need(chosen) <= memory * MIB, seed
         for count in range(len(allowed) + 1):
             for other in itertools.combinations(allowed, count):
@@ -205,12 +211,12 @@ def check_drawn_queues(seeds, wholes):
 
 def test_drawn_queues_get_the_best_plan_that_fits_any_timing():
     seen = check_drawn_queues(range(300), [None])
-    assert len(seen) == 7 and min(seen.values()) >= 10, seen
+    assert len(seen) == 8 and min(seen.values()) >= 10, seen
 
 
 def test_drawn_queues_with_a_whole_folder():
     seen = check_drawn_queues(range(300, 900), ["/", *FOLDERS, *FOLDERS[1:]])
-    assert len(seen) == 8 and min(seen.values()) >= 10, seen
+    assert len(seen) == 9 and min(seen.values()) >= 10, seen
 
 
 run_tests(globals())

@@ -181,6 +181,7 @@ spec fn may_choose(grouping: Grouping, chosen: [Bool], memory: Int, mixed: Mixed
 
 spec fn may_move(group: Group, mixed: MixedGroups) -> Bool {
   not group.handles_others_work
+    and not group.gets_arrivals
     and (mixed is :may_move or every file in group.files { file.gone_at is not none })
 }
 
@@ -255,7 +256,7 @@ proof fn rival_carries_over(runs: [History], setup: Setup, grouping: Grouping, m
   same_saving(all_files(runs), grouping.groups, chosen, moved)
   fit_carries_back(runs, grouping.queue, chosen, moved, setup.memory)
   prove every group in grouping.groups {
-    if moved.has(group.origin) { not group.handles_others_work }
+    if moved.has(group.origin) { not group.handles_others_work and not group.gets_arrivals }
   }
 
   prove every file in all_files(runs) {
