@@ -19,6 +19,7 @@ PYTHON, SHELL = path_of(sys.executable), path_of("sh")
 FAULTS = os.path.abspath("faults.so")
 
 ARRIVE = "files arrive from another folder"
+HANDLES = "it handles another group's lasting work"
 
 
 def expect(actual, expected):

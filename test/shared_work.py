@@ -4,11 +4,10 @@ import collections
 import os
 import shutil
 
-from harness import (ARRIVE, PYTHON, Plan, expect, path_of, record, record_command, run, run_tests,
-                     skip)
+from harness import (ARRIVE, HANDLES, PYTHON, Plan, expect, path_of, record, record_command, run,
+                     run_tests, skip)
 from model import HANDING_ON, Job
 
-HANDLES = "it handles another group's lasting work"
 MIXED = "some of its files outlive the job (see --mixed)"
 OUTLIVES = "its files outlive the job"
 
