@@ -19,6 +19,7 @@ int name_to_handle_at(int folder, const char *path, void *handle, int *mount, in
 // With "early", the first file's watch ends when a reader closes it, as if the file had gone.
 int inotify_add_watch(int descriptor, const char *path, uint32_t mask) {
   if (is_fault("no_watches")) return errno = ENOSPC, -1;
+  if (is_fault("one_watch") && watcher >= 0) return errno = ENOSPC, -1;
   if (is_fault("early") && watcher < 0) mask = IN_CLOSE_NOWRITE | IN_ONESHOT;
   watcher = descriptor;
   return syscall(SYS_inotify_add_watch, descriptor, path, mask);

@@ -26,9 +26,14 @@ class File:
     mapped: int = 0
     # Each program and folder that has opened it for writing, renamed it or linked it.
     handlers: set = dataclasses.field(default_factory=set)
+    # The group of each file that it has replaced, or that those had.
+    replaced: set = dataclasses.field(default_factory=set)
 
     def note_handler(self, program, path):
         self.handlers.add((program, os.path.dirname(os.path.abspath(path))))
+
+    def replace(self, other):
+        self.replaced |= other.replaced | ({other.origin[:2]} if other.origin else set())
 
     def append(self, size):
         self.length += size
@@ -154,9 +159,30 @@ class Job:
     def rename(self, path, _):
         target = self.rng.choice(PATHS)
         if path in self.names and self.names[path] is not self.names.get(target):
+            if target in self.names:
+                self.names[path].replace(self.names[target])
             self.names[target] = self.names.pop(path)
             self.note_new_name(path, target)
             self.lines.append(f"os.rename({path!r}, {target!r})")
+
+    def exchange(self, path, _):
+        target = self.rng.choice(PATHS)
+        first, second = self.names.get(path), self.names.get(target)
+        if first and second and first is not second:
+            first.replace(second)
+            second.replace(first)
+            self.names[path], self.names[target] = second, first
+            self.note_new_name(path, target)
+            self.note_new_name(target, path)
+            self.lines.append(f"assert libc.renameat2(-100, b{path!r}, -100, b{target!r}, 2) == 0")
+
+    def rewrite(self, path, size):
+        """One of two programs writes a new version, which a third renames into place."""
+        self.rng.choice([self.append, self.append_by_shell])(f"{path}.new", size)
+        if path in self.names:
+            self.names[f"{path}.new"].replace(self.names[path])
+        self.names[path] = self.names.pop(f"{path}.new")
+        self.lines.append(f"os.system('mv {path}.new {path}')")
 
     def link(self, path, _):
         target = self.rng.choice(PATHS)
@@ -183,6 +209,10 @@ EVERY_KIND = IN_PLACE + [Job.rename, Job.link, Job.append_by_shell]
 # These pass files between groups, and give each group scratch files that would be worth moving.
 HANDING_ON = [Job.append, Job.append_by_shell, Job.rename, Job.rename, Job.link, Job.remove,
               Job.use_scratch, Job.use_scratch_by_shell]
+
+# These often put one file in another's place, whether or not either is the job's.
+REPLACING = [Job.append_by_shell, Job.rewrite, Job.rewrite, Job.rename, Job.rename, Job.exchange,
+             Job.link, Job.remove, Job.remove]
 
 
 def contents():

@@ -1,12 +1,12 @@
 #!/usr/bin/env python3
-"""Lasting work holds back each group that writes to it, renames it or links it."""
+"""Lasting work holds back each group that writes to it, renames it, links it or gives way to it."""
 import collections
 import os
 import shutil
 
 from harness import (ARRIVE, HANDLES, PYTHON, Plan, expect, path_of, record, record_command, run,
                      run_tests, skip)
-from model import HANDING_ON, Job
+from model import HANDING_ON, REPLACING, Job
 
 MIXED = "some of its files outlive the job (see --mixed)"
 OUTLIVES = "its files outlive the job"
@@ -59,8 +59,8 @@ def test_output_through_an_inherited_descriptor():
 
 def test_a_drawn_job_holds_back_just_the_groups_that_handle_its_lasting_work():
     counts = collections.Counter()
-    for seed in range(100):
-        job = Job(seed, HANDING_ON)
+    for seed, kinds in enumerate([HANDING_ON] * 100 + [REPLACING] * 80):
+        job = Job(seed, kinds)
         job.record()
         lasting = [file for file in job.files if file in job.names.values()]
         expected = {}
@@ -70,6 +70,9 @@ def test_a_drawn_job_holds_back_just_the_groups_that_handle_its_lasting_work():
                 verdict = OUTLIVES
             elif any(group in file.handlers and file not in own for file in lasting):
                 verdict = HANDLES
+            elif any(group in file.replaced and file not in own for file in job.names.values()):
+                verdict = HANDLES
+                counts["replaced"] += 1
             elif group in job.receivers:
                 verdict = ARRIVE
             elif not any(file.written for file in own if file not in lasting):
@@ -82,7 +85,8 @@ def test_a_drawn_job_holds_back_just_the_groups_that_handle_its_lasting_work():
         expect({row[:3]: row[3] for row in verdicts("--mixed")},
                {group: verdict.replace(MIXED, "moves") for group, verdict in expected.items()})
         counts.update(expected.values())
-    assert min(counts[it] for it in (OUTLIVES, HANDLES, ARRIVE, MIXED, "moves")) >= 10, counts
+    outcomes = OUTLIVES, HANDLES, "replaced", ARRIVE, MIXED, "moves"
+    assert min(counts[outcome] for outcome in outcomes) >= 10, counts
 
 
 # Each is given the lasting file work/f, descriptors for work and out, and a symlink `to` for out.
