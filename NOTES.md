@@ -25,6 +25,7 @@
 12. Each file is in exactly one row of the plan.
 13. I'm never told to move a group that gets files or folders from another folder, by a rename or a
     link.
+14. Without `--mixed`, I'm never told to move a group whose file the job replaces with lasting work.
 
 ## Other rules
 - A group with both scratch and lasting files stays unless the student passes `--mixed`. Its lasting
@@ -46,6 +47,9 @@
   there, even if it's empty. A symlink, a pipe or the like holds nothing back.
 - A file that's linked by its descriptor, or through a symlink, comes from the folder that it's
   really in. One from O_TMPFILE is in the folder that it was made in.
+- A file that isn't the job's counts as lasting work if it replaces one that is, unless it's gone too
+  when the job ends. Two files that are exchanged each replace the other, and so do two that are
+  renamed to one name at the same time.
 - Opening an inherited file again for writing, as by /dev/stdout, makes it the job's like any other.
 - The kernel's own files, in /proc and /sys, are never the job's.
 - A folder that's gone when the job ends, such as one from mkdtemp, counts as the nearest folder

@@ -44,6 +44,12 @@ that it's in then, and of each program that renames or links it, in the folder o
 Those groups stay even with `--mixed`, since their peaks don't cover the file. Writing through an
 inherited descriptor isn't handling a file, and nor is renaming the folder that it's in.
 
+If the job renames a lasting file over one of a group's files, as `sed -i` does, that group counts as
+handling the lasting file. So it does if its file is replaced several times over, and the last
+replacement lasts. But a file that's only read to make a lasting one under another name, as by
+`gzip`, is still scratch. So is one that's removed or renamed before another takes its name, or that's
+replaced at the very moment that it's made.
+
 A group also stays, even with `--mixed`, if its program renames or links something into its folder
 from a different one. That's a folder or any regular file, whether it's scratch, lasting or not the
 job's at all. Its WHY is "files arrive from another folder", unless its files all outlive the job or
@@ -195,7 +201,7 @@ Proved of the plan, for any recordings:
 - Without `--mixed`, it moves no group that has a lasting file in any run. A lasting file is one that
   outlives its job.
 - Even with `--mixed`, it moves no group that opens another group's lasting file for writing, renames
-  it or links it. Nor does it move one whose program renames or links something into its folder from
+  it or links it, or that's recorded as having a file replaced by one. Nor does it move one whose program renames or links something into its folder from
   one that counts as another.
 - Each file is in exactly one group.
 - With `--whole`, the files that are made in or below the folder are one group, so they all move or
@@ -244,7 +250,7 @@ Only tested:
   Other jobs free space or truncate a file during another thread's long call, and compete for inode
   numbers.
 - Seeing who opens, renames and links each file or folder, and from where to where. Drawn jobs' plans
-  are compared with a model.
+  are compared with a model. That includes finding which files were replaced by lasting ones.
 - That a job behaves as it does alone, and the rest of `record`, on real jobs with threads and
   signals, and under an interactive bash.
 

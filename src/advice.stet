@@ -7,8 +7,8 @@ import ./knapsack { picked_sum }
 import ./planner { Plan, saves_alone }
 import ./queue { AtOnce, Queue }
 import ./recording {
-  Event, Origin, handles_lasting_file, has_every_peak, is_gone_after, is_in_or_below, is_within,
-  memory_after, size_after, whole_group,
+  Event, Origin, group_after, handles_lasting_file, has_every_peak, is_gone_after, is_in_or_below,
+  is_within, memory_after, size_after, whole_group,
 }
 import ./timeline { ByteCount, Timeline }
 
@@ -218,6 +218,15 @@ pub fn advise(runs: [History], setup: Setup) -> Advice {
         every origin in result.moved() {
           not handles_lasting_file(run.events, run.folders, origin, handled)
         }
+      }
+    }
+  }
+
+  // Nor does it if the lasting work is an input that's renamed over one of the program's files.
+  claim every run in runs {
+    every event in run.events {
+      if event is :supplanted(supplanted) {
+        not result.moved().has(group_after(run.events, run.folders, supplanted.origin))
       }
     }
   }

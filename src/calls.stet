@@ -13,7 +13,12 @@ pub data Name { folder: Int, address: Int }
 // A file that a call works on.
 pub type Operand = descriptor(Int) | path(Name)
 
-pub data NewName { source: Name, target: Name, follows_symlink: Bool = false }
+pub data NewName {
+  source: Name,
+  target: Name,
+  follows_symlink: Bool = false,
+  may_replace: Bool = false,
+}
 
 const working_folder = -100  // AT_FDCWD
 
@@ -45,6 +50,7 @@ const map_anonymous = 0x20
 const open_truncates = 0x200  // O_TRUNC
 const append = 0x10           // RWF_APPEND
 const no_append = 0x20        // RWF_NOAPPEND
+const rename_no_replace = 0x1
 const rename_exchange = 0x2
 const link_follows = 0x400 | 0x1000  // AT_SYMLINK_FOLLOW, and AT_EMPTY_PATH, which /proc makes one
 const clone_file = 0x40049409        // FICLONE
@@ -86,9 +92,9 @@ fn name_at(folder: Int, address: Int) -> Name { Name { folder: c_int(folder), ad
 fn name(address: Int) -> Name { name_at(working_folder, address) }
 
 fn renames(source: Name, target: Name, flags: Int = 0) -> Meaning {
-  forth = NewName { source, target }
+  forth = NewName { source, target, may_replace: (flags & rename_no_replace) == 0 }
   if (flags & rename_exchange) == 0 { return :renames([forth]) }
-  :renames([forth, NewName { source: target, target: source }])
+  :renames([forth, NewName { ..forth, source: target, target: source }])
 }
 
 fn links(source: Name, target: Name, flags: Int = 0) -> Meaning {

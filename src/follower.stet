@@ -12,6 +12,7 @@ import ./ledger { FileNumber, Ledger }
 import ./linux { Call, Identity, Linux, Pin, SystemError, Task, Watch }
 import ./namings { Naming, Sighting }
 import ./recording { Event, Gap, Micros, Origin }
+import ./replacements { Ownership, Replacements, Version }
 import ./tracer { Activity }
 import ./writes { Write }
 
@@ -34,6 +35,7 @@ pub type Follower {
   start: MonotonicTime,
   watcher: Int,
   files: Map<Identity, Followed> = Map(),
+  // This also has the files that aren't the job's, but have taken the place of one that is.
   watched: Map<Watch, Identity> = Map(),
   // Files that have been seen with several names, including those that aren't the job's yet. Add
   // to this only after `recognize`, which may remove a gone file that had the same identity.
@@ -41,6 +43,7 @@ pub type Follower {
   // Who has renamed or linked each file that isn't the job's, in case it's opened for writing
   // later.
   early_handlers: Map<Identity, List<Origin>> = Map(),
+  replacements: Replacements = Replacements(),
   tasks: Set<Task> = Set(),
   calls: Map<Task, CallInProgress> = Map(),
 }
@@ -77,6 +80,13 @@ pub fn Follower.observe(edit self, task: Task, activity: Activity) {
 pub fn Follower.finish(edit self) {
   if Linux.has_tasks() { @ledger.note_gap(:left_running) }
   for task in @calls.keys() { @observe(task, :vanished) }
+  for succession in @replacements.successions() {
+    match succession.lasting {
+      some(file) => @ledger.note_handler(file, succession.replaced)
+      none => @ledger.note_supplanted(succession.replaced)
+    }
+  }
+
   @ledger.finish()
   for folder in @ledger.used_folders() {
     within = births.lasting_folder(folder)
@@ -145,7 +155,7 @@ fn pin_operand(task: Task, operand: Operand) -> Pin {
 // The caller has to hold a pin of the file. A new file may have the identity of one that's gone,
 // but the old one's notice was sent before the new one existed.
 fn Follower.recognize(edit self, identity: Identity) -> Followed? {
-  if not @files.has(identity) { return none }
+  if not @files.has(identity) and not @replacements.has(identity) { return none }
   @collect_gone()
   @files.get(identity)
 }
@@ -167,12 +177,17 @@ fn Follower.leave(edit self, task: Task, result: Int?, has_vanished: Bool = fals
     }
     :naming(all) => for naming in all {
       // A call that never returned may have been done all the same.
-      if result is not none or has_vanished { @note_naming(naming.before) }
+      if result is not none or has_vanished {
+        @note_naming(naming.before)
+        @note_replacements(naming, naming.before)
+      }
+
       if result is none { continue }
 
       after = naming.after(task)
       if naming.before is :unseen and after is :unseen { @ledger.note_gap(:not_inspected) }
       @note_naming(after)
+      if naming.before is not :file(_, _) { @note_replacements(naming, after) }
     }
   }
 }
@@ -187,6 +202,46 @@ fn Follower.note_naming(edit self, sighting: Sighting) {
     @measure(followed.number, status)
   } else {
     _ = @early_handlers.get_or_insert(status.identity, []).push_unique(by)
+  }
+}
+
+fn Follower.note_replacements(edit self, naming: Naming, sighting: Sighting) {
+  :file(pin, route) = sighting else return
+  match naming.displaced {
+    :found(displaced) => @note_replacement(displaced, pin)
+    :nothing => {}
+    :unseen => @ledger.note_gap(:not_inspected)
+  }
+
+  // We can't know which of two renames at once came last, but the other's file has lost the name.
+  for rival in naming.rivals {
+    @note_replacement(rival, pin)
+    @note_replacement(pin, rival)
+  }
+
+  for _, edit call in @calls {
+    if edit call is :naming(others) {
+      for edit other in others {
+        if other.may_replace(route.target) { other.rivals.push(Linux.copy_pin(pin)) }
+      }
+    }
+  }
+}
+
+fn Follower.note_replacement(edit self, displaced: Pin, pin: Pin) {
+  (replaced, by) = (@version(displaced), @version(pin))
+  if replaced.ownership is none and not @replacements.has(replaced.identity) { return }
+
+  if by.ownership is none and not @replacements.has(by.identity) { _ = @watch(by.identity, pin) }
+  @replacements.note(replaced, by)
+}
+
+fn Follower.version(edit self, pin: Pin) -> Version {
+  identity = Linux.status(pin).identity
+  followed = @recognize(identity) else return Version { identity, ownership: none }
+  Version {
+    identity,
+    ownership: Ownership { number: followed.number, origin: @ledger.origin(followed.number) },
   }
 }
 
@@ -276,6 +331,11 @@ fn Follower.follow(edit self, birth: Birth, pin: Pin, status: linux.Status) {
     @ledger.note_handler(number, by)
   }
 
+  @replacements.adopt(Version {
+    identity: status.identity,
+    ownership: Ownership { number, origin: birth.origin },
+  })
+
   @files[status.identity] = Followed { number, watch: @watch(status.identity, pin) }
 }
 
@@ -318,12 +378,14 @@ expect listed_watch("pos:\t0") is none
 fn Follower.remove(edit self, watch: Watch) {
   // After an overflow, we may find that a file is gone before we read its notice.
   identity = @watched.swap_remove(watch) else return
+  if not @files.has(identity) { return @replacements.forget(identity) }
   if @linked.has(identity) and @is_still_held(identity) { return }
 
   @catch_up()
   @ledger.remove(@followed(identity).number, @now())
   _ = @files.swap_remove(identity)
   _ = @linked.swap_remove(identity)
+  @replacements.forget(identity)
 }
 
 // If the file may still be held, this also replaces its spent watch.

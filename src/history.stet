@@ -1,9 +1,10 @@
 // Reads a recording, checks that it makes sense, and puts together what happened to each file.
 import json
 import ./recording {
-  Arrived, Ended, Event, Folders, Gap, Handled, Micros, Origin, Seal, Started, Usage, arrives_in,
-  folder_after, group_after, group_within, handles_lasting_file, is_gone_after, is_in_or_below,
-  largest_size_in, memory_after, nearest_there, size_after, usage_after, whole_group,
+  Arrived, Ended, Event, Folders, Gap, Handled, Micros, Origin, Seal, Started, Supplanted, Usage,
+  arrives_in, folder_after, group_after, group_within, handles_lasting_file, is_gone_after,
+  is_in_or_below, largest_size_in, memory_after, nearest_there, size_after, usage_after,
+  whole_group,
 }
 import ./timeline { ByteCount, Change, space_after }
 
@@ -89,19 +90,23 @@ pub spec fn has_every_gap(gaps: [Gap], events: [Event]) -> Bool {
   }
 }
 
-// Whether this program, in this folder, handles a file of another group's that outlives the job.
+// Whether this program, in this folder, handles a file of another group's that outlives the job, or
+// has a file replaced by a lasting one that's no group's.
 pub spec fn handles_others_work(
   files: [File],
   events: [Event],
   folders: Folders,
   origin: Origin,
 ) -> Bool {
-  any event in events {
+  (any event in events {
     event is :handled(handled)
       and handles_lasting_file(events, folders, origin, handled)
       and files.get(handled.file) is some(file)
       and file.origin != origin
-  }
+  })
+    or any event in events {
+      event is :supplanted(supplanted) and origin == group_after(events, folders, supplanted.origin)
+    }
 }
 
 pub spec fn gets_arrivals(events: [Event], folders: Folders, origin: Origin) -> Bool {
@@ -155,6 +160,7 @@ pub type Reader {
   files: List<File> = [],
   changes: List<Change> = [],
   handled: List<Handled> = [],
+  supplanted: List<Supplanted> = [],
   arrivals: List<Arrived> = [],
   gaps: List<Gap> = [],
   lasting_folders: Map<Text, Text> = Map(),
@@ -180,6 +186,10 @@ pub type Reader {
   }
   claim every event in @events {
     if event is :handled(handled) { @handled.has(handled) }
+  }
+  claim every supplanted in @supplanted { @events.has(:supplanted(supplanted)) }
+  claim every event in @events {
+    if event is :supplanted(supplanted) { @supplanted.has(supplanted) }
   }
   claim every arrived in @arrivals { @events.has(:arrived(arrived)) }
   claim every event in @events {
@@ -240,6 +250,7 @@ pub fn Reader.add_line(edit self, line: [u8]) {
       @check_exists(handled.file)
       @handled.push(handled)
     }
+    :supplanted(supplanted) => @supplanted.push(supplanted)
     :arrived(arrived) => @arrivals.push(arrived)
     :gone(gone) => {
       @advance_to(gone.at)
@@ -376,7 +387,7 @@ pub fn Reader.finish(take self, folders: Folders = Folders {}) -> History {
     started,
     files: @files,
     changes: @changes,
-    handling_others_work: find_handlers(@files, @handled, @lasting_folders, folders),
+    handling_others_work: find_handlers(@files, @handled, @supplanted, @lasting_folders, folders),
     getting_arrivals: find_receivers(@arrivals, @lasting_folders, folders),
     gaps: @gaps,
     ended,
@@ -441,12 +452,18 @@ spec fn is_handler(
 fn find_handlers(
   files: [File],
   all_handled: [Handled],
+  all_supplanted: [Supplanted],
   lasting_folders: Map<Text, Text>,
   folders: Folders,
 ) -> Set<Origin> {
   claim every origin: Origin {
     result.has(origin)
-      == any handled in all_handled { is_handler(files, handled, lasting_folders, folders, origin) }
+      == ((any handled in all_handled {
+        is_handler(files, handled, lasting_folders, folders, origin)
+      })
+        or any supplanted in all_supplanted {
+          origin == group_by(lasting_folders, folders, supplanted.origin)
+        })
   }
 
   var found = Set<Origin>()
@@ -461,6 +478,12 @@ fn find_handlers(
     regroup(edit origin, lasting_folders, folders)
     file = files[handled.file]
     if file.outlives_job() and file.origin != origin { found.add(origin) }
+  }
+
+  for supplanted in all_supplanted {
+    var origin = supplanted.origin
+    regroup(edit origin, lasting_folders, folders)
+    found.add(origin)
   }
 
   found

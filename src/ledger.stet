@@ -3,8 +3,8 @@
 // A file may grow at every write, but only its size just before some space is freed can be part of
 // a peak. So growth is held back until then, which keeps a recording small and loses no peak.
 import ./recording {
-  Arrived, Event, FolderGone, Gap, Gone, Handled, Made, Micros, Missed, Origin, Resized, Usage,
-  Used, has_every_peak, is_ever_within, is_within, size_after,
+  Arrived, Event, FolderGone, Gap, Gone, Handled, Made, Micros, Missed, Origin, Resized, Supplanted,
+  Usage, Used, has_every_peak, is_ever_within, is_within, size_after,
 }
 import ./timeline { ByteCount }
 
@@ -14,6 +14,7 @@ pub type FileNumber = Size
 
 // `reserved` is how far space has been allocated ahead, which may be past the file's end.
 data Entry {
+  origin: Origin,
   length: ByteCount = 0,
   reserved: ByteCount = 0,
   usage: Usage = Usage {},
@@ -66,7 +67,7 @@ pub fn Ledger.make(
 ) -> FileNumber {
   file = @next_file
   @next_file += 1
-  @entries[file] = Entry {}
+  @entries[file] = Entry { origin }
   @folders.add(origin.folder)
   @write(:made(Made { file, at, origin, name, is_in_memory }))
   file
@@ -86,6 +87,8 @@ fn Ledger.entry(self, file: FileNumber) -> edit Entry {
 }
 
 pub fn Ledger.usage(self, file: FileNumber) -> edit Usage { @entry(file).usage }
+
+pub fn Ledger.origin(self, file: FileNumber) -> Origin { @entry(file).origin }
 
 pub fn Ledger.length(self, file: FileNumber) -> ByteCount { @entry(file).length }
 
@@ -153,6 +156,10 @@ pub fn Ledger.note_handler(edit self, file: FileNumber, by: Origin) {
   @entry(file).handlers.add(by)
   @folders.add(by.folder)
   @write(:handled(Handled { file, by }))
+}
+
+pub fn Ledger.note_supplanted(edit self, origin: Origin) {
+  @write(:supplanted(Supplanted { origin }))
 }
 
 pub fn Ledger.note_arrival(edit self, arrived: Arrived) {

@@ -37,11 +37,34 @@ pub fn Sighting.arrival(self) -> Arrived? {
   }
 }
 
-// A rename or a link that's under way.
-pub data Naming { new_name: NewName, before: Sighting }
+// What had the new name as a rename began.
+pub type Displaced = found(Pin) | nothing | unseen
+
+// A rename or a link that's under way. `rivals` are the files that other tasks have renamed to the
+// same name since.
+pub data Naming {
+  new_name: NewName,
+  before: Sighting,
+  displaced: Displaced,
+  rivals: List<Pin> = [],
+}
 
 pub fn begin(task: Task, new_name: NewName) -> Naming {
-  Naming { new_name, before: look(task, new_name.source, new_name.follows_symlink, new_name) }
+  before = look(task, new_name.source, new_name.follows_symlink, new_name)
+  Naming { new_name, before, displaced: displaced_by(task, new_name) }
+}
+
+fn displaced_by(task: Task, new_name: NewName) -> Displaced {
+  if not new_name.may_replace { return :nothing }
+  pin = Linux.pin_itself(raw_name_bytes(new_name.target.path_from_outside(task))) catch e {
+    return if e.is_absence() { :nothing } else { :unseen }
+  }
+
+  :found(pin)
+}
+
+pub fn Naming.may_replace(self, place: Place) -> Bool {
+  @new_name.may_replace and @before is :file(_, route) and route.target == place
 }
 
 pub fn Naming.after(self, task: Task) -> Sighting {

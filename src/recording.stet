@@ -15,6 +15,7 @@ pub type Event =
   | resized(Resized)
   | used(Used)
   | handled(Handled)
+  | supplanted(Supplanted)
   | arrived(Arrived)
   | gone(Gone)
   | missed(Missed)
@@ -34,7 +35,11 @@ pub data Resized { file: Size, size: ByteCount }
 pub data Used { file: Size, usage: Usage }
 
 // A program opened the file for writing while it was in a folder, or renamed or linked it into one.
+// Or a file that it made there was replaced by this one, which lasts, or by one that this replaced.
 pub data Handled { file: Size, by: Origin }
+
+// A file of this origin was replaced in the same way, by a lasting one that isn't the job's.
+pub data Supplanted { origin: Origin }
 
 // A program renamed or linked a folder or any regular file, from the folder `from` into the one in
 // `by`. If it was a folder, `as_folder` is its new path.

@@ -34,6 +34,18 @@ def test_a_file_is_mapped_for_more_bytes_than_an_integer_holds():
     expect(recording.file("a")["bytes_mapped"], (1 << 63) - 1)
 
 
+def test_a_file_is_replaced_many_times_over():
+    # Each version is from a folder of its own, or each is kept under another name.
+    for make_new in "os.mkdir(f'{n}'); new = f'{n}/new'", "os.link('frame', f'old{n}'); new = 'new'":
+        recording = record(f"""
+            os.close(make("frame"))
+            for n in range(5000): {make_new}; os.close(make(new)); os.rename(new, "frame")
+        """)
+        expect({event["by"]["folder"] for event in recording.events if event["event"] == "handled"},
+               {file["folder"] for file in recording.files[:-1]})
+        assert len(recording.events) < 10 * 5000
+
+
 def write_recording(file_count, group_count, name="recording", seed=1):
     """Makes up a job that keeps 500 files at a time. Returns its changes, as (folder, bytes)."""
     rng, live, changes = random.Random(seed), [], []
