@@ -1,5 +1,6 @@
 #!/usr/bin/env python3
 """A job may do as it likes with the folder of its recording."""
+import itertools
 import os
 
 from harness import PROGRAM, expect, run, run_tests
@@ -29,6 +30,56 @@ def test_a_job_that_removes_the_folder():
 
 def test_a_folder_that_is_missing_from_the_start():
     expect((record_to("nope/r", "touch", "ran")[0], os.listdir()), (125, []))
+
+
+# Each has what a job does, and the reason that the recording then can't be saved, if there's one.
+DEEDS = {
+    "true": None,
+    "find a/out -mindepth 1 -delete": None,
+    "rm -r a; mkdir -p a/out": None,
+    "mv a/out a/old; mkdir a/out": None,
+    "mv a/out b; ln -s ../b a/out": None,
+    "echo mine > a/out/r": None,
+    "chmod 0 a/out; chmod 700 a/out": None,
+    "rm -r a": "no such file or folder",
+    "mv a/out a/old": "no such file or folder",
+    "rm -r a/out; touch a/out": "not a folder",
+    "rm -f a/out/r; mkdir a/out/r": "it's a folder",
+    "chmod 500 a/out": "permission denied",
+}
+
+
+def test_the_job_finds_nothing_of_ours_and_the_recording_is_saved_if_it_can_be():
+    def start_afresh():
+        run("sh", "-ec", "chmod -R u+w .; rm -rf ./*; mkdir -p a/out", check=True)
+        if has_earlier:
+            run("sh", "-c", "echo earlier > a/out/r", check=True)
+
+    def all_files():
+        return run("sh", "-c", "find . | sort; grep -rx earlier . | sort").stdout.decode().splitlines()
+
+    outputs = "a/out/r", os.path.abspath("a/out/r")
+    for (deed, reason), has_earlier, output in itertools.product(DEEDS.items(), [0, 1], outputs):
+        job = "sh", "-c", f"find . | sort; grep -r '' .; {deed}; find . | sort; exit 3"
+        start_afresh()
+        printed, left = run(*job).stdout.decode(), all_files()
+        start_afresh()
+        code, error = (125, f"scratch: can't save the recording: {output}: {reason}\n") if reason else (3, "")
+        expect((deed, record_to(output, *job)), (deed, (code, printed, error)))
+        if reason:
+            expect((deed, all_files()), (deed, left))
+        else:
+            run(PROGRAM, "report", output, check=True)
+            expect((deed, os.listdir("a/out")), (deed, ["r"]))
+    start_afresh()
+
+
+def test_no_job_starts_if_its_recording_could_not_be_saved_then():
+    run("sh", "-ec", "mkdir folder locked; touch file kept; mkfifo pipe; chmod 500 locked kept", check=True)
+    for output in "folder", "locked/r", "file/r", "kept", "pipe", "/dev/stdout":
+        code, printed, error = record_to(output, "echo", "ran")
+        expect((output, code, printed, len(error.splitlines())), (output, 125, "", 1))
+    expect(record_to("/dev/null", "echo", "ran"), (0, "ran\n", ""))
 
 
 run_tests(globals())
