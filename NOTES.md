@@ -26,6 +26,7 @@
 13. I'm never told to move a group that gets files or folders from another folder, by a rename or a
     link.
 14. Without `--mixed`, I'm never told to move a group whose file the job replaces with lasting work.
+15. A job that I record finishes as it would alone, and I get its recording if that can be saved.
 
 ## Other rules
 - A group with both scratch and lasting files stays unless the student passes `--mixed`. Its lasting
@@ -84,8 +85,9 @@
 - After Ctrl-Z, the recorder stops once the job's command has, and not at all if that carries on.
   The job's other processes get a second to stop too. One that's slower is continued when it stops
   itself.
-- The recording is saved when the job ends, and is a hidden file beside its destination until then. If
-  the recorder is killed, the job carries on.
+- If the recorder is killed, the job carries on, and there's no recording.
+- A relative `--output` starts at the folder that `record` was started in, even if the job has moved
+  that folder or removed it.
 - A recording that's cut short or makes no sense is refused, as is one that adds up to over 4 EiB.
   A queue gets no plan if any of its recordings is refused, or if together they're over 4 EiB. The
   error names the first one that's refused.

@@ -73,6 +73,10 @@ counts from when the job opens it for writing.
 `record` exits with its job's code, or with 127 or 126 if the command is missing or can't be run.
 The tool's own failures give 125, and a wrong command line gives 2.
 
+A destination that can't be written is refused before the job starts. The recording is then kept in
+memory until the job ends, so the job finds nothing of it, and may clean or remake its folder. If it
+can't be saved then, you're told why, the exit code is 125, and an earlier recording isn't touched.
+
 ## Moving a whole folder
 
 If all of a job's programs share one `TMPDIR`, you can't easily move just some of them. With

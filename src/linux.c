@@ -154,6 +154,34 @@ static bool linux_is_shared_with_parent(int64_t descriptor) {
   return is_shared;
 }
 
+// Puts /dev/null in a descriptor's place, so that nothing else gets its number.
+static bool replace_with_null(int descriptor) {
+  int null = open("/dev/null", O_RDWR | O_CLOEXEC);
+  if (null < 0) return false;
+  bool is_done = TEMP_FAILURE_RETRY(dup3(null, descriptor, O_CLOEXEC)) >= 0;
+  close(null);
+  return is_done;
+}
+
+struct Silence {
+  int errors;
+};
+
+// If this fails, standard error is just left as it was.
+static Silence *linux_silence_errors(void) {
+  Silence *silence = malloc(sizeof *silence);
+  if (!silence) abort();
+  silence->errors = fcntl(STDERR_FILENO, F_DUPFD_CLOEXEC, 3);
+  if (silence->errors >= 0) replace_with_null(STDERR_FILENO);
+  return silence;
+}
+
+static void linux_free_Silence(Silence *silence) {
+  TEMP_FAILURE_RETRY(dup2(silence->errors, STDERR_FILENO));
+  close(silence->errors);
+  free(silence);
+}
+
 // Waits until the other process shuts its end of the socket.
 static void wait_for_peer(int socket) {
   char byte;

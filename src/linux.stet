@@ -34,6 +34,9 @@ pub data Report { task: Task, stop: Stop }
 // file from going until it's dropped.
 pub foreign type Pin
 
+// Until this is dropped, whatever is written to standard error is discarded.
+pub foreign type Silence
+
 // No two files that exist at the same time have the same identity. A new file may get a gone one's
 // inode, but not its handle, which is empty if the file system has none.
 pub data Identity { device: u64, inode: u64, handle: List<u8> = [] }
@@ -82,6 +85,8 @@ pub port Linux {
   // Whether a standard stream is /dev/null, and can only be used the other way from its own.
   is_backward_null(stream: Int) readonly -> Bool
   is_shared_with_parent(descriptor: Int) readonly -> Bool
+
+  silence_errors() -> Silence
 
   // Starts a traced child, all of whose descendants are traced too. If the command can't be run,
   // the child exits with the error's number, and is never reported as `executed`.

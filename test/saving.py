@@ -43,10 +43,12 @@ DEEDS = {
     "chmod 0 a/out; chmod 700 a/out": None,
     "rm -r a": "no such file or folder",
     "mv a/out a/old": "no such file or folder",
-    "rm -r a/out; touch a/out": "not a folder",
+    "rm -r a/out; touch a/out": "it isn't a folder",
     "rm -f a/out/r; mkdir a/out/r": "it's a folder",
-    "chmod 500 a/out": "permission denied",
+    "chmod 500 a/out": "access is denied",
 }
+
+IN_LOCKED_FOLDER = " (it's writable, but its replacement couldn't be created in the same folder)"
 
 
 def test_the_job_finds_nothing_of_ours_and_the_recording_is_saved_if_it_can_be():
@@ -64,8 +66,9 @@ def test_the_job_finds_nothing_of_ours_and_the_recording_is_saved_if_it_can_be()
         start_afresh()
         printed, left = run(*job).stdout.decode(), all_files()
         start_afresh()
-        code, error = (125, f"scratch: can't save the recording: {output}: {reason}\n") if reason else (3, "")
-        expect((deed, record_to(output, *job)), (deed, (code, printed, error)))
+        note = IN_LOCKED_FOLDER if has_earlier and deed == "chmod 500 a/out" else ""
+        error = f"scratch: can't save the recording: {output}{note}: {reason}\n" if reason else ""
+        expect((deed, record_to(output, *job)), (deed, (125 if reason else 3, printed, error)))
         if reason:
             expect((deed, all_files()), (deed, left))
         else:
