@@ -25,6 +25,12 @@ int inotify_add_watch(int descriptor, const char *path, uint32_t mask) {
   return syscall(SYS_inotify_add_watch, descriptor, path, mask);
 }
 
+// Linux only has PROCMAP_QUERY from 6.11 on.
+int ioctl(int descriptor, unsigned long request, void *argument) {
+  if (is_fault("no_map_query") && (request & 0xffff) == ('f' << 8 | 17)) return errno = ENOTTY, -1;
+  return syscall(SYS_ioctl, descriptor, request, argument);
+}
+
 ssize_t read(int descriptor, void *buffer, size_t size) {
   ssize_t count = syscall(SYS_read, descriptor, buffer, size);
   struct inotify_event *event = buffer;

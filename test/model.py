@@ -23,7 +23,7 @@ class File:
     largest: int = 0
     written: int = 0
     read: int = 0
-    mapped: int = 0
+    mapped: int = 0  # These jobs only map from a file's start, and this is how far.
     # Each program and folder that has opened it for writing, renamed it or linked it.
     handlers: set = dataclasses.field(default_factory=set)
     # The group of each file that it has replaced, or that those had.
@@ -139,7 +139,7 @@ class Job:
     def map(self, *_):
         name, file = self.descriptor("os.O_RDONLY", "os.O_RDWR")
         if name and file.length:
-            file.mapped += file.length
+            file.mapped = max(file.mapped, file.length)
             self.lines.append(f"mmap.mmap({name}, 0, prot=mmap.PROT_READ).close()")
 
     def remove(self, path, _):

@@ -130,7 +130,7 @@ class SharedJob(Job):
         descriptor, file = self.descriptor("os.O_RDONLY", "os.O_RDWR")
         if descriptor:
             name = f"m{len(self.lines)}"
-            file.mapped += 4096
+            file.mapped = max(file.mapped, 4096)
             self.process.mappings[name] = file
             del self.descriptors[descriptor]
             self.lines.append(
@@ -207,8 +207,8 @@ def test_a_file_counts_once_and_goes_with_its_last_holder():
         files, moments, alive_at_marks = replay(record(job.script()))
         expect([((file["program"], file["folder"], file["name"]), file["bytes_written"],
                  file["bytes_read"], file["bytes_mapped"], file["is_gone"]) for file in files],
-               [(file.origin, file.written, file.read, file.mapped, file not in job.names.values())
-                for file in job.files])
+               [(file.origin, file.written, file.read, min(file.mapped, file.largest),
+                 file not in job.names.values()) for file in job.files])
         expect(alive_at_marks, job.alive_at_marks)
         expect(crowded(moments),
                crowded([moment.get(file, 0) for file in job.files] for moment in job.moments))
