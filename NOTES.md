@@ -69,6 +69,8 @@
   below it, or if `--whole` is given twice, even with the same folder.
 - A file's space is its length, or what the job has reserved with fallocate if that's more, rounded
   up to 4 KiB. Holes count, since a mapping can fill them unseen.
+- A mapping covers the bytes that the job asks for, and not the rest of its last page. Bytes past the
+  greatest length that its file reaches never count, even if space is reserved for them.
 - Files that are already in memory, as in /dev/shm, save nothing. Their groups aren't chosen, and
   don't count against `--memory`. But if a group moves for its other files, in another run or
   elsewhere under `--whole`, they all count.

@@ -65,7 +65,8 @@ it handles lasting work. A folder that's gone isn't different from the one that 
 | MAPPED | files that were mapped into memory, where reads and writes can't be seen |
 | TRAFFIC | for the group's scratch files, the bytes written and read, and each mapped byte once |
 
-Traffic is an estimate. It's what the job asked of the file system, and the page cache may have kept
+A mapped byte counts once however many mappings cover it, including those that grow, and never if it's
+past the file's largest size. Traffic is an estimate. It's what the job asked of the file system, and the page cache may have kept
 some of it from the disk. Another run of the job may need more memory, so leave some spare.
 Files that you keep in the memory-backed folder between runs need room besides, since a file only
 counts from when the job opens it for writing.
@@ -169,7 +170,8 @@ again.
 
 `record` stops the job at each system call with ptrace. It asks /proc which file a descriptor stands
 for, and inotify when a file is really gone. That costs tens of microseconds a call, so a job that
-makes many small calls runs far slower, and its lifetimes stretch. If a process outside the job
+makes many small calls runs far slower, and its lifetimes stretch. Before Linux 6.11, a call that grows
+a mapping costs more the more mappings there are. If a process outside the job
 resizes one of its files, that's only seen when the job next uses the file. If one thread truncates
 a file while others are writing to it, their writes are taken to have finished first, so the peak
 may be too high. It can be too low if several append at once, and the file is cut to a length that
@@ -253,6 +255,8 @@ Only tested:
   earlier run's files and hard links, and their processes copy, pass, inherit and map descriptors.
   Other jobs free space or truncate a file during another thread's long call, and compete for inode
   numbers.
+- Counting each mapped byte once. Drawn jobs that map, grow and rearrange their mappings are compared
+  with a model.
 - Seeing who opens, renames and links each file or folder, and from where to where. Drawn jobs' plans
   are compared with a model. That includes finding which files were replaced by lasting ones.
 - That a job behaves as it does alone, and the rest of `record`, on real jobs with threads and

@@ -34,18 +34,23 @@ pub type Role =
   | truncated(length: Int)
   | resized
   | reserved(offset: Int, length: Int)
-  | mapped(length: Int)
+  | mapped(offset: Int, length: Int)
   | closed
+
+// A call that has a mapping cover other bytes. `address` is none if it's the call's result.
+pub data Remapping { address: Int?, length: Int }
 
 pub type Meaning =
   | opens                     // Its result is a descriptor, perhaps of a new file.
   | empties(descriptor: Int)  // This makes even an inherited file the job's.
   | touches(List<(Operand, Role)>)
+  | remaps(Remapping)
   | renames(List<NewName>)
   | links(NewName)
   | hides(Gap)  // If it succeeds, the job can do things that we don't see.
   | nothing
 
+const page_mask = -4096
 const map_anonymous = 0x20
 const open_truncates = 0x200  // O_TRUNC
 const append = 0x10           // RWF_APPEND
@@ -129,7 +134,9 @@ pub fn meaning(call: Call) -> Meaning {
     285 => on_descriptor(a, :resized)
     // ioctl
     16 if c_int(b) == clone_file or c_int(b) == clone_file_range => on_descriptor(a, :resized)
-    9 if (d & map_anonymous) == 0 => on_descriptor(e, :mapped(b))  // mmap
+    9 if (d & map_anonymous) == 0 => on_descriptor(e, :mapped(f, b))  // mmap
+    25 if c > b => :remaps(Remapping { address: none, length: c })  // mremap
+    216 => :remaps(Remapping { address: a & page_mask, length: b & page_mask })  // remap_file_pages
     3 => on_descriptor(a, :closed)  // close
     209 | 425 => :hides(:async_io)  // io_submit, io_uring_setup
     56 | 435 => :hides(:not_inspected)  // clone, clone3, unless the child is traced

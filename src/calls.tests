@@ -12,7 +12,7 @@ test "junk in the upper half of a descriptor is ignored" {
 
 test "an anonymous mapping touches no file, whatever descriptor it passes" {
   expect native(9, [0, 4096, 3, 0x22, 3, 0]) == :nothing
-  expect native(9, [0, 4096, 3, 0x01, 3, 0]) == :touches([(:descriptor(3), :mapped(4096))])
+  expect native(9, [0, 4096, 3, 0x01, 3, 0]) == :touches([(:descriptor(3), :mapped(0, 4096))])
 }
 
 test "a file that's opened by its handle, as only root can, is opened all the same" {

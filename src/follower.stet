@@ -6,7 +6,7 @@
 import io
 import system
 import ./births { Birth }
-import ./calls { Operand, Role, descriptor_path }
+import ./calls { Operand, Remapping, Role, descriptor_path }
 import ./holders
 import ./ledger { FileNumber, Ledger }
 import ./linux { Call, Identity, Linux, Pin, SystemError, Task, Watch }
@@ -24,6 +24,7 @@ type CallInProgress =
   | opening
   | emptying(descriptor: Int)
   | touching(List<Touch>)
+  | remapping(Remapping)
   | naming(List<Naming>)
   | hiding(Gap)
 
@@ -35,6 +36,8 @@ pub type Follower {
   start: MonotonicTime,
   watcher: Int,
   files: Map<Identity, Followed> = Map(),
+  // The same files by their inodes' numbers, which is how a mapping shows them.
+  by_inode: Map<u64, List<Identity>> = Map(),
   // This also has the files that aren't the job's, but have taken the place of one that is.
   watched: Map<Watch, Identity> = Map(),
   // Files that have been seen with several names, including those that aren't the job's yet. Add
@@ -102,6 +105,7 @@ fn Follower.enter(edit self, task: Task, call: Call) {
     :opens => @calls[task] = :opening
     :empties(descriptor) => @calls[task] = :emptying(descriptor)
     :hides(gap) => @calls[task] = :hiding(gap)
+    :remaps(remapping) => @calls[task] = :remapping(remapping)
     :touches(operands) => {
       var touches = List<Touch>()
       for (operand, role) in operands {
@@ -175,6 +179,9 @@ fn Follower.leave(edit self, task: Task, result: Int?, has_vanished: Bool = fals
       if result is some(amount) { @count(touch, amount, status.length) }
       @measure(touch.file, status)
     }
+    :remapping(Remapping { address, length }) => if result is some(returned) {
+      @note_remapping(task, address else returned, length)
+    }
     :naming(all) => for naming in all {
       // A call that never returned may have been done all the same.
       if result is not none or has_vanished {
@@ -190,6 +197,19 @@ fn Follower.leave(edit self, task: Task, result: Int?, has_vanished: Bool = fals
       if naming.before is not :file(_, _) { @note_replacements(naming, after) }
     }
   }
+}
+
+fn Follower.note_remapping(edit self, task: Task, address: Int, length: Int) {
+  if @files.is_empty() { return }
+  mapping = Linux.mapping_at(task, address)
+  @collect_gone()
+  candidates = @by_inode.get(mapping.inode) else return
+
+  // On Btrfs and overlays, a mapping's device isn't the one that stat gives.
+  identity =
+    candidates.last_where(it => it.device == mapping.device) else candidates[candidates.size - 1]
+  offset = Int.of(mapping.offset) else return  // No file is that long.
+  @ledger.note_mapped(@followed(identity).number, offset, length)
 }
 
 fn Follower.note_naming(edit self, sighting: Sighting) {
@@ -263,11 +283,7 @@ fn Follower.count(edit self, touch: Touch, result: Int, length: Int) {
     }
     :truncated(new_length) => @lengthen(file, new_length)
     :reserved(offset, size) => @ledger.reserve(file, offset + size)
-    :mapped(size) => {
-      // Only as much as the file's size counts as traffic, so the limit changes no answer.
-      edit usage = @ledger.usage(file)
-      usage.bytes_mapped = usage.bytes_mapped.saturating_add(size)
-    }
+    :mapped(offset, size) => @ledger.note_mapped(file, offset, size)
     :resized | :closed => {}
   }
 }
@@ -336,6 +352,7 @@ fn Follower.follow(edit self, birth: Birth, pin: Pin, status: linux.Status) {
     ownership: Ownership { number, origin: birth.origin },
   })
 
+  _ = @by_inode.get_or_insert(status.identity.inode, []).push_unique(status.identity)
   @files[status.identity] = Followed { number, watch: @watch(status.identity, pin) }
 }
 
@@ -384,6 +401,9 @@ fn Follower.remove(edit self, watch: Watch) {
   @catch_up()
   @ledger.remove(@followed(identity).number, @now())
   _ = @files.swap_remove(identity)
+  var others = @by_inode.swap_remove(identity.inode) else panic("each followed file is listed")
+  others.retain(it => it != identity)
+  if not others.is_empty() { @by_inode[identity.inode] = others }
   _ = @linked.swap_remove(identity)
   @replacements.forget(identity)
 }

@@ -33,6 +33,9 @@ pub fn File.was_reread(self) -> Bool {
   @usage.bytes_read > max(@usage.bytes_written, @largest_size)
 }
 
+// Earlier versions only say so by the count.
+pub fn File.was_mapped(self) -> Bool { @usage.was_mapped or @usage.bytes_mapped > 0 }
+
 // What passes through a mapping can't be seen, so each mapped byte is taken to be touched once.
 pub fn File.traffic(self) -> Int {
   @usage.bytes_written + @usage.bytes_read + min(@usage.bytes_mapped, @largest_size)

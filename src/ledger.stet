@@ -2,6 +2,7 @@
 //
 // A file may grow at every write, but only its size just before some space is freed can be part of
 // a peak. So growth is held back until then, which keeps a recording small and loses no peak.
+import ./coverage { Coverage }
 import ./recording {
   Arrived, Event, FolderGone, Gap, Gone, Handled, Made, Micros, Missed, Origin, Resized, Supplanted,
   Usage, Used, has_every_peak, is_ever_within, is_within, size_after,
@@ -17,11 +18,22 @@ data Entry {
   origin: Origin,
   length: ByteCount = 0,
   reserved: ByteCount = 0,
+  largest_length: ByteCount = 0,
+  mapped: Coverage = Coverage(),
   usage: Usage = Usage {},
   handlers: Set<Origin> = Set(),
 }
 
 fn Entry.size(self) -> ByteCount { max(@length, @reserved) }
+
+// How much of a mapping lay in the file is only known once that can't grow any more.
+fn Entry.final_usage(self) -> Usage {
+  Usage {
+    ..@usage,
+    bytes_mapped: @mapped.count(@largest_length),
+    was_mapped: not @mapped.is_empty(),
+  }
+}
 
 // `seen` has an event for every size that a file has had, as if nothing were held back.
 pub type Ledger {
@@ -135,6 +147,7 @@ fn Ledger.grow(edit self, file: FileNumber, length: ByteCount, reserved: ByteCou
 
   edit entry = @entry(file)
   entry.length = length
+  entry.largest_length = max(entry.largest_length, length)
   entry.reserved = reserved
   @grown.add(file)
   @seen = proof_only(@seen + [Event.resized(Resized { file, size: max(length, reserved) })])
@@ -144,11 +157,15 @@ pub fn Ledger.remove(edit self, file: FileNumber, at: Micros) {
   claim @seen == old @seen + [Event.gone(Gone { file, at })]
 
   @write_growth()
-  @write(:used(Used { file, usage: @usage(file) }))
+  @write(:used(Used { file, usage: @entry(file).final_usage() }))
   proof freeing_is_safe(@written(), @seen, :gone(Gone { file, at }))
   @events.push(:gone(Gone { file, at }))
   _ = @entries.swap_remove(file)
   @seen = proof_only(@seen + [Event.gone(Gone { file, at })])
+}
+
+pub fn Ledger.note_mapped(edit self, file: FileNumber, offset: ByteCount, length: ByteCount) {
+  @entry(file).mapped.add(offset, length)
 }
 
 pub fn Ledger.note_handler(edit self, file: FileNumber, by: Origin) {
@@ -188,7 +205,9 @@ pub fn Ledger.finish(edit self) {
   claim @seen == old @seen and has_every_peak(@written(), @seen)
 
   @write_growth()
-  for file in @entries.keys() { @write(:used(Used { file, usage: @usage(file) })) }
+  for file in @entries.keys() {
+    @write(:used(Used { file, usage: @entry(file).final_usage() }))
+  }
 
   proof gets_every_peak(@written(), @seen)
 }

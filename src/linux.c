@@ -398,6 +398,41 @@ static StetOutcome linux_cursor(int64_t task, int64_t descriptor, StetOutcome ok
   return ok((Cursor){.position = position, .appends = flags & O_APPEND});
 }
 
+// The kernel's procmap_query, which older headers lack. Linux 6.11 and later answer it.
+struct map_query {
+  uint64_t size, query_flags, address, start, end, flags, page_size, offset, inode;
+  uint32_t major, minor, name_size, build_id_size;
+  uint64_t name_address, build_id_address;
+};
+
+static bool search_maps(FILE *maps, struct map_query *query) {
+  while (fscanf(maps, "%lx-%lx %*s %lx %x:%x %lu%*[^\n]", &query->start, &query->end,
+                &query->offset, &query->major, &query->minor, &query->inode) == 6) {
+    if (query->start <= query->address && query->address < query->end) return true;
+  }
+
+  if (!ferror(maps)) errno = ENOENT;
+  return false;
+}
+
+static StetOutcome linux_mapping_at(int64_t task, int64_t address, StetOutcome ok(Mapping result)) {
+  char path[32];
+  snprintf(path, sizeof path, "/proc/%d/maps", (int)task);
+  FILE *maps = fopen(path, "re");
+  if (!maps) return fail_with_errno();
+
+  struct map_query query = {.size = sizeof query, .address = address};
+  bool is_found =
+      ioctl(fileno(maps), _IOWR('f', 17, struct map_query), &query) == 0 || search_maps(maps, &query);
+  int error = errno;
+  fclose(maps);
+  if (!is_found) return fail_with_SystemError(linux_error(error));
+
+  return ok((Mapping){.device = makedev(query.major, query.minor),
+                      .inode = query.inode,
+                      .offset = query.offset + (address - query.start)});
+}
+
 // These two return 0 for anything but a socket.
 static int socket_number(int descriptor, int option) {
   int number = 0;

@@ -71,6 +71,9 @@ pub data Channel {
 // Where a descriptor writes.
 pub data Cursor { position: Int, appends: Bool }
 
+// The file and offset that an address stands for. The inode is 0 for plain memory.
+pub data Mapping { device: u64, inode: u64, offset: u64 }
+
 // What a job starts with. The lowest bit of `blocked_signals` is for signal 1.
 pub data Inheritance { max_open_files: Int, blocked_signals: u64, closed_streams: List<Int> }
 
@@ -128,6 +131,7 @@ pub port Linux {
   read_string(task: Task, address: Int) readonly -> List<u8> fails SystemError
   read_words(task: Task, address: Int, count: Size) readonly -> List<Int> fails SystemError
   cursor(task: Task, descriptor: Int) readonly -> Cursor fails SystemError
+  mapping_at(task: Task, address: Int) readonly -> Mapping fails SystemError
   channel(process: Task, descriptor: Int) readonly -> Channel fails SystemError
 
   pin(path: [u8]) -> Pin fails SystemError

@@ -72,8 +72,9 @@ pub fn whole_group(folder: Str) -> Origin { Origin { program: "(all)", folder } 
 pub data Usage {
   bytes_written: ByteCount = 0,
   bytes_read: ByteCount = 0,
-  bytes_mapped: ByteCount = 0,
-  was_nameless: Bool = false,  // It was used while it had no name.
+  bytes_mapped: ByteCount = 0,  // Earlier versions added up the mappings' lengths.
+  was_mapped: Bool = false,     // even if only past its end
+  was_nameless: Bool = false,   // It was used while it had no name.
 }
 
 // A reason that a recording may not show all that the job did.

@@ -69,7 +69,7 @@ fn group_row(group: Group) -> List<Text> {
     size_text(files.sum(file => file.usage.bytes_written)),
     size_text(files.sum(file => file.usage.bytes_read)),
     "{files.count(file => file.was_reread())}",
-    "{files.count(file => file.usage.bytes_mapped > 0)}",
+    "{files.count(file => file.was_mapped())}",
     lifetimes.get(lifetimes.size / 2).map(time => time_text(time)) else "-",
     lifetimes.last().map(time => time_text(time)) else "-",
     group.origin.program,
@@ -99,7 +99,7 @@ fn signs(file: File) -> Text {
     found.push(if file.was_reread() { "reread" } else { "read" })
   }
 
-  if file.usage.bytes_mapped > 0 { found.push("mapped") }
+  if file.was_mapped() { found.push("mapped") }
   if found.is_empty() { "-" } else { found.join(",") }
 }
 
