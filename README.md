@@ -162,9 +162,10 @@ Files that the job only opens for reading aren't followed. Nor is a descriptor t
 inherits, as from `scratch record ... >> log`, unless the job empties its file.
 
 A recording ends with a count and a checksum of its lines, and is refused if they don't match. One
-by an earlier version doesn't show who else handles each file. The oldest also have no checksum, and
-may leave out files that were edited in place. They're still read, with a warning to record the job
-again.
+by an earlier version doesn't show what arrives from another folder or which files are replaced, and
+may miscount mappings. Older ones don't show who else handles each file. The oldest also have no
+checksum, and may leave out files that were edited in place. They're all still read, with a warning
+to record the job again.
 
 ## How it works
 

@@ -163,6 +163,22 @@ test "a sealed recording that doesn't say who handles each file is read, with a 
   )
 }
 
+test "a recording that doesn't show arrivals, replacements or mapped bytes is read, with a warning"
+    with scenarios {
+  expect_output(
+    """
+      \{"event":"started","command":["render","hall.scene"],"has_handlers":true}
+      \{"event":"ended","at":2000000,"exit_code":0,"seal":\{"line_count":2,"checksum":3215218063}}
+      """,
+    each(commands),
+    """
+      Warning: this recording is too old to show all that's renamed, replaced or mapped. Record it again.
+
+      The job made no files.
+      """,
+  )
+}
+
 test "groups that take turns share the memory, and the rest have a reason" with scenarios {
   expect_output(
     recording_of(render_events()),

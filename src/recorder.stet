@@ -35,7 +35,7 @@ fn check_destination(output: Path) {
 }
 
 fn run_job(command: [Text], signals: SignalQueue, emit: fn(Event)) -> u8 {
-  emit(:started(Started { command: copy command, has_handlers: true }))
+  emit(:started(Started { command: copy command, has_handlers: true, has_arrivals: true }))
   var follower = Follower()
   words = command.map(word => system.raw_name_bytes(word))
   exit_code = tracer.trace_job(words, signals, (task, activity) => {

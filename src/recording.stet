@@ -27,8 +27,9 @@ pub Event is Json {
   is_saved = true
 }
 
-// Earlier versions wrote no `handled` events.
-pub data Started { command: List<Text>, has_handlers: Bool = false }
+// Earlier versions wrote no `handled` events. Those with no `arrived` events also overlooked the
+// files that were replaced, and miscounted mappings.
+pub data Started { command: List<Text>, has_handlers: Bool = false, has_arrivals: Bool = false }
 
 pub data Made { file: Size, at: Micros, origin: Origin, name: Text, is_in_memory: Bool }
 pub data Resized { file: Size, size: ByteCount }

@@ -50,6 +50,8 @@ fn job_lines(label: Str, history: History) -> Text {
 
   if not history.started.has_handlers {
     text += "Warning: this recording is too old to show who else handles lasting work. Record it again.\n"
+  } else if not history.started.has_arrivals {
+    text += "Warning: this recording is too old to show all that's renamed, replaced or mapped. Record it again.\n"
   }
 
   for gap in history.gaps { text += "Warning: {gap.warning}.\n" }

@@ -54,8 +54,12 @@ pub type FewAtOnce = Int where 1 <= it <= 4
 // A whole recording of a job that took two seconds, with these events in its middle.
 pub fn recording_of(events: [Event], exit_code: u8 = 0) -> Text {
   var writer = Writer()
-  var text =
-    writer.line(:started(Started { command: ["render", "hall.scene"], has_handlers: true }))
+  var text = writer.line(:started(Started {
+    command: ["render", "hall.scene"],
+    has_handlers: true,
+    has_arrivals: true,
+  }))
+
   for event in events { text += writer.line(event) }
   text + writer.line(:ended(Ended { at: 2_000_000, exit_code }))
 }

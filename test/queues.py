@@ -87,7 +87,7 @@ class DrawnRun:
         self.name, self.files, self.handlers, self.moments = name, [], [], [{}]
         self.gone = rng.choice([[], [], ["/p/a/b"], ["/p/a", "/p/a/b"], FOLDERS[1:]])
         lines, sizes = [], {}
-        emit("started", command=["render"], has_handlers=True)
+        emit("started", command=["render"], has_handlers=True, has_arrivals=True)
         while len(self.files) < 3 or any(not self.files[number].lasts for number in sizes):
             step = rng.choice(["make", "resize", "resize", "handle", "remove"]) if sizes else "make"
             number = rng.choice(list(sizes) or [None])
