@@ -184,6 +184,11 @@ left.
 
 A job that's being recorded can differ from one that runs alone:
 - It can't gain privileges by setuid, or use ptrace itself.
+- If it closes its standard error, others don't notice until it ends, since the recorder keeps that for
+  its own messages. That goes for its output too, if they're the same pipe, as after `2>&1`.
+- If it's started holding a lock from `fcntl(F_SETLK)` or `lockf`, the recorder holds that for it until
+  its command closes a descriptor that it inherited for the file. The job can't unlock it in any other
+  way, or take it again. Stet's runtime loses such a lock on the standard input before the job starts.
 - A signal that it ignores can still make sendmmsg, splice, a wait of io_uring or AIO and the like
   return the part that they've done. It can also let in a signal that a call such as epoll_pwait was
   holding back.

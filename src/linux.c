@@ -163,6 +163,10 @@ static bool replace_with_null(int descriptor) {
   return is_done;
 }
 
+static StetOutcome linux_replace_with_null(int64_t descriptor, StetOutcome ok(void)) {
+  return replace_with_null(descriptor) ? ok() : fail_with_errno();
+}
+
 struct Silence {
   int errors;
 };

@@ -89,6 +89,9 @@ pub port Linux {
   is_backward_null(stream: Int) readonly -> Bool
   is_shared_with_parent(descriptor: Int) readonly -> Bool
 
+  // Closes one of this program's descriptors, and leaves /dev/null in its place.
+  replace_with_null(descriptor: Int) fails SystemError
+
   silence_errors() -> Silence
 
   // Starts a traced child, all of whose descendants are traced too. If the command can't be run,

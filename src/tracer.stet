@@ -1,6 +1,7 @@
 // Runs a job under ptrace, so that it behaves as it would alone, and reports its system calls.
 import io
 import sockets { SignalQueue }
+import ./inherited { Inherited }
 import ./linux { Call, Linux, Report, SystemError, Task }
 import ./relay { Relay }
 import ./restarts { Restarts }
@@ -28,7 +29,10 @@ pub fn trace_job<E>(
   signals: SignalQueue,
   observe: fn(Task, Activity) fails E,
 ) -> u8 {
+  var inherited = Inherited()
   leader = Linux.start(command, startup.inheritance())
+  inherited.hand_over()
+
   var has_started = false, exit_code: u8? = none, relay = Relay(leader), restarts = Restarts()
   loop {
     reports = Linux.wait()
@@ -41,6 +45,7 @@ pub fn trace_job<E>(
       announce(report, observe)
       relay.observe(report)
       restarts.observe(report)
+      inherited.observe(report, leader)
       let_go(report)
       match report.stop {
         :executed(_) => has_started = true

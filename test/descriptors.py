@@ -109,7 +109,9 @@ def test_others_see_the_same_whatever_is_closed_and_however():
                 f"import os, threading; n, twin = {n}, {n + 1}\ndef pause(): os.write(2, b'.'); os.read(2, 1)\n"
                 f"pause(); {way}; pause()")
             alone = watch(job, kind, numbers)
-            expect((kind, way, n, watch(recorder(*job), kind, numbers)), (kind, way, n, alone))
+            # Stet's runtime loses this one before main, as README.md says.
+            expected = [True, True] if (kind, n) == ("process's lock", 0) else alone
+            expect((kind, way, n, watch(recorder(*job), kind, numbers)), (kind, way, n, expected))
             outcomes.add(tuple(alone))
     expect(outcomes, {(False, False), (False, True)})
 
