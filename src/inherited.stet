@@ -13,7 +13,8 @@ import ./signals { is_thread_of }
 const standard_error = 2
 const close_on_exec = 0o2000000
 
-data Descriptor { number: Int, file: Identity, has_lock: Bool }
+// `file` is none if the system won't say, which is no reason not to run the job.
+data Descriptor { number: Int, file: Identity?, has_lock: Bool }
 
 pub type Inherited { kept: List<Descriptor> }
 
@@ -33,7 +34,8 @@ fn describe(name: Str) -> Descriptor? {
 
   number = name.to_int() else panic("/proc names descriptors by number")
   has_lock = details.lines().any(line => line.starts_with("lock:") and line.contains(" POSIX "))
-  Descriptor { number, file: file_of(Process.pid(), number), has_lock }
+  file: Identity? = file_of(Process.pid(), number) catch _ { none }
+  Descriptor { number, file, has_lock }
 }
 
 fn file_of(task: Task, descriptor: Int) -> Identity {
@@ -59,7 +61,7 @@ fn has_closed(task: Task, descriptor: Descriptor) -> Bool {
   (file_of(task, descriptor.number) != descriptor.file) catch e { e.is_absence() }
 }
 
-fn Inherited.give_up(edit self, is_chosen: fn(Identity) -> Bool) {
+fn Inherited.give_up(edit self, is_chosen: fn(Identity?) -> Bool) {
   for descriptor in @kept {
     if is_chosen(descriptor.file) and descriptor.number != standard_error {
       Linux.replace_with_null(descriptor.number)

@@ -9,7 +9,7 @@ import struct
 import subprocess
 import sys
 
-from harness import PROGRAM, expect, recorder, run, run_tests
+from harness import PROGRAM, expect, record_with, recorder, run, run_tests
 
 
 def bash(script):
@@ -26,6 +26,11 @@ def test_a_job_that_closes_its_output_and_waits_for_an_answer():
 def test_a_job_that_closes_a_lock():
     expect(bash("""exec 9> lock; flock 9
                    exec "$0" record -o r -- sh -c 'exec 9>&-; flock -w 3 lock true'"""), (0, b""))
+
+
+def test_a_job_inherits_a_file_that_cannot_be_looked_at():
+    with open("stale", "w") as file:
+        record_with("stale", "pass", pass_fds=[file.fileno()])
 
 
 WHOLE_FILE = struct.pack("hhqqi4x", fcntl.F_WRLCK, 0, 0, 0, 0)

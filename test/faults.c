@@ -1,6 +1,8 @@
 // Preloaded into the recorder, to make the kernel seem to do each thing that FAULT names.
 #define _GNU_SOURCE
 #include <errno.h>
+#include <limits.h>
+#include <stdio.h>
 #include <stdlib.h>
 #include <string.h>
 #include <sys/inotify.h>
@@ -23,6 +25,17 @@ int inotify_add_watch(int descriptor, const char *path, uint32_t mask) {
   if (is_fault("early") && watcher < 0) mask = IN_CLOSE_NOWRITE | IN_ONESHOT;
   watcher = descriptor;
   return syscall(SYS_inotify_add_watch, descriptor, path, mask);
+}
+
+// As on a network file system whose server has gone, for a file with "stale" in its path.
+int statx(int folder, const char *path, int flags, unsigned mask, void *status) {
+  char link[32], target[PATH_MAX] = {0};
+  snprintf(link, sizeof link, "/proc/self/fd/%d", folder);
+  if (is_fault("stale") && readlink(link, target, sizeof target - 1) > 0 && strstr(target, "stale")) {
+    return errno = ESTALE, -1;
+  }
+
+  return syscall(SYS_statx, folder, path, flags, mask, status);
 }
 
 // Linux only has PROCMAP_QUERY from 6.11 on.

@@ -108,12 +108,12 @@ def record(script, gaps=(), **options):
     return record_command(sys.executable, "-BSc", script, gaps=gaps, **options)
 
 
-def record_with(fault, script, gaps=()):
+def record_with(fault, script, gaps=(), **options):
     """Records a job on a kernel that seems to have some of the faults in faults.c."""
     if not os.path.exists(FAULTS):
         source = f"{os.path.dirname(__file__)}/faults.c"
         run("cc", "-shared", "-fPIC", "-o", FAULTS, source, check=True)
-    return record(script, gaps, env={**os.environ, "LD_PRELOAD": FAULTS, "FAULT": fault})
+    return record(script, gaps, env={**os.environ, "LD_PRELOAD": FAULTS, "FAULT": fault}, **options)
 
 
 def leave(name, size):
