@@ -24,6 +24,15 @@ def test_a_child_interrupts_a_job_that_has_a_handler():
     """)
 
 
+def test_a_child_exits_during_a_wait_that_is_meant_never_to_end():
+    check("""
+        near, far = socket.socketpair()
+        near.setsockopt(socket.SOL_SOCKET, socket.SO_RCVTIMEO, struct.pack("ll", (2**63 - 1) // 1000, 0))
+        children_exit(1); threading.Timer(0.5, far.send, [b"."]).start()
+        assert outcome(libc.read(near.fileno(), events, 1)) == 1
+    """)
+
+
 # Each of these calls waits for something that never comes, and for `ms` at most.
 TIMED_WAITS = """
 def timed_waits(ms):
