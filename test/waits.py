@@ -130,6 +130,23 @@ def test_a_wait_ends_with_what_it_was_waiting_for():
     """)
 
 
+def test_a_timeout_may_be_of_any_length():
+    check("""
+        near, far = socket.socketpair(); waiter = select.epoll(); waiter.register(near)
+        def wait_by(call):
+            threading.Timer(0.02, far.send, [b"."]).start()
+            assert outcome(call()) == 1, seconds
+        with Pestered(SIGURG, every=0.002):
+            for seconds in [2**bits - 1 for bits in range(8, 64)] + [2**60 // 10**6, 2**63 // 10**6]:
+                limit = struct.pack("ll", seconds, 999999)
+                for option in socket.SO_RCVTIMEO, socket.SO_SNDTIMEO:
+                    near.setsockopt(socket.SOL_SOCKET, option, limit)
+                wait_by(lambda: libc.read(near.fileno(), events, 1))
+                wait_by(lambda: libc.syscall(441, waiter.fileno(), events, 1, limit, None, ctypes.c_long(8)))
+                near.recv(1)
+    """)
+
+
 def test_a_wait_is_interrupted_by_a_stop_or_a_handler_that_came_later():
     check("""
         def handle_and_send():
