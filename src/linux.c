@@ -67,8 +67,11 @@ static void start_ticking(void) {
   setitimer(ITIMER_REAL, &(struct itimerval){period, period}, NULL);
 }
 
+// The longest Duration is about 36,000 years, which is as good as forever.
+#define MAX_DURATION ((int64_t)1 << 60)
+
 static Duration duration_of(struct timeval time) {
-  return time.tv_sec < INT64_MAX / 1000000 ? time.tv_sec * 1000000 + time.tv_usec : INT64_MAX;
+  return time.tv_sec < MAX_DURATION / 1000000 ? time.tv_sec * 1000000 + time.tv_usec : MAX_DURATION;
 }
 
 static void linux_tick_within(Duration delay) {
