@@ -27,6 +27,7 @@
     link.
 14. Without `--mixed`, I'm never told to move a group whose file the job replaces with lasting work.
 15. A job that I record finishes as it would alone, and I get its recording if that can be saved.
+    README.md lists the exceptions.
 
 ## Other rules
 - A group with both scratch and lasting files stays unless the student passes `--mixed`. Its lasting

@@ -44,11 +44,11 @@ that it's in then, and of each program that renames or links it, in the folder o
 Those groups stay even with `--mixed`, since their peaks don't cover the file. Writing through an
 inherited descriptor isn't handling a file, and nor is renaming the folder that it's in.
 
-If the job renames a lasting file over one of a group's files, as `sed -i` does, that group counts as
-handling the lasting file. So it does if its file is replaced several times over, and the last
+If the job renames a lasting file over one of a group's files, as `sed -i` does, that group counts
+as handling the lasting file. So it does if its file is replaced several times over, and the last
 replacement lasts. But a file that's only read to make a lasting one under another name, as by
-`gzip`, is still scratch. So is one that's removed or renamed before another takes its name, or that's
-replaced at the very moment that it's made.
+`gzip`, is still scratch. So is one that loses its name before another takes it, as with
+`sed -i.bak`, or that's replaced at the very moment that it's made.
 
 A group also stays, even with `--mixed`, if its program renames or links something into its folder
 from a different one. That's a folder or any regular file, whether it's scratch, lasting or not the
@@ -65,18 +65,19 @@ it handles lasting work. A folder that's gone isn't different from the one that 
 | MAPPED | files that were mapped into memory, where reads and writes can't be seen |
 | TRAFFIC | for the group's scratch files, the bytes written and read, and each mapped byte once |
 
-A mapped byte counts once however many mappings cover it, including those that grow, and never if it's
-past the file's largest size. Traffic is an estimate. It's what the job asked of the file system, and the page cache may have kept
-some of it from the disk. Another run of the job may need more memory, so leave some spare.
-Files that you keep in the memory-backed folder between runs need room besides, since a file only
-counts from when the job opens it for writing.
+A mapped byte counts once however many mappings cover it, including those that grow, and never if
+it's past the file's largest size. Traffic is an estimate. It's what the job asked of the file
+system, and the page cache may have kept some of it from the disk. Another run of the job may need
+more memory, so leave some spare. Files that you keep in the memory-backed folder between runs need
+room besides, since a file only counts from when the job opens it for writing.
 
 `record` exits with its job's code, or with 127 or 126 if the command is missing or can't be run.
 The tool's own failures give 125, and a wrong command line gives 2.
 
 A destination that can't be written is refused before the job starts. The recording is then kept in
-memory until the job ends, so the job finds nothing of it, and may clean or remake its folder. If it
-can't be saved then, you're told why, the exit code is 125, and an earlier recording isn't touched.
+memory until the job ends, which takes about 40 MB for 100,000 files. So the job finds nothing of
+it, and may clean or remake its folder. If it can't be saved then, you're told why, the exit code is
+125, and an earlier recording isn't touched.
 
 ## Moving a whole folder
 
@@ -171,12 +172,12 @@ to record the job again.
 
 `record` stops the job at each system call with ptrace. It asks /proc which file a descriptor stands
 for, and inotify when a file is really gone. That costs tens of microseconds a call, so a job that
-makes many small calls runs far slower, and its lifetimes stretch. Before Linux 6.11, a call that grows
-a mapping costs more the more mappings there are. If a process outside the job
-resizes one of its files, that's only seen when the job next uses the file. If one thread truncates
-a file while others are writing to it, their writes are taken to have finished first, so the peak
-may be too high. It can be too low if several append at once, and the file is cut to a length that
-no one of them would have passed alone.
+makes many small calls runs far slower, and its lifetimes stretch. Before Linux 6.11, a call that
+grows a mapping costs more the more mappings there are. If a process outside the job resizes one of
+its files, that's only seen when the job next uses the file. If one thread truncates a file while
+others are writing to it, their writes are taken to have finished first, so the peak may be too
+high. It can be too low if several append at once, and the file is cut to a length that no one of
+them would have passed alone.
 
 Linux delivers even an ignored signal to a traced job. If that interrupts a wait such as epoll_wait,
 or a long write, `record` has the job carry on with the call for the time or the bytes that are
@@ -184,11 +185,12 @@ left.
 
 A job that's being recorded can differ from one that runs alone:
 - It can't gain privileges by setuid, or use ptrace itself.
-- If it closes its standard error, others don't notice until it ends, since the recorder keeps that for
-  its own messages. That goes for its output too, if they're the same pipe, as after `2>&1`.
-- If it's started holding a lock from `fcntl(F_SETLK)` or `lockf`, the recorder holds that for it until
-  its command closes a descriptor that it inherited for the file. The job can't unlock it in any other
-  way, or take it again. Stet's runtime loses such a lock on the standard input before the job starts.
+- If it closes its standard error, others don't notice until it ends, since the recorder keeps that
+  for its own messages. That goes for its output too, if they're the same pipe, as after `2>&1`.
+- If it's started holding a lock from `fcntl(F_SETLK)` or `lockf`, the recorder holds that for it
+  until its command closes a descriptor that it inherited for the file. The job can't unlock it in
+  any other way, or take it again. Stet's runtime loses such a lock on the standard input before the
+  job starts.
 - A signal that it ignores can still make sendmmsg, splice, a wait of io_uring or AIO and the like
   return the part that they've done. It can also let in a signal that a call such as epoll_pwait was
   holding back.
@@ -196,6 +198,9 @@ A job that's being recorded can differ from one that runs alone:
   may report fewer bytes than it wrote.
 - Once Ctrl-Z has stopped its command, all of its processes wait until the recorder is continued, as
   by `fg` or `bg`. If the command stops without Ctrl-Z, the shell isn't told until you press that.
+- Ctrl-Z is likelier to freeze the terminal if it comes while the job is starting a program.
+- Each of its files takes one of your inotify watches, so if it has enough to use them all up, it
+  can't add a watch itself.
 - It starts with SIGCHLD not ignored. Stet's runtime resets that before the tool can look.
 - The runtime also fills a closed standard stream with a /dev/null that's open the wrong way, so the
   job gets such a stream closed, even after `0> /dev/null`. It stays open if the recorder can see
@@ -212,9 +217,9 @@ Proved of the plan, for any recordings:
   Each file counts once, at its latest size in whole pages, until its recording says that it's gone.
 - Without `--mixed`, it moves no group that has a lasting file in any run. A lasting file is one that
   outlives its job.
-- Even with `--mixed`, it moves no group that opens another group's lasting file for writing, renames
-  it or links it, or that's recorded as having a file replaced by one. Nor does it move one whose program renames or links something into its folder from
-  one that counts as another.
+- Even with `--mixed`, it moves no group that opens another group's lasting file for writing,
+  renames it or links it, or that's recorded as having a file replaced by one. Nor does it move one
+  whose program renames or links something into its folder from one that counts as another.
 - Each file is in exactly one group.
 - With `--whole`, the files that are made in or below the folder are one group, so they all move or
   none do. Without `--mixed`, they stay if any program makes a lasting file there, opens one there

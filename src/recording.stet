@@ -36,7 +36,7 @@ pub data Resized { file: Size, size: ByteCount }
 pub data Used { file: Size, usage: Usage }
 
 // A program opened the file for writing while it was in a folder, or renamed or linked it into one.
-// Or a file that it made there was replaced by this one, which lasts, or by one that this replaced.
+// Or this lasting file took the place of one that it made there, perhaps after several others.
 pub data Handled { file: Size, by: Origin }
 
 // A file of this origin was replaced in the same way, by a lasting one that isn't the job's.

@@ -150,8 +150,8 @@ def test_a_folder_is_known_however_it_is_named():
             os.close(nameless("t/tile", 1)); source, t = os.open("in", 0), os.open("t", 0); {way}
         """)
         verdict = ARRIVE if way in WAYS_TO_ARRIVE else "moves"
-        expect((way, Plan("-m64M").row(PYTHON, "t")[-1], Plan("-m64M", whole("t")).row("(all)", "t")[-1]),
-               (way, verdict, verdict))
+        rows = Plan("-m64M").row(PYTHON, "t"), Plan("-m64M", whole("t")).row("(all)", "t")
+        expect((way, [row[-1] for row in rows]), (way, [verdict] * 2))
 
 
 def test_several_processes_rename_at_once_what_another_has_just_made():
