@@ -36,6 +36,9 @@ The plan looks like this:
 Then point each chosen program at the memory-backed folder, with `TMPDIR` or its own option, as in
 `sort -T /dev/shm`. The tool moves nothing itself.
 
+A folder that's gone when the job ends, such as one from mkdtemp, counts as the nearest folder above
+it that's still there. A lasting folder inside another is a group of its own.
+
 A group in which some files outlive the job stays where it is, because a restart would lose them.
 With `plan --mixed` it may move, and you're reminded to copy those files out.
 
@@ -144,6 +147,10 @@ left behind, so you needn't copy anything out until the queue has ended.
 A program and folder is one group in all the runs, and lasting work in any run holds it back. Its
 FILES and TRAFFIC are totals, and its PEAK is what it would need if it alone moved. "Each run" gives
 a run's own peak and saving for the groups that move.
+
+A folder doesn't count as still there if a run only renames or links a folder, or a file that isn't
+the job's, into it. So if it's gone in another run, whose files then count with the folder above,
+that group may move.
 
 If any recording is missing or refused, there's no plan. A hundred recordings of 5,000 files each
 take about a second. The cost also grows with the runs times the groups, so 3,000 runs that each
