@@ -4,14 +4,10 @@ import collections
 import os
 import random
 
-from harness import (ARRIVE, PYTHON, Plan, expect, leave, path_of, record, record_command, run,
-                     run_tests, set_scene)
+from harness import (ARRIVE, PYTHON, Plan, expect, keep_recording, leave, path_of, record,
+                     record_command, run, run_tests, set_scene, whole)
 
 VIA_CACHE = "cp six t/a; cp forty cache/b; mv cache/b t/b; rm t/a t/b"
-
-
-def whole(folder):
-    return f"--whole={os.path.abspath(folder)}"
 
 
 def test_a_whole_folder_that_gets_a_folder_or_scratch_or_an_input():
@@ -42,6 +38,31 @@ def test_a_rename_inside_a_whole_folder_or_by_another_program():
     expect(Plan(whole("t"), "-m10M").row("(all)", "t"), (2, "10.0 MiB", "10.0 MiB", "moves"))
     record_command("sh", "-ec", VIA_CACHE)
     expect(Plan("-m6M").moved_groups(), {(path_of("cp"), "t")})
+
+
+def test_an_input_that_one_run_renames_into_a_folder_does_not_keep_it_there_for_another():
+    set_scene()
+    record("os.rename('forty', 't/scene')")
+    renaming = keep_recording("renaming")
+    run("rm", "-r", "t", check=True)
+    record("os.mkdir('t'); os.close(make('t/a', 6 << 20)); os.unlink('t/a'); os.rmdir('t')")
+    queue = keep_recording("spilling"), renaming
+
+    expect(Plan("-m6M", recordings=queue).row(PYTHON, "."), (1, "6.0 MiB", "6.0 MiB", "moves"))
+    plan = Plan("-m6M", whole("t"), recordings=queue)
+    expect((plan.row("(all)", "t")[-1], plan.moved), (ARRIVE, []))
+
+
+def test_an_empty_folder_that_another_run_renames_to_be_a_groups():
+    set_scene()
+    os.rmdir("t/sub")
+    record("os.close(make('t/a', 6 << 20)); os.unlink('t/a')")
+    expect(Plan("-m6M").moved_groups(), {(PYTHON, "t")})
+    spilling = keep_recording("spilling")
+
+    record("os.rename('cache', 't')")
+    plan = Plan("-m6M", "--mixed", recordings=[spilling, keep_recording("renaming")])
+    expect((plan.row(PYTHON, "t")[-1], plan.moved), (ARRIVE, []))
 
 
 FOLDERS = "a", "a/s", "a/s/deep", "ab", "b", "b/s"

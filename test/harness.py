@@ -128,9 +128,15 @@ def set_scene():
                      "head -c 6M forty > six; head -c 4M forty > four", check=True)
 
 
-def ask(command, *options):
-    """Returns the paragraphs that a command prints about the recording, as lists of lines."""
-    output = run(PROGRAM, command, "../recording", *options, check=True).stdout.decode()
+def keep_recording(name):
+    """Saves the latest recording from being replaced by the next, and returns its path."""
+    os.rename("../recording", f"../{name}")
+    return f"../{name}"
+
+
+def ask(command, *options, recordings=("../recording",)):
+    """Returns the paragraphs that a command prints about the recordings, as lists of lines."""
+    output = run(PROGRAM, command, *recordings, *options, check=True).stdout.decode()
     return [paragraph.splitlines() for paragraph in output.split("\n\n")]
 
 
@@ -143,13 +149,19 @@ def report(*options):
     return table(ask("report", *options)[1])
 
 
-class Plan:
-    """What `plan` prints: the rows of the groups that are `moved` and `left`, and a `summary`."""
+def whole(folder):
+    return f"--whole={os.path.abspath(folder)}"
 
-    def __init__(self, *options):
-        _, *tables, self.summary = ask("plan", *options)
+
+class Plan:
+    """What `plan` prints: the lines of its `heading`, the rows of the groups that are `moved` and
+    `left`, those of the `runs` if it's a queue, and the lines of its `summary`."""
+
+    def __init__(self, *options, recordings=("../recording",)):
+        self.heading, *tables, self.summary = ask("plan", *options, recordings=recordings)
         rows = {title: table(lines) for title, *lines in tables}
         self.moved, self.left = rows.get("Move into memory:", []), rows.get("Leave in place:", [])
+        self.runs = rows.get("Each run:", [])
 
     def row(self, program, folder):
         """Returns a group's files, peak and traffic, and its reason to stay or "moves"."""

@@ -6,7 +6,8 @@ import json
 import os
 import random
 
-from harness import PROGRAM, PYTHON, expect, path_of, record, record_command, run, run_tests, table
+from harness import (PROGRAM, PYTHON, Plan, expect, keep_recording, path_of, record, record_command,
+                     run, run_tests, set_scene, table)
 
 MIB = 1 << 20
 
@@ -62,6 +63,29 @@ def test_a_real_job_whose_programs_share_a_folder_that_it_removes():
            [("2", "2.0 MiB", "(all)", os.path.abspath("sp\ufffdill")),
             ("1", "1.0 MiB", path_of("cp"), os.getcwd())])
     expect([row["WHY"] for row in left], ["its files outlive the job"])
+
+
+EARLIER_RECORDING = """\
+{"event":"started","command":["render","hall.scene"],"has_handlers":true}
+{"event":"ended","at":2000000,"exit_code":0,"seal":{"line_count":2,"checksum":3215218063}}
+"""
+
+
+def test_only_an_earlier_versions_recording_gets_its_warning():
+    set_scene()
+    record_command("sh", "-ec", "cp six t/a; rm t/a")
+    new = keep_recording("new")
+    with open("old", "w") as old:
+        old.write(EARLIER_RECORDING)
+
+    plan = Plan("-m6M", recordings=[new, "old"])
+    expect(plan.moved_groups(), {(path_of("cp"), "t")})
+    expect(plan.heading[1:], [
+        "Job old: render hall.scene (2.0 s)",
+        "Warning: this recording is too old to show all that's renamed, replaced or mapped. "
+        "Record it again."])
+    expect([tuple(row.values()) for row in plan.runs],
+           [("6.0 MiB", "6.0 MiB", new), ("0 B", "0 B", "old")])
 
 
 # The model follows the rules' own words, and shares nothing with the program.

@@ -1,7 +1,7 @@
 #!/usr/bin/env python3
 """A group stays if the job renames lasting work over one of its files."""
 from harness import (HANDLES, PYTHON, Plan, expect, path_of, record, record_command, record_with,
-                     run, run_tests, set_scene)
+                     run, run_tests, set_scene, whole)
 
 CP, SED = path_of("cp"), path_of("sed")
 REWRITE = "cp six out/frame; sed -i 1s/y/n/ out/frame"
@@ -32,6 +32,29 @@ def test_a_file_that_is_only_read_to_make_a_lasting_one():
     set_scene()
     record_command("sh", "-ec", "cp six out/frame; gzip out/frame")
     expect(Plan("-m64M").moved_groups(), {(CP, "out")})
+
+
+def test_a_frame_that_loses_its_name_before_it_is_replaced():
+    set_scene()
+    record_command("sh", "-ec", "cp six out/frame; sed -i.bak 1s/y/n/ out/frame; rm out/frame.bak")
+    plan = Plan("-m64M")
+    expect(plan.row(CP, "out"), (1, "6.0 MiB", "12.0 MiB", "moves"))
+    expect(plan.row(SED, "out")[-1], "its files outlive the job")
+
+
+def test_an_input_from_inside_a_whole_folder_replaces_one_of_its_files():
+    job = "cp six t/a; mv t/old t/a"
+    set_scene()
+    run("cp", "four", "t/old", check=True)
+    record_command("sh", "-ec", job)
+    plan = Plan(whole("t"), "-m64M", "--mixed")
+    expect((plan.row("(all)", "t"), plan.moved), ((1, "6.0 MiB", "6.0 MiB", HANDLES), []))
+
+    run("mv", "t/a", "t/old", check=True)
+    record_command("sh", "-ec", f"{job}; rm t/a")
+    plan = Plan(whole("t"), "-m64M")
+    expect(plan.moved_groups(), {("(all)", "t")})
+    expect(plan.summary[1], "That saves about 6.0 MiB of the 6.0 MiB of scratch traffic.")
 
 
 # Each is given the job's out/frame, and the inputs out/old and out/older.

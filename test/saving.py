@@ -3,7 +3,7 @@
 import itertools
 import os
 
-from harness import PROGRAM, expect, run, run_tests
+from harness import PROGRAM, ask, expect, run, run_tests
 
 
 def record_to(output, *command):
@@ -26,6 +26,14 @@ def test_a_job_that_removes_the_folder():
     os.mkdir("out")
     expect(record_to("out/r", "rm", "-rf", "out"),
            (125, "", "scratch: can't save the recording: out/r: no such file or folder\n"))
+
+
+def test_a_job_that_moves_the_folder_that_the_recorder_was_started_in():
+    top = os.getcwd()
+    os.mkdir("out")
+    os.chdir("out")
+    expect(record_to("r", "mv", "../out", "../done"), (0, "", ""))
+    expect(ask("report", recordings=[f"{top}/done/r"])[1:], [["The job made no files."]])
 
 
 def test_a_folder_that_is_missing_from_the_start():
