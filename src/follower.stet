@@ -3,17 +3,18 @@
 // There's no model of descriptor tables here. While a task is stopped at a call, /proc says which
 // file a descriptor stands for, however the task came by it. And inotify says when a file is gone,
 // which is once it has no name, and no descriptor, mapping or message in flight holds it.
-import io
 import system
 import ./births { Birth }
 import ./calls { Operand, Remapping, Role, descriptor_path }
 import ./holders
+import ./identities { Followed, Identities }
 import ./ledger { FileNumber, Ledger }
-import ./linux { Call, Identity, Linux, Pin, SystemError, Task, Watch }
+import ./linux { Call, Identity, Linux, Pin, SystemError, Task }
 import ./namings { Naming, Sighting }
 import ./recording { Event, Gap, Micros, Origin }
 import ./replacements { Ownership, Replacements, Version }
 import ./tracer { Activity }
+import ./watcher { Watcher }
 import ./writes { Write }
 
 // One of the job's files that a call is working on. The pin lets us measure it afterward, even if
@@ -28,21 +29,11 @@ type CallInProgress =
   | naming(List<Naming>)
   | hiding(Gap)
 
-// `watch` is none if the file can't be known to be gone, as when inotify refused it.
-data Followed { number: FileNumber, watch: Watch? }
-
 pub type Follower {
   ledger: Ledger = Ledger(),
   start: MonotonicTime,
-  watcher: Int,
-  files: Map<Identity, Followed> = Map(),
-  // The same files by their inodes' numbers, which is how a mapping shows them.
-  by_inode: Map<u64, List<Identity>> = Map(),
-  // This also has the files that aren't the job's, but have taken the place of one that is.
-  watched: Map<Watch, Identity> = Map(),
-  // Files that have been seen with several names, including those that aren't the job's yet. Add
-  // to this only after `recognize`, which may remove a gone file that had the same identity.
-  linked: Set<Identity> = Set(),
+  watcher: Watcher,
+  identities: Identities = Identities(),
   // Who has renamed or linked each file that isn't the job's, in case it's opened for writing
   // later.
   early_handlers: Map<Identity, List<Origin>> = Map(),
@@ -51,9 +42,7 @@ pub type Follower {
   calls: Map<Task, CallInProgress> = Map(),
 }
 
-pub fn Follower.new() -> Follower {
-  Follower { start: Clock.monotonic(), watcher: Linux.open_watcher() }
-}
+pub fn Follower.new() -> Follower { Follower { start: Clock.monotonic(), watcher: Watcher() } }
 
 pub fn Follower.now(self) -> Micros { (Clock.monotonic() - @start).micros() }
 
@@ -133,7 +122,7 @@ fn Follower.enter(edit self, task: Task, call: Call) {
       if naming.before is :file(pin, _) {
         identity = Linux.status(pin).identity
         _ = @recognize(identity)
-        @linked.add(identity)
+        @identities.mark_linked(identity)
       }
 
       @calls[task] = :naming([naming])
@@ -159,13 +148,9 @@ fn pin_operand(task: Task, operand: Operand) -> Pin {
 // The caller has to hold a pin of the file. A new file may have the identity of one that's gone,
 // but the old one's notice was sent before the new one existed.
 fn Follower.recognize(edit self, identity: Identity) -> Followed? {
-  if not @files.has(identity) and not @replacements.has(identity) { return none }
+  if @identities.get(identity) is none and not @replacements.has(identity) { return none }
   @collect_gone()
-  @files.get(identity)
-}
-
-fn Follower.followed(self, identity: Identity) -> edit Followed {
-  @files.get(identity) else panic("a file that's watched or recognized is followed")
+  @identities.get(identity)
 }
 
 // `result` is none if the call failed, or never returned.
@@ -200,16 +185,12 @@ fn Follower.leave(edit self, task: Task, result: Int?, has_vanished: Bool = fals
 }
 
 fn Follower.note_remapping(edit self, task: Task, address: Int, length: Int) {
-  if @files.is_empty() { return }
+  if @identities.is_empty() { return }
   mapping = Linux.mapping_at(task, address)
   @collect_gone()
-  candidates = @by_inode.get(mapping.inode) else return
-
-  // On Btrfs and overlays, a mapping's device isn't the one that stat gives.
-  identity =
-    candidates.last_where(it => it.device == mapping.device) else candidates[candidates.size - 1]
+  followed = @identities.mapped_by(mapping) else return
   offset = Int.of(mapping.offset) else return  // No file is that long.
-  @ledger.note_mapped(@followed(identity).number, offset, length)
+  @ledger.note_mapped(followed.number, offset, length)
 }
 
 fn Follower.note_naming(edit self, sighting: Sighting) {
@@ -292,7 +273,7 @@ fn Follower.measure(edit self, file: FileNumber, status: linux.Status) {
   if status.length < @ledger.length(file) { @catch_up() }
   @ledger.set_length(file, status.length)
   if status.name_count == 0 { @ledger.usage(file).was_nameless = true }
-  if status.name_count > 1 { @linked.add(status.identity) }
+  if status.name_count > 1 { @identities.mark_linked(status.identity) }
 }
 
 // Call this before freeing any space. Other tasks' calls may already have grown their files, and
@@ -322,10 +303,10 @@ fn Follower.examine(edit self, task: Task, descriptor: Int, was_opened: Bool) {
   if not status.is_regular { return }
 
   recognized = @recognize(status.identity)
-  if status.name_count > 1 { @linked.add(status.identity) }
+  if status.name_count > 1 { @identities.mark_linked(status.identity) }
   if recognized is some(followed) {
     // An unwatched file may have gone, and left its identity to one that was just created.
-    may_have_gone = followed.watch is none and status.identity.may_be_reused()
+    may_have_gone = not followed.is_watched and status.identity.may_be_reused()
     may_be_new = may_have_gone and was_opened and status.length == 0
     if not may_be_new {
       @measure(followed.number, status)
@@ -352,66 +333,34 @@ fn Follower.follow(edit self, birth: Birth, pin: Pin, status: linux.Status) {
     ownership: Ownership { number, origin: birth.origin },
   })
 
-  _ = @by_inode.get_or_insert(status.identity.inode, []).push_unique(status.identity)
-  @files[status.identity] = Followed { number, watch: @watch(status.identity, pin) }
+  is_watched = @watch(status.identity, pin)
+  @identities.put(status.identity, Followed { number, is_watched })
 }
 
-fn Follower.watch(edit self, identity: Identity, pin: Pin) -> Watch? {
-  watch = Linux.watch(@watcher, pin) catch _ {
-    @ledger.note_gap(:not_watched)
-    return none
-  }
-
-  @watched[watch] = identity
-  watch
+fn Follower.watch(edit self, identity: Identity, pin: Pin) -> Bool {
+  is_watched = @watcher.add(identity, pin)
+  if not is_watched { @ledger.note_gap(:not_watched) }
+  is_watched
 }
 
 fn Follower.collect_gone(edit self) {
-  for notice in Linux.read_notices(@watcher) {
-    match notice {
-      :gone(watch) => @remove(watch)
-      :overflowed => @recover_lost_notices()
+  for identity in @watcher.take_gone() {
+    if @identities.get(identity) is some(followed) {
+      if @identities.is_linked(identity) and @is_still_held(identity, followed.number) { continue }
+
+      @catch_up()
+      @ledger.remove(followed.number, @now())
+      @identities.remove(identity)
     }
+
+    @replacements.forget(identity)
   }
-}
-
-// The queue overflows when thousands of files go at once. A file's watch goes with it, so the
-// watches that are left tell us which ones those were.
-fn Follower.recover_lost_notices(edit self) {
-  listing = io.read_text("/proc/self/fdinfo/{@watcher}")
-  left = Set.of(listing.lines().filter_map(line => listed_watch(line)))
-  for watch in @watched.keys() {
-    if not left.has(watch) { @remove(watch) }
-  }
-}
-
-fn listed_watch(line: Str) -> Watch? {
-  Watch.of(try (try line.strip_prefix("inotify wd:")).cut(' ').0.parse_digits(16))
-}
-
-expect listed_watch("inotify wd:1f ino:98401b sdev:fe00000 mask:400") == 31
-expect listed_watch("pos:\t0") is none
-
-fn Follower.remove(edit self, watch: Watch) {
-  // After an overflow, we may find that a file is gone before we read its notice.
-  identity = @watched.swap_remove(watch) else return
-  if not @files.has(identity) { return @replacements.forget(identity) }
-  if @linked.has(identity) and @is_still_held(identity) { return }
-
-  @catch_up()
-  @ledger.remove(@followed(identity).number, @now())
-  _ = @files.swap_remove(identity)
-  var others = @by_inode.swap_remove(identity.inode) else panic("each followed file is listed")
-  others.retain(it => it != identity)
-  if not others.is_empty() { @by_inode[identity.inode] = others }
-  _ = @linked.swap_remove(identity)
-  @replacements.forget(identity)
 }
 
 // If the file may still be held, this also replaces its spent watch.
-fn Follower.is_still_held(edit self, identity: Identity) -> Bool {
-  @followed(identity).watch = none
-  holder = @find_holder(identity) catch _ {
+fn Follower.is_still_held(edit self, identity: Identity, number: FileNumber) -> Bool {
+  @identities.put(identity, Followed { number, is_watched: false })
+  holder = @find_holder(identity, number) catch _ {
     @ledger.note_gap(:not_watched)
     return true
   }
@@ -421,8 +370,8 @@ fn Follower.is_still_held(edit self, identity: Identity) -> Bool {
     // This may be a new file with the same number, which `examine` will follow as one of its own.
     :descriptor(_) if identity.may_be_reused() => @ledger.note_gap(:not_told_apart)
     :descriptor(pin) => {
-      watch = @watch(identity, pin)
-      @followed(identity).watch = watch
+      is_watched = @watch(identity, pin)
+      @identities.put(identity, Followed { number, is_watched })
     }
     // Only root can reach a file through a mapping, and nobody can through a message.
     :mapping | :message => @ledger.note_gap(:not_watched)
@@ -432,8 +381,7 @@ fn Follower.is_still_held(edit self, identity: Identity) -> Bool {
 }
 
 // A running call holds its file even once the descriptor is closed, and /proc doesn't show that.
-fn Follower.find_holder(self, identity: Identity) -> holders.Holder {
-  file = @followed(identity).number
+fn Follower.find_holder(self, identity: Identity, file: FileNumber) -> holders.Holder {
   if @running_touches().first_where(touch => touch.file == file) is some(touch) {
     return :descriptor(Linux.copy_pin(touch.pin))
   }
