@@ -13,18 +13,14 @@ import ./linux { Call, Identity, Linux, Pin, SystemError, Task }
 import ./namings { Naming, Sighting }
 import ./recording { Event, Gap, Micros, Origin }
 import ./replacements { Ownership, Replacements, Version }
+import ./touches { Touch, Touches, Write }
 import ./tracer { Activity }
 import ./watcher { Watcher }
-import ./writes { Write }
-
-// One of the job's files that a call is working on. The pin lets us measure it afterward, even if
-// another thread has closed the descriptor, or the task was killed.
-data Touch { file: FileNumber, role: Role, pin: Pin, write: Write? }
 
 type CallInProgress =
   | opening
   | emptying(descriptor: Int)
-  | touching(List<Touch>)
+  | touching
   | remapping(Remapping)
   | naming(List<Naming>)
   | hiding(Gap)
@@ -38,6 +34,7 @@ pub type Follower {
   // later.
   early_handlers: Map<Identity, List<Origin>> = Map(),
   replacements: Replacements = Replacements(),
+  touches: Touches = Touches(),
   tasks: Set<Task> = Set(),
   calls: Map<Task, CallInProgress> = Map(),
 }
@@ -88,7 +85,7 @@ pub fn Follower.finish(edit self) {
 
 fn Follower.enter(edit self, task: Task, call: Call) {
   // This is the last chance to see how far other tasks' writes have got.
-  if calls.may_truncate(call) { @catch_up() }
+  if calls.may_truncate(call) { @touches.catch_up(edit @ledger) }
 
   match calls.meaning(call) {
     :opens => @calls[task] = :opening
@@ -96,7 +93,7 @@ fn Follower.enter(edit self, task: Task, call: Call) {
     :hides(gap) => @calls[task] = :hiding(gap)
     :remaps(remapping) => @calls[task] = :remapping(remapping)
     :touches(operands) => {
-      var touches = List<Touch>()
+      var touched = List<Touch>()
       for (operand, role) in operands {
         pin = pin_operand(task, operand) catch e {
           if operand is :descriptor(_) { fail e }
@@ -109,11 +106,12 @@ fn Follower.enter(edit self, task: Task, call: Call) {
         status = Linux.status(pin)
         if @recognize(status.identity) is some(followed) {
           write = @begin_write(task, role, followed.number, status.length)
-          touches.push(Touch { file: followed.number, role, pin, write })
+          touched.push(Touch { file: followed.number, role, pin, write })
         }
       }
 
-      @calls[task] = :touching(touches)
+      @touches.begin(task, touched)
+      @calls[task] = :touching
     }
     :renames(new_names) =>
       @calls[task] = :naming(new_names.map(new_name => namings.begin(task, new_name)))
@@ -135,7 +133,7 @@ fn Follower.enter(edit self, task: Task, call: Call) {
 fn Follower.begin_write(self, task: Task, role: Role, file: FileNumber, length: Int) -> Write? {
   :written_to(request) = role else return none
   if @tasks.size == 1 and @tasks.has(task) { return none }
-  writes.begin(task, request, length, @ledger.usage(file).bytes_written) catch _ { none }
+  touches.begin_write(task, request, length, @ledger.usage(file).bytes_written) catch _ { none }
 }
 
 fn pin_operand(task: Task, operand: Operand) -> Pin {
@@ -159,9 +157,9 @@ fn Follower.leave(edit self, task: Task, result: Int?, has_vanished: Bool = fals
     :opening => if result is some(descriptor) { @examine(task, descriptor, was_opened: true) }
     :emptying(descriptor) => if result is not none { @examine(task, descriptor, was_opened: false) }
     :hiding(gap) => if result is not none { @ledger.note_gap(gap) }
-    :touching(touches) => for touch in touches {
+    :touching => for touch in @touches.end(task) {
       status = Linux.status(touch.pin)
-      if result is some(amount) { @count(touch, amount, status.length) }
+      if result is some(amount) { touch.count(edit @ledger, amount, status.length) }
       @measure(touch.file, status)
     }
     :remapping(Remapping { address, length }) => if result is some(returned) {
@@ -246,54 +244,11 @@ fn Follower.version(edit self, pin: Pin) -> Version {
   }
 }
 
-// `length` is the file's, now that the call has returned. Another task may have truncated it since,
-// and we can't know which came first, so we take it that this call did.
-fn Follower.count(edit self, touch: Touch, result: Int, length: Int) {
-  file = touch.file
-  match touch.role {
-    :read_from => @ledger.usage(file).bytes_read += result
-    :written_to(_) => {
-      @ledger.usage(file).bytes_written += result
-      if result > 0
-          and touch.write is some(write)
-          and length < max(write.start + result, @ledger.length(file)) {
-        @lengthen(file, write.furthest_end(result, @ledger.usage(file).bytes_written))
-      }
-
-      @lengthen(file, result)
-    }
-    :truncated(new_length) => @lengthen(file, new_length)
-    :reserved(offset, size) => @ledger.reserve(file, offset + size)
-    :mapped(offset, size) => @ledger.note_mapped(file, offset, size)
-    :resized | :closed => {}
-  }
-}
-
 fn Follower.measure(edit self, file: FileNumber, status: linux.Status) {
-  if status.length < @ledger.length(file) { @catch_up() }
+  if status.length < @ledger.length(file) { @touches.catch_up(edit @ledger) }
   @ledger.set_length(file, status.length)
   if status.name_count == 0 { @ledger.usage(file).was_nameless = true }
   if status.name_count > 1 { @identities.mark_linked(status.identity) }
-}
-
-// Call this before freeing any space. Other tasks' calls may already have grown their files, and
-// that growth is part of the same peak.
-fn Follower.catch_up(edit self) {
-  lengths = @running_touches().map(touch => (touch.file, @length_reached(touch))) catch _ {
-    return @ledger.note_gap(:not_inspected)
-  }
-
-  for (file, length) in lengths { @lengthen(file, length) }
-}
-
-// If a running call's file has been truncated, this takes it that the call finished first.
-fn Follower.length_reached(self, touch: Touch) -> Int {
-  length = Linux.status(touch.pin).length
-  if length >= @ledger.length(touch.file) { length } else { touch.write?.planned_end() else length }
-}
-
-fn Follower.lengthen(edit self, file: FileNumber, length: Int) {
-  if length > @ledger.length(file) { @ledger.set_length(file, length) }
 }
 
 // Looks at a file that has just been opened or emptied, and follows it if that makes it the job's.
@@ -348,7 +303,7 @@ fn Follower.collect_gone(edit self) {
     if @identities.get(identity) is some(followed) {
       if @identities.is_linked(identity) and @is_still_held(identity, followed.number) { continue }
 
-      @catch_up()
+      @touches.catch_up(edit @ledger)
       @ledger.remove(followed.number, @now())
       @identities.remove(identity)
     }
@@ -382,19 +337,6 @@ fn Follower.is_still_held(edit self, identity: Identity, number: FileNumber) -> 
 
 // A running call holds its file even once the descriptor is closed, and /proc doesn't show that.
 fn Follower.find_holder(self, identity: Identity, file: FileNumber) -> holders.Holder {
-  if @running_touches().first_where(touch => touch.file == file) is some(touch) {
-    return :descriptor(Linux.copy_pin(touch.pin))
-  }
-
+  if @touches.pin_of(file) is some(pin) { return :descriptor(pin) }
   holders.find(@tasks.keys(), identity)
-}
-
-fn Follower.running_touches(self) -> List<read Touch> {
-  var running = List<read Touch>()
-  for _, call in @calls {
-    :touching(touches) = call else continue
-    for touch in touches { running.push(touch) }
-  }
-
-  running
 }
