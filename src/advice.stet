@@ -2,10 +2,11 @@
 import ./groups {
   Group, Grouping, all_files, are_groups_of, are_sorted_into, has_one_for_each_origin,
 }
-import ./history { File, History, gets_arrivals, handles_others_work, moment_after }
+import ./history { History, gets_arrivals, handles_others_work }
 import ./knapsack { picked_sum }
 import ./planner { Plan, saves_alone }
 import ./queue { AtOnce, Queue }
+import ./reading { File, moment_after }
 import ./recording {
   Event, Origin, group_after, handles_lasting_file, has_every_peak, is_gone_after, is_in_or_below,
   is_within, memory_after, size_after, whole_group,

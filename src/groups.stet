@@ -1,6 +1,7 @@
 // Groups the runs' files by the program that made them and the folder that it made them in.
-import ./history { File, History }
+import ./history { History }
 import ./queue { AtOnce, Queue }
+import ./reading { File }
 import ./recording { Origin }
 import ./timeline { Timeline }
 

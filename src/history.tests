@@ -1,43 +1,7 @@
-import ./recording { Writer }
+import ./reading { ended, gone, handled, made, read_lines, reader_of, started }
 
-const started = `{"event":"started","command":["render"]}`
-const made = `{"event":"made","file":0,"at":5,"origin":{"program":"/bin/r","folder":"/tmp/x1"},"name":"a","is_in_memory":false}`
-const gone = `{"event":"gone","file":0,"at":9}`
-const ended = `{"event":"ended","at":10,"exit_code":0}`
-
-fn resized(size: Int) -> Text { `{"event":"resized","file":0,"size":` + "{size}}" }
-
-fn handled(program: Str, folder: Str) -> Text {
-  `{"event":"handled","file":0,"by":` + "\{\"program\":\"{program}\",\"folder\":\"{folder}\"}}"
-}
-
-fn read_lines(lines: [Text]) -> History {
-  var reader = Reader()
-  for line in lines { reader.add_line(line) }
-  reader.finish()
-}
-
-test "a file's events are put together, and its space is in whole pages" {
-  used = `{"event":"used","file":0,"usage":{"bytes_written":5000,"bytes_read":7}}`
-  history = read_lines([started, made, resized(4097), resized(4096), used, gone, ended])
-  expect history.changes.map(change => change.space) == [8192, 4096, 0]
-  expect history.files == [
-    File {
-      origin: Origin { program: "/bin/r", folder: "/tmp/x1" },
-      name: "a",
-      is_in_memory: false,
-      made_at: 5,
-      gone_at: 9,
-      largest_size: 4097,
-      usage: Usage { bytes_written: 5000, bytes_read: 7 },
-    },
-  ]
-}
-
-test "a file keeps its space unless the recording says that it's gone" {
-  history = read_lines([started, made, resized(1), ended])
-  expect history.changes == [Change { file: 0, space: 4096 }]
-  expect history.files[0].gone_at is none
+fn gone_within(folder: Str, within: Str) -> Text {
+  `{"event":"folder_gone",` + "\"folder\":\"{folder}\",\"within\":\"{within}\"}"
 }
 
 test "a folder that's gone gives way to the one that it was in" {
@@ -59,23 +23,13 @@ test "a lasting file is another group's work to all but its own, once gone folde
   expect read_lines(lines + [gone, ended]).handling_others_work.is_empty()
 }
 
-fn gone_within(folder: Str, within: Str) -> Text {
-  `{"event":"folder_gone",` + "\"folder\":\"{folder}\",\"within\":\"{within}\"}"
-}
-
 // A run in which another program keeps a file in this folder.
 fn keeping_in(folder: Str) -> List<Text> {
   [started, made.replace("/tmp/x1", folder).replace("/bin/r", "/bin/other"), ended]
 }
 
 fn read_queue(recordings: [List<Text>], whole: Text? = none) -> List<History> {
-  readers = recordings.map(lines => {
-    var reader = Reader()
-    for line in lines { reader.add_line(line) }
-    reader
-  })
-
-  finish_all(readers, whole)
+  finish_all(recordings.map(lines => reader_of(lines)), whole)
 }
 
 test "a folder that's gone gives way to the nearest one that's there, in its run or for a group" {
@@ -173,78 +127,4 @@ test "all that's handled in or below a whole folder is handled by its group" {
     ("/", []),
   )
   expect read_queue([lines], whole)[0].handling_others_work.keys() == expected
-}
-
-test "a recording that's cut short is refused" {
-  lines: List<Text> = [started, made, resized(1), gone, ended]
-  expect read_lines(lines[..each(0..5)]) fails Problem.cut_short
-}
-
-test "a recording that makes no sense is refused" {
-  expect read_lines(["hello"]) fails Problem.not_an_event
-  expect read_lines([started, made, resized(-1)]) fails Problem.not_an_event
-  expect read_lines([made]) fails Problem.out_of_order
-  expect read_lines([started, started]) fails Problem.out_of_order
-  expect read_lines([started, made, made]) fails Problem.out_of_order
-  expect read_lines([started, ended, ended]) fails Problem.out_of_order
-  expect read_lines([started, made, gone.replace("9", "4")]) fails Problem.out_of_order
-  expect read_lines([started, gone]) fails Problem.no_such_file
-  expect read_lines([started, handled("/bin/r", "/out")]) fails Problem.no_such_file
-  expect read_lines([started, made, gone, resized(1)]) fails Problem.no_such_file
-  expect read_lines([started, made, resized(Int.max_value())]) fails Problem.too_large
-}
-
-// This is spelled out so that a change to the checksum can't disown the recordings that people
-// have.
-const sealed =
-  `{"event":"ended","at":10,"exit_code":0,"seal":{"line_count":6,"checksum":3760253792}}`
-
-fn sealed_lines() -> List<Text> { [started, made, resized(4097), resized(1), gone, sealed] }
-
-test "a sealed recording is read" {
-  expect read_lines(sealed_lines()).changes.map(change => change.space) == [8192, 4096, 0]
-}
-
-test "a sealed recording is refused if a line is lost, repeated or moved" {
-  var lines = sealed_lines()
-  at = each(0..5)
-  match each("lost", "repeated", "moved") {
-    "lost" => _ = lines.remove(at)
-    "repeated" => lines.insert(at, lines[at])
-    else => lines.swap(at, at + 1)
-  }
-
-  expect read_lines(lines) fails Problem(_)
-}
-
-test "a changed bit anywhere gets a recording refused, or leaves it with no seal" {
-  whole = sealed_lines().join("\n")
-  for at in 0..whole.size {
-    for bit in 0..7 {
-      var bytes = copy whole.bytes
-      bytes[at] ^= u8(1 << bit)
-      lines = bytes.utf8_lossy().lines().map(line => "{line}")
-      history = read_lines(lines) catch _ { continue }
-      expect history.ended.seal is none
-    }
-  }
-}
-
-test "an event reads back as it was written, apart from its seal" (event: Event) {
-  var writer = Writer()
-  line = writer.line(event).trim_end()
-  expected: Event = match event {
-    :ended(end) => :ended(Ended { ..end, seal: recording.empty_seal.after(event, line) })
-    else => event
-  }
-
-  expect json.decode<Event>(line) == expected
-}
-
-test "no order of events crashes the reader" (events: List<Event>) {
-  var reader = Reader()
-  for line in [started, made] { reader.add_line(line) }
-  for event in events {
-    reader.add_line(json.encode(event)) catch _ { continue }
-  }
 }

@@ -1,6 +1,5 @@
 import ./groups
-import ./history
-import ./samples { recording_of }
+import ./samples { history_of }
 
 fn Ledger.make_in(edit self, folder: Str) -> FileNumber {
   @make(0, Origin { program: "render", folder }, "tile", false)
@@ -72,7 +71,5 @@ test "holding growth back loses no peak, whichever groups are chosen" (
   }
 
   ledger.finish()
-  var reader = history.Reader()
-  for line in recording_of(ledger.take_events()).lines() { reader.add_line(line) }
-  expect groups.group_files([reader.finish()]).queue.need(chosen).bytes == peak
+  expect groups.group_files([history_of(ledger.take_events())]).queue.need(chosen).bytes == peak
 }

@@ -8,6 +8,7 @@ import ./groups
 import ./history { History }
 import ./linux
 import ./queue { AtOnce }
+import ./reading
 import ./recorder
 import ./recording { whole_group }
 import ./report
@@ -114,8 +115,8 @@ fn record(options: RecordOptions) -> u8 {
   }
 }
 
-fn read_recording(file: cli.File) -> history.Reader {
-  var reader = history.Reader(), line_number = 0
+fn read_recording(file: cli.File) -> reading.Reader {
+  var reader = reading.Reader(), line_number = 0
   {
     io.reader(file.path()).each_line(line => {
       line_number += 1
@@ -126,7 +127,7 @@ fn read_recording(file: cli.File) -> history.Reader {
   } catch e {
     fail Failure {
       message: match e {
-        history.Problem(problem) => "{file.text()}: line {line_number}: {problem.message}"
+        reading.Problem(problem) => "{file.text()}: line {line_number}: {problem.message}"
         io.Error(reason) => "{reason.unquoted()}"
       },
     }

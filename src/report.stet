@@ -3,7 +3,8 @@ import printf
 import unicode
 import ./advice { Advice, Setup, Share }
 import ./groups { Group }
-import ./history { File, History }
+import ./history { History }
+import ./reading { File }
 import ./recording { Micros }
 
 fn size_text(bytes: Int) -> Text { printf.format_size(bytes, :binary) }

@@ -1,6 +1,7 @@
 // Small jobs and recordings, for the tests of several modules.
 import ./history { History }
 import ./queue { AtOnce, Queue }
+import ./reading { Reader }
 import ./recording { Ended, Event, Started, Writer }
 import ./timeline { ByteCount, Change, Timeline }
 
@@ -65,7 +66,7 @@ pub fn recording_of(events: [Event], exit_code: u8 = 0) -> Text {
 }
 
 pub fn history_of(events: [Event]) -> History {
-  var reader = history.Reader()
+  var reader = Reader()
   for line in recording_of(events).lines() { reader.add_line(line) }
-  reader.finish()
+  history.finish(reader)
 }
