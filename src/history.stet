@@ -4,8 +4,7 @@ import ./reading {
 }
 import ./recording {
   Arrived, Ended, Event, Folders, Gap, Handled, Origin, Started, Supplanted, arrives_in,
-  folder_after, group_after, group_within, handles_lasting_file, is_in_or_below, nearest_there,
-  whole_group,
+  folder_after, group_after, handles_lasting_file, is_in_or_below, nearest_there, whole_group,
 }
 import ./timeline { Change }
 
@@ -20,6 +19,18 @@ pub spec fn has_every_origin(files: [File], events: [Event], folders: Folders) -
   }
 }
 
+spec fn handles_others_file(
+  files: [File],
+  events: [Event],
+  folders: Folders,
+  origin: Origin,
+  handled: Handled,
+) -> Bool {
+  handles_lasting_file(events, folders, origin, handled)
+    and files.get(handled.file) is some(file)
+    and file.origin != origin
+}
+
 // Whether this program, in this folder, handles a file of another group's that outlives the job, or
 // has a file replaced by a lasting one that's no group's.
 pub spec fn handles_others_work(
@@ -29,10 +40,7 @@ pub spec fn handles_others_work(
   origin: Origin,
 ) -> Bool {
   (any event in events {
-    event is :handled(handled)
-      and handles_lasting_file(events, folders, origin, handled)
-      and files.get(handled.file) is some(file)
-      and file.origin != origin
+    event is :handled(handled) and handles_others_file(files, events, folders, origin, handled)
   })
     or any event in events {
       event is :supplanted(supplanted) and origin == group_after(events, folders, supplanted.origin)
@@ -144,23 +152,22 @@ pub fn finish(take reader: Reader, folders: Folders = Folders {}) -> History {
   spec events = reader.events
   var contents = reader.into_contents()
   spec made_in = contents.files
+  regrouper = Regrouper { gone_folders: contents.gone_folders, folders, events: proof_only(events) }
   for at, edit file in contents.files {
     invariant contents.files.size == made_in.size and every number, made in made_in {
       contents.files[number] == if number < at { regrouped(made, events, folders) } else { made }
     }
 
-    regroup(edit file.origin, contents.gone_folders, folders)
+    regrouper.regroup(edit file.origin)
   }
 
-  handling_others_work = find_handlers(
-    contents.files, contents.handled, contents.supplanted, contents.gone_folders, folders,
-  )
+  handling_others_work = regrouper.handlers(contents.files, contents.handled, contents.supplanted)
   History {
     started: contents.started,
     files: contents.files,
     changes: contents.changes,
     handling_others_work,
-    getting_arrivals: find_receivers(contents.arrivals, contents.gone_folders, folders),
+    getting_arrivals: regrouper.receivers(contents.arrivals),
     gaps: contents.gaps,
     ended: contents.ended,
     events: proof_only(events),
@@ -172,18 +179,24 @@ spec fn regrouped(file: File, events: [Event], folders: Folders) -> File {
   File { ..file, origin: group_after(events, folders, file.origin) }
 }
 
-spec fn group_by(gone_folders: Map<Text, Text>, folders: Folders, place: Origin) -> Origin {
-  group_within(place, gone_folders.get(place.folder) else place.folder, folders)
+// All that decides the groups in the run that has these events.
+type Regrouper {
+  gone_folders: read Map<Text, Text>,
+  folders: read Folders,
+  events: ProofOnly<List<Event>>,
 }
+  claim every folder: Text {
+    folder_after(@events, folder) == (@gone_folders.get(folder) else folder)
+  }
 
 // Turns a recorded program and folder into the group that they count as.
-fn regroup(edit place: Origin, gone_folders: Map<Text, Text>, folders: Folders) {
-  claim place == group_by(gone_folders, folders, old place)
+fn Regrouper.regroup(self, edit place: Origin) {
+  claim place == group_after(@events, @folders, old place)
 
-  if folders.whole is some(whole) and covers(whole, place.folder) {
+  if @folders.whole is some(whole) and covers(whole, place.folder) {
     place = whole_group(whole)
-  } else if gone_folders.get(place.folder) is some(within) {
-    place.folder = nearest_folder(place.folder, within, folders.still_there)
+  } else if @gone_folders.get(place.folder) is some(within) {
+    place.folder = nearest_folder(place.folder, within, @folders.still_there)
   }
 }
 
@@ -207,97 +220,69 @@ fn nearest_folder(folder: Str, within: Str, still_there: Set<Text>) -> Text {
   within
 }
 
-spec fn is_handler(
-  files: [File],
-  handled: Handled,
-  gone_folders: Map<Text, Text>,
-  folders: Folders,
-  origin: Origin,
-) -> Bool {
-  origin == group_by(gone_folders, folders, handled.by)
-    and files.get(handled.file) is some(file)
-    and file.gone_at is none
-    and file.origin != origin
-}
-
-// The programs and folders that handle another group's lasting work.
-fn find_handlers(
+// The groups that handle another group's lasting work.
+fn Regrouper.handlers(
+  self,
   files: [File],
   all_handled: [Handled],
   all_supplanted: [Supplanted],
-  gone_folders: Map<Text, Text>,
-  folders: Folders,
 ) -> Set<Origin> {
+  proved require has_every_file(files, @events)
   claim every origin: Origin {
     result.has(origin)
-      == ((any handled in all_handled { is_handler(files, handled, gone_folders, folders, origin) })
+      == ((any handled in all_handled {
+        handles_others_file(files, @events, @folders, origin, handled)
+      })
         or any supplanted in all_supplanted {
-          origin == group_by(gone_folders, folders, supplanted.origin)
+          origin == group_after(@events, @folders, supplanted.origin)
         })
   }
 
   var found = Set<Origin>()
   for at, handled in all_handled {
     invariant every origin: Origin {
-      found.has(origin)
-        == any done in all_handled[..at] { is_handler(files, done, gone_folders, folders, origin) }
+      found.has(origin) == any done in all_handled[..at] {
+        handles_others_file(files, @events, @folders, origin, done)
+      }
     }
 
     var origin = handled.by
-    regroup(edit origin, gone_folders, folders)
+    @regroup(edit origin)
     file = files[handled.file]
     if file.outlives_job() and file.origin != origin { found.add(origin) }
   }
 
   for supplanted in all_supplanted {
     var origin = supplanted.origin
-    regroup(edit origin, gone_folders, folders)
+    @regroup(edit origin)
     found.add(origin)
   }
 
   found
 }
 
-spec fn is_receiver(
-  arrived: Arrived,
-  gone_folders: Map<Text, Text>,
-  folders: Folders,
-  origin: Origin,
-) -> Bool {
-  origin == group_by(gone_folders, folders, arrived.by)
-      and origin != group_by(gone_folders, folders, Origin { ..arrived.by, folder: arrived.from })
-    or arrived.as_folder == origin.folder
-      and origin.program
-        == if folders.whole == origin.folder { "(all)" } else { arrived.by.program }
-}
-
-// The programs and folders that get files or folders from another folder.
-fn find_receivers(
-  arrivals: [Arrived],
-  gone_folders: Map<Text, Text>,
-  folders: Folders,
-) -> Set<Origin> {
+// The groups that get files or folders from another folder.
+fn Regrouper.receivers(self, arrivals: [Arrived]) -> Set<Origin> {
   claim every origin: Origin {
-    result.has(origin)
-      == any arrived in arrivals { is_receiver(arrived, gone_folders, folders, origin) }
+    result.has(origin) == any arrived in arrivals { arrives_in(@events, @folders, origin, arrived) }
   }
 
   var found = Set<Origin>()
   for at, arrived in arrivals {
     invariant every origin: Origin {
       found.has(origin)
-        == any done in arrivals[..at] { is_receiver(done, gone_folders, folders, origin) }
+        == any done in arrivals[..at] { arrives_in(@events, @folders, origin, done) }
     }
 
     var source = Origin { ..arrived.by, folder: arrived.from }, target = arrived.by
-    regroup(edit source, gone_folders, folders)
-    regroup(edit target, gone_folders, folders)
+    @regroup(edit source)
+    @regroup(edit target)
     if source != target { found.add(target) }
 
     // A folder that's given the name of a group's folder brings all that's in it.
     if arrived.as_folder is some(folder) {
       found.add(
-        if folders.whole == folder { whole_group(folder) } else { Origin { ..arrived.by, folder } }
+        if @folders.whole == folder { whole_group(folder) } else { Origin { ..arrived.by, folder } }
       )
     }
   }

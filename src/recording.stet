@@ -177,18 +177,14 @@ pub spec fn is_in_or_below(folder: Text, top: Text) -> Bool {
   folder == top or folder.starts_with(top) and (top == "/" or folder.bytes.get(top.size) == '/')
 }
 
-// The group that a program and folder count as, if `within` is the nearest folder that's there when
-// their own run ends.
-pub spec fn group_within(place: Origin, within: Text, folders: Folders) -> Origin {
+// The group that a program and folder count as.
+pub spec fn group_after(events: [Event], folders: Folders, place: Origin) -> Origin {
   if folders.whole is some(whole) and is_in_or_below(place.folder, whole) {
     return whole_group(whole)
   }
 
+  within = folder_after(events, place.folder)
   Origin { ..place, folder: nearest_there(place.folder, within, folders.still_there) }
-}
-
-pub spec fn group_after(events: [Event], folders: Folders, place: Origin) -> Origin {
-  group_within(place, folder_after(events, place.folder), folders)
 }
 
 // Whether a file that's never gone was handled by a program and folder that count as this group.
@@ -213,7 +209,11 @@ pub spec fn arrives_in(
       and origin != group_after(events, folders, Origin { ..arrived.by, folder: arrived.from })
     or arrived.as_folder == origin.folder
       and origin.program
-        == if folders.whole == origin.folder { "(all)" } else { arrived.by.program }
+        == if folders.whole == origin.folder {
+          whole_group(origin.folder).program
+        } else {
+          arrived.by.program
+        }
 }
 
 // Whether no file is larger after `events` than it is after `others`.
