@@ -2,12 +2,11 @@
 """When the kernel can't or won't say, the recording is cautious, and admits it."""
 import itertools
 import os
-import sys
 import textwrap
 import threading
 import time
 
-from harness import (PRELUDE, PROGRAM, Recording, ask, expect, leave, record, record_command,
+from harness import (PROGRAM, Plan, Recording, expect, leave, python_job, record, record_command,
                      record_with, recorder, run, run_tests)
 
 
@@ -199,11 +198,11 @@ def test_however_a_child_is_made_there_is_a_warning_just_if_its_file_is_missing(
     for flags, exit_signal in itertools.product([0, vfork, untraced, vfork | untraced], [0, 17]):
         for call in (f"56, ctypes.c_long({flags | exit_signal}), None, None, None, None",
                      f"435, (ctypes.c_uint64 * 8)({flags}, 0, 0, 0, {exit_signal}), 64"):
-            script = textwrap.dedent(f"""
+            script = f"""
                 if (child := ctypes.PyDLL(None).syscall({call})) == 0: make("a"); os._exit(0)
                 os.waitpid(child, 0x40000000)  # __WALL
-            """)
-            run(*recorder(sys.executable, "-BSc", PRELUDE + script), check=True)
+            """
+            run(*recorder(*python_job(script)), check=True)
             os.unlink("a")
             recording = Recording()
             assert (recording.story, recording.gaps) in [(["a"], []), ([], ["not_inspected"])], call
@@ -233,8 +232,8 @@ def test_asynchronous_io():
 
 def test_a_recording_that_loses_lines_from_its_middle_is_refused():
     record_command("sh", "-c", "mkdir spill; seq 100000 > n; sort -r -S 400K -T spill -o sorted n")
-    heading, moved, *_ = ask("plan", "--memory", "64M")
-    expect((heading[1:], moved[2].split()[-1]), ([], os.path.abspath("spill")))
+    plan = Plan("--memory", "64M")
+    expect((plan.heading[1:], plan.moved[0]["FOLDER"]), ([], os.path.abspath("spill")))
 
     with open("../recording") as lines, open("damaged", "w") as damaged:
         damaged.writelines(line for line in lines if '"resized"' not in line)

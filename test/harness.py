@@ -4,6 +4,7 @@ import json
 import os
 import re
 import shutil
+import signal
 import subprocess
 import sys
 import tempfile
@@ -20,6 +21,8 @@ FAULTS = os.path.abspath("faults.so")
 
 ARRIVE = "files arrive from another folder"
 HANDLES = "it handles another group's lasting work"
+MIXED = "some of its files outlive the job (see --mixed)"
+OUTLIVES = "its files outlive the job"
 
 
 def expect(actual, expected):
@@ -32,6 +35,19 @@ def run(*command, **options):
 
 def recorder(*command):
     return [PROGRAM, "record", "-o", "../recording", "--", *command]
+
+
+def start(script, blocked=(), leave_group=os.setsid):
+    """Starts recording a shell script, and returns once it has printed a line."""
+    def set_up():
+        leave_group()
+        for number in signal.SIGINT, signal.SIGHUP:
+            signal.signal(number, signal.SIG_DFL)
+        signal.pthread_sigmask(signal.SIG_BLOCK, blocked)
+
+    process = subprocess.Popen(recorder("sh", "-c", script), stdin=subprocess.PIPE,
+                               stdout=subprocess.PIPE, bufsize=0, preexec_fn=set_up)
+    return process, process.stdout.readline()
 
 
 # Begins each job that's written in Python. mark() shows in the recording how far the job has got.
@@ -61,6 +77,10 @@ def start_call(descriptor):
     while not (state("syscall").startswith("275 ") and ") S " in state("stat")): pass
     return lambda: (os.write(into, bytes(5)), thread.join())
 """
+
+
+def python_job(script):
+    return sys.executable, "-BSc", PRELUDE + textwrap.dedent(script)
 
 
 class Recording:
@@ -104,8 +124,7 @@ def record_command(*command, gaps=(), **options):
 
 
 def record(script, gaps=(), **options):
-    script = PRELUDE + textwrap.dedent(script)
-    return record_command(sys.executable, "-BSc", script, gaps=gaps, **options)
+    return record_command(*python_job(script), gaps=gaps, **options)
 
 
 def record_with(fault, script, gaps=(), **options):
@@ -163,11 +182,26 @@ class Plan:
         self.moved, self.left = rows.get("Move into memory:", []), rows.get("Leave in place:", [])
         self.runs = rows.get("Each run:", [])
 
+    def groups(self):
+        """Returns the files, peak and traffic of each program and folder, and its reason to stay or
+        "moves". The folders are relative."""
+        rows = self.moved + self.left
+        groups = {(row["PROGRAM"], os.path.relpath(row["FOLDER"])):
+                  (int(row["FILES"]), row["PEAK"], row["TRAFFIC"], row.get("WHY", "moves"))
+                  for row in rows}
+        expect(len(groups), len(rows))
+        expect([row["FOLDER"] for row in rows], [os.path.abspath(folder) for _, folder in groups])
+        return groups
+
     def row(self, program, folder):
-        """Returns a group's files, peak and traffic, and its reason to stay or "moves"."""
-        [row] = [row for row in self.moved + self.left
-                 if (row["PROGRAM"], row["FOLDER"]) == (program, os.path.abspath(folder))]
-        return int(row["FILES"]), row["PEAK"], row["TRAFFIC"], row.get("WHY", "moves")
+        return self.groups()[program, folder]
+
+    def verdicts(self):
+        """Returns each group's program, folder, count of files, and reason to stay or "moves"."""
+        return {(*group, files, verdict) for group, (files, _, _, verdict) in self.groups().items()}
+
+    def may_not_be_best(self):
+        return any("another may save more" in line for line in self.summary)
 
     def moved_groups(self):
         return {(row["PROGRAM"], os.path.relpath(row["FOLDER"])) for row in self.moved}

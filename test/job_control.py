@@ -10,7 +10,7 @@ import tempfile
 import time
 from concurrent.futures import ThreadPoolExecutor
 
-from harness import PROGRAM, expect, recorder, run_tests
+from harness import PROGRAM, expect, run_tests, start
 
 CTRL_Z = "\x1a"
 
@@ -159,14 +159,10 @@ def test_a_job_with_its_own_handler_reads_the_terminal_from_the_background():
     side_by_side(check, [0, 0.05] * 4)
 
 
-def start(script):
-    process = subprocess.Popen(recorder("sh", "-c", script), stdin=subprocess.PIPE,
-                               stdout=subprocess.PIPE, preexec_fn=os.setpgrp)
-    return process, int(process.stdout.readline())
-
+# These two keep our session, since Linux doesn't stop a process group that's an orphan.
 
 def test_a_stop_that_is_only_sent_to_the_recorder():
-    process, _ = start("echo $$; cat")
+    process, _ = start("echo $$; cat", leave_group=os.setpgrp)
     process.send_signal(signal.SIGTSTP)
     expect(os.WSTOPSIG(os.waitpid(process.pid, os.WUNTRACED)[1]), signal.SIGTSTP)
     process.send_signal(signal.SIGCONT)
@@ -174,7 +170,8 @@ def test_a_stop_that_is_only_sent_to_the_recorder():
 
 
 def test_a_job_that_declined_to_stop_is_later_stopped_and_continued_by_itself():
-    process, job = start("trap '' TSTP; echo $$; cat")
+    process, line = start("trap '' TSTP; echo $$; cat", leave_group=os.setpgrp)
+    job = int(line)
     for target, number in (-process.pid, signal.SIGTSTP), (job, signal.SIGSTOP), (job, signal.SIGCONT):
         os.kill(target, number)
         time.sleep(1.5)

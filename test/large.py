@@ -2,11 +2,12 @@
 """Jobs and recordings that are far larger than the other tests'."""
 import itertools
 import json
+import os
 import random
 import resource
 import time
 
-from harness import PROGRAM, expect, record, run, run_tests, table
+from harness import Plan, expect, record, run_tests
 
 
 def test_more_files_go_at_once_than_inotify_can_queue():
@@ -46,7 +47,7 @@ def test_a_file_is_replaced_many_times_over():
         assert len(recording.events) < 10 * 5000
 
 
-def write_recording(file_count, group_count, name="recording", seed=1):
+def write_recording(file_count, group_count, name="../recording", seed=1):
     """Makes up a job that keeps 500 files at a time. Returns its changes, as (folder, bytes)."""
     rng, live, changes = random.Random(seed), [], []
     with open(name, "w") as out:
@@ -74,8 +75,8 @@ def write_recording(file_count, group_count, name="recording", seed=1):
 def check_plan(file_count, group_count):
     """Checks that the printed plan fits and uses most of the memory, and returns it."""
     changes = write_recording(file_count, group_count)
-    plan = run(PROGRAM, "plan", "recording", "--memory", "128M", check=True).stdout.decode()
-    chosen = {line.split()[-1] for line in plan.split("\n\n")[1].splitlines()[2:]}
+    plan = Plan("--memory", "128M")
+    chosen = {row["FOLDER"] for row in plan.moved}
     total = peak = 0
     for folder, growth in changes:
         total += growth if folder in chosen else 0
@@ -85,20 +86,18 @@ def check_plan(file_count, group_count):
 
 
 def test_many_files_in_a_few_groups_get_the_best_plan():
-    assert "another may save more" not in check_plan(100_000, 12)
+    assert not check_plan(100_000, 12).may_not_be_best()
 
 
 def test_many_groups_get_a_plan_that_fits():
-    assert "another may save more" in check_plan(100_000, 20_000)
+    assert check_plan(100_000, 20_000).may_not_be_best()
 
 
 def test_many_folders_are_moved_as_a_whole():
     peak = max(itertools.accumulate(growth for _, growth in write_recording(100_000, 20_000)))
-    for memory, title in (peak, "Move into memory:"), (peak - 1, "Leave in place:"):
-        plan = run(PROGRAM, "plan", "recording", "--whole=/", f"-m{memory}", check=True).stdout
-        heading, *rows = plan.decode().split("\n\n")[1].splitlines()
-        expect((heading, [(row["FILES"], row["PROGRAM"]) for row in table(rows)]),
-               (title, [("100000", "(all)")]))
+    for memory, verdict in (peak, "moves"), (peak - 1, "too large by itself"):
+        expect(Plan("--whole=/", f"-m{memory}").verdicts(),
+               {("(all)", os.path.relpath("/"), 100_000, verdict)})
 
 
 def test_a_hundred_runs_are_planned_within_ten_seconds():
@@ -112,11 +111,11 @@ def test_a_hundred_runs_are_planned_within_ten_seconds():
 
     memory = need({f"/g{group}" for group in range(10)}) // 2
     start = time.monotonic()
-    plan = run(PROGRAM, "plan", *names, "--at-once=4", f"-m{memory}", check=True).stdout.decode()
+    plan = Plan("--at-once=4", f"-m{memory}", recordings=names)
     assert time.monotonic() - start < 10
-    chosen = {line.split()[-1] for line in plan.split("\n\n")[1].splitlines()[2:]}
-    assert memory * 0.8 < need(chosen) <= memory, plan
-    assert "another may save more" not in plan
+    chosen = {row["FOLDER"] for row in plan.moved}
+    assert memory * 0.8 < need(chosen) <= memory, plan.moved
+    assert not plan.may_not_be_best()
 
 
 run_tests(globals())

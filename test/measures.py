@@ -1,10 +1,8 @@
 #!/usr/bin/env python3
 """The sizes, traffic and origins that are recorded for a real job."""
 import os
-import shutil
-import sys
 
-from harness import PROGRAM, expect, record, record_command, run, run_tests
+from harness import PROGRAM, PYTHON, SHELL, expect, path_of, record, record_command, run, run_tests
 
 
 def traffic(file):
@@ -82,8 +80,8 @@ def test_an_output_from_an_earlier_run_counts_in_full_until_it_is_emptied():
 def test_a_file_belongs_to_the_program_that_made_it():
     recording = record_command("sh", "-c", "seq 1000 > a; cp a b; cat b b > /dev/null; rm a b")
     expect([(file["program"], file["folder"], traffic(file)) for file in recording.files], [
-        (os.path.realpath(shutil.which("sh")), os.getcwd(), (3893, 3893, 0)),
-        (os.path.realpath(shutil.which("cp")), os.getcwd(), (3893, 7786, 0)),
+        (SHELL, os.getcwd(), (3893, 3893, 0)),
+        (path_of("cp"), os.getcwd(), (3893, 7786, 0)),
     ])
 
 
@@ -122,7 +120,7 @@ def test_from_a_job_to_a_plan():
         os.close(nameless("film/a", 4 << 20)); make("out/picture", 1000)
     """)
     plan = run(PROGRAM, "plan", "../recording", "--memory", "4M").stdout.decode()
-    for path, word in (os.path.realpath(sys.executable), "python"), (os.getcwd(), "."):
+    for path, word in (PYTHON, "python"), (os.getcwd(), "."):
         plan = plan.replace(path, word)
     expect([" ".join(line.split()) for line in plan.splitlines()[1:] if line], [
         "Move into memory:",

@@ -2,9 +2,9 @@
 """A file that was there before the job is the job's, once the job opens it for writing."""
 import os
 
-from harness import PYTHON, SHELL, Plan, expect, leave, record, record_command, report, run_tests
+from harness import (HANDLES, MIXED, OUTLIVES, PYTHON, SHELL, Plan, expect, leave, record,
+                     record_command, report, run_tests)
 
-MIXED = "some of its files outlive the job (see --mixed)"
 RENDER = "printf '%8192s' '' > tile; printf '%4096s' '' >> frames; rm tile"
 
 
@@ -83,8 +83,7 @@ def test_an_old_file_belongs_to_the_first_program_that_opens_it_for_writing():
     expect_row([row for row in report("--files") if row["NAME"] == "log"],
                PROGRAM=SHELL, WRITTEN="200 B")
     plan = Plan("--memory", "8K")
-    expect({row["PROGRAM"]: row["WHY"] for row in plan.left},
-           {SHELL: "its files outlive the job", PYTHON: "it handles another group's lasting work"})
+    expect({row["PROGRAM"]: row["WHY"] for row in plan.left}, {SHELL: OUTLIVES, PYTHON: HANDLES})
 
 
 def test_a_database_that_is_updated_beside_its_journal():

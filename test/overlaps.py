@@ -4,11 +4,10 @@ import itertools
 import os
 import signal
 import subprocess
-import sys
 import textwrap
 import time
 
-from harness import PRELUDE, Plan, Recording, expect, leave, record, recorder, report, run_tests
+from harness import Plan, Recording, expect, leave, python_job, record, recorder, report, run_tests
 
 SIZE = 16 << 20
 
@@ -150,7 +149,7 @@ def test_one_thread_cuts_what_another_has_just_lengthened():
 def test_a_file_goes_before_the_recorder_hears_of_a_write_that_was_cut():
     for write in "os.write(new, data)", "os.writev(new, [data])":
         leave("old", SIZE)
-        process = subprocess.Popen(recorder(sys.executable, "-BSc", PRELUDE + textwrap.dedent(f"""
+        process = subprocess.Popen(recorder(*python_job(f"""
             os.close(make("old")); new, data = make("new"), bytes({8 * SIZE})
             writer = threading.Thread(target=lambda: {write}); writer.start()
             while not os.fstat(new).st_size: pass

@@ -1,8 +1,7 @@
 """Helpers for jobs that are sent signals in the middle of their calls."""
-import sys
 import textwrap
 
-from harness import PRELUDE, expect, record, run
+from harness import expect, python_job, record, run
 
 HELPERS = """
 import atexit, errno, pty, select, struct, termios, time, tty
@@ -47,6 +46,6 @@ def outcome(result):
 def check(script):
     """Runs a job whose assertions hold when it's alone, and have to when it's recorded."""
     script = HELPERS + textwrap.dedent(script)
-    alone = run(sys.executable, "-BSc", PRELUDE + script)
+    alone = run(*python_job(script))
     expect((alone.stderr, alone.returncode), (b"", 0))
     record(script, gaps=None)

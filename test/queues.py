@@ -6,48 +6,35 @@ import json
 import os
 import random
 
-from harness import (PROGRAM, PYTHON, Plan, expect, keep_recording, path_of, record, record_command,
-                     run, run_tests, set_scene, table)
+from harness import (HANDLES, OUTLIVES, PROGRAM, PYTHON, Plan, expect, keep_recording, path_of,
+                     record, record_command, run, run_tests, set_scene)
 
 MIB = 1 << 20
 
 
-def plan(*arguments):
-    """Returns the rows that move, stay and are about each run, and then the last lines."""
-    output = run(PROGRAM, "plan", *arguments, check=True).stdout.decode()
-    _, *tables, summary = [paragraph.splitlines() for paragraph in output.split("\n\n")]
-    rows = {title: table(lines) for title, *lines in tables}
-    titles = "Move into memory:", "Leave in place:", "Each run:"
-    return *(rows.get(title, []) for title in titles), summary
-
-
 def test_real_jobs_that_share_their_folders():
-    def keep(name, script):
-        record(script)
-        os.rename("../recording", f"../{name}")
-
-    def verdicts(*arguments):
-        moved, left, _, _ = plan(*arguments)
-        return {(row["PROGRAM"], os.path.relpath(row["FOLDER"])):
-                (row["FILES"], row["PEAK"], row.get("WHY", "moves")) for row in moved + left}
-
-    keep("f", "os.makedirs('tiles/part'); os.close(make('tiles/part/t', 20 << 20))\n"
-              "os.unlink('tiles/part/t'); os.rmdir('tiles/part'); os.rmdir('tiles')")
+    record("os.makedirs('tiles/part'); os.close(make('tiles/part/t', 20 << 20))\n"
+           "os.unlink('tiles/part/t'); os.rmdir('tiles/part'); os.rmdir('tiles')")
+    removing = keep_recording("removing")
     os.mkdir("tiles"), os.mkdir("cache")
-    keep("a", "make('tiles/t', 6 << 20); make('cache/c', 2 << 20)\n"
-              "os.unlink('tiles/t'); os.unlink('cache/c')")
+    record("make('tiles/t', 6 << 20); make('cache/c', 2 << 20)\n"
+           "os.unlink('tiles/t'); os.unlink('cache/c')")
+    rendering = keep_recording("rendering")
     with open("source", "wb") as source:
         source.write(b"x" * MIB)
-    keep("e", "subprocess.run(['cp', 'source', 'cache/db'], check=True); open('cache/db', 'a')")
+    record("subprocess.run(['cp', 'source', 'cache/db'], check=True); open('cache/db', 'a')")
+    editing = keep_recording("editing")
 
-    expect(verdicts("../f", "-m", "64M"), {(PYTHON, "."): ("1", "20.0 MiB", "moves")})
-    expect(verdicts("../a", "../f", "-m", "8M"), {
-        (PYTHON, "cache"): ("1", "2.0 MiB", "moves"),
-        (PYTHON, "tiles"): ("2", "20.0 MiB", "too large by itself")})
-    expect(verdicts("../a", "../e", "../a", "--at-once", "2", "-m", "64M", "--mixed"), {
-        (PYTHON, "tiles"): ("2", "12.0 MiB", "moves"),
-        (PYTHON, "cache"): ("2", "4.0 MiB", "it handles another group's lasting work"),
-        (path_of("cp"), "cache"): ("1", "1.0 MiB", "its files outlive the job")})
+    expect(Plan("-m", "64M", recordings=[removing]).groups(),
+           {(PYTHON, "."): (1, "20.0 MiB", "20.0 MiB", "moves")})
+    expect(Plan("-m", "8M", recordings=[rendering, removing]).groups(), {
+        (PYTHON, "cache"): (1, "2.0 MiB", "2.0 MiB", "moves"),
+        (PYTHON, "tiles"): (2, "20.0 MiB", "26.0 MiB", "too large by itself")})
+    plan = Plan("--at-once", "2", "-m", "64M", "--mixed", recordings=[rendering, editing, rendering])
+    expect(plan.groups(), {
+        (PYTHON, "tiles"): (2, "12.0 MiB", "12.0 MiB", "moves"),
+        (PYTHON, "cache"): (2, "4.0 MiB", "4.0 MiB", HANDLES),
+        (path_of("cp"), "cache"): (1, "1.0 MiB", "0 B", OUTLIVES)})
 
 
 def test_a_real_job_whose_programs_share_a_folder_that_it_removes():
@@ -57,12 +44,13 @@ def test_a_real_job_whose_programs_share_a_folder_that_it_removes():
     record_command("sh", "-ec", 'mkdir -p "$0/sub"; cp source "$0/a"; dd if=source of="$0/sub/b"; '
                                 'rm -r "$0"; cp source kept', spill)
 
-    expect([row["PROGRAM"] for row in plan("../recording", "-m", "2M")[0]], [path_of("dd")])
-    moved, left, _, _ = plan("../recording", "-m", "2M", "--whole", spill)
-    expect([(row["FILES"], row["PEAK"], row["PROGRAM"], row["FOLDER"]) for row in moved + left],
+    expect([row["PROGRAM"] for row in Plan("-m", "2M").moved], [path_of("dd")])
+    plan = Plan("-m", "2M", "--whole", spill)
+    expect([(row["FILES"], row["PEAK"], row["PROGRAM"], row["FOLDER"])
+            for row in plan.moved + plan.left],
            [("2", "2.0 MiB", "(all)", os.path.abspath("sp\ufffdill")),
             ("1", "1.0 MiB", path_of("cp"), os.getcwd())])
-    expect([row["WHY"] for row in left], ["its files outlive the job"])
+    expect([row["WHY"] for row in plan.left], [OUTLIVES])
 
 
 EARLIER_RECORDING = """\
@@ -193,15 +181,17 @@ def check_drawn_queues(seeds, wholes):
         at_once, memory, mixed = rng.randint(1, len(runs)), rng.randint(4, 30), rng.random() < 0.5
         whole = rng.choice(wholes)
         model = Model(runs, at_once, whole)
-        arguments = [*(job.name for job in runs), f"--at-once={at_once}", f"-m{memory}M",
-                     *["--mixed"] * mixed, *[f"--whole={whole}"] * bool(whole)]
+        names = [job.name for job in runs]
+        options = [f"--at-once={at_once}", f"-m{memory}M", *["--mixed"] * mixed,
+                   *[f"--whole={whole}"] * bool(whole)]
         if whole and ("(all)", whole) not in model.groups:
-            refusal = run(PROGRAM, "plan", *arguments)
+            refusal = run(PROGRAM, "plan", *names, *options)
             expect((refusal.returncode, refusal.stdout), (2, b""))
             seen["refused"] += 1
             continue
 
-        moved, left, shares, summary = plan(*arguments)
+        plan = Plan(*options, recordings=names)
+        moved, left, summary = plan.moved, plan.left, plan.summary
         expect(len(moved + left), len(model.groups))
         expect({(row["PROGRAM"], row["FOLDER"]): (row["FILES"], row["PEAK"], row["TRAFFIC"])
                 for row in moved + left},
@@ -217,7 +207,7 @@ def check_drawn_queues(seeds, wholes):
                 if model.saving(runs, other) > model.saving(runs, chosen):
                     assert model.need(other) > memory * MIB, (seed, other)
 
-        expect([tuple(row.values()) for row in shares],
+        expect([tuple(row.values()) for row in plan.runs],
                [(shown(max(model.spaces(job, chosen))), shown(model.saving([job], chosen)), job.name)
                 for job in runs if chosen])
         expect(summary[:2], [

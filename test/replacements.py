@@ -1,7 +1,7 @@
 #!/usr/bin/env python3
 """A group stays if the job renames lasting work over one of its files."""
-from harness import (HANDLES, PYTHON, Plan, expect, path_of, record, record_command, record_with,
-                     run, run_tests, set_scene, whole)
+from harness import (HANDLES, OUTLIVES, PYTHON, Plan, expect, path_of, record, record_command,
+                     record_with, run, run_tests, set_scene, whole)
 
 CP, SED = path_of("cp"), path_of("sed")
 REWRITE = "cp six out/frame; sed -i 1s/y/n/ out/frame"
@@ -39,7 +39,7 @@ def test_a_frame_that_loses_its_name_before_it_is_replaced():
     record_command("sh", "-ec", "cp six out/frame; sed -i.bak 1s/y/n/ out/frame; rm out/frame.bak")
     plan = Plan("-m64M")
     expect(plan.row(CP, "out"), (1, "6.0 MiB", "12.0 MiB", "moves"))
-    expect(plan.row(SED, "out")[-1], "its files outlive the job")
+    expect(plan.row(SED, "out")[-1], OUTLIVES)
 
 
 def test_an_input_from_inside_a_whole_folder_replaces_one_of_its_files():
@@ -108,7 +108,7 @@ def test_several_processes_replace_a_file_at_the_same_time():
         for _ in range(4): os.wait()
     """)
     expect(sorted(row["WHY"] for row in Plan("-m64M").left),
-           [HANDLES] * 399 + ["its files outlive the job"])
+           [HANDLES] * 399 + [OUTLIVES])
 
 
 run_tests(globals())

@@ -2,9 +2,8 @@
 """Records drawn jobs whose processes copy, pass, map and inherit each other's files."""
 import collections
 import dataclasses
-import sys
 
-from harness import PRELUDE, PYTHON, expect, record, run, run_tests
+from harness import PYTHON, expect, python_job, record, run, run_tests
 from model import IN_PLACE, Job, contents, pages
 
 ANY_MODE = "os.O_RDONLY", "os.O_WRONLY", "os.O_RDWR"
@@ -218,7 +217,7 @@ def test_a_file_counts_once_and_goes_with_its_last_holder():
 
 def test_a_job_leaves_the_same_files_as_it_does_alone():
     for seed in range(10):
-        run(sys.executable, "-BSc", PRELUDE + SharedJob(seed, SHARING).script(), check=True)
+        run(*python_job(SharedJob(seed, SHARING).script()), check=True)
         alone = contents()
         record(SharedJob(seed, SHARING).script())
         expect(contents(), alone)

@@ -4,12 +4,9 @@ import collections
 import os
 import shutil
 
-from harness import (ARRIVE, HANDLES, PYTHON, Plan, expect, path_of, record, record_command, run,
-                     run_tests, skip)
+from harness import (ARRIVE, HANDLES, MIXED, OUTLIVES, PYTHON, Plan, expect, path_of, record,
+                     record_command, run, run_tests, skip)
 from model import HANDING_ON, REPLACING, Job
-
-MIXED = "some of its files outlive the job (see --mixed)"
-OUTLIVES = "its files outlive the job"
 
 # Leaves scratch traffic in out, and a finished frame in work.
 RENDER = """
@@ -18,15 +15,9 @@ os.close(make("out/tile", 1 << 20)); os.unlink("out/tile"); os.close(make("work/
 """
 
 
-def verdicts(*options):
-    """Returns each group's program, folder, count of files, and reason to stay or "moves"."""
-    plan = Plan("--memory", "64M", *options)
-    return {(row["PROGRAM"], os.path.relpath(row["FOLDER"]), int(row["FILES"]),
-             row.get("WHY", "moves")) for row in plan.moved + plan.left}
-
-
 def expect_verdicts(*expected):
-    expect((verdicts(), verdicts("--mixed")), (set(expected), set(expected)))
+    for plan in Plan("-m64M"), Plan("-m64M", "--mixed"):
+        expect(plan.verdicts(), set(expected))
 
 
 def test_a_frame_that_is_renamed_or_linked_into_a_folder():
@@ -81,8 +72,8 @@ def test_a_drawn_job_holds_back_just_the_groups_that_handle_its_lasting_work():
                 verdict = MIXED if any(file in lasting for file in own) else "moves"
             expected[group[0], os.path.relpath(group[1]), len(own)] = verdict
 
-        expect({row[:3]: row[3] for row in verdicts()}, expected)
-        expect({row[:3]: row[3] for row in verdicts("--mixed")},
+        expect({row[:3]: row[3] for row in Plan("-m64M").verdicts()}, expected)
+        expect({row[:3]: row[3] for row in Plan("-m64M", "--mixed").verdicts()},
                {group: verdict.replace(MIXED, "moves") for group, verdict in expected.items()})
         counts.update(expected.values())
     outcomes = OUTLIVES, HANDLES, "replaced", ARRIVE, MIXED, "moves"
@@ -128,7 +119,7 @@ def test_each_way_to_handle_a_file_holds_a_group_back_and_nothing_else_does():
         run("sh", "-c", "rm -rf ./*; ln -s out to", check=True)
         record(RENDER + f"work, out = os.open('work', 0), os.open('out', 0); {way}")
         verdict = HANDLES if way in WAYS_TO_HANDLE else "moves"
-        assert (PYTHON, "out", 1, verdict) in verdicts("--mixed"), way
+        assert (PYTHON, "out", 1, verdict) in Plan("-m64M", "--mixed").verdicts(), way
 
 
 def test_renaming_a_folder_is_not_handling_the_files_in_it():

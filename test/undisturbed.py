@@ -1,23 +1,16 @@
 #!/usr/bin/env python3
 """A job that's being recorded behaves as it does alone."""
 import itertools
-import json
 import os
 import random
 import resource
 import select
 import signal
-import subprocess
 import sys
 import textwrap
 import time
 
-from harness import PROGRAM, Recording, expect, recorder, run, run_tests
-
-
-def last_events(count):
-    with open("../recording") as lines:
-        return [json.loads(line) for line in lines][-count:]
+from harness import PROGRAM, Recording, expect, recorder, run, run_tests, start
 
 
 def expect_same(*command, **options):
@@ -26,23 +19,10 @@ def expect_same(*command, **options):
     expect(recorded.returncode, alone.returncode)
 
 
-def start(script, blocked=()):
-    """Starts recording a shell script, and returns once it has printed a line."""
-    def set_signals():
-        for number in signal.SIGINT, signal.SIGHUP:
-            signal.signal(number, signal.SIG_DFL)
-        signal.pthread_sigmask(signal.SIG_BLOCK, blocked)
-
-    process = subprocess.Popen(recorder("sh", "-c", script), stdin=subprocess.PIPE,
-                               stdout=subprocess.PIPE, bufsize=0, start_new_session=True,
-                               preexec_fn=set_signals)
-    return process, process.stdout.readline()
-
-
 def test_streams_arguments_and_exit_code():
     script = 'cat; printf "[%s]" "$@"; echo oops >&2; exit 7'
     expect_same("sh", "-c", script, "sh", "", "--help", "--", b"caf\xe9", input=b"hello")
-    expect(last_events(1)[0]["exit_code"], 7)
+    expect(Recording().events[-1]["exit_code"], 7)
 
 
 def test_inherited_state():
@@ -140,14 +120,14 @@ def test_ctrl_c_ends_the_job_and_keeps_the_recording():
     process, _ = start("echo ready; read line")
     os.killpg(process.pid, signal.SIGINT)
     expect(process.wait(60), 130)
-    expect(last_events(1)[0]["exit_code"], 130)
+    expect(Recording().events[-1]["exit_code"], 130)
 
 
 def test_a_request_to_stop_is_passed_on():
     process, _ = start("trap 'exit 9' TERM; echo ready; read line")
     process.terminate()
     expect(process.wait(60), 9)
-    expect(last_events(1)[0]["exit_code"], 9)
+    expect(Recording().events[-1]["exit_code"], 9)
 
 
 # Prints a dot for each signal that it gets, until its input ends. It may leave them to a thread.
@@ -245,7 +225,7 @@ def test_the_job_survives_the_recorder():
 def test_a_process_that_is_left_behind_runs_on():
     process, _ = start("exec 3<&0; (read line <&3; echo $line) & echo ready")
     expect(process.wait(60), 0)
-    expect(last_events(2)[0], {"event": "missed", "gap": "left_running"})
+    expect(Recording().events[-2], {"event": "missed", "gap": "left_running"})
     expect(process.communicate(b"still here\n")[0], b"still here\n")
 
 
