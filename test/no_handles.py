@@ -1,12 +1,9 @@
 #!/usr/bin/env python3
 """With no file handles, an inode's number is all that tells a new file from one that has gone."""
 import collections
-import mmap
-import os
-import threading
-import time
 
-from harness import PYTHON, Plan, expect, leave, record_with, run_tests
+from harness import PYTHON, Plan, expect, record_with, run_tests
+from reused_inodes import COMPETE, prepare_frame_job
 
 
 def expect_count_or_warning(recording, count):
@@ -15,26 +12,7 @@ def expect_count_or_warning(recording, count):
 
 
 def test_a_frame_is_made_just_as_a_linked_file_goes():
-    # The job waits without a system call, so the recorder hears of both files at once.
-    leave("flags", 2)
-    flags = mmap.mmap(os.open("flags", os.O_RDWR), 2)
-
-    def remove_when_asked():
-        while not flags[0]:
-            time.sleep(0.01)
-        os.unlink("out/a")
-        os.unlink("out/b")
-        flags[1] = 1
-
-    threading.Thread(target=remove_when_asked, daemon=True).start()
-    recording = record_with("no_handles", """
-        flags = mmap.mmap(os.open("flags", os.O_RDWR), 2); os.mkdir("out")
-        os.close(nameless("out/tile", 5)); os.system("echo > out/a; ln out/a out/b")
-        flags[0] = 1
-        while not flags[1]: pass
-        frame = os.open("out", os.O_TMPFILE | os.O_RDWR); os.write(frame, bytes(7))
-        assert libc.linkat(-100, b"/proc/self/fd/%d" % frame, -100, b"out/frame", 0x400) == 0
-    """, gaps=None)
+    recording = record_with("no_handles", prepare_frame_job(), gaps=None)
     expect_count_or_warning(recording, 4)
     assert PYTHON not in [row["PROGRAM"] for row in Plan("--memory", "64M").moved]
 
@@ -49,28 +27,6 @@ def test_linked_and_nameless_files_are_made_side_by_side():
         os.wait()
     """, gaps=None)
     expect_count_or_warning(recording, 2000)
-
-
-# Each kind of file has a process, and a size, of its own.
-COMPETE = """
-def unnamed(): return os.open(".", os.O_TMPFILE | os.O_RDWR)
-def unlinked(): return nameless("a")
-def renamed():
-    a = make("b"); os.rename("b", "c"); os.unlink("c"); return a
-def linked():
-    a = make("d"); os.link("d", "e"); os.unlink("d"); os.unlink("e"); return a
-def linked_while_nameless():
-    a = unnamed()
-    assert libc.linkat(-100, b"/proc/self/fd/%d" % a, -100, b"f", 0x400) == 0
-    os.unlink("f"); return a
-
-def compete(*kinds):
-    for size, kind in enumerate(kinds, 1):
-        if os.fork() == 0:
-            for _ in range(500): a = kind(); os.write(a, bytes(size)); os.close(a)
-            os._exit(0)
-    for _ in kinds: os.wait()
-"""
 
 
 def tally(recording):
