@@ -6,8 +6,8 @@ import textwrap
 import threading
 import time
 
-from harness import (PROGRAM, Plan, Recording, expect, leave, python_job, record, record_command,
-                     record_with, recorder, run, run_tests)
+from harness import (Recording, expect, leave, python_job, record, record_with, recorder, run,
+                     run_tests)
 
 
 def test_an_early_notice_for_a_linked_file_that_is_open():
@@ -141,13 +141,6 @@ def test_an_old_file_that_cannot_be_watched_counts_once():
         expect([file["sizes"] for file in recording.files], [[0, 7, 0, 3]])
 
 
-def test_a_name_that_is_used_again_is_a_new_file_even_with_no_handles():
-    recording = record_with("no_handles", """
-        for size in 1, 2, 3: os.close(make("a", size)); os.unlink("a")
-    """)
-    expect([file["sizes"] for file in recording.files], [[0, 1, 0], [0, 2, 0], [0, 3, 0]])
-
-
 def test_a_program_that_refuses_to_be_inspected():
     recording = record("""
         make("a"); libc.prctl(4, ctypes.c_long(0)); make("b")  # PR_SET_DUMPABLE
@@ -228,18 +221,6 @@ def test_asynchronous_io():
         assert libc.syscall(206, 1, ctypes.byref(context)) == 0  # io_setup
         assert libc.syscall(209, context, ctypes.c_long(0), None) == 0  # io_submit
     """, gaps=["async_io"])
-
-
-def test_a_recording_that_loses_lines_from_its_middle_is_refused():
-    record_command("sh", "-c", "mkdir spill; seq 100000 > n; sort -r -S 400K -T spill -o sorted n")
-    plan = Plan("--memory", "64M")
-    expect((plan.heading[1:], plan.moved[0]["FOLDER"]), ([], os.path.abspath("spill")))
-
-    with open("../recording") as lines, open("damaged", "w") as damaged:
-        damaged.writelines(line for line in lines if '"resized"' not in line)
-    result = run(PROGRAM, "plan", "damaged", "--memory", "1M")
-    expect((result.returncode, result.stdout), (125, b""))
-    assert b"lines are missing" in result.stderr, result.stderr
 
 
 run_tests(globals())

@@ -11,6 +11,13 @@ def expect_count_or_warning(recording, count):
         expect((len(recording.files), recording.gaps), (count, []))
 
 
+def test_a_name_that_is_used_again_is_a_new_file_even_with_no_handles():
+    recording = record_with("no_handles", """
+        for size in 1, 2, 3: os.close(make("a", size)); os.unlink("a")
+    """)
+    expect([file["sizes"] for file in recording.files], [[0, 1, 0], [0, 2, 0], [0, 3, 0]])
+
+
 def test_a_frame_is_made_just_as_a_linked_file_goes():
     recording = record_with("no_handles", prepare_frame_job(), gaps=None)
     expect_count_or_warning(recording, 4)

@@ -1,9 +1,11 @@
 #!/usr/bin/env python3
-"""A job may do as it likes with the folder of its recording."""
+"""A recording is saved whole or not at all, whatever the job does with its folder."""
 import itertools
 import os
+import resource
+import signal
 
-from harness import PROGRAM, ask, expect, run, run_tests
+from harness import PROGRAM, ask, expect, recorder, run, run_tests
 
 
 def record_to(output, *command):
@@ -91,6 +93,38 @@ def test_no_job_starts_if_its_recording_could_not_be_saved_then():
         code, printed, error = record_to(output, "echo", "ran")
         expect((output, code, printed, len(error.splitlines())), (output, 125, "", 1))
     expect(record_to("/dev/null", "echo", "ran"), (0, "ran\n", ""))
+
+
+def test_a_job_that_cannot_run_leaves_the_old_recording():
+    with open("../recording", "w") as old:
+        old.write("old")
+    missing = run(*recorder("no-such-program"))
+    expect((missing.returncode, missing.stderr),
+           (127, b"scratch: no-such-program: No such file or directory\n"))
+    expect(run(*recorder("/etc/passwd")).returncode, 126)
+    with open("../recording") as old:
+        expect(old.read(), "old")
+
+
+def test_a_job_runs_to_its_end_when_its_recording_cannot_be_written():
+    def limit_file_size():
+        signal.signal(signal.SIGXFSZ, signal.SIG_IGN)
+        resource.setrlimit(resource.RLIMIT_FSIZE, (1000, 1000))
+
+    with open("../recording", "w") as old:
+        old.write("old")
+    script = "for i in $(seq 2000); do : > $i; done; echo done"
+    result = run(*recorder("sh", "-c", script), preexec_fn=limit_file_size)
+    expect((result.returncode, result.stdout), (125, b"done\n"))
+    assert result.stderr.startswith(b"scratch: can't save the recording: "), result.stderr
+    expect(sorted(os.listdir("..")), ["recording", "work"])
+    with open("../recording") as old:
+        expect(old.read(), "old")
+
+
+def test_a_job_is_not_started_without_a_place_for_its_recording():
+    result = run(PROGRAM, "record", "-o", "missing/recording", "echo", "ran")
+    expect((result.returncode, result.stdout), (125, b""))
 
 
 run_tests(globals())

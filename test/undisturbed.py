@@ -10,7 +10,7 @@ import sys
 import textwrap
 import time
 
-from harness import PROGRAM, Recording, expect, recorder, run, run_tests, start
+from harness import Recording, expect, recorder, run, run_tests, start
 
 
 def expect_same(*command, **options):
@@ -227,38 +227,6 @@ def test_a_process_that_is_left_behind_runs_on():
     expect(process.wait(60), 0)
     expect(Recording().events[-2], {"event": "missed", "gap": "left_running"})
     expect(process.communicate(b"still here\n")[0], b"still here\n")
-
-
-def test_a_job_that_cannot_run_leaves_the_old_recording():
-    with open("../recording", "w") as old:
-        old.write("old")
-    missing = run(*recorder("no-such-program"))
-    expect((missing.returncode, missing.stderr),
-           (127, b"scratch: no-such-program: No such file or directory\n"))
-    expect(run(*recorder("/etc/passwd")).returncode, 126)
-    with open("../recording") as old:
-        expect(old.read(), "old")
-
-
-def test_a_job_runs_to_its_end_when_its_recording_cannot_be_written():
-    def limit_file_size():
-        signal.signal(signal.SIGXFSZ, signal.SIG_IGN)
-        resource.setrlimit(resource.RLIMIT_FSIZE, (1000, 1000))
-
-    with open("../recording", "w") as old:
-        old.write("old")
-    script = "for i in $(seq 2000); do : > $i; done; echo done"
-    result = run(*recorder("sh", "-c", script), preexec_fn=limit_file_size)
-    expect((result.returncode, result.stdout), (125, b"done\n"))
-    assert result.stderr.startswith(b"scratch: can't save the recording: "), result.stderr
-    expect(sorted(os.listdir("..")), ["recording", "work"])
-    with open("../recording") as old:
-        expect(old.read(), "old")
-
-
-def test_a_job_is_not_started_without_a_place_for_its_recording():
-    result = run(PROGRAM, "record", "-o", "missing/recording", "echo", "ran")
-    expect((result.returncode, result.stdout), (125, b""))
 
 
 run_tests(globals())
