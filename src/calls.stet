@@ -5,6 +5,7 @@
 import system
 import ./linux { Call, Linux, Task }
 import ./recording { Gap }
+import ./system_calls { name_of }
 
 // A path at an address in the task's memory. It starts at a folder's descriptor, or at
 // `working_folder`.
@@ -110,45 +111,43 @@ pub fn meaning(call: Call) -> Meaning {
   if not call.is_native { return :hides(:foreign_calls) }
 
   [a, b, c, d, e, f] = call.arguments
-  match call.number {
-    2 | 85 | 257 | 437 => :opens  // open, creat, openat, openat2
-    304 => :opens  // open_by_handle_at
-    0 | 17 | 19 | 295 | 327 => on_descriptor(a, :read_from)  // read, pread64, readv, preadv(2)
-    1 => writes(a, :position, :bytes(c))  // write
-    18 => writes(a, :offset(d), :bytes(c))  // pwrite64
-    20 => writes(a, :position, :vector(b, c_int(c)))  // writev
-    296 => writes(a, :offset(d), :vector(b, c_int(c)))  // pwritev
-    328 if d == -1 => writes(a, :position, :vector(b, c_int(c)), f)  // pwritev2
-    328 => writes(a, :offset(d), :vector(b, c_int(c)), f)
-    40 => copies(b, a)                                 // sendfile
-    275 | 326 => copies(a, c, d)                       // splice, copy_file_range
-    82 => renames(name(a), name(b))                    // rename
-    264 => renames(name_at(a, b), name_at(c, d))       // renameat
-    316 => renames(name_at(a, b), name_at(c, d), e)    // renameat2
-    86 => links(name(a), name(b))                      // link
-    265 => links(name_at(a, b), name_at(c, d), e)      // linkat
-    76 => :touches([(:path(name(a)), :truncated(b))])  // truncate
-    77 if b == 0 => :empties(c_int(a))                 // ftruncate
-    77 => on_descriptor(a, :truncated(b))
-    285 if (b & not_reserving) == 0 => on_descriptor(a, :reserved(c, d))  // fallocate
-    285 => on_descriptor(a, :resized)
-    // ioctl
-    16 if c_int(b) == clone_file or c_int(b) == clone_file_range => on_descriptor(a, :resized)
-    9 if (d & map_anonymous) == 0 => on_descriptor(e, :mapped(f, b))  // mmap
-    25 if c > b => :remaps(Remapping { address: none, length: c })  // mremap
-    216 => :remaps(Remapping { address: a & page_mask, length: b & page_mask })  // remap_file_pages
-    3 => on_descriptor(a, :closed)  // close
-    209 | 425 => :hides(:async_io)  // io_submit, io_uring_setup
-    56 | 435 => :hides(:not_inspected)  // clone, clone3, unless the child is traced
+  match name_of(call) else return :nothing {
+    :open | :creat | :openat | :openat2 | :open_by_handle_at => :opens
+    :read | :pread64 | :readv | :preadv | :preadv2 => on_descriptor(a, :read_from)
+    :write => writes(a, :position, :bytes(c))
+    :pwrite64 => writes(a, :offset(d), :bytes(c))
+    :writev => writes(a, :position, :vector(b, c_int(c)))
+    :pwritev => writes(a, :offset(d), :vector(b, c_int(c)))
+    :pwritev2 if d == -1 => writes(a, :position, :vector(b, c_int(c)), f)
+    :pwritev2 => writes(a, :offset(d), :vector(b, c_int(c)), f)
+    :sendfile => copies(b, a)
+    :splice | :copy_file_range => copies(a, c, d)
+    :rename => renames(name(a), name(b))
+    :renameat => renames(name_at(a, b), name_at(c, d))
+    :renameat2 => renames(name_at(a, b), name_at(c, d), e)
+    :link => links(name(a), name(b))
+    :linkat => links(name_at(a, b), name_at(c, d), e)
+    :truncate => :touches([(:path(name(a)), :truncated(b))])
+    :ftruncate if b == 0 => :empties(c_int(a))
+    :ftruncate => on_descriptor(a, :truncated(b))
+    :fallocate if (b & not_reserving) == 0 => on_descriptor(a, :reserved(c, d))
+    :fallocate => on_descriptor(a, :resized)
+    :ioctl if c_int(b) == clone_file or c_int(b) == clone_file_range => on_descriptor(a, :resized)
+    :mmap if (d & map_anonymous) == 0 => on_descriptor(e, :mapped(f, b))
+    :mremap if c > b => :remaps(Remapping { address: none, length: c })
+    :remap_file_pages => :remaps(Remapping { address: a & page_mask, length: b & page_mask })
+    :close => on_descriptor(a, :closed)
+    :io_submit | :io_uring_setup => :hides(:async_io)
+    :clone | :clone3 => :hides(:not_inspected)  // unless the child is traced
     else => :nothing
   }
 }
 
 pub fn may_truncate(call: Call) -> Bool {
-  match call.number {
-    76 | 77 | 85 | 437 => true                        // truncate, ftruncate, creat, openat2
-    2 => (call.arguments[1] & open_truncates) != 0    // open
-    257 => (call.arguments[2] & open_truncates) != 0  // openat
+  match name_of(call) else return false {
+    :truncate | :ftruncate | :creat | :openat2 => true
+    :open => (call.arguments[1] & open_truncates) != 0
+    :openat => (call.arguments[2] & open_truncates) != 0
     else => false
   }
 }

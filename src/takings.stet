@@ -1,6 +1,7 @@
 // Sees the signals that a job takes by a call, since ptrace only reports those that are delivered.
 import ./calls { c_int, descriptor_path }
 import ./linux { Call, Linux, Report, Task }
+import ./system_calls { name_of }
 import ./transfers { Span }
 
 // A read of a signalfd gives a record of this size for each signal, which begins with its number.
@@ -16,14 +17,14 @@ pub fn Takings.signals_in(edit self, report: Report) -> List<Int> {
   task = report.task
   match report.stop {
     :signaled(signal, _) => return [signal]
-    :entered(call) if call.is_native => match call.number {
-      282 | 289 => @has_signalfd = true               // signalfd, signalfd4
-      0 | 19 if @has_signalfd => @calls[task] = call  // read, readv
-      128 => @calls[task] = call                      // rt_sigtimedwait
+    :entered(call) if call.is_native => match name_of(call) else return [] {
+      :signalfd | :signalfd4 => @has_signalfd = true
+      :read | :readv if @has_signalfd => @calls[task] = call
+      :rt_sigtimedwait => @calls[task] = call
       else => {}
     }
     :returned(result) => if @calls.swap_remove(task) is some(call) and result > 0 {
-      return if call.number == 128 {
+      return if name_of(call) == :rt_sigtimedwait {
         [result]
       } else {
         signals_read(task, call, result) catch _ { [] }
@@ -42,7 +43,7 @@ fn signals_read(task: Task, call: Call, size: Int) -> List<Int> {
   if size % record_size != 0 { return [] }
   if Linux.read_link(descriptor_path(task, c_int(a))) != "anon_inode:[signalfd]".bytes { return [] }
 
-  spans = if call.number == 0 {
+  spans = if name_of(call) == :read {
     [Span { address: b, size }]
   } else {
     transfers.vector(task, b, c_int(c))

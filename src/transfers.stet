@@ -1,6 +1,7 @@
 // The calls that wait until all of their bytes have moved, unless a signal cuts them short.
 import ./calls { c_int, descriptor_path }
 import ./linux { Call, ChannelKind, Linux, Task }
+import ./system_calls { SystemCall, name_of }
 
 // Some bytes of a task's memory.
 pub data Span { address: Int, size: Int }
@@ -29,18 +30,20 @@ pub fn vector(task: Task, address: Int, count: Int) -> List<Span> {
 // If the call is one of those, and has more than `moved` bytes, this returns the next of them.
 pub fn rest(task: Task, call: Call, moved: Int) -> Span? {
   [a, b, c, d, e, _] = call.arguments
-  match call.number {
-    1 | 44 => skip([Span(b, c)], moved)                  // write, sendto
-    20 => skip(vector(task, b, c_int(c)), moved)         // writev
-    46 => skip(message(task, b), moved)                  // sendmsg
-    45 if waits_for_all(d) => skip([Span(b, c)], moved)  // recvfrom
-    // recvmsg, unless it has room for descriptors, which recvfrom would drop
-    47 if waits_for_all(c) and Linux.read_words(task, b, 5)[4] == 0 => skip(message(task, b), moved)
-    40 => skip([Span(0, d)], moved)   // sendfile
-    326 => skip([Span(0, e)], moved)  // copy_file_range
-    318 => skip([Span(a, b)], moved)  // getrandom
-    // read. A device only stops between pages, which spares most reads the question.
-    0 if moved < c and moved % 4096 == 0 and is_endless(task, c_int(a)) => skip([Span(b, c)], moved)
+  match try name_of(call) {
+    :write | :sendto => skip([Span(b, c)], moved)
+    :writev => skip(vector(task, b, c_int(c)), moved)
+    :sendmsg => skip(message(task, b), moved)
+    :recvfrom if waits_for_all(d) => skip([Span(b, c)], moved)
+    // If it has room for descriptors, recvfrom would drop them.
+    :recvmsg if waits_for_all(c) and Linux.read_words(task, b, 5)[4] == 0 =>
+      skip(message(task, b), moved)
+    :sendfile => skip([Span(0, d)], moved)
+    :copy_file_range => skip([Span(0, e)], moved)
+    :getrandom => skip([Span(a, b)], moved)
+    // A device only stops between pages, which spares most reads the question.
+    :read if moved < c and moved % 4096 == 0 and is_endless(task, c_int(a)) =>
+      skip([Span(b, c)], moved)
     else => none
   }
 }
@@ -72,31 +75,32 @@ pub fn skip(spans: [Span], count: Int) -> Span? {
 // this kind of descriptor.
 pub fn call_for(process: Task, call: Call, span: Span) -> Call? {
   [a, b, c, d, _, f] = call.arguments
-  kind = if call.number is 0 | 318 | 326 {
+  name = try name_of(call)
+  kind = if name is :read | :getrandom | :copy_file_range {
     ChannelKind.other
   } else {
     Linux.channel(process, c_int(a)).kind
   }
 
-  match (call.number, kind) {
-    (0, _) => on_span(0, a, span)
-    (318, _) => Call { ..call, arguments: [span.address, span.size, c, 0, 0, 0] }
-    (326, _) => Call { ..call, arguments: [a, b, c, d, span.size, f] }
-    (40, :pipe) => none
-    (40, _) => Call { ..call, arguments: [a, b, c, span.size, 0, 0] }
-    (_, :pipe | :terminal) => on_span(1, a, span)
-    (45, :stream_socket) => on_span(45, a, span, d)
-    (47, :stream_socket) => on_span(45, a, span, c)
+  match (name, kind) {
+    (:read, _) => on_span(:read, a, span)
+    (:getrandom, _) => name.call([span.address, span.size, c, 0, 0, 0])
+    (:copy_file_range, _) => name.call([a, b, c, d, span.size, f])
+    (:sendfile, :pipe) => none
+    (:sendfile, _) => name.call([a, b, c, span.size, 0, 0])
+    (_, :pipe | :terminal) => on_span(:write, a, span)
+    (:recvfrom, :stream_socket) => on_span(:recvfrom, a, span, d)
+    (:recvmsg, :stream_socket) => on_span(:recvfrom, a, span, c)
     // Once a socket has taken some bytes, the call raises no SIGPIPE.
-    (44, :stream_socket) => on_span(44, a, span, d | no_sigpipe)
-    (46, :stream_socket) => on_span(44, a, span, c | no_sigpipe)
-    (_, :stream_socket) => on_span(44, a, span, no_sigpipe)
+    (:sendto, :stream_socket) => on_span(:sendto, a, span, d | no_sigpipe)
+    (:sendmsg, :stream_socket) => on_span(:sendto, a, span, c | no_sigpipe)
+    (_, :stream_socket) => on_span(:sendto, a, span, no_sigpipe)
     (_, :other) => none
   }
 }
 
-fn on_span(number: Int, descriptor: Int, span: Span, flags: Int = 0) -> Call {
-  Call { is_native: true, number, arguments: [descriptor, span.address, span.size, flags, 0, 0] }
+fn on_span(name: SystemCall, descriptor: Int, span: Span, flags: Int = 0) -> Call {
+  name.call([descriptor, span.address, span.size, flags, 0, 0])
 }
 
 test "the rest of a vector starts inside a span, or at the next one that isn't empty" {

@@ -2,6 +2,7 @@
 // timeout.
 import ./calls { c_int }
 import ./linux { Call, Linux, Task }
+import ./system_calls { name_of }
 
 // `timed_out` is the call's result when its time is up.
 pub data Wait { timeout: Duration?, timed_out: Int }
@@ -17,26 +18,25 @@ const ring_relative = 0x08
 // Returns none if the call isn't one of those.
 pub fn wait_of(process: Task, call: Call) -> Wait? {
   [a, _, c, d, e, _] = call.arguments
-  match call.number {
-    232 | 281 => Wait { timeout: milliseconds(c_int(d)), timed_out: 0 }  // epoll_wait, epoll_pwait
-    441 => until(process, d, 0)  // epoll_pwait2
-    128 => until(process, c, try_again)  // rt_sigtimedwait
-    65 => Wait { timeout: none, timed_out: try_again }  // semop
-    220 => until(process, d, try_again)  // semtimedop
-    208 | 333 => until(process, e, 0)  // io_getevents, io_pgetevents
-    426 => {  // io_uring_enter
+  match try name_of(call) {
+    :epoll_wait | :epoll_pwait => Wait { timeout: milliseconds(c_int(d)), timed_out: 0 }
+    :epoll_pwait2 => until(process, d, 0)
+    :rt_sigtimedwait => until(process, c, try_again)
+    :semop => Wait { timeout: none, timed_out: try_again }
+    :semtimedop => until(process, d, try_again)
+    :io_getevents | :io_pgetevents => until(process, e, 0)
+    :io_uring_enter => {
       is_relative = (d & ring_timeout_flags) == ring_relative
       until(process, if is_relative { Linux.read_words(process, e, 3)[2] } else { 0 }, timer_ended)
     }
-    0 | 19 | 327 => receiving(process, a)                  // read, readv, preadv2
-    45 | 47 | 299 => receiving(process, a)                 // recvfrom, recvmsg, recvmmsg
-    43 | 288 => receiving(process, a)                      // accept, accept4
-    1 | 20 | 328 => sending(process, a)                    // write, writev, pwritev2
-    44 | 46 | 307 | 40 => sending(process, a)              // sendto, sendmsg, sendmmsg, sendfile
-    275 => receiving(process, a) else sending(process, c)  // splice
-    // connect
-    42 if Linux.channel(process, c_int(a)).is_local => sending(process, a)
-    42 => Wait { ..try sending(process, a), timed_out: in_progress }
+    :read | :readv | :preadv2 => receiving(process, a)
+    :recvfrom | :recvmsg | :recvmmsg => receiving(process, a)
+    :accept | :accept4 => receiving(process, a)
+    :write | :writev | :pwritev2 => sending(process, a)
+    :sendto | :sendmsg | :sendmmsg | :sendfile => sending(process, a)
+    :splice => receiving(process, a) else sending(process, c)
+    :connect if Linux.channel(process, c_int(a)).is_local => sending(process, a)
+    :connect => Wait { ..try sending(process, a), timed_out: in_progress }
     else => none
   }
 }
