@@ -218,29 +218,36 @@ The system calls are in src/linux.c, which runs inside the program and outside p
 
 ## What's proved, and what's tested
 
-Proved of the plan, for any recordings:
-- The files that it moves fit in the memory together, whenever the runs start, so long as no more
-  than `--at-once` go at the same time. The need that it gives is the most that they could take up.
-  Each file counts once, at its latest size in whole pages, until its recording says that it's gone.
-- Without `--mixed`, it moves no group that has a lasting file in any run. A lasting file is one that
-  outlives its job.
-- Even with `--mixed`, it moves no group that opens another group's lasting file for writing,
-  renames it or links it, or that's recorded as having a file replaced by one. Nor does it move one
-  whose program renames or links something into its folder from one that counts as another.
-- Each file is in exactly one group.
-- With `--whole`, the files that are made in or below the folder are one group, so they all move or
-  none do. Without `--mixed`, they stay if any program makes a lasting file there, opens one there
-  for writing, or renames or links one into it. Even with `--mixed`, they stay if any program renames
-  or links a folder or a regular file into it from outside.
-- Its saving is the recorded traffic of the scratch files that move, apart from those that were
-  already in memory.
-- Each run's own peak and saving are exactly those of its files that move.
-- No other choice that fits and keeps to these rules would save more, unless the plan says that there
-  were too many choices to try. Even then, it saves as much as any one group could by itself.
+These rules are proved of the plan, for any recordings. Each is a heading among the claims on
+`advise`, in src/advice.stet.
 
-Proved of recording:
-- A recording leaves out some of the sizes that were measured, but that loses no peak and makes none
-  up. So a plan that fits one recording also fits every size that was measured in that run.
+- **It fits.** The files that it moves fit in the memory together, whenever the runs start, so long
+  as no more than `--at-once` go at the same time. The need that it gives is the most that they could
+  take up. Each file counts once, at its latest size in whole pages, until its recording says that
+  it's gone.
+- **Lasting work stays.** It moves no group that's recorded as opening another group's lasting file
+  for writing, renaming it or linking it, or as having a file replaced by one. Without `--mixed`, it
+  also moves no group that has a lasting file in any run. Nor does it then move a `--whole` folder if
+  any program makes a lasting file there, opens one there for writing, or renames or links one of the
+  job's into it.
+- **Nothing arrives.** It moves no group whose program is recorded as renaming or linking something
+  into its folder from one that counts as another. It doesn't move a `--whole` folder if any program
+  is recorded as doing that from outside it. Both hold even with `--mixed`.
+- **Each file is in one group.** With `--whole`, the files that are made in or below the folder all
+  move, or none do.
+- **The figures are exact.** Its saving is the recorded traffic of the scratch files that move, apart
+  from those that were already in memory. Each run's own peak and saving are exactly those of its
+  files that move.
+- **It saves the most.** No other choice that fits and keeps to these rules would save more, unless
+  the plan says that there were too many choices to try. Even then, it saves as much as any one group
+  could by itself.
+
+One rule is proved of recording, by the claims in src/ledger.stet and by `fits_all_that_was_seen` in
+src/proofs/advice.stet.
+
+- **No peak is lost.** A recording leaves out some of the sizes that were measured, but that loses no
+  peak and makes none up. So a plan that fits one recording also fits every size that was measured in
+  that run.
 
 These rules are about the recorded files, each in the group in which it was made. They don't cover
 all that may end up in a folder that you redirect. So these can overflow the memory, or put lasting

@@ -13,7 +13,7 @@ import ./recording {
 }
 import ./timeline { ByteCount, Timeline }
 
-part proofs/advice
+part promises, proofs/advice
 
 // What to do with a group that has both scratch files and files that outlive the job.
 pub type MixedGroups = stay | may_move
@@ -29,36 +29,6 @@ pub table Reason | text: Str {
   no_room        | "doesn't fit beside the chosen groups"
 }
 
-// The traffic that counts as saved when a file moves, in README.md's words.
-pub spec fn scratch_bytes(file: File) -> Int {
-  claim result >= 0
-
-  if file.gone_at is none or file.is_in_memory { return 0 }
-  file.usage.bytes_written + file.usage.bytes_read + min(file.usage.bytes_mapped, file.largest_size)
-}
-
-// The traffic that would be saved if this file were in memory.
-fn file_saving(file: File) -> Int {
-  claim result == scratch_bytes(file)
-  claim if file.gone_at is none { result == 0 }
-
-  if file.outlives_job() or file.is_in_memory { 0 } else { file.traffic() }
-}
-
-pub fn scratch_traffic(group: Group) -> Int {
-  claim result == group.files.sum(file => scratch_bytes(file))
-
-  group.files.sum(file => file_saving(file))
-}
-
-// Neither another group's file nor what arrives from another folder is in this one's peak, so even
-// with `:may_move` there'd be no room for it.
-fn is_held_back(group: Group, mixed: MixedGroups) -> Bool {
-  group.handles_others_work
-    or group.gets_arrivals
-    or (mixed is :stay and group.files.any(file => file.outlives_job()))
-}
-
 // What the student has to plan for.
 pub data Setup { memory: ByteCount, at_once: AtOnce, mixed: MixedGroups }
 
@@ -69,134 +39,26 @@ pub data Share { peak: Int, saving: Int }
 pub data Advice { groups: List<Group>, plan: Plan, shares: List<Share> }
   where plan.chosen.size == groups.size
 
-// The programs and folders that the student is told to redirect.
-pub spec fn Advice.moved(self) -> [Origin] { chosen_origins(@groups, @plan.chosen) }
-
-// The memory that's needed after these events, if these origins are moved. Each file appears once
-// in the sum.
-pub spec fn memory_needed(files: [File], moved: [Origin], events: [Event]) -> Int {
-  range_list(0, files.size)
-    .sum(file => if moved.has(files[file].origin) { memory_after(events, file) } else { 0 })
-}
-
-pub spec fn fits(history: History, moved: [Origin], memory: Int) -> Bool {
-  every count in 0..=history.events.size {
-    memory_needed(history.files, moved, history.events[..count]) <= memory
-  }
-}
-
-// How many events each run has had. It's a spec type so that the counts have no limit.
-pub spec data Timing { counts: List<Int> }
-
-// Whether the runs could be this far through their events at the same time. One that has had none
-// hasn't started, and one that has had them all has finished.
-pub spec fn is_timing(runs: [History], at_once: Int, counts: [Int]) -> Bool {
-  counts.size == runs.size
-    and (every run, count in counts { 0 <= count <= runs[run].events.size })
-    and range_list(0, runs.size).count(run => 0 < counts[run] < runs[run].events.size) <= at_once
-}
-
-pub spec fn memory_needed_by_all(runs: [History], moved: [Origin], counts: [Int]) -> Int {
-  range_list(0, runs.size)
-    .sum(run => memory_needed(runs[run].files, moved, runs[run].events[..counts[run]]))
-}
-
-pub spec fn always_fits(runs: [History], at_once: Int, moved: [Origin], memory: Int) -> Bool {
-  every timing: Timing {
-    if is_timing(runs, at_once, timing.counts) {
-      memory_needed_by_all(runs, moved, timing.counts) <= memory
-    }
-  }
-}
-
-pub spec fn moves_only_scratch(history: History, moved: [Origin]) -> Bool {
-  every number, file in history.files {
-    if moved.has(file.origin) { is_gone_after(history.events, number) }
-  }
-}
-
-pub spec fn leaves_others_work(history: History, moved: [Origin]) -> Bool {
-  every origin in moved {
-    not handles_others_work(history.files, history.events, history.folders, origin)
-  }
-}
-
-pub spec fn lets_nothing_arrive(history: History, moved: [Origin]) -> Bool {
-  every origin in moved { not gets_arrivals(history.events, history.folders, origin) }
-}
-
-pub spec fn traffic_saved(files: [File], moved: [Origin]) -> Int {
-  files.sum(file => if moved.has(file.origin) { scratch_bytes(file) } else { 0 })
-}
-
-// Whether the student could be told to move these origins.
-pub spec fn is_allowed(runs: [History], setup: Setup, moved: [Origin]) -> Bool {
-  always_fits(runs, setup.at_once, moved, setup.memory) and every run in runs {
-    leaves_others_work(run, moved)
-      and lets_nothing_arrive(run, moved)
-      and (setup.mixed is :may_move or moves_only_scratch(run, moved))
-  }
-}
-
-pub spec fn is_share(run: History, moved: [Origin], share: Share) -> Bool {
-  fits(run, moved, share.peak)
-    and not fits(run, moved, share.peak - 1)
-    and share.saving == traffic_saved(run.files, moved)
-}
-
-// Whether each file that's made in or below this folder moves just if the folder's group does.
-pub spec fn moves_as_one(run: History, moved: [Origin], whole: Text) -> Bool {
-  every event in run.events {
-    if event is :made(made) and is_in_or_below(made.origin.folder, whole) {
-      run.files.get(made.file) is some(file)
-        and moved.has(file.origin) == moved.has(whole_group(whole))
-    }
-  }
-}
-
-// Whether any program makes or handles a file that's never gone, in or below this folder.
-pub spec fn has_lasting_work_in(events: [Event], whole: Text) -> Bool {
-  any event in events {
-    match event {
-      :made(made) =>
-        is_in_or_below(made.origin.folder, whole) and not is_gone_after(events, made.file)
-      :handled(handled) =>
-        is_in_or_below(handled.by.folder, whole) and not is_gone_after(events, handled.file)
-      else => false
-    }
-  }
-}
-
-// Whether any program renames or links something from outside this folder, to it or below it.
-pub spec fn has_arrivals_in(events: [Event], whole: Text) -> Bool {
-  any event in events {
-    event is :arrived(arrived)
-      and arrived.by.program != whole_group(whole).program  // No real program has that name.
-      and not is_in_or_below(arrived.from, whole)
-      and (is_in_or_below(arrived.by.folder, whole) or arrived.as_folder == whole)
-  }
-}
-
+// Each heading below is one of the proved rules in README.md. src/promises.stet has their terms.
 pub fn advise(runs: [History], setup: Setup) -> Advice {
+  // It fits.
   claim always_fits(runs, setup.at_once, result.moved(), result.plan.peak)
   claim not always_fits(runs, setup.at_once, result.moved(), result.plan.peak - 1)
   claim result.plan.peak <= setup.memory
+
+  // Lasting work stays. These two hold even with --mixed.
+  claim every run in runs { leaves_others_work(run, result.moved()) }
+  claim every run in runs { moves_nothing_supplanted(run, result.moved()) }
+
+  // These three hold without it. By the last, pointing every program at memory loses nobody's work.
   claim every run in runs {
     if setup.mixed is :stay { moves_only_scratch(run, result.moved()) }
   }
 
-  claim every run in runs { leaves_others_work(run, result.moved()) }
-  claim every run in runs { lets_nothing_arrive(run, result.moved()) }
-  claim result.plan.saving == traffic_saved(all_files(runs), result.moved())
-  claim result.shares.size == runs.size
-    and every number, run in runs { is_share(run, result.moved(), result.shares[number]) }
-
-  claim are_sorted_into(all_files(runs), result.groups)
   claim every run in runs {
-    if run.folders.whole is some(whole) { moves_as_one(run, result.moved(), whole) }
+    if setup.mixed is :stay { moves_no_handler(run, result.moved()) }
   }
 
-  // Pointing every program at memory, as with TMPDIR, loses nobody's work.
   claim every run in runs {
     if setup.mixed is :stay
         and run.folders.whole is some(whole)
@@ -205,45 +67,37 @@ pub fn advise(runs: [History], setup: Setup) -> Advice {
     }
   }
 
-  // Nor does it let in anything that the plan left no room for.
+  // Nothing arrives.
+  claim every run in runs { lets_nothing_arrive(run, result.moved()) }
   claim every run in runs {
     if run.folders.whole is some(whole) and has_arrivals_in(run.events, whole) {
       not result.moved().has(whole_group(whole))
     }
   }
 
-  // Redirecting a program's folder puts no lasting work in memory, whoever's it is.
+  // Each file is in one group.
+  claim are_sorted_into(all_files(runs), result.groups)
   claim every run in runs {
-    every event in run.events {
-      if setup.mixed is :stay and event is :handled(handled) {
-        every origin in result.moved() {
-          not handles_lasting_file(run.events, run.folders, origin, handled)
-        }
-      }
-    }
+    if run.folders.whole is some(whole) { moves_as_one(run, result.moved(), whole) }
   }
 
-  // Nor does it if the lasting work is an input that's renamed over one of the program's files.
-  claim every run in runs {
-    every event in run.events {
-      if event is :supplanted(supplanted) {
-        not result.moved().has(group_after(run.events, run.folders, supplanted.origin))
-      }
-    }
-  }
+  // The figures are exact.
+  claim result.plan.saving == traffic_saved(all_files(runs), result.moved())
+  claim result.shares.size == runs.size
+    and every number, run in runs { is_share(run, result.moved(), result.shares[number]) }
 
-  // A plan that isn't known to be the best still saves as much as any one group could.
-  claim every origin: Origin {
-    if is_allowed(runs, setup, [origin]) {
-      traffic_saved(all_files(runs), [origin]) <= result.plan.saving
-    }
-  }
-
+  // It saves the most, or else as much as any one group could.
   claim if result.plan.is_best {
     every other: List<Origin> {
       if is_allowed(runs, setup, other) {
         traffic_saved(all_files(runs), other) <= result.plan.saving
       }
+    }
+  }
+
+  claim every origin: Origin {
+    if is_allowed(runs, setup, [origin]) {
+      traffic_saved(all_files(runs), [origin]) <= result.plan.saving
     }
   }
 
@@ -301,35 +155,6 @@ fn share_of(run: History, timeline: Timeline, chosen: [Bool]) -> Share {
   Share { peak: peak.bytes, saving: savings.sum() }
 }
 
-// With the ledger's claims, this shows that a choice which fits the recording also fits every size
-// that the ledger saw, including those that it never wrote.
-pub proof fn fits_all_that_was_seen(
-  history: History,
-  written: [Event],
-  seen: [Event],
-  moved: [Origin],
-  memory: Int,
-) {
-  require history.events.first() is some(:started(_)), written.is_prefix_of(history.events[1..])
-  require has_every_peak(written, seen), fits(history, moved, memory)
-  claim every count in 0..=seen.size {
-    memory_needed(history.files, moved, seen[..count]) <= memory
-  }
-
-  prove every count in 0..=seen.size {
-    memory_needed(history.files, moved, seen[..count]) <= memory
-  } by {
-    prove every recorded in 0..=written.size {
-      if is_within(seen[..count], written[..recorded]) {
-        memory_needed(history.files, moved, seen[..count]) <= memory
-      }
-    } by {
-      start_changes_no_size(history.events[0], written[..recorded])
-      smaller_files_need_less(history.files, moved, seen[..count], history.events[..recorded + 1])
-    }
-  }
-}
-
 fn choose(grouping: Grouping, memory: ByteCount, mixed: MixedGroups) -> Plan {
   claim result.chosen.size == grouping.groups.size
   claim grouping.queue.needs(result.chosen, result.peak)
@@ -369,6 +194,27 @@ fn choose(grouping: Grouping, memory: ByteCount, mixed: MixedGroups) -> Plan {
   }
 
   planner.plan(grouping.queue, savings, memory)
+}
+
+// The traffic that would be saved if this file were in memory.
+fn file_saving(file: File) -> Int {
+  claim result == scratch_bytes(file)
+
+  if file.outlives_job() or file.is_in_memory { 0 } else { file.traffic() }
+}
+
+pub fn scratch_traffic(group: Group) -> Int {
+  claim result == group.files.sum(file => scratch_bytes(file))
+
+  group.files.sum(file => file_saving(file))
+}
+
+// Neither another group's file nor what arrives from another folder is in this one's peak, so even
+// with `:may_move` there'd be no room for it.
+fn is_held_back(group: Group, mixed: MixedGroups) -> Bool {
+  group.handles_others_work
+    or group.gets_arrivals
+    or (mixed is :stay and group.files.any(file => file.outlives_job()))
 }
 
 // Explains why a group that wasn't chosen stays where it is.

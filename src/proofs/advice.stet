@@ -291,6 +291,35 @@ proof fn single_carries_over(
   }
 }
 
+// With the ledger's claims, this shows that a choice which fits the recording also fits every size
+// that the ledger saw, including those that it never wrote.
+pub proof fn fits_all_that_was_seen(
+  history: History,
+  written: [Event],
+  seen: [Event],
+  moved: [Origin],
+  memory: Int,
+) {
+  require history.events.first() is some(:started(_)), written.is_prefix_of(history.events[1..])
+  require has_every_peak(written, seen), fits(history, moved, memory)
+  claim every count in 0..=seen.size {
+    memory_needed(history.files, moved, seen[..count]) <= memory
+  }
+
+  prove every count in 0..=seen.size {
+    memory_needed(history.files, moved, seen[..count]) <= memory
+  } by {
+    prove every recorded in 0..=written.size {
+      if is_within(seen[..count], written[..recorded]) {
+        memory_needed(history.files, moved, seen[..count]) <= memory
+      }
+    } by {
+      start_changes_no_size(history.events[0], written[..recorded])
+      smaller_files_need_less(history.files, moved, seen[..count], history.events[..recorded + 1])
+    }
+  }
+}
+
 proof fn start_changes_no_size(start: Event, events: [Event]) {
   require start is :started(_)
   claim every file: Size {
