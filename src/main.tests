@@ -1,50 +1,21 @@
 // These tests run the real main on a simulated machine, with recordings that are written by hand.
 import server/scenarios { CommandResult, run_command }
-import ./recording {
-  Arrived, Event, FolderGone, Gap, Gone, Handled, Made, Missed, Origin, Resized, Usage, Used,
+import ./recording { Event, Gap, Missed, Usage }
+import ./sample_events {
+  arrived, folder_gone, gone, handled, made, mib, render_events, usage, written,
 }
 import ./samples { recording_of }
 
-const mib = 1 << 20
-
-fn made(file: Size, ms: Size, program: Str, folder: Str, size: Size, usage: Usage) -> List<Event> {
-  origin = Origin { program: "/bin/{program}", folder }
-  is_in_memory = folder == "/dev/shm"
-  [
-    :made(Made { file, at: ms * 1000, origin, name: "f{file}", is_in_memory }),
-    :resized(Resized { file, size }),
-    :used(Used { file, usage }),
-  ]
-}
-
-fn gone(file: Size, ms: Size) -> List<Event> { [:gone(Gone { file, at: ms * 1000 })] }
-
-fn usage(written: Size, read_back: Size) -> Usage {
-  Usage { bytes_written: written * mib, bytes_read: read_back * mib }
-}
-
-// The tiles overlap the shadow map, and both are gone before the encoder starts. The renderer's
-// output is in the same folder as one of its temporary files.
-fn render_events() -> List<Event> {
-  made(0, 0, "render", "/tmp", 4 * mib, Usage { ..usage(4, 12), was_nameless: true })
-    + made(1, 10, "render", "/tmp", 2 * mib, usage(2, 2))
-    + made(2, 20, "shade", "/tmp", 5 * mib, Usage { bytes_mapped: 10 * mib })
-    + gone(1, 30)
-    + gone(2, 40)
-    + gone(0, 1500)
-    + made(3, 1600, "encode", "/tmp", 8 * mib, usage(8, 0))
-    + gone(3, 1700)
-    + made(4, 1700, "render", "/work", mib, usage(1, 1))
-    + gone(4, 1800)
-    + made(5, 1800, "render", "/work", 3 * mib, usage(3, 0))
-    + made(6, 1900, "encode", "/dev/shm", mib, usage(1, 0))
-    + gone(6, 1950)
+// Runs `check` on a machine that has these recordings, each under its name.
+fn with_recordings(recordings: [(Text, Text)], check: fn()) {
+  scenarios.run(main, autostart: false, () => {
+    for (name, recording) in recordings { scenarios.write_file(name, recording) }
+    check()
+  })
 }
 
 fn expect_run(recording: Str, arguments: Str, expected: CommandResult) {
-  scenarios.run(main, autostart: false, files: [("job", recording)], () => {
-    expect run_command(arguments) == expected
-  })
+  with_recordings([("job", recording)], () => { expect run_command(arguments) == expected })
 }
 
 fn expect_output(recording: Str, arguments: Str, output: Str) {
@@ -117,7 +88,7 @@ const commands: List<Text> = ["report job", "report job --files", "plan job --me
 test "every command warns of every kind of gap" with scenarios {
   gap = each(Gap.all)
   recording = recording_of(render_events() + [:missed(Missed { gap })])
-  scenarios.run(main, autostart: false, files: [("job", recording)], () => {
+  with_recordings([("job", recording)], () => {
     for command in commands {
       expect run_command(command).stdout.lines()[1] == "Warning: {gap.warning}."
     }
@@ -245,10 +216,6 @@ test "a group of outputs, or of idle files, never moves" with scenarios {
   )
 }
 
-fn handled(file: Size, program: Str, folder: Str) -> List<Event> {
-  [:handled(Handled { file, by: Origin { program: "/bin/{program}", folder } })]
-}
-
 test "a group that handles another's lasting work stays, even with --mixed" with scenarios {
   events = made(0, 0, "render", "/work", mib, usage(1, 0))
     + made(1, 0, "render", "/out", mib, usage(3, 0))
@@ -278,10 +245,6 @@ test "a group that handles another's lasting work stays, even with --mixed" with
       That saves about 2.0 MiB of the 5.0 MiB of scratch traffic.
       """,
   )
-}
-
-fn arrived(program: Str, from: Str, folder: Str) -> List<Event> {
-  [:arrived(Arrived { from, by: Origin { program: "/bin/{program}", folder } })]
 }
 
 test "a group that gets files from elsewhere stays, and only lasting work is a better reason"
@@ -344,7 +307,7 @@ test "each peak that's printed is enough, and within a tenth of what's needed" (
 ) with scenarios {
   size = Size((pages * 4096) << (scale % 20))
   recording = recording_of(made(0, 0, "render", "/tmp", size, usage(1, 0)) + gone(0, 5))
-  scenarios.run(main, autostart: false, files: [("job", recording)], () => {
+  with_recordings([("job", recording)], () => {
     table = run_command("report job").stdout.lines()
     plan = run_command("plan job -m {size}").stdout.lines()
     peaks = [
@@ -358,56 +321,43 @@ test "each peak that's printed is enough, and within a tenth of what's needed" (
 }
 
 test "the memory has to be a size" with scenarios {
-  scenarios.run(main, autostart: false, files: [("job", recording_of([]))], () => {
+  with_recordings([("job", recording_of([]))], () => {
     expect run_command("plan job {each("", "--memory=lots", "--memory=-1")}").exit_code == 2
   })
 }
 
-// A queue of runs. These are the recordings of one renderer, with its folders in /proj.
-
-fn written(file: Size, folder: Str, size: Size) -> List<Event> {
-  made(file, 0, "render", "/proj/{folder}", size * mib, usage(size, 0))
-}
+// A queue of runs.
 
 fn both_at_once(tiles: Size, cache: Size) -> List<Event> {
-  written(0, "tiles", tiles) + written(1, "cache", cache) + gone(0, 0) + gone(1, 0)
+  written(0, "render", "/p/tiles", tiles)
+    + written(1, "render", "/p/cache", cache)
+    + gone(0)
+    + gone(1)
 }
 
-fn folder_gone(folder: Str, within: Str) -> List<Event> {
-  [:folder_gone(FolderGone { folder, within })]
-}
-
-fn queue_recordings() -> List<(Text, Text)> {
-  b = recording_of(both_at_once(1, 7))
-  copied = made(0, 0, "cp", "/proj/cache", mib, usage(1, 0))
+// One renderer's runs, which share the folders in /p.
+fn renders() -> List<(Text, Text)> {
+  big_cache = recording_of(both_at_once(1, 7))
+  in_turn =
+    written(0, "render", "/p/tiles", 4) + gone(0) + written(1, "render", "/p/cache", 4) + gone(1)
+  edits_copy = written(0, "cp", "/p/cache", 1) + handled(0, "render", "/p/cache")
+  removes_tiles =
+    written(0, "render", "/p/tiles/part", 20) + gone(0) + folder_gone("/p/tiles/part", "/p")
+  moves_to_tiles = written(0, "render", "/p/cache", 1) + handled(0, "render", "/p/tiles")
+  half_limit = made(0, 0, "render", "/tmp", 0, Usage { bytes_read: 1 << 61 }) + gone(0)
   [
-    ("a", recording_of(both_at_once(6, 2))),
-    ("b", b),
-    ("c", recording_of(written(0, "tiles", 4) + gone(0, 0) + written(1, "cache", 4) + gone(1, 0))),
-    ("d", recording_of(written(0, "tiles", 9))),
-    ("e", recording_of(copied + handled(0, "render", "/proj/cache"))),
-    (
-      "f",
-      recording_of(
-        written(0, "tiles/part", 20) + gone(0, 0) + folder_gone("/proj/tiles/part", "/proj")
-      ),
-    ),
-    ("g", recording_of(written(0, "cache", 1) + handled(0, "render", "/proj/tiles"))),
-    (
-      "half",
-      recording_of(made(0, 0, "render", "/tmp", 0, Usage { bytes_read: 1 << 61 }) + gone(0, 0)),
-    ),
+    ("big_tiles", recording_of(both_at_once(6, 2))),
+    ("big_cache", big_cache),
+    ("in_turn", recording_of(in_turn)),
+    ("keeps_tile", recording_of(written(0, "render", "/p/tiles", 9))),
+    ("edits_copy", recording_of(edits_copy)),
+    ("removes_tiles", recording_of(removes_tiles)),
+    ("moves_to_tiles", recording_of(moves_to_tiles)),
+    ("half_limit", recording_of(half_limit)),
     ("failed", recording_of([], exit_code: 3)),
     ("gap\n", recording_of([:missed(Missed { gap: :async_io })])),
-    ("short", b.lines()[..3].join("\n")),
+    ("short", big_cache.lines()[..3].join("\n")),
   ]
-}
-
-fn with_queue(check: fn()) {
-  scenarios.run(main, autostart: false, () => {
-    for (name, recording) in queue_recordings() { scenarios.write_file(name, recording) }
-    check()
-  })
 }
 
 // Returns the lines that follow the runs' own, with one space between their words.
@@ -416,29 +366,29 @@ fn planned(arguments: Str) -> List<Text> {
   expect ran.exit_code == 0 and ran.stderr == ""
   lines = ran.stdout.lines().filter(line => not line.is_empty() and not line.starts_with("Job"))
   lines
-    .map(line => line.words().list().join(" ").replace("/bin/", "").replace("/proj/", ""))
+    .map(line => line.words().list().join(" ").replace("/bin/", ""))
     .filter(line => not line.starts_with("FILES") and not line.starts_with("PEAK"))
 }
 
 test "a queue's plan has a line and a row for each run" with scenarios {
-  with_queue(() => {
-    expect run_command("plan a b -m 7M") == CommandResult {
+  with_recordings(renders(), () => {
+    expect run_command("plan big_tiles big_cache -m 7M") == CommandResult {
       stdout: """
-        Job a: render hall.scene (2.0 s)
-        Job b: render hall.scene (2.0 s)
+        Job big_tiles: render hall.scene (2.0 s)
+        Job big_cache: render hall.scene (2.0 s)
 
         Move into memory:
         FILES     PEAK  TRAFFIC  PROGRAM      FOLDER
-            2  7.0 MiB  9.0 MiB  /bin/render  /proj/cache
+            2  7.0 MiB  9.0 MiB  /bin/render  /p/cache
 
         Leave in place:
-        FILES     PEAK  TRAFFIC  PROGRAM      FOLDER       WHY
-            2  6.0 MiB  7.0 MiB  /bin/render  /proj/tiles  doesn't fit beside the chosen groups
+        FILES     PEAK  TRAFFIC  PROGRAM      FOLDER    WHY
+            2  6.0 MiB  7.0 MiB  /bin/render  /p/tiles  doesn't fit beside the chosen groups
 
         Each run:
            PEAK    SAVED  RECORDING
-        2.0 MiB  2.0 MiB  a
-        7.0 MiB  7.0 MiB  b
+        2.0 MiB  2.0 MiB  big_tiles
+        7.0 MiB  7.0 MiB  big_cache
 
         With up to 1 running at once, they need 7.0 MiB of the 7.0 MiB allowed.
         That saves about 9.0 MiB of the 16.0 MiB of scratch traffic.
@@ -449,41 +399,41 @@ test "a queue's plan has a line and a row for each run" with scenarios {
 }
 
 test "runs that take turns share the memory" with scenarios {
-  with_queue(() => {
-    expect planned("a b -m 8M") == [
+  with_recordings(renders(), () => {
+    expect planned("big_tiles big_cache -m 8M") == [
       "Move into memory:",
-      "2 7.0 MiB 9.0 MiB render cache",
-      "2 6.0 MiB 7.0 MiB render tiles",
+      "2 7.0 MiB 9.0 MiB render /p/cache",
+      "2 6.0 MiB 7.0 MiB render /p/tiles",
       "Each run:",
-      "8.0 MiB 8.0 MiB a",
-      "8.0 MiB 8.0 MiB b",
+      "8.0 MiB 8.0 MiB big_tiles",
+      "8.0 MiB 8.0 MiB big_cache",
       "With up to 1 running at once, they need 8.0 MiB of the 8.0 MiB allowed.",
       "That saves about 16.0 MiB of the 16.0 MiB of scratch traffic.",
     ]
-    expect planned("a b -m 6M")[..5] == [
+    expect planned("big_tiles big_cache -m 6M")[..5] == [
       "Move into memory:",
-      "2 6.0 MiB 7.0 MiB render tiles",
+      "2 6.0 MiB 7.0 MiB render /p/tiles",
       "Leave in place:",
-      "2 7.0 MiB 9.0 MiB render cache too large by itself",
+      "2 7.0 MiB 9.0 MiB render /p/cache too large by itself",
       "Each run:",
     ]
   })
 }
 
 test "runs that overlap need room for each one's peak" with scenarios {
-  with_queue(() => {
-    expect planned("a b --at-once 2 -m 16M").last_items(2) == [
+  with_recordings(renders(), () => {
+    expect planned("big_tiles big_cache --at-once 2 -m 16M").last_items(2) == [
       "With up to 2 running at once, they need 16.0 MiB of the 16.0 MiB allowed.",
       "That saves about 16.0 MiB of the 16.0 MiB of scratch traffic.",
     ]
-    expect planned("a b --at-once 2 -m 8M") == [
+    expect planned("big_tiles big_cache --at-once 2 -m 8M") == [
       "Move into memory:",
-      "2 7.0 MiB 7.0 MiB render tiles",
+      "2 7.0 MiB 7.0 MiB render /p/tiles",
       "Leave in place:",
-      "2 9.0 MiB 9.0 MiB render cache too large by itself",
+      "2 9.0 MiB 9.0 MiB render /p/cache too large by itself",
       "Each run:",
-      "6.0 MiB 6.0 MiB a",
-      "1.0 MiB 1.0 MiB b",
+      "6.0 MiB 6.0 MiB big_tiles",
+      "1.0 MiB 1.0 MiB big_cache",
       "With up to 2 running at once, they need 7.0 MiB of the 8.0 MiB allowed.",
       "That saves about 7.0 MiB of the 16.0 MiB of scratch traffic.",
     ]
@@ -491,10 +441,12 @@ test "runs that overlap need room for each one's peak" with scenarios {
 }
 
 test "a recording that's named twice is two runs, in any order" with scenarios {
-  with_queue(() => {
-    lines = planned("{each("a a b", "b a a")} --at-once 2 -m 12M")
+  with_recordings(renders(), () => {
+    lines = planned(
+      "{each("big_tiles big_tiles big_cache", "big_cache big_tiles big_tiles")} --at-once 2 -m 12M"
+    )
     expect lines[..3]
-      == ["Move into memory:", "3 12.0 MiB 13.0 MiB render tiles", "Leave in place:"]
+      == ["Move into memory:", "3 12.0 MiB 13.0 MiB render /p/tiles", "Leave in place:"]
     expect lines.last_items(2) == [
       "With up to 2 running at once, they need 12.0 MiB of the 12.0 MiB allowed.",
       "That saves about 13.0 MiB of the 24.0 MiB of scratch traffic.",
@@ -503,14 +455,14 @@ test "a recording that's named twice is two runs, in any order" with scenarios {
 }
 
 test "groups that take turns in each run still share the memory when runs overlap" with scenarios {
-  with_queue(() => {
-    expect planned("c c --at-once 2 -m 8M") == [
+  with_recordings(renders(), () => {
+    expect planned("in_turn in_turn --at-once 2 -m 8M") == [
       "Move into memory:",
-      "2 8.0 MiB 8.0 MiB render tiles",
-      "2 8.0 MiB 8.0 MiB render cache",
+      "2 8.0 MiB 8.0 MiB render /p/tiles",
+      "2 8.0 MiB 8.0 MiB render /p/cache",
       "Each run:",
-      "4.0 MiB 8.0 MiB c",
-      "4.0 MiB 8.0 MiB c",
+      "4.0 MiB 8.0 MiB in_turn",
+      "4.0 MiB 8.0 MiB in_turn",
       "With up to 2 running at once, they need 8.0 MiB of the 8.0 MiB allowed.",
       "That saves about 16.0 MiB of the 16.0 MiB of scratch traffic.",
     ]
@@ -519,55 +471,60 @@ test "groups that take turns in each run still share the memory when runs overla
 
 test "a lasting file in any run makes its group mixed, and stays until the queue ends"
     with scenarios {
-  with_queue(() => {
-    expect planned("a d -m 64M")[..4] == [
+  with_recordings(renders(), () => {
+    expect planned("big_tiles keeps_tile -m 64M")[..4] == [
       "Move into memory:",
-      "1 2.0 MiB 2.0 MiB render cache",
+      "1 2.0 MiB 2.0 MiB render /p/cache",
       "Leave in place:",
-      "2 15.0 MiB 6.0 MiB render tiles some of its files outlive the job (see --mixed)",
+      "2 15.0 MiB 6.0 MiB render /p/tiles some of its files outlive the job (see --mixed)",
     ]
-    expect planned("a d --mixed -m 17M").last_items(5) == [
-      "8.0 MiB 8.0 MiB a",
-      "9.0 MiB 0 B d",
+    expect planned("big_tiles keeps_tile --mixed -m 17M").last_items(5) == [
+      "8.0 MiB 8.0 MiB big_tiles",
+      "9.0 MiB 0 B keeps_tile",
       "With up to 1 running at once, they need 17.0 MiB of the 17.0 MiB allowed.",
       "That saves about 8.0 MiB of the 8.0 MiB of scratch traffic.",
-      "Warning: copy out the 1 file left by render in tiles.",
+      "Warning: copy out the 1 file left by render in /p/tiles.",
     ]
-    expect planned("a d --mixed -m 16M").last_items(3) == [
+    expect planned("big_tiles keeps_tile --mixed -m 16M").last_items(3) == [
       "With up to 1 running at once, they need 15.0 MiB of the 16.0 MiB allowed.",
       "That saves about 6.0 MiB of the 8.0 MiB of scratch traffic.",
-      "Warning: copy out the 1 file left by render in tiles.",
+      "Warning: copy out the 1 file left by render in /p/tiles.",
     ]
-    expect planned("a d d --mixed -m 26M").last_items(3) == [
+    expect planned("big_tiles keeps_tile keeps_tile --mixed -m 26M").last_items(3) == [
       "With up to 1 running at once, they need 26.0 MiB of the 26.0 MiB allowed.",
       "That saves about 8.0 MiB of the 8.0 MiB of scratch traffic.",
-      "Warning: copy out the 2 files left by render in tiles.",
+      "Warning: copy out the 2 files left by render in /p/tiles.",
     ]
   })
 }
 
 test "a group stays if it handles another's lasting work in any run" with scenarios {
-  with_queue(() => {
-    expect planned("{each("a e", "e a")} -m 64M {each("", "--mixed")}")[..6] == [
-      "Move into memory:",
-      "1 6.0 MiB 6.0 MiB render tiles",
-      "Leave in place:",
-      "1 2.0 MiB 2.0 MiB render cache it handles another group's lasting work",
-      "1 1.0 MiB 0 B cp cache its files outlive the job",
-      "Each run:",
-    ]
+  with_recordings(renders(), () => {
+    expect planned(
+      "{each("big_tiles edits_copy", "edits_copy big_tiles")} -m 64M {each("", "--mixed")}"
+    )[..6]
+      == [
+        "Move into memory:",
+        "1 6.0 MiB 6.0 MiB render /p/tiles",
+        "Leave in place:",
+        "1 2.0 MiB 2.0 MiB render /p/cache it handles another group's lasting work",
+        "1 1.0 MiB 0 B cp /p/cache its files outlive the job",
+        "Each run:",
+      ]
   })
 }
 
 test "a folder that's gone in one run is still there if it's a group's in another" with scenarios {
-  with_queue(() => {
-    expect planned("f -m 64M")[..2] == ["Move into memory:", "1 20.0 MiB 20.0 MiB render /proj"]
-    expect planned("f f -m 64M")[..2] == ["Move into memory:", "2 20.0 MiB 40.0 MiB render /proj"]
-    expect planned("{each("a f", "f a")} -m 8M")[..5] == [
+  with_recordings(renders(), () => {
+    expect planned("removes_tiles -m 64M")[..2]
+      == ["Move into memory:", "1 20.0 MiB 20.0 MiB render /p"]
+    expect planned("removes_tiles removes_tiles -m 64M")[..2]
+      == ["Move into memory:", "2 20.0 MiB 40.0 MiB render /p"]
+    expect planned("{each("big_tiles removes_tiles", "removes_tiles big_tiles")} -m 8M")[..5] == [
       "Move into memory:",
-      "1 2.0 MiB 2.0 MiB render cache",
+      "1 2.0 MiB 2.0 MiB render /p/cache",
       "Leave in place:",
-      "2 20.0 MiB 26.0 MiB render tiles too large by itself",
+      "2 20.0 MiB 26.0 MiB render /p/tiles too large by itself",
       "Each run:",
     ]
   })
@@ -575,21 +532,22 @@ test "a folder that's gone in one run is still there if it's a group's in anothe
 
 test "a run that only renames lasting work into a folder holds it back where it's gone"
     with scenarios {
-  with_queue(() => {
-    expect planned("{each("f g", "g f")} -m 64M") == [
-      "Leave in place:",
-      "1 20.0 MiB 20.0 MiB render tiles it handles another group's lasting work",
-      "1 1.0 MiB 0 B render cache its files outlive the job",
-      "Nothing is worth moving into 64.0 MiB of memory.",
-    ]
+  with_recordings(renders(), () => {
+    expect planned("{each("removes_tiles moves_to_tiles", "moves_to_tiles removes_tiles")} -m 64M")
+      == [
+        "Leave in place:",
+        "1 20.0 MiB 20.0 MiB render /p/tiles it handles another group's lasting work",
+        "1 1.0 MiB 0 B render /p/cache its files outlive the job",
+        "Nothing is worth moving into 64.0 MiB of memory.",
+      ]
   })
 }
 
 test "if nothing moves, there's no table of runs" with scenarios {
-  with_queue(() => {
-    expect planned("d d -m 64M") == [
+  with_recordings(renders(), () => {
+    expect planned("keeps_tile keeps_tile -m 64M") == [
       "Leave in place:",
-      "2 18.0 MiB 0 B render tiles its files outlive the job",
+      "2 18.0 MiB 0 B render /p/tiles its files outlive the job",
       "Nothing is worth moving into 64.0 MiB of memory.",
     ]
     expect planned("failed failed -m 64M").last() == "The job made no files."
@@ -597,15 +555,15 @@ test "if nothing moves, there's no table of runs" with scenarios {
 }
 
 test "one run at once changes nothing for one recording" with scenarios {
-  with_queue(() => {
-    expect run_command("plan a --at-once 1 -m 8M") == run_command("plan a -m 8M")
+  with_recordings(renders(), () => {
+    expect run_command("plan big_tiles --at-once 1 -m 8M") == run_command("plan big_tiles -m 8M")
   })
 }
 
 test "each run's warnings are under its own line, which its name can't break" with scenarios {
-  with_queue(() => {
-    expect run_command("plan a failed 'gap\n' -m 8M").stdout.lines()[..6] == [
-      "Job a: render hall.scene (2.0 s)",
+  with_recordings(renders(), () => {
+    expect run_command("plan big_tiles failed 'gap\n' -m 8M").stdout.lines()[..6] == [
+      "Job big_tiles: render hall.scene (2.0 s)",
       "Job failed: render hall.scene (2.0 s)",
       "Warning: the job exited with 3, so a full run may need more.",
       "Job gap\u{FFFD}: render hall.scene (2.0 s)",
@@ -616,82 +574,73 @@ test "each run's warnings are under its own line, which its name can't break" wi
 }
 
 test "a queue gets no plan if one of its recordings is refused or missing" with scenarios {
-  with_queue(() => {
-    expect run_command("plan a short b -m 8M") == CommandResult {
+  with_recordings(renders(), () => {
+    expect run_command("plan big_tiles short big_cache -m 8M") == CommandResult {
       exit_code: 125,
       stderr: "scratch: short: line 3: the recording stops before the job's end\n",
     }
 
-    expect run_command("plan a other -m 8M")
+    expect run_command("plan big_tiles other -m 8M")
       == CommandResult { exit_code: 125, stderr: "scratch: other: no such file or folder\n" }
   })
 }
 
 test "recordings are refused if together they pass 4 EiB" with scenarios {
-  with_queue(() => {
-    expect planned("half half -m 1M").last()
+  with_recordings(renders(), () => {
+    expect planned("half_limit half_limit -m 1M").last()
       == "That saves about 4.0 EiB of the 4.0 EiB of scratch traffic."
-    expect run_command("plan half half {each("a", "half half half")} -m 1M") == CommandResult {
-      exit_code: 125,
-      stderr: "scratch: the recordings together: the sizes add up to more than 4 EiB\n",
-    }
+    expect run_command(
+      "plan half_limit half_limit {each("big_tiles", "half_limit half_limit half_limit")} -m 1M"
+    )
+      == CommandResult {
+        exit_code: 125,
+        stderr: "scratch: the recordings together: the sizes add up to more than 4 EiB\n",
+      }
   })
 }
 
 test "the runs at once have to be from 1 to the number of recordings" with scenarios {
-  with_queue(() => {
-    ran = run_command("plan a b -m 8M --at-once={each("0", "3", "1.5", "-1", "9".repeat(30))}")
+  with_recordings(renders(), () => {
+    ran = run_command(
+      "plan big_tiles big_cache -m 8M --at-once={each("0", "3", "1.5", "-1", "9".repeat(30))}"
+    )
     expect ran.exit_code == 2 and ran.stdout == ""
     expect ran.stderr.contains("name a recording once for each run")
     expect run_command("plan -m 8M").exit_code == 2
   })
 }
 
-// Moving a whole folder. These jobs have their folders in /p.
+// Moving a whole folder.
 
-fn wrote(file: Size, program: Str, folder: Str, size: Size) -> List<Event> {
-  made(file, 0, program, folder, size * mib, usage(size, 0))
-}
-
-fn with_jobs(check: fn()) {
-  all_gone = gone(0, 0) + gone(1, 0) + gone(2, 0)
-  spilled = wrote(0, "cp", "/p/spill", 6) + gone(0, 0) + wrote(1, "cp", "/p", 1)
-  jobs: List<(Text, List<Event>)> = [
-    (
-      "s",
-      wrote(0, "cp", "/p/t", 6)
-        + wrote(1, "dd", "/p/t", 4)
-        + wrote(2, "dd", "/p/cache", 3)
-        + all_gone,
-    ),
-    ("u", wrote(0, "cp", "/p/t", 6) + gone(0, 0) + wrote(1, "dd", "/p/t", 4) + gone(1, 0)),
-    (
-      "v",
-      wrote(0, "cp", "/p/t", 2)
-        + wrote(1, "dd", "/p/t/sub", 3)
-        + wrote(2, "cp", "/p/t2", 1)
-        + all_gone,
-    ),
-    ("w", spilled + folder_gone("/p/spill", "/p")),
-    ("kept", wrote(0, "tar", "/p/t/sub", 1) + handled(0, "dd", "/p/t")),
-    ("moved_in", wrote(0, "tar", "/p", 1) + handled(0, "mv", "/p/t/sub")),
-    ("empty", []),
+// Jobs whose programs share the folders in /p.
+fn pipelines() -> List<(Text, Text)> {
+  all_gone = gone(0) + gone(1) + gone(2)
+  together =
+    written(0, "cp", "/p/t", 6) + written(1, "dd", "/p/t", 4) + written(2, "dd", "/p/cache", 3)
+  in_turn = written(0, "cp", "/p/t", 6) + gone(0) + written(1, "dd", "/p/t", 4) + gone(1)
+  nested =
+    written(0, "cp", "/p/t", 2) + written(1, "dd", "/p/t/sub", 3) + written(2, "cp", "/p/t2", 1)
+  spilled = written(0, "cp", "/p/spill", 6) + gone(0) + written(1, "cp", "/p", 1)
+  [
+    ("together", recording_of(together + all_gone)),
+    ("in_turn", recording_of(in_turn)),
+    ("nested", recording_of(nested + all_gone)),
+    ("removes_spill", recording_of(spilled + folder_gone("/p/spill", "/p"))),
+    ("keeps_file", recording_of(written(0, "tar", "/p/t/sub", 1) + handled(0, "dd", "/p/t"))),
+    ("moves_work_in", recording_of(written(0, "tar", "/p", 1) + handled(0, "mv", "/p/t/sub"))),
+    ("empty", recording_of([])),
   ]
-  scenarios.run(main, autostart: false, () => {
-    for (name, events) in jobs { scenarios.write_file(name, recording_of(events)) }
-    check()
-  })
 }
 
 test "a whole folder is one row, and isn't moved in part" with scenarios {
-  with_jobs(() => {
-    expect planned("s -m 9M")[..4] == [
+  with_recordings(pipelines(), () => {
+    expect planned("together -m 9M")[..4] == [
       "Move into memory:",
       "1 6.0 MiB 6.0 MiB cp /p/t",
       "1 3.0 MiB 3.0 MiB dd /p/cache",
       "Leave in place:",
     ]
-    expect run_command("plan s -m 9M --whole /p/t") == CommandResult {
+    expect run_command("plan together -m 9M --whole /p/t") == CommandResult {
       stdout: """
         Job: render hall.scene (2.0 s)
 
@@ -712,8 +661,8 @@ test "a whole folder is one row, and isn't moved in part" with scenarios {
 }
 
 test "a whole folder competes for memory like any other group" with scenarios {
-  with_jobs(() => {
-    expect planned("s --whole /p/t -m 10M") == [
+  with_recordings(pipelines(), () => {
+    expect planned("together --whole /p/t -m 10M") == [
       "Move into memory:",
       "2 10.0 MiB 10.0 MiB (all) /p/t",
       "Leave in place:",
@@ -721,7 +670,7 @@ test "a whole folder competes for memory like any other group" with scenarios {
       "Together they peak at 10.0 MiB of the 10.0 MiB allowed.",
       "That saves about 10.0 MiB of the 13.0 MiB of scratch traffic.",
     ]
-    expect planned("s --whole /p/t -m 13M")[..4] == [
+    expect planned("together --whole /p/t -m 13M")[..4] == [
       "Move into memory:",
       "2 10.0 MiB 10.0 MiB (all) /p/t",
       "1 3.0 MiB 3.0 MiB dd /p/cache",
@@ -731,8 +680,8 @@ test "a whole folder competes for memory like any other group" with scenarios {
 }
 
 test "programs that take turns in a whole folder share its memory" with scenarios {
-  with_jobs(() => {
-    expect planned("u --whole /p/t -m 6M")[..2]
+  with_recordings(pipelines(), () => {
+    expect planned("in_turn --whole /p/t -m 6M")[..2]
       == ["Move into memory:", "2 6.0 MiB 10.0 MiB (all) /p/t"]
   })
 }
@@ -750,8 +699,8 @@ test "a whole folder takes in those below it, and slashes at its end are ignored
     ),
     ("/", ["3 6.0 MiB 6.0 MiB (all) /"]),
   )
-  with_jobs(() => {
-    expect planned("v --whole {folder}{each("", "/", "//")} -m 64M")
+  with_recordings(pipelines(), () => {
+    expect planned("nested --whole {folder}{each("", "/", "//")} -m 64M")
       == ["Move into memory:"] + rows + [
         "Together they peak at 6.0 MiB of the 64.0 MiB allowed.",
         "That saves about 6.0 MiB of the 6.0 MiB of scratch traffic.",
@@ -760,9 +709,10 @@ test "a whole folder takes in those below it, and slashes at its end are ignored
 }
 
 test "a whole folder that the job removes isn't counted with its parent" with scenarios {
-  with_jobs(() => {
-    expect planned("w -m 64M").last() == "Nothing is worth moving into 64.0 MiB of memory."
-    expect planned("w -m 64M --whole /p/spill") == [
+  with_recordings(pipelines(), () => {
+    expect planned("removes_spill -m 64M").last()
+      == "Nothing is worth moving into 64.0 MiB of memory."
+    expect planned("removes_spill -m 64M --whole /p/spill") == [
       "Move into memory:",
       "1 6.0 MiB 6.0 MiB (all) /p/spill",
       "Leave in place:",
@@ -774,29 +724,29 @@ test "a whole folder that the job removes isn't counted with its parent" with sc
 }
 
 test "a whole folder is one group in every run of a queue" with scenarios {
-  with_jobs(() => {
-    expect planned("s u --at-once 2 --whole /p/t -m 16M") == [
+  with_recordings(pipelines(), () => {
+    expect planned("together in_turn --at-once 2 --whole /p/t -m 16M") == [
       "Move into memory:",
       "4 16.0 MiB 20.0 MiB (all) /p/t",
       "Leave in place:",
       "1 3.0 MiB 3.0 MiB dd /p/cache doesn't fit beside the chosen groups",
       "Each run:",
-      "10.0 MiB 10.0 MiB s",
-      "6.0 MiB 10.0 MiB u",
+      "10.0 MiB 10.0 MiB together",
+      "6.0 MiB 10.0 MiB in_turn",
       "With up to 2 running at once, they need 16.0 MiB of the 16.0 MiB allowed.",
       "That saves about 20.0 MiB of the 23.0 MiB of scratch traffic.",
     ]
-    expect planned("s v --whole /p/t2 -m 64M").has("1 1.0 MiB 1.0 MiB (all) /p/t2")
+    expect planned("together nested --whole /p/t2 -m 64M").has("1 1.0 MiB 1.0 MiB (all) /p/t2")
   })
 }
 
 test "any program's lasting file makes a whole folder mixed" with scenarios {
-  with_jobs(() => {
-    expect planned("u kept --whole /p/t -m 64M")[..2] == [
+  with_recordings(pipelines(), () => {
+    expect planned("in_turn keeps_file --whole /p/t -m 64M")[..2] == [
       "Leave in place:",
       "3 7.0 MiB 10.0 MiB (all) /p/t some of its files outlive the job (see --mixed)",
     ]
-    expect planned("u kept --whole /p/t -m 64M --mixed").last_items(3) == [
+    expect planned("in_turn keeps_file --whole /p/t -m 64M --mixed").last_items(3) == [
       "With up to 1 running at once, they need 7.0 MiB of the 64.0 MiB allowed.",
       "That saves about 10.0 MiB of the 10.0 MiB of scratch traffic.",
       "Warning: copy out the 1 file left by (all) in /p/t.",
@@ -805,8 +755,8 @@ test "any program's lasting file makes a whole folder mixed" with scenarios {
 }
 
 test "a whole folder stays if any program puts lasting work from elsewhere in it" with scenarios {
-  with_jobs(() => {
-    expect planned("u moved_in --whole /p/t -m 64M {each("", "--mixed")}") == [
+  with_recordings(pipelines(), () => {
+    expect planned("in_turn moves_work_in --whole /p/t -m 64M {each("", "--mixed")}") == [
       "Leave in place:",
       "2 6.0 MiB 10.0 MiB (all) /p/t it handles another group's lasting work",
       "1 1.0 MiB 0 B tar /p its files outlive the job",
@@ -817,33 +767,37 @@ test "a whole folder stays if any program puts lasting work from elsewhere in it
 
 test "the whole folder has to be absolute, given once, and have a file made in it" with scenarios {
   (arguments, why): (Text, Text) = each(
-    ("s --whole t", "--whole must be an absolute path"),
-    ("s --whole=", "--whole must be an absolute path"),
-    ("s --whole /p/t --whole /p/cache", "--whole was given twice"),
-    ("--whole=/p/t s -m 1M --whole=/p/t", "--whole was given twice"),
-    ("s --whole /p/t2", "no run made a file in or below /p/t2"),
-    ("s --whole /p/cache/../t", "no run made a file in or below /p/cache/../t"),
-    ("moved_in --whole /p/t", "no run made a file in or below /p/t"),
+    ("together --whole t", "--whole must be an absolute path"),
+    ("together --whole=", "--whole must be an absolute path"),
+    ("together --whole /p/t --whole /p/cache", "--whole was given twice"),
+    ("--whole=/p/t together -m 1M --whole=/p/t", "--whole was given twice"),
+    ("together --whole /p/t2", "no run made a file in or below /p/t2"),
+    ("together --whole /p/cache/../t", "no run made a file in or below /p/cache/../t"),
+    ("moves_work_in --whole /p/t", "no run made a file in or below /p/t"),
     ("empty empty --whole /", "no run made a file in or below /"),
   )
-  with_jobs(() => {
+  with_recordings(pipelines(), () => {
     ran = run_command("plan {arguments} -m 64M")
     expect ran.exit_code == 2 and ran.stdout == "" and ran.stderr.contains(why)
   })
 }
 
 test "other options may still be repeated, and a recording may be called --whole" with scenarios {
-  with_jobs(() => {
-    scenarios.write_file("--whole", scenarios.read_file("s") else panic("s is one of the jobs"))
-    expect planned("-m 1M -m 10M --whole /p/t -- --whole") == planned("s --whole /p/t -m 10M")
+  with_recordings(pipelines(), () => {
+    scenarios.write_file(
+      "--whole",
+      scenarios.read_file("together") else panic("together is one of the jobs"),
+    )
+    expect planned("-m 1M -m 10M --whole /p/t -- --whole")
+      == planned("together --whole /p/t -m 10M")
   })
 }
 
 test "the help shows --whole, which only plan takes" with scenarios {
-  with_jobs(() => {
+  with_recordings(pipelines(), () => {
     expect run_command("plan --help").stdout
       .lines()
       .has("  --whole FOLDER     plan the files made in or below one folder as one group")
-    expect run_command("report s --whole /p/t").exit_code == 2
+    expect run_command("report together --whole /p/t").exit_code == 2
   })
 }
