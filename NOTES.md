@@ -62,9 +62,8 @@ Planning:
 - The folder for `--whole` is compared with the recorded ones byte for byte, apart from slashes at its
   end. So a symlink or `..` in it isn't followed, and a character that the tables replace with U+FFFD
   has to be given as it really is.
-- Files that are already in memory, as in /dev/shm, save nothing. Their groups aren't chosen, and
-  don't count against `--memory`. But if a group moves for its other files, in another run or
-  elsewhere under `--whole`, they all count.
+- Files that are already in memory, as in /dev/shm, save nothing. But if their group moves for its
+  other files, in another run or elsewhere under `--whole`, they count against `--memory` too.
 - Sizes such as 512M are powers of 1,024. A peak, and the memory allowed beside it, are shown rounded up.
 - The search for the best plan stops after a fixed amount of work.
 - A recording is refused if it adds up to over 4 EiB, and so is a queue. If several of a queue's
