@@ -168,6 +168,7 @@ left behind, so you needn't copy anything out until the queue has ended.
 A program and folder is one group in all the runs, and lasting work in any run holds it back. Its
 FILES and TRAFFIC are totals, and its PEAK is what it would need if it alone moved. "Each run" gives
 a run's own peak and saving for the groups that move.
+
 If any recording is missing or refused, there's no plan.
 
 ## Recordings and exit codes

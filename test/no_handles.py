@@ -1,8 +1,9 @@
 #!/usr/bin/env python3
 """With no file handles, an inode's number is all that tells a new file from one that has gone."""
 import collections
+import os
 
-from harness import PYTHON, Plan, expect, record_with, run_tests
+from harness import PYTHON, SHELL, Plan, expect, leave, record_with, run_tests
 from reused_inodes import COMPETE, prepare_frame_job
 
 
@@ -22,6 +23,16 @@ def test_a_frame_is_made_just_as_a_linked_file_goes():
     recording = record_with("no_handles", prepare_frame_job(), gaps=None)
     expect_count_or_warning(recording, 4)
     assert PYTHON not in [row["PROGRAM"] for row in Plan("--memory", "64M").moved]
+
+
+def test_a_frame_is_made_just_as_an_input_that_replaced_a_file_goes():
+    # The input is made first, so that its number is the first to be given again.
+    os.mkdir("out")
+    leave("out/input", 1)
+    job = prepare_frame_job("touch out/b; echo > out/a; mv out/input out/a")
+    recording = record_with("no_handles", job)
+    expect([file["is_gone"] for file in recording.files if file["sizes"][1:2] == [7]], [False])
+    expect(Plan("--memory", "64M").row(SHELL, "out")[-1], "moves")
 
 
 def test_linked_and_nameless_files_are_made_side_by_side():

@@ -7,9 +7,9 @@ import time
 from harness import leave
 
 
-def prepare_frame_job():
-    """Returns a job that makes a lasting frame just as a linked file goes, and starts the thread
-    that will remove that file."""
+def prepare_frame_job(first="echo > out/a; ln out/a out/b"):
+    """Returns a job that runs a shell's line, and then makes a lasting frame just as out/a and out/b
+    go. Starts the thread that will remove them."""
     # The job waits without a system call, so the recorder hears of both files at once.
     leave("flags", 2)
     flags = mmap.mmap(os.open("flags", os.O_RDWR), 2)
@@ -22,9 +22,10 @@ def prepare_frame_job():
         flags[1] = 1
 
     threading.Thread(target=remove_when_asked, daemon=True).start()
-    return """
-        flags = mmap.mmap(os.open("flags", os.O_RDWR), 2); os.mkdir("out")
-        os.close(nameless("out/tile", 5)); os.system("echo > out/a; ln out/a out/b")
+    return f"""
+        flags = mmap.mmap(os.open("flags", os.O_RDWR), 2)
+        os.makedirs("out", exist_ok=True)
+        os.close(nameless("out/tile", 5)); os.system({first!r})
         flags[0] = 1
         while not flags[1]: pass
         frame = os.open("out", os.O_TMPFILE | os.O_RDWR); os.write(frame, bytes(7))
