@@ -151,15 +151,8 @@ pub fn finish(take reader: Reader, folders: Folders = Folders {}) -> History {
 
   spec events = reader.events
   var contents = reader.into_contents()
-  spec made_in = contents.files
   regrouper = Regrouper { gone_folders: contents.gone_folders, folders, events: proof_only(events) }
-  for at, edit file in contents.files {
-    invariant contents.files.size == made_in.size and every number, made in made_in {
-      contents.files[number] == if number < at { regrouped(made, events, folders) } else { made }
-    }
-
-    regrouper.regroup(edit file.origin)
-  }
+  for edit file in contents.files { regrouper.regroup(edit file.origin) }
 
   handling_others_work = regrouper.handlers(contents.files, contents.handled, contents.supplanted)
   History {
@@ -173,10 +166,6 @@ pub fn finish(take reader: Reader, folders: Folders = Folders {}) -> History {
     events: proof_only(events),
     folders: proof_only(folders),
   }
-}
-
-spec fn regrouped(file: File, events: [Event], folders: Folders) -> File {
-  File { ..file, origin: group_after(events, folders, file.origin) }
 }
 
 // All that decides the groups in the run that has these events.
